@@ -1,0 +1,13 @@
+# Notes
+
+## Open questions about the spec
+- **Is every leaf a species, and nothing else?** The spec doesn't say. We take it so: a node with children is never counted, and a root with no children is one species.
+- **Is a node its own ancestor?** For `common_ancestor` we take it so: the answer for a node and one of its descendants is that node.
+- **Does "three bits per node" hold for small trees?** The spec asks it of two million species. The index has a fixed part of a few kilobytes, so a small tree takes more.
+
+## Rules that must always hold
+1. Every answer is the one that I'd get by walking an ordinary tree, however deep or wide mine is.
+2. A tree that I save and load has exactly the same shape.
+3. Unbalanced or truncated input is refused, and never crashes my program.
+4. A tree of two million species takes under three bits per node, index included.
+5. A million mixed queries take seconds at most, whatever the tree's shape.
