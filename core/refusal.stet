@@ -1,0 +1,19 @@
+// Why some input isn't a tree. A position counts parentheses from 0.
+pub type Refusal =
+  | empty
+  | unmatched_close(Size)  // The position of a close that has no open.
+  | second_root(Size)      // The position of an open that comes after the root has closed.
+  | unclosed(Size)         // How many nodes are still open at the end.
+  | bad_character(Size)    // Its offset in the text, in bytes.
+
+pub Refusal is Shown {
+  fn text(self) -> Text {
+    match self {
+      :empty => "there are no parentheses, and a tree needs a root"
+      :unmatched_close(position) => "parenthesis {position} has nothing to close"
+      :second_root(position) => "parenthesis {position} opens a second root"
+      :unclosed(count) => "the input ends with {count.with_noun("node", "nodes")} still open"
+      :bad_character(offset) => "byte {offset} isn't a parenthesis or whitespace"
+    }
+  }
+}
