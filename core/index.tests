@@ -1,0 +1,39 @@
+import random
+
+import /tests/shapes { Shape }
+
+// Returns the depth at each position of the text, and at its end.
+fn plain_depths(text: Str) -> List<Int> {
+  var depths: List<Int> = [0]
+  for position, byte in text.bytes {
+    depths.push(depths[position] + if byte == '(' { 1 } else { -1 })
+  }
+
+  depths
+}
+
+// The sizes end a tree just before, at and after the edge of a word, a block and a group.
+test "searches agree with scanning the depths" {
+  text = shapes.text_of(each(Shape.all), each(1, 31, 32, 33, 511, 512, 513, 8191, 8192, 20_000))
+  depths = plain_depths(text)
+  index = Index(Parens.parse(text))
+  var rng = random.new(1)
+  for start in [0, text.size] + List.filled_by(20, _ => rng.below(text.size)) {
+    expect index.depth(start) == depths[start]
+    for limit in [0, rng.below(depths[start] + 1), max(depths[start] - 1, 0), 100_000] {
+      expect index.next_at_most(start, limit) - start
+        == depths[start..].find_where(depth => depth <= limit)
+      expect index.previous_at_most(start, limit)
+        == depths[..start + 1].find_last_where(depth => depth <= limit)
+    }
+  }
+}
+
+test "a search crosses the rows of an upper level" {
+  index = Index(Parens.parse(shapes.text_of(:chain, 300_000)))
+  expect index.upper_levels.map(rows => rows.size) == [3, 1]
+  for depth in 0..300_000 by 997 {
+    expect index.next_at_most(depth + 1, depth) == 600_000 - depth
+    expect index.previous_at_most(599_999 - depth, depth) == depth
+  }
+}
