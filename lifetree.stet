@@ -1,3 +1,111 @@
 // Stores a huge tree's shape as balanced parentheses, and answers queries directly on the bits.
+//
+//     tree = lifetree.parse("((()())())")
+//     tree.parent(tree.node(2)) == tree.node(1)
+//
+// Nodes are numbered from 0 in preorder, which is the order in which they open.
 
 pub module
+
+import ./core/index { Index }
+import ./core/parens { Parens }
+import ./core/refusal
+
+pub type Refusal = refusal.Refusal
+
+// An ordered tree with one root, which can't be changed.
+pub type Tree { index: Index }
+
+// Refers to a node of the tree that it came from, or of a copy of that tree. Given to another tree,
+// it panics or refers to some other node. Nodes compare in preorder.
+pub type Node { position: Size }
+
+pub Node is Equal, Ordered
+
+// Takes a tree one step at a time, as a depth-first walk of it enters and leaves each node.
+pub type Builder { parens: Parens }
+
+pub fn Builder.new() -> Builder { Builder { parens: Parens.new() } }
+
+pub fn Builder.enter(edit self) { @parens.push(true) }
+
+pub fn Builder.leave(edit self) { @parens.push(false) }
+
+// Fails unless the walk entered one root, and ended by leaving it.
+pub fn Builder.finish(take self) -> Tree fails Refusal { Tree.of(@parens) }
+
+// Reads text such as "(()())", which is a root with two children. Whitespace is ignored.
+pub fn parse(text: [u8]) -> Tree fails Refusal { Tree.of(Parens.parse(text)) }
+
+fn Tree.of(parens: Parens) -> Tree fails Refusal {
+  parens.check_is_tree()
+  Tree { index: Index(parens) }
+}
+
+// Returns the text that `parse` reads.
+pub fn Tree.parentheses(self) -> Text {
+  var text = ""
+  for position in 0..@index.size {
+    text.push(if @index.is_open(position) { '(' } else { ')' })
+  }
+
+  text
+}
+
+pub fn Tree.node_count(self) -> Size { @index.size / 2 }
+
+pub fn Tree.root(self) -> Node { Node { position: 0 } }
+
+// Returns the node that has this number in preorder.
+pub fn Tree.node(self, number: Size) -> Node {
+  require number < @node_count()
+
+  Node { position: @index.nth_open(number) }
+}
+
+pub fn Tree.node_number(self, node: Node) -> Size { @index.opens_before(@start(node)) }
+
+// Returns the number of steps from the root down to the node.
+pub fn Tree.depth(self, node: Node) -> Size { @index.depth(@start(node)) }
+
+pub fn Tree.parent(self, node: Node) -> Node? {
+  start = @start(node)
+  if start == 0 { return none }
+  Node { position: @index.previous_at_most(start - 1, @index.depth(start) - 1) }
+}
+
+pub fn Tree.first_child(self, node: Node) -> Node? { @opened_at(@start(node) + 1) }
+
+pub fn Tree.last_child(self, node: Node) -> Node? { @closed_at(@end(node) - 2) }
+
+pub fn Tree.next_sibling(self, node: Node) -> Node? { @opened_at(@end(node)) }
+
+pub fn Tree.previous_sibling(self, node: Node) -> Node? {
+  start = @start(node)
+  if start == 0 { none } else { @closed_at(start - 1) }
+}
+
+// Returns the position of the node's open.
+inline fn Tree.start(self, node: Node) -> Size {
+  if node.position >= @index.size or not @index.is_open(node.position) {
+    panic("this node is from another tree")
+  }
+
+  node.position
+}
+
+// Returns the position after the node's close.
+inline fn Tree.end(self, node: Node) -> Size {
+  start = @start(node)
+  if not @index.is_open(start + 1) { return start + 2 }
+  @index.next_at_most(start + 1, @index.depth(start))
+}
+
+inline fn Tree.opened_at(self, position: Size) -> Node? {
+  if @index.is_open(position) { Node { position } } else { none }
+}
+
+inline fn Tree.closed_at(self, position: Size) -> Node? {
+  if @index.is_open(position) { return none }
+  Node { position: @index.previous_at_most(position, @index.depth(position) - 1) }
+}

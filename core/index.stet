@@ -14,6 +14,7 @@
 import masks
 
 import ./parens { Parens }
+import ./search
 import ./word
 
 const fanout = 16
@@ -74,8 +75,10 @@ simd fn Block.of(words: [u64]) -> Block {
   Block { summaries }
 }
 
+inline fn Block.opens_before(self, lane: Lane) -> u16 { @summaries[lane] >> 6 }
+
 // Returns the depth at the start of a word, relative to the start of the block.
-inline fn Block.depth(self, lane: Lane) -> i16 { 2 * i16(@summaries[lane] >> 6) - i16(64 * lane) }
+inline fn Block.depth(self, lane: Lane) -> i16 { 2 * i16(@opens_before(lane)) - i16(64 * lane) }
 
 // Returns the lowest depth in a word, relative to the start of the block.
 inline fn Block.low(self, lane: Lane) -> i16 { @depth(lane) - i16(@summaries[lane] & 63) }
@@ -115,6 +118,28 @@ inline fn Index.word_depth(self, number: Size) -> Int {
 inline fn Index.block_depth(self, number: Size) -> Int {
   group = @groups[number / fanout]
   group.depth + group.depths[number % fanout]
+}
+
+pub inline fn Index.opens_before(self, position: Size) -> Size { (position + @depth(position)) / 2 }
+
+// Returns the position of the open that has `number` opens before it.
+pub simd fn Index.nth_open(self, number: Size) -> Size {
+  require number < @size / 2
+
+  // A span has at most `number` opens before it if its position plus its depth is at most this.
+  limit = 2 * number
+  group = search.last_where(@groups.size, at => at * group_bits + @groups[at].depth <= limit)
+
+  block_depths = @groups[group].depths
+  group_limit = i32(limit - group * group_bits - @groups[group].depth)
+  blocks = masks.bitmask_x16(lane => i32(lane * block_bits) + block_depths[lane] <= group_limit)
+  block = group * fanout + last_set_bit(blocks)
+
+  row = @blocks[block]
+  in_block = u16(number - (block * block_bits + @block_depth(block)) / 2)
+  lane = last_set_bit(masks.bitmask_x16(each_lane => row.opens_before(each_lane) <= in_block))
+  span = block * fanout + lane
+  span * 64 + word.nth_set_bit(@words[span], in_block - row.opens_before(lane))
 }
 
 // Returns the first position from `start` on whose depth is at most `limit`. There always is one,

@@ -48,6 +48,19 @@ pub inline fn lowest(word: u64, first: Offset, last: Offset) -> Int {
   depth_at(word, first) + low
 }
 
+// Returns the offset of the set bit that has `number` set bits before it.
+pub inline fn nth_set_bit(mask: u64, number: Size) -> Offset {
+  require number < mask.count_ones()
+  tested claim is_set(mask, result) and (mask & bits_before(result)).count_ones() == number
+
+  var offset = 0
+  for step in [32, 16, 8, 4, 2, 1] {
+    offset += step * Int((mask & bits_before(offset + step)).count_ones() <= number)
+  }
+
+  offset
+}
+
 spec fn is_set(word: u64, offset: Offset) -> Bool { (word >> offset) & 1 == 1 }
 
 // For each byte, and each limit from -8 to 7. No limit outside those gives a different mask.

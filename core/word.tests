@@ -44,3 +44,14 @@ test "the steepest words, at limits far outside them" {
   limit = each(Int.min_value(), -64, -63, 62, 63, Int.max_value())
   expect_plain_answers(each(0, u64.max_value()), limit, 0, 63)
 }
+
+test "every set bit is found by its number" (bits: u64) {
+  for mask in [bits, ~bits] {
+    var number = 0
+    for offset in 0..64 {
+      if (mask >> offset) & 1 == 0 { continue }
+      expect nth_set_bit(mask, number) == offset
+      number += 1
+    }
+  }
+}

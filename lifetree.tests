@@ -1,0 +1,41 @@
+// Examples worked by hand. tests/ compares every answer with an ordinary tree.
+//
+//             0
+//       1     4    5
+//      2 3       6 7 8
+const example = "((()())()(()()()))"
+
+test "moving to a parent, a child and a sibling" {
+  tree = parse(example)
+  expect tree.node_count() == 9 and tree.depth(tree.node(7)) == 2
+  expect tree.parent(tree.node(7)) == tree.node(5) and tree.parent(tree.root()) is none
+  expect tree.first_child(tree.root()) == tree.node(1) and tree.first_child(tree.node(4)) is none
+  expect tree.last_child(tree.root()) == tree.node(5) and tree.last_child(tree.node(4)) is none
+  expect tree.next_sibling(tree.node(1)) == tree.node(4)
+  expect tree.previous_sibling(tree.node(4)) == tree.node(1)
+  expect tree.next_sibling(tree.node(3)) is none and tree.previous_sibling(tree.node(6)) is none
+}
+
+test "a builder writes a parenthesis for each step" {
+  var builder = Builder.new()
+  for byte in example.bytes {
+    if byte == '(' { builder.enter() } else { builder.leave() }
+  }
+
+  expect builder.finish().parentheses() == example
+}
+
+test "an unbalanced walk or text is refused" {
+  var builder = Builder.new()
+  expect builder.finish() fails :empty
+  builder.enter()
+  expect builder.finish() fails :unclosed(1)
+  builder.leave()
+  builder.leave()
+  expect builder.finish() fails :unmatched_close(2)
+  expect parse("()()") fails :second_root(2)
+}
+
+test "text that's cut short anywhere is refused" {
+  expect parse(example[..each(1..example.size)]) fails :unclosed(_)
+}

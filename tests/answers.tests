@@ -1,0 +1,55 @@
+// Every answer has to agree with walking an ordinary tree.
+
+import lifetree
+
+import ./compare
+import ./plain { PlainTree }
+import ./shapes { Shape }
+
+fn difference_in(text: Str, stride: Size = 1) -> Text? {
+  compare.first_difference(lifetree.parse(text), PlainTree(text), stride)
+}
+
+// Returns every way to write this many nodes as a row of trees.
+fn forests(nodes: Size) -> List<Text> {
+  if nodes == 0 { return [""] }
+  var all = List<Text>()
+  for inside in 0..nodes {
+    for children in forests(inside) {
+      for siblings in forests(nodes - 1 - inside) { all.push("({children}){siblings}") }
+    }
+  }
+
+  all
+}
+
+test "every tree of up to eight nodes" {
+  for children in forests(each(0..8)) { expect difference_in("({children})") is none }
+}
+
+test "each shape, ending around the edge of a word, a block and a group" {
+  nodes = each(31, 32, 33, 511, 512, 513, 8191, 8192, 8193)
+  expect difference_in(shapes.text_of(each(Shape.all), nodes)) is none
+}
+
+test "each shape, with several rows of groups" {
+  expect difference_in(shapes.text_of(each(Shape.all), 300_000), stride: 1009) is none
+}
+
+test "any runs of opens and closes" (runs: List<(u8, u8)>) {
+  var text = "(", depth = 0
+  for (opens, wanted_closes) in runs {
+    closes = min(Int(wanted_closes), depth + opens)
+    text.add("(".repeat(opens) + ")".repeat(closes))
+    depth += opens - closes
+  }
+
+  expect difference_in(text + ")".repeat(depth + 1)) is none
+}
+
+test "a caller can sort nodes, and use them as keys" {
+  tree = lifetree.parse("((())())")
+  nodes = [3, 1, 2, 1].map(number => tree.node(number))
+  expect nodes.sorted().map(node => tree.node_number(node)) == [1, 1, 2, 3]
+  expect Set.of(nodes).size == 3
+}

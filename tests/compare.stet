@@ -1,0 +1,32 @@
+// Compares the package's answers with those of an ordinary tree.
+
+import lifetree { Node, Tree }
+
+import ./plain { Facts, PlainTree }
+
+// Asks everything about every `stride`th node, and describes the first answer that's wrong.
+pub fn first_difference(tree: Tree, plain: PlainTree, stride: Size = 1) -> Text? {
+  if tree.node_count() != plain.nodes.size { return "there are {tree.node_count()} nodes" }
+  if tree.root() != tree.node(0) { return "the root isn't node 0" }
+  for number in 0..plain.nodes.size by stride {
+    node = tree.node(number)
+    if tree.node_number(node) != number { return "node {number} has another number" }
+    (found, expected) = (facts(tree, node), plain.facts(number))
+    if found != expected { return "node {number} has {found}, and not {expected}" }
+  }
+
+  none
+}
+
+fn facts(tree: Tree, node: Node) -> Facts {
+  Facts {
+    depth: tree.depth(node),
+    parent: number_of(tree, tree.parent(node)),
+    first_child: number_of(tree, tree.first_child(node)),
+    last_child: number_of(tree, tree.last_child(node)),
+    previous_sibling: number_of(tree, tree.previous_sibling(node)),
+    next_sibling: number_of(tree, tree.next_sibling(node)),
+  }
+}
+
+fn number_of(tree: Tree, node: Node?) -> Int? { tree.node_number(try node) }
