@@ -3,18 +3,20 @@
 //     tree = lifetree.parse("((()())())")
 //     tree.parent(tree.node(2)) == tree.node(1)
 //
-// Nodes are numbered from 0 in preorder, which is the order in which they open.
+// Nodes are numbered from 0 in preorder, which is the order in which they open. A species is a
+// node with no children, and the species have a numbering of their own, in the same order.
 
 pub module
 
 import ./core/index { Index }
+import ./core/leaves { Leaves }
 import ./core/parens { Parens }
 import ./core/refusal
 
 pub type Refusal = refusal.Refusal
 
 // An ordered tree with one root, which can't be changed.
-pub type Tree { index: Index }
+pub type Tree { index: Index, leaves: Leaves }
 
 // Refers to a node of the tree that it came from, or of a copy of that tree. Given to another tree,
 // it panics or refers to some other node. Nodes compare in preorder.
@@ -39,7 +41,8 @@ pub fn parse(text: [u8]) -> Tree fails Refusal { Tree.of(Parens.parse(text)) }
 
 fn Tree.of(parens: Parens) -> Tree fails Refusal {
   parens.check_is_tree()
-  Tree { index: Index(parens) }
+  index = Index(parens)
+  Tree { leaves: Leaves(index.words), index }
 }
 
 // Returns the text that `parse` reads.
@@ -64,6 +67,34 @@ pub fn Tree.node(self, number: Size) -> Node {
 }
 
 pub fn Tree.node_number(self, node: Node) -> Size { @index.opens_before(@start(node)) }
+
+pub fn Tree.species_count(self) -> Size { @leaves.count }
+
+// Returns the species that has this number, counting from 0 at the left.
+pub fn Tree.species(self, number: Size) -> Node {
+  require number < @species_count()
+
+  Node { position: @leaves.nth(@index.words, number) }
+}
+
+// Returns none if the node has children.
+pub fn Tree.species_number(self, node: Node) -> Size? {
+  if @is_species(node) { @leaves.before(@index.words, node.position) } else { none }
+}
+
+pub fn Tree.is_species(self, node: Node) -> Bool { not @index.is_open(@start(node) + 1) }
+
+// Returns how many species are at or below the node.
+pub fn Tree.clade_size(self, node: Node) -> Size {
+  if @is_species(node) { return 1 }
+  (first, end) = @species_range(node)
+  end - first
+}
+
+// Returns `(first, end)`, where the species at or below the node have the numbers `first..end`.
+pub fn Tree.species_range(self, node: Node) -> (Size, Size) {
+  (@leaves.before(@index.words, @start(node)), @leaves.before(@index.words, @end(node)))
+}
 
 // Returns the number of steps from the root down to the node.
 pub fn Tree.depth(self, node: Node) -> Size { @index.depth(@start(node)) }
@@ -97,7 +128,7 @@ inline fn Tree.start(self, node: Node) -> Size {
 // Returns the position after the node's close.
 inline fn Tree.end(self, node: Node) -> Size {
   start = @start(node)
-  if not @index.is_open(start + 1) { return start + 2 }
+  if @is_species(node) { return start + 2 }
   @index.next_at_most(start + 1, @index.depth(start))
 }
 

@@ -16,6 +16,19 @@ test "moving to a parent, a child and a sibling" {
   expect tree.next_sibling(tree.node(3)) is none and tree.previous_sibling(tree.node(6)) is none
 }
 
+test "counting and numbering species" {
+  tree = parse(example)
+  expect tree.species_count() == 6 and tree.clade_size(tree.root()) == 6
+  expect tree.clade_size(tree.node(5)) == 3 and tree.species_range(tree.node(5)) == (3, 6)
+  expect tree.species(2) == tree.node(4) and tree.clade_size(tree.node(4)) == 1
+  expect tree.species_number(tree.node(4)) == 2 and tree.species_number(tree.node(5)) is none
+}
+
+test "a root with no children is a species" {
+  tree = parse("()")
+  expect tree.species_count() == 1 and tree.species(0) == tree.root()
+}
+
 test "a builder writes a parenthesis for each step" {
   var builder = Builder.new()
   for byte in example.bytes {

@@ -19,7 +19,7 @@ import ./word
 
 const fanout = 16
 const block_bits = 64 * fanout
-const group_bits = block_bits * fanout
+pub const group_bits = block_bits * fanout
 
 // A span's place in its row.
 type Lane = Int where 0 <= it < fanout

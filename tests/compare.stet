@@ -15,6 +15,16 @@ pub fn first_difference(tree: Tree, plain: PlainTree, stride: Size = 1) -> Text?
     if found != expected { return "node {number} has {found}, and not {expected}" }
   }
 
+  if tree.species_count() != plain.species.size {
+    return "there are {tree.species_count()} species"
+  }
+
+  for number in 0..plain.species.size by stride {
+    if tree.species(number) != tree.node(plain.species[number]) {
+      return "species {number} is wrong"
+    }
+  }
+
   none
 }
 
@@ -26,6 +36,10 @@ fn facts(tree: Tree, node: Node) -> Facts {
     last_child: number_of(tree, tree.last_child(node)),
     previous_sibling: number_of(tree, tree.previous_sibling(node)),
     next_sibling: number_of(tree, tree.next_sibling(node)),
+    is_species: tree.is_species(node),
+    species_number: tree.species_number(node),
+    clade_size: tree.clade_size(node),
+    species_range: tree.species_range(node),
   }
 }
 

@@ -9,10 +9,21 @@ pub data Facts {
   last_child: Int?,
   previous_sibling: Int?,
   next_sibling: Int?,
+  is_species: Bool,
+  species_number: Int?,
+  clade_size: Int,
+  species_range: (Int, Int),
 }
 
-pub data PlainNode { parent: Int?, place: Int, depth: Int, children: List<Int> = [] }
-pub data PlainTree { nodes: List<PlainNode> }
+pub data PlainNode {
+  parent: Int?,
+  place: Int,  // Among its parent's children.
+  depth: Int,
+  children: List<Int> = [],
+  clade_size: Int = 0,
+}
+
+pub data PlainTree { nodes: List<PlainNode>, species: List<Int> }
 
 // The text has to be a tree.
 pub fn PlainTree.new(text: Str) -> PlainTree {
@@ -34,11 +45,23 @@ pub fn PlainTree.new(text: Str) -> PlainTree {
     path.push(number)
   }
 
-  PlainTree { nodes }
+  // A child comes after its parent, so going backward finishes each child first.
+  var species = List<Int>()
+  for number in reverse 0..nodes.size {
+    if nodes[number].children.is_empty() {
+      nodes[number].clade_size = 1
+      species.push(number)
+    }
+
+    if nodes[number].parent is some(parent) { nodes[parent].clade_size += nodes[number].clade_size }
+  }
+
+  PlainTree { nodes, species: species.reversed() }
 }
 
 pub fn PlainTree.facts(self, number: Int) -> Facts {
   node = @nodes[number]
+  earlier_species = @species.partition_point(species => species < number)
   Facts {
     depth: node.depth,
     parent: node.parent,
@@ -46,6 +69,10 @@ pub fn PlainTree.facts(self, number: Int) -> Facts {
     last_child: node.children.last(),
     previous_sibling: @sibling(node, -1),
     next_sibling: @sibling(node, 1),
+    is_species: node.children.is_empty(),
+    species_number: if node.children.is_empty() { earlier_species } else { none },
+    clade_size: node.clade_size,
+    species_range: (earlier_species, earlier_species + node.clade_size),
   }
 }
 
