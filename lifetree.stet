@@ -116,6 +116,17 @@ pub fn Tree.previous_sibling(self, node: Node) -> Node? {
   if start == 0 { none } else { @closed_at(start - 1) }
 }
 
+// Returns the most recent common ancestor: the deepest node that has both of these at or below it.
+pub fn Tree.common_ancestor(self, a: Node, b: Node) -> Node {
+  left = min(@start(a), @start(b))
+  right = max(a.position, b.position)
+  if left == right { return a }
+
+  // On its way from one to the other, a walk climbs no higher than the ancestor's children.
+  depth = @index.lowest(left + 1, right + 1) - 1
+  Node { position: @index.previous_at_most(left, depth) }
+}
+
 // Returns the position of the node's open.
 inline fn Tree.start(self, node: Node) -> Size {
   if node.position >= @index.size or not @index.is_open(node.position) {

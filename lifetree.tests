@@ -24,6 +24,14 @@ test "counting and numbering species" {
   expect tree.species_number(tree.node(4)) == 2 and tree.species_number(tree.node(5)) is none
 }
 
+test "the most recent common ancestor" {
+  tree = parse(example)
+  expect tree.common_ancestor(tree.species(3), tree.species(5)) == tree.node(5)
+  expect tree.common_ancestor(tree.species(3), tree.species(1)) == tree.root()
+  expect tree.common_ancestor(tree.node(1), tree.node(3)) == tree.node(1)
+  expect tree.common_ancestor(tree.node(4), tree.node(4)) == tree.node(4)
+}
+
 test "a root with no children is a species" {
   tree = parse("()")
   expect tree.species_count() == 1 and tree.species(0) == tree.root()

@@ -11,13 +11,16 @@
 // The parentheses are padded with closes to a whole group. There's always at least one, so that the
 // position after the root's close is covered too.
 
+part index_ranges
+
 import masks
 
 import ./parens { Parens }
 import ./search
 import ./word
 
-const fanout = 16
+const fanout_log = 4
+const fanout = 1 << fanout_log
 const block_bits = 64 * fanout
 pub const group_bits = block_bits * fanout
 

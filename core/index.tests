@@ -37,3 +37,18 @@ test "a search crosses the rows of an upper level" {
     expect index.previous_at_most(599_999 - depth, depth) == depth
   }
 }
+
+test "the lowest depth in a range agrees with scanning it" {
+  text = shapes.text_of(each(Shape.all), 20_000)
+  depths = plain_depths(text)
+  index = Index(Parens.parse(text))
+  for (start, end) in ranges_in(text.size) {
+    expect index.lowest(start, end) == depths[start..end].min()
+  }
+}
+
+// Returns the ranges between positions that are on or beside the edges of spans.
+fn ranges_in(size: Size) -> List<(Int, Int)> {
+  edges = [0, 1, 63, 64, 65, 1023, 1024, 1088, 16_383, 16_384, 17_409, 32_768, size]
+  edges.flat_map(start => edges.filter(end => end > start).map(end => (start, end)))
+}

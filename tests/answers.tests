@@ -7,7 +7,16 @@ import ./plain { PlainTree }
 import ./shapes { Shape }
 
 fn difference_in(text: Str, stride: Size = 1) -> Text? {
-  compare.first_difference(lifetree.parse(text), PlainTree(text), stride)
+  (tree, plain) = (lifetree.parse(text), PlainTree(text))
+  nodes = plain.nodes.size
+  pairs = if nodes <= 40 {
+    List.filled_by(nodes * nodes, pair => (pair / nodes, pair % nodes))
+  } else {
+    compare.random_pairs(nodes, if stride == 1 { 500 } else { 50 })
+  }
+
+  compare.first_difference(tree, plain, stride)
+    else compare.first_wrong_ancestor(tree, plain, pairs)
 }
 
 // Returns every way to write this many nodes as a row of trees.

@@ -1,6 +1,7 @@
 // Compares the package's answers with those of an ordinary tree.
 
 import lifetree { Node, Tree }
+import random
 
 import ./plain { Facts, PlainTree }
 
@@ -26,6 +27,30 @@ pub fn first_difference(tree: Tree, plain: PlainTree, stride: Size = 1) -> Text?
   }
 
   none
+}
+
+// Describes the first of these pairs of nodes whose common ancestor is wrong.
+pub fn first_wrong_ancestor(tree: Tree, plain: PlainTree, pairs: [(Int, Int)]) -> Text? {
+  for (a, b) in pairs {
+    found = tree.node_number(tree.common_ancestor(tree.node(a), tree.node(b)))
+    expected = plain.common_ancestor(a, b)
+    if found != expected {
+      return "nodes {a} and {b} meet at {found}, and not {expected}"
+    }
+  }
+
+  none
+}
+
+// Returns pairs of node numbers. Half are at distances of every scale, since two that are chosen
+// freely are nearly always far apart.
+pub fn random_pairs(nodes: Size, count: Size) -> List<(Int, Int)> {
+  var rng = random.new(nodes)
+  List.filled_by(count, index => {
+    a = rng.below(nodes)
+    reach = if index % 2 == 0 { nodes } else { 1 << rng.below(u64(nodes).bit_width()) }
+    (a, (a + rng.below(reach)) % nodes)
+  })
 }
 
 fn facts(tree: Tree, node: Node) -> Facts {

@@ -79,3 +79,13 @@ pub fn PlainTree.facts(self, number: Int) -> Facts {
 fn PlainTree.sibling(self, node: PlainNode, step: Int) -> Int? {
   @nodes[try node.parent].children.get(node.place + step)
 }
+
+pub fn PlainTree.common_ancestor(self, a: Int, b: Int) -> Int {
+  var deeper = a, other = b
+  while deeper != other {
+    if @nodes[deeper].depth < @nodes[other].depth { (deeper, other) = (other, deeper) }
+    deeper = @nodes[deeper].parent else panic("of two nodes, the root is never the deeper")
+  }
+
+  deeper
+}

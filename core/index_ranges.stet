@@ -1,0 +1,88 @@
+// Questions about a range of positions. Each cuts the range into a few pieces that the index has
+// summaries for, so its time grows only with the logarithm of the range's length.
+
+part of index
+
+// Goes through the pieces of the positions `start..end`, from left to right. There's at most one
+// piece of a word at each end, and two runs of each level between them.
+type Pieces { start: Size, end: Size }
+
+type Piece = bits(WordPart) | spans(Run)
+
+// The offsets `first..=last` of a word.
+type WordPart { number: Size, first: word.Offset, last: word.Offset }
+
+// The spans in the lanes `first..=last` of a row.
+type Run { level: Size, row: Size, first: Lane, last: Lane }
+
+Pieces is Iterator {
+  inline fn next(edit self) -> Piece? {
+    if @start >= @end { return none }
+    if @start % 64 != 0 or @end - @start < 64 {
+      first = @start % 64
+      last = min(first + @end - @start, 64) - 1
+      number = @start / 64
+      @start += last - first + 1
+      return :bits(WordPart { number, first, last })
+    }
+
+    // Use the highest level that has a span which starts here and fits in the range.
+    largest = min(@start.trailing_zeros(), last_set_bit(u64(@end - @start)))
+    level = (largest - 6) / fanout_log
+    span_log = 6 + level * fanout_log
+    span = @start >> span_log
+    first = span % fanout
+    last = min(first + ((@end - @start) >> span_log), fanout) - 1
+    @start += (last - first + 1) << span_log
+    :spans(Run { level, row: span / fanout, first, last })
+  }
+}
+
+inline fn Run.has(self, lane: Lane) -> Bool {
+  (i16(@first) <= i16(lane)) & (i16(lane) <= i16(@last))
+}
+
+// Returns the lowest depth at the positions `start..end`.
+pub simd fn Index.lowest(self, start: Size, end: Size) -> Int {
+  require start < end <= @size
+
+  var low = Int.max_value()
+  for piece in Pieces { start, end } {
+    low = min(low, match piece {
+      :bits(part) =>
+        @word_depth(part.number) + word.lowest(@words[part.number], part.first, part.last)
+      :spans(run) => @lowest_in_run(run)
+    })
+  }
+
+  low
+}
+
+inline fn Index.lowest_in_run(self, run: Run) -> Int {
+  if run.level == 0 {
+    block = @blocks[run.row]
+    @block_depth(run.row) + run.narrow_minimum(lane => block.low(lane))
+  } else if run.level == 1 {
+    group = @groups[run.row]
+    group.depth + run.narrow_minimum(lane => group.lows[lane])
+  } else {
+    upper = @upper_levels[run.level - 2][run.row]
+    var low = Int.max_value()
+    for lane in 0..fanout {
+      low = min(low, if run.first <= lane <= run.last { upper.lows[lane] } else { Int.max_value() })
+    }
+
+    low
+  }
+}
+
+// Every lane is read, so that the loop is a few vector instructions with no branch.
+inline fn Run.narrow_minimum(self, value_in: fn(Lane) -> i16) -> i16 {
+  var low = i16.max_value()
+  for lane in 0..fanout {
+    value = value_in(lane)
+    low = min(low, if @has(lane) { value } else { i16.max_value() })
+  }
+
+  low
+}
