@@ -109,6 +109,18 @@ pub fn Tree.first_child(self, node: Node) -> Node? { @opened_at(@start(node) + 1
 
 pub fn Tree.last_child(self, node: Node) -> Node? { @closed_at(@end(node) - 2) }
 
+pub fn Tree.child_count(self, node: Node) -> Size {
+  start = @start(node)
+  @index.count_at(start + 1, @end(node) - 1, @index.depth(start) + 1)
+}
+
+// Returns the child that has this number, counting from 0, or none if there aren't that many. It
+// doesn't step through the earlier ones, so it's quick even if there are millions.
+pub fn Tree.child(self, node: Node, number: Size) -> Node? {
+  start = @start(node)
+  Node { position: try @index.nth_at(start + 1, @end(node) - 1, @index.depth(start) + 1, number) }
+}
+
 pub fn Tree.next_sibling(self, node: Node) -> Node? { @opened_at(@end(node)) }
 
 pub fn Tree.previous_sibling(self, node: Node) -> Node? {

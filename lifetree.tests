@@ -16,6 +16,13 @@ test "moving to a parent, a child and a sibling" {
   expect tree.next_sibling(tree.node(3)) is none and tree.previous_sibling(tree.node(6)) is none
 }
 
+test "children by their numbers" {
+  tree = parse(example)
+  expect tree.child_count(tree.root()) == 3 and tree.child_count(tree.node(4)) == 0
+  expect tree.child(tree.root(), 2) == tree.node(5) and tree.child(tree.root(), 3) is none
+  expect tree.child(tree.node(4), 0) is none and tree.child(tree.root(), 1 << 56) is none
+}
+
 test "counting and numbering species" {
   tree = parse(example)
   expect tree.species_count() == 6 and tree.clade_size(tree.root()) == 6

@@ -17,7 +17,7 @@ import masks
 
 import ./parens { Parens }
 import ./search
-import ./word
+import ./word { SetBits }
 
 const fanout_log = 4
 const fanout = 1 << fanout_log
@@ -40,42 +40,69 @@ pub type Index {
 type Block { summaries: [u16; fanout] }
 
 // A row of blocks, whose depths are relative to the group's own.
-type Group { depth: Int, depths: [i16; fanout], lows: [i16; fanout] }
+type Group {
+  depth: Int,
+  depths: [i16; fanout] = [0; fanout],
+  lows: [i16; fanout] = [0; fanout],
+  low_counts: [u16; fanout] = [0; fanout],
+}
 
-// A row of groups or larger spans. A lane that has no span is never the lowest.
-type UpperRow { lows: [Int; fanout] = [Int.max_value(); fanout] }
+// A row of groups or larger spans. A lane that has no span keeps the values of an empty Summary.
+type UpperRow {
+  lows: [Int; fanout] = [Int.max_value(); fanout],
+  low_counts: [Int; fanout] = [0; fanout],
+}
 
-pub fn Index.new(parens: Parens) -> Index {
+// The lowest depth in a span, and how many of its positions are that low.
+type Summary { low: Int = Int.max_value(), low_count: Int = 0 }
+
+inline fn Summary.of_word(bits: u64, depth: Int) -> Summary {
+  low = word.lowest(bits, 0, 63)
+  Summary { low: depth + low, low_count: word.offsets_at_most(bits, low).count_ones() }
+}
+
+inline fn Summary.include(edit self, other: Summary) {
+  low = min(@low, other.low)
+  @low_count = @low_count * Int(@low == low) + other.low_count * Int(other.low == low)
+  @low = low
+}
+
+pub simd fn Index.new(parens: Parens) -> Index {
   group_count = parens.size / group_bits + 1
   var words = List.filled(group_count * group_bits / 64, u64(0))
   words[..parens.words.size].copy_from(parens.words)
-  blocks = List.filled_by(group_count * fanout, block => Block.of(row_of(words, block)))
 
-  var depth = 0
+  var blocks = List.filled(group_count * fanout, Block { summaries: [0; fanout] })
+  var summaries = List.filled(group_count, Summary {}), depth = 0
   groups = List.filled_by(group_count, number => {
-    var group = Group { depth, depths: [0; fanout], lows: [0; fanout] }
+    var group = Group { depth }
     for lane in 0..fanout {
       block = number * fanout + lane
-      group.set(lane, depth, blocks[block])
-      depth += row_of(words, block).sum(bits => word.depth_after(bits))
+      block_words = words[block * fanout..(block + 1) * fanout]
+      summary = blocks[block].fill(block_words, depth)
+      group.set(lane, depth, summary)
+      summaries[number].include(summary)
+      depth += block_words.sum(bits => word.depth_after(bits))
     }
 
     group
   })
 
-  Index { size: parens.size, words, blocks, upper_levels: upper_levels_over(groups), groups }
+  Index { size: parens.size, words, blocks, groups, upper_levels: upper_levels_over(summaries) }
 }
 
-fn row_of(words: [u64], block: Size) -> [u64] { words[block * fanout..(block + 1) * fanout] }
-
-simd fn Block.of(words: [u64]) -> Block {
-  var summaries = [u16(0); fanout], opens = 0
+// Records the words of a block that starts at this depth, and returns the whole block's summary.
+inline fn Block.fill(edit self, words: [u64], depth: Int) -> Summary {
+  var whole = Summary {}, opens = 0
   for lane, bits in words {
-    summaries[lane] = u16(opens * 64 - word.lowest(bits, 0, 63))
+    word_depth = depth + 2 * opens - 64 * lane
+    summary = Summary.of_word(bits, word_depth)
+    @summaries[lane] = u16(opens * 64 + word_depth - summary.low)
+    whole.include(summary)
     opens += bits.count_ones()
   }
 
-  Block { summaries }
+  whole
 }
 
 inline fn Block.opens_before(self, lane: Lane) -> u16 { @summaries[lane] >> 6 }
@@ -87,22 +114,30 @@ inline fn Block.depth(self, lane: Lane) -> i16 { 2 * i16(@opens_before(lane)) - 
 inline fn Block.low(self, lane: Lane) -> i16 { @depth(lane) - i16(@summaries[lane] & 63) }
 
 // Records a block that starts at this depth.
-fn Group.set(edit self, lane: Lane, depth: Int, block: Block) {
-  var low = i16(0)
-  for word_lane in 0..fanout { low = min(low, block.low(word_lane)) }
+fn Group.set(edit self, lane: Lane, depth: Int, summary: Summary) {
   @depths[lane] = i16(depth - @depth)
-  @lows[lane] = @depths[lane] + low
+  @lows[lane] = i16(summary.low - @depth)
+  @low_counts[lane] = u16(summary.low_count)
 }
 
-fn upper_levels_over(groups: [Group]) -> List<List<UpperRow>> {
-  var levels = List<List<UpperRow>>()
-  var lows = groups.map(group => group.depth + (group.lows.min() else panic("a row has lanes")))
+fn UpperRow.set(edit self, lane: Lane, summary: Summary) {
+  @lows[lane] = summary.low
+  @low_counts[lane] = summary.low_count
+}
+
+fn upper_levels_over(take group_summaries: List<Summary>) -> List<List<UpperRow>> {
+  var levels = List<List<UpperRow>>(), spans = group_summaries
   loop {
-    var rows = List.filled(lows.size.ceil_div(fanout), UpperRow {})
-    for span, low in lows { rows[span / fanout].lows[span % fanout] = low }
-    lows = rows.map(row => row.lows.min() else panic("a row has lanes"))
+    var rows = List.filled(spans.size.ceil_div(fanout), UpperRow {})
+    var row_summaries = List.filled(rows.size, Summary {})
+    for span, summary in spans {
+      rows[span / fanout].set(span % fanout, summary)
+      row_summaries[span / fanout].include(summary)
+    }
+
     levels.push(rows)
-    if lows.size == 1 { return levels }
+    if row_summaries.size == 1 { return levels }
+    spans = row_summaries
   }
 }
 

@@ -86,3 +86,75 @@ inline fn Run.narrow_minimum(self, value_in: fn(Lane) -> i16) -> i16 {
 
   low
 }
+
+// Returns how many of the positions `start..end` are at this depth. None of them may be lower.
+pub simd fn Index.count_at(self, start: Size, end: Size, depth: Size) -> Size {
+  require start <= end <= @size
+
+  var count = 0
+  for piece in Pieces { start, end } {
+    match piece {
+      :bits(part) => count += (@offsets_at_most(part.number, depth) & part.mask()).count_ones()
+      :spans(run) => {
+        for lane in SetBits { mask: @lanes_at_most(run.level, run.row, depth) & run.mask() } {
+          count += @low_count(run.level, run.row * fanout + lane, depth)
+        }
+      }
+    }
+  }
+
+  count
+}
+
+// Of the positions that `count_at` counts, returns the one that has `number` others before it.
+pub simd fn Index.nth_at(self, start: Size, end: Size, depth: Size, number: Size) -> Size? {
+  require start <= end <= @size
+
+  var left = number
+  for piece in Pieces { start, end } {
+    match piece {
+      :bits(part) => {
+        offsets = @offsets_at_most(part.number, depth) & part.mask()
+        if left < offsets.count_ones() { return part.number * 64 + word.nth_set_bit(offsets, left) }
+        left -= offsets.count_ones()
+      }
+      :spans(run) => {
+        var span = @skip_lows(run, depth, edit left) else continue
+        for level in reverse 0..run.level {
+          span = @skip_lows(Run { level, row: span, first: 0, last: fanout - 1 }, depth, edit left)
+            else panic("a span's count is the sum of its row's")
+        }
+
+        return span * 64 + word.nth_set_bit(@offsets_at_most(span, depth), left)
+      }
+    }
+  }
+
+  none
+}
+
+// Skips spans for as long as that skips at most `left` positions at this depth, and takes those
+// off `left`. Returns the span where it stopped, or none if it skipped them all.
+inline fn Index.skip_lows(self, run: Run, depth: Size, edit left: Size) -> Size? {
+  for lane in SetBits { mask: @lanes_at_most(run.level, run.row, depth) & run.mask() } {
+    span = run.row * fanout + lane
+    count = @low_count(run.level, span, depth)
+    if left < count { return span }
+    left -= count
+  }
+
+  none
+}
+
+// Returns how many positions of a span are at its lowest depth, which is `low`.
+inline fn Index.low_count(self, level: Size, span: Size, low: Size) -> Size {
+  match level {
+    0 => @offsets_at_most(span, low).count_ones()
+    1 => @groups[span / fanout].low_counts[span % fanout]
+    else => @upper_levels[level - 2][span / fanout].low_counts[span % fanout]
+  }
+}
+
+inline fn WordPart.mask(self) -> u64 { word.bits_between(@first, @last) }
+
+inline fn Run.mask(self) -> u64 { word.bits_between(@first, @last) }

@@ -8,6 +8,11 @@ pub type Offset = Int where 0 <= it < 64
 // Returns a mask of the bits before an offset.
 pub inline fn bits_before(offset: Offset) -> u64 { (u64(1) << offset) - 1 }
 
+// Returns a mask of the bits from `first` to `last`.
+pub inline fn bits_between(first: Offset, last: Offset) -> u64 {
+  (u64.max_value() >> (63 - last)) & ~bits_before(first)
+}
+
 pub inline fn depth_at(word: u64, offset: Offset) -> Int {
   2 * (word & bits_before(offset)).count_ones() - offset
 }
@@ -59,6 +64,18 @@ pub inline fn nth_set_bit(mask: u64, number: Size) -> Offset {
   }
 
   offset
+}
+
+// Goes through the offsets of a mask's set bits, lowest first.
+pub data SetBits { mask: u64 }
+
+pub SetBits is Iterator {
+  inline fn next(edit self) -> Offset? {
+    if @mask == 0 { return none }
+    offset = @mask.trailing_zeros()
+    @mask &= @mask - 1
+    offset
+  }
 }
 
 spec fn is_set(word: u64, offset: Offset) -> Bool { (word >> offset) & 1 == 1 }

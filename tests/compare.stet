@@ -14,6 +14,13 @@ pub fn first_difference(tree: Tree, plain: PlainTree, stride: Size = 1) -> Text?
     if tree.node_number(node) != number { return "node {number} has another number" }
     (found, expected) = (facts(tree, node), plain.facts(number))
     if found != expected { return "node {number} has {found}, and not {expected}" }
+    if tree.child(node, expected.child_count) is not none {
+      return "node {number} has an extra child"
+    }
+
+    if tree.parent(node) is some(parent) and tree.child(parent, plain.nodes[number].place) != node {
+      return "node {number} isn't in its place among its parent's children"
+    }
   }
 
   if tree.species_count() != plain.species.size {
@@ -57,6 +64,7 @@ fn facts(tree: Tree, node: Node) -> Facts {
   Facts {
     depth: tree.depth(node),
     parent: number_of(tree, tree.parent(node)),
+    child_count: tree.child_count(node),
     first_child: number_of(tree, tree.first_child(node)),
     last_child: number_of(tree, tree.last_child(node)),
     previous_sibling: number_of(tree, tree.previous_sibling(node)),

@@ -5,6 +5,7 @@
 pub data Facts {
   depth: Int,
   parent: Int?,
+  child_count: Int,
   first_child: Int?,
   last_child: Int?,
   previous_sibling: Int?,
@@ -65,6 +66,7 @@ pub fn PlainTree.facts(self, number: Int) -> Facts {
   Facts {
     depth: node.depth,
     parent: node.parent,
+    child_count: node.children.size,
     first_child: node.children.first(),
     last_child: node.children.last(),
     previous_sibling: @sibling(node, -1),
