@@ -99,6 +99,12 @@ pub fn Tree.species_range(self, node: Node) -> (Size, Size) {
 // Returns the number of steps from the root down to the node.
 pub fn Tree.depth(self, node: Node) -> Size { @index.depth(@start(node)) }
 
+// Returns the number of steps from the node down to its furthest species.
+pub fn Tree.height(self, node: Node) -> Size {
+  start = @start(node)
+  @index.highest(start, @end(node)) - @index.depth(start) - 1
+}
+
 pub fn Tree.parent(self, node: Node) -> Node? {
   start = @start(node)
   if start == 0 { return none }

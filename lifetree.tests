@@ -16,6 +16,11 @@ test "moving to a parent, a child and a sibling" {
   expect tree.next_sibling(tree.node(3)) is none and tree.previous_sibling(tree.node(6)) is none
 }
 
+test "a node's height is the distance to its furthest species" {
+  tree = parse(example)
+  expect [0, 1, 4].map(number => tree.height(tree.node(number))) == [2, 1, 0]
+}
+
 test "children by their numbers" {
   tree = parse(example)
   expect tree.child_count(tree.root()) == 3 and tree.child_count(tree.node(4)) == 0

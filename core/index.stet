@@ -36,7 +36,8 @@ pub type Index {
 }
 
 // A row of words. The high ten bits of each summary count the block's opens before the word, and
-// the low six say how far the word dips below the depth at its start.
+// the low six say how far the word dips below the depth at its start. There's no room for the rest
+// of a word's Summary, which is read from its bits when it's needed.
 type Block { summaries: [u16; fanout] }
 
 // A row of blocks, whose depths are relative to the group's own.
@@ -45,26 +46,33 @@ type Group {
   depths: [i16; fanout] = [0; fanout],
   lows: [i16; fanout] = [0; fanout],
   low_counts: [u16; fanout] = [0; fanout],
+  highs: [i16; fanout] = [0; fanout],
 }
 
 // A row of groups or larger spans. A lane that has no span keeps the values of an empty Summary.
 type UpperRow {
   lows: [Int; fanout] = [Int.max_value(); fanout],
   low_counts: [Int; fanout] = [0; fanout],
+  highs: [Int; fanout] = [Int.min_value(); fanout],
 }
 
-// The lowest depth in a span, and how many of its positions are that low.
-type Summary { low: Int = Int.max_value(), low_count: Int = 0 }
+// The lowest depth in a span, how many of its positions are that low, and the highest depth.
+type Summary { low: Int = Int.max_value(), low_count: Int = 0, high: Int = Int.min_value() }
 
 inline fn Summary.of_word(bits: u64, depth: Int) -> Summary {
   low = word.lowest(bits, 0, 63)
-  Summary { low: depth + low, low_count: word.offsets_at_most(bits, low).count_ones() }
+  Summary {
+    low: depth + low,
+    low_count: word.offsets_at_most(bits, low).count_ones(),
+    high: depth + word.highest(bits, 0, 63),
+  }
 }
 
 inline fn Summary.include(edit self, other: Summary) {
   low = min(@low, other.low)
   @low_count = @low_count * Int(@low == low) + other.low_count * Int(other.low == low)
   @low = low
+  @high = max(@high, other.high)
 }
 
 pub simd fn Index.new(parens: Parens) -> Index {
@@ -118,11 +126,13 @@ fn Group.set(edit self, lane: Lane, depth: Int, summary: Summary) {
   @depths[lane] = i16(depth - @depth)
   @lows[lane] = i16(summary.low - @depth)
   @low_counts[lane] = u16(summary.low_count)
+  @highs[lane] = i16(summary.high - @depth)
 }
 
 fn UpperRow.set(edit self, lane: Lane, summary: Summary) {
   @lows[lane] = summary.low
   @low_counts[lane] = summary.low_count
+  @highs[lane] = summary.high
 }
 
 fn upper_levels_over(take group_summaries: List<Summary>) -> List<List<UpperRow>> {

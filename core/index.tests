@@ -38,12 +38,13 @@ test "a search crosses the rows of an upper level" {
   }
 }
 
-test "the lowest depth in a range agrees with scanning it" {
+test "the lowest and highest depths in a range agree with scanning it" {
   text = shapes.text_of(each(Shape.all), 20_000)
   depths = plain_depths(text)
   index = Index(Parens.parse(text))
   for (start, end) in ranges_in(text.size) {
     expect index.lowest(start, end) == depths[start..end].min()
+    expect index.highest(start, end) == depths[start..end].max()
   }
 }
 

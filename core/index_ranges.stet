@@ -87,6 +87,38 @@ inline fn Run.narrow_minimum(self, value_in: fn(Lane) -> i16) -> i16 {
   low
 }
 
+// Returns the highest depth at the positions `start..end`.
+pub simd fn Index.highest(self, start: Size, end: Size) -> Int {
+  require start < end <= @size
+
+  var high = Int.min_value()
+  for piece in Pieces { start, end } {
+    high = max(high, match piece {
+      :bits(part) => @highest_in_word(part)
+      :spans(run) => @highest_in_run(run)
+    })
+  }
+
+  high
+}
+
+inline fn Index.highest_in_word(self, part: WordPart) -> Int {
+  @word_depth(part.number) + word.highest(@words[part.number], part.first, part.last)
+}
+
+inline fn Index.highest_in_run(self, run: Run) -> Int {
+  var high = Int.min_value()
+  for lane in run.first..=run.last {
+    high = max(high, match run.level {
+      0 => @highest_in_word(WordPart { number: run.row * fanout + lane, first: 0, last: 63 })
+      1 => @groups[run.row].depth + @groups[run.row].highs[lane]
+      else => @upper_levels[run.level - 2][run.row].highs[lane]
+    })
+  }
+
+  high
+}
+
 // Returns how many of the positions `start..end` are at this depth. None of them may be lower.
 pub simd fn Index.count_at(self, start: Size, end: Size, depth: Size) -> Size {
   require start <= end <= @size

@@ -53,6 +53,13 @@ pub inline fn lowest(word: u64, first: Offset, last: Offset) -> Int {
   depth_at(word, first) + low
 }
 
+// Returns the highest depth at any offset from `first` to `last`.
+pub inline fn highest(word: u64, first: Offset, last: Offset) -> Int {
+  require first <= last
+
+  -lowest(~word, first, last)
+}
+
 // Returns the offset of the set bit that has `number` set bits before it.
 pub inline fn nth_set_bit(mask: u64, number: Size) -> Offset {
   require number < mask.count_ones()

@@ -18,6 +18,7 @@ fn expect_plain_answers(word: u64, limit: Int, first: Offset, last: Offset) {
 
   expect depth_after(word) == depths[64]
   expect lowest(word, first, last) == depths[first..last + 1].min()
+  expect highest(word, first, last) == depths[first..last + 1].max()
 }
 
 test "the depths of (()()) and then closes" {

@@ -63,6 +63,7 @@ pub fn random_pairs(nodes: Size, count: Size) -> List<(Int, Int)> {
 fn facts(tree: Tree, node: Node) -> Facts {
   Facts {
     depth: tree.depth(node),
+    height: tree.height(node),
     parent: number_of(tree, tree.parent(node)),
     child_count: tree.child_count(node),
     first_child: number_of(tree, tree.first_child(node)),

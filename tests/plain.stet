@@ -4,6 +4,7 @@
 // All that can be asked about one node.
 pub data Facts {
   depth: Int,
+  height: Int,
   parent: Int?,
   child_count: Int,
   first_child: Int?,
@@ -22,6 +23,7 @@ pub data PlainNode {
   depth: Int,
   children: List<Int> = [],
   clade_size: Int = 0,
+  height: Int = 0,
 }
 
 pub data PlainTree { nodes: List<PlainNode>, species: List<Int> }
@@ -54,7 +56,10 @@ pub fn PlainTree.new(text: Str) -> PlainTree {
       species.push(number)
     }
 
-    if nodes[number].parent is some(parent) { nodes[parent].clade_size += nodes[number].clade_size }
+    if nodes[number].parent is some(parent) {
+      nodes[parent].clade_size += nodes[number].clade_size
+      nodes[parent].height = max(nodes[parent].height, nodes[number].height + 1)
+    }
   }
 
   PlainTree { nodes, species: species.reversed() }
@@ -65,6 +70,7 @@ pub fn PlainTree.facts(self, number: Int) -> Facts {
   earlier_species = @species.partition_point(species => species < number)
   Facts {
     depth: node.depth,
+    height: node.height,
     parent: node.parent,
     child_count: node.children.size,
     first_child: node.children.first(),
