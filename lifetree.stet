@@ -12,6 +12,7 @@ import ./core/index { Index }
 import ./core/leaves { Leaves }
 import ./core/parens { Parens }
 import ./core/refusal
+import ./core/saved
 
 pub type Refusal = refusal.Refusal
 
@@ -39,11 +40,17 @@ pub fn Builder.finish(take self) -> Tree fails Refusal { Tree.of(@parens) }
 // Reads text such as "(()())", which is a root with two children. Whitespace is ignored.
 pub fn parse(text: [u8]) -> Tree fails Refusal { Tree.of(Parens.parse(text)) }
 
+// Reads what `save` wrote, and fails if it has been cut short or damaged.
+pub fn load(bytes: [u8]) -> Tree fails Refusal { Tree.of(saved.decode(bytes)) }
+
 fn Tree.of(parens: Parens) -> Tree fails Refusal {
   parens.check_is_tree()
   index = Index(parens)
   Tree { leaves: Leaves(index.words), index }
 }
+
+// Returns the shape at two bits per node, with a header and a checksum.
+pub fn Tree.save(self) -> List<u8> { saved.encode(@index.words, @index.size) }
 
 // Returns the text that `parse` reads.
 pub fn Tree.parentheses(self) -> Text {

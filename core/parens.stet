@@ -10,6 +10,14 @@ pub type Parens { pub readonly words: List<u64> = [], pub readonly size: Size = 
 
 pub fn Parens.new() -> Parens { Parens {} }
 
+// Returns none if a bit past `size` is set.
+pub fn Parens.of_words(take words: List<u64>, size: Size) -> Parens? {
+  require words.size == (size + 63) / 64
+
+  if size % 64 != 0 and words[size / 64] >> (size % 64) != 0 { return none }
+  Parens { words, size }
+}
+
 // Reads text such as "(()())", ignoring whitespace. It needn't be balanced.
 pub fn Parens.parse(text: [u8]) -> Parens fails Refusal {
   var parens = Parens.new()

@@ -5,6 +5,11 @@ pub type Refusal =
   | second_root(Size)      // The position of an open that comes after the root has closed.
   | unclosed(Size)         // How many nodes are still open at the end.
   | bad_character(Size)    // Its offset in the text, in bytes.
+  | not_a_saved_tree
+  | unknown_version(u32)
+  | truncated
+  | trailing_bytes
+  | damaged  // The checksum or the padding is wrong.
 
 pub Refusal is Shown {
   fn text(self) -> Text {
@@ -14,6 +19,11 @@ pub Refusal is Shown {
       :second_root(position) => "parenthesis {position} opens a second root"
       :unclosed(count) => "the input ends with {count.with_noun("node", "nodes")} still open"
       :bad_character(offset) => "byte {offset} isn't a parenthesis or whitespace"
+      :not_a_saved_tree => "this isn't a saved tree"
+      :unknown_version(version) => "the saved tree has the unknown format version {version}"
+      :truncated => "the saved tree is cut short"
+      :trailing_bytes => "there's more data after the saved tree"
+      :damaged => "the saved tree is damaged"
     }
   }
 }
