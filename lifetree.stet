@@ -12,6 +12,7 @@ import ./core/index { Index }
 import ./core/leaves { Leaves }
 import ./core/parens { Parens }
 import ./core/refusal
+import ./core/sampling
 import ./core/saved
 
 pub type Refusal = refusal.Refusal
@@ -43,6 +44,13 @@ pub fn parse(text: [u8]) -> Tree fails Refusal { Tree.of(Parens.parse(text)) }
 // Reads what `save` wrote, and fails if it has been cut short or damaged.
 pub fn load(bytes: [u8]) -> Tree fails Refusal { Tree.of(saved.decode(bytes)) }
 
+// Makes up a tree with exactly this many species. The same seed gives the same tree.
+pub fn sample(species: Size, seed: Int = 0) -> Tree {
+  require species > 0
+
+  Tree.of(sampling.made_up_tree(species, seed)) catch _ { panic("a made-up tree is balanced") }
+}
+
 fn Tree.of(parens: Parens) -> Tree fails Refusal {
   parens.check_is_tree()
   index = Index(parens)
@@ -61,6 +69,9 @@ pub fn Tree.parentheses(self) -> Text {
 
   text
 }
+
+// Returns the bytes that the parentheses and their index take, before the allocator's rounding.
+pub fn Tree.memory_size(self) -> Size { @index.memory_size() + @leaves.memory_size() }
 
 pub fn Tree.node_count(self) -> Size { @index.size / 2 }
 

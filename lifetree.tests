@@ -1,3 +1,5 @@
+import sim
+
 // Examples worked by hand. tests/ compares every answer with an ordinary tree.
 //
 //             0
@@ -71,4 +73,23 @@ test "an unbalanced walk or text is refused" {
 
 test "text that's cut short anywhere is refused" {
   expect parse(example[..each(1..example.size)]) fails :unclosed(_)
+}
+
+test "a seed decides the made-up tree" {
+  expect sample(100, 7).save() == sample(100, 7).save()
+  expect sample(100, 7).save() != sample(100, 8).save()
+}
+
+// `memory_size` is worked out from the types' layouts, so this notices if one of those changes.
+test "the memory that's reported is what a copy asks the heap for" {
+  tree = sample(each(1, 100_000))
+  var copies = List<Tree>()
+  copies.reserve(1)
+  expect sim.bytes_allocated(() => copies.push(copy tree)) == tree.memory_size()
+  expect copies[0].node_count() == tree.node_count()
+}
+
+test "a large tree takes under three bits per node" {
+  tree = sample(100_000)
+  expect 8 * tree.memory_size() < 3 * tree.node_count()
 }

@@ -151,6 +151,15 @@ fn upper_levels_over(take group_summaries: List<Summary>) -> List<List<UpperRow>
   }
 }
 
+// Returns the bytes that the index has on the heap, with its words.
+pub fn Index.memory_size(self) -> Size {
+  word_bytes = 8 * @words.size
+  block_bytes = 2 * fanout * @blocks.size
+  group_bytes = (8 + 4 * 2 * fanout) * @groups.size
+  upper_bytes = @upper_levels.sum(rows => 24 + 3 * 8 * fanout * rows.size)
+  word_bytes + block_bytes + group_bytes + upper_bytes
+}
+
 pub inline fn Index.is_open(self, position: Size) -> Bool {
   (@words[position / 64] >> (position % 64)) & 1 == 1
 }

@@ -31,6 +31,9 @@ pub fn Leaves.new(words: [u64]) -> Leaves {
   Leaves { count, groups }
 }
 
+// Returns the bytes that the counts have on the heap.
+pub fn Leaves.memory_size(self) -> Size { (8 + 2 * group_stretches) * @groups.size }
+
 pub inline fn Leaves.before(self, words: [u64], position: Size) -> Size {
   stretch = position / stretch_bits
   group = @groups[stretch / group_stretches]

@@ -62,3 +62,10 @@ test "a caller can sort nodes, and use them as keys" {
   expect nodes.sorted().map(node => tree.node_number(node)) == [1, 1, 2, 3]
   expect Set.of(nodes).size == 3
 }
+
+test "a made-up tree has the species that were asked for" (extra_species: u8, seed: Int) {
+  species = Int(extra_species) + 1
+  tree = lifetree.sample(species, seed)
+  expect PlainTree(tree.parentheses()).species.size == species
+  expect difference_in(tree.parentheses()) is none
+}
