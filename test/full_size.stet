@@ -1,0 +1,67 @@
+// Checks the rules at the size that SPEC.md speaks of: on a made-up tree of two million species,
+// and on each awkward shape with four million nodes.
+
+import lifetree { Tree }
+import random
+
+import /tests/compare
+import /tests/plain { PlainTree }
+import /tests/shapes { Shape }
+
+const query_count = 1_000_000
+const time_limit = 5s
+
+type Broken { why: Text }
+
+Broken is Shown {
+  fn text(self) -> Text { @why }
+}
+
+fn main() {
+  check("made up", lifetree.sample(2_000_000).parentheses(), ancestor_pairs: 200_000)
+
+  // The plain tree takes millions of steps to find one ancestor in the deepest of these.
+  for shape in Shape.all {
+    check(shape.name, shapes.text_of(shape, 4_000_000), ancestor_pairs: 200)
+  }
+}
+
+fn check(name: Str, text: Str, ancestor_pairs: Size) {
+  tree = lifetree.load(lifetree.parse(text).save())
+  bits_per_node = F64(8 * tree.memory_size()) / F64(tree.node_count())
+  start = Clock.monotonic()
+  total = run_mixed_queries(tree)
+  elapsed = Clock.monotonic() - start
+  Console.print("{name}: {bits_per_node.to_fixed(2)} bits per node, queries in {elapsed} ({total})")
+
+  if tree.parentheses() != text { fail Broken { why: "saving and loading changed the shape" } }
+  if bits_per_node >= 3.0 { fail Broken { why: "the tree takes too much memory" } }
+  if elapsed > time_limit { fail Broken { why: "the queries took too long" } }
+
+  plain = PlainTree(text)
+  if compare.first_difference(tree, plain, stride: 13) is some(why) { fail Broken { why } }
+  pairs = compare.random_pairs(plain.nodes.size, ancestor_pairs)
+  if compare.first_wrong_ancestor(tree, plain, pairs) is some(why) { fail Broken { why } }
+}
+
+// Returns a total of the answers, so that none of the work can be optimized away.
+fn run_mixed_queries(tree: Tree) -> Int {
+  var rng = random.new(1), total = 0
+  for query in 0..query_count {
+    // Most nodes are species or close to it, so a large clade has to be asked for on purpose.
+    node = if rng.chance(0.2) { tree.root() } else { tree.node(rng.below(tree.node_count())) }
+    species = tree.species(rng.below(tree.species_count()))
+    answer = match query % 6 {
+      0 => tree.parent(node)
+      1 => tree.next_sibling(node)
+      2 => tree.previous_sibling(node)
+      3 => tree.child(node, rng.below(tree.child_count(node) + 1))
+      4 => tree.last_child(node)
+      else => some(tree.common_ancestor(node, species))
+    }
+
+    if answer is some(found) { total += tree.clade_size(found) }
+  }
+
+  total
+}
