@@ -1,4 +1,5 @@
 import sim
+import tasks
 
 // Examples worked by hand. tests/ compares every answer with an ordinary tree.
 //
@@ -73,6 +74,16 @@ test "an unbalanced walk or text is refused" {
 
 test "text that's cut short anywhere is refused" {
   expect parse(example[..each(1..example.size)]) fails :unclosed(_)
+}
+
+test "a node that can't be in this tree is a panic, and not an answer" {
+  sim.allow_panics(2)
+  (tree, other) = (parse("(())"), parse(example))
+
+  // One is at a close in the small tree, and one is past its end.
+  stranger = other.node(each(2, 8))
+  expect tasks.isolated(() => tree.clade_size(stranger)) fails _
+  expect tasks.isolated(() => tree.common_ancestor(tree.root(), stranger)) fails _
 }
 
 test "a seed decides the made-up tree" {

@@ -53,3 +53,10 @@ fn ranges_in(size: Size) -> List<(Int, Int)> {
   edges = [0, 1, 63, 64, 65, 1023, 1024, 1088, 16_383, 16_384, 17_409, 32_768, size]
   edges.flat_map(start => edges.filter(end => end > start).map(end => (start, end)))
 }
+
+// Such a group has the lowest and highest depths that can be stored relative to a group's start.
+test "a search passes over a group that's all closes or all opens" {
+  index = Index(Parens.parse(shapes.text_of(:chain, 3 * group_bits)))
+  expect index.next_at_most(3 * group_bits, 0) == 6 * group_bits
+  expect index.previous_at_most(3 * group_bits - 1, 0) == 0
+}
