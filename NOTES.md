@@ -11,3 +11,10 @@
 3. Unbalanced or truncated input is refused, and never crashes my program.
 4. A tree of two million species takes under three bits per node, index included.
 5. A million mixed queries take seconds at most, whatever the tree's shape.
+
+## Other rules
+- A tree has exactly one root, so empty input and several trees in a row are refused.
+- `parse` ignores ASCII whitespace, and refuses any other character that isn't a parenthesis. A refusal's position counts parentheses from 0, except for a bad character's, which counts bytes.
+- A builder accepts any steps, and only `finish` refuses an unbalanced walk.
+- `load` refuses bytes after the saved tree, a wrong checksum, and a format version that it doesn't know.
+- `sample` needs at least one species. Each of its forks has two or more branches, and the same seed gives the same tree.
