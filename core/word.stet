@@ -2,6 +2,12 @@
 // a 0 closes.
 //
 // The depth at an offset is the opens minus the closes *before* it, so it's 0 at offset 0.
+//
+// The searches work on a row with a byte for each offset, which is one AVX-512 register. They only
+// become vector instructions where they're inlined into a `simd fn`.
+
+import arrays
+import masks
 
 pub type Offset = Int where 0 <= it < 64
 
@@ -25,14 +31,9 @@ pub inline fn depth_after(word: u64) -> Int { 2 * word.count_ones() - 64 }
 pub inline fn offsets_at_most(word: u64, limit: Int) -> u64 {
   tested claim every offset in 0..64 { is_set(result, offset) == (depth_at(word, offset) <= limit) }
 
-  var mask = u64(0), relative_limit = limit.clamp(-64, 64)
-  for index in 0..8 {
-    byte = u8.wrap(word >> (8 * index))
-    mask |= u64(byte_offsets_at_most[byte][relative_limit.clamp(-8, 7) + 8]) << (8 * index)
-    relative_limit -= 2 * byte.count_ones() - 8
-  }
-
-  mask
+  row = depths(word)
+  relative_limit = i8(limit.clamp(-64, 64))
+  masks.bitmask_x64(offset => row[offset] <= relative_limit)
 }
 
 // Returns the lowest depth at any offset from `first` to `last`.
@@ -42,14 +43,9 @@ pub inline fn lowest(word: u64, first: Offset, last: Offset) -> Int {
   tested claim any offset in first..=last { result == depth_at(word, offset) }
 
   // What follows the range is replaced by opens, which can't go any lower.
-  range = (word >> first) | ~bits_before(last - first)
-  var low = 0, depth = 0
-  for index in 0..8 {
-    byte = u8.wrap(range >> (8 * index))
-    low = min(low, depth + byte_lowest[byte])
-    depth += 2 * byte.count_ones() - 8
-  }
-
+  row = depths((word >> first) | ~bits_before(last - first))
+  var low = i8(0)
+  for offset in 0..64 { low = min(low, row[offset]) }
   depth_at(word, first) + low
 }
 
@@ -65,12 +61,9 @@ pub inline fn nth_set_bit(mask: u64, number: Size) -> Offset {
   require number < mask.count_ones()
   tested claim is_set(mask, result) and (mask & bits_before(result)).count_ones() == number
 
-  var offset = 0
-  for step in [32, 16, 8, 4, 2, 1] {
-    offset += step * Int((mask & bits_before(offset + step)).count_ones() <= number)
-  }
-
-  offset
+  row = set_bits_before(mask)
+  narrow_number = u8(number)
+  masks.bitmask_x64(offset => row[offset] <= narrow_number).count_ones() - 1
 }
 
 // Goes through the offsets of a mask's set bits, lowest first.
@@ -87,30 +80,46 @@ pub SetBits is Iterator {
 
 spec fn is_set(word: u64, offset: Offset) -> Bool { (word >> offset) & 1 == 1 }
 
-// For each byte, and each limit from -8 to 7. No limit outside those gives a different mask.
-const byte_offsets_at_most: [[u8; 16]; 256] = tabulate_offsets_at_most()
-const byte_lowest: [i8; 256] = tabulate_lowest()
-
-fn tabulate_offsets_at_most() -> [[u8; 16]; 256] {
-  var masks = [[u8(0); 16]; 256]
-  for byte in 0..256 {
-    for limit in -8..8 {
-      for offset in 0..8 {
-        if depth_at(u64(byte), offset) <= limit { masks[byte][limit + 8] |= u8(1) << offset }
-      }
-    }
+// Returns the depth at each offset.
+pub inline fn depths(word: u64) -> [i8; 64] {
+  opens = set_bits_before(word)
+  var row = [i8(0); 64]
+  for offset in 0..64 {
+    row[offset] = i8.wrap(opens[offset] +% opens[offset] -% u8(offset))
   }
 
-  masks
+  row
 }
 
-fn tabulate_lowest() -> [i8; 256] {
-  var lows = [i8(0); 256]
-  for byte in 0..256 {
-    for offset in 0..8 {
-      lows[byte] = min(lows[byte], i8(depth_at(u64(byte), offset)))
-    }
+const bytes_before: [u64; 8] = arrays.filled_by(byte => bits_before(8 * byte))
+const bits_before_in_byte: [u8; 64] = arrays.filled_by(offset => u8(bits_before(offset % 8)))
+
+// Returns the number of set bits before each offset: those in earlier bytes, and those in its own.
+inline fn set_bits_before(word: u64) -> [u8; 64] {
+  var copies = [u64(0); 8], earlier = [u64(0); 8]
+  for byte in 0..8 { copies[byte] = word }
+  for byte in 0..8 {
+    earlier[byte] = u64((word & bytes_before[byte]).count_ones())
   }
 
-  lows
+  // Each offset reads from its own eighth of a row, since a shuffle across the row is slower.
+  copy_bytes = bytes_of(copies)
+  earlier_bytes = bytes_of(earlier)
+  var row = [u8(0); 64]
+  for offset in 0..64 {
+    own = copy_bytes[offset / 8 * 9] & bits_before_in_byte[offset]
+    row[offset] = u8.wrap(own.count_ones()) +% earlier_bytes[offset / 8 * 8]
+  }
+
+  row
+}
+
+// This takes no instructions, since both are the same register.
+inline fn bytes_of(words: [u64; 8]) -> [u8; 64] {
+  var bytes = [u8(0); 64]
+  for index in 0..64 {
+    bytes[index] = u8.wrap(words[index / 8] >> (8 * (index % 8)))
+  }
+
+  bytes
 }

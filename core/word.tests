@@ -32,7 +32,7 @@ test "any word agrees with reading its bits" (word: u64, limit: i8, a: Offset, b
   expect_plain_answers(word, limit, min(a, b), max(a, b))
 }
 
-// Generated words are mostly small numbers, which leave much of the tables unread.
+// Generated words are mostly small numbers, which leave most of their bytes empty.
 test "every byte agrees with reading its bits, at every limit" {
   for byte in 0..256 {
     for limit in -9..=9 {
