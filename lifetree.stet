@@ -89,7 +89,7 @@ pub fn Tree.node_number(self, node: Node) -> Size { @index.opens_before(@start(n
 pub fn Tree.species_count(self) -> Size { @leaves.count }
 
 // Returns the species that has this number, counting from 0 at the left.
-pub fn Tree.species(self, number: Size) -> Node {
+pub simd fn Tree.species(self, number: Size) -> Node {
   require number < @species_count()
 
   Node { position: @leaves.nth(@index.words, number) }
@@ -110,7 +110,7 @@ pub fn Tree.clade_size(self, node: Node) -> Size {
 }
 
 // Returns `(first, end)`, where the species at or below the node have the numbers `first..end`.
-pub fn Tree.species_range(self, node: Node) -> (Size, Size) {
+pub simd fn Tree.species_range(self, node: Node) -> (Size, Size) {
   (@leaves.before(@index.words, @start(node)), @leaves.before(@index.words, @end(node)))
 }
 

@@ -77,7 +77,7 @@ inline fn Summary.include(edit self, other: Summary) {
 
 pub simd fn Index.new(parens: Parens) -> Index {
   group_count = parens.size / group_bits + 1
-  var words = List.filled(group_count * group_bits / 64, u64(0))
+  var words = List.filled(group_count * group_bits / 64 + 1, u64(0))
   words[..parens.words.size].copy_from(parens.words)
 
   var blocks = List.filled(group_count * fanout, Block { summaries: [0; fanout] })

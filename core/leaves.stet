@@ -1,81 +1,114 @@
 // The part of the index that counts leaves. A leaf is an open that's followed at once by a close,
 // and is at the position of that open.
 //
-// It keeps a count for each *stretch* of four words, relative to the start of its group. Each
-// method takes the words that the counts were made from, padded to a whole group.
+// It counts the leaves before each *pair* of words, modulo 2^16, and in full before each *stretch*
+// of 512 pairs. Each method takes the words that the counts were made from, which are padded to
+// whole pairs and one word more.
 
-import ./index { group_bits }
+import hint
+import masks
+
 import ./search
 import ./word
 
-const stretch_words = 4
-const stretch_bits = 64 * stretch_words
-const group_stretches = group_bits / stretch_bits
+const stretch_pairs = 512
+const sample_spacing_log = 12
+const sample_spacing = 1 << sample_spacing_log
+const window_pairs = 32
 
-pub type Leaves { pub readonly count: Size, groups: List<Group> }
+// The number of a pair of words.
+type Pair = Int where 0 <= it <= 1 << 50
 
-type Group { before: Size, before_stretch: [u16; group_stretches] }
+pub type Leaves {
+  pub readonly count: Size,
+  before_pair: List<u16>,  // It ends with a window of padding, which repeats the total.
+  before_stretch: List<Size>,
+  samples: List<Pair>,  // Where every 4,096th leaf is.
+}
 
-pub fn Leaves.new(words: [u64]) -> Leaves {
-  var count = 0
-  groups = List.filled_by(words.size * 64 / group_bits, number => {
-    var group = Group { before: count, before_stretch: [0; group_stretches] }
-    for lane in 0..group_stretches {
-      group.before_stretch[lane] = u16(count - group.before)
-      for bits in leaf_masks(words, number * group_stretches + lane) { count += bits.count_ones() }
-    }
+pub simd fn Leaves.new(words: [u64]) -> Leaves {
+  pair_count = (words.size - 1) / 2
+  var before_pair = List.filled(pair_count + window_pairs, u16(0))
+  var before_stretch = List<Size>.filled(pair_count.ceil_div(stretch_pairs), 0)
+  var samples = List<Pair>(), count = 0, last_pair = 0
+  for pair in 0..pair_count {
+    if pair % stretch_pairs == 0 { before_stretch[pair / stretch_pairs] = count }
+    before_pair[pair] = u16.wrap(count)
+    found = leaves_in(words, 2 * pair).count_ones() + leaves_in(words, 2 * pair + 1).count_ones()
+    count += found
+    if found > 0 { last_pair = pair }
+    if count > samples.size * sample_spacing { samples.push(pair) }
+  }
 
-    group
-  })
+  before_pair[pair_count..].fill(u16.wrap(count))
 
-  Leaves { count, groups }
+  // One more sample says where the next would be, if the leaves went on at the rate of the last
+  // few.
+  last_sample = samples.last() else panic("a tree has a leaf")
+  leaves_left = (count - 1) % sample_spacing + 1
+  samples.push(last_sample + (last_pair - last_sample) * sample_spacing / leaves_left)
+  samples.shrink_to_fit()
+  Leaves { count, before_pair, before_stretch, samples }
 }
 
 // Returns the bytes that the counts have on the heap.
-pub fn Leaves.memory_size(self) -> Size { (8 + 2 * group_stretches) * @groups.size }
+pub fn Leaves.memory_size(self) -> Size {
+  2 * @before_pair.size + 8 * @before_stretch.size + 8 * @samples.size
+}
 
 pub inline fn Leaves.before(self, words: [u64], position: Size) -> Size {
-  stretch = position / stretch_bits
-  group = @groups[stretch / group_stretches]
-  leaves = leaf_masks(words, stretch)
-  last = position / 64 % stretch_words
+  base = @before_stretch[position / 128 / stretch_pairs]
+  base + (@wrapped_before(words, position) -% u16.wrap(base))
+}
 
-  var count = group.before + group.before_stretch[stretch % group_stretches]
-  for index in 0..stretch_words - 1 { count += leaves[index].count_ones() * Int(index < last) }
-  count + (leaves[last] & word.bits_before(position % 64)).count_ones()
+// Counts from the nearer end of the pair, so that it only has to look at one word.
+inline fn Leaves.wrapped_before(self, words: [u64], position: Size) -> u16 {
+  number = position / 64
+  leaves = leaves_in(words, number)
+  earlier = (leaves & word.bits_before(position % 64)).count_ones()
+  @before_pair[(number + 1) / 2] +% u16.wrap(earlier - number % 2 * leaves.count_ones())
 }
 
 // Returns the position of the leaf that has `number` leaves before it.
-pub simd fn Leaves.nth(self, words: [u64], number: Size) -> Size {
+pub inline fn Leaves.nth(self, words: [u64], number: Size) -> Size {
   require number < @count
 
-  group_number = search.last_where(@groups.size, at => @groups[at].before <= number)
-  group = @groups[group_number]
-  in_group = u16(number - group.before)
-  lane = group.before_stretch.count(before => before <= in_group) - 1
-  stretch = group_number * group_stretches + lane
-
-  leaves = leaf_masks(words, stretch)
-  var index = 0, left = Int(in_group - group.before_stretch[lane])
-  for _ in 0..stretch_words - 1 {
-    is_later = Int(leaves[index].count_ones() <= left)
-    left -= is_later * leaves[index].count_ones()
-    index += is_later
-  }
-
-  stretch * stretch_bits + index * 64 + word.nth_set_bit(leaves[index], left)
+  pair = @pair_with(words, number)
+  (second, first) = (leaves_in(words, 2 * pair + 1), leaves_in(words, 2 * pair))
+  in_pair = Int(u16.wrap(number) -% @before_pair[pair])
+  in_second = in_pair - first.count_ones()
+  leaves = if in_second >= 0 { second } else { first }
+  in_word = if in_second >= 0 { in_second } else { in_pair }
+  128 * pair + 64 * Int(in_second >= 0) + word.nth_set_bit(leaves, in_word)
 }
 
-// Returns a mask of the leaves in each word of a stretch.
-inline fn leaf_masks(words: [u64], stretch: Size) -> [u64; stretch_words] {
-  first = stretch * stretch_words
-  var leaves = [u64(0); stretch_words]
-  var next = words.get(first + stretch_words) else 0  // Past the padding there are only closes.
-  for index in reverse 0..stretch_words {
-    bits = words[first + index]
-    leaves[index] = bits & ~((bits >> 1) | (next <<% 63))
-    next = bits
-  }
+// Guesses that the leaves between two samples are evenly spread, and looks in a window around that.
+// Only nodes that have a single child, or a steep change of depth, can put the guess further out.
+inline fn Leaves.pair_with(self, words: [u64], number: Size) -> Pair {
+  (high, low) = (@samples[number / sample_spacing + 1], @samples[number / sample_spacing])
+  guess = low + (((high - low) * (number % sample_spacing)) >> sample_spacing_log)
+  words.prefetch(2 * guess)
 
-  leaves
+  first = max(guess - window_pairs / 2, 0)
+  window = @before_pair[first..first + window_pairs]
+  reached = masks.bitmask_x32(lane => is_at_most(window[lane], number)).count_ones()
+  if 0 < reached < window_pairs { first + reached - 1 } else { @search_for_pair(number) }
+}
+
+fn Leaves.search_for_pair(self, number: Size) -> Pair {
+  hint.no_inline()
+  low = @samples[number / sample_spacing]
+  end = min(@samples[number / sample_spacing + 1] + 1, @before_pair.size)
+  low + search.last_where(end - low, step => is_at_most(@before_pair[low + step], number))
+}
+
+// The true count has to be within 2^15 of `number`, as it is anywhere near its two samples.
+inline fn is_at_most(wrapped_count: u16, number: Size) -> Bool {
+  i16.wrap(u16.wrap(number) -% wrapped_count) >= 0
+}
+
+// Returns a mask of the leaves in a word.
+inline fn leaves_in(words: [u64], number: Size) -> u64 {
+  (next, bits) = (words[number + 1], words[number])
+  bits & ~((bits >> 1) | (next <<% 63))
 }

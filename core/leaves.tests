@@ -1,0 +1,27 @@
+import ./index { Index }
+import ./parens { Parens }
+
+fn expect_plain_leaves(text: Str) {
+  words = Index(Parens.parse(text)).words
+  leaves = Leaves(words)
+  var count = 0
+  for position, byte in text.bytes {
+    expect leaves.before(words, position) == count
+    if byte == '(' and text[position + 1] == ')' {
+      expect leaves.nth(words, count) == position
+      count += 1
+    }
+  }
+
+  expect leaves.count == count and leaves.before(words, text.size) == count
+}
+
+test "stars that end around a sample, and one whose counts wrap" {
+  expect_plain_leaves("(" + "()".repeat(each(1, 4095, 4096, 4097, 4098, 70_000)) + ")")
+}
+
+test "leaves that are far from where they're guessed to be" {
+  chain = "(".repeat(20_000) + ")".repeat(20_000)
+  (before, after) = (each(0, 100, 4096), each(0, 1, 5000))
+  expect_plain_leaves("(" + "()".repeat(before) + chain + "()".repeat(after) + ")")
+}
