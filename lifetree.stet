@@ -14,11 +14,17 @@ import ./core/parens { Parens }
 import ./core/refusal
 import ./core/sampling
 import ./core/saved
+import ./core/word
 
 pub type Refusal = refusal.Refusal
 
 // An ordered tree with one root, which can't be changed.
-pub type Tree { index: Index, leaves: Leaves }
+pub type Tree {
+  size: Size,  // The number of parentheses.
+  words: List<u64>,
+  leaves: Leaves,
+  index: Index,
+}
 
 // Refers to a node of the tree that it came from, or of a copy of that tree. Given to another tree,
 // it panics or refers to some other node. Nodes compare in preorder.
@@ -51,29 +57,32 @@ pub fn sample(species: Size, seed: Int = 0) -> Tree {
   Tree.of(sampling.made_up_tree(species, seed)) catch _ { panic("a made-up tree is balanced") }
 }
 
-fn Tree.of(parens: Parens) -> Tree fails Refusal {
+fn Tree.of(take parens: Parens) -> Tree fails Refusal {
   parens.check_is_tree()
-  index = Index(parens)
-  Tree { leaves: Leaves(index.words), index }
+  size = parens.size
+  words = parens.into_padded_words()
+  Tree { size, leaves: Leaves(words), index: Index(words, size), words }
 }
 
 // Returns the shape at two bits per node, with a header and a checksum.
-pub fn Tree.save(self) -> List<u8> { saved.encode(@index.words, @index.size) }
+pub fn Tree.save(self) -> List<u8> { saved.encode(@words, @size) }
 
 // Returns the text that `parse` reads.
 pub fn Tree.parentheses(self) -> Text {
   var text = ""
-  for position in 0..@index.size {
-    text.push(if @index.is_open(position) { '(' } else { ')' })
+  for position in 0..@size {
+    text.push(if @is_open(position) { '(' } else { ')' })
   }
 
   text
 }
 
 // Returns the bytes that the parentheses and their index take, before the allocator's rounding.
-pub fn Tree.memory_size(self) -> Size { @index.memory_size() + @leaves.memory_size() }
+pub fn Tree.memory_size(self) -> Size {
+  8 * @words.size + @index.memory_size() + @leaves.memory_size()
+}
 
-pub fn Tree.node_count(self) -> Size { @index.size / 2 }
+pub fn Tree.node_count(self) -> Size { @size / 2 }
 
 pub fn Tree.root(self) -> Node { Node { position: 0 } }
 
@@ -81,10 +90,10 @@ pub fn Tree.root(self) -> Node { Node { position: 0 } }
 pub fn Tree.node(self, number: Size) -> Node {
   require number < @node_count()
 
-  Node { position: @index.nth_open(number) }
+  Node { position: @index.nth_open(@words, number) }
 }
 
-pub fn Tree.node_number(self, node: Node) -> Size { @index.opens_before(@start(node)) }
+pub fn Tree.node_number(self, node: Node) -> Size { (node.position + @depth(node)) / 2 }
 
 pub fn Tree.species_count(self) -> Size { @leaves.count }
 
@@ -92,15 +101,15 @@ pub fn Tree.species_count(self) -> Size { @leaves.count }
 pub simd fn Tree.species(self, number: Size) -> Node {
   require number < @species_count()
 
-  Node { position: @leaves.nth(@index.words, number) }
+  Node { position: @leaves.nth(@words, number) }
 }
 
 // Returns none if the node has children.
 pub fn Tree.species_number(self, node: Node) -> Size? {
-  if @is_species(node) { @leaves.before(@index.words, node.position) } else { none }
+  if @is_species(node) { @leaves.before(@words, node.position) } else { none }
 }
 
-pub fn Tree.is_species(self, node: Node) -> Bool { not @index.is_open(@start(node) + 1) }
+pub fn Tree.is_species(self, node: Node) -> Bool { not @is_open(@start(node) + 1) }
 
 // Returns how many species are at or below the node.
 pub fn Tree.clade_size(self, node: Node) -> Size {
@@ -111,38 +120,31 @@ pub fn Tree.clade_size(self, node: Node) -> Size {
 
 // Returns `(first, end)`, where the species at or below the node have the numbers `first..end`.
 pub simd fn Tree.species_range(self, node: Node) -> (Size, Size) {
-  (@leaves.before(@index.words, @start(node)), @leaves.before(@index.words, @end(node)))
+  (@leaves.before(@words, @start(node)), @leaves.before(@words, @end(node)))
 }
 
 // Returns the number of steps from the root down to the node.
-pub fn Tree.depth(self, node: Node) -> Size { @index.depth(@start(node)) }
+pub fn Tree.depth(self, node: Node) -> Size { @index.depth(@words, @start(node)) }
 
 // Returns the number of steps from the node down to its furthest species.
-pub fn Tree.height(self, node: Node) -> Size {
-  start = @start(node)
-  @index.highest(start, @end(node)) - @index.depth(start) - 1
-}
+pub fn Tree.height(self, node: Node) -> Size { @index.height(@words, @start(node)) }
 
 pub fn Tree.parent(self, node: Node) -> Node? {
   start = @start(node)
   if start == 0 { return none }
-  Node { position: @index.previous_at_most(start - 1, @index.depth(start) - 1) }
+  Node { position: @index.previous_at_most(@words, start - 1, @index.depth(@words, start) - 1) }
 }
 
 pub fn Tree.first_child(self, node: Node) -> Node? { @opened_at(@start(node) + 1) }
 
 pub fn Tree.last_child(self, node: Node) -> Node? { @closed_at(@end(node) - 2) }
 
-pub fn Tree.child_count(self, node: Node) -> Size {
-  start = @start(node)
-  @index.count_at(start + 1, @end(node) - 1, @index.depth(start) + 1)
-}
+pub fn Tree.child_count(self, node: Node) -> Size { @index.child_count(@words, @start(node)) }
 
 // Returns the child that has this number, counting from 0, or none if there aren't that many. It
 // doesn't step through the earlier ones, so it's quick even if there are millions.
 pub fn Tree.child(self, node: Node, number: Size) -> Node? {
-  start = @start(node)
-  Node { position: try @index.nth_at(start + 1, @end(node) - 1, @index.depth(start) + 1, number) }
+  Node { position: try @index.child(@words, @start(node), number) }
 }
 
 pub fn Tree.next_sibling(self, node: Node) -> Node? { @opened_at(@end(node)) }
@@ -157,15 +159,12 @@ pub fn Tree.common_ancestor(self, a: Node, b: Node) -> Node {
   left = min(@start(a), @start(b))
   right = max(a.position, b.position)
   if left == right { return a }
-
-  // On its way from one to the other, a walk climbs no higher than the ancestor's children.
-  depth = @index.lowest(left + 1, right + 1) - 1
-  Node { position: @index.previous_at_most(left, depth) }
+  Node { position: @index.common_ancestor(@words, left, right) }
 }
 
 // Returns the position of the node's open.
 inline fn Tree.start(self, node: Node) -> Size {
-  if node.position >= @index.size or not @index.is_open(node.position) {
+  if node.position >= @size or not @is_open(node.position) {
     panic("this node is from another tree")
   }
 
@@ -173,17 +172,15 @@ inline fn Tree.start(self, node: Node) -> Size {
 }
 
 // Returns the position after the node's close.
-inline fn Tree.end(self, node: Node) -> Size {
-  start = @start(node)
-  if @is_species(node) { return start + 2 }
-  @index.next_at_most(start + 1, @index.depth(start))
-}
+inline fn Tree.end(self, node: Node) -> Size { @index.end(@words, @start(node)) }
+
+inline fn Tree.is_open(self, position: Size) -> Bool { word.is_open(@words, position) }
 
 inline fn Tree.opened_at(self, position: Size) -> Node? {
-  if @index.is_open(position) { Node { position } } else { none }
+  if @is_open(position) { Node { position } } else { none }
 }
 
 inline fn Tree.closed_at(self, position: Size) -> Node? {
-  if @index.is_open(position) { return none }
-  Node { position: @index.previous_at_most(position, @index.depth(position) - 1) }
+  if @is_open(position) { return none }
+  Node { position: @index.previous_at_most(@words, position, @index.depth(@words, position) - 1) }
 }

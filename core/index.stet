@@ -8,28 +8,27 @@
 //   level 1   a block of 1,024 positions   16-bit numbers, relative to the start of its group
 //   level 2   a group of 16,384 positions  Ints, as are all the levels above
 //
-// The parentheses are padded with closes to a whole group. There's always at least one, so that the
-// position after the root's close is covered too.
+// Each method takes the words that the index was made from. The index reads them as if closes
+// followed, up to a whole group, so the position after the root's close is covered too.
 
-part index_ranges
+part index_nodes, index_ranges
 
+import arrays
 import masks
 
-import ./parens { Parens }
 import ./search
 import ./word { SetBits }
 
 const fanout_log = 4
 const fanout = 1 << fanout_log
 const block_bits = 64 * fanout
-pub const group_bits = block_bits * fanout
+const group_bits = block_bits * fanout
 
 // A span's place in its row.
 type Lane = Int where 0 <= it < fanout
 
 pub type Index {
-  pub readonly size: Size,  // The number of parentheses, without the padding.
-  pub readonly words: List<u64>,
+  size: Size,  // The number of parentheses, without the padding.
   blocks: List<Block>,
   groups: List<Group>,
   upper_levels: List<List<UpperRow>>,  // From level 2 up. The last has a single row.
@@ -75,18 +74,15 @@ inline fn Summary.include(edit self, other: Summary) {
   @high = max(@high, other.high)
 }
 
-pub simd fn Index.new(parens: Parens) -> Index {
-  group_count = parens.size / group_bits + 1
-  var words = List.filled(group_count * group_bits / 64 + 1, u64(0))
-  words[..parens.words.size].copy_from(parens.words)
-
+pub simd fn Index.new(words: [u64], size: Size) -> Index {
+  group_count = size / group_bits + 1
   var blocks = List.filled(group_count * fanout, Block { summaries: [0; fanout] })
   var summaries = List.filled(group_count, Summary {}), depth = 0
   groups = List.filled_by(group_count, number => {
     var group = Group { depth }
     for lane in 0..fanout {
       block = number * fanout + lane
-      block_words = words[block * fanout..(block + 1) * fanout]
+      block_words: [u64; fanout] = arrays.filled_by(at => words.get(block * fanout + at) else 0)
       summary = blocks[block].fill(block_words, depth)
       group.set(lane, depth, summary)
       summaries[number].include(summary)
@@ -96,7 +92,7 @@ pub simd fn Index.new(parens: Parens) -> Index {
     group
   })
 
-  Index { size: parens.size, words, blocks, groups, upper_levels: upper_levels_over(summaries) }
+  Index { size, blocks, groups, upper_levels: upper_levels_over(summaries) }
 }
 
 // Records the words of a block that starts at this depth, and returns the whole block's summary.
@@ -151,21 +147,16 @@ fn upper_levels_over(take group_summaries: List<Summary>) -> List<List<UpperRow>
   }
 }
 
-// Returns the bytes that the index has on the heap, with its words.
+// Returns the bytes that the index has on the heap.
 pub fn Index.memory_size(self) -> Size {
-  word_bytes = 8 * @words.size
   block_bytes = 2 * fanout * @blocks.size
   group_bytes = (8 + 4 * 2 * fanout) * @groups.size
   upper_bytes = @upper_levels.sum(rows => 24 + 3 * 8 * fanout * rows.size)
-  word_bytes + block_bytes + group_bytes + upper_bytes
+  block_bytes + group_bytes + upper_bytes
 }
 
-pub inline fn Index.is_open(self, position: Size) -> Bool {
-  (@words[position / 64] >> (position % 64)) & 1 == 1
-}
-
-pub inline fn Index.depth(self, position: Size) -> Int {
-  @word_depth(position / 64) + word.depth_at(@words[position / 64], position % 64)
+pub inline fn Index.depth(self, words: [u64], position: Size) -> Int {
+  @word_depth(position / 64) + word.depth_at(words[position / 64], position % 64)
 }
 
 inline fn Index.word_depth(self, number: Size) -> Int {
@@ -177,10 +168,8 @@ inline fn Index.block_depth(self, number: Size) -> Int {
   group.depth + group.depths[number % fanout]
 }
 
-pub inline fn Index.opens_before(self, position: Size) -> Size { (position + @depth(position)) / 2 }
-
 // Returns the position of the open that has `number` opens before it.
-pub simd fn Index.nth_open(self, number: Size) -> Size {
+pub simd fn Index.nth_open(self, words: [u64], number: Size) -> Size {
   require number < @size / 2
 
   // A span has at most `number` opens before it if its position plus its depth is at most this.
@@ -196,15 +185,15 @@ pub simd fn Index.nth_open(self, number: Size) -> Size {
   in_block = u16(number - (block * block_bits + @block_depth(block)) / 2)
   lane = last_set_bit(masks.bitmask_x16(each_lane => row.opens_before(each_lane) <= in_block))
   span = block * fanout + lane
-  span * 64 + word.nth_set_bit(@words[span], in_block - row.opens_before(lane))
+  span * 64 + word.nth_set_bit(words[span], in_block - row.opens_before(lane))
 }
 
 // Returns the first position from `start` on whose depth is at most `limit`. There always is one,
 // since the depth is 0 after the root's close.
-pub simd fn Index.next_at_most(self, start: Size, limit: Size) -> Size {
+pub simd fn Index.next_at_most(self, words: [u64], start: Size, limit: Size) -> Size {
   require start <= @size
 
-  nearby = @offsets_at_most(start / 64, limit) >> (start % 64)
+  nearby = @offsets_at_most(words, start / 64, limit) >> (start % 64)
   if nearby != 0 { return start + nearby.trailing_zeros() }
 
   var level = 0, span = start / 64
@@ -222,15 +211,15 @@ pub simd fn Index.next_at_most(self, start: Size, limit: Size) -> Size {
     span = span * fanout + @lanes_at_most(below, span, limit).trailing_zeros()
   }
 
-  span * 64 + @offsets_at_most(span, limit).trailing_zeros()
+  span * 64 + @offsets_at_most(words, span, limit).trailing_zeros()
 }
 
 // Returns the last position up to and including `start` whose depth is at most `limit`. There
 // always is one, since the depth is 0 at the root's open.
-pub simd fn Index.previous_at_most(self, start: Size, limit: Size) -> Size {
+pub simd fn Index.previous_at_most(self, words: [u64], start: Size, limit: Size) -> Size {
   require start <= @size
 
-  nearby = @offsets_at_most(start / 64, limit) <<% (63 - start % 64)
+  nearby = @offsets_at_most(words, start / 64, limit) <<% (63 - start % 64)
   if nearby != 0 { return start - nearby.leading_zeros() }
 
   var level = 0, span = start / 64
@@ -248,14 +237,14 @@ pub simd fn Index.previous_at_most(self, start: Size, limit: Size) -> Size {
     span = span * fanout + last_set_bit(@lanes_at_most(below, span, limit))
   }
 
-  span * 64 + last_set_bit(@offsets_at_most(span, limit))
+  span * 64 + last_set_bit(@offsets_at_most(words, span, limit))
 }
 
 inline fn last_set_bit(mask: u64) -> Int { 63 - mask.leading_zeros() }
 
 // Returns a mask of the positions in a word whose depth is at most `limit`.
-inline fn Index.offsets_at_most(self, number: Size, limit: Int) -> u64 {
-  word.offsets_at_most(@words[number], limit - @word_depth(number))
+inline fn Index.offsets_at_most(self, words: [u64], number: Size, limit: Int) -> u64 {
+  word.offsets_at_most(words[number], limit - @word_depth(number))
 }
 
 // Returns a mask of the spans in a row that have a depth of at most `limit`.

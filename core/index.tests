@@ -2,6 +2,13 @@ import random
 
 import /tests/shapes { Shape }
 
+import ./parens { Parens }
+
+fn indexed(text: Str) -> (List<u64>, Index) {
+  words = Parens.parse(text).into_padded_words()
+  (words, Index(words, text.size))
+}
+
 // Returns the depth at each position of the text, and at its end.
 fn plain_depths(text: Str) -> List<Int> {
   var depths: List<Int> = [0]
@@ -16,35 +23,35 @@ fn plain_depths(text: Str) -> List<Int> {
 test "searches agree with scanning the depths" {
   text = shapes.text_of(each(Shape.all), each(1, 31, 32, 33, 511, 512, 513, 8191, 8192, 20_000))
   depths = plain_depths(text)
-  index = Index(Parens.parse(text))
+  (words, index) = indexed(text)
   var rng = random.new(1)
   for start in [0, text.size] + List.filled_by(20, _ => rng.below(text.size)) {
-    expect index.depth(start) == depths[start]
+    expect index.depth(words, start) == depths[start]
     for limit in [0, rng.below(depths[start] + 1), max(depths[start] - 1, 0), 100_000] {
-      expect index.next_at_most(start, limit) - start
+      expect index.next_at_most(words, start, limit) - start
         == depths[start..].find_where(depth => depth <= limit)
-      expect index.previous_at_most(start, limit)
+      expect index.previous_at_most(words, start, limit)
         == depths[..start + 1].find_last_where(depth => depth <= limit)
     }
   }
 }
 
 test "a search crosses the rows of an upper level" {
-  index = Index(Parens.parse(shapes.text_of(:chain, 300_000)))
+  (words, index) = indexed(shapes.text_of(:chain, 300_000))
   expect index.upper_levels.map(rows => rows.size) == [3, 1]
   for depth in 0..300_000 by 997 {
-    expect index.next_at_most(depth + 1, depth) == 600_000 - depth
-    expect index.previous_at_most(599_999 - depth, depth) == depth
+    expect index.next_at_most(words, depth + 1, depth) == 600_000 - depth
+    expect index.previous_at_most(words, 599_999 - depth, depth) == depth
   }
 }
 
 test "the lowest and highest depths in a range agree with scanning it" {
   text = shapes.text_of(each(Shape.all), 20_000)
   depths = plain_depths(text)
-  index = Index(Parens.parse(text))
+  (words, index) = indexed(text)
   for (start, end) in ranges_in(text.size) {
-    expect index.lowest(start, end) == depths[start..end].min()
-    expect index.highest(start, end) == depths[start..end].max()
+    expect index.lowest(words, start, end) == depths[start..end].min()
+    expect index.highest(words, start, end) == depths[start..end].max()
   }
 }
 
@@ -56,7 +63,7 @@ fn ranges_in(size: Size) -> List<(Int, Int)> {
 
 // Such a group has the lowest and highest depths that can be stored relative to a group's start.
 test "a search passes over a group that's all closes or all opens" {
-  index = Index(Parens.parse(shapes.text_of(:chain, 3 * group_bits)))
-  expect index.next_at_most(3 * group_bits, 0) == 6 * group_bits
-  expect index.previous_at_most(3 * group_bits - 1, 0) == 0
+  (words, index) = indexed(shapes.text_of(:chain, 3 * group_bits))
+  expect index.next_at_most(words, 3 * group_bits, 0) == 6 * group_bits
+  expect index.previous_at_most(words, 3 * group_bits - 1, 0) == 0
 }

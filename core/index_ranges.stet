@@ -43,14 +43,14 @@ inline fn Run.has(self, lane: Lane) -> Bool {
 }
 
 // Returns the lowest depth at the positions `start..end`.
-pub simd fn Index.lowest(self, start: Size, end: Size) -> Int {
+pub simd fn Index.lowest(self, words: [u64], start: Size, end: Size) -> Int {
   require start < end <= @size
 
   var low = Int.max_value()
   for piece in Pieces { start, end } {
     low = min(low, match piece {
       :bits(part) =>
-        @word_depth(part.number) + word.lowest(@words[part.number], part.first, part.last)
+        @word_depth(part.number) + word.lowest(words[part.number], part.first, part.last)
       :spans(run) => @lowest_in_run(run)
     })
   }
@@ -88,29 +88,29 @@ inline fn Run.narrow_minimum(self, value_in: fn(Lane) -> i16) -> i16 {
 }
 
 // Returns the highest depth at the positions `start..end`.
-pub simd fn Index.highest(self, start: Size, end: Size) -> Int {
+pub simd fn Index.highest(self, words: [u64], start: Size, end: Size) -> Int {
   require start < end <= @size
 
   var high = Int.min_value()
   for piece in Pieces { start, end } {
     high = max(high, match piece {
-      :bits(part) => @highest_in_word(part)
-      :spans(run) => @highest_in_run(run)
+      :bits(part) => @highest_in_word(words, part)
+      :spans(run) => @highest_in_run(words, run)
     })
   }
 
   high
 }
 
-inline fn Index.highest_in_word(self, part: WordPart) -> Int {
-  @word_depth(part.number) + word.highest(@words[part.number], part.first, part.last)
+inline fn Index.highest_in_word(self, words: [u64], part: WordPart) -> Int {
+  @word_depth(part.number) + word.highest(words[part.number], part.first, part.last)
 }
 
-inline fn Index.highest_in_run(self, run: Run) -> Int {
+inline fn Index.highest_in_run(self, words: [u64], run: Run) -> Int {
   var high = Int.min_value()
   for lane in run.first..=run.last {
     high = max(high, match run.level {
-      0 => @highest_in_word(WordPart { number: run.row * fanout + lane, first: 0, last: 63 })
+      0 => @highest_in_word(words, WordPart { number: run.row * fanout + lane, first: 0, last: 63 })
       1 => @groups[run.row].depth + @groups[run.row].highs[lane]
       else => @upper_levels[run.level - 2][run.row].highs[lane]
     })
@@ -120,16 +120,17 @@ inline fn Index.highest_in_run(self, run: Run) -> Int {
 }
 
 // Returns how many of the positions `start..end` are at this depth. None of them may be lower.
-pub simd fn Index.count_at(self, start: Size, end: Size, depth: Size) -> Size {
+pub simd fn Index.count_at(self, words: [u64], start: Size, end: Size, depth: Size) -> Size {
   require start <= end <= @size
 
   var count = 0
   for piece in Pieces { start, end } {
     match piece {
-      :bits(part) => count += (@offsets_at_most(part.number, depth) & part.mask()).count_ones()
+      :bits(part) =>
+        count += (@offsets_at_most(words, part.number, depth) & part.mask()).count_ones()
       :spans(run) => {
         for lane in SetBits { mask: @lanes_at_most(run.level, run.row, depth) & run.mask() } {
-          count += @low_count(run.level, run.row * fanout + lane, depth)
+          count += @low_count(words, run.level, run.row * fanout + lane, depth)
         }
       }
     }
@@ -139,25 +140,36 @@ pub simd fn Index.count_at(self, start: Size, end: Size, depth: Size) -> Size {
 }
 
 // Of the positions that `count_at` counts, returns the one that has `number` others before it.
-pub simd fn Index.nth_at(self, start: Size, end: Size, depth: Size, number: Size) -> Size? {
+pub simd fn Index.nth_at(
+  self,
+  words: [u64],
+  start: Size,
+  end: Size,
+  depth: Size,
+  number: Size,
+) -> Size? {
   require start <= end <= @size
 
   var left = number
   for piece in Pieces { start, end } {
     match piece {
       :bits(part) => {
-        offsets = @offsets_at_most(part.number, depth) & part.mask()
+        offsets = @offsets_at_most(words, part.number, depth) & part.mask()
         if left < offsets.count_ones() { return part.number * 64 + word.nth_set_bit(offsets, left) }
         left -= offsets.count_ones()
       }
       :spans(run) => {
-        var span = @skip_lows(run, depth, edit left) else continue
+        var span = @skip_lows(words, run, depth, edit left) else continue
         for level in reverse 0..run.level {
-          span = @skip_lows(Run { level, row: span, first: 0, last: fanout - 1 }, depth, edit left)
-            else panic("a span's count is the sum of its row's")
+          span = @skip_lows(
+            words,
+            Run { level, row: span, first: 0, last: fanout - 1 },
+            depth,
+            edit left,
+          ) else panic("a span's count is the sum of its row's")
         }
 
-        return span * 64 + word.nth_set_bit(@offsets_at_most(span, depth), left)
+        return span * 64 + word.nth_set_bit(@offsets_at_most(words, span, depth), left)
       }
     }
   }
@@ -167,10 +179,10 @@ pub simd fn Index.nth_at(self, start: Size, end: Size, depth: Size, number: Size
 
 // Skips spans for as long as that skips at most `left` positions at this depth, and takes those
 // off `left`. Returns the span where it stopped, or none if it skipped them all.
-inline fn Index.skip_lows(self, run: Run, depth: Size, edit left: Size) -> Size? {
+inline fn Index.skip_lows(self, words: [u64], run: Run, depth: Size, edit left: Size) -> Size? {
   for lane in SetBits { mask: @lanes_at_most(run.level, run.row, depth) & run.mask() } {
     span = run.row * fanout + lane
-    count = @low_count(run.level, span, depth)
+    count = @low_count(words, run.level, span, depth)
     if left < count { return span }
     left -= count
   }
@@ -179,9 +191,9 @@ inline fn Index.skip_lows(self, run: Run, depth: Size, edit left: Size) -> Size?
 }
 
 // Returns how many positions of a span are at its lowest depth, which is `low`.
-inline fn Index.low_count(self, level: Size, span: Size, low: Size) -> Size {
+inline fn Index.low_count(self, words: [u64], level: Size, span: Size, low: Size) -> Size {
   match level {
-    0 => @offsets_at_most(span, low).count_ones()
+    0 => @offsets_at_most(words, span, low).count_ones()
     1 => @groups[span / fanout].low_counts[span % fanout]
     else => @upper_levels[level - 2][span / fanout].low_counts[span % fanout]
   }

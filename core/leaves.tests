@@ -1,8 +1,7 @@
-import ./index { Index }
 import ./parens { Parens }
 
 fn expect_plain_leaves(text: Str) {
-  words = Index(Parens.parse(text)).words
+  words = Parens.parse(text).into_padded_words()
   leaves = Leaves(words)
   var count = 0
   for position, byte in text.bytes {

@@ -44,6 +44,17 @@ pub fn Parens.is_open(self, position: Size) -> Bool {
   (@words[position / 64] >> (position % 64)) & 1 == 1
 }
 
+// Returns the words with closes after them. Those fill the pair of words that has the position
+// after the last parenthesis, and one word more, so that a query can always read ahead.
+pub fn Parens.into_padded_words(take self) -> List<u64> {
+  padded_size = 2 * (@size / 128 + 1) + 1
+  var words = take @words
+  words.reserve_exact(padded_size - words.size)
+  words.grow_to(padded_size, 0)
+  words.shrink_to_fit()
+  words
+}
+
 // Fails unless the first parenthesis opens a root and the last one closes it.
 pub fn Parens.check_is_tree(self) fails Refusal {
   tested claim succeeds == @is_tree()

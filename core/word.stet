@@ -11,6 +11,10 @@ import masks
 
 pub type Offset = Int where 0 <= it < 64
 
+pub inline fn is_open(words: [u64], position: Size) -> Bool {
+  (words[position / 64] >> (position % 64)) & 1 == 1
+}
+
 // Returns a mask of the bits before an offset.
 pub inline fn bits_before(offset: Offset) -> u64 { (u64(1) << offset) - 1 }
 
