@@ -1,5 +1,6 @@
 import random
 
+import /tests/plain
 import /tests/shapes { Shape }
 
 import ./parens { Parens }
@@ -9,20 +10,10 @@ fn indexed(text: Str) -> (List<u64>, Index) {
   (words, Index(words, text.size))
 }
 
-// Returns the depth at each position of the text, and at its end.
-fn plain_depths(text: Str) -> List<Int> {
-  var depths: List<Int> = [0]
-  for position, byte in text.bytes {
-    depths.push(depths[position] + if byte == '(' { 1 } else { -1 })
-  }
-
-  depths
-}
-
 // The sizes end a tree just before, at and after the edge of a word, a block and a group.
 test "searches agree with scanning the depths" {
   text = shapes.text_of(each(Shape.all), each(1, 31, 32, 33, 511, 512, 513, 8191, 8192, 20_000))
-  depths = plain_depths(text)
+  depths = plain.depths(text)
   (words, index) = indexed(text)
   var rng = random.new(1)
   for start in [0, text.size] + List.filled_by(20, _ => rng.below(text.size)) {
@@ -47,7 +38,7 @@ test "a search crosses the rows of an upper level" {
 
 test "the lowest and highest depths in a range agree with scanning it" {
   text = shapes.text_of(each(Shape.all), 20_000)
-  depths = plain_depths(text)
+  depths = plain.depths(text)
   (words, index) = indexed(text)
   for (start, end) in ranges_in(text.size) {
     expect index.lowest(words, start, end) == depths[start..end].min()

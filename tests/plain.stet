@@ -97,3 +97,13 @@ pub fn PlainTree.common_ancestor(self, a: Int, b: Int) -> Int {
 
   deeper
 }
+
+// Returns the depth at each position of the text, and at its end.
+pub fn depths(text: Str) -> List<Int> {
+  var all: List<Int> = [0]
+  for position, byte in text.bytes {
+    all.push(all[position] + if byte == '(' { 1 } else { -1 })
+  }
+
+  all
+}
