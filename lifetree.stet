@@ -8,7 +8,7 @@
 
 pub module
 
-import ./core/index { Index }
+import ./core/any_index { AnyIndex }
 import ./core/leaves { Leaves }
 import ./core/parens { Parens }
 import ./core/refusal
@@ -23,7 +23,7 @@ pub type Tree {
   size: Size,  // The number of parentheses.
   words: List<u64>,
   leaves: Leaves,
-  index: Index,
+  index: AnyIndex,
 }
 
 // Refers to a node of the tree that it came from, or of a copy of that tree. Given to another tree,
@@ -61,7 +61,8 @@ fn Tree.of(take parens: Parens) -> Tree fails Refusal {
   parens.check_is_tree()
   size = parens.size
   words = parens.into_padded_words()
-  Tree { size, leaves: Leaves(words), index: Index(words, size), words }
+  leaves = Leaves(words)
+  Tree { index: AnyIndex.of(words, size, leaves), size, words, leaves }
 }
 
 // Returns the shape at two bits per node, with a header and a checksum.
@@ -87,13 +88,13 @@ pub fn Tree.node_count(self) -> Size { @size / 2 }
 pub fn Tree.root(self) -> Node { Node { position: 0 } }
 
 // Returns the node that has this number in preorder.
-pub fn Tree.node(self, number: Size) -> Node {
+pub simd fn Tree.node(self, number: Size) -> Node {
   require number < @node_count()
 
   Node { position: @index.nth_open(@words, number) }
 }
 
-pub fn Tree.node_number(self, node: Node) -> Size { (node.position + @depth(node)) / 2 }
+pub simd fn Tree.node_number(self, node: Node) -> Size { (node.position + @depth(node)) / 2 }
 
 pub fn Tree.species_count(self) -> Size { @leaves.count }
 
@@ -105,17 +106,15 @@ pub simd fn Tree.species(self, number: Size) -> Node {
 }
 
 // Returns none if the node has children.
-pub fn Tree.species_number(self, node: Node) -> Size? {
+pub simd fn Tree.species_number(self, node: Node) -> Size? {
   if @is_species(node) { @leaves.before(@words, node.position) } else { none }
 }
 
 pub fn Tree.is_species(self, node: Node) -> Bool { not @is_open(@start(node) + 1) }
 
 // Returns how many species are at or below the node.
-pub fn Tree.clade_size(self, node: Node) -> Size {
-  if @is_species(node) { return 1 }
-  (first, end) = @species_range(node)
-  end - first
+pub simd fn Tree.clade_size(self, node: Node) -> Size {
+  @index.clade_size(@words, @leaves, @start(node))
 }
 
 // Returns `(first, end)`, where the species at or below the node have the numbers `first..end`.
@@ -124,20 +123,20 @@ pub simd fn Tree.species_range(self, node: Node) -> (Size, Size) {
 }
 
 // Returns the number of steps from the root down to the node.
-pub fn Tree.depth(self, node: Node) -> Size { @index.depth(@words, @start(node)) }
+pub simd fn Tree.depth(self, node: Node) -> Size { @index.depth(@words, @start(node)) }
 
 // Returns the number of steps from the node down to its furthest species.
 pub fn Tree.height(self, node: Node) -> Size { @index.height(@words, @start(node)) }
 
-pub fn Tree.parent(self, node: Node) -> Node? {
+pub simd fn Tree.parent(self, node: Node) -> Node? {
   start = @start(node)
   if start == 0 { return none }
-  Node { position: @index.previous_at_most(@words, start - 1, @index.depth(@words, start) - 1) }
+  Node { position: @index.enclosing(@words, start) }
 }
 
 pub fn Tree.first_child(self, node: Node) -> Node? { @opened_at(@start(node) + 1) }
 
-pub fn Tree.last_child(self, node: Node) -> Node? { @closed_at(@end(node) - 2) }
+pub simd fn Tree.last_child(self, node: Node) -> Node? { @closed_at(@end(node) - 2) }
 
 pub fn Tree.child_count(self, node: Node) -> Size { @index.child_count(@words, @start(node)) }
 
@@ -147,15 +146,15 @@ pub fn Tree.child(self, node: Node, number: Size) -> Node? {
   Node { position: try @index.child(@words, @start(node), number) }
 }
 
-pub fn Tree.next_sibling(self, node: Node) -> Node? { @opened_at(@end(node)) }
+pub simd fn Tree.next_sibling(self, node: Node) -> Node? { @opened_at(@end(node)) }
 
-pub fn Tree.previous_sibling(self, node: Node) -> Node? {
+pub simd fn Tree.previous_sibling(self, node: Node) -> Node? {
   start = @start(node)
   if start == 0 { none } else { @closed_at(start - 1) }
 }
 
 // Returns the most recent common ancestor: the deepest node that has both of these at or below it.
-pub fn Tree.common_ancestor(self, a: Node, b: Node) -> Node {
+pub simd fn Tree.common_ancestor(self, a: Node, b: Node) -> Node {
   left = min(@start(a), @start(b))
   right = max(a.position, b.position)
   if left == right { return a }
@@ -182,5 +181,5 @@ inline fn Tree.opened_at(self, position: Size) -> Node? {
 
 inline fn Tree.closed_at(self, position: Size) -> Node? {
   if @is_open(position) { return none }
-  Node { position: @index.previous_at_most(@words, position, @index.depth(@words, position) - 1) }
+  Node { position: @index.enclosing(@words, position) }
 }

@@ -16,6 +16,7 @@ part index_nodes, index_ranges
 import arrays
 import masks
 
+import ./leaves { Leaves }
 import ./search
 import ./word { SetBits }
 

@@ -61,6 +61,11 @@ pub inline fn Leaves.before(self, words: [u64], position: Size) -> Size {
   base + (@wrapped_before(words, position) -% u16.wrap(base))
 }
 
+// Returns the number of leaves at the positions `start..end`, which has to be under 2^16.
+pub inline fn Leaves.between_nearby(self, words: [u64], start: Size, end: Size) -> Size {
+  @wrapped_before(words, end) -% @wrapped_before(words, start)
+}
+
 // Counts from the nearer end of the pair, so that it only has to look at one word.
 inline fn Leaves.wrapped_before(self, words: [u64], position: Size) -> u16 {
   number = position / 64

@@ -45,6 +45,30 @@ test "each shape, with several rows of groups" {
   expect difference_in(shapes.text_of(each(Shape.all), 300_000), stride: 1009) is none
 }
 
+// A shallow tree gets an index of its own, so the general one only sees these shapes further down.
+fn deepened(text: Str) -> Text { "(".repeat(200) + text + ")".repeat(200) }
+
+test "every tree of up to eight nodes, deep down" {
+  trees = forests(each(0..8)).map(children => "({children})")
+  expect difference_in(deepened(trees.join(""))) is none
+}
+
+test "the shallow shapes, deep down" {
+  (nodes, stride) = each((511, 1), (8191, 1), (8192, 1), (8193, 1), (300_000, 1009))
+  text = shapes.text_of(each(Shape.star, Shape.shallow), nodes - 200)
+  expect difference_in(deepened(text), stride) is none
+}
+
+test "a tree around the depth where the index changes" {
+  expect difference_in(
+    "(" + "()".repeat(each(0, 1, 31)) + shapes.text_of(:chain, each(189..224)) + ")"
+  ) is none
+}
+
+test "a made-up tree with many large clades" {
+  expect difference_in(lifetree.sample(40_000).parentheses(), stride: 7) is none
+}
+
 test "any runs of opens and closes" (runs: List<(u8, u8)>) {
   var text = "(", depth = 0
   for (opens, wanted_closes) in runs {

@@ -1,0 +1,83 @@
+// Chooses between the two indexes, which give the same answers. The shallow one is several times
+// faster, and the general one can hold any tree.
+
+import ./index { Index }
+import ./leaves { Leaves }
+import ./shallow { ShallowIndex }
+
+pub type AnyIndex = shallow(ShallowIndex) | general(Index)
+
+pub fn AnyIndex.of(words: [u64], size: Size, leaves: Leaves) -> AnyIndex {
+  index = ShallowIndex.of(words, size, leaves) else return :general(Index(words, size))
+  :shallow(index)
+}
+
+pub fn AnyIndex.memory_size(self) -> Size {
+  match self {
+    :shallow(index) => index.memory_size()
+    :general(index) => index.memory_size()
+  }
+}
+
+pub inline fn AnyIndex.nth_open(self, words: [u64], number: Size) -> Size {
+  match self {
+    :shallow(index) => index.nth_open(words, number)
+    :general(index) => index.nth_open(words, number)
+  }
+}
+
+pub inline fn AnyIndex.depth(self, words: [u64], position: Size) -> Size {
+  match self {
+    :shallow(index) => index.depth(words, position)
+    :general(index) => index.depth(words, position)
+  }
+}
+
+pub inline fn AnyIndex.end(self, words: [u64], start: Size) -> Size {
+  match self {
+    :shallow(index) => index.end(words, start)
+    :general(index) => index.end(words, start)
+  }
+}
+
+pub inline fn AnyIndex.enclosing(self, words: [u64], position: Size) -> Size {
+  match self {
+    :shallow(index) => index.enclosing(words, position)
+    :general(index) => index.enclosing(words, position)
+  }
+}
+
+pub inline fn AnyIndex.common_ancestor(self, words: [u64], left: Size, right: Size) -> Size {
+  match self {
+    :shallow(index) => index.common_ancestor(words, left, right)
+    :general(index) => index.common_ancestor(words, left, right)
+  }
+}
+
+pub inline fn AnyIndex.clade_size(self, words: [u64], leaves: Leaves, start: Size) -> Size {
+  match self {
+    :shallow(index) => index.clade_size(words, leaves, start)
+    :general(index) => index.clade_size(words, leaves, start)
+  }
+}
+
+pub inline fn AnyIndex.height(self, words: [u64], start: Size) -> Size {
+  match self {
+    :shallow(index) => index.height(words, start)
+    :general(index) => index.height(words, start)
+  }
+}
+
+pub inline fn AnyIndex.child_count(self, words: [u64], start: Size) -> Size {
+  match self {
+    :shallow(index) => index.child_count(words, start)
+    :general(index) => index.child_count(words, start)
+  }
+}
+
+pub inline fn AnyIndex.child(self, words: [u64], start: Size, number: Size) -> Size? {
+  match self {
+    :shallow(index) => index.child(words, start, number)
+    :general(index) => index.child(words, start, number)
+  }
+}

@@ -1,0 +1,72 @@
+import sim
+
+import ./index { Index }
+import ./parens { Parens }
+
+// Returns a tree of roughly this many nodes, which mixes chains and wide nodes at every size.
+fn any_tree(nodes: Size, levels: Size) -> Text {
+  if nodes <= 1 { return "()" }
+  var inside = "", left = nodes - 1
+  while left > 0 {
+    share = 1 + Sim.below(left)
+    copies = 1 + Sim.below(sim.one_of([1, 3, share]))
+    inside.add(
+      if levels == 0 {
+        "()".repeat(share)
+      } else {
+        any_tree(share / copies, Sim.below(levels)).repeat(copies)
+      }
+    )
+    left -= share
+  }
+
+  stem = sim.one_of([1, 1, 1, 4])
+  "(".repeat(stem) + inside + ")".repeat(stem)
+}
+
+// Returns false if the tree has no shallow index.
+fn expect_general_answers(text: Str, stride: Size) -> Bool {
+  words = Parens.parse(text).into_padded_words()
+  (leaves, general) = (Leaves(words), Index(words, text.size))
+  index = ShallowIndex.of(words, text.size, leaves) else return false
+
+  nodes = text.size / 2
+  some_starts = List.filled_by(nodes.ceil_div(stride), step => index.nth_open(words, step * stride))
+  for turn, start in index.large.clades.map(clade => Int(clade.start)) + some_starts {
+    end = general.end(words, start)
+    expect index.end(words, start) == end and index.enclosing(words, end - 1) == start
+    expect start == 0 or index.enclosing(words, start) == general.enclosing(words, start)
+    expect index.height(words, start) == general.height(words, start)
+    expect index.clade_size(words, leaves, start) == general.clade_size(words, leaves, start)
+
+    children = general.child_count(words, start)
+    expect index.child_count(words, start) == children
+    for number in [0, 3, 4, children / 2, max(children - 1, 0), children, 1 << 56] {
+      expect index.child(words, start, number) == general.child(words, start, number)
+    }
+
+    other = general.nth_open(words, (start / 2 + (1 << (turn % 17))) % nodes)
+    (left, right) = (min(start, other), max(start, other))
+    expect left == right
+      or index.common_ancestor(words, left, right) == general.common_ancestor(words, left, right)
+  }
+
+  true
+}
+
+test "a generated tree gets the general index's answers" (scale: u8) {
+  _ = expect_general_answers(any_tree(Sim.below(400 * Int(scale) + 1), 5), stride: 499)
+}
+
+test "wide nodes, one inside another, have their own milestones" {
+  row = "()".repeat(15_000)
+  expect expect_general_answers("({row}({row}({row}){row})(){row})", stride: 97)
+}
+
+test "each child of a wide node is found by its number" {
+  text = "(" + "(()())".repeat(6000) + ")"
+  words = Parens.parse(text).into_padded_words()
+  index = ShallowIndex.of(words, text.size, Leaves(words)) else panic("the tree is shallow")
+  expect not index.milestones.is_empty()
+  for number in 0..6000 { expect index.child(words, 0, number) == 1 + 6 * number }
+}
