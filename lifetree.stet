@@ -99,7 +99,7 @@ pub simd fn Tree.node_number(self, node: Node) -> Size { (node.position + @depth
 pub fn Tree.species_count(self) -> Size { @leaves.count }
 
 // Returns the species that has this number, counting from 0 at the left.
-pub simd fn Tree.species(self, number: Size) -> Node {
+pub fn Tree.species(self, number: Size) -> Node {
   require number < @species_count()
 
   Node { position: @leaves.nth(@words, number) }

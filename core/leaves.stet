@@ -12,32 +12,32 @@ import ./search
 import ./word
 
 const stretch_pairs = 512
-const sample_spacing_log = 12
+const sample_spacing_log = 11
 const sample_spacing = 1 << sample_spacing_log
 const window_pairs = 32
-
-// The number of a pair of words.
-type Pair = Int where 0 <= it <= 1 << 50
 
 pub type Leaves {
   pub readonly count: Size,
   before_pair: List<u16>,  // It ends with a window of padding, which repeats the total.
   before_stretch: List<Size>,
-  samples: List<Pair>,  // Where every 4,096th leaf is.
+  samples: List<Size>,  // The position of every 2,048th leaf.
 }
 
 pub simd fn Leaves.new(words: [u64]) -> Leaves {
   pair_count = (words.size - 1) / 2
   var before_pair = List.filled(pair_count + window_pairs, u16(0))
   var before_stretch = List<Size>.filled(pair_count.ceil_div(stretch_pairs), 0)
-  var samples = List<Pair>(), count = 0, last_pair = 0
+  var samples = List<Size>(), count = 0, last_pair = 0
   for pair in 0..pair_count {
     if pair % stretch_pairs == 0 { before_stretch[pair / stretch_pairs] = count }
     before_pair[pair] = u16.wrap(count)
     found = leaves_in(words, 2 * pair).count_ones() + leaves_in(words, 2 * pair + 1).count_ones()
     count += found
     if found > 0 { last_pair = pair }
-    if count > samples.size * sample_spacing { samples.push(pair) }
+    wanted = samples.size * sample_spacing
+    if wanted < count {
+      samples.push(nth_in_pair(words, pair, u16(wanted - (count - found))))
+    }
   }
 
   before_pair[pair_count..].fill(u16.wrap(count))
@@ -46,7 +46,7 @@ pub simd fn Leaves.new(words: [u64]) -> Leaves {
   // few.
   last_sample = samples.last() else panic("a tree has a leaf")
   leaves_left = (count - 1) % sample_spacing + 1
-  samples.push(last_sample + (last_pair - last_sample) * sample_spacing / leaves_left)
+  samples.push(last_sample + (128 * last_pair + 127 - last_sample) * sample_spacing / leaves_left)
   samples.shrink_to_fit()
   Leaves { count, before_pair, before_stretch, samples }
 }
@@ -75,36 +75,56 @@ inline fn Leaves.wrapped_before(self, words: [u64], position: Size) -> u16 {
 }
 
 // Returns the position of the leaf that has `number` leaves before it.
-pub inline fn Leaves.nth(self, words: [u64], number: Size) -> Size {
+pub simd fn Leaves.nth(self, words: [u64], number: Size) -> Size {
   require number < @count
 
-  pair = @pair_with(words, number)
-  (second, first) = (leaves_in(words, 2 * pair + 1), leaves_in(words, 2 * pair))
-  in_pair = Int(u16.wrap(number) -% @before_pair[pair])
-  in_second = in_pair - first.count_ones()
-  leaves = if in_second >= 0 { second } else { first }
-  in_word = if in_second >= 0 { in_second } else { in_pair }
-  128 * pair + 64 * Int(in_second >= 0) + word.nth_set_bit(leaves, in_word)
+  // The leaf is usually in one of the two pairs that meet nearest to the guess.
+  guess = @guess(number)
+  words.prefetch(guess >> 6)
+  middle = (guess + 64) >> 7
+  if 0 < middle < @before_pair.size - 1 {
+    wanted = u16.wrap(number)
+    (low, high) = (@before_pair[middle - 1], @before_pair[middle + 1])
+    if wanted -% low < high -% low {
+      (past_low, past_middle) = (wanted -% low, wanted -% @before_pair[middle])
+      return nth_in_pair(words, middle - Int(past_low < past_middle), min(past_low, past_middle))
+    }
+  }
+
+  @search_for(words, number)
 }
 
-// Guesses that the leaves between two samples are evenly spread, and looks in a window around that.
-// Only nodes that have a single child, or a steep change of depth, can put the guess further out.
-inline fn Leaves.pair_with(self, words: [u64], number: Size) -> Pair {
+// Guesses a leaf's position, as if those between two samples were evenly spread.
+inline fn Leaves.guess(self, number: Size) -> Int {
   (high, low) = (@samples[number / sample_spacing + 1], @samples[number / sample_spacing])
-  guess = low + (((high - low) * (number % sample_spacing)) >> sample_spacing_log)
-  words.prefetch(2 * guess)
+  low + (((high - low) * (number % sample_spacing)) >> sample_spacing_log)
+}
 
-  first = max(guess - window_pairs / 2, 0)
+// Looks in a window around the guess, and failing that, everywhere between the two samples.
+simd fn Leaves.search_for(self, words: [u64], number: Size) -> Size {
+  hint.no_inline()
+  first = max(@guess(number) / 128 - window_pairs / 2, 0)
   window = @before_pair[first..first + window_pairs]
   reached = masks.bitmask_x32(lane => is_at_most(window[lane], number)).count_ones()
-  if 0 < reached < window_pairs { first + reached - 1 } else { @search_for_pair(number) }
+  var pair = first + reached - 1
+  if reached == 0 or reached == window_pairs {
+    low = @samples[number / sample_spacing] / 128
+    end = min(@samples[number / sample_spacing + 1] / 128 + 1, @before_pair.size)
+    pair = low + search.last_where(end - low, step => is_at_most(@before_pair[low + step], number))
+  }
+
+  nth_in_pair(words, pair, u16.wrap(number) -% @before_pair[pair])
 }
 
-fn Leaves.search_for_pair(self, number: Size) -> Pair {
-  hint.no_inline()
-  low = @samples[number / sample_spacing]
-  end = min(@samples[number / sample_spacing + 1] + 1, @before_pair.size)
-  low + search.last_where(end - low, step => is_at_most(@before_pair[low + step], number))
+// Returns the position of the leaf that has `number` of the pair's leaves before it.
+inline fn nth_in_pair(words: [u64], pair: Int, number: u16) -> Size {
+  // An open that ends the pair is taken for a leaf. If it isn't one, it's never asked for.
+  second = words[2 * pair + 1] & ~(words[2 * pair + 1] >> 1)
+  first = leaves_in(words, 2 * pair)
+  in_second = number - first.count_ones()
+  leaves = if in_second >= 0 { second } else { first }
+  in_word = if in_second >= 0 { in_second } else { Int(number) }
+  64 * (2 * pair + 1 + (in_second >> 63)) + word.nth_set_bit(leaves, in_word)
 }
 
 // The true count has to be within 2^15 of `number`, as it is anywhere near its two samples.
