@@ -14,7 +14,7 @@ import ./core/parens { Parens }
 import ./core/refusal
 import ./core/sampling
 import ./core/saved
-import ./core/word
+import ./core/word { Place }
 
 pub type Refusal = refusal.Refusal
 
@@ -28,7 +28,7 @@ pub type Tree {
 
 // Refers to a node of the tree that it came from, or of a copy of that tree. Given to another tree,
 // it panics or refers to some other node. Nodes compare in preorder.
-pub type Node { position: Size }
+pub type Node { place: Place }
 
 pub Node is Equal, Ordered
 
@@ -85,101 +85,105 @@ pub fn Tree.memory_size(self) -> Size {
 
 pub fn Tree.node_count(self) -> Size { @size / 2 }
 
-pub fn Tree.root(self) -> Node { Node { position: 0 } }
+pub fn Tree.root(self) -> Node { Node { place: Place.at(0) } }
 
 // Returns the node that has this number in preorder.
-pub simd fn Tree.node(self, number: Size) -> Node {
+pub inline fn Tree.node(self, number: Size) -> Node {
   require number < @node_count()
 
-  Node { position: @index.nth_open(@words, number) }
+  Node { place: @index.nth_open(@words, number) }
 }
 
-pub simd fn Tree.node_number(self, node: Node) -> Size { (node.position + @depth(node)) / 2 }
+pub inline fn Tree.node_number(self, node: Node) -> Size {
+  (node.place.position() + @depth(node)) >> 1
+}
 
 pub fn Tree.species_count(self) -> Size { @leaves.count }
 
 // Returns the species that has this number, counting from 0 at the left.
-pub fn Tree.species(self, number: Size) -> Node {
+pub inline fn Tree.species(self, number: Size) -> Node {
   require number < @species_count()
 
-  Node { position: @leaves.nth(@words, number) }
+  Node { place: @leaves.nth(@words, number) }
 }
 
 // Returns none if the node has children.
-pub simd fn Tree.species_number(self, node: Node) -> Size? {
-  if @is_species(node) { @leaves.before(@words, node.position) } else { none }
+pub inline fn Tree.species_number(self, node: Node) -> Size? {
+  if @is_species(node) { @leaves.before(@words, node.place) } else { none }
 }
 
-pub fn Tree.is_species(self, node: Node) -> Bool { not @is_open(@start(node) + 1) }
+pub fn Tree.is_species(self, node: Node) -> Bool { not @is_open(@start(node).position() + 1) }
 
 // Returns how many species are at or below the node.
-pub simd fn Tree.clade_size(self, node: Node) -> Size {
+pub inline fn Tree.clade_size(self, node: Node) -> Size {
   @index.clade_size(@words, @leaves, @start(node))
 }
 
 // Returns `(first, end)`, where the species at or below the node have the numbers `first..end`.
-pub simd fn Tree.species_range(self, node: Node) -> (Size, Size) {
+pub inline fn Tree.species_range(self, node: Node) -> (Size, Size) {
   (@leaves.before(@words, @start(node)), @leaves.before(@words, @end(node)))
 }
 
 // Returns the number of steps from the root down to the node.
-pub simd fn Tree.depth(self, node: Node) -> Size { @index.depth(@words, @start(node)) }
+pub inline fn Tree.depth(self, node: Node) -> Size { @index.depth(@words, @start(node)) }
 
 // Returns the number of steps from the node down to its furthest species.
 pub fn Tree.height(self, node: Node) -> Size { @index.height(@words, @start(node)) }
 
-pub simd fn Tree.parent(self, node: Node) -> Node? {
+pub inline fn Tree.parent(self, node: Node) -> Node? {
   start = @start(node)
-  if start == 0 { return none }
-  Node { position: @index.enclosing(@words, start) }
+  if start.position() == 0 { return none }
+  Node { place: @index.enclosing(@words, start) }
 }
 
-pub fn Tree.first_child(self, node: Node) -> Node? { @opened_at(@start(node) + 1) }
+pub fn Tree.first_child(self, node: Node) -> Node? { @opened_at(@start(node).position() + 1) }
 
-pub simd fn Tree.last_child(self, node: Node) -> Node? { @closed_at(@end(node) - 2) }
+pub inline fn Tree.last_child(self, node: Node) -> Node? {
+  if @is_species(node) { return none }
+  @closed_at(@end(node).position() - 2)
+}
 
 pub fn Tree.child_count(self, node: Node) -> Size { @index.child_count(@words, @start(node)) }
 
 // Returns the child that has this number, counting from 0, or none if there aren't that many. It
 // doesn't step through the earlier ones, so it's quick even if there are millions.
 pub fn Tree.child(self, node: Node, number: Size) -> Node? {
-  Node { position: try @index.child(@words, @start(node), number) }
+  Node { place: Place.at(try @index.child(@words, @start(node), number)) }
 }
 
-pub simd fn Tree.next_sibling(self, node: Node) -> Node? { @opened_at(@end(node)) }
+pub inline fn Tree.next_sibling(self, node: Node) -> Node? { @opened_at(@end(node).position()) }
 
-pub simd fn Tree.previous_sibling(self, node: Node) -> Node? {
+pub inline fn Tree.previous_sibling(self, node: Node) -> Node? {
   start = @start(node)
-  if start == 0 { none } else { @closed_at(start - 1) }
+  if start.position() == 0 { none } else { @closed_at(start.position() - 1) }
 }
 
 // Returns the most recent common ancestor: the deepest node that has both of these at or below it.
-pub simd fn Tree.common_ancestor(self, a: Node, b: Node) -> Node {
-  left = min(@start(a), @start(b))
-  right = max(a.position, b.position)
-  if left == right { return a }
-  Node { position: @index.common_ancestor(@words, left, right) }
+pub inline fn Tree.common_ancestor(self, a: Node, b: Node) -> Node {
+  if @start(a).position() == @start(b).position() { return a }
+  Node { place: @index.common_ancestor(@words, a.place, b.place) }
 }
 
-// Returns the position of the node's open.
-inline fn Tree.start(self, node: Node) -> Size {
-  if node.position >= @size or not @is_open(node.position) {
+// Returns the place of the node's open. The padding has no opens, so the size needs no test.
+inline fn Tree.start(self, node: Node) -> Place {
+  place = node.place
+  if place.word >= @words.size or (@words[place.word] >> place.offset) & 1 == 0 {
     panic("this node is from another tree")
   }
 
-  node.position
+  place
 }
 
-// Returns the position after the node's close.
-inline fn Tree.end(self, node: Node) -> Size { @index.end(@words, @start(node)) }
+// Returns the place after the node's close.
+inline fn Tree.end(self, node: Node) -> Place { @index.end(@words, @start(node)) }
 
 inline fn Tree.is_open(self, position: Size) -> Bool { word.is_open(@words, position) }
 
 inline fn Tree.opened_at(self, position: Size) -> Node? {
-  if @is_open(position) { Node { position } } else { none }
+  if @is_open(position) { Node { place: Place.at(position) } } else { none }
 }
 
 inline fn Tree.closed_at(self, position: Size) -> Node? {
   if @is_open(position) { return none }
-  Node { position: @index.enclosing(@words, position) }
+  Node { place: @index.enclosing(@words, Place.at(position)) }
 }

@@ -4,6 +4,7 @@
 import ./index { Index }
 import ./leaves { Leaves }
 import ./shallow { ShallowIndex }
+import ./word { Place }
 
 pub type AnyIndex = shallow(ShallowIndex) | general(Index)
 
@@ -19,65 +20,67 @@ pub fn AnyIndex.memory_size(self) -> Size {
   }
 }
 
-pub inline fn AnyIndex.nth_open(self, words: [u64], number: Size) -> Size {
+pub inline fn AnyIndex.nth_open(self, words: [u64], number: Size) -> Place {
   match self {
     :shallow(index) => index.nth_open(words, number)
-    :general(index) => index.nth_open(words, number)
+    :general(index) => Place.at(index.nth_open(words, number))
   }
 }
 
-pub inline fn AnyIndex.depth(self, words: [u64], position: Size) -> Size {
+pub inline fn AnyIndex.depth(self, words: [u64], place: Place) -> Size {
   match self {
-    :shallow(index) => index.depth(words, position)
-    :general(index) => index.depth(words, position)
+    :shallow(index) => index.depth(words, place)
+    :general(index) => index.depth(words, place.position())
   }
 }
 
-pub inline fn AnyIndex.end(self, words: [u64], start: Size) -> Size {
+pub inline fn AnyIndex.end(self, words: [u64], start: Place) -> Place {
   match self {
     :shallow(index) => index.end(words, start)
-    :general(index) => index.end(words, start)
+    :general(index) => Place.at(index.end(words, start.position()))
   }
 }
 
-pub inline fn AnyIndex.enclosing(self, words: [u64], position: Size) -> Size {
+pub inline fn AnyIndex.enclosing(self, words: [u64], place: Place) -> Place {
   match self {
-    :shallow(index) => index.enclosing(words, position)
-    :general(index) => index.enclosing(words, position)
+    :shallow(index) => index.enclosing(words, place)
+    :general(index) => Place.at(index.enclosing(words, place.position()))
   }
 }
 
-pub inline fn AnyIndex.common_ancestor(self, words: [u64], left: Size, right: Size) -> Size {
+pub inline fn AnyIndex.common_ancestor(self, words: [u64], a: Place, b: Place) -> Place {
   match self {
-    :shallow(index) => index.common_ancestor(words, left, right)
-    :general(index) => index.common_ancestor(words, left, right)
+    :shallow(index) => index.common_ancestor(words, a, b)
+    :general(index) => Place.at(
+      index.common_ancestor(words, min(a.position(), b.position()), max(a.position(), b.position()))
+    )
   }
 }
 
-pub inline fn AnyIndex.clade_size(self, words: [u64], leaves: Leaves, start: Size) -> Size {
+pub inline fn AnyIndex.clade_size(self, words: [u64], leaves: Leaves, start: Place) -> Size {
   match self {
     :shallow(index) => index.clade_size(words, leaves, start)
-    :general(index) => index.clade_size(words, leaves, start)
+    :general(index) => index.clade_size(words, leaves, start.position())
   }
 }
 
-pub inline fn AnyIndex.height(self, words: [u64], start: Size) -> Size {
+pub inline fn AnyIndex.height(self, words: [u64], start: Place) -> Size {
   match self {
     :shallow(index) => index.height(words, start)
-    :general(index) => index.height(words, start)
+    :general(index) => index.height(words, start.position())
   }
 }
 
-pub inline fn AnyIndex.child_count(self, words: [u64], start: Size) -> Size {
+pub inline fn AnyIndex.child_count(self, words: [u64], start: Place) -> Size {
   match self {
     :shallow(index) => index.child_count(words, start)
-    :general(index) => index.child_count(words, start)
+    :general(index) => index.child_count(words, start.position())
   }
 }
 
-pub inline fn AnyIndex.child(self, words: [u64], start: Size, number: Size) -> Size? {
+pub inline fn AnyIndex.child(self, words: [u64], start: Place, number: Size) -> Size? {
   match self {
     :shallow(index) => index.child(words, start, number)
-    :general(index) => index.child(words, start, number)
+    :general(index) => index.child(words, start.position(), number)
   }
 }

@@ -6,7 +6,7 @@
 
 import masks
 
-import ./word { SetBits }
+import ./word { Place, SetBits, WordNumber }
 
 pub const window_words = 64
 
@@ -15,9 +15,6 @@ const max_start_depth = 255 - 64
 
 // An open is at most this many words from where its number alone would put it.
 const max_lag = 3
-
-pub type Position = Int where 0 <= it < 1 << 32
-type WordNumber = Int where 0 <= it < 1 << 26
 
 pub type ByteDepths {
   starts: List<u8>,  // After `max_lag` items of padding.
@@ -45,30 +42,33 @@ pub simd fn ByteDepths.of(words: [u64], size: Size) -> ByteDepths? {
 
 pub fn ByteDepths.memory_size(self) -> Size { @starts.size + @lows.size }
 
-pub inline fn ByteDepths.at(self, words: [u64], position: Position) -> u8 {
-  @starts[max_lag + position / 64] +% u8.wrap(word.depth_at(words[position / 64], position % 64))
+pub inline fn ByteDepths.at(self, words: [u64], place: Place) -> u8 {
+  @starts[max_lag + place.word] +% u8.wrap(word.depth_at(words[place.word], place.offset))
 }
 
 // Returns the position of the open that has `number` opens before it. That's twice the number less
 // its depth, so there are only four words that it can be in.
-pub inline fn ByteDepths.nth_open(self, words: [u64], number: Size) -> Position {
+pub inline fn ByteDepths.nth_open(self, words: [u64], number: Size) -> Place {
   (latest, offset) = (number / 32, number % 32 * 2)
   words.prefetch(latest)
+  @lows.prefetch(latest + window_words)  // A search from the node is likely to come next.
+
   var found = latest
   for lag in 0..max_lag {
     found -= Int(@starts[max_lag + latest - lag] > offset + 64 * lag)
   }
 
   opens_before = 32 * found + @starts[max_lag + found] / 2
-  64 * found + word.nth_set_bit(words[found], number - opens_before)
+  Place { offset: word.nth_set_bit(words[found], number - opens_before), word: found }
 }
 
-// Returns the first position from `start` on whose depth is at most `limit`.
-pub inline fn ByteDepths.next_at_most(self, words: [u64], start: Position, limit: u8) -> Position {
-  var first: Size = start / 64 + 1
-  var later = @words_at_most(first, limit)
-  nearby = @offsets_at_most(words, start / 64, limit) >> (start % 64)
-  if nearby != 0 { return start + nearby.trailing_zeros() }
+// Returns the first place after `start` whose depth is at most `limit`.
+pub inline fn ByteDepths.next_at_most(self, words: [u64], start: Place, limit: u8) -> Place {
+  var first = start.word + 1, later = @words_at_most(start.word + 1, limit)
+  nearby = @offsets_at_most(words, start.word, limit) & word.bits_after(start.offset)
+  if nearby != 0 {
+    return Place { word: start.word, offset: nearby.trailing_zeros() }
+  }
 
   while later == 0 {
     first += window_words
@@ -76,48 +76,49 @@ pub inline fn ByteDepths.next_at_most(self, words: [u64], start: Position, limit
   }
 
   found = first + later.trailing_zeros()
-  64 * found + @offsets_at_most(words, found, limit).trailing_zeros()
+  Place { offset: @offsets_at_most(words, found, limit).trailing_zeros(), word: found }
 }
 
 // Returns the last position up to and including `start` whose depth is at most `limit`, if it's in
 // the same word or in the window before that.
-pub inline fn ByteDepths.recent_at_most(
-  self,
-  words: [u64],
-  start: Position,
-  limit: u8,
-) -> Position? {
-  earlier = @words_at_most(start / 64 - window_words, limit)
-  nearby = @offsets_at_most(words, start / 64, limit) <<% (63 - start % 64)
-  if nearby != 0 { return start - nearby.leading_zeros() }
+pub inline fn ByteDepths.recent_at_most(self, words: [u64], start: Place, limit: u8) -> Place? {
+  earlier = @words_at_most(start.word - window_words, limit)
+  nearby = @offsets_at_most(words, start.word, limit) & ~word.bits_after(start.offset)
+  if nearby != 0 {
+    return Place { word: start.word, offset: 63 - nearby.leading_zeros() }
+  }
+
   if earlier == 0 { return none }
 
-  found = start / 64 - 1 - earlier.leading_zeros()
-  64 * found + 63 - @offsets_at_most(words, found, limit).leading_zeros()
+  found = start.word - 1 - earlier.leading_zeros()
+  Place { offset: 63 - @offsets_at_most(words, found, limit).leading_zeros(), word: found }
 }
 
-// Returns the lowest depth at the positions `first..=last`.
-pub inline fn ByteDepths.lowest(self, words: [u64], first: Position, last: Position) -> u8 {
-  require first <= last
+// Returns the lowest depth after one place, up to and including another within two windows of it.
+pub inline fn ByteDepths.lowest(self, words: [u64], after: Place, last: Place) -> u8 {
+  require after.word <= last.word, last.word < after.word + 2 * window_words
 
-  (first_mask, last_mask) = end_masks(first, last)
-  (first_row, last_row) = (@row(words, first / 64), @row(words, last / 64))
-  var lows = [u8.max_value(); 64]
-  lower(edit lows, first_row, first_mask)
-  lower(edit lows, last_row, last_mask)
+  (first_mask, last_mask) = end_masks(after, last)
+  (first_row, last_row) = (@row(words, after.word), @row(words, last.word))
 
-  var number: Size = first / 64 + 1
-  loop {
-    count = last / 64 - number
-    window = @window(number)
-    narrow_count = i8(min(count, window_words))
-    for lane in 0..64 {
-      low = window[lane]
-      lows[lane] = min(lows[lane], if i8(lane) < narrow_count { low } else { u8.max_value() })
-    }
+  // The words between are covered by a window from each end.
+  (first_window, last_window) = (@window(after.word + 1), @window(last.word - window_words))
+  apart = u8(last.word - after.word)
+  var lows = [u8(0); 64]
+  for lane in 0..64 {
+    lows[lane] = if (first_mask >> lane) & 1 == 1 { first_row[lane] } else { 255 }
+  }
 
-    if count <= window_words { break }
-    number += window_words
+  for lane in 0..64 {
+    lower(edit lows[lane], last_row[lane], (last_mask >> lane) & 1 == 1)
+  }
+
+  for lane in 0..64 {
+    lower(edit lows[lane], first_window[lane], u8(lane + 1) < apart)
+  }
+
+  for lane in 0..64 {
+    lower(edit lows[lane], last_window[lane], u8(64 - lane) < apart)
   }
 
   var low = u8.max_value()
@@ -133,15 +134,13 @@ pub inline fn ByteDepths.lowest_in_window(self, first: WordNumber) -> u8 {
   low
 }
 
-// Returns the highest depth at the positions `first..=last`. It reads every word between them.
-pub simd fn ByteDepths.highest(self, words: [u64], first: Position, last: Position) -> u8 {
-  require first <= last
-
-  (first_mask, last_mask) = end_masks(first, last)
+// Returns the highest depth after one place, up to and including another. It reads every word.
+pub simd fn ByteDepths.highest(self, words: [u64], after: Place, last: Place) -> u8 {
+  (first_mask, last_mask) = end_masks(after, last)
   var highs = [u8(0); 64]
-  raise(edit highs, @row(words, first / 64), first_mask)
-  raise(edit highs, @row(words, last / 64), last_mask)
-  for number in first / 64 + 1..last / 64 {
+  raise(edit highs, @row(words, after.word), first_mask)
+  raise(edit highs, @row(words, last.word), last_mask)
+  for number in after.word + 1..last.word {
     raise(edit highs, @row(words, number), u64.max_value())
   }
 
@@ -155,11 +154,11 @@ pub simd fn ByteDepths.highest(self, words: [u64], first: Position, last: Positi
 pub inline fn ByteDepths.skip_at_most(
   self,
   words: [u64],
-  first: Position,
-  last: Position,
+  first: Size,
+  last: Size,
   limit: u8,
   edit left: Size,
-) -> Position? {
+) -> Size? {
   require first <= last, last / 64 - first / 64 < window_words
 
   in_range = word.bits_between(0, last / 64 - first / 64)
@@ -175,17 +174,15 @@ pub inline fn ByteDepths.skip_at_most(
   none
 }
 
-// Returns masks of the positions `first..=last` in their first word and their last.
-inline fn end_masks(first: Position, last: Position) -> (u64, u64) {
-  (from_first, to_last) = (word.bits_between(first % 64, 63), word.bits_between(0, last % 64))
-  apart = if first / 64 == last / 64 { 0 } else { u64.max_value() }
-  (from_first & (to_last | apart), to_last & apart)
+// Returns masks of the offsets that such a range has in its first word and in its last.
+inline fn end_masks(after: Place, last: Place) -> (u64, u64) {
+  to_last = ~word.bits_after(last.offset)
+  apart = if after.word == last.word { 0 } else { u64.max_value() }
+  (word.bits_after(after.offset) & (to_last | apart), to_last & apart)
 }
 
-inline fn lower(edit lows: [u8; 64], row: [u8; 64], mask: u64) {
-  for lane in 0..64 {
-    lows[lane] = min(lows[lane], if (mask >> lane) & 1 == 1 { row[lane] } else { u8.max_value() })
-  }
+inline fn lower(edit low: u8, depth: u8, is_in_range: Bool) {
+  low = if is_in_range { min(low, depth) } else { low }
 }
 
 inline fn raise(edit highs: [u8; 64], row: [u8; 64], mask: u64) {

@@ -33,9 +33,9 @@ test "every depth and every open agree with reading the text" {
     index = found else panic("the tree is shallow")
     var opens = 0
     for position, depth in plain.depths(text) {
-      expect index.at(words, position) == depth
+      expect index.at(words, Place.at(position)) == depth
       if text.get(position) != '(' { continue }
-      expect index.nth_open(words, opens) == position
+      expect index.nth_open(words, opens) == Place.at(position)
       opens += 1
     }
   }
@@ -48,17 +48,21 @@ test "searches and ranges agree with scanning the depths" {
     index = found else panic("the tree is shallow")
     depths = plain.depths(text)
     for _ in 0..300 {
-      first = rng.below(text.size + 1)
-      last = min(first + rng.below(1 << rng.below(15)), text.size)
-      expect Int(index.lowest(words, first, last)) == depths[first..last + 1].min()
-      expect Int(index.highest(words, first, last)) == depths[first..last + 1].max()
+      position = rng.below(text.size)
+      last = min(position + 1 + rng.below(1 << rng.below(15)), text.size)
+      (start, end) = (Place.at(position), Place.at(last))
+      if end.word - start.word < 2 * window_words {
+        expect Int(index.lowest(words, start, end)) == depths[position + 1..last + 1].min()
+      }
 
-      limit = u8(rng.below(depths[first] + 1))
-      expect index.next_at_most(words, first, limit) - first
-        == depths[first..].find_where(depth => depth <= limit)
-      reach = max(64 * (first / 64 - window_words), 0)
-      expect index.recent_at_most(words, first, limit).map(position => position - reach)
-        == depths[reach..first + 1].find_last_where(depth => depth <= limit)
+      expect Int(index.highest(words, start, end)) == depths[position + 1..last + 1].max()
+
+      limit = u8(rng.below(depths[position] + 1))
+      expect index.next_at_most(words, start, limit).position() - (position + 1)
+        == depths[position + 1..].find_where(depth => depth <= limit)
+      reach = max(64 * (start.word - window_words), 0)
+      expect index.recent_at_most(words, start, limit).map(place => place.position() - reach)
+        == depths[reach..position + 1].find_last_where(depth => depth <= limit)
     }
   }
 }

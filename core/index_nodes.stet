@@ -22,7 +22,8 @@ pub simd fn Index.common_ancestor(self, words: [u64], left: Size, right: Size) -
 }
 
 pub simd fn Index.clade_size(self, words: [u64], leaves: Leaves, start: Size) -> Size {
-  leaves.before(words, @end(words, start)) - leaves.before(words, start)
+  leaves.before(words, word.Place.at(@end(words, start)))
+    - leaves.before(words, word.Place.at(start))
 }
 
 pub simd fn Index.height(self, words: [u64], start: Size) -> Size {

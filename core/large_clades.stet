@@ -5,8 +5,9 @@
 // deep than the block's lowest depth, so the blocks alone say where large clades start and end.
 // They're numbered in preorder, which makes an ancestor's number less than its descendants'.
 
-import ./byte_depths { ByteDepths, Position, window_words }
+import ./byte_depths { ByteDepths, window_words }
 import ./leaves { Leaves }
+import ./word { Place }
 
 pub const block_bits = 64 * window_words
 
@@ -15,7 +16,7 @@ const group_blocks = 4
 
 const no_clade = u32.max_value()
 
-pub type Block = Int where 0 <= it < 1 << 20
+pub inline fn block_of(place: Place) -> Size { place.word / window_words }
 
 // `end` is the position after the clade's close.
 pub data Clade { start: u32, end: u32, parent: u32, species: u32 }
@@ -25,7 +26,7 @@ pub type LargeClades {
   pub readonly owners: List<u32>,  // The deepest clade over each block.
   pub readonly clades: List<Clade>,
   pub readonly heights: List<u8>,
-  group_count: Block,
+  group_count: u32,
 
   // Row k has, for each group, the deepest clade over the 2^(k - 1) groups that start with it. Row
   // 0 is for no groups at all.
@@ -35,7 +36,7 @@ pub type LargeClades {
 // Returns none if there are more large clades than `max_count`.
 pub simd fn LargeClades.of(
   words: [u64],
-  size: Position,
+  size: Size,
   depths: ByteDepths,
   leaves: Leaves,
   max_count: Size,
@@ -50,9 +51,9 @@ pub simd fn LargeClades.of(
   walk.clades.reserve_exact(count)
   walk.heights.reserve_exact(count)
   for block in 1..block_count {
-    edge = block * block_bits
+    edge = Place.at(block * block_bits - 1)
     for depth in reverse lows[block]..lows[block - 1] {
-      walk.move_to(words, depths, depths.next_at_most(words, edge, u8(depth)) - 1)
+      walk.move_to(words, depths, depths.next_at_most(words, edge, u8(depth)))
       walk.leave(words, leaves, u8(depth))
     }
 
@@ -68,21 +69,28 @@ pub simd fn LargeClades.of(
 
   group_count = block_count / group_blocks + 1
   ancestors = ancestor_table(owners, group_count)
-  LargeClades { lows, owners, clades: walk.clades, heights: walk.heights, group_count, ancestors }
+  LargeClades {
+    lows,
+    owners,
+    clades: walk.clades,
+    heights: walk.heights,
+    group_count: u32(group_count),
+    ancestors,
+  }
 }
 
-// Goes from each parenthesis of a large clade to the next. Until it leaves a clade, that clade's
+// Goes from each start or end of a large clade to the next. Until it leaves a clade, that clade's
 // height is the highest depth that it has seen there.
 type Walk {
-  position: Position = 0,
+  place: Place = Place.at(0),
   current: u32 = no_clade,
   clades: List<Clade> = [],
   heights: List<u8> = [],
 }
 
-fn Walk.move_to(edit self, words: [u64], depths: ByteDepths, position: Position) {
-  @include_depth(depths.highest(words, @position, position))
-  @position = position
+fn Walk.move_to(edit self, words: [u64], depths: ByteDepths, place: Place) {
+  @include_depth(depths.highest(words, @place, place))
+  @place = place
 }
 
 fn Walk.include_depth(edit self, depth: u8) {
@@ -90,15 +98,15 @@ fn Walk.include_depth(edit self, depth: u8) {
 }
 
 fn Walk.enter(edit self) {
-  @clades.push(Clade { start: u32(@position), end: 0, parent: @current, species: 0 })
+  @clades.push(Clade { start: u32(@place.position()), end: 0, parent: @current, species: 0 })
   @heights.push(0)
   @current = u32(@clades.size - 1)
 }
 
 fn Walk.leave(edit self, words: [u64], leaves: Leaves, depth: u8) {
   edit clade = @clades[@current]
-  clade.end = u32(@position + 1)
-  clade.species = u32(leaves.before(words, clade.end) - leaves.before(words, clade.start))
+  clade.end = u32(@place.position())
+  clade.species = u32(leaves.before(words, @place) - leaves.before(words, Place.at(clade.start)))
 
   highest = @heights[@current]
   @heights[@current] = highest - depth - 1
@@ -129,17 +137,17 @@ pub fn LargeClades.memory_size(self) -> Size {
 }
 
 // Returns the number of the clade that starts at this position and depth, if it's a large one.
-pub inline fn LargeClades.find(self, start: Position, depth: u8) -> Int? {
-  next = start / block_bits + 1
+pub inline fn LargeClades.find(self, start: Place, depth: u8) -> Int? {
+  next = block_of(start) + 1
   if depth >= @lows[next] { return none }
 
   // The large clades that start in a block are each inside the last, and end with the next's owner.
   number = Int(@owners[next]) - (Int(@lows[next]) - 1 - depth)
-  if @clades[number].start == start { number } else { none }
+  if @clades[number].start == start.position() { number } else { none }
 }
 
 // Returns the clade of this depth that's over a block.
-pub inline fn LargeClades.over(self, block: Block, depth: u8) -> Clade {
+pub inline fn LargeClades.over(self, block: Int, depth: u8) -> Clade {
   require depth < @lows[block]
 
   var number = @owners[block]
@@ -147,20 +155,20 @@ pub inline fn LargeClades.over(self, block: Block, depth: u8) -> Clade {
   @clades[number]
 }
 
-// Returns the start of the deepest clade that has both positions, which have a block between them.
-pub inline fn LargeClades.common_ancestor(self, left: Position, right: Position) -> Position {
-  (first, last) = (left / block_bits + 1, right / block_bits - 1)
-  (first_group, end_group) =
-    (left / block_bits / group_blocks + 1, right / block_bits / group_blocks)
-  row = u64(max(end_group - first_group, 0)).bit_width()
-  from_first = @ancestors[row * @group_count + min(first_group, end_group)]
+// Returns the start of the deepest clade that has both places, which have a block between them.
+pub inline fn LargeClades.common_ancestor(self, left: Place, right: Place) -> Place {
+  end_group = block_of(right) / group_blocks
+  first_group = min(block_of(left) / group_blocks + 1, end_group)
+  row = u64(end_group - first_group).bit_width()
+  from_first = @ancestors[row * @group_count + first_group]
   to_last = @ancestors[row * @group_count + end_group - ((1 << row) >> 1)]
+  beside_ends = min(@owners[block_of(left) + 1], @owners[block_of(right) - 1])
 
   // This clade is over most of the way. The rest seldom goes lower, unless the way is short.
-  var number = min(min(@owners[first], @owners[last]), min(from_first, to_last))
-  while (@clades[number].start > left) | (@clades[number].end <= right) {
-    number = @clades[number].parent
+  var clade = @clades[min(beside_ends, min(from_first, to_last))]
+  while ((left.position() - clade.start) | (Int(clade.end) - 1 - right.position())) < 0 {
+    clade = @clades[clade.parent]
   }
 
-  @clades[number].start
+  Place.at(clade.start)
 }

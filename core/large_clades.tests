@@ -31,7 +31,7 @@ test "a clade is found just if a whole block is inside it, with an ordinary tree
   large = large_clades_of(text) else panic("a made-up tree is shallow")
   for number, node in tree.nodes {
     (start, end) = spans[number]
-    found = large.find(start, u8(node.depth))
+    found = large.find(Place.at(start), u8(node.depth))
     expect (found is not none) == (start / block_bits + 1 < end / block_bits)
 
     clade_number = found else continue
@@ -50,8 +50,9 @@ test "the common ancestor of distant nodes is an ordinary tree's" {
   var rng = random.new(1)
   for _ in 0..5000 {
     (a, b) = (rng.below(spans.size), rng.below(spans.size))
-    if spans[b].0 / block_bits - spans[a].0 / block_bits < 2 { continue }
-    expect large.common_ancestor(spans[a].0, spans[b].0) == spans[tree.common_ancestor(a, b)].0
+    (left, right) = (Place.at(spans[a].0), Place.at(spans[b].0))
+    if block_of(right) - block_of(left) < 2 { continue }
+    expect large.common_ancestor(left, right).position() == spans[tree.common_ancestor(a, b)].0
   }
 }
 

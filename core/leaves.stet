@@ -9,10 +9,10 @@ import hint
 import masks
 
 import ./search
-import ./word
+import ./word { Place }
 
 const stretch_pairs = 512
-const sample_spacing_log = 11
+const sample_spacing_log = 12
 const sample_spacing = 1 << sample_spacing_log
 const window_pairs = 32
 
@@ -20,7 +20,7 @@ pub type Leaves {
   pub readonly count: Size,
   before_pair: List<u16>,  // It ends with a window of padding, which repeats the total.
   before_stretch: List<Size>,
-  samples: List<Size>,  // The position of every 2,048th leaf.
+  samples: List<Size>,  // The position of every 4,096th leaf.
 }
 
 pub simd fn Leaves.new(words: [u64]) -> Leaves {
@@ -36,7 +36,7 @@ pub simd fn Leaves.new(words: [u64]) -> Leaves {
     if found > 0 { last_pair = pair }
     wanted = samples.size * sample_spacing
     if wanted < count {
-      samples.push(nth_in_pair(words, pair, u16(wanted - (count - found))))
+      samples.push(nth_in_pair(words, pair, u16(wanted - (count - found))).position())
     }
   }
 
@@ -56,26 +56,25 @@ pub fn Leaves.memory_size(self) -> Size {
   2 * @before_pair.size + 8 * @before_stretch.size + 8 * @samples.size
 }
 
-pub inline fn Leaves.before(self, words: [u64], position: Size) -> Size {
-  base = @before_stretch[position / 128 / stretch_pairs]
-  base + (@wrapped_before(words, position) -% u16.wrap(base))
+pub inline fn Leaves.before(self, words: [u64], place: Place) -> Size {
+  base = @before_stretch[place.word / 2 / stretch_pairs]
+  base + (@wrapped_before(words, place) -% u16.wrap(base))
 }
 
 // Returns the number of leaves at the positions `start..end`, which has to be under 2^16.
-pub inline fn Leaves.between_nearby(self, words: [u64], start: Size, end: Size) -> Size {
+pub inline fn Leaves.between_nearby(self, words: [u64], start: Place, end: Place) -> Size {
   @wrapped_before(words, end) -% @wrapped_before(words, start)
 }
 
 // Counts from the nearer end of the pair, so that it only has to look at one word.
-inline fn Leaves.wrapped_before(self, words: [u64], position: Size) -> u16 {
-  number = position / 64
-  leaves = leaves_in(words, number)
-  earlier = (leaves & word.bits_before(position % 64)).count_ones()
-  @before_pair[(number + 1) / 2] +% u16.wrap(earlier - number % 2 * leaves.count_ones())
+inline fn Leaves.wrapped_before(self, words: [u64], place: Place) -> u16 {
+  leaves = leaves_in(words, place.word)
+  before_word = @before_pair[(place.word + 1) / 2] -% u16(place.word % 2 * leaves.count_ones())
+  before_word +% u16((leaves & word.bits_before(place.offset)).count_ones())
 }
 
 // Returns the position of the leaf that has `number` leaves before it.
-pub simd fn Leaves.nth(self, words: [u64], number: Size) -> Size {
+pub simd fn Leaves.nth(self, words: [u64], number: Size) -> Place {
   require number < @count
 
   // The leaf is usually in one of the two pairs that meet nearest to the guess.
@@ -101,7 +100,7 @@ inline fn Leaves.guess(self, number: Size) -> Int {
 }
 
 // Looks in a window around the guess, and failing that, everywhere between the two samples.
-simd fn Leaves.search_for(self, words: [u64], number: Size) -> Size {
+simd fn Leaves.search_for(self, words: [u64], number: Size) -> Place {
   hint.no_inline()
   first = max(@guess(number) / 128 - window_pairs / 2, 0)
   window = @before_pair[first..first + window_pairs]
@@ -117,14 +116,14 @@ simd fn Leaves.search_for(self, words: [u64], number: Size) -> Size {
 }
 
 // Returns the position of the leaf that has `number` of the pair's leaves before it.
-inline fn nth_in_pair(words: [u64], pair: Int, number: u16) -> Size {
+inline fn nth_in_pair(words: [u64], pair: Int, number: u16) -> Place {
   // An open that ends the pair is taken for a leaf. If it isn't one, it's never asked for.
   second = words[2 * pair + 1] & ~(words[2 * pair + 1] >> 1)
   first = leaves_in(words, 2 * pair)
   in_second = number - first.count_ones()
   leaves = if in_second >= 0 { second } else { first }
   in_word = if in_second >= 0 { in_second } else { Int(number) }
-  64 * (2 * pair + 1 + (in_second >> 63)) + word.nth_set_bit(leaves, in_word)
+  Place { word: 2 * pair + Int(in_second >= 0), offset: word.nth_set_bit(leaves, in_word) }
 }
 
 // The true count has to be within 2^15 of `number`, as it is anywhere near its two samples.

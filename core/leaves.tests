@@ -5,14 +5,14 @@ fn expect_plain_leaves(text: Str) {
   leaves = Leaves(words)
   var count = 0
   for position, byte in text.bytes {
-    expect leaves.before(words, position) == count
+    expect leaves.before(words, Place.at(position)) == count
     if byte == '(' and text[position + 1] == ')' {
-      expect leaves.nth(words, count) == position
+      expect leaves.nth(words, count) == Place.at(position)
       count += 1
     }
   }
 
-  expect leaves.count == count and leaves.before(words, text.size) == count
+  expect leaves.count == count and leaves.before(words, Place.at(text.size)) == count
 }
 
 test "stars that end around a sample, and one whose counts wrap" {

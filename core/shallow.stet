@@ -1,13 +1,13 @@
 // The index of a tree that's under about 190 deep, as trees of life are. It's a range min index of
 // two levels: a small clade is searched in the words' depths, and a large one is looked up.
 //
-// Each method takes the words that the index was made from. A node is given by the position of its
+// Each method takes the words that the index was made from. A node is given by the place of its
 // open.
 
-import ./byte_depths { ByteDepths, Position }
-import ./large_clades { LargeClades, block_bits }
+import ./byte_depths { ByteDepths, window_words }
+import ./large_clades { LargeClades, block_bits, block_of }
 import ./leaves { Leaves }
-import ./word
+import ./word { Place }
 
 // With more large clades than this for each block, a tree could pass three bits per node.
 const max_clades_per_block = 2
@@ -58,7 +58,7 @@ fn ShallowIndex.find_milestones(self, words: [u64]) -> List<Milestone> {
   milestones
 }
 
-fn Milestone.at_start(start: Position) -> Milestone {
+fn Milestone.at_start(start: Size) -> Milestone {
   Milestone { start: u32(start), position: u32(start + 1), children: 0 }
 }
 
@@ -67,90 +67,93 @@ pub fn ShallowIndex.memory_size(self) -> Size {
   @depths.memory_size() + @large.memory_size() + 12 * @milestones.size
 }
 
-pub inline fn ShallowIndex.depth(self, words: [u64], position: Position) -> u8 {
-  @depths.at(words, position)
+pub inline fn ShallowIndex.depth(self, words: [u64], place: Place) -> u8 {
+  @depths.at(words, place)
 }
 
-pub inline fn ShallowIndex.nth_open(self, words: [u64], number: Size) -> Position {
+pub simd fn ShallowIndex.nth_open(self, words: [u64], number: Size) -> Place {
   @depths.nth_open(words, number)
 }
 
-// Returns the position after the node's close.
-pub inline fn ShallowIndex.end(self, words: [u64], start: Position) -> Position {
+// Returns the place after the node's close.
+pub simd fn ShallowIndex.end(self, words: [u64], start: Place) -> Place {
   depth = @depth(words, start)
-  if @large.find(start, depth) is some(number) { return @large.clades[number].end }
-  @depths.next_at_most(words, start + 1, depth)
+  if @large.find(start, depth) is some(number) { return Place.at(@large.clades[number].end) }
+  @depths.next_at_most(words, start, depth)
 }
 
-pub inline fn ShallowIndex.clade_size(self, words: [u64], leaves: Leaves, start: Position) -> Size {
+pub simd fn ShallowIndex.clade_size(self, words: [u64], leaves: Leaves, start: Place) -> Size {
   depth = @depth(words, start)
   if @large.find(start, depth) is some(number) { return @large.clades[number].species }
-  leaves.between_nearby(words, start, @depths.next_at_most(words, start + 1, depth))
+  leaves.between_nearby(words, start, @depths.next_at_most(words, start, depth))
 }
 
-// Returns the start of the innermost node that's open at a position.
-pub inline fn ShallowIndex.enclosing(self, words: [u64], position: Position) -> Position {
-  @ancestor(words, position, @depth(words, position) - 1)
+// Returns the start of the innermost node that's open at a place.
+pub simd fn ShallowIndex.enclosing(self, words: [u64], place: Place) -> Place {
+  @ancestor(words, place, @depth(words, place) - 1)
 }
 
-// Returns the start of the node of this depth that starts at a position, or is open there.
-inline fn ShallowIndex.ancestor(self, words: [u64], position: Position, depth: u8) -> Position {
-  var from = position
-  loop {
-    if @depths.recent_at_most(words, from, depth) is some(start) { return start }
+// Returns the start of the node of this depth that starts at a place, or is open there.
+inline fn ShallowIndex.ancestor(self, words: [u64], place: Place, depth: u8) -> Place {
+  if @depths.recent_at_most(words, place, depth) is some(start) { return start }
 
-    // It starts before this block. So it's over the block before, or the next pass finds it there.
-    block = from / block_bits - 1
-    if depth < @large.lows[block] { return @large.over(block, depth).start }
-    from -= block_bits
-  }
+  // It starts before this block. So it's over the block before, or it starts in that one.
+  block = block_of(place) - 1
+  if depth < @large.lows[block] { return Place.at(@large.over(block, depth).start) }
+  @depths.recent_at_most(words, Place { word: place.word - window_words, offset: 0 }, depth)
+    else panic("the block before is that low")
 }
 
-pub inline fn ShallowIndex.common_ancestor(
+// The two nodes are different, and may come in either order.
+pub inline fn ShallowIndex.common_ancestor(self, words: [u64], a: Place, b: Place) -> Place {
+  is_in_order = a.position() < b.position()
+  left = Place { word: min(a.word, b.word), offset: if is_in_order { a.offset } else { b.offset } }
+  right = Place { word: max(a.word, b.word), offset: if is_in_order { b.offset } else { a.offset } }
+  if block_of(right) - block_of(left) >= 2 { return @large.common_ancestor(left, right) }
+  @nearby_common_ancestor(words, left, right)
+}
+
+// On its way from one node to the other, a walk climbs no higher than the ancestor's children.
+simd fn ShallowIndex.nearby_common_ancestor(
   self,
   words: [u64],
-  left: Position,
-  right: Position,
-) -> Position {
-  require left < right
-
-  if right / block_bits - left / block_bits >= 2 { return @large.common_ancestor(left, right) }
-
-  // On its way from one to the other, a walk climbs no higher than the ancestor's children.
-  @ancestor(words, left, @depths.lowest(words, left + 1, right) - 1)
+  left: Place,
+  right: Place,
+) -> Place {
+  @ancestor(words, left, @depths.lowest(words, left, right) - 1)
 }
 
-pub simd fn ShallowIndex.height(self, words: [u64], start: Position) -> Size {
+pub simd fn ShallowIndex.height(self, words: [u64], start: Place) -> Size {
   depth = @depth(words, start)
   if @large.find(start, depth) is some(number) { return @large.heights[number] }
-  @depths.highest(words, start, @depths.next_at_most(words, start + 1, depth)) - depth - 1
+  @depths.highest(words, start, @depths.next_at_most(words, start, depth)) - depth - 1
 }
 
-pub simd fn ShallowIndex.child_count(self, words: [u64], start: Position) -> Size {
-  from = @last_milestone(start, u32.max_value())
-  close = @end(words, start) - 1
+pub simd fn ShallowIndex.child_count(self, words: [u64], start: Place) -> Size {
+  from = @last_milestone(start.position(), u32.max_value())
+  close = @end(words, start).position() - 1
   from.children + @count_children(words, from.position, close, @depth(words, start) + 1)
 }
 
-pub simd fn ShallowIndex.child(self, words: [u64], start: Position, number: Size) -> Position? {
+pub simd fn ShallowIndex.child(self, words: [u64], start: Place, number: Size) -> Size? {
   if number <= max_steps {
-    var position = start + 1
+    var position = start.position() + 1
     for _ in 0..number {
       if not word.is_open(words, position) { return none }
-      position = @end(words, position)
+      position = @end(words, Place.at(position)).position()
     }
 
     return if word.is_open(words, position) { position } else { none }
   }
 
-  from = @last_milestone(start, number)
-  close = @end(words, start) - 1
+  from = @last_milestone(start.position(), number)
+  close = @end(words, start).position() - 1
   var left: Size = number - from.children
   @skip_children(words, from.position, close, @depth(words, start) + 1, edit left)
 }
 
 // Returns a node's last milestone that has at most this many children before it.
-fn ShallowIndex.last_milestone(self, start: Position, children: Size) -> Milestone {
+fn ShallowIndex.last_milestone(self, start: Size, children: Size) -> Milestone {
   after = @milestones.partition_point(
     milestone => (milestone.start < start)
       | ((milestone.start == start) & (milestone.children <= children))
@@ -160,13 +163,7 @@ fn ShallowIndex.last_milestone(self, start: Position, children: Size) -> Milesto
 }
 
 // Returns how many children of a node open at the positions `from..end`. They have this depth.
-fn ShallowIndex.count_children(
-  self,
-  words: [u64],
-  from: Position,
-  end: Position,
-  depth: u8,
-) -> Size {
+fn ShallowIndex.count_children(self, words: [u64], from: Size, end: Size, depth: u8) -> Size {
   var left: Size = end
   _ = @skip_children(words, from, end, depth, edit left)
   end - left
@@ -177,11 +174,11 @@ fn ShallowIndex.count_children(
 simd fn ShallowIndex.skip_children(
   self,
   words: [u64],
-  from: Position,
-  end: Position,
+  from: Size,
+  end: Size,
   depth: u8,
   edit left: Size,
-) -> Position? {
+) -> Size? {
   var first = from
   while first < end {
     block = first / block_bits

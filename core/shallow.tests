@@ -1,5 +1,6 @@
 import sim
 
+import ./any_index { AnyIndex }
 import ./index { Index }
 import ./parens { Parens }
 
@@ -27,15 +28,17 @@ fn any_tree(nodes: Size, levels: Size) -> Text {
 // Returns false if the tree has no shallow index.
 fn expect_general_answers(text: Str, stride: Size) -> Bool {
   words = Parens.parse(text).into_padded_words()
-  (leaves, general) = (Leaves(words), Index(words, text.size))
-  index = ShallowIndex.of(words, text.size, leaves) else return false
+  (leaves, general) = (Leaves(words), AnyIndex.general(Index(words, text.size)))
+  built = ShallowIndex.of(words, text.size, leaves) else return false
+  index = AnyIndex.shallow(built)
 
   nodes = text.size / 2
   some_starts = List.filled_by(nodes.ceil_div(stride), step => index.nth_open(words, step * stride))
-  for turn, start in index.large.clades.map(clade => Int(clade.start)) + some_starts {
+  for turn, start in built.large.clades.map(clade => Place.at(clade.start)) + some_starts {
     end = general.end(words, start)
-    expect index.end(words, start) == end and index.enclosing(words, end - 1) == start
-    expect start == 0 or index.enclosing(words, start) == general.enclosing(words, start)
+    expect index.end(words, start) == end
+    expect index.enclosing(words, Place.at(end.position() - 1)) == start
+    expect start.position() == 0 or index.enclosing(words, start) == general.enclosing(words, start)
     expect index.height(words, start) == general.height(words, start)
     expect index.clade_size(words, leaves, start) == general.clade_size(words, leaves, start)
 
@@ -45,10 +48,9 @@ fn expect_general_answers(text: Str, stride: Size) -> Bool {
       expect index.child(words, start, number) == general.child(words, start, number)
     }
 
-    other = general.nth_open(words, (start / 2 + (1 << (turn % 17))) % nodes)
-    (left, right) = (min(start, other), max(start, other))
-    expect left == right
-      or index.common_ancestor(words, left, right) == general.common_ancestor(words, left, right)
+    other = general.nth_open(words, (start.position() / 2 + (1 << (turn % 17))) % nodes)
+    expect start == other
+      or index.common_ancestor(words, start, other) == general.common_ancestor(words, start, other)
   }
 
   true
@@ -68,5 +70,7 @@ test "each child of a wide node is found by its number" {
   words = Parens.parse(text).into_padded_words()
   index = ShallowIndex.of(words, text.size, Leaves(words)) else panic("the tree is shallow")
   expect not index.milestones.is_empty()
-  for number in 0..6000 { expect index.child(words, 0, number) == 1 + 6 * number }
+  for number in 0..6000 {
+    expect index.child(words, Place.at(0), number) == 1 + 6 * number
+  }
 }

@@ -11,12 +11,28 @@ import masks
 
 pub type Offset = Int where 0 <= it < 64
 
+pub type WordNumber = Int where 0 <= it <= 1 << 50
+
+// A position, as a word and an offset in it. A search knows the word well before the offset, and
+// with the two apart, the processor can start on the next step's reads without waiting for both.
+pub data Place { word: WordNumber, offset: Offset }
+
+pub Place is Ordered
+
+pub inline fn Place.at(position: Size) -> Place {
+  Place { word: position / 64, offset: position % 64 }
+}
+
+pub inline fn Place.position(self) -> Int { 64 * @word + @offset }
+
 pub inline fn is_open(words: [u64], position: Size) -> Bool {
   (words[position / 64] >> (position % 64)) & 1 == 1
 }
 
 // Returns a mask of the bits before an offset.
 pub inline fn bits_before(offset: Offset) -> u64 { (u64(1) << offset) - 1 }
+
+pub inline fn bits_after(offset: Offset) -> u64 { ~u64(1) <<% offset }
 
 // Returns a mask of the bits from `first` to `last`.
 pub inline fn bits_between(first: Offset, last: Offset) -> u64 {
@@ -61,13 +77,13 @@ pub inline fn highest(word: u64, first: Offset, last: Offset) -> Int {
 }
 
 // Returns the offset of the set bit that has `number` set bits before it.
-pub inline fn nth_set_bit(mask: u64, number: Size) -> Offset {
-  require number < mask.count_ones()
+pub inline fn nth_set_bit(mask: u64, number: Int) -> Offset {
+  require 0 <= number < mask.count_ones()
   tested claim is_set(mask, result) and (mask & bits_before(result)).count_ones() == number
 
   row = set_bits_before(mask)
   narrow_number = u8(number)
-  masks.bitmask_x64(offset => row[offset] <= narrow_number).count_ones() - 1
+  (masks.bitmask_x64(offset => row[offset] <= narrow_number) >> 1).count_ones()
 }
 
 // Goes through the offsets of a mask's set bits, lowest first.

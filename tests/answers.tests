@@ -87,6 +87,11 @@ test "a caller can sort nodes, and use them as keys" {
   expect Set.of(nodes).size == 3
 }
 
+test "nodes compare in preorder, across words too" {
+  tree = lifetree.sample(200)
+  for number in 1..tree.node_count() { expect tree.node(number - 1) < tree.node(number) }
+}
+
 test "a made-up tree has the species that were asked for" (extra_species: u8, seed: Int) {
   species = Int(extra_species) + 1
   tree = lifetree.sample(species, seed)
