@@ -10,7 +10,7 @@ pub module
 
 import ./core/any_index { AnyIndex }
 import ./core/leaves { Leaves }
-import ./core/parens { Parens }
+import ./core/parens { Parens, Writer }
 import ./core/refusal
 import ./core/sampling
 import ./core/saved
@@ -33,16 +33,16 @@ pub type Node { place: Place }
 pub Node is Equal, Ordered
 
 // Takes a tree one step at a time, as a depth-first walk of it enters and leaves each node.
-pub type Builder { parens: Parens }
+pub type Builder { writer: Writer }
 
-pub fn Builder.new() -> Builder { Builder { parens: Parens.new() } }
+pub fn Builder.new() -> Builder { Builder { writer: Writer.new() } }
 
-pub fn Builder.enter(edit self) { @parens.push(true) }
+pub fn Builder.enter(edit self) { @writer.push(true) }
 
-pub fn Builder.leave(edit self) { @parens.push(false) }
+pub fn Builder.leave(edit self) { @writer.push(false) }
 
 // Fails unless the walk entered one root, and ended by leaving it.
-pub fn Builder.finish(take self) -> Tree fails Refusal { Tree.of(@parens) }
+pub fn Builder.finish(take self) -> Tree fails Refusal { Tree.of(@writer.finish()) }
 
 // Reads text such as "(()())", which is a root with two children. Whitespace is ignored.
 pub fn parse(text: [u8]) -> Tree fails Refusal { Tree.of(Parens.parse(text)) }
@@ -57,10 +57,10 @@ pub fn sample(species: Size, seed: Int = 0) -> Tree {
   Tree.of(sampling.made_up_tree(species, seed)) catch _ { panic("a made-up tree is balanced") }
 }
 
-fn Tree.of(take parens: Parens) -> Tree fails Refusal {
-  parens.check_is_tree()
-  size = parens.size
-  words = parens.into_padded_words()
+fn Tree.of(take shape: Parens) -> Tree fails Refusal {
+  shape.check_is_tree()
+  size = shape.size
+  words = shape.into_padded_words()
   leaves = Leaves(words)
   Tree { index: AnyIndex.of(words, size, leaves), size, words, leaves }
 }
@@ -69,14 +69,7 @@ fn Tree.of(take parens: Parens) -> Tree fails Refusal {
 pub fn Tree.save(self) -> List<u8> { saved.encode(@words, @size) }
 
 // Returns the text that `parse` reads.
-pub fn Tree.parentheses(self) -> Text {
-  var text = ""
-  for position in 0..@size {
-    text.push(if @is_open(position) { '(' } else { ')' })
-  }
-
-  text
-}
+pub fn Tree.parentheses(self) -> Text { parens.text_of(@words, @size) }
 
 // Returns the bytes that the parentheses and their index take, before the allocator's rounding.
 pub fn Tree.memory_size(self) -> Size {

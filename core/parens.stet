@@ -1,14 +1,14 @@
 // A sequence of parentheses at one bit each, and the test of whether it spells a tree.
 
+import masks
+
 import ./refusal { Refusal }
 import ./word
 
-pub type Parens { pub readonly words: List<u64> = [], pub readonly size: Size = 0 }
+pub type Parens { pub readonly words: List<u64>, pub readonly size: Size }
   claim @words.size == (@size + 63) / 64
   // The last word's unused bits are 0.
   claim @size % 64 == 0 or @words[@size / 64] >> (@size % 64) == 0
-
-pub fn Parens.new() -> Parens { Parens {} }
 
 // Returns none if a bit past `size` is set.
 pub fn Parens.of_words(take words: List<u64>, size: Size) -> Parens? {
@@ -19,23 +19,75 @@ pub fn Parens.of_words(take words: List<u64>, size: Size) -> Parens? {
 }
 
 // Reads text such as "(()())", ignoring whitespace. It needn't be balanced.
-pub fn Parens.parse(text: [u8]) -> Parens fails Refusal {
-  var parens = Parens.new()
-  for offset, byte in text {
-    if byte is '(' | ')' {
-      parens.push(byte == '(')
-    } else if not byte.is_space() {
-      fail :bad_character(offset)
+pub simd fn Parens.parse(text: [u8]) -> Parens fails Refusal {
+  var writer = Writer.new()
+  writer.words.reserve_exact(padded_word_count(text.size))
+  for chunk in 0..text.size / 64 {
+    bytes = text[64 * chunk..64 * chunk + 64]
+    opens = masks.bitmask_x64(offset => bytes[offset] == '(')
+    closes = masks.bitmask_x64(offset => bytes[offset] == ')')
+    if opens == ~closes {
+      writer.push_word(opens)
+    } else {
+      writer.push_text(text, 64 * chunk, 64 * chunk + 64)
     }
   }
 
-  parens
+  writer.push_text(text, text.size / 64 * 64, text.size)
+  writer.finish()
 }
 
-pub inline fn Parens.push(edit self, is_open: Bool) {
-  if @size % 64 == 0 { @words.push(0) }
-  @words[@size / 64] |= u64(is_open) << (@size % 64)
-  @size += 1
+// Returns the first `size` parentheses in the words as text.
+pub simd fn text_of(words: [u64], size: Size) -> Text {
+  var bytes = List<u8>()
+  bytes.reserve_exact(size.round_up(64))
+  for bits in words[..size.ceil_div(64)] {
+    var row = [u8(0); 64]
+    for offset in 0..64 {
+      row[offset] = if (bits >> offset) & 1 == 1 { '(' } else { ')' }
+    }
+
+    bytes.extend(row)
+  }
+
+  bytes.truncate(size)
+  bytes.into_text() else panic("parentheses are ASCII")
+}
+
+// Collects parentheses. The word that's being filled stays out of the list, so it can be a
+// register.
+pub type Writer { words: List<u64> = [], partial: u64 = 0, partial_size: word.Offset = 0 }
+
+pub fn Writer.new() -> Writer { Writer {} }
+
+pub inline fn Writer.push(edit self, is_open: Bool) {
+  @partial |= u64(is_open) << @partial_size
+  @partial_size = (@partial_size + 1) % 64
+  if @partial_size == 0 { @words.push(replace(edit @partial, 0)) }
+}
+
+// Adds 64 parentheses.
+inline fn Writer.push_word(edit self, bits: u64) {
+  @words.push(@partial | (bits <<% @partial_size))
+  @partial = bits.rotate_left(@partial_size) & word.bits_before(@partial_size)
+}
+
+inline fn Writer.push_text(edit self, text: [u8], start: Size, end: Size) fails Refusal {
+  for offset in start..end {
+    if text[offset] is '(' | ')' {
+      @push(text[offset] == '(')
+    } else if not text[offset].is_space() {
+      fail :bad_character(offset)
+    }
+  }
+}
+
+pub fn Writer.finish(take self) -> Parens {
+  Writer { words, partial, partial_size } = take self
+  size = 64 * words.size + partial_size
+  var all_words = words
+  if partial_size > 0 { all_words.push(partial) }
+  Parens.of_words(all_words, size) else panic("a writer sets no bits past its end")
 }
 
 pub fn Parens.is_open(self, position: Size) -> Bool {
@@ -47,13 +99,15 @@ pub fn Parens.is_open(self, position: Size) -> Bool {
 // Returns the words with closes after them. Those fill the pair of words that has the position
 // after the last parenthesis, and one word more, so that a query can always read ahead.
 pub fn Parens.into_padded_words(take self) -> List<u64> {
-  padded_size = 2 * (@size / 128 + 1) + 1
+  padded_size = padded_word_count(@size)
   var words = take @words
   words.reserve_exact(padded_size - words.size)
   words.grow_to(padded_size, 0)
   words.shrink_to_fit()
   words
 }
+
+pub fn padded_word_count(size: Size) -> Size { 2 * (size / 128 + 1) + 1 }
 
 // Fails unless the first parenthesis opens a root and the last one closes it.
 pub fn Parens.check_is_tree(self) fails Refusal {

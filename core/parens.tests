@@ -56,3 +56,12 @@ test "a refusal says what's wrong and where" {
   expect "{Refusal.second_root(2)}" == "parenthesis 2 opens a second root"
   expect "{Refusal.unclosed(1)}" == "the input ends with 1 node still open"
 }
+
+test "a space or a bad character can be anywhere among whole words of text" {
+  text = "(()(()))()(".repeat(20)
+  for offset in 0..=text.size {
+    spaced = Parens.parse(text[..offset] + " \n".repeat(offset) + "\t" + text[offset..])
+    expect text_of(spaced.words, spaced.size) == text
+    expect refusal_of(text[..offset] + "*" + text[offset..]) == :bad_character(offset)
+  }
+}

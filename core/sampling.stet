@@ -3,7 +3,7 @@
 
 import random
 
-import ./parens { Parens }
+import ./parens { Parens, Writer }
 
 const chance_of_another_branch = 0.2
 
@@ -12,16 +12,16 @@ type Step = enter_clade(Size) | leave
 pub fn made_up_tree(species: Size, seed: Int) -> Parens {
   require species > 0
 
-  var rng = random.new(seed), parens = Parens.new()
+  var rng = random.new(seed), writer = Writer.new()
   var steps: List<Step> = [:enter_clade(species)]
   while steps.pop() is some(step) {
-    parens.push(step is not :leave)
+    writer.push(step is not :leave)
     :enter_clade(size) = step else continue
     steps.push(:leave)
     if size > 1 { push_branches(edit steps, size, edit rng) }
   }
 
-  parens
+  writer.finish()
 }
 
 // Shares out a clade's species among two or more branches, in a random order.
