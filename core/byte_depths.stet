@@ -27,13 +27,14 @@ pub simd fn ByteDepths.of(words: [u64], size: Size) -> ByteDepths? {
   used = words[..size / 64 + 1]
   var starts = List.filled(max_lag + used.size, u8(0))
   var lows = List.filled(used.size + 2 * window_words, u8.max_value())
+  word.find_dips(used, edit lows[window_words..window_words + used.size])
   var depth = 0
   for number, bits in used {
     if depth > max_start_depth { return none }
     starts[max_lag + number] = u8(depth)
 
     // The closes that pad the last word aren't part of the tree, so they can't take it below 0.
-    lows[window_words + number] = u8(max(depth + word.lowest(bits, 0, 63), 0))
+    lows[window_words + number] = u8(depth).saturating_sub(lows[window_words + number])
     depth += word.depth_after(bits)
   }
 

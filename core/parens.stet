@@ -125,12 +125,16 @@ pub fn Parens.check_is_tree(self) fails Refusal {
 
 // Returns the first position after 0 where the depth is 0 or less, reading the unused bits of the
 // last word as closes.
-fn Parens.root_end(self) -> Size? {
-  var depth = 0
+simd fn Parens.root_end(self) -> Size? {
+  var dips = List.filled(@words.size, u8(0)), depth = 0
+  word.find_dips(@words, edit dips)
   for index, bits in @words {
-    var outside = word.offsets_at_most(bits, -depth)
-    if index == 0 { outside &= ~u64(1) }
-    if outside != 0 { return 64 * index + outside.trailing_zeros() }
+    if depth <= dips[index] {
+      var outside = word.offsets_at_most(bits, -depth)
+      if index == 0 { outside &= ~u64(1) }
+      if outside != 0 { return 64 * index + outside.trailing_zeros() }
+    }
+
     depth += word.depth_after(bits)
   }
 

@@ -69,6 +69,66 @@ pub inline fn lowest(word: u64, first: Offset, last: Offset) -> Int {
   depth_at(word, first) + low
 }
 
+// Writes each word's *dip*, which is how far its lowest depth is below 0.
+pub simd fn find_dips(words: [u64], edit dips: [u8]) {
+  require dips.size == words.size
+
+  for eighth in 0..words.size / 8 {
+    (part, first) = (words.chunk(eighth, 8), 8 * eighth)
+    var row = [u64(0); 8]
+    for lane in 0..8 { row[lane] = part[lane] }
+    found = dips_of_eight(row)
+    for lane in 0..8 { dips[first + lane] = found[8 * lane] }
+  }
+
+  for number in words.size / 8 * 8..words.size { dips[number] = u8(-lowest(words[number], 0, 63)) }
+}
+
+const nibble_dips: [u8; 16] = arrays.filled_by(nibble => u8(-lowest(u64(nibble), 0, 3)))
+const nibble_falls: [u8; 16] = arrays.filled_by(nibble => u8.wrap(-depth_at(u64(nibble), 4)))
+
+// Returns each word's dip in the first of its eight bytes. A *fall* is closes minus opens. It's
+// kept 64 too high here, so that it fits an unsigned byte.
+inline fn dips_of_eight(words: [u64; 8]) -> [u8; 64] {
+  bytes = bytes_of(words)
+  opens = set_bits_before_bytes(bytes)
+  var falls = [u8(0); 64]
+  for index in 0..64 {
+    (first, second) = (bytes[index] & 15, bytes[index] >> 4)
+    fall = u8(64 + index % 8 * 8) -% opens[index] -% opens[index]
+    falls[index] =
+      max(fall +% nibble_dips[first], fall +% nibble_falls[first] +% nibble_dips[second])
+  }
+
+  var halves = [u8(0); 64], quarters = [u8(0); 64], dips = [u8(0); 64]
+  for index in 0..64 { halves[index] = max(falls[index], falls[index ^ 4]) }
+  for index in 0..64 { quarters[index] = max(halves[index], halves[index ^ 2]) }
+  for index in 0..64 {
+    dips[index] = max(quarters[index], quarters[index ^ 1]) -% 64
+  }
+
+  dips
+}
+
+// Returns, for each byte of eight words, the number of set bits before it in its own word.
+inline fn set_bits_before_bytes(bytes: [u8; 64]) -> [u8; 64] {
+  var own = [u8(0); 64], twos = [u8(0); 64], fours = [u8(0); 64], sums = [u8(0); 64]
+  for at in 0..64 { own[at] = u8.wrap(bytes[at].count_ones()) }
+  for at in 0..64 {
+    twos[at] = own[at] +% if at % 8 >= 1 { own[at - 1] } else { 0 }
+  }
+
+  for at in 0..64 {
+    fours[at] = twos[at] +% if at % 8 >= 2 { twos[at - 2] } else { 0 }
+  }
+
+  for at in 0..64 {
+    sums[at] = fours[at] -% own[at] +% if at % 8 >= 4 { fours[at - 4] } else { 0 }
+  }
+
+  sums
+}
+
 // Returns the highest depth at any offset from `first` to `last`.
 pub inline fn highest(word: u64, first: Offset, last: Offset) -> Int {
   require first <= last

@@ -1,3 +1,5 @@
+import random
+
 // Returns the depth at each offset and after the last, by reading one bit at a time.
 fn plain_depths(word: u64) -> List<Int> {
   var depths: List<Int> = [0]
@@ -55,4 +57,16 @@ test "every set bit is found by its number" (bits: u64) {
       number += 1
     }
   }
+}
+
+test "the dips of many words agree with reading their bits" (seed: Int, count: u8) {
+  var rng = random.new(seed)
+  words = List.filled_by(count, _ => {
+    (a, b) = (rng.next(), rng.next())
+    [a, a & b, a | b, 0, u64.max_value()][rng.below(5)]
+  })
+
+  var dips = List.filled(words.size, u8(0))
+  find_dips(words, edit dips)
+  for number, word in words { expect -Int(dips[number]) == plain_depths(word)[..64].min() }
 }
