@@ -3,39 +3,61 @@
 
 import random
 
-import ./parens { Parens, Writer }
+import ./parens { Parens }
 
 const chance_of_another_branch = 0.2
 
-type Step = enter_clade(Size) | leave
+// A clade that's still to be written, and how many of its ancestors end with it.
+type Branch { species: Size, closes: Size }
 
-pub fn made_up_tree(species: Size, seed: Int) -> Parens {
+pub simd fn made_up_tree(species: Size, seed: Int) -> Parens {
   require species > 0
 
-  var rng = random.new(seed), writer = Writer.new()
-  var steps: List<Step> = [:enter_clade(species)]
-  while steps.pop() is some(step) {
-    writer.push(step is not :leave)
-    :enter_clade(size) = step else continue
-    steps.push(:leave)
-    if size > 1 { push_branches(edit steps, size, edit rng) }
+  // There are fewer than two nodes for each species. A close is a 0, so only opens are written.
+  var words = List.filled(parens.padded_word_count(4 * species), u64(0)), size: Size = 0
+  var rng = random.new(seed), waiting = List<Branch>(), branch = Branch { species, closes: 0 }
+  loop {
+    words[size / 64] |= u64(1) << (size % 64)
+    if branch.species > 1 {
+      size += 1
+      branch = fork(branch, edit waiting, edit rng)
+    } else {
+      size += 2 + branch.closes
+      branch = waiting.pop() else break
+    }
   }
 
-  writer.finish()
+  words.truncate(size.ceil_div(64))
+  Parens.of_words(words, size) else panic("no open is written past the end")
 }
 
-// Shares out a clade's species among two or more branches, in a random order.
-fn push_branches(edit steps: List<Step>, species: Size, edit rng: random.Rng) {
-  first = steps.size
-  var left = species
+// Shares out a clade's species among two or more branches, in a random order. It returns the first,
+// and leaves the others waiting, with the second on top.
+inline fn fork(clade: Branch, edit waiting: List<Branch>, edit rng: random.Rng) -> Branch {
+  var share = draw_share(clade.species, edit rng), left = clade.species - share
+  if left == 1 or not rng.chance(chance_of_another_branch) {
+    // This is the draw that would shuffle two items.
+    first = if rng.below(2) == 0 { share } else { left }
+    waiting.push(Branch { species: clade.species - first, closes: clade.closes + 1 })
+    return Branch { species: first, closes: 0 }
+  }
+
+  last = waiting.size
+  waiting.push(Branch { species: share, closes: 0 })
   loop {
-    // Drawing twice favors a small share.
-    share = 1 + rng.below(1 + rng.below(left - 1))
-    steps.push(:enter_clade(share))
+    share = draw_share(left, edit rng)
+    waiting.push(Branch { species: share, closes: 0 })
     left -= share
     if left == 1 or not rng.chance(chance_of_another_branch) { break }
   }
 
-  steps.push(:enter_clade(left))
-  rng.shuffle(edit steps[first..])
+  waiting.push(Branch { species: left, closes: 0 })
+  rng.shuffle(edit waiting[last..])
+  waiting[last].closes = clade.closes + 1
+  waiting.pop() else panic("a fork has branches")
+}
+
+// Drawing twice favors a small share.
+inline fn draw_share(species: Size, edit rng: random.Rng) -> Size {
+  1 + rng.below(1 + rng.below(species - 1))
 }
