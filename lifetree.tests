@@ -93,7 +93,9 @@ test "a seed decides the made-up tree" {
 
 // `memory_size` is worked out from the types' layouts, so this notices if one of those changes.
 test "the memory that's reported is what a copy asks the heap for" {
-  tree = sample(each(1, 100_000))
+  shape = sample(each(1, 100_000)).parentheses()
+  (stem, width) = each((0, 0), (200, 0), (1, 20_000))
+  tree = parse("(".repeat(stem) + shape + "()".repeat(width) + ")".repeat(stem))
   var copies = List<Tree>()
   copies.reserve(1)
   expect sim.bytes_allocated(() => copies.push(copy tree)) == tree.memory_size()
@@ -102,5 +104,21 @@ test "the memory that's reported is what a copy asks the heap for" {
 
 test "a large tree takes under three bits per node" {
   tree = sample(100_000)
+  expect 8 * tree.memory_size() < 3 * tree.node_count()
+}
+
+// Each unit is two blocks long. Its stem makes more and more large clades, until there are too
+// many.
+test "so does one that has as many large clades as are ever listed" {
+  stem = each(1..=6)
+  unit = "(".repeat(stem) + "()".repeat(4096 - stem) + ")".repeat(stem)
+  tree = parse("(" + unit.repeat(100) + ")")
+  expect 8 * tree.memory_size() < 3 * tree.node_count()
+}
+
+test "so does one that has the most milestones too" {
+  stem = each(30..=45)
+  unit = "(".repeat(stem) + "()".repeat(40_960 - stem) + ")".repeat(stem)
+  tree = parse("(" + unit.repeat(20) + ")")
   expect 8 * tree.memory_size() < 3 * tree.node_count()
 }

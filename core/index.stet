@@ -33,6 +33,7 @@ pub type Index {
   blocks: List<Block>,
   groups: List<Group>,
   upper_levels: List<List<UpperRow>>,  // From level 2 up. The last has a single row.
+  open_samples: List<Size>,            // The group of every 16,384th open, and then the last group.
 }
 
 // A row of words. The high ten bits of each summary count the block's opens before the word, and
@@ -93,7 +94,18 @@ pub simd fn Index.new(words: [u64], size: Size) -> Index {
     group
   })
 
-  Index { size, blocks, groups, upper_levels: upper_levels_over(summaries) }
+  upper_levels = upper_levels_over(summaries)
+  Index { open_samples: sample_opens(groups, size / 2), size, blocks, groups, upper_levels }
+}
+
+fn sample_opens(groups: [Group], opens: Size) -> List<Size> {
+  List<Size>.filled_by(
+    opens / group_bits + 2,
+    sample => search.last_where(
+      groups.size,
+      at => at * group_bits + groups[at].depth <= 2 * sample * group_bits,
+    ),
+  )
 }
 
 // Records the words of a block that starts at this depth, and returns the whole block's summary.
@@ -153,7 +165,7 @@ pub fn Index.memory_size(self) -> Size {
   block_bytes = 2 * fanout * @blocks.size
   group_bytes = (8 + 4 * 2 * fanout) * @groups.size
   upper_bytes = @upper_levels.sum(rows => 24 + 3 * 8 * fanout * rows.size)
-  block_bytes + group_bytes + upper_bytes
+  block_bytes + group_bytes + upper_bytes + 8 * @open_samples.size
 }
 
 pub inline fn Index.depth(self, words: [u64], position: Size) -> Int {
@@ -175,13 +187,24 @@ pub simd fn Index.nth_open(self, words: [u64], number: Size) -> Size {
 
   // A span has at most `number` opens before it if its position plus its depth is at most this.
   limit = 2 * number
-  group = search.last_where(@groups.size, at => at * group_bits + @groups[at].depth <= limit)
+  (last, first) = (@open_samples[number / group_bits + 1], @open_samples[number / group_bits])
+
+  // There are seldom more than four groups to choose from, so the search nearly always has the same
+  // number of steps, which the processor can predict.
+  steps = search.last_where(max(last - first + 1, 4), step => {
+    at = min(first + step, last)
+    at * group_bits + @groups[at].depth <= limit
+  })
+
+  group = min(first + steps, last)
 
   block_depths = @groups[group].depths
   group_limit = i32(limit - group * group_bits - @groups[group].depth)
   blocks = masks.bitmask_x16(lane => i32(lane * block_bits) + block_depths[lane] <= group_limit)
   block = group * fanout + last_set_bit(blocks)
 
+  words.prefetch(block * fanout)
+  words.prefetch(block * fanout + fanout / 2)
   row = @blocks[block]
   in_block = u16(number - (block * block_bits + @block_depth(block)) / 2)
   lane = last_set_bit(masks.bitmask_x16(each_lane => row.opens_before(each_lane) <= in_block))
@@ -197,22 +220,8 @@ pub simd fn Index.next_at_most(self, words: [u64], start: Size, limit: Size) -> 
   nearby = @offsets_at_most(words, start / 64, limit) >> (start % 64)
   if nearby != 0 { return start + nearby.trailing_zeros() }
 
-  var level = 0, span = start / 64
-  loop {
-    later = @lanes_at_most(level, span / fanout, limit) >> (span % fanout + 1)
-    if later != 0 {
-      span += 1 + later.trailing_zeros()
-      break
-    }
-
-    (level, span) = (level + 1, span / fanout)
-  }
-
-  for below in reverse 0..level {
-    span = span * fanout + @lanes_at_most(below, span, limit).trailing_zeros()
-  }
-
-  span * 64 + @offsets_at_most(words, span, limit).trailing_zeros()
+  number = @find_word(start / 64, limit, word.bits_after, mask => mask.trailing_zeros())
+  number * 64 + @offsets_at_most(words, number, limit).trailing_zeros()
 }
 
 // Returns the last position up to and including `start` whose depth is at most `limit`. There
@@ -223,11 +232,47 @@ pub simd fn Index.previous_at_most(self, words: [u64], start: Size, limit: Size)
   nearby = @offsets_at_most(words, start / 64, limit) <<% (63 - start % 64)
   if nearby != 0 { return start - nearby.leading_zeros() }
 
-  var level = 0, span = start / 64
+  number = @find_word(start / 64, limit, word.bits_before, last_set_bit)
+  number * 64 + last_set_bit(@offsets_at_most(words, number, limit))
+}
+
+// Returns the nearest word on one side of this one that has a depth of at most `limit`. `beside`
+// masks the lanes on that side of a lane, and `nearest` picks one from a mask. The two lowest
+// levels are written out, since a loop would branch on the level at every step.
+inline fn Index.find_word(
+  self,
+  from: Size,
+  limit: Size,
+  beside: fn(word.Offset) -> u64,
+  nearest: fn(u64) -> Int,
+) -> Size {
+  var block: Size = from / fanout
+  var lanes = @lanes_at_most(0, block, limit) & beside(from % fanout)
+  if lanes != 0 { return block * fanout + nearest(lanes) }
+
+  var group: Size = block / fanout
+  lanes = @lanes_at_most(1, group, limit) & beside(block % fanout)
+  if lanes == 0 {
+    group = @find_group(group, limit, beside, nearest)
+    lanes = @lanes_at_most(1, group, limit)
+  }
+
+  block = group * fanout + nearest(lanes)
+  block * fanout + nearest(@lanes_at_most(0, block, limit))
+}
+
+inline fn Index.find_group(
+  self,
+  from: Size,
+  limit: Size,
+  beside: fn(word.Offset) -> u64,
+  nearest: fn(u64) -> Int,
+) -> Size {
+  var level = 0, span: Size = from
   loop {
-    earlier = @lanes_at_most(level, span / fanout, limit) & word.bits_before(span % fanout)
-    if earlier != 0 {
-      span = span - span % fanout + last_set_bit(earlier)
+    lanes = @upper_levels[level][span / fanout].lanes_at_most(limit) & beside(span % fanout)
+    if lanes != 0 {
+      span = span / fanout * fanout + nearest(lanes)
       break
     }
 
@@ -235,10 +280,14 @@ pub simd fn Index.previous_at_most(self, words: [u64], start: Size, limit: Size)
   }
 
   for below in reverse 0..level {
-    span = span * fanout + last_set_bit(@lanes_at_most(below, span, limit))
+    span = span * fanout + nearest(@upper_levels[below][span].lanes_at_most(limit))
   }
 
-  span * 64 + last_set_bit(@offsets_at_most(words, span, limit))
+  span
+}
+
+inline fn UpperRow.lanes_at_most(self, limit: Int) -> u64 {
+  masks.bitmask_x16(lane => @lows[lane] <= limit)
 }
 
 inline fn last_set_bit(mask: u64) -> Int { 63 - mask.leading_zeros() }
@@ -259,8 +308,7 @@ inline fn Index.lanes_at_most(self, level: Size, row: Size, limit: Int) -> u64 {
     relative_limit = narrow_limit(limit - group.depth)
     masks.bitmask_x16(lane => group.lows[lane] <= relative_limit)
   } else {
-    upper = @upper_levels[level - 2][row]
-    masks.bitmask_x16(lane => upper.lows[lane] <= limit)
+    @upper_levels[level - 2][row].lanes_at_most(limit)
   }
 }
 
