@@ -117,8 +117,9 @@ test "so does one that has as many large clades as are ever listed" {
 }
 
 test "so does one that has the most milestones too" {
-  stem = each(30..=45)
-  unit = "(".repeat(stem) + "()".repeat(40_960 - stem) + ")".repeat(stem)
+  stem = each(List.filled_by(16, step => 30 + step) + [180])
+  nodes = if stem == 180 { 184_320 } else { 40_960 }
+  unit = "(".repeat(stem) + "()".repeat(nodes - stem) + ")".repeat(stem)
   tree = parse("(" + unit.repeat(20) + ")")
   expect 8 * tree.memory_size() < 3 * tree.node_count()
 }

@@ -8,9 +8,17 @@ import ./word { Place }
 
 pub type AnyIndex = shallow(ShallowIndex) | general(Index)
 
+// Neither index keeps a small tree under three bits per node, so one of this size is always kept.
+const small_index_bytes = 12_000
+
 pub fn AnyIndex.of(words: [u64], size: Size, leaves: Leaves) -> AnyIndex {
-  index = ShallowIndex.of(words, size, leaves) else return :general(Index(words, size))
-  :shallow(index)
+  if ShallowIndex.of(words, size, leaves) is some(index) {
+    tree_bytes = 8 * words.size + leaves.memory_size() + index.memory_size()
+    fits = 8 * tree_bytes < 3 * (size / 2)
+    if fits or index.memory_size() <= small_index_bytes { return :shallow(index) }
+  }
+
+  :general(Index(words, size))
 }
 
 pub fn AnyIndex.memory_size(self) -> Size {

@@ -9,8 +9,9 @@ import ./large_clades { LargeClades, block_bits, block_of }
 import ./leaves { Leaves }
 import ./word { Place }
 
-// With more large clades than this for each block, a tree could pass three bits per node.
-const max_clades_per_block = 2
+// More large clades than this for each block can't fit in three bits per node, so they aren't
+// listed.
+const max_clades_per_block = 3
 const spare_clades = 16
 
 // A clade that owns more blocks than this has a milestone in each of the rest.
