@@ -51,7 +51,8 @@ pub inline fn ByteDepths.at(self, words: [u64], place: Place) -> u8 {
 // its depth, so there are only four words that it can be in.
 pub inline fn ByteDepths.nth_open(self, words: [u64], number: Size) -> Place {
   (latest, offset) = (number / 32, number % 32 * 2)
-  words.prefetch(latest)
+  words.prefetch(latest - 1)
+  words.prefetch(latest + 1)
   @lows.prefetch(latest + window_words)  // A search from the node is likely to come next.
 
   var found = latest

@@ -79,7 +79,8 @@ pub simd fn Leaves.nth(self, words: [u64], number: Size) -> Place {
 
   // The leaf is usually in one of the two pairs that meet nearest to the guess.
   guess = @guess(number)
-  words.prefetch(guess >> 6)
+  words.prefetch((guess >> 6) - 2)
+  words.prefetch((guess >> 6) + 2)
   middle = (guess + 64) >> 7
   if 0 < middle < @before_pair.size - 1 {
     wanted = u16.wrap(number)
