@@ -21,7 +21,7 @@ pub type ByteDepths {
   lows: List<u8>,    // With a window of padding at each end.
 } where lows.size - 2 * window_words == starts.size - max_lag
 
-// Returns none if the tree is too deep or too large.
+// The words have to be a balanced tree. Returns none if it's too deep or too large.
 pub simd fn ByteDepths.of(words: [u64], size: Size) -> ByteDepths? {
   if 64 * words.size >= 1 << 32 { return none }
   used = words[..size / 64 + 1]

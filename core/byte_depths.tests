@@ -7,7 +7,9 @@ import /tests/shapes
 import ./parens { Parens }
 
 fn indexed(text: Str) -> (List<u64>, ByteDepths?) {
-  words = Parens.parse(text).into_padded_words()
+  shape = Parens.parse(text)
+  shape.check_is_tree()
+  words = shape.into_padded_words()
   (words, ByteDepths.of(words, text.size))
 }
 

@@ -1,4 +1,4 @@
-// A range min-max index over the parentheses of a tree.
+// The general range min-max index, which can hold a tree of any shape and size.
 //
 // The depth at a position is the opens minus the closes before it. The index cuts the positions
 // into *spans*, and keeps the range of depths in each. Sixteen spans make a *row*, which is one
@@ -13,7 +13,6 @@
 
 part index_nodes, index_ranges
 
-import arrays
 import masks
 
 import ./leaves { Leaves }
@@ -84,7 +83,11 @@ pub simd fn Index.new(words: [u64], size: Size) -> Index {
     var group = Group { depth }
     for lane in 0..fanout {
       block = number * fanout + lane
-      block_words: [u64; fanout] = arrays.filled_by(at => words.get(block * fanout + at) else 0)
+      var block_words = [u64(0); fanout]
+      for at in 0..min(words.size - block * fanout, fanout) {
+        block_words[at] = words[block * fanout + at]
+      }
+
       summary = blocks[block].fill(block_words, depth)
       group.set(lane, depth, summary)
       summaries[number].include(summary)

@@ -5,7 +5,6 @@
 // of 512 pairs. Each method takes the words that the counts were made from, which are padded to
 // whole pairs and one word more.
 
-import hint
 import masks
 
 import ./search
@@ -42,8 +41,7 @@ pub simd fn Leaves.new(words: [u64]) -> Leaves {
 
   before_pair[pair_count..].fill(u16.wrap(count))
 
-  // One more sample says where the next would be, if the leaves went on at the rate of the last
-  // few.
+  // One more sample says where the next would be, if the leaves went on at the same rate.
   last_sample = samples.last() else panic("a tree has a leaf")
   leaves_left = (count - 1) % sample_spacing + 1
   samples.push(last_sample + (128 * last_pair + 127 - last_sample) * sample_spacing / leaves_left)
@@ -73,7 +71,7 @@ inline fn Leaves.wrapped_before(self, words: [u64], place: Place) -> u16 {
   before_word +% u16((leaves & word.bits_before(place.offset)).count_ones())
 }
 
-// Returns the position of the leaf that has `number` leaves before it.
+// Returns the place of the leaf that has `number` leaves before it.
 pub simd fn Leaves.nth(self, words: [u64], number: Size) -> Place {
   require number < @count
 
@@ -102,7 +100,6 @@ inline fn Leaves.guess(self, number: Size) -> Int {
 
 // Looks in a window around the guess, and failing that, everywhere between the two samples.
 simd fn Leaves.search_for(self, words: [u64], number: Size) -> Place {
-  hint.no_inline()
   first = max(@guess(number) / 128 - window_pairs / 2, 0)
   window = @before_pair[first..first + window_pairs]
   reached = masks.bitmask_x32(lane => is_at_most(window[lane], number)).count_ones()
@@ -116,7 +113,7 @@ simd fn Leaves.search_for(self, words: [u64], number: Size) -> Place {
   nth_in_pair(words, pair, u16.wrap(number) -% @before_pair[pair])
 }
 
-// Returns the position of the leaf that has `number` of the pair's leaves before it.
+// Returns the place of the leaf that has `number` of the pair's leaves before it.
 inline fn nth_in_pair(words: [u64], pair: Int, number: u16) -> Place {
   // An open that ends the pair is taken for a leaf. If it isn't one, it's never asked for.
   second = words[2 * pair + 1] & ~(words[2 * pair + 1] >> 1)

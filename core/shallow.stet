@@ -1,5 +1,6 @@
-// The index of a tree that's under about 190 deep, as trees of life are. It's a range min index of
-// two levels: a small clade is searched in the words' depths, and a large one is looked up.
+// The index of a tree that's under about 190 deep, as trees of life are. It keeps the lowest depth
+// in each word and block, and the highest in each large clade. A small clade is searched in the
+// words' depths, and a large one is looked up.
 //
 // Each method takes the words that the index was made from. A node is given by the place of its
 // open.

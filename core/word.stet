@@ -6,7 +6,6 @@
 // The searches work on a row with a byte for each offset, which is one AVX-512 register. They only
 // become vector instructions where they're inlined into a `simd fn`.
 
-import arrays
 import masks
 
 pub type Offset = Int where 0 <= it < 64
@@ -84,8 +83,8 @@ pub simd fn find_dips(words: [u64], edit dips: [u8]) {
   for number in words.size / 8 * 8..words.size { dips[number] = u8(-lowest(words[number], 0, 63)) }
 }
 
-const nibble_dips: [u8; 16] = arrays.filled_by(nibble => u8(-lowest(u64(nibble), 0, 3)))
-const nibble_falls: [u8; 16] = arrays.filled_by(nibble => u8.wrap(-depth_at(u64(nibble), 4)))
+const nibble_dips: [u8; 16] = tabulate<16>(nibble => u8(-lowest(u64(nibble), 0, 3)))
+const nibble_falls: [u8; 16] = tabulate<16>(nibble => u8.wrap(-depth_at(u64(nibble), 4)))
 
 // Returns each word's dip in the first of its eight bytes. A *fall* is closes minus opens. It's
 // kept 64 too high here, so that it fits an unsigned byte.
@@ -171,8 +170,11 @@ pub inline fn depths(word: u64) -> [i8; 64] {
   row
 }
 
-const bytes_before: [u64; 8] = arrays.filled_by(byte => bits_before(8 * byte))
-const bits_before_in_byte: [u8; 64] = arrays.filled_by(offset => u8(bits_before(offset % 8)))
+const bytes_before: [u64; 8] = [
+  0, 0xff, 0xffff, 0xff_ffff, 0xffff_ffff, 0xff_ffff_ffff, 0xffff_ffff_ffff, 0xff_ffff_ffff_ffff,
+]
+
+const bits_before_in_byte: [u8; 64] = tabulate<64>(offset => u8(bits_before(offset % 8)))
 
 // Returns the number of set bits before each offset: those in earlier bytes, and those in its own.
 inline fn set_bits_before(word: u64) -> [u8; 64] {
@@ -202,4 +204,10 @@ inline fn bytes_of(words: [u64; 8]) -> [u8; 64] {
   }
 
   bytes
+}
+
+fn tabulate<n>(value_at: fn(Int) -> u8) -> [u8; n] {
+  var values = [u8(0); n]
+  for index in 0..n { values[index] = value_at(index) }
+  values
 }

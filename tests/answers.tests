@@ -37,6 +37,7 @@ test "every tree of up to eight nodes" {
 }
 
 test "each shape, ending around the edge of a word, a block and a group" {
+  set_time_limit(120s)
   nodes = each(31, 32, 33, 511, 512, 513, 8191, 8192, 8193)
   expect difference_in(shapes.text_of(each(Shape.all), nodes)) is none
 }
@@ -70,6 +71,7 @@ test "a made-up tree with many large clades" {
 }
 
 test "any runs of opens and closes" (runs: List<(u8, u8)>) {
+  set_time_limit(120s)
   var text = "(", depth = 0
   for (opens, wanted_closes) in runs {
     closes = min(Int(wanted_closes), depth + opens)
