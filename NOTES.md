@@ -3,7 +3,8 @@
 ## Open questions about the spec
 - **Is every leaf a species, and nothing else?** The spec doesn't say. We take it so: a node with children is never counted, and a root with no children is one species.
 - **Is a node its own ancestor?** For `common_ancestor` we take it so: the answer for a node and one of its descendants is that node.
-- **Does "three bits per node" hold for small trees?** The spec asks it of two million species. The index has a fixed part of a few kilobytes, so a small tree takes more.
+- **Does "three bits per node" hold for small trees?** The spec asks it of two million species. The index has a fixed part, from a few hundred bytes to a few kilobytes, so a small tree takes more.
+- **Must the range min-max index keep a maximum for every block?** We take it not. A shallow tree's index keeps the lowest depth for each word and block, but the highest only for each large clade, since only `height` reads it. The general index keeps both for each block.
 
 ## Rules that must always hold
 1. Every answer is the one that I'd get by walking an ordinary tree, however deep or wide mine is.

@@ -1,5 +1,5 @@
 # lifetree
-Stores the shape of a huge tree, such as the tree of life, in 2.8 bits per node, and answers questions about it without unpacking anything. Two million species take 1.3 MB, and a query takes about a fifth of a microsecond or less.
+Stores the shape of a huge tree, such as the tree of life, in 2.9 bits per node, and answers questions about it without unpacking anything. Two million species take 1.4 MB, and a query takes some tens of nanoseconds.
 
 Add it with `stet add PATH/TO/THIS/FOLDER trees/lifetree`, and then:
 
@@ -44,25 +44,33 @@ A *species* is a node with no children. Nodes are numbered from 0 in the order t
 A move returns none if there's nowhere to go. `finish`, `parse` and `load` fail with a `Refusal` that says what's wrong. Asking `node` or `species` for a number that the tree doesn't have is a panic. Use a `Node` only with its own tree, or a copy of that: with another tree it panics or means some other node.
 
 ## How it works
-Each node is a 1 bit on entering it and a 0 bit on leaving, which makes two bits per node. The other 0.8 is a range min-max index, which keeps the lowest and highest depths (core/index.stet) and the number of leaves (core/leaves.stet) over blocks of bits. It branches sixteen ways, so a query takes time in the logarithm of the tree's size, however deep or wide the tree is. The saved form is described at the top of core/saved.stet.
+Each node is a 1 bit on entering it and a 0 bit on leaving, which makes two bits per node. The other 0.9 is a range min-max index, which summarizes the depths and the number of leaves (core/leaves.stet) over blocks of bits. The saved form is described at the top of core/saved.stet.
 
-These times are from bench/main.stet, on two million species and one core of a server with AVX-512.
+The depths are kept in one of two ways, which give the same answers. core/any_index.stet chooses.
+- **The shallow index** (core/shallow.stet) is for a tree that's under about 190 deep, where a depth fits in a byte. A small clade is found by comparing the lowest depths of 64 words at once. A clade that has a whole block of 4,096 bits inside it is listed, with its end, parent, size and height.
+- **The general index** (core/index.stet) is for a deeper tree, one of over two billion nodes, or one with too many large clades to list in three bits per node. It branches sixteen ways, so a query takes time in the logarithm of the tree's size, however deep or wide the tree is. It's about three times slower.
 
-| Call | Time |
+## Speed
+These times are for two million species, on one core of a shared 2.4 GHz server with AVX-512. With only AVX2, queries take half as long again. Time what `stet build` makes, since a development build runs the vector code a lane at a time.
+
+| Call (bench/main.stet) | Time |
 |-|-|
-| `parent`, `next_sibling` | 20 ns |
-| `node`, `species` | 50 ns |
-| `clade_size` | 90 ns |
-| `common_ancestor`, `child`, `child_count` | 160 ns |
-| `height` | 200 ns |
-| `load` | 4 ms |
+| `node`, `species` | 10 to 15 ns |
+| `parent`, `next_sibling` | 15 ns |
+| `common_ancestor` of any two species | 15 ns |
+| `clade_size` | 20 ns |
+| `height`, `child`, `child_count` | 40 to 70 ns |
+| `load`, `parse` | 2 ms |
+
+bench/workload.stet times a caller's whole job. There a million mixed queries, each from numbers to an answer in numbers, take about 65 ms. They take 85 ms on a chain of four million nodes, and 60 ms on a star.
 
 ## What's proved, and what's tested
-**Proved:** unpacking the bits from a saved form can't panic, whatever the bytes are, and accepts only input that's exactly as long as its header says. That doesn't cover the rest of `load`, which checks the balance and builds the index. The bits that reach the balance check, from text, a builder or a file, never have stray ones after their end.
+**Proved:** unpacking the bits from a saved form can't panic, whatever the bytes are, and accepts only input that's exactly as long as its header says. That doesn't cover the rest of `load`, which checks the balance and builds the index.
 
 **Only tested:**
-- Every query agrees with an ordinary tree. That's tried on all trees of up to eight nodes, on random ones, and on chains, stars, combs and other shapes of up to four million nodes, where it's a sample of the nodes.
+- Every query agrees with an ordinary tree. That's tried on all trees of up to eight nodes, on random ones, and on chains, stars, combs and other shapes of up to four million nodes, where it's a sample of the nodes. The two indexes are also compared with each other on generated trees.
+- `sample` gives the same tree as a plain generator does.
 - Saving and loading keeps the shape. Unbalanced input is refused, and so is a saved tree that's cut short or has a flipped bit.
-- Two million species take under three bits per node, and a million mixed queries take under five seconds. So do those other shapes (test/full_size.stet). The queries take about 0.3 s.
+- Two million species take under three bits per node, and a million mixed queries take under five seconds. So do those other shapes (test/full_size.sh). The queries take 0.1 to 0.5 s.
 
-**Checked at run time:** the indexes and sums that the compiler couldn't prove safe, which panic instead of reading out of range or wrapping.
+**Checked on every call:** the bits that reach the balance check, from text, a builder or a file, have no stray ones after their end. The indexes and sums that the compiler couldn't prove safe panic instead of reading out of range or wrapping.
