@@ -4,12 +4,10 @@ import random
 import /tests/plain
 import /tests/shapes
 
-import ./parens { Parens }
+import ./helpers { tree_words }
 
 fn indexed(text: Str) -> (List<u64>, ByteDepths?) {
-  shape = Parens.parse(text)
-  shape.check_is_tree()
-  words = shape.into_padded_words()
+  words = tree_words(text)
   (words, ByteDepths.of(words, text.size))
 }
 

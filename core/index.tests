@@ -3,10 +3,10 @@ import random
 import /tests/plain
 import /tests/shapes { Shape }
 
-import ./parens { Parens }
+import ./helpers { tree_words }
 
 fn indexed(text: Str) -> (List<u64>, Index) {
-  words = Parens.parse(text).into_padded_words()
+  words = tree_words(text)
   (words, Index(words, text.size))
 }
 

@@ -3,10 +3,10 @@ import random
 
 import /tests/plain { PlainTree }
 
-import ./parens { Parens }
+import ./helpers { tree_words }
 
 fn large_clades_of(text: Str, max_count: Size = 10_000) -> LargeClades? {
-  words = Parens.parse(text).into_padded_words()
+  words = tree_words(text)
   LargeClades.of(words, text.size, try ByteDepths.of(words, text.size), Leaves(words), max_count)
 }
 

@@ -1,7 +1,7 @@
-import ./parens { Parens }
+import ./helpers { tree_words }
 
 fn expect_plain_leaves(text: Str) {
-  words = Parens.parse(text).into_padded_words()
+  words = tree_words(text)
   leaves = Leaves(words)
   var count = 0
   for position, byte in text.bytes {

@@ -2,7 +2,7 @@ import sim
 
 import ./any_index { AnyIndex }
 import ./index { Index }
-import ./parens { Parens }
+import ./helpers { tree_words }
 
 // Returns a tree of roughly this many nodes, which mixes chains and wide nodes at every size.
 fn any_tree(nodes: Size, levels: Size) -> Text {
@@ -27,7 +27,7 @@ fn any_tree(nodes: Size, levels: Size) -> Text {
 
 // Returns false if the tree has no shallow index.
 fn expect_general_answers(text: Str, stride: Size) -> Bool {
-  words = Parens.parse(text).into_padded_words()
+  words = tree_words(text)
   (leaves, general) = (Leaves(words), AnyIndex.general(Index(words, text.size)))
   built = ShallowIndex.of(words, text.size, leaves) else return false
   index = AnyIndex.shallow(built)
@@ -67,7 +67,7 @@ test "wide nodes, one inside another, have their own milestones" {
 
 test "each child of a wide node is found by its number" {
   text = "(" + "(()())".repeat(6000) + ")"
-  words = Parens.parse(text).into_padded_words()
+  words = tree_words(text)
   index = ShallowIndex.of(words, text.size, Leaves(words)) else panic("the tree is shallow")
   expect not index.milestones.is_empty()
   for number in 0..6000 {
