@@ -6,6 +6,8 @@
 // The searches work on a row with a byte for each offset, which is one AVX-512 register. They only
 // become vector instructions where they're inlined into a `simd fn`.
 
+part proofs/word
+
 import masks
 
 pub type Offset = Int where 0 <= it < 64
@@ -28,6 +30,27 @@ pub inline fn is_open(words: [u64], position: Size) -> Bool {
   (words[position / 64] >> (position % 64)) & 1 == 1
 }
 
+pub spec fn is_set(word: u64, offset: Int) -> Bool {
+  0 <= offset < 64 and (word >> offset) & 1 == 1
+}
+
+// Counts the set bits before an offset, one at a time.
+pub spec fn ones_before(word: u64, offset: Int) -> Int {
+  opaque
+
+  decreases offset
+  claim 0 <= result <= max(offset, 0)
+
+  if offset <= 0 {
+    0
+  } else {
+    ones_before(word, offset - 1) + Int(is_set(word, offset - 1))
+  }
+}
+
+// The depth that a walk from the start of the word has at an offset.
+pub spec fn rise(word: u64, offset: Int) -> Int { 2 * ones_before(word, offset) - offset }
+
 // Returns a mask of the bits before an offset.
 pub inline fn bits_before(offset: Offset) -> u64 { (u64(1) << offset) - 1 }
 
@@ -39,16 +62,22 @@ pub inline fn bits_between(first: Offset, last: Offset) -> u64 {
 }
 
 pub inline fn depth_at(word: u64, offset: Offset) -> Int {
+  claim result == rise(word, offset) by { masked_count(word, offset) }
+
   2 * (word & bits_before(offset)).count_ones() - offset
 }
 
 // Returns the depth after the word's last bit.
-pub inline fn depth_after(word: u64) -> Int { 2 * word.count_ones() - 64 }
+pub inline fn depth_after(word: u64) -> Int {
+  claim result == rise(word, 64) by { whole_count(word) }
+
+  2 * word.count_ones() - 64
+}
 
 // Returns a mask of the offsets where the depth is at most `limit`. Every search in a word is a
 // scan of this mask, so none of them has a branch that depends on the bits.
 pub inline fn offsets_at_most(word: u64, limit: Int) -> u64 {
-  tested claim every offset in 0..64 { is_set(result, offset) == (depth_at(word, offset) <= limit) }
+  claim every offset in 0..64 { is_set(result, offset) == (rise(word, offset) <= limit) }
 
   row = depths(word)
   relative_limit = i8(limit.clamp(-64, 64))
@@ -58,47 +87,68 @@ pub inline fn offsets_at_most(word: u64, limit: Int) -> u64 {
 // Returns the lowest depth at any offset from `first` to `last`.
 pub inline fn lowest(word: u64, first: Offset, last: Offset) -> Int {
   require first <= last
-  tested claim every offset in first..=last { result <= depth_at(word, offset) }
-  tested claim any offset in first..=last { result == depth_at(word, offset) }
+  claim result == low_point(word, first, last)
+  claim every offset in first..=last { result <= rise(word, offset) }
+  claim any offset in first..=last { result == rise(word, offset) }
+  claim -63 <= result <= 63
 
   // What follows the range is replaced by opens, which can't go any lower.
-  row = depths((word >> first) | ~bits_before(last - first))
+  part = (word >> first) | ~bits_before(last - first)
+  row = depths(part)
   var low = i8(0)
-  for offset in 0..64 { low = min(low, row[offset]) }
+  for offset in 0..64 {
+    invariant low == low_point(part, 0, offset - 1)
+
+    proof {
+      unfold low_point(part, 0, offset)
+      unfold low_point(part, 0, offset - 1)
+    }
+
+    low = min(low, row[offset])
+  }
+
+  proof {
+    part_rises(word, part, first, last, 63)
+    low_point_is_lowest(word, first, last)
+  }
+
   depth_at(word, first) + low
 }
 
 // Writes each word's *dip*, which is how far its lowest depth is below 0.
 pub simd fn find_dips(words: [u64], edit dips: [u8]) {
   require dips.size == words.size
+  claim every number in 0..words.size { dips[number] == -low_point(words[number], 0, 63) }
 
   for eighth in 0..words.size / 8 {
+    invariant every done in 0..8 * eighth { dips[done] == -low_point(words[done], 0, 63) }
+
     (part, first) = (words.chunk(eighth, 8), 8 * eighth)
     var row = [u64(0); 8]
     for lane in 0..8 { row[lane] = part[lane] }
     found = dips_of_eight(row)
-    for lane in 0..8 { dips[first + lane] = found[8 * lane] }
+    for lane in 0..8 {
+      invariant every done in 0..first + lane { dips[done] == -low_point(words[done], 0, 63) }
+
+      dips[first + lane] = found[8 * lane]
+    }
   }
 
-  for number in words.size / 8 * 8..words.size { dips[number] = u8(-lowest(words[number], 0, 63)) }
+  for number in words.size / 8 * 8..words.size {
+    invariant every done in 0..number { dips[done] == -low_point(words[done], 0, 63) }
+
+    dips[number] = u8(-lowest(words[number], 0, 63))
+  }
 }
 
 const nibble_dips: [u8; 16] = tabulate<16>(nibble => u8(-lowest(u64(nibble), 0, 3)))
 const nibble_falls: [u8; 16] = tabulate<16>(nibble => u8.wrap(-depth_at(u64(nibble), 4)))
 
-// Returns each word's dip in the first of its eight bytes. A *fall* is closes minus opens. It's
-// kept 64 too high here, so that it fits an unsigned byte.
+// Returns each word's dip in the first of its eight bytes.
 inline fn dips_of_eight(words: [u64; 8]) -> [u8; 64] {
-  bytes = bytes_of(words)
-  opens = set_bits_before_bytes(bytes)
-  var falls = [u8(0); 64]
-  for index in 0..64 {
-    (first, second) = (bytes[index] & 15, bytes[index] >> 4)
-    fall = u8(64 + index % 8 * 8) -% opens[index] -% opens[index]
-    falls[index] =
-      max(fall +% nibble_dips[first], fall +% nibble_falls[first] +% nibble_dips[second])
-  }
+  claim every lane in 0..8 { result[8 * lane] == -low_point(words[lane], 0, 63) }
 
+  falls = lowest_falls(words)
   var halves = [u8(0); 64], quarters = [u8(0); 64], dips = [u8(0); 64]
   for index in 0..64 { halves[index] = max(falls[index], falls[index ^ 4]) }
   for index in 0..64 { quarters[index] = max(halves[index], halves[index ^ 2]) }
@@ -106,23 +156,79 @@ inline fn dips_of_eight(words: [u64; 8]) -> [u8; 64] {
     dips[index] = max(quarters[index], quarters[index ^ 1]) -% 64
   }
 
+  prove every lane in 0..8 { dips[8 * lane] == -low_point(words[lane], 0, 63) } by {
+    spec at = 8 * lane
+    prove at ^ 1 == at + 1 and at ^ 2 == at + 2 and at ^ 4 == at + 4 by { cases lane }
+    prove (at + 1) ^ 2 == at + 3 and (at + 1) ^ 4 == at + 5 by { cases lane }
+    prove (at + 2) ^ 4 == at + 6 and (at + 3) ^ 4 == at + 7 by { cases lane }
+    dip_by_falls(words[lane], falls, at)
+  }
+
   dips
+}
+
+// Returns, for each byte of eight words, the furthest that its word has fallen at any of its bits.
+// A *fall* is closes minus opens. It's kept 64 too high here, so that it fits an unsigned byte.
+inline fn lowest_falls(words: [u64; 8]) -> [u8; 64] {
+  claim every index in 0..64 { result[index] == byte_fall(words[index / 8], index % 8) }
+
+  bytes = bytes_of(words)
+  opens = set_bits_before_bytes(bytes)
+  prove every index in 0..64 { opens[index] == ones_before(words[index / 8], index % 8 * 8) } by {
+    if index % 8 > 0 { byte_count(words[index / 8], index % 8 - 1) }
+  }
+
+  var falls = [u8(0); 64]
+  for index in 0..64 {
+    invariant every done in 0..index { falls[done] == byte_fall(words[done / 8], done % 8) }
+
+    (first, second) = (bytes[index] & 15, bytes[index] >> 4)
+    fall = u8(64 + index % 8 * 8) -% opens[index] -% opens[index]
+    proof byte_dip(words[index / 8], index % 8, bytes[index], fall)
+    falls[index] =
+      max(fall +% nibble_dips[first], fall +% nibble_falls[first] +% nibble_dips[second])
+  }
+
+  falls
 }
 
 // Returns, for each byte of eight words, the number of set bits before it in its own word.
 inline fn set_bits_before_bytes(bytes: [u8; 64]) -> [u8; 64] {
+  claim every at in 0..64 {
+    result[at] == if at % 8 == 0 { 0 } else { result[at - 1] + bytes[at - 1].count_ones() }
+  }
+
   var own = [u8(0); 64], twos = [u8(0); 64], fours = [u8(0); 64], sums = [u8(0); 64]
   for at in 0..64 { own[at] = u8.wrap(bytes[at].count_ones()) }
+  prove every at in 0..64 { own[at] == bytes[at].count_ones() and own[at] <= 8 }
   for at in 0..64 {
     twos[at] = own[at] +% if at % 8 >= 1 { own[at - 1] } else { 0 }
+  }
+
+  prove every at in 0..64 {
+    twos[at] == own[at] + if at % 8 >= 1 { own[at - 1] } else { 0 }
   }
 
   for at in 0..64 {
     fours[at] = twos[at] +% if at % 8 >= 2 { twos[at - 2] } else { 0 }
   }
 
+  prove every at in 0..64 {
+    fours[at] == twos[at] + if at % 8 >= 2 { twos[at - 2] } else { 0 }
+  }
+
   for at in 0..64 {
     sums[at] = fours[at] -% own[at] +% if at % 8 >= 4 { fours[at - 4] } else { 0 }
+  }
+
+  prove every at in 0..64 {
+    sums[at] == fours[at] - own[at] + if at % 8 >= 4 { fours[at - 4] } else { 0 }
+  }
+
+  prove every at in 0..64 {
+    sums[at] == if at % 8 == 0 { 0 } else { sums[at - 1] + own[at - 1] }
+  } by {
+    cases at % 8
   }
 
   sums
@@ -131,6 +237,7 @@ inline fn set_bits_before_bytes(bytes: [u8; 64]) -> [u8; 64] {
 // Returns the highest depth at any offset from `first` to `last`.
 pub inline fn highest(word: u64, first: Offset, last: Offset) -> Int {
   require first <= last
+  claim result == -low_point(~word, first, last) and -63 <= result <= 63
 
   -lowest(~word, first, last)
 }
@@ -138,11 +245,13 @@ pub inline fn highest(word: u64, first: Offset, last: Offset) -> Int {
 // Returns the offset of the set bit that has `number` set bits before it.
 pub inline fn nth_set_bit(mask: u64, number: Int) -> Offset {
   require 0 <= number < mask.count_ones()
-  tested claim is_set(mask, result) and (mask & bits_before(result)).count_ones() == number
+  claim is_set(mask, result) and ones_before(mask, result) == number
 
   row = set_bits_before(mask)
   narrow_number = u8(number)
-  (masks.bitmask_x64(offset => row[offset] <= narrow_number) >> 1).count_ones()
+  reached = masks.bitmask_x64(offset => row[offset] <= narrow_number)
+  proof nth_by_prefix(mask, reached, number)
+  (reached >> 1).count_ones()
 }
 
 // Goes through the offsets of a mask's set bits, lowest first.
@@ -157,13 +266,15 @@ pub SetBits is Iterator {
   }
 }
 
-spec fn is_set(word: u64, offset: Offset) -> Bool { (word >> offset) & 1 == 1 }
-
 // Returns the depth at each offset.
 pub inline fn depths(word: u64) -> [i8; 64] {
+  claim every offset in 0..64 { result[offset] == rise(word, offset) }
+
   opens = set_bits_before(word)
   var row = [i8(0); 64]
   for offset in 0..64 {
+    invariant every done in 0..offset { row[done] == rise(word, done) }
+
     row[offset] = i8.wrap(opens[offset] +% opens[offset] -% u8(offset))
   }
 
@@ -178,6 +289,8 @@ const bits_before_in_byte: [u8; 64] = tabulate<64>(offset => u8(bits_before(offs
 
 // Returns the number of set bits before each offset: those in earlier bytes, and those in its own.
 inline fn set_bits_before(word: u64) -> [u8; 64] {
+  claim every offset in 0..64 { result[offset] == ones_before(word, offset) }
+
   var copies = [u64(0); 8], earlier = [u64(0); 8]
   for byte in 0..8 { copies[byte] = word }
   for byte in 0..8 {
@@ -189,6 +302,15 @@ inline fn set_bits_before(word: u64) -> [u8; 64] {
   earlier_bytes = bytes_of(earlier)
   var row = [u8(0); 64]
   for offset in 0..64 {
+    invariant every done in 0..offset { row[done] == ones_before(word, done) }
+
+    proof {
+      count_by_bytes(word, offset)
+      masked_count(word, offset)
+    }
+
+    prove copy_bytes[offset / 8 * 9] == u8.wrap(word >> (8 * (offset / 8)))
+    prove earlier_bytes[offset / 8 * 8] == (word & bytes_before[offset / 8]).count_ones()
     own = copy_bytes[offset / 8 * 9] & bits_before_in_byte[offset]
     row[offset] = u8.wrap(own.count_ones()) +% earlier_bytes[offset / 8 * 8]
   }
@@ -198,6 +320,10 @@ inline fn set_bits_before(word: u64) -> [u8; 64] {
 
 // This takes no instructions, since both are the same register.
 inline fn bytes_of(words: [u64; 8]) -> [u8; 64] {
+  claim every index in 0..64 {
+    result[index] == u8.wrap(words[index / 8] >> (8 * (index % 8)))
+  }
+
   var bytes = [u8(0); 64]
   for index in 0..64 {
     bytes[index] = u8.wrap(words[index / 8] >> (8 * (index % 8)))
