@@ -1,7 +1,10 @@
 // A sequence of parentheses at one bit each, and the test of whether it spells a tree.
 
+part proofs/parens
+
 import masks
 
+import ./model
 import ./refusal { Refusal }
 import ./word
 
@@ -10,9 +13,17 @@ pub type Parens { pub readonly words: List<u64>, pub readonly size: Size }
   // The last word's unused bits are 0.
   claim @size % 64 == 0 or @words[@size / 64] >> (@size % 64) == 0
 
+pub spec fn Parens.text(self) -> [u8] { model.text(@words, @size) }
+
+pub spec fn without_spaces(text: [u8]) -> [u8] { text.filter(byte => not byte.is_space()) }
+
+pub spec fn is_allowed(byte: u8) -> Bool { byte is '(' | ')' or byte.is_space() }
+
 // Returns none if a bit past `size` is set.
 pub fn Parens.of_words(take words: List<u64>, size: Size) -> Parens? {
   require words.size == (size + 63) / 64
+  claim (result is not none) == (size % 64 == 0 or words[size / 64] >> (size % 64) == 0)
+  claim if result is some(shape) { shape.words == words and shape.size == size }
 
   if size % 64 != 0 and words[size / 64] >> (size % 64) != 0 { return none }
   Parens { words, size }
@@ -20,13 +31,28 @@ pub fn Parens.of_words(take words: List<u64>, size: Size) -> Parens? {
 
 // Reads text such as "(()())", ignoring whitespace. It needn't be balanced.
 pub simd fn Parens.parse(text: [u8]) -> Parens fails Refusal {
+  claim succeeds == every byte in text { is_allowed(byte) }
+  claim if succeeds { result.text() == without_spaces(text) }
+
   var writer = Writer.new()
   writer.words.reserve_exact(padded_word_count(text.size))
   for chunk in 0..text.size / 64 {
+    invariant every at in 0..64 * chunk { is_allowed(text[at]) }
+    invariant writer.text() == without_spaces(text[..64 * chunk])
+
     bytes = text[64 * chunk..64 * chunk + 64]
     opens = masks.bitmask_x64(offset => bytes[offset] == '(')
     closes = masks.bitmask_x64(offset => bytes[offset] == ')')
     if opens == ~closes {
+      prove every at in 64 * chunk..64 * chunk + 64 {
+        text[at] == model.text([opens], 64)[at - 64 * chunk]
+      } by {
+        word.flipped_bit(closes, at - 64 * chunk)
+        model.open_in_word([opens], 0, at - 64 * chunk)
+      }
+
+      proof run_of_parentheses(text, 64 * chunk, 64 * chunk + 64)
+      prove model.text([opens], 64) == text[64 * chunk..64 * chunk + 64]
       writer.push_word(opens)
     } else {
       writer.push_text(text, 64 * chunk, 64 * chunk + 64)
@@ -39,41 +65,80 @@ pub simd fn Parens.parse(text: [u8]) -> Parens fails Refusal {
 
 // Returns the first `size` parentheses in the words as text.
 pub simd fn text_of(words: [u64], size: Size) -> Text {
+  require size <= 64 * words.size
+  claim result.bytes == model.text(words, size)
+
   var bytes = List<u8>()
   bytes.reserve_exact(size.round_up(64))
-  for bits in words[..size.ceil_div(64)] {
+  for number, bits in words[..size.ceil_div(64)] {
+    invariant bytes == model.text(words, 64 * number)
+
     var row = [u8(0); 64]
     for offset in 0..64 {
       row[offset] = if (bits >> offset) & 1 == 1 { '(' } else { ')' }
+    }
+
+    prove every offset in 0..64 {
+      row[offset] == model.text(words, 64 * number + 64)[64 * number + offset]
+    } by {
+      model.open_in_word(words, number, offset)
     }
 
     bytes.extend(row)
   }
 
   bytes.truncate(size)
-  bytes.into_text() else panic("parentheses are ASCII")
+  prove every byte in bytes { byte < 128 }
+  bytes.into_text() else never
 }
 
 // Collects parentheses. The word that's being filled stays out of the list, so it can be a
 // register.
 pub type Writer { words: List<u64> = [], partial: u64 = 0, partial_size: word.Offset = 0 }
+  claim @partial >> @partial_size == 0
 
-pub fn Writer.new() -> Writer { Writer {} }
+spec fn Writer.size(self) -> Int { 64 * @words.size + @partial_size }
+
+spec fn Writer.all_words(self) -> [u64] { @words + [@partial] }
+
+// What has been written so far.
+pub spec fn Writer.text(self) -> [u8] { model.text(@all_words(), @size()) }
+
+pub fn Writer.new() -> Writer {
+  claim result.text() == []
+
+  Writer {}
+}
 
 pub inline fn Writer.push(edit self, is_open: Bool) {
+  claim @text() == (old self).text() + [if is_open { '(' } else { ')' }]
+
   @partial |= u64(is_open) << @partial_size
   @partial_size = (@partial_size + 1) % 64
   if @partial_size == 0 { @words.push(replace(edit @partial, 0)) }
+  proof appended((old self).all_words(), (old self).size(), @all_words(), u64(is_open), 1)
+  proof model.open_in_word([u64(is_open)], 0, 0)
 }
 
 // Adds 64 parentheses.
 inline fn Writer.push_word(edit self, bits: u64) {
+  claim @text() == (old self).text() + model.text([bits], 64)
+
   @words.push(@partial | (bits <<% @partial_size))
   @partial = bits.rotate_left(@partial_size) & word.bits_before(@partial_size)
+  proof appended((old self).all_words(), (old self).size(), @all_words(), bits, 64)
 }
 
 inline fn Writer.push_text(edit self, text: [u8], start: Size, end: Size) fails Refusal {
+  require start <= end <= text.size
+  proved require @text() == without_spaces(text[..start])
+  claim succeeds == every at in start..end { is_allowed(text[at]) }
+  claim if succeeds { @text() == without_spaces(text[..end]) }
+
   for offset in start..end {
+    invariant @text() == without_spaces(text[..offset])
+
+    proof one_more_byte(text, offset)
     if text[offset] is '(' | ')' {
       @push(text[offset] == '(')
     } else if not text[offset].is_space() {
@@ -83,11 +148,19 @@ inline fn Writer.push_text(edit self, text: [u8], start: Size, end: Size) fails 
 }
 
 pub fn Writer.finish(take self) -> Parens {
+  claim result.text() == @text()
+
+  spec written = @all_words()
   Writer { words, partial, partial_size } = take self
   size = 64 * words.size + partial_size
   var all_words = words
   if partial_size > 0 { all_words.push(partial) }
-  Parens.of_words(all_words, size) else panic("a writer sets no bits past its end")
+  prove every at in 0..size { model.is_open(all_words, at) == model.is_open(written, at) } by {
+    model.open_in_word(all_words, at / 64, at % 64)
+    model.open_in_word(written, at / 64, at % 64)
+  }
+
+  Parens { words: all_words, size }
 }
 
 pub fn Parens.is_open(self, position: Size) -> Bool {

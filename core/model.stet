@@ -1,0 +1,66 @@
+// What the words mean, for claims: a walk that reads one parenthesis at a time, and goes down at an
+// open and up at a close. Nothing here is built into a program, and none of it uses an index.
+
+part proofs/model
+
+import ./word
+
+// The walk reads closes after the last word.
+pub spec fn is_open(words: [u64], position: Int) -> Bool {
+  opaque
+
+  0 <= position < 64 * words.size and word.is_set(words[position / 64], position % 64)
+}
+
+// The first `size` parentheses, as text.
+pub spec fn text(words: [u64], size: Int) -> [u8] {
+  opaque
+
+  claim result.size == max(size, 0)
+  claim every at in 0..size {
+    result[at] == if is_open(words, at) { '(' } else { ')' }
+  }
+
+  if size <= 0 { return [] }
+  text(words, size - 1) + [if is_open(words, size - 1) { '(' } else { ')' }]
+}
+
+// The opens minus the closes before a position.
+pub spec fn depth(words: [u64], position: Int) -> Int {
+  opaque
+
+  claim if position >= 0 { -position <= result <= position }
+
+  if position <= 0 { return 0 }
+  depth(words, position - 1) + if is_open(words, position - 1) { 1 } else { -1 }
+}
+
+// The lowest depth at the positions `start..end`.
+pub spec fn lowest(words: [u64], start: Int, end: Int) -> Int {
+  opaque
+
+  decreases end - start
+  claim result <= Int.max_value() and if end <= start { result == Int.max_value() }
+
+  if end <= start { return Int.max_value() }
+  min(lowest(words, start, end - 1), depth(words, end - 1))
+}
+
+// The first parenthesis opens a root, and the last of `size` closes it.
+pub spec fn is_tree(words: [u64], size: Int) -> Bool {
+  size > 0 and depth(words, size) == 0 and lowest(words, 1, size) > 0
+}
+
+// The same, of text that has only parentheses.
+pub spec fn is_balanced(shape: [u8]) -> Bool {
+  shape.size > 0
+    and 2 * shape.count_of('(') == shape.size
+    and every end in 1..shape.size { 2 * shape[..end].count_of('(') > end }
+}
+
+// No bit is set from `size` on.
+pub spec fn ends_at(words: [u64], size: Int) -> Bool {
+  opaque
+
+  every position in size..64 * words.size { not is_open(words, position) }
+}

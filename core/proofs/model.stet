@@ -1,0 +1,176 @@
+// Lemmas about the walk, and how it goes through one word.
+
+part of model
+
+pub proof fn step(words: [u64], position: Int) {
+  require position >= 0
+  claim depth(words, position + 1)
+    == depth(words, position) + if is_open(words, position) { 1 } else { -1 }
+
+  unfold depth(words, position + 1)
+}
+
+pub proof fn moves(words: [u64], start: Int, end: Int) {
+  require 0 <= start <= end
+  decreases end
+  claim start - end <= depth(words, end) - depth(words, start) <= end - start
+
+  if start < end {
+    moves(words, start, end - 1)
+    step(words, end - 1)
+  }
+}
+
+pub proof fn parity(words: [u64], position: Int) {
+  require position >= 0
+  decreases position
+  claim (position + depth(words, position)) % 2 == 0
+
+  if position > 0 {
+    parity(words, position - 1)
+    step(words, position - 1)
+  }
+}
+
+pub proof fn lowest_of_one(words: [u64], position: Int) {
+  require 0 <= position <= Int.max_value()
+  claim lowest(words, position, position + 1) == depth(words, position)
+
+  unfold lowest(words, position, position + 1)
+}
+
+pub proof fn lowest_join(words: [u64], start: Int, middle: Int, end: Int) {
+  require start <= middle <= end
+  decreases end - middle
+  claim lowest(words, start, end) == min(lowest(words, start, middle), lowest(words, middle, end))
+
+  if middle < end {
+    lowest_join(words, start, middle, end - 1)
+    unfold lowest(words, start, end)
+    unfold lowest(words, middle, end)
+  }
+}
+
+pub proof fn lowest_below(words: [u64], start: Int, end: Int, position: Int) {
+  claim if start <= position < end { lowest(words, start, end) <= depth(words, position) }
+
+  if start <= position < end {
+    lowest_join(words, start, position + 1, end)
+    unfold lowest(words, start, position + 1)
+  }
+}
+
+// A range goes at least as low as any range inside it.
+pub proof fn lowest_within(words: [u64], start: Int, end: Int, inner_start: Int, inner_end: Int) {
+  claim if start <= inner_start and inner_end <= end {
+    lowest(words, start, end) <= lowest(words, inner_start, inner_end)
+  }
+
+  if start <= inner_start <= inner_end <= end {
+    lowest_join(words, start, inner_start, end)
+    lowest_join(words, inner_start, inner_end, end)
+  }
+}
+
+// A position where a range is at its lowest.
+pub spec fn low_spot(words: [u64], start: Int, end: Int) -> Int {
+  opaque
+
+  require 0 <= start < end <= Int.max_value()
+  decreases end - start
+  claim start <= result < end and depth(words, result) == lowest(words, start, end) by {
+    unfold lowest(words, start, end)
+  }
+
+  if start == end - 1 or depth(words, end - 1) <= lowest(words, start, end - 1) { return end - 1 }
+  low_spot(words, start, end - 1)
+}
+
+pub proof fn lowest_is_near(words: [u64], start: Int, end: Int) {
+  require 0 <= start < end <= Int.max_value()
+  claim depth(words, start) - (end - 1 - start) <= lowest(words, start, end) <= depth(words, start)
+
+  moves(words, start, low_spot(words, start, end))
+  lowest_below(words, start, end, start)
+}
+
+// The word that the walk reads at a number, which may be past the last.
+pub spec fn word_at(words: [u64], number: Int) -> u64 {
+  if 0 <= number < words.size { words[number] } else { 0 }
+}
+
+pub proof fn open_in_word(words: [u64], number: Int, offset: Int) {
+  require number >= 0, 0 <= offset < 64
+  claim is_open(words, 64 * number + offset) == word.is_set(word_at(words, number), offset)
+
+  unfold is_open(words, 64 * number + offset)
+}
+
+pub proof fn depth_in_word(words: [u64], number: Int, offset: Int) {
+  require number >= 0, 0 <= offset <= 64
+  decreases offset
+  claim depth(words, 64 * number + offset)
+    == depth(words, 64 * number) + word.rise(word_at(words, number), offset)
+
+  if offset > 0 {
+    depth_in_word(words, number, offset - 1)
+    step(words, 64 * number + offset - 1)
+    open_in_word(words, number, offset - 1)
+    word.count_step(word_at(words, number), offset - 1)
+  }
+}
+
+pub proof fn lowest_in_word(words: [u64], number: Int, first: Int, last: Int) {
+  require 0 <= number <= 1 << 56, 0 <= first <= last < 64
+  decreases last
+  claim lowest(words, 64 * number + first, 64 * number + last + 1)
+    == depth(words, 64 * number) + word.low_point(word_at(words, number), first, last)
+
+  depth_in_word(words, number, last)
+  unfold lowest(words, 64 * number + first, 64 * number + last + 1)
+  unfold word.low_point(word_at(words, number), first, last)
+  if first < last { lowest_in_word(words, number, first, last - 1) }
+}
+
+pub proof fn closes_after(words: [u64], size: Int, position: Int) {
+  require ends_at(words, size), 0 <= size <= position
+  decreases position
+  claim not is_open(words, position)
+  claim depth(words, position) == depth(words, size) - (position - size)
+
+  unfold ends_at(words, size)
+  unfold is_open(words, position)
+  if position > size {
+    closes_after(words, size, position - 1)
+    step(words, position - 1)
+  }
+}
+
+pub proof fn depth_counts_text(words: [u64], size: Int, end: Int) {
+  require 0 <= end <= size
+  decreases end
+  claim depth(words, end) == 2 * text(words, size)[..end].count_of('(') - end
+
+  if end > 0 {
+    depth_counts_text(words, size, end - 1)
+    step(words, end - 1)
+    spec shape = text(words, size)
+    prove shape[..end] == shape[..end - 1] + [shape[end - 1]]
+  }
+}
+
+pub proof fn tree_is_balanced_text(words: [u64], size: Size) {
+  claim is_tree(words, size) == is_balanced(text(words, size))
+
+  spec shape = text(words, size)
+  depth_counts_text(words, size, size)
+  prove shape[..size] == shape
+  if is_tree(words, size) {
+    prove every end in 1..size { 2 * shape[..end].count_of('(') > end } by {
+      depth_counts_text(words, size, end)
+      lowest_below(words, 1, size, end)
+    }
+  } else if size > 1 {
+    depth_counts_text(words, size, low_spot(words, 1, size))
+  }
+}

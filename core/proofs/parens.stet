@@ -1,0 +1,79 @@
+// Lemmas about writing parentheses into words.
+
+part of parens
+
+proof fn high_bit_is_clear(bits: u64, size: word.Offset, offset: word.Offset) {
+  require bits >> size == 0, size <= offset
+  claim not word.is_set(bits, offset) by bits
+}
+
+pub proof fn no_stray_bits(shape: Parens) {
+  claim model.ends_at(shape.words, shape.size)
+
+  prove every position in shape.size..64 * shape.words.size {
+    not model.is_open(shape.words, position)
+  } by {
+    high_bit_is_clear(shape.words[shape.size / 64], shape.size % 64, position % 64)
+    model.open_in_word(shape.words, position / 64, position % 64)
+  }
+
+  unfold model.ends_at(shape.words, shape.size)
+}
+
+// `after` has what `before` has, and then the first `count` of `bits`.
+proof fn appended(before: [u64], size: Int, after: [u64], bits: u64, count: Int) {
+  require size >= 0, before.size == size / 64 + 1, 0 <= count <= 64
+  require before[size / 64] >> (size % 64) == 0
+  require before.size <= after.size, after[..size / 64] == before[..size / 64]
+  require after[size / 64] == before[size / 64] | (bits <<% (size % 64))
+  require size % 64 + count <= 64
+    or (after.size > before.size
+      and after[before.size] == bits.rotate_left(size % 64) & word.bits_before(size % 64))
+  claim model.text(after, size + count) == model.text(before, size) + model.text([bits], count)
+
+  prove every position in 0..size + count {
+    model.is_open(after, position)
+      == if position < size {
+        model.is_open(before, position)
+      } else {
+        model.is_open([bits], position - size)
+      }
+  } by {
+    spec offset = position % 64
+    model.open_in_word(after, position / 64, offset)
+    model.open_in_word(before, position / 64, offset)
+    if position >= size { model.open_in_word([bits], 0, position - size) }
+    if position / 64 == size / 64 {
+      word.or_bit(before[size / 64], bits <<% (size % 64), offset)
+      word.bit_shifted_up(bits, size % 64, offset)
+      if position >= size { high_bit_is_clear(before[size / 64], size % 64, offset) }
+    } else if position / 64 > size / 64 {
+      carried_bit(bits, size % 64, offset)
+    }
+  }
+}
+
+proof fn carried_bit(bits: u64, size: word.Offset, offset: word.Offset) {
+  require offset < size
+  claim word.is_set(bits.rotate_left(size) & word.bits_before(size), offset)
+    == word.is_set(bits, 64 - size + offset) by bits
+}
+
+proof fn one_more_byte(text: [u8], end: Int) {
+  require 0 <= end < text.size
+  claim without_spaces(text[..end + 1])
+    == without_spaces(text[..end]) + if text[end].is_space() { [] } else { [text[end]] }
+
+  prove text[..end + 1] == text[..end] + [text[end]]
+}
+
+proof fn run_of_parentheses(text: [u8], start: Int, end: Int) {
+  require 0 <= start <= end <= text.size, every at in start..end { text[at] is '(' | ')' }
+  decreases end
+  claim without_spaces(text[..end]) == without_spaces(text[..start]) + text[start..end]
+
+  if start < end {
+    run_of_parentheses(text, start, end - 1)
+    one_more_byte(text, end - 1)
+  }
+}
