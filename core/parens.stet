@@ -165,18 +165,27 @@ pub fn Writer.finish(take self) -> Parens {
 
 pub fn Parens.is_open(self, position: Size) -> Bool {
   require position < @size
+  claim result == model.is_open(@words, position)
 
+  proof model.open_in_word(@words, position / 64, position % 64)
   (@words[position / 64] >> (position % 64)) & 1 == 1
 }
 
 // Returns the words with closes after them. Those fill the pair of words that has the position
 // after the last parenthesis, and one word more, so that a query can always read ahead.
 pub fn Parens.into_padded_words(take self) -> List<u64> {
+  claim result.size == padded_word_count(@size) and model.ends_at(result, @size)
+  claim model.text(result, @size) == @text()
+  claim result[..@words.size] == @words
+
+  spec (unpadded, size) = (@words, @size)
+  proof no_stray_bits(self)
   padded_size = padded_word_count(@size)
   var words = take @words
   words.reserve_exact(padded_size - words.size)
   words.grow_to(padded_size, 0)
   words.shrink_to_fit()
+  proof padding_is_closes(unpadded, words, size)
   words
 }
 
@@ -184,14 +193,29 @@ pub fn padded_word_count(size: Size) -> Size { 2 * (size / 128 + 1) + 1 }
 
 // Fails unless the first parenthesis opens a root and the last one closes it.
 pub fn Parens.check_is_tree(self) fails Refusal {
-  tested claim succeeds == @is_tree()
+  claim succeeds == model.is_balanced(@text())
+  claim never panics
+  claim terminates
 
+  proof model.tree_is_balanced_text(@words, @size)
   if @size == 0 { fail :empty }
+  proof {
+    model.step(@words, 0)
+    model.lowest_below(@words, 1, @size, 1)
+  }
+
   if not @is_open(0) { fail :unmatched_close(0) }
   if @root_end() is some(end) and end < @size {
+    proof model.lowest_below(@words, 1, @size, end)
     fail if @is_open(end) { :second_root(end) } else { :unmatched_close(end) }
   }
 
+  proof {
+    depth_at_end(self)
+    model.step(@words, @size - 1)
+  }
+
+  proof model.lowest_below(@words, 1, @size, @size - 1)
   unclosed = 2 * @words.sum(bits => bits.count_ones()) - @size
   if unclosed > 0 { fail :unclosed(unclosed) }
 }
@@ -199,25 +223,43 @@ pub fn Parens.check_is_tree(self) fails Refusal {
 // Returns the first position after 0 where the depth is 0 or less, reading the unused bits of the
 // last word as closes.
 simd fn Parens.root_end(self) -> Size? {
+  claim model.lowest(@words, 1, min(result else @size, @size)) > 0
+  claim if result is some(end) { end > 0 and model.depth(@words, end) <= 0 }
+
   var dips = List.filled(@words.size, u8(0)), depth = 0
   word.find_dips(@words, edit dips)
   for index, bits in @words {
+    invariant depth == model.depth(@words, 64 * index)
+    invariant model.lowest(@words, 1, 64 * index) > 0
+
+    spec start = max(64 * index, 1)
+    proof model.lowest_in_word(@words, index, 0, 63)
+    proof model.lowest_within(@words, 64 * index, 64 * index + 64, start, 64 * index + 64)
     if depth <= dips[index] {
       var outside = word.offsets_at_most(bits, -depth)
+      proof model.relative_marks(@words, index, outside, 0)
+      proof model.narrow_marks(@words, index, outside, ~u64(1), 0, 1, 63)
       if index == 0 { outside &= ~u64(1) }
-      if outside != 0 { return 64 * index + outside.trailing_zeros() }
+      proof model.first_mark(@words, index, outside, 0, start - 64 * index, 63)
+      if outside != 0 {
+        spec end = 64 * index + outside.trailing_zeros()
+        proof {
+          model.lowest_join(@words, 1, start, end)
+          model.lowest_within(@words, 1, end, 1, min(end, @size))
+        }
+
+        return 64 * index + outside.trailing_zeros()
+      }
+    }
+
+    proof {
+      model.lowest_join(@words, 1, start, 64 * index + 64)
+      model.depth_in_word(@words, index, 64)
     }
 
     depth += word.depth_after(bits)
   }
 
+  proof model.lowest_within(@words, 1, 64 * @words.size, 1, @size)
   none
-}
-
-spec fn Parens.is_tree(self) -> Bool {
-  @size > 0 and @depth_at(@size) == 0 and every position in 1..@size { @depth_at(position) > 0 }
-}
-
-spec fn Parens.depth_at(self, position: Size) -> Int {
-  range_list(0, position).sum(earlier => if @is_open(earlier) { 1 } else { -1 })
 }

@@ -132,6 +132,79 @@ pub proof fn lowest_in_word(words: [u64], number: Int, first: Int, last: Int) {
   if first < last { lowest_in_word(words, number, first, last - 1) }
 }
 
+// Of a word's offsets `first..=last`, the mask has just those whose depth is at most `limit`.
+pub spec fn marks(words: [u64], number: Int, mask: u64, limit: Int, first: Int, last: Int) -> Bool {
+  opaque
+
+  every offset in 0..64 {
+    word.is_set(mask, offset)
+      == (first <= offset <= last and depth(words, 64 * number + offset) <= limit)
+  }
+}
+
+pub proof fn relative_marks(words: [u64], number: Int, mask: u64, limit: Int) {
+  require number >= 0
+  require every offset in 0..64 {
+    word.is_set(mask, offset)
+      == (word.rise(word_at(words, number), offset) <= limit - depth(words, 64 * number))
+  }
+
+  claim marks(words, number, mask, limit, 0, 63)
+
+  prove every offset in 0..64 {
+    word.is_set(mask, offset) == (depth(words, 64 * number + offset) <= limit)
+  } by {
+    depth_in_word(words, number, offset)
+  }
+
+  unfold marks(words, number, mask, limit, 0, 63)
+}
+
+pub proof fn narrow_marks(
+  words: [u64],
+  number: Int,
+  mask: u64,
+  range: u64,
+  limit: Int,
+  first: Int,
+  last: Int,
+) {
+  require marks(words, number, mask, limit, 0, 63)
+  require every offset in 0..64 { word.is_set(range, offset) == (first <= offset <= last) }
+  claim marks(words, number, mask & range, limit, first, last)
+
+  unfold marks(words, number, mask, limit, 0, 63)
+  prove every offset in 0..64 {
+    word.is_set(mask & range, offset)
+      == (first <= offset <= last and depth(words, 64 * number + offset) <= limit)
+  } by {
+    word.and_bit(mask, range, offset)
+  }
+
+  unfold marks(words, number, mask & range, limit, first, last)
+}
+
+pub proof fn first_mark(words: [u64], number: Int, mask: u64, limit: Int, first: Int, last: Int) {
+  require 0 <= number <= 1 << 56, 0 <= first, last < 64, limit < Int.max_value()
+  require marks(words, number, mask, limit, first, last)
+
+  spec (start, end) = (64 * number + first, 64 * number + last + 1)
+  spec found = 64 * number + mask.trailing_zeros()
+  claim (mask == 0) == (lowest(words, start, end) > limit)
+  claim if mask != 0 {
+    start <= found < end and depth(words, found) <= limit and lowest(words, start, found) > limit
+  }
+
+  unfold marks(words, number, mask, limit, first, last)
+  word.first_bit(mask)
+  lowest_below(words, start, end, found)
+  spec stop = if mask == 0 { end } else { found }
+  if start < stop {
+    spec offset = low_spot(words, start, stop) - 64 * number
+    prove not word.is_set(mask, offset)
+  }
+}
+
 pub proof fn closes_after(words: [u64], size: Int, position: Int) {
   require ends_at(words, size), 0 <= size <= position
   decreases position

@@ -7,7 +7,7 @@ proof fn high_bit_is_clear(bits: u64, size: word.Offset, offset: word.Offset) {
   claim not word.is_set(bits, offset) by bits
 }
 
-pub proof fn no_stray_bits(shape: Parens) {
+proof fn no_stray_bits(shape: Parens) {
   claim model.ends_at(shape.words, shape.size)
 
   prove every position in shape.size..64 * shape.words.size {
@@ -18,6 +18,47 @@ pub proof fn no_stray_bits(shape: Parens) {
   }
 
   unfold model.ends_at(shape.words, shape.size)
+}
+
+proof fn padding_is_closes(words: [u64], padded: [u64], size: Int) {
+  require size >= 0, model.ends_at(words, size), words.size <= padded.size
+  require every number in 0..padded.size { padded[number] == model.word_at(words, number) }
+  claim model.ends_at(padded, size) and model.text(padded, size) == model.text(words, size)
+
+  prove every position in 0..max(size, 64 * padded.size) {
+    model.is_open(padded, position) == model.is_open(words, position)
+  } by {
+    model.open_in_word(padded, position / 64, position % 64)
+    model.open_in_word(words, position / 64, position % 64)
+  }
+
+  prove every position in size..64 * padded.size { not model.is_open(padded, position) } by {
+    model.closes_after(words, size, position)
+  }
+
+  unfold model.ends_at(padded, size)
+}
+
+proof fn depth_by_words(words: [u64], count: Int) {
+  require 0 <= count <= words.size
+  decreases count
+  claim model.depth(words, 64 * count)
+    == 2 * words[..count].sum(bits => bits.count_ones()) - 64 * count
+
+  if count > 0 {
+    depth_by_words(words, count - 1)
+    model.depth_in_word(words, count - 1, 64)
+    word.whole_count(words[count - 1])
+  }
+}
+
+proof fn depth_at_end(shape: Parens) {
+  claim model.depth(shape.words, shape.size)
+    == 2 * shape.words.sum(bits => bits.count_ones()) - shape.size
+
+  no_stray_bits(shape)
+  depth_by_words(shape.words, shape.words.size)
+  model.closes_after(shape.words, shape.size, 64 * shape.words.size)
 }
 
 // `after` has what `before` has, and then the first `count` of `bits`.

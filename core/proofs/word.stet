@@ -170,6 +170,20 @@ pub proof fn bit_shifted_up(word: u64, shift: Offset, offset: Offset) {
   claim is_set(word <<% shift, offset) == is_set(word, offset - shift) by bits
 }
 
+pub proof fn first_bit(mask: u64) {
+  claim mask == 0 or is_set(mask, mask.trailing_zeros()) by bits
+  claim every offset in 0..64 {
+    if is_set(mask, offset) { mask != 0 and mask.trailing_zeros() <= offset }
+  } by bits
+}
+
+pub proof fn last_bit(mask: u64) {
+  claim mask == 0 or is_set(mask, 63 - mask.leading_zeros()) by bits
+  claim every offset in 0..64 {
+    if is_set(mask, offset) { mask != 0 and offset <= 63 - mask.leading_zeros() }
+  } by bits
+}
+
 // Each bit of a mask says whether at most `number` of the word's bits are set before it.
 proof fn prefix_count(word: u64, mask: u64, number: Int, offset: Int) {
   require 0 <= number, 0 <= offset < 64
