@@ -10,6 +10,7 @@ pub module
 
 import ./core/any_index { AnyIndex }
 import ./core/leaves { Leaves }
+import ./core/model
 import ./core/parens { Parens, Writer }
 import ./core/refusal
 import ./core/sampling
@@ -25,6 +26,10 @@ pub type Tree {
   leaves: Leaves,
   index: AnyIndex,
 }
+  claim model.holds_tree(@words, @size)
+
+// The tree's parentheses, as text.
+pub spec fn Tree.shape(self) -> [u8] { model.text(@words, @size) }
 
 // Refers to a node of the tree that it came from, or of a copy of that tree. Given to another tree,
 // it panics or refers to some other node. Nodes compare in preorder.
@@ -35,20 +40,52 @@ pub Node is Equal, Ordered
 // Takes a tree one step at a time, as a depth-first walk of it enters and leaves each node.
 pub type Builder { writer: Writer }
 
-pub fn Builder.new() -> Builder { Builder { writer: Writer.new() } }
+// The steps so far, with "(" for each `enter` and ")" for each `leave`.
+pub spec fn Builder.steps(self) -> [u8] { @writer.text() }
 
-pub fn Builder.enter(edit self) { @writer.push(true) }
+pub fn Builder.new() -> Builder {
+  claim result.steps() == []
 
-pub fn Builder.leave(edit self) { @writer.push(false) }
+  Builder { writer: Writer.new() }
+}
+
+pub fn Builder.enter(edit self) {
+  claim @steps() == (old self).steps() + ['(']
+
+  @writer.push(true)
+}
+
+pub fn Builder.leave(edit self) {
+  claim @steps() == (old self).steps() + [')']
+
+  @writer.push(false)
+}
 
 // Fails unless the walk entered one root, and ended by leaving it.
-pub fn Builder.finish(take self) -> Tree fails Refusal { Tree.of(@writer.finish()) }
+pub fn Builder.finish(take self) -> Tree fails Refusal {
+  claim succeeds == model.is_balanced(@steps())
+  claim if succeeds { result.shape() == @steps() }
+
+  Tree.of(@writer.finish())
+}
 
 // Reads text such as "(()())", which is a root with two children. Whitespace is ignored.
-pub fn parse(text: [u8]) -> Tree fails Refusal { Tree.of(Parens.parse(text)) }
+pub fn parse(text: [u8]) -> Tree fails Refusal {
+  spec shape = parens.without_spaces(text)
+
+  claim succeeds == ((every byte in text { parens.is_allowed(byte) }) and model.is_balanced(shape))
+  claim if succeeds { result.shape() == shape }
+
+  Tree.of(Parens.parse(text))
+}
 
 // Reads what `save` wrote, and fails if it has been cut short or damaged.
-pub fn load(bytes: [u8]) -> Tree fails Refusal { Tree.of(saved.decode(bytes)) }
+pub fn load(bytes: [u8]) -> Tree fails Refusal {
+  claim succeeds == (saved.is_intact(bytes) and model.is_balanced(saved.saved_text(bytes)))
+  claim if succeeds { result.shape() == saved.saved_text(bytes) }
+
+  Tree.of(saved.decode(bytes))
+}
 
 // Makes up a tree with exactly this many species. The same seed gives the same tree.
 pub fn sample(species: Size, seed: Int = 0) -> Tree {
@@ -58,18 +95,50 @@ pub fn sample(species: Size, seed: Int = 0) -> Tree {
 }
 
 fn Tree.of(take shape: Parens) -> Tree fails Refusal {
+  claim succeeds == model.is_balanced(shape.text())
+  claim if succeeds { result.shape() == shape.text() }
+
   shape.check_is_tree()
   size = shape.size
   words = shape.into_padded_words()
+  proof {
+    model.tree_is_balanced_text(words, size)
+    unfold model.holds_tree(words, size)
+  }
+
   leaves = Leaves(words)
   Tree { index: AnyIndex.of(words, size, leaves), size, words, leaves }
 }
 
 // Returns the shape at two bits per node, with a header and a checksum.
-pub fn Tree.save(self) -> List<u8> { saved.encode(@words, @size) }
+pub fn Tree.save(self) -> List<u8> {
+  claim saved.is_intact(result) and saved.saved_text(result) == @shape()
+
+  proof model.in_tree(@words, @size, 0)
+  saved.encode(@words, @size)
+}
 
 // Returns the text that `parse` reads.
-pub fn Tree.parentheses(self) -> Text { parens.text_of(@words, @size) }
+pub fn Tree.parentheses(self) -> Text {
+  claim result.bytes == @shape()
+
+  parens.text_of(@words, @size)
+}
+
+pub proof fn every_tree_is_balanced(tree: Tree) {
+  claim model.is_balanced(tree.shape())
+
+  unfold model.holds_tree(tree.words, tree.size)
+  model.tree_is_balanced_text(tree.words, tree.size)
+}
+
+pub proof fn a_saved_tree_that_is_cut_short_is_refused(tree: Tree, end: Size) {
+  spec bytes = tree.save()
+
+  claim if end < bytes.size { load(bytes[..end]) fails _ }
+
+  if end < bytes.size { saved.no_part_is_intact(bytes, end) }
+}
 
 // Returns the bytes that the parentheses and their index take, before the allocator's rounding.
 pub fn Tree.memory_size(self) -> Size {

@@ -64,3 +64,13 @@ pub spec fn ends_at(words: [u64], size: Int) -> Bool {
 
   every position in size..64 * words.size { not is_open(words, position) }
 }
+
+// The words are a tree of `size` parentheses, and then closes. Those fill the pair of words that
+// has the position after the tree, and one word more.
+pub spec fn holds_tree(words: [u64], size: Int) -> Bool {
+  opaque
+
+  claim if result { size >= 2 and words.size == 2 * (size / 128 + 1) + 1 } by { step(words, 0) }
+
+  is_tree(words, size) and ends_at(words, size) and words.size == 2 * (size / 128 + 1) + 1
+}

@@ -22,9 +22,10 @@ pub spec fn is_allowed(byte: u8) -> Bool { byte is '(' | ')' or byte.is_space() 
 // Returns none if a bit past `size` is set.
 pub fn Parens.of_words(take words: List<u64>, size: Size) -> Parens? {
   require words.size == (size + 63) / 64
-  claim (result is not none) == (size % 64 == 0 or words[size / 64] >> (size % 64) == 0)
+  claim (result is not none) == model.ends_at(words, size)
   claim if result is some(shape) { shape.words == words and shape.size == size }
 
+  proof last_word_decides(words, size)
   if size % 64 != 0 and words[size / 64] >> (size % 64) != 0 { return none }
   Parens { words, size }
 }
@@ -176,10 +177,9 @@ pub fn Parens.is_open(self, position: Size) -> Bool {
 pub fn Parens.into_padded_words(take self) -> List<u64> {
   claim result.size == padded_word_count(@size) and model.ends_at(result, @size)
   claim model.text(result, @size) == @text()
-  claim result[..@words.size] == @words
 
   spec (unpadded, size) = (@words, @size)
-  proof no_stray_bits(self)
+  proof last_word_decides(@words, @size)
   padded_size = padded_word_count(@size)
   var words = take @words
   words.reserve_exact(padded_size - words.size)

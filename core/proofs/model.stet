@@ -219,6 +219,36 @@ pub proof fn closes_after(words: [u64], size: Int, position: Int) {
   }
 }
 
+pub proof fn without_padding(padded: [u64], words: [u64], size: Int) {
+  require 0 <= size <= 64 * words.size, words.size <= padded.size, words == padded[..words.size]
+  require ends_at(padded, size)
+  claim ends_at(words, size) and text(words, size) == text(padded, size)
+
+  prove every position in 0..64 * words.size {
+    is_open(words, position) == is_open(padded, position)
+  } by {
+    unfold is_open(words, position)
+    unfold is_open(padded, position)
+  }
+
+  unfold ends_at(padded, size)
+  unfold ends_at(words, size)
+}
+
+pub proof fn in_tree(words: [u64], size: Int, position: Int) {
+  require holds_tree(words, size), position >= 0
+  claim size % 2 == 0 and depth(words, size) == 0 and ends_at(words, size)
+  claim if 0 < position < size { depth(words, position) > 0 }
+  claim if position >= size {
+    not is_open(words, position) and depth(words, position) == size - position
+  }
+
+  unfold holds_tree(words, size)
+  parity(words, size)
+  lowest_below(words, 1, size, position)
+  if position >= size { closes_after(words, size, position) }
+}
+
 pub proof fn depth_counts_text(words: [u64], size: Int, end: Int) {
   require 0 <= end <= size
   decreases end

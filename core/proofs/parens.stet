@@ -7,17 +7,24 @@ proof fn high_bit_is_clear(bits: u64, size: word.Offset, offset: word.Offset) {
   claim not word.is_set(bits, offset) by bits
 }
 
-proof fn no_stray_bits(shape: Parens) {
-  claim model.ends_at(shape.words, shape.size)
+proof fn last_word_decides(words: [u64], size: Int) {
+  require size >= 0, words.size == (size + 63) / 64
+  claim model.ends_at(words, size) == (size % 64 == 0 or words[size / 64] >> (size % 64) == 0)
 
-  prove every position in shape.size..64 * shape.words.size {
-    not model.is_open(shape.words, position)
-  } by {
-    high_bit_is_clear(shape.words[shape.size / 64], shape.size % 64, position % 64)
-    model.open_in_word(shape.words, position / 64, position % 64)
+  unfold model.ends_at(words, size)
+  if size % 64 != 0 {
+    spec stray = words[size / 64] >> (size % 64)
+    if stray == 0 {
+      prove every position in size..64 * words.size { not model.is_open(words, position) } by {
+        high_bit_is_clear(words[size / 64], size % 64, position % 64)
+        model.open_in_word(words, position / 64, position % 64)
+      }
+    } else {
+      word.first_bit(stray)
+      word.bit_shifted_down(words[size / 64], size % 64, stray.trailing_zeros())
+      model.open_in_word(words, size / 64, size % 64 + stray.trailing_zeros())
+    }
   }
-
-  unfold model.ends_at(shape.words, shape.size)
 }
 
 proof fn padding_is_closes(words: [u64], padded: [u64], size: Int) {
@@ -56,7 +63,7 @@ proof fn depth_at_end(shape: Parens) {
   claim model.depth(shape.words, shape.size)
     == 2 * shape.words.sum(bits => bits.count_ones()) - shape.size
 
-  no_stray_bits(shape)
+  last_word_decides(shape.words, shape.size)
   depth_by_words(shape.words, shape.words.size)
   model.closes_after(shape.words, shape.size, 64 * shape.words.size)
 }
