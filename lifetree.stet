@@ -27,6 +27,7 @@ pub type Tree {
   index: AnyIndex,
 }
   claim model.holds_tree(@words, @size)
+  claim @leaves.describes(@words)
 
 // The tree's parentheses, as text.
 pub spec fn Tree.shape(self) -> [u8] { model.text(@words, @size) }
@@ -106,6 +107,7 @@ fn Tree.of(take shape: Parens) -> Tree fails Refusal {
     unfold model.holds_tree(words, size)
   }
 
+  proof model.padded_tree(words, size)
   leaves = Leaves(words)
   Tree { index: AnyIndex.of(words, size, leaves), size, words, leaves }
 }

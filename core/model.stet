@@ -46,6 +46,28 @@ pub spec fn lowest(words: [u64], start: Int, end: Int) -> Int {
   min(lowest(words, start, end - 1), depth(words, end - 1))
 }
 
+// A leaf is an open that's followed at once by a close.
+pub spec fn is_leaf(words: [u64], position: Int) -> Bool {
+  is_open(words, position) and not is_open(words, position + 1)
+}
+
+// The number of leaves before a position.
+pub spec fn leaves(words: [u64], position: Int) -> Int {
+  opaque
+
+  claim 0 <= result <= max(position, 0)
+
+  if position <= 0 {
+    0
+  } else {
+    leaves(words, position - 1) + Int(is_leaf(words, position - 1))
+  }
+}
+
+pub spec fn is_nth_leaf(words: [u64], number: Int, position: Int) -> Bool {
+  position >= 0 and leaves(words, position) == number and leaves(words, position + 1) == number + 1
+}
+
 // The first parenthesis opens a root, and the last of `size` closes it.
 pub spec fn is_tree(words: [u64], size: Int) -> Bool {
   size > 0 and depth(words, size) == 0 and lowest(words, 1, size) > 0

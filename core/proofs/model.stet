@@ -94,6 +94,35 @@ pub proof fn lowest_is_near(words: [u64], start: Int, end: Int) {
   lowest_below(words, start, end, start)
 }
 
+pub proof fn leaf_step(words: [u64], position: Int) {
+  require position >= 0
+  claim leaves(words, position + 1) == leaves(words, position) + Int(is_leaf(words, position))
+
+  unfold leaves(words, position + 1)
+}
+
+pub proof fn leaves_grow(words: [u64], start: Int, end: Int) {
+  decreases end
+  claim if start <= end {
+    0 <= leaves(words, end) - leaves(words, start) <= end - start
+  }
+
+  if start < end and end > 0 {
+    leaves_grow(words, start, end - 1)
+    leaf_step(words, end - 1)
+  }
+}
+
+pub proof fn leaf_before_close(words: [u64], open: Int, close: Int) {
+  require 0 <= open <= close, is_open(words, open), not is_open(words, close)
+  decreases close - open
+  claim leaves(words, close) > leaves(words, open)
+
+  leaf_step(words, open)
+  leaves_grow(words, open + 1, close)
+  if is_open(words, open + 1) { leaf_before_close(words, open + 1, close) }
+}
+
 // The word that the walk reads at a number, which may be past the last.
 pub spec fn word_at(words: [u64], number: Int) -> u64 {
   if 0 <= number < words.size { words[number] } else { 0 }
@@ -247,6 +276,16 @@ pub proof fn in_tree(words: [u64], size: Int, position: Int) {
   parity(words, size)
   lowest_below(words, 1, size, position)
   if position >= size { closes_after(words, size, position) }
+}
+
+pub proof fn padded_tree(words: [u64], size: Int) {
+  require holds_tree(words, size)
+  claim is_open(words, 0) and ends_at(words, 64 * (words.size - 1))
+
+  in_tree(words, size, 1)
+  step(words, 0)
+  unfold ends_at(words, size)
+  unfold ends_at(words, 64 * (words.size - 1))
 }
 
 pub proof fn depth_counts_text(words: [u64], size: Int, end: Int) {

@@ -184,6 +184,36 @@ pub proof fn last_bit(mask: u64) {
   } by bits
 }
 
+// No bit is set after one that's clear, so counting them finds where they end.
+pub proof fn leading_run(mask: u64) {
+  require every offset in 1..64 {
+    if is_set(mask, offset) { is_set(mask, offset - 1) }
+  }
+
+  claim every offset in 0..64 { is_set(mask, offset) == (offset < mask.count_ones()) }
+
+  whole_count(mask)
+  prove every offset in 0..64 { is_set(mask, offset) == (offset < mask.count_ones()) } by {
+    run_count(mask, offset, 64)
+  }
+}
+
+proof fn run_count(mask: u64, offset: Int, end: Int) {
+  require every at in 1..64 {
+    if is_set(mask, at) { is_set(mask, at - 1) }
+  }
+
+  require 0 <= offset, 0 <= end <= 64
+  decreases end
+  claim if end > 0 and is_set(mask, end - 1) { ones_before(mask, end) == end }
+  claim if offset < end { is_set(mask, offset) == (offset < ones_before(mask, end)) }
+
+  if end > 0 {
+    run_count(mask, offset, end - 1)
+    count_step(mask, end - 1)
+  }
+}
+
 // Each bit of a mask says whether at most `number` of the word's bits are set before it.
 proof fn prefix_count(word: u64, mask: u64, number: Int, offset: Int) {
   require 0 <= number, 0 <= offset < 64
