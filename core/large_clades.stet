@@ -43,7 +43,10 @@ pub simd fn LargeClades.of(
 ) -> LargeClades? {
   block_count = size / block_bits + 1
   var lows = List.filled(block_count + 1, u8(0)), count = 0
-  for block in 0..block_count { lows[block] = depths.lowest_in_window(block * window_words) }
+  for block in 0..block_count {
+    lows[block] = depths.lowest_in_window(words, block * window_words)
+  }
+
   for block in 0..block_count { count += lows[block + 1].saturating_sub(lows[block]) }
   if count > max_count { return none }
 

@@ -29,7 +29,7 @@ pub spec fn text(words: [u64], size: Int) -> [u8] {
 pub spec fn depth(words: [u64], position: Int) -> Int {
   opaque
 
-  claim if position >= 0 { -position <= result <= position }
+  claim -max(position, 0) <= result <= max(position, 0)
 
   if position <= 0 { return 0 }
   depth(words, position - 1) + if is_open(words, position - 1) { 1 } else { -1 }
@@ -44,6 +44,70 @@ pub spec fn lowest(words: [u64], start: Int, end: Int) -> Int {
 
   if end <= start { return Int.max_value() }
   min(lowest(words, start, end - 1), depth(words, end - 1))
+}
+
+// The highest depth at the positions `start..end`.
+pub spec fn highest(words: [u64], start: Int, end: Int) -> Int {
+  opaque
+
+  decreases end - start
+  claim result >= Int.min_value() and if end <= start { result == Int.min_value() }
+
+  if end <= start { return Int.min_value() }
+  max(highest(words, start, end - 1), depth(words, end - 1))
+}
+
+// How many of the positions `start..end` have a depth of at most `limit`.
+pub spec fn low_count(words: [u64], start: Int, end: Int, limit: Int) -> Int {
+  opaque
+
+  decreases end - start
+  claim 0 <= result <= max(end - start, 0)
+
+  if end <= start { return 0 }
+  low_count(words, start, end - 1, limit) + Int(depth(words, end - 1) <= limit)
+}
+
+// Of those positions, `found` has `number` before it. It's none if there aren't that many.
+pub spec fn is_nth_low(
+  words: [u64],
+  start: Int,
+  end: Int,
+  limit: Int,
+  number: Int,
+  found: Int?,
+) -> Bool {
+  position = found else return low_count(words, start, end, limit) <= number
+  start <= position < end
+    and depth(words, position) <= limit
+    and low_count(words, start, position, limit) == number
+}
+
+// The first position from `start` on whose depth is at most `limit` is `found`.
+pub spec fn is_next(words: [u64], start: Int, limit: Int, found: Int) -> Bool {
+  start <= found and depth(words, found) <= limit and lowest(words, start, found) > limit
+}
+
+// The last position up to and including `last` whose depth is at most `limit` is `found`.
+pub spec fn is_previous(words: [u64], last: Int, limit: Int, found: Int) -> Bool {
+  0 <= found <= last and depth(words, found) <= limit and lowest(words, found + 1, last + 1) > limit
+}
+
+// The number of opens before a position.
+pub spec fn opens(words: [u64], position: Int) -> Int {
+  opaque
+
+  claim 0 <= result <= max(position, 0)
+
+  if position <= 0 {
+    0
+  } else {
+    opens(words, position - 1) + Int(is_open(words, position - 1))
+  }
+}
+
+pub spec fn is_nth_open(words: [u64], number: Int, position: Int) -> Bool {
+  position >= 0 and is_open(words, position) and opens(words, position) == number
 }
 
 // A leaf is an open that's followed at once by a close.
@@ -95,4 +159,13 @@ pub spec fn holds_tree(words: [u64], size: Int) -> Bool {
   claim if result { size >= 2 and words.size == 2 * (size / 128 + 1) + 1 } by { step(words, 0) }
 
   is_tree(words, size) and ends_at(words, size) and words.size == 2 * (size / 128 + 1) + 1
+}
+
+// The number of parentheses in the tree that the words hold.
+pub spec fn size_of(words: [u64]) -> Int {
+  opaque
+
+  claim result >= 0
+
+  2 * opens(words, 64 * words.size)
 }

@@ -94,6 +94,86 @@ pub proof fn lowest_is_near(words: [u64], start: Int, end: Int) {
   lowest_below(words, start, end, start)
 }
 
+pub proof fn highest_join(words: [u64], start: Int, middle: Int, end: Int) {
+  require start <= middle <= end
+  decreases end - middle
+  claim highest(words, start, end)
+    == max(highest(words, start, middle), highest(words, middle, end))
+
+  if middle < end {
+    highest_join(words, start, middle, end - 1)
+    unfold highest(words, start, end)
+    unfold highest(words, middle, end)
+  }
+}
+
+pub proof fn highest_above(words: [u64], start: Int, end: Int, position: Int) {
+  claim if start <= position < end { highest(words, start, end) >= depth(words, position) }
+
+  if start <= position < end {
+    highest_join(words, start, position + 1, end)
+    unfold highest(words, start, position + 1)
+  }
+}
+
+// A position where a range is at its highest.
+pub spec fn high_spot(words: [u64], start: Int, end: Int) -> Int {
+  opaque
+
+  require 0 <= start < end <= Int.max_value()
+  decreases end - start
+  claim start <= result < end and depth(words, result) == highest(words, start, end) by {
+    unfold highest(words, start, end)
+  }
+
+  if start == end - 1 or depth(words, end - 1) >= highest(words, start, end - 1) { return end - 1 }
+  high_spot(words, start, end - 1)
+}
+
+pub proof fn low_count_join(words: [u64], start: Int, middle: Int, end: Int, limit: Int) {
+  require start <= middle <= end
+  decreases end - middle
+  claim low_count(words, start, end, limit)
+    == low_count(words, start, middle, limit) + low_count(words, middle, end, limit)
+
+  if middle < end {
+    low_count_join(words, start, middle, end - 1, limit)
+    unfold low_count(words, start, end, limit)
+    unfold low_count(words, middle, end, limit)
+  }
+}
+
+pub proof fn low_count_is_zero(words: [u64], start: Int, end: Int, limit: Int) {
+  require limit < Int.max_value()
+  decreases end - start
+  claim (low_count(words, start, end, limit) == 0) == (lowest(words, start, end) > limit)
+
+  if start < end {
+    low_count_is_zero(words, start, end - 1, limit)
+    unfold low_count(words, start, end, limit)
+    unfold lowest(words, start, end)
+  }
+}
+
+pub proof fn opens_and_depth(words: [u64], position: Int) {
+  decreases position
+  claim 2 * opens(words, position) == max(position, 0) + depth(words, position)
+
+  unfold opens(words, position)
+  if position > 0 {
+    opens_and_depth(words, position - 1)
+    step(words, position - 1)
+  }
+}
+
+pub proof fn opens_grow(words: [u64], start: Int, end: Int) {
+  claim if start <= end { 0 <= opens(words, end) - opens(words, start) <= end - start }
+
+  opens_and_depth(words, start)
+  opens_and_depth(words, end)
+  if start <= end { moves(words, max(start, 0), max(end, 0)) }
+}
+
 pub proof fn leaf_step(words: [u64], position: Int) {
   require position >= 0
   claim leaves(words, position + 1) == leaves(words, position) + Int(is_leaf(words, position))
@@ -147,6 +227,16 @@ pub proof fn depth_in_word(words: [u64], number: Int, offset: Int) {
     open_in_word(words, number, offset - 1)
     word.count_step(word_at(words, number), offset - 1)
   }
+}
+
+pub proof fn opens_in_word(words: [u64], number: Int, offset: Int) {
+  require number >= 0, 0 <= offset <= 64
+  claim opens(words, 64 * number + offset)
+    == opens(words, 64 * number) + word.ones_before(word_at(words, number), offset)
+
+  depth_in_word(words, number, offset)
+  opens_and_depth(words, 64 * number)
+  opens_and_depth(words, 64 * number + offset)
 }
 
 pub proof fn lowest_in_word(words: [u64], number: Int, first: Int, last: Int) {
@@ -234,6 +324,76 @@ pub proof fn first_mark(words: [u64], number: Int, mask: u64, limit: Int, first:
   }
 }
 
+pub proof fn last_mark(words: [u64], number: Int, mask: u64, limit: Int, first: Int, last: Int) {
+  require 0 <= number <= 1 << 56, 0 <= first, last < 64, limit < Int.max_value()
+  require marks(words, number, mask, limit, first, last)
+
+  spec (start, end) = (64 * number + first, 64 * number + last + 1)
+  spec found = 64 * number + 63 - mask.leading_zeros()
+  claim (mask == 0) == (lowest(words, start, end) > limit)
+  claim if mask != 0 { start <= found and is_previous(words, end - 1, limit, found) }
+
+  unfold marks(words, number, mask, limit, first, last)
+  word.last_bit(mask)
+  first_mark(words, number, mask, limit, first, last)
+  if mask != 0 and found + 1 < end {
+    prove not word.is_set(mask, low_spot(words, found + 1, end) - 64 * number)
+  }
+}
+
+proof fn marks_before(
+  words: [u64],
+  number: Int,
+  mask: u64,
+  limit: Int,
+  first: Int,
+  last: Int,
+  offset: Int,
+) {
+  require marks(words, number, mask, limit, first, last), 0 <= first, 0 <= offset <= 64
+  decreases offset
+  claim word.ones_before(mask, offset)
+    == low_count(words, 64 * number + first, 64 * number + min(offset, last + 1), limit)
+
+  if offset > 0 {
+    marks_before(words, number, mask, limit, first, last, offset - 1)
+    word.count_step(mask, offset - 1)
+    unfold marks(words, number, mask, limit, first, last)
+    unfold low_count(words, 64 * number + first, 64 * number + offset, limit)
+  }
+}
+
+// Counting a mask's marks counts its positions, up to any one of them.
+pub proof fn count_marks(words: [u64], number: Int, mask: u64, limit: Int, first: Int, last: Int) {
+  spec (start, end) = (64 * number + first, 64 * number + last + 1)
+
+  require marks(words, number, mask, limit, first, last), 0 <= first, last < 64
+
+  claim mask.count_ones() == low_count(words, start, end, limit)
+
+  word.whole_count(mask)
+  marks_before(words, number, mask, limit, first, last, 64)
+}
+
+pub proof fn nth_mark(
+  words: [u64],
+  number: Int,
+  mask: u64,
+  limit: Int,
+  first: Int,
+  last: Int,
+  offset: Int,
+) {
+  spec (start, end) = (64 * number + first, 64 * number + last + 1)
+
+  require marks(words, number, mask, limit, first, last), 0 <= first, word.is_set(mask, offset)
+
+  claim is_nth_low(words, start, end, limit, word.ones_before(mask, offset), 64 * number + offset)
+
+  unfold marks(words, number, mask, limit, first, last)
+  marks_before(words, number, mask, limit, first, last, offset)
+}
+
 pub proof fn closes_after(words: [u64], size: Int, position: Int) {
   require ends_at(words, size), 0 <= size <= position
   decreases position
@@ -280,12 +440,15 @@ pub proof fn in_tree(words: [u64], size: Int, position: Int) {
 
 pub proof fn padded_tree(words: [u64], size: Int) {
   require holds_tree(words, size)
-  claim is_open(words, 0) and ends_at(words, 64 * (words.size - 1))
+  claim is_open(words, 0) and ends_at(words, 64 * (words.size - 1)) and size_of(words) == size
 
   in_tree(words, size, 1)
   step(words, 0)
   unfold ends_at(words, size)
   unfold ends_at(words, 64 * (words.size - 1))
+  in_tree(words, size, 64 * words.size)
+  opens_and_depth(words, 64 * words.size)
+  unfold size_of(words)
 }
 
 pub proof fn depth_counts_text(words: [u64], size: Int, end: Int) {

@@ -184,6 +184,63 @@ pub proof fn last_bit(mask: u64) {
   } by bits
 }
 
+// What `SetBits` has left of a mask once it has passed the offsets before `done`.
+pub spec fn bits_from(mask: u64, done: Int) -> u64 {
+  opaque
+
+  claim if done == 0 { result == mask }
+
+  if 0 <= done < 64 { mask & (u64.max_value() <<% done) } else { 0 }
+}
+
+pub proof fn next_bit(mask: u64, done: Int) {
+  spec rest = bits_from(mask, done)
+  spec next = rest.trailing_zeros()
+
+  require 0 <= done <= 64
+
+  claim done <= next and every offset in done..next { not is_set(mask, offset) }
+  claim if rest != 0 {
+    is_set(mask, next) and rest & (rest - 1) == bits_from(mask, next + 1)
+  }
+
+  prove every offset in 0..64 {
+    is_set(rest, offset) == (offset >= done and is_set(mask, offset))
+  } by {
+    unfold bits_from(mask, done)
+    if done < 64 {
+      and_bit(mask, u64.max_value() <<% done, offset)
+      bit_shifted_up(u64.max_value(), done, offset)
+    }
+  }
+
+  first_bit(rest)
+  prove every offset in done..next { not is_set(mask, offset) } by {
+    prove not is_set(rest, offset)
+  }
+
+  if rest != 0 {
+    unfold bits_from(mask, done)
+    unfold bits_from(mask, next + 1)
+    clearing_first_bit(mask, done)
+  }
+}
+
+proof fn clearing_first_bit(mask: u64, done: Offset) {
+  spec rest = mask & (u64.max_value() <<% done)
+
+  require rest != 0
+
+  claim rest & (rest - 1)
+      == if rest.trailing_zeros() < 63 {
+        mask & (u64.max_value() <<% (rest.trailing_zeros() + 1))
+      } else {
+        0
+      } by {
+    cases done
+  }
+}
+
 // No bit is set after one that's clear, so counting them finds where they end.
 pub proof fn leading_run(mask: u64) {
   require every offset in 1..64 {
