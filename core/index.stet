@@ -11,11 +11,12 @@
 // Each method takes the words that the index was made from. The index reads them as if closes
 // followed, up to a whole group, so the position after the root's close is covered too.
 
-part index_nodes, index_ranges
+part index_nodes, index_ranges, proofs/index
 
 import masks
 
 import ./leaves { Leaves }
+import ./model
 import ./search
 import ./word { SetBits }
 
@@ -34,6 +35,8 @@ pub type Index {
   upper_levels: List<List<UpperRow>>,  // From level 2 up. The last has a single row.
   open_samples: List<Size>,            // The group of every 16,384th open, and then the last group.
 }
+  claim @groups.size <= 1 << 41
+    and @upper_levels.sum(rows => 24 + 3 * 8 * fanout * rows.size) <= 1 << 50
 
 // A row of words. The high ten bits of each summary count the block's opens before the word, and
 // the low six say how far the word dips below the depth at its start. There's no room for the rest
@@ -59,11 +62,23 @@ type UpperRow {
 // The lowest depth in a span, how many of its positions are that low, and the highest depth.
 type Summary { low: Int = Int.max_value(), low_count: Int = 0, high: Int = Int.min_value() }
 
-inline fn Summary.of_word(bits: u64, depth: Int) -> Summary {
+inline fn Summary.of_word(words: [u64], number: Size, bits: u64, depth: Int) -> Summary {
+  proved require bits == model.word_at(words, number) and depth == model.depth(words, 64 * number)
+  claim result.is_of(words, 64 * number, 64 * number + 64) and 0 <= depth - result.low < 64
+
   low = word.lowest(bits, 0, 63)
+  lowest_offsets = word.offsets_at_most(bits, low)
+  proof {
+    model.lowest_in_word(words, number, 0, 63)
+    model.highest_in_word(words, number, 0, 63)
+    model.lowest_is_near(words, 64 * number, 64 * number + 64)
+    model.relative_marks(words, number, lowest_offsets, depth + low)
+    model.count_marks(words, number, lowest_offsets, depth + low, 0, 63)
+  }
+
   Summary {
     low: depth + low,
-    low_count: word.offsets_at_most(bits, low).count_ones(),
+    low_count: lowest_offsets.count_ones(),
     high: depth + word.highest(bits, 0, 63),
   }
 }
@@ -76,52 +91,108 @@ inline fn Summary.include(edit self, other: Summary) {
 }
 
 pub simd fn Index.new(words: [u64], size: Size) -> Index {
+  proved require model.holds_tree(words, size)
+  claim result.describes(words)
+
+  proof model.padded_tree(words, size)
   group_count = size / group_bits + 1
   var blocks = List.filled(group_count * fanout, Block { summaries: [0; fanout] })
+  var groups = List.filled(group_count, Group { depth: 0 })
   var summaries = List.filled(group_count, Summary {}), depth = 0
-  groups = List.filled_by(group_count, number => {
-    var group = Group { depth }
+  for number in 0..group_count {
+    invariant depth == model.depth(words, number * group_bits)
+    invariant every done in 0..number * fanout { blocks[done].is_of(words, done) }
+    invariant every done in 0..number { groups[done].is_of(words, done) }
+    invariant every done in 0..number { summaries[done].is_of_span(words, 2, done) }
+
+    spec first = number * group_bits
+    var group = Group { depth }, whole = Summary {}
     for lane in 0..fanout {
-      block = number * fanout + lane
-      var block_words = [u64(0); fanout]
-      for at in 0..min(words.size - block * fanout, fanout) {
-        block_words[at] = words[block * fanout + at]
+      invariant depth == model.depth(words, first + lane * block_bits)
+        and group.depth == model.depth(words, first)
+      invariant every done in 0..number * fanout + lane { blocks[done].is_of(words, done) }
+      invariant every done in 0..lane { group.has_block(words, done, first + done * block_bits) }
+      invariant whole.is_of(words, first, first + lane * block_bits)
+
+      (block, block_depth) = (number * fanout + lane, depth)
+      summary = blocks[block].fill(words, block, edit depth)
+      proof {
+        model.moves(words, first, block * block_bits)
+        model.lowest_is_near(words, block * block_bits, (block + 1) * block_bits)
+        model.highest_is_near(words, block * block_bits, (block + 1) * block_bits)
+        summaries_join(words, first, block * block_bits, (block + 1) * block_bits)
       }
 
-      summary = blocks[block].fill(block_words, depth)
-      group.set(lane, depth, summary)
-      summaries[number].include(summary)
-      depth += block_words.sum(bits => word.depth_after(bits))
+      group.set(lane, block_depth, summary)
+      whole.include(summary)
     }
 
-    group
-  })
-
-  upper_levels = upper_levels_over(summaries)
-  Index { open_samples: sample_opens(groups, size / 2), size, blocks, groups, upper_levels }
-}
-
-fn sample_opens(groups: [Group], opens: Size) -> List<Size> {
-  List<Size>.filled_by(
-    opens / group_bits + 2,
-    sample => search.last_where(
-      groups.size,
-      at => at * group_bits + groups[at].depth <= 2 * sample * group_bits,
-    ),
-  )
-}
-
-// Records the words of a block that starts at this depth, and returns the whole block's summary.
-inline fn Block.fill(edit self, words: [u64], depth: Int) -> Summary {
-  var whole = Summary {}, opens = 0
-  for lane, bits in words {
-    word_depth = depth + 2 * opens - 64 * lane
-    summary = Summary.of_word(bits, word_depth)
-    @summaries[lane] = u16(opens * 64 + word_depth - summary.low)
-    whole.include(summary)
-    opens += bits.count_ones()
+    prove group.is_of(words, number) by { unfold group.is_of(words, number) }
+    prove whole.is_of_span(words, 2, number) by { unfold whole.is_of_span(words, 2, number) }
+    (groups[number], summaries[number]) = (group, whole)
   }
 
+  upper_levels = upper_levels_over(words, summaries)
+  open_samples = sample_opens(words, groups, size / 2)
+  index = Index { size, blocks, groups, upper_levels, open_samples }
+  proof unfold index.describes(words)
+  index
+}
+
+fn sample_opens(words: [u64], groups: [Group], opens: Size) -> List<Size> {
+  proved require groups.size * group_bits == covered(words)
+  proved require every number, group in groups { group.is_of(words, number) }
+  claim result.size == opens / group_bits + 2
+  claim every sample, group in result { is_group_of(words, sample * group_bits, group) }
+
+  proof groups_count_opens(words, groups)
+  var samples = List<Size>.filled(opens / group_bits + 2, 0)
+  for sample in 0..samples.size {
+    invariant every done in 0..sample { is_group_of(words, done * group_bits, samples[done]) }
+
+    limit = 2 * sample * group_bits
+    group = search.last_where(groups.size, at => at * group_bits + groups[at].depth <= limit)
+    prove is_group_of(words, sample * group_bits, group)
+    samples[sample] = group
+  }
+
+  samples
+}
+
+// Records a block's words, and returns its summary. It moves `depth` from the block's start to its
+// end.
+inline fn Block.fill(edit self, words: [u64], number: Size, edit depth: Int) -> Summary {
+  spec first = number * block_bits
+
+  proved require number < 1 << 46 and depth == model.depth(words, first)
+  claim @is_of(words, number) and result.is_of(words, first, first + block_bits)
+  claim depth == model.depth(words, first + block_bits)
+
+  var whole = Summary {}, opens = 0
+  for lane in 0..fanout {
+    invariant depth == model.depth(words, first + 64 * lane)
+      and whole.is_of(words, first, first + 64 * lane)
+    invariant opens == model.opens(words, first + 64 * lane) - model.opens(words, first)
+      and 0 <= opens <= 64 * lane
+    invariant every done in 0..lane { @summaries[done] == word_summary(words, number, done) }
+
+    at = number * fanout + lane
+    bits = if at < words.size { words[at] } else { 0 }
+    summary = Summary.of_word(words, at, bits, depth)
+    proof {
+      summaries_join(words, first, 64 * at, 64 * at + 64)
+      model.depth_in_word(words, at, 64)
+      model.opens_in_word(words, at, 64)
+      word.whole_count(bits)
+    }
+
+    @summaries[lane] = u16(opens * 64 + (depth - summary.low))
+    whole.include(summary)
+    opens += bits.count_ones()
+    depth += word.depth_after(bits)
+  }
+
+  proof unfold @is_of(words, number)
   whole
 }
 
@@ -134,29 +205,80 @@ inline fn Block.depth(self, lane: Lane) -> i16 { 2 * i16(@opens_before(lane)) - 
 inline fn Block.low(self, lane: Lane) -> i16 { @depth(lane) - i16(@summaries[lane] & 63) }
 
 // Records a block that starts at this depth.
-fn Group.set(edit self, lane: Lane, depth: Int, summary: Summary) {
+inline fn Group.set(edit self, lane: Lane, depth: Int, summary: Summary) {
   @depths[lane] = i16(depth - @depth)
   @lows[lane] = i16(summary.low - @depth)
   @low_counts[lane] = u16(summary.low_count)
   @highs[lane] = i16(summary.high - @depth)
 }
 
-fn UpperRow.set(edit self, lane: Lane, summary: Summary) {
-  @lows[lane] = summary.low
-  @low_counts[lane] = summary.low_count
-  @highs[lane] = summary.high
-}
+// Returns a row of a level that has these spans, and the whole row's summary.
+fn UpperRow.over(words: [u64], spans: [Summary], level: Size, row: Size) -> (UpperRow, Summary) {
+  proved require is_span_count(words, level, spans.size) and covered(words) <= 1 << 55
+  proved require every span, summary in spans { summary.is_of_span(words, level, span) }
+  claim result.0.is_of(words, level, row) and result.1.is_of_span(words, level + 1, row)
 
-fn upper_levels_over(take group_summaries: List<Summary>) -> List<List<UpperRow>> {
-  var levels = List<List<UpperRow>>(), spans = group_summaries
-  loop {
-    var rows = List.filled(spans.size.ceil_div(fanout), UpperRow {})
-    var row_summaries = List.filled(rows.size, Summary {})
-    for span, summary in spans {
-      rows[span / fanout].set(span % fanout, summary)
-      row_summaries[span / fanout].include(summary)
+  spec first = edge(words, level, row * fanout)
+  var upper = UpperRow {}, whole = Summary {}
+  for lane in 0..fanout {
+    invariant every done in 0..lane { upper.has_span(words, done, level, row * fanout + done) }
+    invariant whole.is_of(words, first, edge(words, level, row * fanout + lane))
+
+    span = row * fanout + lane
+    summary = if span < spans.size { spans[span] } else { Summary {} }
+    prove summary.is_of(words, edge(words, level, span), edge(words, level, span + 1)) by {
+      unfold summary.is_of_span(words, level, span)
     }
 
+    proof summaries_join(words, first, edge(words, level, span), edge(words, level, span + 1))
+    upper.lows[lane] = summary.low
+    upper.low_counts[lane] = summary.low_count
+    upper.highs[lane] = summary.high
+    whole.include(summary)
+  }
+
+  proof {
+    row_is_a_span(level, row)
+    unfold upper.is_of(words, level, row)
+    unfold whole.is_of_span(words, level + 1, row)
+  }
+
+  (upper, whole)
+}
+
+fn upper_levels_over(words: [u64], take group_summaries: List<Summary>) -> List<List<UpperRow>> {
+  spec group_count = (old group_summaries).size
+
+  proved require group_count * group_bits == covered(words) <= 1 << 55
+  proved require every span, summary in group_summaries { summary.is_of_span(words, 2, span) }
+  claim are_upper_levels(words, result)
+    and result.sum(rows => 24 + 3 * 8 * fanout * rows.size) <= 1 << 50
+
+  var levels = List<List<UpperRow>>(), spans = group_summaries
+  loop {
+    invariant is_span_count(words, levels.size + 2, spans.size)
+    invariant every span, summary in spans { summary.is_of_span(words, levels.size + 2, span) }
+    invariant every number, rows in levels { is_level(words, number + 2, rows) }
+    invariant levels.sum(rows => 24 + 3 * 8 * fanout * rows.size) + 408 * spans.size
+      <= 408 * group_count
+    decreases spans.size
+
+    level = levels.size + 2
+    var rows = List.filled(spans.size.ceil_div(fanout), UpperRow {})
+    var row_summaries = List.filled(rows.size, Summary {})
+    for row in 0..rows.size {
+      invariant every done in 0..row { rows[done].is_of(words, level, done) }
+      invariant every done in 0..row { row_summaries[done].is_of_span(words, level + 1, done) }
+
+      (rows[row], row_summaries[row]) = UpperRow.over(words, spans, level, row)
+    }
+
+    proof {
+      row_is_a_span(level, rows.size - 1)
+      unfold is_level(words, level, rows)
+    }
+
+    prove is_level(words, level, rows)
     levels.push(rows)
     if row_summaries.size == 1 { return levels }
     spans = row_summaries
@@ -165,6 +287,8 @@ fn upper_levels_over(take group_summaries: List<Summary>) -> List<List<UpperRow>
 
 // Returns the bytes that the index has on the heap.
 pub fn Index.memory_size(self) -> Size {
+  claim result <= 1 << 55
+
   block_bytes = 2 * fanout * @blocks.size
   group_bytes = (8 + 4 * 2 * fanout) * @groups.size
   upper_bytes = @upper_levels.sum(rows => 24 + 3 * 8 * fanout * rows.size)

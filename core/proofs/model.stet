@@ -130,6 +130,14 @@ pub spec fn high_spot(words: [u64], start: Int, end: Int) -> Int {
   high_spot(words, start, end - 1)
 }
 
+pub proof fn highest_is_near(words: [u64], start: Int, end: Int) {
+  require 0 <= start < end <= Int.max_value()
+  claim depth(words, start) <= highest(words, start, end) <= depth(words, start) + (end - 1 - start)
+
+  moves(words, start, high_spot(words, start, end))
+  highest_above(words, start, end, start)
+}
+
 pub proof fn low_count_join(words: [u64], start: Int, middle: Int, end: Int, limit: Int) {
   require start <= middle <= end
   decreases end - middle
@@ -249,6 +257,19 @@ pub proof fn lowest_in_word(words: [u64], number: Int, first: Int, last: Int) {
   unfold lowest(words, 64 * number + first, 64 * number + last + 1)
   unfold word.low_point(word_at(words, number), first, last)
   if first < last { lowest_in_word(words, number, first, last - 1) }
+}
+
+pub proof fn highest_in_word(words: [u64], number: Int, first: Int, last: Int) {
+  require 0 <= number <= 1 << 56, 0 <= first <= last < 64
+  decreases last
+  claim highest(words, 64 * number + first, 64 * number + last + 1)
+    == depth(words, 64 * number) - word.low_point(~word_at(words, number), first, last)
+
+  depth_in_word(words, number, last)
+  word.flipped_rises(word_at(words, number), last)
+  unfold highest(words, 64 * number + first, 64 * number + last + 1)
+  unfold word.low_point(~word_at(words, number), first, last)
+  if first < last { highest_in_word(words, number, first, last - 1) }
 }
 
 // Of a word's offsets `first..=last`, the mask has just those whose depth is at most `limit`.
