@@ -11,7 +11,7 @@
 // Each method takes the words that the index was made from. The index reads them as if closes
 // followed, up to a whole group, so the position after the root's close is covered too.
 
-part index_nodes, index_ranges, proofs/index
+part index_nodes, index_ranges, proofs/index, proofs/index_searches
 
 import masks
 
@@ -296,14 +296,30 @@ pub fn Index.memory_size(self) -> Size {
 }
 
 pub inline fn Index.depth(self, words: [u64], position: Size) -> Int {
-  @word_depth(position / 64) + word.depth_at(words[position / 64], position % 64)
+  proved require @describes(words) and position <= @size
+  claim result == model.depth(words, position) and 0 <= result <= position
+
+  proof {
+    model.depth_in_word(words, position / 64, position % 64)
+    model.in_tree(words, @size, position)
+  }
+
+  @word_depth(words, position / 64) + word.depth_at(words[position / 64], position % 64)
 }
 
-inline fn Index.word_depth(self, number: Size) -> Int {
-  @block_depth(number / fanout) + @blocks[number / fanout].depth(number % fanout)
+inline fn Index.word_depth(self, words: [u64], number: Size) -> Int {
+  proved require @describes(words) and 64 * number < covered(words)
+  claim result == model.depth(words, 64 * number)
+
+  proof word_in_block(self, words, number / fanout, number % fanout)
+  @block_depth(words, number / fanout) + @blocks[number / fanout].depth(number % fanout)
 }
 
-inline fn Index.block_depth(self, number: Size) -> Int {
+inline fn Index.block_depth(self, words: [u64], number: Size) -> Int {
+  proved require @describes(words) and number < @blocks.size
+  claim result == model.depth(words, number * block_bits)
+
+  proof block_in_group(self, words, number / fanout, number % fanout)
   group = @groups[number / fanout]
   group.depth + group.depths[number % fanout]
 }
@@ -311,95 +327,261 @@ inline fn Index.block_depth(self, number: Size) -> Int {
 // Returns the position of the open that has `number` opens before it.
 pub simd fn Index.nth_open(self, words: [u64], number: Size) -> Size {
   require number < @size / 2
+  proved require @describes(words)
+  claim model.is_nth_open(words, number, result)
 
   // A span has at most `number` opens before it if its position plus its depth is at most this.
   limit = 2 * number
+  group = @group_of_open(words, number)
+  spec first = group * group_bits
+  proof {
+    block_in_group(self, words, group, 0)
+    model.opens_and_depth(words, first)
+  }
+
+  proof model.opens_grow(words, first, first + group_bits)
+  block_depths = @groups[group].depths
+  group_limit = i32(limit - group * group_bits - @groups[group].depth)
+  blocks = masks.bitmask_x16(lane => i32(lane * block_bits) + block_depths[lane] <= group_limit)
+  prove every at in 0..64 {
+    word.is_set(blocks, at)
+      == (at < fanout and model.opens(words, first + at * block_bits) <= number)
+  } by {
+    if at < fanout {
+      block_in_group(self, words, group, at)
+      model.opens_and_depth(words, first + at * block_bits)
+    }
+  }
+
+  proof last_lane(words, first, block_bits, number, blocks)
+  @nth_open_in_block(words, group * fanout + last_set_bit(blocks), number)
+}
+
+inline fn Index.group_of_open(self, words: [u64], number: Size) -> Size {
+  proved require @describes(words) and number < @size / 2
+  claim result < @groups.size
+  claim model.opens(words, result * group_bits)
+    <= number
+    < model.opens(words, (result + 1) * group_bits)
+
+  proof {
+    between_samples(self, words, number)
+    groups_count_opens(words, @groups)
+  }
+
   (last, first) = (@open_samples[number / group_bits + 1], @open_samples[number / group_bits])
 
   // There are seldom more than four groups to choose from, so the search nearly always has the same
   // number of steps, which the processor can predict.
   steps = search.last_where(max(last - first + 1, 4), step => {
     at = min(first + step, last)
-    at * group_bits + @groups[at].depth <= limit
+    at * group_bits + @groups[at].depth <= 2 * number
   })
 
-  group = min(first + steps, last)
+  min(first + steps, last)
+}
 
-  block_depths = @groups[group].depths
-  group_limit = i32(limit - group * group_bits - @groups[group].depth)
-  blocks = masks.bitmask_x16(lane => i32(lane * block_bits) + block_depths[lane] <= group_limit)
-  block = group * fanout + last_set_bit(blocks)
+inline fn Index.nth_open_in_block(self, words: [u64], block: Size, number: Size) -> Size {
+  spec first = block * block_bits
+
+  proved require @describes(words) and block < @blocks.size
+  proved require model.opens(words, first) <= number < model.opens(words, first + block_bits)
+  claim model.is_nth_open(words, number, result)
 
   words.prefetch(block * fanout)
   words.prefetch(block * fanout + fanout / 2)
   row = @blocks[block]
-  in_block = u16(number - (block * block_bits + @block_depth(block)) / 2)
-  lane = last_set_bit(masks.bitmask_x16(each_lane => row.opens_before(each_lane) <= in_block))
+  proof {
+    model.opens_and_depth(words, first)
+    model.opens_grow(words, first, first + block_bits)
+  }
+
+  in_block = u16(number - (block * block_bits + @block_depth(words, block)) / 2)
+  lanes = masks.bitmask_x16(each_lane => row.opens_before(each_lane) <= in_block)
+  prove every at in 0..64 {
+    word.is_set(lanes, at) == (at < fanout and model.opens(words, first + at * 64) <= number)
+  } by {
+    if at < fanout { word_in_block(self, words, block, at) }
+  }
+
+  proof last_lane(words, first, 64, number, lanes)
+  lane = last_set_bit(lanes)
   span = block * fanout + lane
-  span * 64 + word.nth_set_bit(words[span], in_block - row.opens_before(lane))
+  proof {
+    word_in_block(self, words, block, lane)
+    model.opens_in_word(words, span, 64)
+    word.whole_count(model.word_at(words, span))
+  }
+
+  offset = word.nth_set_bit(words[span], in_block - row.opens_before(lane))
+  proof {
+    model.opens_in_word(words, span, offset)
+    model.open_in_word(words, span, offset)
+  }
+
+  span * 64 + offset
 }
 
 // Returns the first position from `start` on whose depth is at most `limit`. There always is one,
 // since the depth is 0 after the root's close.
 pub simd fn Index.next_at_most(self, words: [u64], start: Size, limit: Size) -> Size {
   require start <= @size
+  proved require @describes(words)
+  claim model.is_next(words, start, limit, result) and result <= @size
 
-  nearby = @offsets_at_most(words, start / 64, limit) >> (start % 64)
+  spec word_end = start / 64 * 64 + 64
+  offsets = @offsets_at_most(words, start / 64, limit)
+  nearby = offsets >> (start % 64)
+  proof {
+    model.in_tree(words, @size, @size)
+    word.shifted_down(offsets, start % 64)
+    model.marks_between(words, start / 64, offsets, limit, start % 64, 63)
+    model.first_mark(
+      words,
+      start / 64,
+      offsets & word.bits_between(start % 64, 63),
+      limit,
+      start % 64,
+      63,
+    )
+    model.lowest_below(words, start, min(start + nearby.trailing_zeros(), word_end), @size)
+  }
+
   if nearby != 0 { return start + nearby.trailing_zeros() }
 
-  number = @find_word(start / 64, limit, word.bits_after, mask => mask.trailing_zeros())
-  number * 64 + @offsets_at_most(words, number, limit).trailing_zeros()
+  proof model.lowest_below(words, word_end, covered(words), @size)
+  number = @find_word(words, start / 64, limit, :after)
+  proof {
+    model.lowest_join(words, start, word_end, 64 * number)
+    model.lowest_below(words, start, 64 * number, @size)
+  }
+
+  in_found = @offsets_at_most(words, number, limit)
+  spec found = number * 64 + in_found.trailing_zeros()
+  proof {
+    model.first_mark(words, number, in_found, limit, 0, 63)
+    model.lowest_join(words, start, 64 * number, found)
+    model.lowest_below(words, start, found, @size)
+  }
+
+  number * 64 + in_found.trailing_zeros()
 }
 
 // Returns the last position up to and including `start` whose depth is at most `limit`. There
 // always is one, since the depth is 0 at the root's open.
 pub simd fn Index.previous_at_most(self, words: [u64], start: Size, limit: Size) -> Size {
   require start <= @size
+  proved require @describes(words)
+  claim model.is_previous(words, start, limit, result)
 
-  nearby = @offsets_at_most(words, start / 64, limit) <<% (63 - start % 64)
-  if nearby != 0 { return start - nearby.leading_zeros() }
-
-  number = @find_word(start / 64, limit, word.bits_before, last_set_bit)
-  number * 64 + last_set_bit(@offsets_at_most(words, number, limit))
-}
-
-// Returns the nearest word on one side of this one that has a depth of at most `limit`. `beside`
-// masks the lanes on that side of a lane, and `nearest` picks one from a mask. The two lowest
-// levels are written out, since a loop would branch on the level at every step.
-inline fn Index.find_word(
-  self,
-  from: Size,
-  limit: Size,
-  beside: fn(word.Offset) -> u64,
-  nearest: fn(u64) -> Int,
-) -> Size {
-  var block: Size = from / fanout
-  var lanes = @lanes_at_most(0, block, limit) & beside(from % fanout)
-  if lanes != 0 { return block * fanout + nearest(lanes) }
-
-  var group: Size = block / fanout
-  lanes = @lanes_at_most(1, group, limit) & beside(block % fanout)
-  if lanes == 0 {
-    group = @find_group(group, limit, beside, nearest)
-    lanes = @lanes_at_most(1, group, limit)
+  spec word_start = start / 64 * 64
+  offsets = @offsets_at_most(words, start / 64, limit)
+  nearby = offsets <<% (63 - start % 64)
+  proof {
+    word.shifted_up(offsets, start % 64)
+    model.marks_between(words, start / 64, offsets, limit, 0, start % 64)
+    model.last_mark(
+      words,
+      start / 64,
+      offsets & word.bits_between(0, start % 64),
+      limit,
+      0,
+      start % 64,
+    )
   }
 
-  block = group * fanout + nearest(lanes)
-  block * fanout + nearest(@lanes_at_most(0, block, limit))
+  if nearby != 0 { return start - nearby.leading_zeros() }
+
+  proof {
+    model.lowest_below(words, 0, start + 1, 0)
+    model.lowest_join(words, 0, word_start, start + 1)
+  }
+
+  number = @find_word(words, start / 64, limit, :before)
+  in_found = @offsets_at_most(words, number, limit)
+  proof {
+    model.last_mark(words, number, in_found, limit, 0, 63)
+    model.lowest_join(words, 64 * number + 64, word_start, start + 1)
+    model.lowest_join(words, 64 * number + last_set_bit(in_found) + 1, 64 * number + 64, start + 1)
+  }
+
+  number * 64 + last_set_bit(in_found)
+}
+
+// Which way a search goes. Each call names one, so it's settled when the search is inlined.
+type Side = before | after
+
+// Returns a mask of the lanes on this side of a lane.
+inline fn Side.beside(self, lane: Lane) -> u64 {
+  match self {
+    :before => word.bits_before(lane)
+    :after => word.bits_after(lane)
+  }
+}
+
+// Returns the lane of a mask that a search on this side meets first.
+inline fn Side.nearest(self, mask: u64) -> Int {
+  match self {
+    :before => last_set_bit(mask)
+    :after => mask.trailing_zeros()
+  }
+}
+
+// Returns the nearest word on one side of this one that has a depth of at most `limit`. The two
+// lowest levels are written out, since a loop would branch on the level at every step.
+inline fn Index.find_word(self, words: [u64], from: Size, limit: Size, side: Side) -> Size {
+  spec goal = Search { side, from, limit }
+
+  proved require @describes(words) and goal.can_succeed(words)
+  claim goal.has_found(words, 0, result)
+
+  var block: Size = from / fanout
+  low_words = @lanes_at_most(words, 0, block, limit)
+  var lanes = low_words & side.beside(from % fanout)
+  proof climb(words, goal, 0, from, low_words)
+  if lanes != 0 { return block * fanout + side.nearest(lanes) }
+
+  var group: Size = block / fanout
+  proof top_row(self, words)
+  low_blocks = @lanes_at_most(words, 1, group, limit)
+  lanes = low_blocks & side.beside(block % fanout)
+  proof climb(words, goal, 1, block, low_blocks)
+  if lanes == 0 {
+    group = @find_group(words, from, group, limit, side)
+    lanes = @lanes_at_most(words, 1, group, limit)
+    proof descend(words, goal, 1, group, lanes)
+  }
+
+  block = group * fanout + side.nearest(lanes)
+  lanes = @lanes_at_most(words, 0, block, limit)
+  proof descend(words, goal, 0, block, lanes)
+  block * fanout + side.nearest(lanes)
 }
 
 inline fn Index.find_group(
   self,
+  words: [u64],
   from: Size,
+  group: Size,
   limit: Size,
-  beside: fn(word.Offset) -> u64,
-  nearest: fn(u64) -> Int,
+  side: Side,
 ) -> Size {
-  var level = 0, span: Size = from
+  spec goal = Search { side, from, limit }
+
+  proved require @describes(words) and goal.can_succeed(words) and goal.has_passed(words, 2, group)
+  claim goal.has_found(words, 2, result)
+
+  var level: Size = 0, span: Size = group
   loop {
-    lanes = @upper_levels[level][span / fanout].lanes_at_most(limit) & beside(span % fanout)
+    invariant level <= @upper_levels.size and goal.has_passed(words, level + 2, span)
+    decreases @upper_levels.size - level
+
+    proof row_to_climb(self, words, goal, level + 2, span)
+    low_spans = @upper_lanes_at_most(words, level, span / fanout, limit)
+    lanes = low_spans & side.beside(span % fanout)
+    proof climb(words, goal, level + 2, span, low_spans)
     if lanes != 0 {
-      span = span / fanout * fanout + nearest(lanes)
+      span = span / fanout * fanout + side.nearest(lanes)
       break
     }
 
@@ -407,36 +589,80 @@ inline fn Index.find_group(
   }
 
   for below in reverse 0..level {
-    span = span * fanout + nearest(@upper_levels[below][span].lanes_at_most(limit))
+    invariant goal.has_found(words, below + 2, span)
+
+    lanes = @upper_lanes_at_most(words, below, span, limit)
+    proof descend(words, goal, below + 2, span, lanes)
+    span = span * fanout + side.nearest(lanes)
   }
 
   span
 }
 
-inline fn UpperRow.lanes_at_most(self, limit: Int) -> u64 {
-  masks.bitmask_x16(lane => @lows[lane] <= limit)
-}
-
 inline fn last_set_bit(mask: u64) -> Int { 63 - mask.leading_zeros() }
 
 // Returns a mask of the positions in a word whose depth is at most `limit`.
-inline fn Index.offsets_at_most(self, words: [u64], number: Size, limit: Int) -> u64 {
-  word.offsets_at_most(words[number], limit - @word_depth(number))
+inline fn Index.offsets_at_most(self, words: [u64], number: Size, limit: Size) -> u64 {
+  proved require @describes(words) and 64 * number <= @size
+  claim model.marks(words, number, result, limit, 0, 63) by {
+    model.relative_marks(words, number, result, limit)
+  }
+
+  word.offsets_at_most(words[number], limit - @word_depth(words, number))
 }
 
 // Returns a mask of the spans in a row that have a depth of at most `limit`.
-inline fn Index.lanes_at_most(self, level: Size, row: Size, limit: Int) -> u64 {
-  if level == 0 {
+inline fn Index.lanes_at_most(self, words: [u64], level: Size, row: Size, limit: Size) -> u64 {
+  proved require @describes(words) and @has_row(words, level, row)
+  claim marks_spans(words, level, row, result, limit)
+
+  if level >= 2 { return @upper_lanes_at_most(words, level - 2, row, limit) }
+  lanes: u64 = if level == 0 {
     block = @blocks[row]
-    relative_limit = narrow_limit(limit - @block_depth(row))
+    relative_limit = narrow_limit(limit - @block_depth(words, row))
     masks.bitmask_x16(lane => block.low(lane) <= relative_limit)
-  } else if level == 1 {
+  } else {
+    proof block_in_group(self, words, row, 0)
     group = @groups[row]
     relative_limit = narrow_limit(limit - group.depth)
     masks.bitmask_x16(lane => group.lows[lane] <= relative_limit)
-  } else {
-    @upper_levels[level - 2][row].lanes_at_most(limit)
   }
+
+  prove every lane in 0..64 {
+    word.is_set(lanes, lane)
+      == (lane < fanout and span_low(words, level, row * fanout + lane) <= limit)
+  } by {
+    if lane < fanout and level == 0 { word_in_block(self, words, row, lane) }
+    if lane < fanout and level == 1 { block_in_group(self, words, row, lane) }
+  }
+
+  proof unfold marks_spans(words, level, row, lanes, limit)
+  lanes
+}
+
+// The same for a row of the upper levels, which are numbered from 0.
+inline fn Index.upper_lanes_at_most(
+  self,
+  words: [u64],
+  level: Size,
+  row: Size,
+  limit: Size,
+) -> u64 {
+  proved require @describes(words) and @has_row(words, level + 2, row)
+  claim marks_spans(words, level + 2, row, result, limit)
+
+  proof span_in_row(self, words, level + 2, row, 0)
+  upper = @upper_levels[level][row]
+  lanes: u64 = masks.bitmask_x16(lane => upper.lows[lane] <= limit)
+  prove every lane in 0..64 {
+    word.is_set(lanes, lane)
+      == (lane < fanout and span_low(words, level + 2, row * fanout + lane) <= limit)
+  } by {
+    if lane < fanout { span_in_row(self, words, level + 2, row, lane) }
+  }
+
+  proof unfold marks_spans(words, level + 2, row, lanes, limit)
+  lanes
 }
 
 // No depth is a whole group away from the start of its group, so a limit that's further than that

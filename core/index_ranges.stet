@@ -50,18 +50,18 @@ pub simd fn Index.lowest(self, words: [u64], start: Size, end: Size) -> Int {
   for piece in Pieces { start, end } {
     low = min(low, match piece {
       :bits(part) =>
-        @word_depth(part.number) + word.lowest(words[part.number], part.first, part.last)
-      :spans(run) => @lowest_in_run(run)
+        @word_depth(words, part.number) + word.lowest(words[part.number], part.first, part.last)
+      :spans(run) => @lowest_in_run(words, run)
     })
   }
 
   low
 }
 
-inline fn Index.lowest_in_run(self, run: Run) -> Int {
+inline fn Index.lowest_in_run(self, words: [u64], run: Run) -> Int {
   if run.level == 0 {
     block = @blocks[run.row]
-    @block_depth(run.row) + run.narrow_minimum(lane => block.low(lane))
+    @block_depth(words, run.row) + run.narrow_minimum(lane => block.low(lane))
   } else if run.level == 1 {
     group = @groups[run.row]
     group.depth + run.narrow_minimum(lane => group.lows[lane])
@@ -103,7 +103,7 @@ pub simd fn Index.highest(self, words: [u64], start: Size, end: Size) -> Int {
 }
 
 inline fn Index.highest_in_word(self, words: [u64], part: WordPart) -> Int {
-  @word_depth(part.number) + word.highest(words[part.number], part.first, part.last)
+  @word_depth(words, part.number) + word.highest(words[part.number], part.first, part.last)
 }
 
 inline fn Index.highest_in_run(self, words: [u64], run: Run) -> Int {
@@ -129,7 +129,9 @@ pub simd fn Index.count_at(self, words: [u64], start: Size, end: Size, depth: Si
       :bits(part) =>
         count += (@offsets_at_most(words, part.number, depth) & part.mask()).count_ones()
       :spans(run) => {
-        for lane in SetBits { mask: @lanes_at_most(run.level, run.row, depth) & run.mask() } {
+        for lane in SetBits {
+          mask: @lanes_at_most(words, run.level, run.row, depth) & run.mask(),
+        } {
           count += @low_count(words, run.level, run.row * fanout + lane, depth)
         }
       }
@@ -180,7 +182,7 @@ pub simd fn Index.nth_at(
 // Skips spans for as long as that skips at most `left` positions at this depth, and takes those
 // off `left`. Returns the span where it stopped, or none if it skipped them all.
 inline fn Index.skip_lows(self, words: [u64], run: Run, depth: Size, edit left: Size) -> Size? {
-  for lane in SetBits { mask: @lanes_at_most(run.level, run.row, depth) & run.mask() } {
+  for lane in SetBits { mask: @lanes_at_most(words, run.level, run.row, depth) & run.mask() } {
     span = run.row * fanout + lane
     count = @low_count(words, run.level, span, depth)
     if left < count { return span }

@@ -4,26 +4,27 @@ pub inline fn last_where(count: Size, passes: fn(Size) -> Bool) -> Size {
   require count > 0
   claim result < count
   claim result == 0 or passes(result)
-  claim result + 1 == count or not passes(result + 1) or has_gap(count, passes)
+  claim result + 1 == count or any failed in 1..result + 2 { not passes(failed) }
 
   var found = 0, left = count
+  spec var failed = count
   while left > 1 {
     invariant found >= 0 and left > 0 and found + left <= count and (found == 0 or passes(found))
-    invariant found + left == count or not passes(found + left) or has_gap(count, passes)
+    invariant failed > 0
+      and if failed == count {
+        found + left == count
+      } else {
+        failed <= found + left and failed < count and not passes(failed)
+      }
 
     half = left / 2
-    found += half * Int(passes(found + half))
+    passed = passes(found + half)
+    spec failed = if passed { failed } else { min(failed, found + half) }
+    found += half * Int(passed)
     left -= half
   }
 
   found
-}
-
-// Some number passes after one has failed.
-pub spec fn has_gap(count: Size, passes: fn(Size) -> Bool) -> Bool {
-  any later in 1..count {
-    passes(later) and any earlier in 1..later { not passes(earlier) }
-  }
 }
 
 test "the last number that passes is found" {

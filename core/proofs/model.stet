@@ -324,6 +324,26 @@ pub proof fn narrow_marks(
   unfold marks(words, number, mask & range, limit, first, last)
 }
 
+pub proof fn marks_between(
+  words: [u64],
+  number: Int,
+  mask: u64,
+  limit: Int,
+  first: word.Offset,
+  last: word.Offset,
+) {
+  require marks(words, number, mask, limit, 0, 63)
+  claim marks(words, number, mask & word.bits_between(first, last), limit, first, last)
+
+  prove every offset in 0..64 {
+    word.is_set(word.bits_between(first, last), offset) == (first <= offset <= last)
+  } by {
+    word.bit_between(first, last, offset)
+  }
+
+  narrow_marks(words, number, mask, word.bits_between(first, last), limit, first, last)
+}
+
 pub proof fn first_mark(words: [u64], number: Int, mask: u64, limit: Int, first: Int, last: Int) {
   require 0 <= number <= 1 << 56, 0 <= first, last < 64, limit < Int.max_value()
   require marks(words, number, mask, limit, first, last)

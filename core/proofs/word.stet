@@ -184,6 +184,23 @@ pub proof fn last_bit(mask: u64) {
   } by bits
 }
 
+// Shifting a mask's other bits out finds the same bit as clearing them does.
+pub proof fn shifted_down(mask: u64, first: Offset) {
+  spec kept = mask & bits_between(first, 63)
+  claim (mask >> first == 0) == (kept == 0) by bits
+  claim kept == 0 or kept.trailing_zeros() == first + (mask >> first).trailing_zeros() by {
+    cases first
+  }
+}
+
+pub proof fn shifted_up(mask: u64, last: Offset) {
+  spec kept = mask & bits_between(0, last)
+  claim (mask <<% (63 - last) == 0) == (kept == 0) by bits
+  claim kept == 0 or kept.leading_zeros() == 63 - last + (mask <<% (63 - last)).leading_zeros() by {
+    cases last
+  }
+}
+
 // What `SetBits` has left of a mask once it has passed the offsets before `done`.
 pub spec fn bits_from(mask: u64, done: Int) -> u64 {
   opaque
