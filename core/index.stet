@@ -11,7 +11,7 @@
 // Each method takes the words that the index was made from. The index reads them as if closes
 // followed, up to a whole group, so the position after the root's close is covered too.
 
-part index_nodes, index_ranges, proofs/index, proofs/index_searches
+part index_nodes, index_ranges, proofs/index, proofs/index_ranges, proofs/index_searches
 
 import masks
 

@@ -17,6 +17,10 @@ type Run { level: Size, row: Size, first: Lane, last: Lane }
 
 Pieces is Iterator {
   inline fn next(edit self) -> Piece? {
+    claim @end == old @end and (result is none) == (old @start >= @end)
+    claim if result is none { @start == old @start } else { old @start < @start <= @end }
+    claim if result is some(piece) { piece.covers(old @start, @start) }
+
     if @start >= @end { return none }
     if @start % 64 != 0 or @end - @start < 64 {
       first = @start % 64
@@ -29,10 +33,16 @@ Pieces is Iterator {
     // Use the highest level that has a span which starts here and fits in the range.
     largest = min(@start.trailing_zeros(), last_set_bit(u64(@end - @start)))
     level = (largest - 6) / fanout_log
+    proof {
+      largest_span(@start, @end - @start, level)
+      run_fits(@start, @end - @start, level, 1)
+    }
+
     span_log = 6 + level * fanout_log
     span = @start >> span_log
     first = span % fanout
     last = min(first + ((@end - @start) >> span_log), fanout) - 1
+    proof run_fits(@start, @end - @start, level, last - first + 1)
     @start += (last - first + 1) << span_log
     :spans(Run { level, row: span / fanout, first, last })
   }
@@ -45,41 +55,99 @@ inline fn Run.has(self, lane: Lane) -> Bool {
 // Returns the lowest depth at the positions `start..end`.
 pub simd fn Index.lowest(self, words: [u64], start: Size, end: Size) -> Int {
   require start < end <= @size
+  proved require @describes(words)
+  claim result == model.lowest(words, start, end)
 
   var low = Int.max_value()
+  spec var done = start
   for piece in Pieces { start, end } {
+    invariant _rest.start == done and _rest.end == end and start <= done <= end
+    invariant low == model.lowest(words, start, done)
+    decreases end - done
+
     low = min(low, match piece {
-      :bits(part) =>
-        @word_depth(words, part.number) + word.lowest(words[part.number], part.first, part.last)
+      :bits(part) => @lowest_in_word(words, part)
       :spans(run) => @lowest_in_run(words, run)
     })
+
+    proof model.lowest_join(words, start, done, piece.end())
+    spec done = piece.end()
   }
 
   low
 }
 
+inline fn Index.lowest_in_word(self, words: [u64], part: WordPart) -> Int {
+  proved require @describes(words) and part.first <= part.last and part.end() <= @size
+  claim result == model.lowest(words, part.start(), part.end())
+
+  proof model.lowest_in_word(words, part.number, part.first, part.last)
+  @word_depth(words, part.number) + word.lowest(words[part.number], part.first, part.last)
+}
+
 inline fn Index.lowest_in_run(self, words: [u64], run: Run) -> Int {
+  proved require @describes(words) and run.is_within(@size)
+  claim result == model.lowest(words, run.edge(run.first), run.edge(run.last + 1))
+
+  proof run_has_row(self, words, run)
+  var low = Int.max_value()
   if run.level == 0 {
     block = @blocks[run.row]
-    @block_depth(words, run.row) + run.narrow_minimum(lane => block.low(lane))
-  } else if run.level == 1 {
-    group = @groups[run.row]
-    group.depth + run.narrow_minimum(lane => group.lows[lane])
-  } else {
-    upper = @upper_levels[run.level - 2][run.row]
-    var low = Int.max_value()
-    for lane in 0..fanout {
-      low = min(low, if run.first <= lane <= run.last { upper.lows[lane] } else { Int.max_value() })
+    base = @block_depth(words, run.row)
+    prove every lane in run.first..=run.last { base + block.low(lane) == run.low(words, lane) } by {
+      word_in_block(self, words, run.row, lane)
     }
 
-    low
+    low = base + run.narrow_minimum(lane => block.low(lane))
+    prove any lane in run.first..=run.last { low == run.low(words, lane) }
+    prove every lane in run.first..=run.last { low <= run.low(words, lane) }
+  } else if run.level == 1 {
+    group = @groups[run.row]
+    prove every lane in run.first..=run.last {
+      group.depth + group.lows[lane] == run.low(words, lane)
+    } by {
+      block_in_group(self, words, run.row, lane)
+    }
+
+    proof block_in_group(self, words, run.row, run.first)
+    low = group.depth + run.narrow_minimum(lane => group.lows[lane])
+    prove any lane in run.first..=run.last { low == run.low(words, lane) }
+    prove every lane in run.first..=run.last { low <= run.low(words, lane) }
+  } else {
+    proof span_in_row(self, words, run.level, run.row, 0)
+    upper = @upper_levels[run.level - 2][run.row]
+    for lane in 0..fanout {
+      invariant low == model.lowest(words, run.edge(run.first), run.edge(min(lane, run.last + 1)))
+
+      proof {
+        span_in_row(self, words, run.level, run.row, lane)
+        if run.first <= lane {
+          model.lowest_join(words, run.edge(run.first), run.edge(lane), run.edge(lane + 1))
+        }
+      }
+
+      low = min(low, if run.first <= lane <= run.last { upper.lows[lane] } else { Int.max_value() })
+    }
   }
+
+  proof lowest_of_spans(words, run, run.last + 1, low)
+  low
 }
 
 // Every lane is read, so that the loop is a few vector instructions with no branch.
 inline fn Run.narrow_minimum(self, value_in: fn(Lane) -> i16) -> i16 {
+  claim every lane in @first..=@last { result <= value_in(lane) }
+  claim @first > @last or any lane in @first..=@last { result == value_in(lane) }
+
   var low = i16.max_value()
   for lane in 0..fanout {
+    invariant every done in @first..min(lane, @last + 1) { low <= value_in(done) }
+    invariant if lane <= @first or @first > @last {
+      low == i16.max_value()
+    } else {
+      any done in @first..=@last { low == value_in(done) }
+    }
+
     value = value_in(lane)
     low = min(low, if @has(lane) { value } else { i16.max_value() })
   }
@@ -90,27 +158,53 @@ inline fn Run.narrow_minimum(self, value_in: fn(Lane) -> i16) -> i16 {
 // Returns the highest depth at the positions `start..end`.
 pub simd fn Index.highest(self, words: [u64], start: Size, end: Size) -> Int {
   require start < end <= @size
+  proved require @describes(words)
+  claim result == model.highest(words, start, end)
 
   var high = Int.min_value()
+  spec var done = start
   for piece in Pieces { start, end } {
+    invariant _rest.start == done and _rest.end == end and start <= done <= end
+    invariant high == model.highest(words, start, done)
+    decreases end - done
+
     high = max(high, match piece {
       :bits(part) => @highest_in_word(words, part)
       :spans(run) => @highest_in_run(words, run)
     })
+
+    proof model.highest_join(words, start, done, piece.end())
+    spec done = piece.end()
   }
 
   high
 }
 
 inline fn Index.highest_in_word(self, words: [u64], part: WordPart) -> Int {
+  proved require @describes(words) and part.first <= part.last and part.end() <= @size
+  claim result == model.highest(words, part.start(), part.end())
+
+  proof model.highest_in_word(words, part.number, part.first, part.last)
   @word_depth(words, part.number) + word.highest(words[part.number], part.first, part.last)
 }
 
 inline fn Index.highest_in_run(self, words: [u64], run: Run) -> Int {
+  proved require @describes(words) and run.is_within(@size)
+  claim result == model.highest(words, run.edge(run.first), run.edge(run.last + 1))
+
+  proof run_has_row(self, words, run)
   var high = Int.min_value()
-  for lane in run.first..=run.last {
+  for lane in run.first..run.last + 1 {
+    invariant high == model.highest(words, run.edge(run.first), run.edge(lane))
+
+    proof {
+      model.highest_join(words, run.edge(run.first), run.edge(lane), run.edge(lane + 1))
+      if run.level == 1 { block_in_group(self, words, run.row, lane) }
+      if run.level >= 2 { span_in_row(self, words, run.level, run.row, lane) }
+    }
+
     high = max(high, match run.level {
-      0 => @highest_in_word(words, WordPart { number: run.row * fanout + lane, first: 0, last: 63 })
+      0 => @highest_in_word(words, WordPart.whole(run.row * fanout + lane))
       1 => @groups[run.row].depth + @groups[run.row].highs[lane]
       else => @upper_levels[run.level - 2][run.row].highs[lane]
     })
@@ -122,22 +216,74 @@ inline fn Index.highest_in_run(self, words: [u64], run: Run) -> Int {
 // Returns how many of the positions `start..end` are at this depth. None of them may be lower.
 pub simd fn Index.count_at(self, words: [u64], start: Size, end: Size, depth: Size) -> Size {
   require start <= end <= @size
+  proved require @describes(words) and model.lowest(words, start, end) >= depth
+  claim result == model.low_count(words, start, end, depth)
 
   var count = 0
+  spec var done = start
   for piece in Pieces { start, end } {
-    match piece {
-      :bits(part) =>
-        count += (@offsets_at_most(words, part.number, depth) & part.mask()).count_ones()
-      :spans(run) => {
-        for lane in SetBits {
-          mask: @lanes_at_most(words, run.level, run.row, depth) & run.mask(),
-        } {
-          count += @low_count(words, run.level, run.row * fanout + lane, depth)
-        }
-      }
+    invariant _rest.start == done and _rest.end == end and start <= done <= end
+    invariant count == model.low_count(words, start, done, depth)
+    decreases end - done
+
+    proof {
+      model.lowest_within(words, start, end, done, piece.end())
+      model.low_count_join(words, start, done, piece.end(), depth)
     }
+
+    count += match piece {
+      :bits(part) => @offsets_in_part(words, part, depth).count_ones()
+      :spans(run) => @count_in_run(words, run, depth)
+    }
+
+    spec done = piece.end()
   }
 
+  count
+}
+
+// Returns a mask of the part's offsets whose depth is at most `limit`.
+inline fn Index.offsets_in_part(self, words: [u64], part: WordPart, limit: Size) -> u64 {
+  proved require @describes(words) and part.first <= part.last and part.end() <= @size
+  claim model.marks(words, part.number, result, limit, part.first, part.last)
+  claim result.count_ones() == model.low_count(words, part.start(), part.end(), limit)
+
+  offsets = @offsets_at_most(words, part.number, limit)
+  proof {
+    model.marks_between(words, part.number, offsets, limit, part.first, part.last)
+    model.count_marks(words, part.number, offsets & part.mask(), limit, part.first, part.last)
+  }
+
+  offsets & part.mask()
+}
+
+inline fn Index.count_in_run(self, words: [u64], run: Run, depth: Size) -> Size {
+  spec start = run.edge(run.first)
+  spec end = run.edge(run.last + 1)
+
+  proved require @describes(words)
+    and run.is_within(@size)
+    and model.lowest(words, start, end) >= depth
+  claim result == model.low_count(words, start, end, depth)
+
+  proof run_has_row(self, words, run)
+  low_spans = @lanes_at_most(words, run.level, run.row, depth)
+  var count = 0
+  spec var done = 0
+  for lane in SetBits { mask: low_spans & run.mask() } {
+    invariant 0 <= done <= 64 and _rest.mask == word.bits_from(low_spans & run.mask(), done)
+    invariant count == run.count_before(words, done, depth)
+
+    proof {
+      word.next_bit(low_spans & run.mask(), done)
+      next_marked_span(words, @size, run, low_spans, depth, done)
+    }
+
+    spec done = lane + 1
+    count += @low_count(words, run, lane, depth)
+  }
+
+  proof next_marked_span(words, @size, run, low_spans, depth, done)
   count
 }
 
@@ -151,55 +297,151 @@ pub simd fn Index.nth_at(
   number: Size,
 ) -> Size? {
   require start <= end <= @size
+  proved require @describes(words) and model.lowest(words, start, end) >= depth
+  claim model.is_nth_low(words, start, end, depth, number, result)
 
   var left = number
+  spec var done = start
   for piece in Pieces { start, end } {
-    match piece {
-      :bits(part) => {
-        offsets = @offsets_at_most(words, part.number, depth) & part.mask()
-        if left < offsets.count_ones() { return part.number * 64 + word.nth_set_bit(offsets, left) }
-        left -= offsets.count_ones()
-      }
-      :spans(run) => {
-        var span = @skip_lows(words, run, depth, edit left) else continue
-        for level in reverse 0..run.level {
-          span = @skip_lows(
-            words,
-            Run { level, row: span, first: 0, last: fanout - 1 },
-            depth,
-            edit left,
-          ) else panic("a span's count is the sum of its row's")
-        }
+    invariant _rest.start == done and _rest.end == end and start <= done <= end
+    invariant left == number - model.low_count(words, start, done, depth)
+    decreases end - done
 
-        return span * 64 + word.nth_set_bit(@offsets_at_most(words, span, depth), left)
-      }
+    proof {
+      model.lowest_within(words, start, end, done, piece.end())
+      model.low_count_join(words, start, done, piece.end(), depth)
     }
+
+    found = match piece {
+      :bits(part) => @skip_in_word(words, part, depth, edit left)
+      :spans(run) => @skip_in_run(words, run, depth, edit left)
+    }
+
+    if found is some(position) {
+      proof model.low_count_join(words, start, done, position, depth)
+      return position
+    }
+
+    spec done = piece.end()
   }
 
   none
+}
+
+// Returns the position at this depth that has `left` others before it in the part. If there aren't
+// that many, it takes their count off `left`.
+inline fn Index.skip_in_word(
+  self,
+  words: [u64],
+  part: WordPart,
+  depth: Size,
+  edit left: Size,
+) -> Size? {
+  proved require @describes(words) and part.first <= part.last and part.end() <= @size
+  claim model.is_nth_low(words, part.start(), part.end(), depth, old left, result)
+  claim if result is none {
+    left == old left - model.low_count(words, part.start(), part.end(), depth)
+  }
+
+  offsets = @offsets_in_part(words, part, depth)
+  if left < offsets.count_ones() {
+    offset = word.nth_set_bit(offsets, left)
+    proof model.nth_mark(words, part.number, offsets, depth, part.first, part.last, offset)
+    return part.number * 64 + offset
+  }
+
+  left -= offsets.count_ones()
+  none
+}
+
+// The same for a run, where it goes down a level at a time to the word that has the position.
+inline fn Index.skip_in_run(self, words: [u64], run: Run, depth: Size, edit left: Size) -> Size? {
+  spec start = run.edge(run.first)
+  spec end = run.edge(run.last + 1)
+
+  proved require @describes(words)
+    and run.is_within(@size)
+    and model.lowest(words, start, end) >= depth
+  claim model.is_nth_low(words, start, end, depth, old left, result)
+  claim if result is none { left == old left - model.low_count(words, start, end, depth) }
+
+  var span = try @skip_lows(words, run, depth, edit left)
+  for level in reverse 0..run.level {
+    invariant start <= span_start(level, span) and span_start(level, span + 1) <= end
+    invariant left == old left - model.low_count(words, start, span_start(level, span), depth)
+    invariant has_lows(words, level, span, depth, left + 1)
+
+    proof row_is_a_span(level, span)
+    row = Run { level, row: span, first: 0, last: fanout - 1 }
+    span = @skip_lows(words, row, depth, edit left) else never
+    proof model.low_count_join(words, start, row.edge(0), span_start(level, span), depth)
+  }
+
+  position = @skip_in_word(words, WordPart.whole(span), depth, edit left) else never
+  proof model.low_count_join(words, start, 64 * span, position, depth)
+  position
 }
 
 // Skips spans for as long as that skips at most `left` positions at this depth, and takes those
 // off `left`. Returns the span where it stopped, or none if it skipped them all.
 inline fn Index.skip_lows(self, words: [u64], run: Run, depth: Size, edit left: Size) -> Size? {
-  for lane in SetBits { mask: @lanes_at_most(words, run.level, run.row, depth) & run.mask() } {
-    span = run.row * fanout + lane
-    count = @low_count(words, run.level, span, depth)
-    if left < count { return span }
+  spec start = run.edge(run.first)
+  spec end = run.edge(run.last + 1)
+
+  proved require @describes(words)
+    and run.is_within(@size)
+    and model.lowest(words, start, end) >= depth
+  claim if result is some(span) {
+    start <= span_start(run.level, span)
+      and span_start(run.level, span + 1) <= end
+      and left == old left - model.low_count(words, start, span_start(run.level, span), depth)
+      and has_lows(words, run.level, span, depth, left + 1)
+  } else {
+    left == old left - model.low_count(words, start, end, depth)
+  }
+
+  proof run_has_row(self, words, run)
+  low_spans = @lanes_at_most(words, run.level, run.row, depth)
+  spec var done = 0
+  for lane in SetBits { mask: low_spans & run.mask() } {
+    invariant 0 <= done <= 64 and _rest.mask == word.bits_from(low_spans & run.mask(), done)
+    invariant left == old left - run.count_before(words, done, depth)
+
+    proof {
+      word.next_bit(low_spans & run.mask(), done)
+      next_marked_span(words, @size, run, low_spans, depth, done)
+    }
+
+    spec done = lane + 1
+    count = @low_count(words, run, lane, depth)
+    if left < count { return run.row * fanout + lane }
     left -= count
   }
 
+  proof next_marked_span(words, @size, run, low_spans, depth, done)
   none
 }
 
 // Returns how many positions of a span are at its lowest depth, which is `low`.
-inline fn Index.low_count(self, words: [u64], level: Size, span: Size, low: Size) -> Size {
-  match level {
-    0 => @offsets_at_most(words, span, low).count_ones()
-    1 => @groups[span / fanout].low_counts[span % fanout]
-    else => @upper_levels[level - 2][span / fanout].low_counts[span % fanout]
+inline fn Index.low_count(self, words: [u64], run: Run, lane: Lane, low: Size) -> Size {
+  proved require @describes(words) and run.is_within(@size) and run.first <= lane <= run.last
+  proved require run.low(words, lane) == low
+  claim result == model.low_count(words, run.edge(lane), run.edge(lane + 1), low)
+
+  proof {
+    run_has_row(self, words, run)
+    if run.level == 1 { block_in_group(self, words, run.row, lane) }
+    if run.level >= 2 { span_in_row(self, words, run.level, run.row, lane) }
+  }
+
+  match run.level {
+    0 => @offsets_in_part(words, WordPart.whole(run.row * fanout + lane), low).count_ones()
+    1 => @groups[run.row].low_counts[lane]
+    else => @upper_levels[run.level - 2][run.row].low_counts[lane]
   }
 }
+
+inline fn WordPart.whole(number: Size) -> WordPart { WordPart { number, first: 0, last: 63 } }
 
 inline fn WordPart.mask(self) -> u64 { word.bits_between(@first, @last) }
 
