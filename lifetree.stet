@@ -241,7 +241,7 @@ inline fn Tree.start(self, node: Node) -> Place {
 // Returns the place after the node's close.
 inline fn Tree.end(self, node: Node) -> Place { @index.end(@words, @start(node)) }
 
-inline fn Tree.is_open(self, position: Size) -> Bool { word.is_open(@words, position) }
+inline fn Tree.is_open(self, position: Size) -> Bool { parens.is_open_at(@words, position) }
 
 inline fn Tree.opened_at(self, position: Size) -> Node? {
   if @is_open(position) { Node { place: Place.at(position) } } else { none }

@@ -13,10 +13,13 @@
 
 part index_nodes, index_ranges, proofs/index, proofs/index_ranges, proofs/index_searches
 
+must only panic explicitly
+
 import masks
 
 import ./leaves { Leaves }
 import ./model
+import ./parens
 import ./search
 import ./word { SetBits }
 

@@ -1,7 +1,7 @@
 // What the words mean, for claims: a walk that reads one parenthesis at a time, and goes down at an
 // open and up at a close. Nothing here is built into a program, and none of it uses an index.
 
-part proofs/model
+part proofs/model, proofs/nodes
 
 import ./word
 
@@ -168,4 +168,68 @@ pub spec fn size_of(words: [u64]) -> Int {
   claim result >= 0
 
   2 * opens(words, 64 * words.size)
+}
+
+pub spec fn is_tree_in(words: [u64]) -> Bool {
+  holds_tree(words, size_of(words)) and words.size <= 1 << 48
+}
+
+// A node is given by the position of its open.
+pub spec fn is_node(words: [u64], start: Int) -> Bool {
+  is_tree_in(words) and is_open(words, start)
+}
+
+// Walks on to the first position from `start` whose depth is at most `limit`.
+spec fn next_low(words: [u64], start: Int, limit: Int) -> Int {
+  opaque
+
+  decreases 64 * words.size - start
+
+  if start >= 64 * words.size or depth(words, start) <= limit { return start }
+  next_low(words, start + 1, limit)
+}
+
+// Walks back to the last position up to and including `last` whose depth is at most `limit`.
+pub spec fn previous_low(words: [u64], last: Int, limit: Int) -> Int {
+  opaque
+
+  decreases last
+
+  if last <= 0 or depth(words, last) <= limit { return max(last, 0) }
+  previous_low(words, last - 1, limit)
+}
+
+// The position after a node's close, where the walk is first back at the depth that it started
+// from.
+pub spec fn end_of(words: [u64], start: Int) -> Int {
+  opaque
+
+  next_low(words, start + 1, depth(words, start))
+}
+
+// The innermost node that's open at a position.
+pub spec fn enclosing(words: [u64], position: Int) -> Int {
+  previous_low(words, position, depth(words, position) - 1)
+}
+
+// On its way from one node to a later one, a walk climbs no higher than this node's children.
+pub spec fn meeting(words: [u64], left: Int, right: Int) -> Int {
+  previous_low(words, left, lowest(words, left + 1, right + 1) - 1)
+}
+
+pub spec fn clade_size(words: [u64], start: Int) -> Int {
+  leaves(words, end_of(words, start)) - leaves(words, start)
+}
+
+pub spec fn height(words: [u64], start: Int) -> Int {
+  highest(words, start, end_of(words, start)) - depth(words, start) - 1
+}
+
+// Before a node's close, the walk is one step below it just where a child opens.
+pub spec fn child_count(words: [u64], start: Int) -> Int {
+  low_count(words, start + 1, end_of(words, start) - 1, depth(words, start) + 1)
+}
+
+pub spec fn is_nth_child(words: [u64], start: Int, number: Int, found: Int?) -> Bool {
+  is_nth_low(words, start + 1, end_of(words, start) - 1, depth(words, start) + 1, number, found)
 }

@@ -164,12 +164,12 @@ pub fn Writer.finish(take self) -> Parens {
   Parens { words: all_words, size }
 }
 
-pub fn Parens.is_open(self, position: Size) -> Bool {
-  require position < @size
-  claim result == model.is_open(@words, position)
+pub inline fn is_open_at(words: [u64], position: Size) -> Bool {
+  proved require position < 64 * words.size
+  claim result == model.is_open(words, position)
 
-  proof model.open_in_word(@words, position / 64, position % 64)
-  (@words[position / 64] >> (position % 64)) & 1 == 1
+  proof model.open_in_word(words, position / 64, position % 64)
+  (words[position / 64] >> (position % 64)) & 1 == 1
 }
 
 // Returns the words with closes after them. Those fill the pair of words that has the position
@@ -204,10 +204,10 @@ pub fn Parens.check_is_tree(self) fails Refusal {
     model.lowest_below(@words, 1, @size, 1)
   }
 
-  if not @is_open(0) { fail :unmatched_close(0) }
+  if not is_open_at(@words, 0) { fail :unmatched_close(0) }
   if @root_end() is some(end) and end < @size {
     proof model.lowest_below(@words, 1, @size, end)
-    fail if @is_open(end) { :second_root(end) } else { :unmatched_close(end) }
+    fail if is_open_at(@words, end) { :second_root(end) } else { :unmatched_close(end) }
   }
 
   proof {

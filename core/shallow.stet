@@ -8,6 +8,7 @@
 import ./byte_depths { ByteDepths, window_words }
 import ./large_clades { LargeClades, block_bits, block_of }
 import ./leaves { Leaves }
+import ./parens
 import ./word { Place }
 
 // More large clades than this for each block can't fit in three bits per node, so they aren't
@@ -141,11 +142,11 @@ pub simd fn ShallowIndex.child(self, words: [u64], start: Place, number: Size) -
   if number <= max_steps {
     var position = start.position() + 1
     for _ in 0..number {
-      if not word.is_open(words, position) { return none }
+      if not parens.is_open_at(words, position) { return none }
       position = @end(words, Place.at(position)).position()
     }
 
-    return if word.is_open(words, position) { position } else { none }
+    return if parens.is_open_at(words, position) { position } else { none }
   }
 
   from = @last_milestone(start.position(), number)

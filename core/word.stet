@@ -26,10 +26,6 @@ pub inline fn Place.at(position: Size) -> Place {
 
 pub inline fn Place.position(self) -> Int { 64 * @word + @offset }
 
-pub inline fn is_open(words: [u64], position: Size) -> Bool {
-  (words[position / 64] >> (position % 64)) & 1 == 1
-}
-
 pub spec fn is_set(word: u64, offset: Int) -> Bool {
   0 <= offset < 64 and (word >> offset) & 1 == 1
 }

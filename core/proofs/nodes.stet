@@ -1,0 +1,210 @@
+// Lemmas about where nodes start and end, and how they nest.
+
+part of model
+
+proof fn next_low_is(words: [u64], start: Int, limit: Int, found: Int) {
+  require is_next(words, start, limit, found), found <= 64 * words.size
+  decreases found - start
+  claim next_low(words, start, limit) == found
+
+  unfold next_low(words, start, limit)
+  lowest_below(words, start, found, start)
+  lowest_within(words, start, found, start + 1, found)
+  if start < found { next_low_is(words, start + 1, limit, found) }
+}
+
+proof fn next_low_is_next(words: [u64], start: Int, limit: Int, low: Int) {
+  require 0 <= start <= low <= 64 * words.size <= Int.max_value(),
+    depth(words, low) <= limit < Int.max_value()
+  decreases low - start
+  claim is_next(words, start, limit, next_low(words, start, limit))
+    and next_low(words, start, limit) <= low
+
+  unfold next_low(words, start, limit)
+  if depth(words, start) > limit {
+    next_low_is_next(words, start + 1, limit, low)
+    lowest_join(words, start, start + 1, next_low(words, start, limit))
+    lowest_of_one(words, start)
+  }
+}
+
+pub proof fn previous_low_is(words: [u64], last: Int, limit: Int, found: Int) {
+  require is_previous(words, last, limit, found)
+  decreases last
+  claim previous_low(words, last, limit) == found
+
+  unfold previous_low(words, last, limit)
+  unfold lowest(words, found + 1, last + 1)
+  if found < last { previous_low_is(words, last - 1, limit, found) }
+}
+
+pub proof fn previous_low_is_previous(words: [u64], last: Int, limit: Int) {
+  spec found = previous_low(words, last, limit)
+
+  require last >= 0, 0 <= limit < Int.max_value()
+  decreases last
+
+  claim is_previous(words, last, limit, found)
+
+  unfold previous_low(words, last, limit)
+  unfold lowest(words, found + 1, last + 1)
+  if last > 0 { previous_low_is_previous(words, last - 1, limit) }
+}
+
+// Going back from either of two positions finds the same one, if there's nothing low between them.
+pub proof fn same_previous_low(words: [u64], early: Int, late: Int, limit: Int) {
+  require early <= late, early >= 0, lowest(words, early + 1, late + 1) > limit
+  decreases late
+  claim previous_low(words, late, limit) == previous_low(words, early, limit)
+
+  if early < late {
+    unfold previous_low(words, late, limit)
+    unfold lowest(words, early + 1, late + 1)
+    same_previous_low(words, early, late - 1, limit)
+  }
+}
+
+pub proof fn node(words: [u64], start: Int) {
+  spec (end, level) = (end_of(words, start), depth(words, start))
+
+  require is_node(words, start)
+
+  claim 0 <= start
+    and start + 2 <= end <= size_of(words)
+    and (level == 0) == (start == 0)
+    and level >= 0
+  claim is_next(words, start + 1, level, end) and depth(words, end) == level
+  claim depth(words, start + 1) == level + 1
+    and depth(words, end - 1) == level + 1
+    and not is_open(words, end - 1)
+  claim (end == start + 2) == not is_open(words, start + 1)
+
+  unfold is_open(words, start)
+  in_tree(words, size_of(words), start)
+  step(words, start)
+  step(words, start + 1)
+  unfold end_of(words, start)
+  next_low_is_next(words, start + 1, level, size_of(words))
+  lowest_below(words, start + 1, end, end - 1)
+  lowest_below(words, start + 1, end, start + 2)
+  step(words, end - 1)
+}
+
+pub proof fn end_is(words: [u64], start: Int, found: Int) {
+  require is_next(words, start + 1, depth(words, start), found), found <= 64 * words.size
+  claim end_of(words, start) == found
+
+  unfold end_of(words, start)
+  next_low_is(words, start + 1, depth(words, start), found)
+}
+
+// The node of this depth that's open at a position.
+pub proof fn ancestor(words: [u64], position: Int, level: Int) {
+  spec start = previous_low(words, position, level)
+
+  require is_tree_in(words), 0 <= position <= size_of(words), 0 <= level < depth(words, position)
+
+  claim 0 <= start < position < end_of(words, start)
+  claim is_open(words, start)
+    and depth(words, start) == level
+    and lowest(words, start + 1, position + 1) > level
+  claim level == 0 or enclosing(words, start) == previous_low(words, position, level - 1)
+
+  previous_low_is_previous(words, position, level)
+  step(words, start)
+  lowest_below(words, start + 1, position + 1, start + 1)
+  node(words, start)
+  lowest_below(words, start + 1, position + 1, end_of(words, start))
+  if level > 0 { same_previous_low(words, start, position, level - 1) }
+}
+
+// A position that's inside a node is deeper, and the innermost node there is no further out.
+pub proof fn inside(words: [u64], outer: Int, position: Int) {
+  require is_node(words, outer), outer < position < end_of(words, outer)
+  claim depth(words, outer) < depth(words, position)
+    and outer <= enclosing(words, position) < position
+  claim previous_low(words, position, depth(words, outer)) == outer
+  claim if is_open(words, position) { end_of(words, position) < end_of(words, outer) }
+
+  spec (end, level) = (end_of(words, outer), depth(words, position))
+  node(words, outer)
+  lowest_below(words, outer + 1, end, position)
+  lowest_within(words, outer + 1, end, outer + 1, position + 1)
+  previous_low_is(words, position, depth(words, outer), outer)
+  ancestor(words, position, level - 1)
+  lowest_below(words, enclosing(words, position) + 1, position + 1, outer)
+  if is_open(words, position) {
+    node(words, position)
+    lowest_below(words, position + 1, end_of(words, position), end - 1)
+  }
+}
+
+// Both nodes are in the one where they meet.
+pub proof fn meeting_has_both(words: [u64], left: Int, right: Int) {
+  spec (start, low) = (meeting(words, left, right), lowest(words, left + 1, right + 1))
+
+  require is_node(words, left), is_node(words, right), left < right
+
+  claim 1 <= low <= depth(words, left) + 1
+    and is_open(words, start)
+    and depth(words, start) == low - 1
+  claim start <= left and right < end_of(words, start)
+
+  node(words, left)
+  node(words, right)
+  spec spot = low_spot(words, left + 1, right + 1)
+  in_tree(words, size_of(words), spot)
+  lowest_below(words, left + 1, right + 1, left + 1)
+  lowest_below(words, left + 1, right + 1, right)
+  same_previous_low(words, left, right, low - 1)
+  ancestor(words, right, low - 1)
+  previous_low_is_previous(words, left, low - 1)
+}
+
+// Any other node that has them both starts no later, and so is that one or its ancestor.
+pub proof fn meeting_is_innermost(words: [u64], left: Int, right: Int, other: Int) {
+  spec (start, low) = (meeting(words, left, right), lowest(words, left + 1, right + 1))
+
+  require is_node(words, left), is_node(words, right), left < right
+
+  claim if is_open(words, other) and other <= left and right < end_of(words, other) {
+    other <= start
+  }
+
+  if is_open(words, other) and other <= left and right < end_of(words, other) {
+    meeting_has_both(words, left, right)
+    node(words, other)
+    lowest_within(words, other + 1, end_of(words, other), left + 1, right + 1)
+    previous_low_is_previous(words, left, low - 1)
+    lowest_below(words, start + 1, left + 1, other)
+  }
+}
+
+pub proof fn between_children(words: [u64], start: Int) {
+  spec end = end_of(words, start)
+
+  require is_node(words, start)
+
+  claim start + 2 <= end <= size_of(words)
+    and lowest(words, start + 1, end - 1) > depth(words, start)
+
+  node(words, start)
+  lowest_within(words, start + 1, end, start + 1, end - 1)
+}
+
+// Neither end of a node is its highest point.
+pub proof fn node_peak(words: [u64], start: Int) {
+  spec end = end_of(words, start)
+
+  require is_node(words, start)
+
+  claim highest(words, start, end) == highest(words, start + 1, end + 1)
+  claim depth(words, start) < highest(words, start, end) <= end
+
+  node(words, start)
+  highest_join(words, start, start + 1, end)
+  unfold highest(words, start, start + 1)
+  unfold highest(words, start + 1, end + 1)
+  highest_above(words, start + 1, end, start + 1)
+  prove high_spot(words, start, end) < end
+}
