@@ -5,8 +5,13 @@
 // deep than the block's lowest depth, so the blocks alone say where large clades start and end.
 // They're numbered in preorder, which makes an ancestor's number less than its descendants'.
 
+part proofs/large_clades
+
+must only panic explicitly
+
 import ./byte_depths { ByteDepths, window_words }
 import ./leaves { Leaves }
+import ./model
 import ./word { Place }
 
 pub const block_bits = 64 * window_words
@@ -41,9 +46,18 @@ pub simd fn LargeClades.of(
   leaves: Leaves,
   max_count: Size,
 ) -> LargeClades? {
+  proved require depths.describes(words)
+    and leaves.describes(words)
+    and size == model.size_of(words)
+  claim if result is some(large) { large.describes(words) }
+
+  proof outer_blocks(words)
   block_count = size / block_bits + 1
   var lows = List.filled(block_count + 1, u8(0)), count = 0
   for block in 0..block_count {
+    invariant lows[block_count] == 0
+      and every done in 0..block { lows[done] == block_low(words, done) }
+
     lows[block] = depths.lowest_in_window(words, block * window_words)
   }
 
@@ -53,33 +67,43 @@ pub simd fn LargeClades.of(
   var walk = Walk {}, owners = List.filled(lows.size, no_clade)
   walk.clades.reserve_exact(count)
   walk.heights.reserve_exact(count)
-  for block in 1..block_count {
-    edge = Place.at(block * block_bits - 1)
-    for depth in reverse lows[block]..lows[block - 1] {
-      walk.move_to(words, depths, depths.next_at_most(words, edge, u8(depth)))
-      walk.leave(words, leaves, u8(depth))
-    }
+  prove walk.is_sound(words) by {
+    unfold walk.is_sound(words)
+    unfold is_in_preorder(walk.clades)
+  }
 
-    for depth in lows[block - 1]..lows[block] {
-      start =
-        depths.recent_at_most(words, edge, u8(depth)) else panic("the block before is that low")
-      walk.move_to(words, depths, start)
-      walk.enter()
+  for block in 1..block_count {
+    invariant walk.is_past(words, block - 1) and are_owners(words, walk.clades, owners, block)
+
+    if lows[block] < lows[block - 1] {
+      walk.leave_clades(words, depths, leaves, block, lows[block - 1], lows[block])
+    } else {
+      walk.enter_clades(words, depths, block, lows[block - 1], lows[block])
     }
 
     owners[block] = walk.current
   }
 
-  group_count = block_count / group_blocks + 1
+  prove every number in 0..walk.clades.size {
+    is_linked(words, walk.clades, number)
+      and is_finished(words, walk.clades[number], walk.heights[number])
+  } by {
+    earlier_clade(walk, words, number)
+  }
+
+  group_count = u32(block_count / group_blocks + 1)
   ancestors = ancestor_table(owners, group_count)
-  LargeClades {
+  large = LargeClades {
     lows,
     owners,
     clades: walk.clades,
     heights: walk.heights,
-    group_count: u32(group_count),
+    group_count,
     ancestors,
   }
+
+  proof unfold large.describes(words)
+  large
 }
 
 // Goes from each start or end of a large clade to the next. Until it leaves a clade, that clade's
@@ -91,44 +115,172 @@ type Walk {
   heights: List<u8> = [],
 }
 
-fn Walk.move_to(edit self, words: [u64], depths: ByteDepths, place: Place) {
-  @include_depth(depths.highest(words, @place, place))
-  @place = place
+// Leaves the clades that are over the block before this one, and not over this one.
+inline fn Walk.leave_clades(
+  edit self,
+  words: [u64],
+  depths: ByteDepths,
+  leaves: Leaves,
+  block: Size,
+  low_before: u8,
+  low: u8,
+) {
+  spec first = block * block_bits
+
+  proved require depths.describes(words) and leaves.describes(words)
+  proved require 0 < first <= model.size_of(words) and @is_past(words, block - 1)
+  proved require low == block_low(words, block) < low_before == block_low(words, block - 1)
+  claim @is_past(words, block) and keeps_starts(old @clades, @clades)
+
+  proof {
+    in_block(words, block - 1, first - 1, low_before - 1)
+    byte_depths.fits_a_byte(depths, words, first - 1)
+  }
+
+  edge = Place.at(block * block_bits - 1)
+  for depth in reverse Int(low)..Int(low_before) {
+    invariant @is_sound(words) and keeps_starts(old @clades, @clades)
+    invariant is_deepest(words, @clades, @current, first - 1, depth)
+    invariant @place.position() < first + block_bits
+      and model.depth(words, @place.position()) <= depth
+
+    end = depths.next_at_most(words, edge, u8(depth))
+    proof {
+      ends_in_block(words, block, depth, end.position())
+      current_clade(self, words)
+    }
+
+    @leave(words, depths, leaves, end, u8(depth))
+  }
+
+  proof across_edge(words, block, low)
 }
 
-fn Walk.include_depth(edit self, depth: u8) {
-  if @current != no_clade { @heights[@current] = max(@heights[@current], depth) }
+// Enters the clades that are over this block, and not over the one before.
+inline fn Walk.enter_clades(
+  edit self,
+  words: [u64],
+  depths: ByteDepths,
+  block: Size,
+  low_before: u8,
+  low: u8,
+) {
+  spec first = block * block_bits
+
+  proved require depths.describes(words)
+    and 0 < first <= model.size_of(words)
+    and @is_past(words, block - 1)
+  proved require low == block_low(words, block) >= low_before == block_low(words, block - 1)
+  claim @is_past(words, block) and keeps_starts(old @clades, @clades)
+
+  proof {
+    in_block(words, block - 1, first - 1, low_before - 1)
+    across_edge(words, block, low_before)
+  }
+
+  edge = Place.at(block * block_bits - 1)
+  for depth in Int(low_before)..Int(low) {
+    invariant @is_sound(words) and keeps_starts(old @clades, @clades)
+    invariant is_deepest(words, @clades, @current, first, depth)
+    invariant depth == low_before or @current == @clades.size - 1
+    invariant @place.position() < first and model.depth(words, @place.position()) <= depth
+
+    proof starts_before_block(words, block, depth, @place.position())
+    start = depths.recent_at_most(words, edge, u8(depth)) else never
+    proof model.previous_low_is(words, first - 1, depth, start.position())
+    @enter(words, depths, start)
+  }
 }
 
-fn Walk.enter(edit self) {
-  @clades.push(Clade { start: u32(@place.position()), end: 0, parent: @current, species: 0 })
+fn Walk.enter(edit self, words: [u64], depths: ByteDepths, start: Place) {
+  proved require depths.describes(words)
+    and @is_sound(words)
+    and model.is_open(words, start.position())
+  proved require @place.position() <= start.position() and @can_enter(words, start.position())
+  claim @is_sound(words) and keeps_starts(old @clades, @clades) and @place == start
+  claim @current == @clades.size - 1 and @clades[@current].start == start.position()
+
+  proof {
+    model.node(words, start.position())
+    unfold @is_sound(words)
+  }
+
+  highest = depths.highest(words, @place, start)
+  if @current != no_clade { @heights[@current] = max(@heights[@current], highest) }
+  proof if @clades.size > 0 { prove @has_clade(words, @clades.size - 1) }
+  @clades.push(Clade { start: u32(start.position()), end: 0, parent: @current, species: 0 })
   @heights.push(0)
-  @current = u32(@clades.size - 1)
+  (@place, @current) = (start, u32(@clades.size - 1))
+  proof entering(old self, self, words)
 }
 
-fn Walk.leave(edit self, words: [u64], leaves: Leaves, depth: u8) {
-  edit clade = @clades[@current]
-  clade.end = u32(@place.position())
-  clade.species = u32(leaves.before(words, @place) - leaves.before(words, Place.at(clade.start)))
+fn Walk.leave(edit self, words: [u64], depths: ByteDepths, leaves: Leaves, end: Place, depth: u8) {
+  proved require depths.describes(words) and leaves.describes(words) and @is_sound(words)
+  proved require @current < @clades.size and depth == model.depth(words, @clades[@current].start)
+  proved require end.position() == model.end_of(words, @clades[@current].start)
+  claim @is_sound(words) and keeps_starts(old @clades, @clades) and @place == end
+  claim @current == (old @clades)[old @current].parent
 
-  highest = @heights[@current]
+  spec start = @clades[@current].start
+  proof {
+    current_clade(self, words)
+    model.node(words, start)
+    model.node_peak(words, start)
+    model.highest_join(words, start + 1, @place.position() + 1, end.position() + 1)
+    model.leaves_grow(words, start, end.position())
+  }
+
+  highest = max(@heights[@current], depths.highest(words, @place, end))
   @heights[@current] = highest - depth - 1
-  @current = clade.parent
-  @include_depth(highest)
+
+  edit clade = @clades[@current]
+  clade.end = u32(end.position())
+  clade.species = u32(leaves.before(words, end) - leaves.before(words, Place.at(clade.start)))
+
+  (@place, @current) = (end, clade.parent)
+  if @current != no_clade { @heights[@current] = max(@heights[@current], highest) }
+  proof leaving(old self, self, words)
 }
 
 // Of the owners of neighboring blocks, the one with the least number is over them all.
-fn ancestor_table(owners: [u32], group_count: Size) -> List<u32> {
+fn ancestor_table(owners: [u32], group_count: u32) -> List<u32> {
+  require 0 < group_count < 1 << 20, (group_count - 1) * group_blocks <= owners.size
+  claim is_ancestor_table(owners, group_count, result)
+
   rows = u64(group_count).bit_width() + 1
+  prove 2 <= rows <= 21 by bits
   var table = List.filled(rows * group_count, no_clade)
-  for group in 0..group_count - 1 {
-    table[group_count + group] = owners.chunk(group, group_blocks).min() else no_clade
+  for group in 0..Int(group_count) - 1 {
+    invariant every at, entry in table { is_entry(owners, group_count, at, entry) }
+
+    entry = owners.chunk(group, group_blocks).min() else no_clade
+    proof table_entry(owners, group_count, rows, 1, group, entry)
+    prove is_entry(owners, group_count, group_count + group, entry)
+    table[group_count + group] = entry
   }
 
   for row in 2..rows {
+    invariant every at, entry in table { is_entry(owners, group_count, at, entry) }
+
     (below, half) = ((row - 1) * group_count, 1 << (row - 2))
     for group in 0..group_count - half {
-      table[row * group_count + group] = min(table[below + group], table[below + group + half])
+      invariant every at, entry in table { is_entry(owners, group_count, at, entry) }
+
+      proof {
+        table_entry(owners, group_count, rows, row - 1, group, 0)
+        table_entry(owners, group_count, rows, row - 1, group + half, 0)
+      }
+
+      (early, late) = (table[below + group], table[below + group + half])
+      proof {
+        table_entry(owners, group_count, rows, row - 1, group, early)
+        table_entry(owners, group_count, rows, row - 1, group + half, late)
+        table_entry(owners, group_count, rows, row, group, min(early, late))
+        prove row_groups(row - 1) == half and row_groups(row) == 2 * half
+      }
+
+      prove is_entry(owners, group_count, row * group_count + group, min(early, late))
+      table[row * group_count + group] = min(early, late)
     }
   }
 
