@@ -292,38 +292,141 @@ pub fn LargeClades.memory_size(self) -> Size {
 }
 
 // Returns the number of the clade that starts at this position and depth, if it's a large one.
-pub inline fn LargeClades.find(self, start: Place, depth: u8) -> Int? {
+pub inline fn LargeClades.find(self, words: [u64], start: Place, depth: u8) -> Int? {
+  spec position = start.position()
+
+  proved require @describes(words)
+    and model.is_open(words, position)
+    and depth == model.depth(words, position)
+  claim if result is some(number) {
+    0 <= number < @clades.size
+      and @clades[number].start == position
+      and is_finished(words, @clades[number], @heights[number])
+  } else {
+    model.end_of(words, position) < position + 2 * block_bits
+  }
+
   next = block_of(start) + 1
+  proof {
+    model.node(words, position)
+    low_of_block(self, words, next)
+    ends_soon(words, position)
+  }
+
   if depth >= @lows[next] { return none }
 
   // The large clades that start in a block are each inside the last, and end with the next's owner.
   number = Int(@owners[next]) - (Int(@lows[next]) - 1 - depth)
+  proof {
+    in_block(words, next - 1, position, 0)
+    numbered_in_turn(self, words, next, depth)
+    listed(self, words, number)
+  }
+
   if @clades[number].start == start.position() { number } else { none }
 }
 
 // Returns the clade of this depth that's over a block.
-pub inline fn LargeClades.over(self, block: Int, depth: u8) -> Clade {
+pub inline fn LargeClades.over(self, words: [u64], block: Int, depth: u8) -> Clade {
   require depth < @lows[block]
+  proved require @describes(words)
+  claim result.start == start_over(words, block, depth)
+    and result.end == model.end_of(words, result.start)
+
+  spec first = block * block_bits
+  proof {
+    low_of_block(self, words, block)
+    in_block(words, block, first, 0)
+  }
 
   var number = @owners[block]
-  for _ in depth + 1..@lows[block] { number = @clades[number].parent }
+  for level in reverse Int(depth) + 1..Int(@lows[block]) {
+    invariant number < @clades.size and @clades[number].start == start_over(words, block, level - 1)
+
+    proof {
+      listed(self, words, number)
+      model.ancestor(words, first, level)
+    }
+
+    number = @clades[number].parent
+  }
+
+  proof listed(self, words, number)
   @clades[number]
 }
 
 // Returns the start of the deepest clade that has both places, which have a block between them.
-pub inline fn LargeClades.common_ancestor(self, left: Place, right: Place) -> Place {
-  end_group = block_of(right) / group_blocks
-  first_group = min(block_of(left) / group_blocks + 1, end_group)
-  row = u64(end_group - first_group).bit_width()
-  from_first = @ancestors[row * @group_count + first_group]
-  to_last = @ancestors[row * @group_count + end_group - ((1 << row) >> 1)]
-  beside_ends = min(@owners[block_of(left) + 1], @owners[block_of(right) - 1])
+pub inline fn LargeClades.common_ancestor(self, words: [u64], left: Place, right: Place) -> Place {
+  spec from = left.position()
+  spec to = right.position()
+  spec meeting = model.meeting(words, from, to)
+
+  proved require @describes(words) and model.is_open(words, from) and model.is_open(words, to)
+  proved require block_of(right) - block_of(left) >= 2
+  claim result.position() == meeting
 
   // This clade is over most of the way. The rest seldom goes lower, unless the way is short.
-  var clade = @clades[min(beside_ends, min(from_first, to_last))]
+  var number = @owner_between(words, left, right)
+  var clade = @clades[number]
+  proof {
+    model.meeting_has_both(words, from, to)
+    listed(self, words, number)
+  }
+
   while ((left.position() - clade.start) | (Int(clade.end) - 1 - right.position())) < 0 {
-    clade = @clades[clade.parent]
+    invariant number < @clades.size
+      and clade == @clades[number]
+      and clade.end == model.end_of(words, clade.start)
+    invariant meeting <= clade.start < model.end_of(words, meeting)
+    decreases clade.start
+
+    proof {
+      listed(self, words, number)
+      model.inside(words, meeting, clade.start)
+    }
+
+    number = clade.parent
+    clade = @clades[number]
+    proof listed(self, words, number)
+  }
+
+  proof {
+    listed(self, words, number)
+    model.meeting_is_innermost(words, from, to, clade.start)
   }
 
   Place.at(clade.start)
+}
+
+// Returns the least of the owners of most of the blocks that are between two places.
+inline fn LargeClades.owner_between(self, words: [u64], left: Place, right: Place) -> u32 {
+  spec from = left.position()
+  spec to = right.position()
+  spec meeting = model.meeting(words, from, to)
+
+  proved require @describes(words) and model.is_open(words, from) and model.is_open(words, to)
+  proved require block_of(right) - block_of(left) >= 2
+  claim result < @clades.size and meeting <= @clades[result].start < model.end_of(words, meeting)
+
+  proof model.node(words, to)
+  end_group = block_of(right) / group_blocks
+  first_group = min(block_of(left) / group_blocks + 1, end_group)
+  row = u64(end_group - first_group).bit_width()
+  proof {
+    row_for_groups(end_group - first_group, @group_count)
+    has_table(self, words, row, first_group)
+    has_table(self, words, row, end_group - row_groups(row))
+  }
+
+  from_first = @ancestors[row * @group_count + first_group]
+  to_last = @ancestors[row * @group_count + end_group - ((1 << row) >> 1)]
+  beside_ends = min(@owners[block_of(left) + 1], @owners[block_of(right) - 1])
+  prove every block in block_of(left) + 1..block_of(right) {
+    @owners[block] < min(@clades.size, no_clade)
+      and meeting <= @clades[@owners[block]].start < model.end_of(words, meeting)
+  } by {
+    owner_is_inside(self, words, from, to, block)
+  }
+
+  min(beside_ends, min(from_first, to_last))
 }

@@ -81,13 +81,13 @@ pub simd fn ShallowIndex.nth_open(self, words: [u64], number: Size) -> Place {
 // Returns the place after the node's close.
 pub simd fn ShallowIndex.end(self, words: [u64], start: Place) -> Place {
   depth = @depth(words, start)
-  if @large.find(start, depth) is some(number) { return Place.at(@large.clades[number].end) }
+  if @large.find(words, start, depth) is some(number) { return Place.at(@large.clades[number].end) }
   @depths.next_at_most(words, start, depth)
 }
 
 pub simd fn ShallowIndex.clade_size(self, words: [u64], leaves: Leaves, start: Place) -> Size {
   depth = @depth(words, start)
-  if @large.find(start, depth) is some(number) { return @large.clades[number].species }
+  if @large.find(words, start, depth) is some(number) { return @large.clades[number].species }
   leaves.between_nearby(words, start, @depths.next_at_most(words, start, depth))
 }
 
@@ -102,7 +102,7 @@ inline fn ShallowIndex.ancestor(self, words: [u64], place: Place, depth: u8) -> 
 
   // It starts before this block. So it's over the block before, or it starts in that one.
   block = block_of(place) - 1
-  if depth < @large.lows[block] { return Place.at(@large.over(block, depth).start) }
+  if depth < @large.lows[block] { return Place.at(@large.over(words, block, depth).start) }
   @depths.recent_at_most(words, Place { word: place.word - window_words, offset: 0 }, depth)
     else panic("the block before is that low")
 }
@@ -112,7 +112,7 @@ pub inline fn ShallowIndex.common_ancestor(self, words: [u64], a: Place, b: Plac
   is_in_order = a.position() < b.position()
   left = Place { word: min(a.word, b.word), offset: if is_in_order { a.offset } else { b.offset } }
   right = Place { word: max(a.word, b.word), offset: if is_in_order { b.offset } else { a.offset } }
-  if block_of(right) - block_of(left) >= 2 { return @large.common_ancestor(left, right) }
+  if block_of(right) - block_of(left) >= 2 { return @large.common_ancestor(words, left, right) }
   @nearby_common_ancestor(words, left, right)
 }
 
@@ -128,7 +128,7 @@ simd fn ShallowIndex.nearby_common_ancestor(
 
 pub simd fn ShallowIndex.height(self, words: [u64], start: Place) -> Size {
   depth = @depth(words, start)
-  if @large.find(start, depth) is some(number) { return @large.heights[number] }
+  if @large.find(words, start, depth) is some(number) { return @large.heights[number] }
   @depths.highest(words, start, @depths.next_at_most(words, start, depth)) - depth - 1
 }
 
@@ -186,7 +186,7 @@ simd fn ShallowIndex.skip_children(
   while first < end {
     block = first / block_bits
     if depth < @large.lows[block] {
-      first = @large.over(block, depth).end
+      first = @large.over(words, block, depth).end
       continue
     }
 

@@ -53,8 +53,13 @@ pub spec fn LargeClades.describes(self, words: [u64]) -> Bool {
     model.is_tree_in(words) and @lows.size == model.size_of(words) / block_bits + 2
   }
 
+  claim if result {
+    @group_count == (@lows.size - 1) / group_blocks + 1 and 64 * words.size < 1 << 32
+  }
+
   block_count = model.size_of(words) / block_bits + 1
   model.is_tree_in(words)
+    and 64 * words.size < 1 << 32
     and @lows.size == block_count + 1
     and (every block, low in @lows { low == block_low(words, block) })
     and are_owners(words, @clades, @owners, block_count)
@@ -448,4 +453,118 @@ proof fn table_entry(owners: [u32], group_count: Int, rows: Int, row: Int, group
   prove at / group_count == row and at % group_count == group
   prove (row + 1) * group_count <= rows * group_count
   unfold is_entry(owners, group_count, at, entry)
+}
+
+pub proof fn low_of_block(large: LargeClades, words: [u64], block: Int) {
+  require large.describes(words), 0 <= block < large.lows.size
+  claim large.lows[block] == block_low(words, block)
+  claim large.lows[block] == 0
+    or ((block + 1) * block_bits <= model.size_of(words)
+      and large.owners[block] < large.clades.size
+      and large.clades[large.owners[block]].start
+        == start_over(words, block, large.lows[block] - 1))
+
+  unfold large.describes(words)
+  outer_blocks(words)
+}
+
+pub proof fn listed(large: LargeClades, words: [u64], number: Int) {
+  require large.describes(words), 0 <= number < large.clades.size
+  claim is_linked(words, large.clades, number)
+    and is_finished(words, large.clades[number], large.heights[number])
+  claim number < no_clade
+
+  unfold large.describes(words)
+  prove is_linked(words, large.clades, number)
+  model.node(words, large.clades[number].start)
+}
+
+// The large clades that start in a block are numbered one after another, up to the next's owner.
+proof fn numbered_in_turn(large: LargeClades, words: [u64], block: Int, depth: Int) {
+  require large.describes(words), 0 < block < large.lows.size
+  require block_low(words, block - 1) <= depth < block_low(words, block)
+
+  spec number = large.owners[block] - (block_low(words, block) - 1 - depth)
+
+  decreases block_low(words, block) - depth
+
+  claim 0 <= number < large.clades.size
+    and large.clades[number].start == start_over(words, block, depth)
+
+  low_of_block(large, words, block)
+  if depth + 1 < block_low(words, block) {
+    spec first = (block - 1) * block_bits
+    numbered_in_turn(large, words, block, depth + 1)
+    listed(large, words, number + 1)
+    spec spot = model.low_spot(words, first, first + block_bits)
+    starts_before_block(words, block, depth, spot)
+    starts_before_block(words, block, depth + 1, spot)
+  }
+}
+
+// A node has ended by the end of the next block, unless it's over that one.
+proof fn ends_soon(words: [u64], start: Int) {
+  spec (next, depth) = (start / block_bits + 1, model.depth(words, start))
+  spec (first, end) = (next * block_bits, model.end_of(words, start))
+
+  require model.is_node(words, start)
+
+  claim end < first + block_bits
+    or (depth < block_low(words, next) and start_over(words, next, depth) == start)
+
+  model.node(words, start)
+  if end >= first + block_bits {
+    model.lowest_within(words, start + 1, end, first, first + block_bits)
+    model.inside(words, start, first)
+  }
+}
+
+// The owner of a block that's between two nodes is the node where they meet, or is inside that.
+proof fn owner_is_inside(large: LargeClades, words: [u64], left: Int, right: Int, block: Int) {
+  spec meeting = model.meeting(words, left, right)
+
+  require large.describes(words), model.is_open(words, left), model.is_open(words, right)
+  require 0 <= left / block_bits < block < right / block_bits < large.owners.size
+
+  claim large.owners[block] < min(large.clades.size, no_clade)
+  claim meeting <= large.clades[large.owners[block]].start < model.end_of(words, meeting)
+
+  spec (first, low) = (block * block_bits, block_low(words, block))
+  model.node(words, left)
+  model.meeting_has_both(words, left, right)
+  model.lowest_within(words, left + 1, right + 1, first, first + block_bits)
+  low_of_block(large, words, block)
+  listed(large, words, large.owners[block])
+  model.previous_low_is_previous(words, first, low - 1)
+  model.lowest_below(words, start_over(words, block, low - 1) + 1, first + 1, meeting)
+}
+
+proof fn row_for_groups(count: Int, group_count: u32) {
+  spec row = u64(count).bit_width()
+
+  require 0 <= count < group_count
+
+  claim row <= u64(group_count).bit_width() <= 32 by bits
+  claim (1 << row) >> 1 == row_groups(row) <= count by bits
+}
+
+proof fn has_table(large: LargeClades, words: [u64], row: Int, group: Int) {
+  spec at = row * large.group_count + group
+
+  require large.describes(words),
+    0 <= row <= u64(large.group_count).bit_width(),
+    0 <= group < large.group_count
+
+  claim 0 <= at < large.ancestors.size
+  claim is_an_owner(
+    large.owners,
+    large.ancestors[at],
+    group * group_blocks,
+    (group + row_groups(row)) * group_blocks,
+  )
+
+  unfold large.describes(words)
+  spec rows = u64(large.group_count).bit_width() + 1
+  table_entry(large.owners, large.group_count, rows, row, group, 0)
+  table_entry(large.owners, large.group_count, rows, row, group, large.ancestors[at])
 }
