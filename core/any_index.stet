@@ -3,15 +3,26 @@
 
 import ./index { Index }
 import ./leaves { Leaves }
+import ./model
 import ./shallow { ShallowIndex }
 import ./word { Place }
 
 pub type AnyIndex = shallow(ShallowIndex) | general(Index)
 
+pub spec fn AnyIndex.describes(self, words: [u64]) -> Bool {
+  match self {
+    :shallow(index) => index.describes(words)
+    :general(index) => index.describes(words)
+  }
+}
+
 // Neither index keeps a small tree under three bits per node, so one of this size is always kept.
 const small_index_bytes = 12_000
 
 pub fn AnyIndex.of(words: [u64], size: Size, leaves: Leaves) -> AnyIndex {
+  proved require model.holds_tree(words, size) and leaves.describes(words)
+  claim result.describes(words)
+
   if ShallowIndex.of(words, size, leaves) is some(index) {
     tree_bytes = 8 * words.size + leaves.memory_size() + index.memory_size()
     fits = 8 * tree_bytes < 3 * (size / 2)
@@ -29,6 +40,9 @@ pub fn AnyIndex.memory_size(self) -> Size {
 }
 
 pub inline fn AnyIndex.nth_open(self, words: [u64], number: Size) -> Place {
+  proved require @describes(words) and number < model.size_of(words) / 2
+  claim model.is_nth_open(words, number, result.position())
+
   match self {
     :shallow(index) => index.nth_open(words, number)
     :general(index) => Place.at(index.nth_open(words, number))
@@ -36,6 +50,9 @@ pub inline fn AnyIndex.nth_open(self, words: [u64], number: Size) -> Place {
 }
 
 pub inline fn AnyIndex.depth(self, words: [u64], place: Place) -> Size {
+  proved require @describes(words) and place.position() <= model.size_of(words)
+  claim result == model.depth(words, place.position())
+
   match self {
     :shallow(index) => index.depth(words, place)
     :general(index) => index.depth(words, place.position())
@@ -43,6 +60,9 @@ pub inline fn AnyIndex.depth(self, words: [u64], place: Place) -> Size {
 }
 
 pub inline fn AnyIndex.end(self, words: [u64], start: Place) -> Place {
+  proved require @describes(words) and model.is_open(words, start.position())
+  claim result.position() == model.end_of(words, start.position())
+
   match self {
     :shallow(index) => index.end(words, start)
     :general(index) => Place.at(index.end(words, start.position()))
@@ -50,6 +70,9 @@ pub inline fn AnyIndex.end(self, words: [u64], start: Place) -> Place {
 }
 
 pub inline fn AnyIndex.enclosing(self, words: [u64], place: Place) -> Place {
+  proved require @describes(words) and 0 < place.position() < model.size_of(words)
+  claim result.position() == model.enclosing(words, place.position())
+
   match self {
     :shallow(index) => index.enclosing(words, place)
     :general(index) => Place.at(index.enclosing(words, place.position()))
@@ -57,6 +80,15 @@ pub inline fn AnyIndex.enclosing(self, words: [u64], place: Place) -> Place {
 }
 
 pub inline fn AnyIndex.common_ancestor(self, words: [u64], a: Place, b: Place) -> Place {
+  spec from = min(a.position(), b.position())
+  spec to = max(a.position(), b.position())
+
+  proved require @describes(words)
+    and model.is_open(words, from)
+    and model.is_open(words, to)
+    and from < to
+  claim result.position() == model.meeting(words, from, to)
+
   match self {
     :shallow(index) => index.common_ancestor(words, a, b)
     :general(index) => Place.at(
@@ -66,6 +98,10 @@ pub inline fn AnyIndex.common_ancestor(self, words: [u64], a: Place, b: Place) -
 }
 
 pub inline fn AnyIndex.clade_size(self, words: [u64], leaves: Leaves, start: Place) -> Size {
+  proved require @describes(words) and model.is_open(words, start.position())
+  proved require leaves.describes(words)
+  claim result == model.clade_size(words, start.position())
+
   match self {
     :shallow(index) => index.clade_size(words, leaves, start)
     :general(index) => index.clade_size(words, leaves, start.position())
@@ -73,6 +109,9 @@ pub inline fn AnyIndex.clade_size(self, words: [u64], leaves: Leaves, start: Pla
 }
 
 pub inline fn AnyIndex.height(self, words: [u64], start: Place) -> Size {
+  proved require @describes(words) and model.is_open(words, start.position())
+  claim result == model.height(words, start.position())
+
   match self {
     :shallow(index) => index.height(words, start)
     :general(index) => index.height(words, start.position())
@@ -80,6 +119,9 @@ pub inline fn AnyIndex.height(self, words: [u64], start: Place) -> Size {
 }
 
 pub inline fn AnyIndex.child_count(self, words: [u64], start: Place) -> Size {
+  proved require @describes(words) and model.is_open(words, start.position())
+  claim result == model.child_count(words, start.position())
+
   match self {
     :shallow(index) => index.child_count(words, start)
     :general(index) => index.child_count(words, start.position())
@@ -87,6 +129,9 @@ pub inline fn AnyIndex.child_count(self, words: [u64], start: Place) -> Size {
 }
 
 pub inline fn AnyIndex.child(self, words: [u64], start: Place, number: Size) -> Size? {
+  proved require @describes(words) and model.is_open(words, start.position())
+  claim model.is_nth_child(words, start.position(), number, result)
+
   match self {
     :shallow(index) => index.child(words, start, number)
     :general(index) => index.child(words, start.position(), number)

@@ -9,6 +9,8 @@ import ./word
 pub spec fn is_open(words: [u64], position: Int) -> Bool {
   opaque
 
+  claim if result { 0 <= position < 64 * words.size }
+
   0 <= position < 64 * words.size and word.is_set(words[position / 64], position % 64)
 }
 

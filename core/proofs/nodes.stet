@@ -192,6 +192,33 @@ pub proof fn between_children(words: [u64], start: Int) {
   lowest_within(words, start + 1, end, start + 1, end - 1)
 }
 
+// Where the walk is one step below a node, either a child opens or the node closes.
+pub proof fn child_step(words: [u64], start: Int, position: Int) {
+  spec (end, level) = (end_of(words, start), depth(words, start) + 1)
+  spec next = end_of(words, position)
+
+  require is_node(words, start), start < position < end, depth(words, position) <= level
+
+  claim depth(words, position) == level and is_open(words, position) == (position < end - 1)
+  claim if is_open(words, position) {
+    position < next < end
+      and depth(words, next) == level
+      and low_count(words, start + 1, next, level)
+        == low_count(words, start + 1, position, level) + 1
+  }
+
+  node(words, start)
+  inside(words, start, position)
+  step(words, position)
+  lowest_below(words, start + 1, end, position + 1)
+  if is_open(words, position) {
+    node(words, position)
+    low_count_is_zero(words, position + 1, next, level)
+    low_count_join(words, start + 1, position + 1, next, level)
+    unfold low_count(words, start + 1, position + 1, level)
+  }
+}
+
 // Neither end of a node is its highest point.
 pub proof fn node_peak(words: [u64], start: Int) {
   spec end = end_of(words, start)
