@@ -8,6 +8,8 @@
 
 pub module
 
+must only panic explicitly
+
 import ./core/any_index { AnyIndex }
 import ./core/leaves { Leaves }
 import ./core/model
@@ -28,6 +30,7 @@ pub type Tree {
 }
   claim model.holds_tree(@words, @size)
   claim @leaves.describes(@words)
+  claim @index.describes(@words) and model.size_of(@words) == @size
 
 // The tree's parentheses, as text.
 pub spec fn Tree.shape(self) -> [u8] { model.text(@words, @size) }
@@ -37,6 +40,42 @@ pub spec fn Tree.shape(self) -> [u8] { model.text(@words, @size) }
 pub type Node { place: Place }
 
 pub Node is Equal, Ordered
+
+// The position of the node's open in the tree's shape.
+pub spec fn Node.start(self) -> Int { @place.position() }
+
+pub spec fn Tree.has(self, node: Node) -> Bool { model.is_open(@words, node.start()) }
+
+pub spec fn Tree.is_parent(self, parent: Node, child: Node) -> Bool {
+  model.is_parent(@words, parent.start(), child.start())
+}
+
+pub spec fn Tree.is_at_or_below(self, node: Node, ancestor: Node) -> Bool {
+  model.contains(@words, ancestor.start(), node.start())
+}
+
+spec fn Tree.children(self, parent: Node) -> Int {
+  model.children_before(@words, parent.start(), @size)
+}
+
+spec fn Tree.elder_siblings(self, parent: Node, child: Node) -> Int {
+  model.children_before(@words, parent.start(), child.start())
+}
+
+// `found` is the child that has this number, or none if the node has no such child.
+spec fn Tree.is_child(self, parent: Node, number: Int, found: Node?) -> Bool {
+  child = found else return number < 0 or number >= @children(parent)
+  @is_parent(parent, child) and @elder_siblings(parent, child) == number
+}
+
+// `found` is the child of the node's parent that's `step` further on. The root has no siblings.
+spec fn Tree.is_sibling(self, node: Node, step: Int, found: Node?) -> Bool {
+  (node.start() > 0 or found is none) and every parent: Node {
+    if @is_parent(parent, node) {
+      @is_child(parent, @elder_siblings(parent, node) + step, found)
+    }
+  }
+}
 
 // Takes a tree one step at a time, as a depth-first walk of it enters and leaves each node.
 pub type Builder { writer: Writer }
@@ -90,7 +129,7 @@ pub fn load(bytes: [u8]) -> Tree fails Refusal {
 
 // Makes up a tree with exactly this many species. The same seed gives the same tree.
 pub fn sample(species: Size, seed: Int = 0) -> Tree {
-  require species > 0
+  require 0 < species <= sampling.max_species
 
   Tree.of(sampling.made_up_tree(species, seed)) catch _ { panic("a made-up tree is balanced") }
 }
@@ -147,107 +186,243 @@ pub fn Tree.memory_size(self) -> Size {
   8 * @words.size + @index.memory_size() + @leaves.memory_size()
 }
 
-pub fn Tree.node_count(self) -> Size { @size / 2 }
+pub fn Tree.node_count(self) -> Size {
+  claim result == @shape().count_of('(')
 
-pub fn Tree.root(self) -> Node { Node { place: Place.at(0) } }
+  proof {
+    model.in_tree(@words, @size, 0)
+    model.depth_counts_text(@words, @size, @size)
+  }
+
+  prove @shape()[..@size] == @shape()
+  @size / 2
+}
+
+pub fn Tree.root(self) -> Node {
+  claim @has(result) and result.start() == 0
+
+  proof model.padded_tree(@words, @size)
+  Node { place: Place.at(0) }
+}
 
 // Returns the node that has this number in preorder.
 pub inline fn Tree.node(self, number: Size) -> Node {
   require number < @node_count()
+  claim @has(result) and model.opens(@words, result.start()) == number
 
   Node { place: @index.nth_open(@words, number) }
 }
 
 pub inline fn Tree.node_number(self, node: Node) -> Size {
+  claim result == model.opens(@words, node.start())
+
+  proof model.opens_and_depth(@words, node.start())
   (node.place.position() + @depth(node)) >> 1
 }
 
-pub fn Tree.species_count(self) -> Size { @leaves.count }
+pub fn Tree.species_count(self) -> Size {
+  claim result == model.leaves(@words, @size)
+
+  proof model.no_leaves_after(@words, @size, 64 * (@words.size - 1))
+  @leaves.count
+}
 
 // Returns the species that has this number, counting from 0 at the left.
 pub inline fn Tree.species(self, number: Size) -> Node {
   require number < @species_count()
+  claim model.is_leaf(@words, result.start()) and model.leaves(@words, result.start()) == number
 
-  Node { place: @leaves.nth(@words, number) }
+  place = @leaves.nth(@words, number)
+  proof model.leaf_step(@words, place.position())
+  Node { place }
 }
 
 // Returns none if the node has children.
 pub inline fn Tree.species_number(self, node: Node) -> Size? {
+  claim (result is not none) == model.is_leaf(@words, node.start())
+  claim if result is some(number) { number == model.leaves(@words, node.start()) }
+
   if @is_species(node) { @leaves.before(@words, node.place) } else { none }
 }
 
-pub fn Tree.is_species(self, node: Node) -> Bool { not @is_open(@start(node).position() + 1) }
+pub fn Tree.is_species(self, node: Node) -> Bool {
+  claim @has(node) and node.start() + 2 <= @size
+  claim result == model.is_leaf(@words, node.start())
+
+  not parens.is_open_at(@words, @start(node).position() + 1)
+}
 
 // Returns how many species are at or below the node.
 pub inline fn Tree.clade_size(self, node: Node) -> Size {
+  claim result == model.clade_size(@words, node.start())
+
   @index.clade_size(@words, @leaves, @start(node))
 }
 
 // Returns `(first, end)`, where the species at or below the node have the numbers `first..end`.
 pub inline fn Tree.species_range(self, node: Node) -> (Size, Size) {
+  claim result.0 == model.leaves(@words, node.start())
+  claim result.1 == model.leaves(@words, model.end_of(@words, node.start()))
+
   (@leaves.before(@words, @start(node)), @leaves.before(@words, @end(node)))
 }
 
 // Returns the number of steps from the root down to the node.
-pub inline fn Tree.depth(self, node: Node) -> Size { @index.depth(@words, @start(node)) }
+pub inline fn Tree.depth(self, node: Node) -> Size {
+  claim result == model.depth(@words, node.start())
+
+  @index.depth(@words, @start(node))
+}
 
 // Returns the number of steps from the node down to its furthest species.
-pub fn Tree.height(self, node: Node) -> Size { @index.height(@words, @start(node)) }
+pub fn Tree.height(self, node: Node) -> Size {
+  claim result == model.height(@words, node.start())
+
+  @index.height(@words, @start(node))
+}
 
 pub inline fn Tree.parent(self, node: Node) -> Node? {
+  claim (result is none) == (node.start() == 0)
+  claim if result is some(parent) { @is_parent(parent, node) }
+
   start = @start(node)
   if start.position() == 0 { return none }
+  proof model.parent_of(@words, node.start())
   Node { place: @index.enclosing(@words, start) }
 }
 
-pub fn Tree.first_child(self, node: Node) -> Node? { @opened_at(@start(node).position() + 1) }
+pub fn Tree.first_child(self, node: Node) -> Node? {
+  claim @is_child(node, 0, result)
+
+  inside = @start(node).position() + 1
+  proof {
+    model.node(@words, node.start())
+    model.children_by_depth(@words, node.start(), inside)
+    model.children_by_depth(@words, node.start(), @size)
+  }
+
+  @opened_at(inside)
+}
 
 pub inline fn Tree.last_child(self, node: Node) -> Node? {
-  if @is_species(node) { return none }
+  claim @is_child(node, @children(node) - 1, result)
+
+  spec close = model.end_of(@words, node.start()) - 1
+  is_species = @is_species(node)
+  proof {
+    model.node(@words, node.start())
+    model.child_before(@words, node.start(), close)
+    model.children_by_depth(@words, node.start(), close)
+    model.children_by_depth(@words, node.start(), @size)
+  }
+
+  if is_species { return none }
   @closed_at(@end(node).position() - 2)
 }
 
-pub fn Tree.child_count(self, node: Node) -> Size { @index.child_count(@words, @start(node)) }
+pub fn Tree.child_count(self, node: Node) -> Size {
+  claim result == @children(node)
+
+  start = @start(node)
+  proof {
+    model.node(@words, node.start())
+    model.children_by_depth(@words, node.start(), @size)
+  }
+
+  @index.child_count(@words, start)
+}
 
 // Returns the child that has this number, counting from 0, or none if there aren't that many. It
 // doesn't step through the earlier ones, so it's quick even if there are millions.
 pub fn Tree.child(self, node: Node, number: Size) -> Node? {
-  Node { place: Place.at(try @index.child(@words, @start(node), number)) }
+  claim @is_child(node, number, result)
+
+  found = @index.child(@words, @start(node), number)
+  proof {
+    model.node(@words, node.start())
+    model.children_by_depth(@words, node.start(), found else @size)
+  }
+
+  position = try found
+  proof model.child_step(@words, node.start(), position)
+  Node { place: Place.at(position) }
 }
 
-pub inline fn Tree.next_sibling(self, node: Node) -> Node? { @opened_at(@end(node).position()) }
+pub inline fn Tree.next_sibling(self, node: Node) -> Node? {
+  claim @is_sibling(node, 1, result)
+
+  end = @end(node).position()
+  proof {
+    model.parent_of(@words, node.start())
+    model.child_after(@words, node.start())
+  }
+
+  @opened_at(end)
+}
 
 pub inline fn Tree.previous_sibling(self, node: Node) -> Node? {
+  claim @is_sibling(node, -1, result)
+
   start = @start(node)
-  if start.position() == 0 { none } else { @closed_at(start.position() - 1) }
+  proof model.parent_of(@words, node.start())
+  if start.position() == 0 { return none }
+  proof model.child_before(@words, model.enclosing(@words, node.start()), node.start())
+  @closed_at(start.position() - 1)
 }
 
 // Returns the most recent common ancestor: the deepest node that has both of these at or below it.
 pub inline fn Tree.common_ancestor(self, a: Node, b: Node) -> Node {
+  claim @is_at_or_below(a, result) and @is_at_or_below(b, result)
+  claim every other: Node {
+    if @is_at_or_below(a, other) and @is_at_or_below(b, other) { @is_at_or_below(result, other) }
+  }
+
   if @start(a).position() == @start(b).position() { return a }
-  Node { place: @index.common_ancestor(@words, a.place, b.place) }
+
+  spec (left, right) = (min(a.start(), b.start()), max(a.start(), b.start()))
+  ancestor = Node { place: @index.common_ancestor(@words, a.place, b.place) }
+  proof model.meeting_has_both(@words, left, right)
+  prove every other: Node {
+    if @is_at_or_below(a, other) and @is_at_or_below(b, other) { @is_at_or_below(ancestor, other) }
+  } by {
+    model.meeting_is_innermost(@words, left, right, other.start())
+  }
+
+  ancestor
 }
 
 // Returns the place of the node's open. The padding has no opens, so the size needs no test.
 inline fn Tree.start(self, node: Node) -> Place {
+  claim @has(node) and result == node.place
+  claim node.start() + 2 <= model.end_of(@words, node.start()) <= @size
+
   place = node.place
+  proof model.open_in_word(@words, place.word, place.offset)
   if place.word >= @words.size or (@words[place.word] >> place.offset) & 1 == 0 {
     panic("this node is from another tree")
   }
 
+  proof model.node(@words, node.start())
   place
 }
 
 // Returns the place after the node's close.
-inline fn Tree.end(self, node: Node) -> Place { @index.end(@words, @start(node)) }
+inline fn Tree.end(self, node: Node) -> Place {
+  claim @has(node) and result.position() == model.end_of(@words, node.start()) <= @size
 
-inline fn Tree.is_open(self, position: Size) -> Bool { parens.is_open_at(@words, position) }
+  @index.end(@words, @start(node))
+}
 
 inline fn Tree.opened_at(self, position: Size) -> Node? {
-  if @is_open(position) { Node { place: Place.at(position) } } else { none }
+  proved require position <= @size
+
+  if parens.is_open_at(@words, position) { Node { place: Place.at(position) } } else { none }
 }
 
 inline fn Tree.closed_at(self, position: Size) -> Node? {
-  if @is_open(position) { return none }
+  proved require position < @size
+
+  if parens.is_open_at(@words, position) { return none }
+  proof model.padded_tree(@words, @size)
   Node { place: @index.enclosing(@words, Place.at(position)) }
 }

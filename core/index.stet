@@ -31,6 +31,9 @@ const group_bits = block_bits * fanout
 // A span's place in its row.
 type Lane = Int where 0 <= it < fanout
 
+// The closes that fill the last group take a depth below 0.
+type Depth = Int where -(1 << 56) <= it <= 1 << 56
+
 pub type Index {
   size: Size,  // The number of parentheses, without the padding.
   blocks: List<Block>,
@@ -48,7 +51,7 @@ type Block { summaries: [u16; fanout] }
 
 // A row of blocks, whose depths are relative to the group's own.
 type Group {
-  depth: Int,
+  depth: Depth,
   depths: [i16; fanout] = [0; fanout],
   lows: [i16; fanout] = [0; fanout],
   low_counts: [u16; fanout] = [0; fanout],
@@ -63,7 +66,7 @@ type UpperRow {
 }
 
 // The lowest depth in a span, how many of its positions are that low, and the highest depth.
-type Summary { low: Int = Int.max_value(), low_count: Int = 0, high: Int = Int.min_value() }
+type Summary { low: Int = Int.max_value(), low_count: Size = 0, high: Int = Int.min_value() }
 
 inline fn Summary.of_word(words: [u64], number: Size, bits: u64, depth: Int) -> Summary {
   proved require bits == model.word_at(words, number) and depth == model.depth(words, 64 * number)
@@ -87,6 +90,8 @@ inline fn Summary.of_word(words: [u64], number: Size, bits: u64, depth: Int) -> 
 }
 
 inline fn Summary.include(edit self, other: Summary) {
+  proved require @low_count + other.low_count <= 1 << 56
+
   low = min(@low, other.low)
   @low_count = @low_count * Int(@low == low) + other.low_count * Int(other.low == low)
   @low = low
@@ -154,7 +159,8 @@ fn sample_opens(words: [u64], groups: [Group], opens: Size) -> List<Size> {
     invariant every done in 0..sample { is_group_of(words, done * group_bits, samples[done]) }
 
     limit = 2 * sample * group_bits
-    group = search.last_where(groups.size, at => at * group_bits + groups[at].depth <= limit)
+    group =
+      search.last_where(groups, (at, each_group) => at * group_bits + each_group.depth <= limit)
     prove is_group_of(words, sample * group_bits, group)
     samples[sample] = group
   }
@@ -234,6 +240,7 @@ fn UpperRow.over(words: [u64], spans: [Summary], level: Size, row: Size) -> (Upp
     }
 
     proof summaries_join(words, first, edge(words, level, span), edge(words, level, span + 1))
+    prove 0 <= first <= edge(words, level, span) <= edge(words, level, span + 1)
     upper.lows[lane] = summary.low
     upper.low_counts[lane] = summary.low_count
     upper.highs[lane] = summary.high
@@ -294,7 +301,14 @@ pub fn Index.memory_size(self) -> Size {
 
   block_bytes = 2 * fanout * @blocks.size
   group_bytes = (8 + 4 * 2 * fanout) * @groups.size
-  upper_bytes = @upper_levels.sum(rows => 24 + 3 * 8 * fanout * rows.size)
+  var upper_bytes = 0
+  for level, rows in @upper_levels {
+    invariant upper_bytes == @upper_levels[..level].sum(done => 24 + 3 * 8 * fanout * done.size)
+
+    prove @upper_levels[..level + 1].sum(done => 24 + 3 * 8 * fanout * done.size) <= 1 << 50
+    upper_bytes += 24 + 3 * 8 * fanout * rows.size
+  }
+
   block_bytes + group_bytes + upper_bytes + 8 * @open_samples.size
 }
 
@@ -376,12 +390,12 @@ inline fn Index.group_of_open(self, words: [u64], number: Size) -> Size {
 
   // There are seldom more than four groups to choose from, so the search nearly always has the same
   // number of steps, which the processor can predict.
-  steps = search.last_where(max(last - first + 1, 4), step => {
-    at = min(first + step, last)
-    at * group_bits + @groups[at].depth <= 2 * number
-  })
-
-  min(first + steps, last)
+  limit = 2 * number - first * group_bits
+  first + search.last_where(
+    @groups[first..last + 1],
+    (step, group) => step * group_bits + group.depth <= limit,
+    min_count: 4,
+  )
 }
 
 inline fn Index.nth_open_in_block(self, words: [u64], block: Size, number: Size) -> Size {

@@ -204,7 +204,7 @@ simd fn Leaves.search_for(self, words: [u64], number: Size) -> Place {
     low = @samples[number / sample_spacing] / 128
     end = min(@samples[number / sample_spacing + 1] / 128 + 1, @before_pair.size)
     proof between_samples(self, words, number, low, end)
-    pair = low + search.last_where(end - low, step => is_at_most(@before_pair[low + step], number))
+    pair = low + search.last_where(@before_pair[low..end], (_, count) => is_at_most(count, number))
     prove model.leaves(words, 128 * pair) <= number < model.leaves(words, 128 * pair + 128)
   }
 

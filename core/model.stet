@@ -235,3 +235,22 @@ pub spec fn child_count(words: [u64], start: Int) -> Int {
 pub spec fn is_nth_child(words: [u64], start: Int, number: Int, found: Int?) -> Bool {
   is_nth_low(words, start + 1, end_of(words, start) - 1, depth(words, start) + 1, number, found)
 }
+
+// The node at `outer` is the one at `inner`, or is still open there.
+pub spec fn contains(words: [u64], outer: Int, inner: Int) -> Bool {
+  is_open(words, outer) and is_open(words, inner) and outer <= inner < end_of(words, outer)
+}
+
+pub spec fn is_parent(words: [u64], parent: Int, child: Int) -> Bool {
+  contains(words, parent, child) and depth(words, child) == depth(words, parent) + 1
+}
+
+// How many of a node's children open before a position.
+pub spec fn children_before(words: [u64], parent: Int, position: Int) -> Int {
+  opaque
+
+  claim result >= 0
+
+  if position <= 0 { return 0 }
+  children_before(words, parent, position - 1) + Int(is_parent(words, parent, position - 1))
+}

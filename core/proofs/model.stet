@@ -449,6 +449,18 @@ pub proof fn closes_after(words: [u64], size: Int, position: Int) {
   }
 }
 
+pub proof fn no_leaves_after(words: [u64], size: Int, position: Int) {
+  require holds_tree(words, size), position >= size
+  decreases position
+  claim leaves(words, position) == leaves(words, size)
+
+  if position > size {
+    no_leaves_after(words, size, position - 1)
+    in_tree(words, size, position - 1)
+    leaf_step(words, position - 1)
+  }
+}
+
 pub proof fn without_padding(padded: [u64], words: [u64], size: Int) {
   require 0 <= size <= 64 * words.size, words.size <= padded.size, words == padded[..words.size]
   require ends_at(padded, size)

@@ -219,6 +219,105 @@ pub proof fn child_step(words: [u64], start: Int, position: Int) {
   }
 }
 
+// The indexes count a node's children by their depth alone.
+pub proof fn children_by_depth(words: [u64], start: Int, position: Int) {
+  spec (close, level) = (end_of(words, start) - 1, depth(words, start) + 1)
+
+  require is_node(words, start)
+  decreases position
+
+  claim children_before(words, start, position)
+    == low_count(words, start + 1, min(position, close), level)
+
+  node(words, start)
+  unfold children_before(words, start, position)
+  if position > 0 {
+    children_by_depth(words, start, position - 1)
+    unfold low_count(words, start + 1, position, level)
+    if start < position - 1 <= close and depth(words, position - 1) <= level {
+      child_step(words, start, position - 1)
+    }
+  }
+}
+
+// Each node but the root has one parent, which is the innermost node that's open where it starts.
+pub proof fn parent_of(words: [u64], start: Int) {
+  spec parent = enclosing(words, start)
+
+  require is_node(words, start)
+
+  claim start == 0 or is_parent(words, parent, start)
+  claim every other in 0..start + 1 {
+    if is_parent(words, other, start) { start > 0 and other == parent }
+  }
+
+  node(words, start)
+  if start > 0 { ancestor(words, start, depth(words, start) - 1) }
+  prove every other in 0..start + 1 {
+    if is_parent(words, other, start) { start > 0 and other == parent }
+  } by {
+    if is_parent(words, other, start) { inside(words, other, start) }
+  }
+}
+
+// What comes just before a place where the walk is one step below a node: the node's own open, or
+// the close of one of its children.
+pub proof fn child_before(words: [u64], start: Int, position: Int) {
+  spec child = enclosing(words, position - 1)
+
+  require is_node(words, start), start < position < end_of(words, start)
+  require depth(words, position) == depth(words, start) + 1
+
+  claim is_open(words, position - 1) == (position == start + 1)
+  claim if position == start + 1 {
+    children_before(words, start, position) == 0
+  } else {
+    is_parent(words, start, child)
+      and children_before(words, start, child) + 1 == children_before(words, start, position)
+  }
+
+  node(words, start)
+  step(words, position - 1)
+  children_by_depth(words, start, position)
+  if position > start + 1 {
+    inside(words, start, position - 1)
+    ancestor(words, position - 1, depth(words, position))
+    end_is(words, child, position)
+    child_step(words, start, child)
+    children_by_depth(words, start, child)
+  }
+}
+
+// A node's close is followed by its next sibling, if its parent has another child.
+pub proof fn child_after(words: [u64], start: Int) {
+  spec (parent, end) = (enclosing(words, start), end_of(words, start))
+
+  require is_node(words, start)
+
+  claim if start == 0 {
+    not is_open(words, end)
+  } else {
+    children_before(words, parent, end) == children_before(words, parent, start) + 1
+      and if is_open(words, end) {
+        is_parent(words, parent, end)
+      } else {
+        children_before(words, parent, end) == children_before(words, parent, size_of(words))
+      }
+  }
+
+  node(words, start)
+  in_tree(words, size_of(words), end)
+  if start > 0 {
+    parent_of(words, start)
+    node(words, parent)
+    child_step(words, parent, start)
+    child_step(words, parent, end)
+    children_by_depth(words, parent, start)
+    children_by_depth(words, parent, end)
+    children_by_depth(words, parent, size_of(words))
+  }
+}
+
 // Neither end of a node is its highest point.
 pub proof fn node_peak(words: [u64], start: Int) {
   spec end = end_of(words, start)
