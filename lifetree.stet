@@ -105,6 +105,8 @@ pub fn Builder.leave(edit self) {
 pub fn Builder.finish(take self) -> Tree fails Refusal {
   claim succeeds == model.is_balanced(@steps())
   claim if succeeds { result.shape() == @steps() }
+  claim never panics
+  claim terminates
 
   Tree.of(@writer.finish())
 }
@@ -115,6 +117,8 @@ pub fn parse(text: [u8]) -> Tree fails Refusal {
 
   claim succeeds == ((every byte in text { parens.is_allowed(byte) }) and model.is_balanced(shape))
   claim if succeeds { result.shape() == shape }
+  claim never panics
+  claim terminates
 
   Tree.of(Parens.parse(text))
 }
@@ -123,6 +127,8 @@ pub fn parse(text: [u8]) -> Tree fails Refusal {
 pub fn load(bytes: [u8]) -> Tree fails Refusal {
   claim succeeds == (saved.is_intact(bytes) and model.is_balanced(saved.saved_text(bytes)))
   claim if succeeds { result.shape() == saved.saved_text(bytes) }
+  claim never panics
+  claim terminates
 
   Tree.of(saved.decode(bytes))
 }
@@ -154,6 +160,8 @@ fn Tree.of(take shape: Parens) -> Tree fails Refusal {
 // Returns the shape at two bits per node, with a header and a checksum.
 pub fn Tree.save(self) -> List<u8> {
   claim saved.is_intact(result) and saved.saved_text(result) == @shape()
+  claim never panics
+  claim terminates
 
   proof model.in_tree(@words, @size, 0)
   saved.encode(@words, @size)
@@ -162,6 +170,8 @@ pub fn Tree.save(self) -> List<u8> {
 // Returns the text that `parse` reads.
 pub fn Tree.parentheses(self) -> Text {
   claim result.bytes == @shape()
+  claim never panics
+  claim terminates
 
   parens.text_of(@words, @size)
 }
@@ -171,6 +181,21 @@ pub proof fn every_tree_is_balanced(tree: Tree) {
 
   unfold model.holds_tree(tree.words, tree.size)
   model.tree_is_balanced_text(tree.words, tree.size)
+}
+
+pub proof fn saving_and_loading_keeps_the_shape(tree: Tree) {
+  claim load(tree.save()).shape() == tree.shape()
+
+  every_tree_is_balanced(tree)
+}
+
+pub proof fn text_that_is_cut_short_is_refused(tree: Tree, end: Size) {
+  spec text = tree.parentheses().bytes
+
+  claim if end < text.size { parse(text[..end]) fails _ }
+
+  every_tree_is_balanced(tree)
+  if end < text.size { prove parens.without_spaces(text[..end]) == text[..end] }
 }
 
 pub proof fn a_saved_tree_that_is_cut_short_is_refused(tree: Tree, end: Size) {
