@@ -290,7 +290,7 @@ fn upper_levels_over(words: [u64], take group_summaries: List<Summary>) -> List<
 
     prove is_level(words, level, rows)
     levels.push(rows)
-    if row_summaries.size == 1 { return levels }
+    if row_summaries.size <= 1 { return levels }
     spans = row_summaries
   }
 }

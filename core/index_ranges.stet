@@ -3,10 +3,7 @@
 
 part of index
 
-// Goes through the pieces of the positions `start..end`, from left to right. There's at most one
-// piece of a word at each end, and two runs of each level between them.
-type Pieces { start: Size, end: Size }
-
+// A range has at most one piece of a word at each end, and two runs of each level between them.
 type Piece = bits(WordPart) | spans(Run)
 
 // The offsets `first..=last` of a word.
@@ -15,37 +12,31 @@ type WordPart { number: Size, first: word.Offset, last: word.Offset }
 // The spans in the lanes `first..=last` of a row.
 type Run { level: Size, row: Size, first: Lane, last: Lane }
 
-Pieces is Iterator {
-  inline fn next(edit self) -> Piece? {
-    claim @end == old @end and (result is none) == (old @start >= @end)
-    claim if result is none { @start == old @start } else { old @start < @start <= @end }
-    claim if result is some(piece) { piece.covers(old @start, @start) }
+// Returns the first piece of the positions `start..end`, and how many of them it has.
+inline fn first_piece(start: Size, end: Size) -> (Piece, word.Distance) {
+  require start < end
+  claim result.1 <= end - start and result.0.covers(start, start + result.1)
 
-    if @start >= @end { return none }
-    if @start % 64 != 0 or @end - @start < 64 {
-      first = @start % 64
-      last = min(first + @end - @start, 64) - 1
-      number = @start / 64
-      @start += last - first + 1
-      return :bits(WordPart { number, first, last })
-    }
-
-    // Use the highest level that has a span which starts here and fits in the range.
-    largest = min(@start.trailing_zeros(), last_set_bit(u64(@end - @start)))
-    level = (largest - 6) / fanout_log
-    proof {
-      largest_span(@start, @end - @start, level)
-      run_fits(@start, @end - @start, level, 1)
-    }
-
-    span_log = 6 + level * fanout_log
-    span = @start >> span_log
-    first = span % fanout
-    last = min(first + ((@end - @start) >> span_log), fanout) - 1
-    proof run_fits(@start, @end - @start, level, last - first + 1)
-    @start += (last - first + 1) << span_log
-    :spans(Run { level, row: span / fanout, first, last })
+  if start % 64 != 0 or end - start < 64 {
+    first = start % 64
+    last = min(first + end - start, 64) - 1
+    return (:bits(WordPart { number: start / 64, first, last }), last - first + 1)
   }
+
+  // Use the highest level that has a span which starts here and fits in the range.
+  largest = min(start.trailing_zeros(), last_set_bit(u64(end - start)))
+  level = (largest - 6) / fanout_log
+  proof {
+    largest_span(start, end - start, level)
+    run_fits(start, end - start, level, 1)
+  }
+
+  span_log = 6 + level * fanout_log
+  span = start >> span_log
+  first = span % fanout
+  last = min(first + ((end - start) >> span_log), fanout) - 1
+  proof run_fits(start, end - start, level, last - first + 1)
+  (:spans(Run { level, row: span / fanout, first, last }), (last - first + 1) << span_log)
 }
 
 inline fn Run.has(self, lane: Lane) -> Bool {
@@ -58,20 +49,20 @@ pub simd fn Index.lowest(self, words: [u64], start: Size, end: Size) -> Int {
   proved require @describes(words)
   claim result == model.lowest(words, start, end)
 
-  var low = Int.max_value()
-  spec var done = start
-  for piece in Pieces { start, end } {
-    invariant _rest.start == done and _rest.end == end and start <= done <= end
+  var low = Int.max_value(), done = start
+  while done < end {
+    invariant start <= done <= end
     invariant low == model.lowest(words, start, done)
     decreases end - done
 
+    (piece, length) = first_piece(done, end)
     low = min(low, match piece {
       :bits(part) => @lowest_in_word(words, part)
       :spans(run) => @lowest_in_run(words, run)
     })
 
-    proof model.lowest_join(words, start, done, piece.end())
-    spec done = piece.end()
+    proof model.lowest_join(words, start, done, done + length)
+    done += length
   }
 
   low
@@ -161,20 +152,20 @@ pub simd fn Index.highest(self, words: [u64], start: Size, end: Size) -> Int {
   proved require @describes(words)
   claim result == model.highest(words, start, end)
 
-  var high = Int.min_value()
-  spec var done = start
-  for piece in Pieces { start, end } {
-    invariant _rest.start == done and _rest.end == end and start <= done <= end
+  var high = Int.min_value(), done = start
+  while done < end {
+    invariant start <= done <= end
     invariant high == model.highest(words, start, done)
     decreases end - done
 
+    (piece, length) = first_piece(done, end)
     high = max(high, match piece {
       :bits(part) => @highest_in_word(words, part)
       :spans(run) => @highest_in_run(words, run)
     })
 
-    proof model.highest_join(words, start, done, piece.end())
-    spec done = piece.end()
+    proof model.highest_join(words, start, done, done + length)
+    done += length
   }
 
   high
@@ -219,16 +210,16 @@ pub simd fn Index.count_at(self, words: [u64], start: Size, end: Size, depth: Si
   proved require @describes(words) and model.lowest(words, start, end) >= depth
   claim result == model.low_count(words, start, end, depth)
 
-  var count = 0
-  spec var done = start
-  for piece in Pieces { start, end } {
-    invariant _rest.start == done and _rest.end == end and start <= done <= end
+  var count = 0, done = start
+  while done < end {
+    invariant start <= done <= end
     invariant count == model.low_count(words, start, done, depth)
     decreases end - done
 
+    (piece, length) = first_piece(done, end)
     proof {
-      model.lowest_within(words, start, end, done, piece.end())
-      model.low_count_join(words, start, done, piece.end(), depth)
+      model.lowest_within(words, start, end, done, done + length)
+      model.low_count_join(words, start, done, done + length, depth)
     }
 
     count += match piece {
@@ -236,7 +227,7 @@ pub simd fn Index.count_at(self, words: [u64], start: Size, end: Size, depth: Si
       :spans(run) => @count_in_run(words, run, depth)
     }
 
-    spec done = piece.end()
+    done += length
   }
 
   count
@@ -300,16 +291,16 @@ pub simd fn Index.nth_at(
   proved require @describes(words) and model.lowest(words, start, end) >= depth
   claim model.is_nth_low(words, start, end, depth, number, result)
 
-  var left = number
-  spec var done = start
-  for piece in Pieces { start, end } {
-    invariant _rest.start == done and _rest.end == end and start <= done <= end
+  var left = number, done = start
+  while done < end {
+    invariant start <= done <= end
     invariant left == number - model.low_count(words, start, done, depth)
     decreases end - done
 
+    (piece, length) = first_piece(done, end)
     proof {
-      model.lowest_within(words, start, end, done, piece.end())
-      model.low_count_join(words, start, done, piece.end(), depth)
+      model.lowest_within(words, start, end, done, done + length)
+      model.low_count_join(words, start, done, done + length, depth)
     }
 
     found = match piece {
@@ -322,7 +313,7 @@ pub simd fn Index.nth_at(
       return position
     }
 
-    spec done = piece.end()
+    done += length
   }
 
   none

@@ -26,6 +26,13 @@ pub inline fn block_of(place: Place) -> Size { place.word / window_words }
 // `end` is the position after the clade's close.
 pub data Clade { start: u32, end: u32, parent: u32, species: u32 }
 
+// Returns the parent of the clade that has this number. It comes earlier, so a climb always ends.
+inline fn Clade.parent_before(self, number: u32) -> u32 {
+  require @parent < number
+
+  @parent
+}
+
 pub type LargeClades {
   pub readonly lows: List<u8>,     // For each block, and then a 0.
   pub readonly owners: List<u32>,  // The deepest clade over each block.
@@ -378,14 +385,14 @@ pub inline fn LargeClades.common_ancestor(self, words: [u64], left: Place, right
       and clade == @clades[number]
       and clade.end == model.end_of(words, clade.start)
     invariant meeting <= clade.start < model.end_of(words, meeting)
-    decreases clade.start
+    decreases number
 
     proof {
       listed(self, words, number)
       model.inside(words, meeting, clade.start)
     }
 
-    number = clade.parent
+    number = clade.parent_before(number)
     clade = @clades[number]
     proof listed(self, words, number)
   }

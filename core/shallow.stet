@@ -362,13 +362,14 @@ simd fn ShallowIndex.skip_children(
   while first < end {
     invariant from <= first
       and left == old left - model.low_count(words, from, min(first, end), depth)
-    decreases max(end - first, 0)
+    decreases end - first
 
     block = first / block_bits
     proof large_clades.low_of_block(@large, words, block)
     if depth < @large.lows[block] {
       proof over_block(words, from, first, end, depth)
-      first = @large.over(words, block, depth).end
+      skipped: word.Distance = @large.over(words, block, depth).end - first
+      first += skipped
       continue
     }
 

@@ -14,6 +14,9 @@ pub type Offset = Int where 0 <= it < 64
 
 pub type WordNumber = Int where 0 <= it <= 1 << 50
 
+// How far a loop moves on. It's never 0, so the loop ends.
+pub type Distance = Size where it > 0
+
 // A position, as a word and an offset in it. A search knows the word well before the offset, and
 // with the two apart, the processor can start on the next step's reads without waiting for both.
 pub data Place { word: WordNumber, offset: Offset }

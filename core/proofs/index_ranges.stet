@@ -17,13 +17,6 @@ spec fn Piece.covers(self, start: Int, end: Int) -> Bool {
   }
 }
 
-spec fn Piece.end(self) -> Int {
-  match self {
-    :bits(part) => part.end()
-    :spans(run) => run.edge(run.last + 1)
-  }
-}
-
 // The span goes no lower than `depth`, and has at least `count` positions there.
 spec fn has_lows(words: [u64], level: Int, span: Int, depth: Int, count: Int) -> Bool {
   (start, end) = (span_start(level, span), span_start(level, span + 1))
