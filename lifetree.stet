@@ -8,6 +8,8 @@
 
 pub module
 
+part laws
+
 must only panic explicitly
 
 import ./core/any_index { AnyIndex }
@@ -174,36 +176,6 @@ pub fn Tree.parentheses(self) -> Text {
   claim terminates
 
   parens.text_of(@words, @size)
-}
-
-pub proof fn every_tree_is_balanced(tree: Tree) {
-  claim model.is_balanced(tree.shape())
-
-  unfold model.holds_tree(tree.words, tree.size)
-  model.tree_is_balanced_text(tree.words, tree.size)
-}
-
-pub proof fn saving_and_loading_keeps_the_shape(tree: Tree) {
-  claim load(tree.save()).shape() == tree.shape()
-
-  every_tree_is_balanced(tree)
-}
-
-pub proof fn text_that_is_cut_short_is_refused(tree: Tree, end: Size) {
-  spec text = tree.parentheses().bytes
-
-  claim if end < text.size { parse(text[..end]) fails _ }
-
-  every_tree_is_balanced(tree)
-  if end < text.size { prove parens.without_spaces(text[..end]) == text[..end] }
-}
-
-pub proof fn a_saved_tree_that_is_cut_short_is_refused(tree: Tree, end: Size) {
-  spec bytes = tree.save()
-
-  claim if end < bytes.size { load(bytes[..end]) fails _ }
-
-  if end < bytes.size { saved.no_part_is_intact(bytes, end) }
 }
 
 // Returns the bytes that the parentheses and their index take, before the allocator's rounding.

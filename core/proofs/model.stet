@@ -182,6 +182,13 @@ pub proof fn opens_grow(words: [u64], start: Int, end: Int) {
   if start <= end { moves(words, max(start, 0), max(end, 0)) }
 }
 
+pub proof fn open_is_counted(words: [u64], open: Int, position: Int) {
+  claim if is_open(words, open) and open < position { opens(words, open) < opens(words, position) }
+
+  unfold opens(words, open + 1)
+  opens_grow(words, open + 1, position)
+}
+
 pub proof fn leaf_step(words: [u64], position: Int) {
   require position >= 0
   claim leaves(words, position + 1) == leaves(words, position) + Int(is_leaf(words, position))

@@ -240,6 +240,16 @@ pub proof fn children_by_depth(words: [u64], start: Int, position: Int) {
   }
 }
 
+pub proof fn child_is_counted(words: [u64], parent: Int, child: Int, position: Int) {
+  decreases position
+  claim if is_parent(words, parent, child) and child < position {
+    children_before(words, parent, child) < children_before(words, parent, position)
+  }
+
+  unfold children_before(words, parent, position)
+  if position > 0 { child_is_counted(words, parent, child, position - 1) }
+}
+
 // Each node but the root has one parent, which is the innermost node that's open where it starts.
 pub proof fn parent_of(words: [u64], start: Int) {
   spec parent = enclosing(words, start)

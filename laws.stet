@@ -1,0 +1,132 @@
+// Rules that tie the calls to each other. Each query's own claim is in terms of core/model.stet, so
+// these are what would notice a slip in that model.
+
+part of lifetree
+
+pub proof fn every_tree_is_balanced(tree: Tree) {
+  claim model.is_balanced(tree.shape())
+
+  unfold model.holds_tree(tree.words, tree.size)
+  model.tree_is_balanced_text(tree.words, tree.size)
+}
+
+pub proof fn saving_and_loading_keeps_the_shape(tree: Tree) {
+  claim load(tree.save()).shape() == tree.shape()
+
+  every_tree_is_balanced(tree)
+}
+
+pub proof fn text_that_is_cut_short_is_refused(tree: Tree, end: Size) {
+  spec text = tree.parentheses().bytes
+
+  claim if end < text.size { parse(text[..end]) fails _ }
+
+  every_tree_is_balanced(tree)
+  if end < text.size { prove parens.without_spaces(text[..end]) == text[..end] }
+}
+
+pub proof fn a_saved_tree_that_is_cut_short_is_refused(tree: Tree, end: Size) {
+  spec bytes = tree.save()
+
+  claim if end < bytes.size { load(bytes[..end]) fails _ }
+
+  if end < bytes.size { saved.no_part_is_intact(bytes, end) }
+}
+
+pub proof fn a_node_is_found_by_its_number(tree: Tree, node: Node) {
+  require tree.has(node)
+  claim tree.node_number(node) < tree.node_count()
+  claim tree.node(tree.node_number(node)) == node
+
+  model.node(tree.words, node.start())
+  model.in_tree(tree.words, tree.size, 0)
+  model.opens_and_depth(tree.words, tree.size)
+  model.open_is_counted(tree.words, node.start(), tree.size)
+  spec found = tree.node(tree.node_number(node))
+  model.open_is_counted(tree.words, node.start(), found.start())
+  model.open_is_counted(tree.words, found.start(), node.start())
+}
+
+pub proof fn a_child_is_one_step_below_its_parent(tree: Tree, node: Node, number: Size) {
+  require tree.has(node)
+  claim (tree.child(node, number) is not none) == (number < tree.child_count(node))
+  claim if tree.child(node, number) is some(child) {
+    tree.parent(child) == node and tree.depth(child) == tree.depth(node) + 1
+  }
+
+  if tree.child(node, number) is some(child) {
+    model.node(tree.words, child.start())
+    model.parent_of(tree.words, child.start())
+    model.child_is_counted(tree.words, node.start(), child.start(), tree.size)
+  }
+}
+
+// So a node is at or below just the ones that following its parents leads to.
+pub proof fn ancestors_are_parents_of_parents(tree: Tree, node: Node, other: Node) {
+  require tree.has(node)
+  claim tree.is_at_or_below(node, other)
+    == (node == other or (tree.parent(node) is some(parent) and tree.is_at_or_below(parent, other)))
+
+  model.node(tree.words, node.start())
+  model.parent_of(tree.words, node.start())
+  if tree.is_at_or_below(node, other) and node != other {
+    model.inside(tree.words, other.start(), node.start())
+  }
+
+  if tree.parent(node) is some(parent) and parent != other and tree.is_at_or_below(parent, other) {
+    model.inside(tree.words, other.start(), parent.start())
+  }
+}
+
+pub proof fn a_species_is_a_node_with_no_children(tree: Tree, node: Node) {
+  require tree.has(node)
+  claim tree.is_species(node) == (tree.child_count(node) == 0)
+
+  model.node(tree.words, node.start())
+  model.children_by_depth(tree.words, node.start(), tree.size)
+  model.child_is_counted(tree.words, node.start(), node.start() + 1, tree.size)
+}
+
+pub proof fn a_clade_has_just_the_species_below_it(tree: Tree, node: Node, species: Node) {
+  spec (first, end) = (tree.species_range(node).0, tree.species_range(node).1)
+
+  require tree.has(node), tree.has(species)
+
+  claim if tree.species_number(species) is some(number) {
+    tree.is_at_or_below(species, node) == (first <= number < end)
+  }
+
+  claim tree.clade_size(node) == end - first
+
+  spec leaf = species.start()
+  spec after = model.end_of(tree.words, node.start())
+  model.leaf_step(tree.words, leaf)
+  model.leaves_grow(tree.words, node.start(), leaf)
+  model.leaves_grow(tree.words, leaf + 1, node.start())
+  model.leaves_grow(tree.words, after, leaf)
+  model.leaves_grow(tree.words, leaf + 1, after)
+}
+
+pub proof fn a_height_reaches_the_deepest_node_below(tree: Tree, node: Node, other: Node) {
+  spec furthest = tree.depth(node) + tree.height(node)
+
+  require tree.has(node)
+
+  claim if tree.is_at_or_below(other, node) { tree.depth(other) <= furthest }
+  claim any start in 0..tree.size {
+    model.contains(tree.words, node.start(), start) and model.depth(tree.words, start) == furthest
+  }
+
+  spec end = model.end_of(tree.words, node.start())
+  model.node(tree.words, node.start())
+  model.node_peak(tree.words, node.start())
+  spec deepest = model.high_spot(tree.words, node.start(), end) - 1
+  model.step(tree.words, deepest)
+  model.highest_above(tree.words, node.start(), end, deepest)
+  prove model.contains(tree.words, node.start(), deepest)
+    and model.depth(tree.words, deepest) == furthest
+  if tree.is_at_or_below(other, node) {
+    model.step(tree.words, other.start())
+    model.highest_above(tree.words, node.start(), end, other.start() + 1)
+  }
+}
