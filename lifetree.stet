@@ -33,6 +33,7 @@ pub type Tree {
   claim model.holds_tree(@words, @size)
   claim @leaves.describes(@words)
   claim @index.describes(@words) and model.size_of(@words) == @size
+  claim any_index.is_compact(@words, @size, @leaves, @index)
 
 // The tree's parentheses, as text.
 pub spec fn Tree.shape(self) -> [u8] { model.text(@words, @size) }
@@ -180,6 +181,8 @@ pub fn Tree.parentheses(self) -> Text {
 
 // Returns the bytes that the parentheses and their index take, before the allocator's rounding.
 pub fn Tree.memory_size(self) -> Size {
+  claim @node_count() < 1_000_000 or 8 * result < 3 * @node_count()
+
   8 * @words.size + @index.memory_size() + @leaves.memory_size()
 }
 

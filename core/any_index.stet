@@ -16,12 +16,27 @@ pub spec fn AnyIndex.describes(self, words: [u64]) -> Bool {
   }
 }
 
+// A tree of a million nodes or more takes under three bits for each.
+pub spec fn is_compact(words: [u64], size: Int, leaves: Leaves, index: AnyIndex) -> Bool {
+  size / 2 < 1_000_000
+    or 8 * (8 * words.size + leaves.memory_size() + index.memory_size()) < 3 * (size / 2)
+}
+
 // Neither index keeps a small tree under three bits per node, so one of this size is always kept.
 const small_index_bytes = 12_000
 
 pub fn AnyIndex.of(words: [u64], size: Size, leaves: Leaves) -> AnyIndex {
   proved require model.holds_tree(words, size) and leaves.describes(words)
   claim result.describes(words)
+  claim is_compact(words, size, leaves, result)
+
+  proof {
+    model.leaves_are_opens(words, size)
+    model.opens_and_depth(words, size)
+    model.in_tree(words, size, 0)
+    model.no_leaves_after(words, size, 64 * (words.size - 1))
+    leaves.memory_limit(words)
+  }
 
   if ShallowIndex.of(words, size, leaves) is some(index) {
     tree_bytes = 8 * words.size + leaves.memory_size() + index.memory_size()

@@ -41,8 +41,9 @@ pub type Index {
   upper_levels: List<List<UpperRow>>,  // From level 2 up. The last has a single row.
   open_samples: List<Size>,            // The group of every 16,384th open, and then the last group.
 }
-  claim @groups.size <= 1 << 41
-    and @upper_levels.sum(rows => 24 + 3 * 8 * fanout * rows.size) <= 1 << 50
+  claim @size <= 1 << 54 and @groups.size == @size / group_bits + 1
+  claim @blocks.size == fanout * @groups.size and @open_samples.size == @size / 2 / group_bits + 2
+  claim @upper_levels.sum(rows => 24 + 3 * 8 * fanout * rows.size) <= 64 * @groups.size + 408
 
 // A row of words. The high ten bits of each summary count the block's opens before the word, and
 // the low six say how far the word dips below the depth at its start. There's no room for the rest
@@ -101,6 +102,7 @@ inline fn Summary.include(edit self, other: Summary) {
 pub simd fn Index.new(words: [u64], size: Size) -> Index {
   proved require model.holds_tree(words, size)
   claim result.describes(words)
+  claim result.memory_size() <= 716 * (size / group_bits + 1) + 432
 
   proof model.padded_tree(words, size)
   group_count = size / group_bits + 1
@@ -262,15 +264,15 @@ fn upper_levels_over(words: [u64], take group_summaries: List<Summary>) -> List<
   proved require group_count * group_bits == covered(words) <= 1 << 55
   proved require every span, summary in group_summaries { summary.is_of_span(words, 2, span) }
   claim are_upper_levels(words, result)
-    and result.sum(rows => 24 + 3 * 8 * fanout * rows.size) <= 1 << 50
+    and result.sum(rows => 24 + 3 * 8 * fanout * rows.size) <= 64 * group_count + 408
 
   var levels = List<List<UpperRow>>(), spans = group_summaries
   loop {
     invariant is_span_count(words, levels.size + 2, spans.size)
     invariant every span, summary in spans { summary.is_of_span(words, levels.size + 2, span) }
     invariant every number, rows in levels { is_level(words, number + 2, rows) }
-    invariant levels.sum(rows => 24 + 3 * 8 * fanout * rows.size) + 408 * spans.size
-      <= 408 * group_count
+    invariant levels.sum(rows => 24 + 3 * 8 * fanout * rows.size) + 64 * spans.size
+      <= 64 * group_count
     decreases spans.size
 
     level = levels.size + 2
@@ -297,7 +299,7 @@ fn upper_levels_over(words: [u64], take group_summaries: List<Summary>) -> List<
 
 // Returns the bytes that the index has on the heap.
 pub fn Index.memory_size(self) -> Size {
-  claim result <= 1 << 55
+  claim result <= 716 * @groups.size + 432
 
   block_bytes = 2 * fanout * @blocks.size
   group_bytes = (8 + 4 * 2 * fanout) * @groups.size

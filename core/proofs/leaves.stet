@@ -112,6 +112,13 @@ proof fn guess_is_between(gap: Int, step: Int, left: Int, room: Int) {
   prove gap * step <= gap * sample_spacing
 }
 
+pub proof fn Leaves.memory_limit(self, words: [u64]) {
+  require @describes(words), @count <= 32 * words.size
+  claim @memory_size() <= words.size + words.size / 14 + 100
+
+  unfold @describes(words)
+}
+
 proof fn pair_count_at(leaves: Leaves, words: [u64], pair: Int) {
   require leaves.describes(words)
   claim leaves.before_pair.size == (words.size - 1) / 2 + window_pairs

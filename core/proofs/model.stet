@@ -208,6 +208,15 @@ pub proof fn leaves_grow(words: [u64], start: Int, end: Int) {
   }
 }
 
+pub proof fn leaves_are_opens(words: [u64], position: Int) {
+  decreases position
+  claim leaves(words, position) <= opens(words, position)
+
+  unfold leaves(words, position)
+  unfold opens(words, position)
+  if position > 0 { leaves_are_opens(words, position - 1) }
+}
+
 pub proof fn leaf_before_close(words: [u64], open: Int, close: Int) {
   require 0 <= open <= close, is_open(words, open), not is_open(words, close)
   decreases close - open
