@@ -74,3 +74,17 @@ test "each child of a wide node is found by its number" {
     expect index.child(words, Place.at(0), number) == 1 + 6 * number
   }
 }
+
+// Answers would still be right without this, but a wide node's children would be counted from its
+// start.
+test "each of several wide nodes finds its last milestone, in its last block or the one before" {
+  row = "()".repeat(15_000)
+  text = "({row}({row}({row}){row}){row})"
+  words = tree_words(text)
+  index = ShallowIndex.of(words, text.size, Leaves(words)) else panic("the tree is shallow")
+  expect index.large.clades.size == 3
+  for clade in index.large.clades {
+    milestone = index.last_milestone(words, clade.start, u32.max_value())
+    expect clade.end - milestone.position <= 2 * block_bits
+  }
+}

@@ -1,7 +1,7 @@
 // Checks the rules at the size that SPEC.md speaks of: on a made-up tree of two million species,
 // and on each awkward shape with four million nodes.
 
-import lifetree { Tree }
+import lifetree { Node, Tree }
 import random
 
 import /tests/compare
@@ -10,6 +10,17 @@ import /tests/shapes { Shape }
 
 const query_count = 1_000_000
 const time_limit = 5s
+
+type Query =
+  | parent
+  | next_sibling
+  | previous_sibling
+  | last_child
+  | child
+  | child_count
+  | common_ancestor
+  | height
+  | species_range
 
 type Broken { why: Text }
 
@@ -37,6 +48,7 @@ fn check(name: Str, text: Str, ancestor_pairs: Size) {
   if tree.parentheses() != text { fail Broken { why: "saving and loading changed the shape" } }
   if bits_per_node >= 3.0 { fail Broken { why: "the tree takes too much memory" } }
   if elapsed > time_limit { fail Broken { why: "the queries took too long" } }
+  time_each_query(tree)
 
   plain = PlainTree(text)
   if compare.first_difference(tree, plain, stride: 13) is some(why) { fail Broken { why } }
@@ -51,6 +63,7 @@ fn run_mixed_queries(tree: Tree) -> Int {
     // Most nodes are species or close to it, so a large clade has to be asked for on purpose.
     node = if rng.chance(0.2) { tree.root() } else { tree.node(rng.below(tree.node_count())) }
     species = tree.species(rng.below(tree.species_count()))
+    total += tree.height(node)
     answer = match query % 6 {
       0 => tree.parent(node)
       1 => tree.next_sibling(node)
@@ -64,4 +77,52 @@ fn run_mixed_queries(tree: Tree) -> Int {
   }
 
   total
+}
+
+// A mix can hide one slow kind of query, and a caller may ask only that kind. So each kind gets a
+// million of its own, about clades of every size.
+fn time_each_query(tree: Tree) {
+  var rng = random.new(2)
+  var slowest: (Duration, Text) = (0s, "")
+  clades = List.filled_by(10_000, _ => any_clade(tree, edit rng))
+  child_counts = clades.map(clade => tree.child_count(clade))
+  for query in Query.all {
+    start = Clock.monotonic()
+    var total = 0
+    for _ in 0..query_count {
+      pick = rng.below(clades.size)
+      other = clades[rng.below(clades.size)]
+      total += ask(tree, query, clades[pick], other, rng.below(child_counts[pick] + 1))
+    }
+
+    elapsed = Clock.monotonic() - start
+    if elapsed > time_limit { fail Broken { why: "{query.name} took {elapsed} ({total})" } }
+    if elapsed > slowest.0 { slowest = (elapsed, "{query.name} ({total})") }
+  }
+
+  Console.print("  the slowest million: {slowest.0}, for {slowest.1}")
+}
+
+// Returns where two nodes meet that are any distance apart, with each scale equally likely.
+fn any_clade(tree: Tree, edit rng: random.Rng) -> Node {
+  nodes = tree.node_count()
+  first = rng.below(nodes)
+  second = (first + rng.below(1 << rng.below(u64(nodes).bit_width()))) % nodes
+  tree.common_ancestor(tree.node(first), tree.node(second))
+}
+
+fn ask(tree: Tree, query: Query, node: Node, other: Node, child_number: Size) -> Int {
+  found = match query {
+    :parent => tree.parent(node)
+    :next_sibling => tree.next_sibling(node)
+    :previous_sibling => tree.previous_sibling(node)
+    :last_child => tree.last_child(node)
+    :child => tree.child(node, child_number)
+    :common_ancestor => some(tree.common_ancestor(node, other))
+    :child_count => return tree.child_count(node)
+    :height => return tree.height(node)
+    :species_range => return tree.species_range(node).1
+  }
+
+  tree.node_number(found else node)
 }

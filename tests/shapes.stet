@@ -3,14 +3,15 @@
 import random
 
 pub type Shape =
-  | chain        // Each node has one child.
-  | star         // Every other node is a child of the root.
-  | left_comb    // Each fork has the rest of the tree and then a species.
-  | right_comb   // Each fork has a species and then the rest of the tree.
-  | broom        // A chain that ends in a star.
-  | long_spikes  // A root whose children are long chains.
-  | shallow      // A random walk that stays close to the root.
-  | wandering    // A random walk with no pull in either direction.
+  | chain         // Each node has one child.
+  | star          // Every other node is a child of the root.
+  | left_comb     // Each fork has the rest of the tree and then a species.
+  | right_comb    // Each fork has a species and then the rest of the tree.
+  | broom         // A chain that ends in a star.
+  | long_spikes   // A root whose children are long chains.
+  | nested_stars  // Up to 150 wide nodes, each in the middle of the last one's children.
+  | shallow       // A random walk that stays close to the root.
+  | wandering     // A random walk with no pull in either direction.
 
 // Returns a tree of roughly `nodes` nodes, and exactly that many for a chain or a star.
 pub fn text_of(shape: Shape, nodes: Size, seed: Int = 1) -> Text {
@@ -22,12 +23,20 @@ pub fn text_of(shape: Shape, nodes: Size, seed: Int = 1) -> Text {
     :right_comb => "(()".repeat(half) + "()" + ")".repeat(half)
     :broom => "(".repeat(half + 1) + "()".repeat(half) + ")".repeat(half + 1)
     :long_spikes => "(" + chain_of(nodes / 7 + 1).repeat(7) + ")"
+    :nested_stars => nested_stars(nodes)
     :shallow => random_walk(nodes, 0.4, seed)
     :wandering => random_walk(nodes, 0.5, seed)
   }
 }
 
 fn chain_of(nodes: Size) -> Text { "(".repeat(nodes) + ")".repeat(nodes) }
+
+// At full size it still gets the shallow index, and each node is wide enough to have milestones.
+fn nested_stars(nodes: Size) -> Text {
+  levels = min(nodes.isqrt(), 150)
+  row = "()".repeat(nodes / levels / 2)
+  "({row}".repeat(levels) + "{row})".repeat(levels)
+}
 
 fn random_walk(nodes: Size, chance_to_open: F64, seed: Int) -> Text {
   var rng = random.new(seed), text = "(", depth = 1
