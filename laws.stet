@@ -11,9 +11,20 @@ pub proof fn every_tree_is_balanced(tree: Tree) {
 }
 
 pub proof fn saving_and_loading_keeps_the_shape(tree: Tree) {
+  claim load(tree.save()) succeeds
   claim load(tree.save()).shape() == tree.shape()
 
   every_tree_is_balanced(tree)
+}
+
+pub proof fn writing_and_parsing_keeps_the_shape(tree: Tree) {
+  spec text = tree.parentheses().bytes
+
+  claim parse(text) succeeds
+  claim parse(text).shape() == tree.shape()
+
+  every_tree_is_balanced(tree)
+  prove parens.without_spaces(text) == text
 }
 
 pub proof fn text_that_is_cut_short_is_refused(tree: Tree, end: Size) {
@@ -45,6 +56,20 @@ pub proof fn a_node_is_found_by_its_number(tree: Tree, node: Node) {
   spec found = tree.node(tree.node_number(node))
   model.open_is_counted(tree.words, node.start(), found.start())
   model.open_is_counted(tree.words, found.start(), node.start())
+}
+
+pub proof fn each_species_has_a_number_of_its_own(tree: Tree, node: Node, other: Node) {
+  require tree.has(node), tree.has(other)
+  claim if tree.species_number(node) is some(number) {
+    number < tree.species_count() and (tree.species_number(other) == number) == (other == node)
+  }
+
+  model.node(tree.words, node.start())
+  model.leaf_step(tree.words, node.start())
+  model.leaf_step(tree.words, other.start())
+  model.leaves_grow(tree.words, node.start() + 1, tree.size)
+  model.leaves_grow(tree.words, node.start() + 1, other.start())
+  model.leaves_grow(tree.words, other.start() + 1, node.start())
 }
 
 pub proof fn a_child_is_one_step_below_its_parent(tree: Tree, node: Node, number: Size) {

@@ -33,6 +33,13 @@ inline fn Clade.parent_before(self, number: u32) -> u32 {
   @parent
 }
 
+// Tests both ends with one branch.
+inline fn Clade.covers(self, left: Place, right: Place) -> Bool {
+  claim result == (@start <= left.position() and right.position() < @end)
+
+  ((left.position() - @start) | (Int(@end) - 1 - right.position())) >= 0
+}
+
 pub type LargeClades {
   pub readonly lows: List<u8>,     // For each block, and then a 0.
   pub readonly owners: List<u32>,  // The deepest clade over each block.
@@ -380,7 +387,7 @@ pub inline fn LargeClades.common_ancestor(self, words: [u64], left: Place, right
     listed(self, words, number)
   }
 
-  while ((left.position() - clade.start) | (Int(clade.end) - 1 - right.position())) < 0 {
+  while not clade.covers(left, right) {
     invariant number < @clades.size
       and clade == @clades[number]
       and clade.end == model.end_of(words, clade.start)
