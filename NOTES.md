@@ -3,7 +3,7 @@
 ## Open questions about the spec
 - **Is every leaf a species, and nothing else?** The spec doesn't say. We take it so: a node with children is never counted, and a root with no children is one species.
 - **Is a node its own ancestor?** For `common_ancestor` we take it so: the answer for a node and one of its descendants is that node.
-- **Does "three bits per node" hold for small trees?** The spec asks it of two million species. The index has a fixed part, from a few hundred bytes to a few kilobytes, so a small tree takes more.
+- **Does "three bits per node" hold for small trees?** The spec asks it of two million species, and we keep it from a million nodes up. The index has a fixed part, from a few hundred bytes to a few kilobytes, so a small tree takes more.
 - **Must the range min-max index keep a maximum for every block?** We take it not. A shallow tree's index keeps the lowest depth for each word and block, but the highest only for each large clade, since only `height` reads it. The general index keeps both for each block.
 
 ## Rules that must always hold
@@ -18,4 +18,4 @@
 - `parse` ignores ASCII whitespace, and refuses any other character that isn't a parenthesis. A refusal's position counts parentheses from 0, except for a bad character's, which counts bytes.
 - A builder accepts any steps, and only `finish` refuses an unbalanced walk.
 - `load` refuses bytes after the saved tree, a wrong checksum, and a format version that it doesn't know.
-- `sample` needs at least one species. Each of its forks has two or more branches, and the same seed gives the same tree.
+- `sample` needs from 1 to 2^52 species. Each of its forks has two or more branches, and the same seed gives the same tree.

@@ -65,12 +65,24 @@ These times are for two million species, on one core of a shared 2.4 GHz server 
 bench/workload.stet times a caller's whole job. There a million mixed queries, each from numbers to an answer in numbers, take about 65 ms. They take 85 ms on a chain of four million nodes, and 60 ms on a star.
 
 ## What's proved, and what's tested
-**Proved:** unpacking the bits from a saved form can't panic, whatever the bytes are, and accepts only input that's exactly as long as its header says. That doesn't cover the rest of `load`, which checks the balance and builds the index.
+**Proved,** for every input and for trees of any size and shape:
+- **Every query gives the answer of a plain walk** that reads one parenthesis at a time, whichever index the tree has. That covers the vector code, and the limits that the indexes rest on: a depth fits in a byte, an open is within three words of its number, and a wrapped leaf count is near the true one. The claims are on each call in lifetree.stet, and the walk is core/model.stet.
+- **The queries agree with each other** (laws.stet). For example, a child's parent is the node that it came from, a node's ancestors are the ones that its parents lead to, and a clade's range has just the species below it.
+- **Just the trees are accepted.** `finish` and `parse` succeed exactly when they're given one balanced tree, and `load` when that's in a whole saved form with the right checksum. The tree has the shape that was given, with no stray bits after it. A tree's text or saved form is refused if it's cut short anywhere.
+- **A saved tree always loads, with the same shape.** So does one that's written as text and parsed.
+- **No input makes `parse`, `finish` or `load` panic or hang.** Nor can `save` or `parentheses`, or any query about one of the tree's own nodes or numbers (proved.stet).
+- **`memory_size` is under three bits per node** for every tree of a million nodes or more. That it reports the memory that's really used is only tested.
+
+The proofs take it that memory doesn't run out, and that Stet's own libraries meet their claims.
 
 **Only tested:**
-- Every query agrees with an ordinary tree. That's tried on all trees of up to eight nodes, on random ones, and on chains, stars, combs and other shapes of up to four million nodes, where it's a sample of the nodes. The two indexes are also compared with each other on generated trees.
-- `sample` gives the same tree as a plain generator does.
-- Saving and loading keeps the shape. Unbalanced input is refused, and so is a saved tree that's cut short or has a flipped bit.
-- Two million species take under three bits per node, and a million mixed queries take under five seconds. So do those other shapes (test/full_size.sh). The queries take 0.1 to 0.5 s.
+- That the plain walk means the same as an ordinary tree of linked nodes. Every query is compared with one on all trees of up to eight nodes, on random ones, and on chains, stars, combs, nested stars and other shapes of up to four million nodes, where it's a sample of the nodes. test/huge.sh checks one shape on each side of 2^32 parentheses, where the index changes.
+- Which `Refusal` a bad input gets, and the position that it names.
+- That the checksum notices a flipped bit.
+- That `sample` has the species that were asked for, and gives the same tree as a plain generator does.
+- Speed, and that a shallow tree gets the faster index. On two million species and on each of those shapes, a million mixed queries have to take under five seconds, and so do a million of each query that searches, such as `height` or `child` (test/full_size.sh). The slowest take about a second.
 
-**Checked on every call:** the bits that reach the balance check, from text, a builder or a file, have no stray ones after their end. The indexes and sums that the compiler couldn't prove safe panic instead of reading out of range or wrapping.
+**Checked on every call,** with a panic if it's false:
+- The number that's given to `node`, `species` or `sample` is in range.
+- A `Node` is at an open of the tree that it's given to. One from another tree may be, by chance.
+- What `sample` made up is balanced, and has no stray bits.
