@@ -6,7 +6,6 @@ part of lifetree
 pub proof fn every_tree_is_balanced(tree: Tree) {
   claim model.is_balanced(tree.shape())
 
-  unfold model.holds_tree(tree.words, tree.size)
   model.tree_is_balanced_text(tree.words, tree.size)
 }
 
@@ -33,7 +32,6 @@ pub proof fn text_that_is_cut_short_is_refused(tree: Tree, end: Size) {
   claim if end < text.size { parse(text[..end]) fails _ }
 
   every_tree_is_balanced(tree)
-  if end < text.size { prove parens.without_spaces(text[..end]) == text[..end] }
 }
 
 pub proof fn a_saved_tree_that_is_cut_short_is_refused(tree: Tree, end: Size) {
@@ -68,7 +66,6 @@ pub proof fn each_species_has_a_number_of_its_own(tree: Tree, node: Node, other:
   model.leaf_step(tree.words, node.start())
   model.leaf_step(tree.words, other.start())
   model.leaves_grow(tree.words, node.start() + 1, tree.size)
-  model.leaves_grow(tree.words, node.start() + 1, other.start())
   model.leaves_grow(tree.words, other.start() + 1, node.start())
 }
 
@@ -125,8 +122,6 @@ pub proof fn a_clade_has_just_the_species_below_it(tree: Tree, node: Node, speci
 
   spec leaf = species.start()
   spec after = model.end_of(tree.words, node.start())
-  model.leaf_step(tree.words, leaf)
-  model.leaves_grow(tree.words, node.start(), leaf)
   model.leaves_grow(tree.words, leaf + 1, node.start())
   model.leaves_grow(tree.words, after, leaf)
   model.leaves_grow(tree.words, leaf + 1, after)
@@ -146,12 +141,8 @@ pub proof fn a_height_reaches_the_deepest_node_below(tree: Tree, node: Node, oth
   model.node(tree.words, node.start())
   model.node_peak(tree.words, node.start())
   spec deepest = model.high_spot(tree.words, node.start(), end) - 1
-  model.step(tree.words, deepest)
   model.highest_above(tree.words, node.start(), end, deepest)
-  prove model.contains(tree.words, node.start(), deepest)
-    and model.depth(tree.words, deepest) == furthest
   if tree.is_at_or_below(other, node) {
-    model.step(tree.words, other.start())
     model.highest_above(tree.words, node.start(), end, other.start() + 1)
   }
 }

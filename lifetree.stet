@@ -150,10 +150,7 @@ fn Tree.of(take shape: Parens) -> Tree fails Refusal {
   shape.check_is_tree()
   size = shape.size
   words = shape.into_padded_words()
-  proof {
-    model.tree_is_balanced_text(words, size)
-    unfold model.holds_tree(words, size)
-  }
+  proof model.tree_is_balanced_text(words, size)
 
   proof model.padded_tree(words, size)
   leaves = Leaves(words)
@@ -166,7 +163,6 @@ pub fn Tree.save(self) -> List<u8> {
   claim never panics
   claim terminates
 
-  proof model.in_tree(@words, @size, 0)
   saved.encode(@words, @size)
 }
 
@@ -189,19 +185,14 @@ pub fn Tree.memory_size(self) -> Size {
 pub fn Tree.node_count(self) -> Size {
   claim result == @shape().count_of('(')
 
-  proof {
-    model.in_tree(@words, @size, 0)
-    model.depth_counts_text(@words, @size, @size)
-  }
+  proof model.depth_counts_text(@words, @size, @size)
 
-  prove @shape()[..@size] == @shape()
   @size / 2
 }
 
 pub fn Tree.root(self) -> Node {
   claim @has(result) and result.start() == 0
 
-  proof model.padded_tree(@words, @size)
   Node { place: Place.at(0) }
 }
 
@@ -223,7 +214,6 @@ pub inline fn Tree.node_number(self, node: Node) -> Size {
 pub fn Tree.species_count(self) -> Size {
   claim result == model.leaves(@words, @size)
 
-  proof model.no_leaves_after(@words, @size, 64 * (@words.size - 1))
   @leaves.count
 }
 
@@ -232,9 +222,7 @@ pub inline fn Tree.species(self, number: Size) -> Node {
   require number < @species_count()
   claim model.is_leaf(@words, result.start()) and model.leaves(@words, result.start()) == number
 
-  place = @leaves.nth(@words, number)
-  proof model.leaf_step(@words, place.position())
-  Node { place }
+  Node { place: @leaves.nth(@words, number) }
 }
 
 // Returns none if the node has children.
@@ -298,7 +286,6 @@ pub fn Tree.first_child(self, node: Node) -> Node? {
   proof {
     model.node(@words, node.start())
     model.children_by_depth(@words, node.start(), inside)
-    model.children_by_depth(@words, node.start(), @size)
   }
 
   @opened_at(inside)
@@ -313,7 +300,6 @@ pub inline fn Tree.last_child(self, node: Node) -> Node? {
     model.node(@words, node.start())
     model.child_before(@words, node.start(), close)
     model.children_by_depth(@words, node.start(), close)
-    model.children_by_depth(@words, node.start(), @size)
   }
 
   if is_species { return none }
@@ -324,10 +310,7 @@ pub fn Tree.child_count(self, node: Node) -> Size {
   claim result == @children(node)
 
   start = @start(node)
-  proof {
-    model.node(@words, node.start())
-    model.children_by_depth(@words, node.start(), @size)
-  }
+  proof model.children_by_depth(@words, node.start(), @size)
 
   @index.child_count(@words, start)
 }
@@ -338,10 +321,7 @@ pub fn Tree.child(self, node: Node, number: Size) -> Node? {
   claim @is_child(node, number, result)
 
   found = @index.child(@words, @start(node), number)
-  proof {
-    model.node(@words, node.start())
-    model.children_by_depth(@words, node.start(), found else @size)
-  }
+  proof model.children_by_depth(@words, node.start(), found else @size)
 
   position = try found
   proof model.child_step(@words, node.start(), position)
@@ -397,7 +377,6 @@ inline fn Tree.start(self, node: Node) -> Place {
   claim node.start() + 2 <= model.end_of(@words, node.start()) <= @size
 
   place = node.place
-  proof model.open_in_word(@words, place.word, place.offset)
   if place.word >= @words.size or (@words[place.word] >> place.offset) & 1 == 0 {
     panic("this node is from another tree")
   }
@@ -423,6 +402,5 @@ inline fn Tree.closed_at(self, position: Size) -> Node? {
   proved require position < @size
 
   if parens.is_open_at(@words, position) { return none }
-  proof model.padded_tree(@words, @size)
   Node { place: @index.enclosing(@words, Place.at(position)) }
 }

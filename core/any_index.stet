@@ -30,6 +30,8 @@ pub fn AnyIndex.of(words: [u64], size: Size, leaves: Leaves) -> AnyIndex {
   claim result.describes(words)
   claim is_compact(words, size, leaves, result)
 
+  // The leaf counts grow with the species, but there are no more of those than nodes. So the
+  // general index always fits beside them.
   proof {
     model.leaves_are_opens(words, size)
     model.opens_and_depth(words, size)

@@ -39,6 +39,8 @@ pub simd fn ByteDepths.of(words: [u64], size: Size) -> ByteDepths? {
   var depth = 0
   for number, bits in used {
     invariant depth == model.depth(words, 64 * number)
+
+    // No word starts so deep that a depth inside it could overflow a byte.
     invariant every at in 0..max_lag + number {
       starts[at] == model.depth(words, 64 * (at - max_lag)) and starts[at] <= max_start_depth
     }
@@ -67,10 +69,7 @@ pub simd fn ByteDepths.of(words: [u64], size: Size) -> ByteDepths? {
   }
 
   depths = ByteDepths { starts, lows }
-  proof {
-    model.padded_tree(words, size)
-    unfold depths.describes(words)
-  }
+  proof model.padded_tree(words, size)
 
   depths
 }
@@ -82,7 +81,6 @@ pub inline fn ByteDepths.at(self, words: [u64], place: Place) -> u8 {
   claim result == model.depth(words, place.position()) and result < 255
 
   proof {
-    start_at(self, words, place.word)
     fits_a_byte(self, words, place.position())
     model.depth_in_word(words, place.word, place.offset)
   }
@@ -156,7 +154,6 @@ pub inline fn ByteDepths.next_at_most(self, words: [u64], start: Place, limit: u
 
   while later == 0 {
     invariant start.word < first <= size / 64 and model.lowest(words, from, 64 * first) > limit
-    invariant marks_words(words, size, first, later, limit)
     decreases size / 64 - first
 
     proof {
@@ -203,7 +200,6 @@ pub inline fn ByteDepths.recent_at_most(self, words: [u64], start: Place, limit:
   }
 
   proof {
-    model.lowest_below(words, 0, last + 1, 0)
     last_in_window(words, size, start.word, earlier, limit)
     model.lowest_join(words, 64 * (start.word - earlier.leading_zeros()), 64 * start.word, last + 1)
   }
@@ -240,19 +236,10 @@ pub inline fn ByteDepths.lowest(self, words: [u64], after: Place, last: Place) -
 
   spec in_first = lows
   for lane in 0..64 {
-    invariant every at in 0..64 {
-      lows[at] == lowered(in_first[at], last_row[at], at < lane and word.is_set(last_mask, at))
-    }
-
     lower(edit lows[lane], last_row[lane], (last_mask >> lane) & 1 == 1)
   }
 
-  spec in_ends = lows
   for lane in 0..64 {
-    invariant every at in 0..64 {
-      lows[at] == lowered(in_ends[at], first_window[at], at < lane and at + 1 < apart)
-    }
-
     lower(edit lows[lane], first_window[lane], u8(lane + 1) < apart)
   }
 
@@ -267,7 +254,6 @@ pub inline fn ByteDepths.lowest(self, words: [u64], after: Place, last: Place) -
 
   prove every lane in 0..64 { lows[lane] == lane_low(words, after, last, lane) } by {
     prove in_first[lane] == lowered(255, first_row[lane], word.is_set(first_mask, lane))
-    unfold lane_low(words, after, last, lane)
   }
 
   proof lanes_cover_range(self, words, after, last, lows)
@@ -306,7 +292,6 @@ pub simd fn ByteDepths.highest(self, words: [u64], after: Place, last: Place) ->
     invariant every lane in 0..64 { highs[lane] <= top }
     invariant number <= spot / 64 < last.word or highs[spot % 64] >= top
 
-    prove every lane in 0..64 { word.is_set(u64.max_value(), lane) }
     raise(edit highs, @row(words, number), u64.max_value())
   }
 
@@ -349,8 +334,6 @@ pub inline fn ByteDepths.skip_at_most(
     proof {
       word.next_bit(low_words & in_range, done)
       none_in_clear_lanes(words, size, first, last + 1, low_words, limit, done, lane)
-      word.and_bit(low_words, in_range, lane)
-      word.bit_between(0, last / 64 - first / 64, lane)
     }
 
     spec done = lane + 1
@@ -375,10 +358,7 @@ pub inline fn ByteDepths.skip_at_most(
     left -= offsets.count_ones()
   }
 
-  proof {
-    word.next_bit(low_words & in_range, done)
-    none_in_clear_lanes(words, size, first, last + 1, low_words, limit, done, 64)
-  }
+  proof none_in_clear_lanes(words, size, first, last + 1, low_words, limit, done, 64)
 
   none
 }
@@ -403,18 +383,13 @@ inline fn ByteDepths.offsets_between(
   var offsets = @offsets_at_most(words, number, limit)
   spec all = offsets
   if number == first / 64 { offsets &= word.bits_between(first % 64, 63) }
-  spec from_first = offsets
   if number == last / 64 { offsets &= word.bits_between(0, last % 64) }
   prove every offset in 0..64 {
     word.is_set(offsets, offset) == (word.is_set(all, offset) and from <= offset <= to)
   } by {
-    word.and_bit(all, word.bits_between(first % 64, 63), offset)
-    word.and_bit(from_first, word.bits_between(0, last % 64), offset)
     word.bit_between(first % 64, 63, offset)
-    word.bit_between(0, last % 64, offset)
   }
 
-  proof marks_in_tree(words, model.size_of(words), number, all, limit, from, to, offsets)
   offsets
 }
 
@@ -428,18 +403,6 @@ inline fn end_masks(after: Place, last: Place) -> (u64, u64) {
 
   to_last = ~word.bits_after(last.offset)
   apart = if after.word == last.word { 0 } else { u64.max_value() }
-  prove every lane in 0..64 {
-    word.is_set(word.bits_after(after.offset) & (to_last | apart), lane)
-        == is_between(after, last, 64 * after.word + lane)
-      and word.is_set(to_last & apart, lane) == (after.word < last.word and lane <= last.offset)
-  } by {
-    word.and_bit(word.bits_after(after.offset), to_last | apart, lane)
-    word.or_bit(to_last, apart, lane)
-    word.and_bit(to_last, apart, lane)
-    word.flipped_bit(word.bits_after(last.offset), lane)
-    word.bit_after(last.offset, lane)
-    word.bit_after(after.offset, lane)
-  }
 
   (word.bits_after(after.offset) & (to_last | apart), to_last & apart)
 }
@@ -478,7 +441,6 @@ inline fn ByteDepths.row(self, words: [u64], number: Int) -> [u8; 64] {
     64 * number + offset > size or result[offset] == model.depth(words, 64 * number + offset)
   }
 
-  proof start_at(self, words, number)
   relative = word.depths(words[number])
   start = @starts[max_lag + number]
   var row = [u8(0); 64]
@@ -495,9 +457,7 @@ inline fn ByteDepths.row(self, words: [u64], number: Int) -> [u8; 64] {
 
 inline fn ByteDepths.offsets_at_most(self, words: [u64], number: Int, limit: u8) -> u64 {
   proved require @describes(words) and 0 <= number <= model.size_of(words) / 64
-  claim marks(words, model.size_of(words), number, result, limit, 0) by {
-    unfold marks(words, model.size_of(words), number, result, limit, 0)
-  }
+  claim marks(words, model.size_of(words), number, result, limit, 0)
 
   row = @row(words, number)
   masks.bitmask_x64(offset => row[offset] <= limit)
@@ -512,7 +472,6 @@ inline fn ByteDepths.window(self, words: [u64], first: Int) -> [u8] {
   claim result.size == 64
     and every lane in 0..64 { result[lane] == word_low(words, size, first + lane) }
 
-  proof unfold @describes(words)
   @lows[window_words + first..2 * window_words + first]
 }
 
@@ -520,9 +479,7 @@ inline fn ByteDepths.words_at_most(self, words: [u64], first: Int, limit: u8) ->
   spec size = model.size_of(words)
 
   proved require @describes(words) and -window_words <= first <= size / 64 + 1
-  claim marks_words(words, size, first, result, limit) by {
-    unfold marks_words(words, size, first, result, limit)
-  }
+  claim marks_words(words, size, first, result, limit)
 
   window = @window(words, first)
   masks.bitmask_x64(lane => window[lane] <= limit)

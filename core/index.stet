@@ -78,7 +78,6 @@ inline fn Summary.of_word(words: [u64], number: Size, bits: u64, depth: Int) -> 
   proof {
     model.lowest_in_word(words, number, 0, 63)
     model.highest_in_word(words, number, 0, 63)
-    model.lowest_is_near(words, 64 * number, 64 * number + 64)
     model.relative_marks(words, number, lowest_offsets, depth + low)
     model.count_marks(words, number, lowest_offsets, depth + low, 0, 63)
   }
@@ -111,9 +110,6 @@ pub simd fn Index.new(words: [u64], size: Size) -> Index {
   var summaries = List.filled(group_count, Summary {}), depth = 0
   for number in 0..group_count {
     invariant depth == model.depth(words, number * group_bits)
-    invariant every done in 0..number * fanout { blocks[done].is_of(words, done) }
-    invariant every done in 0..number { groups[done].is_of(words, done) }
-    invariant every done in 0..number { summaries[done].is_of_span(words, 2, done) }
 
     spec first = number * group_bits
     var group = Group { depth }, whole = Summary {}
@@ -137,16 +133,12 @@ pub simd fn Index.new(words: [u64], size: Size) -> Index {
       whole.include(summary)
     }
 
-    prove group.is_of(words, number) by { unfold group.is_of(words, number) }
-    prove whole.is_of_span(words, 2, number) by { unfold whole.is_of_span(words, 2, number) }
     (groups[number], summaries[number]) = (group, whole)
   }
 
   upper_levels = upper_levels_over(words, summaries)
   open_samples = sample_opens(words, groups, size / 2)
-  index = Index { size, blocks, groups, upper_levels, open_samples }
-  proof unfold index.describes(words)
-  index
+  Index { size, blocks, groups, upper_levels, open_samples }
 }
 
 fn sample_opens(words: [u64], groups: [Group], opens: Size) -> List<Size> {
@@ -158,12 +150,9 @@ fn sample_opens(words: [u64], groups: [Group], opens: Size) -> List<Size> {
   proof groups_count_opens(words, groups)
   var samples = List<Size>.filled(opens / group_bits + 2, 0)
   for sample in 0..samples.size {
-    invariant every done in 0..sample { is_group_of(words, done * group_bits, samples[done]) }
-
     limit = 2 * sample * group_bits
     group =
       search.last_where(groups, (at, each_group) => at * group_bits + each_group.depth <= limit)
-    prove is_group_of(words, sample * group_bits, group)
     samples[sample] = group
   }
 
@@ -203,7 +192,6 @@ inline fn Block.fill(edit self, words: [u64], number: Size, edit depth: Int) -> 
     depth += word.depth_after(bits)
   }
 
-  proof unfold @is_of(words, number)
   whole
 }
 
@@ -237,23 +225,16 @@ fn UpperRow.over(words: [u64], spans: [Summary], level: Size, row: Size) -> (Upp
 
     span = row * fanout + lane
     summary = if span < spans.size { spans[span] } else { Summary {} }
-    prove summary.is_of(words, edge(words, level, span), edge(words, level, span + 1)) by {
-      unfold summary.is_of_span(words, level, span)
-    }
+    prove summary.is_of(words, edge(words, level, span), edge(words, level, span + 1))
 
     proof summaries_join(words, first, edge(words, level, span), edge(words, level, span + 1))
-    prove 0 <= first <= edge(words, level, span) <= edge(words, level, span + 1)
     upper.lows[lane] = summary.low
     upper.low_counts[lane] = summary.low_count
     upper.highs[lane] = summary.high
     whole.include(summary)
   }
 
-  proof {
-    row_is_a_span(level, row)
-    unfold upper.is_of(words, level, row)
-    unfold whole.is_of_span(words, level + 1, row)
-  }
+  proof row_is_a_span(level, row)
 
   (upper, whole)
 }
@@ -269,7 +250,6 @@ fn upper_levels_over(words: [u64], take group_summaries: List<Summary>) -> List<
   var levels = List<List<UpperRow>>(), spans = group_summaries
   loop {
     invariant is_span_count(words, levels.size + 2, spans.size)
-    invariant every span, summary in spans { summary.is_of_span(words, levels.size + 2, span) }
     invariant every number, rows in levels { is_level(words, number + 2, rows) }
     invariant levels.sum(rows => 24 + 3 * 8 * fanout * rows.size) + 64 * spans.size
       <= 64 * group_count
@@ -285,12 +265,8 @@ fn upper_levels_over(words: [u64], take group_summaries: List<Summary>) -> List<
       (rows[row], row_summaries[row]) = UpperRow.over(words, spans, level, row)
     }
 
-    proof {
-      row_is_a_span(level, rows.size - 1)
-      unfold is_level(words, level, rows)
-    }
+    proof row_is_a_span(level, rows.size - 1)
 
-    prove is_level(words, level, rows)
     levels.push(rows)
     if row_summaries.size <= 1 { return levels }
     spans = row_summaries
@@ -307,7 +283,6 @@ pub fn Index.memory_size(self) -> Size {
   for level, rows in @upper_levels {
     invariant upper_bytes == @upper_levels[..level].sum(done => 24 + 3 * 8 * fanout * done.size)
 
-    prove @upper_levels[..level + 1].sum(done => 24 + 3 * 8 * fanout * done.size) <= 1 << 50
     upper_bytes += 24 + 3 * 8 * fanout * rows.size
   }
 
@@ -338,7 +313,6 @@ inline fn Index.block_depth(self, words: [u64], number: Size) -> Int {
   proved require @describes(words) and number < @blocks.size
   claim result == model.depth(words, number * block_bits)
 
-  proof block_in_group(self, words, number / fanout, number % fanout)
   group = @groups[number / fanout]
   group.depth + group.depths[number % fanout]
 }
@@ -454,7 +428,6 @@ pub simd fn Index.next_at_most(self, words: [u64], start: Size, limit: Size) -> 
   proof {
     model.in_tree(words, @size, @size)
     word.shifted_down(offsets, start % 64)
-    model.marks_between(words, start / 64, offsets, limit, start % 64, 63)
     model.first_mark(
       words,
       start / 64,
@@ -498,7 +471,6 @@ pub simd fn Index.previous_at_most(self, words: [u64], start: Size, limit: Size)
   nearby = offsets <<% (63 - start % 64)
   proof {
     word.shifted_up(offsets, start % 64)
-    model.marks_between(words, start / 64, offsets, limit, 0, start % 64)
     model.last_mark(
       words,
       start / 64,
@@ -561,7 +533,6 @@ inline fn Index.find_word(self, words: [u64], from: Size, limit: Size, side: Sid
   if lanes != 0 { return block * fanout + side.nearest(lanes) }
 
   var group: Size = block / fanout
-  proof top_row(self, words)
   low_blocks = @lanes_at_most(words, 1, group, limit)
   lanes = low_blocks & side.beside(block % fanout)
   proof climb(words, goal, 1, block, low_blocks)
@@ -592,6 +563,7 @@ inline fn Index.find_group(
 
   var level: Size = 0, span: Size = group
   loop {
+    // The search has ruled out the rest of the span that it climbs from.
     invariant level <= @upper_levels.size and goal.has_passed(words, level + 2, span)
     decreases @upper_levels.size - level
 
@@ -641,7 +613,6 @@ inline fn Index.lanes_at_most(self, words: [u64], level: Size, row: Size, limit:
     relative_limit = narrow_limit(limit - @block_depth(words, row))
     masks.bitmask_x16(lane => block.low(lane) <= relative_limit)
   } else {
-    proof block_in_group(self, words, row, 0)
     group = @groups[row]
     relative_limit = narrow_limit(limit - group.depth)
     masks.bitmask_x16(lane => group.lows[lane] <= relative_limit)
@@ -655,7 +626,6 @@ inline fn Index.lanes_at_most(self, words: [u64], level: Size, row: Size, limit:
     if lane < fanout and level == 1 { block_in_group(self, words, row, lane) }
   }
 
-  proof unfold marks_spans(words, level, row, lanes, limit)
   lanes
 }
 
@@ -670,17 +640,13 @@ inline fn Index.upper_lanes_at_most(
   proved require @describes(words) and @has_row(words, level + 2, row)
   claim marks_spans(words, level + 2, row, result, limit)
 
-  proof span_in_row(self, words, level + 2, row, 0)
   upper = @upper_levels[level][row]
   lanes: u64 = masks.bitmask_x16(lane => upper.lows[lane] <= limit)
   prove every lane in 0..64 {
     word.is_set(lanes, lane)
       == (lane < fanout and span_low(words, level + 2, row * fanout + lane) <= limit)
-  } by {
-    if lane < fanout { span_in_row(self, words, level + 2, row, lane) }
   }
 
-  proof unfold marks_spans(words, level + 2, row, lanes, limit)
   lanes
 }
 

@@ -7,7 +7,6 @@ pub simd fn Index.end(self, words: [u64], start: Size) -> Size {
   proved require @describes(words) and model.is_open(words, start)
   claim result == model.end_of(words, start)
 
-  proof model.node(words, start)
   if not parens.is_open_at(words, start + 1) { return start + 2 }
   end = @next_at_most(words, start + 1, @depth(words, start))
   proof model.end_is(words, start, end)
@@ -20,11 +19,6 @@ pub simd fn Index.enclosing(self, words: [u64], position: Size) -> Size {
   claim result == model.enclosing(words, position)
 
   spec level = model.depth(words, position) - 1
-  proof {
-    model.in_tree(words, @size, position)
-    model.step(words, position - 1)
-    model.lowest_of_one(words, position)
-  }
 
   start = if parens.is_open_at(words, position - 1) {
     position - 1
@@ -57,10 +51,7 @@ pub simd fn Index.clade_size(self, words: [u64], leaves: Leaves, start: Size) ->
   proved require @describes(words) and leaves.describes(words) and model.is_open(words, start)
   claim result == model.clade_size(words, start)
 
-  proof {
-    model.node(words, start)
-    model.leaves_grow(words, start, model.end_of(words, start))
-  }
+  proof model.node(words, start)
 
   leaves.before(words, word.Place.at(@end(words, start)))
     - leaves.before(words, word.Place.at(start))
@@ -82,7 +73,6 @@ pub simd fn Index.child_count(self, words: [u64], start: Size) -> Size {
   proved require @describes(words) and model.is_open(words, start)
   claim result == model.child_count(words, start)
 
-  proof model.between_children(words, start)
   @count_at(words, start + 1, @end(words, start) - 1, @depth(words, start) + 1)
 }
 
@@ -90,6 +80,5 @@ pub simd fn Index.child(self, words: [u64], start: Size, number: Size) -> Size? 
   proved require @describes(words) and model.is_open(words, start)
   claim model.is_nth_child(words, start, number, result)
 
-  proof model.between_children(words, start)
   @nth_at(words, start + 1, @end(words, start) - 1, @depth(words, start) + 1, number)
 }

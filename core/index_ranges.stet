@@ -26,16 +26,12 @@ inline fn first_piece(start: Size, end: Size) -> (Piece, word.Distance) {
   // Use the highest level that has a span which starts here and fits in the range.
   largest = min(start.trailing_zeros(), last_set_bit(u64(end - start)))
   level = (largest - 6) / fanout_log
-  proof {
-    largest_span(start, end - start, level)
-    run_fits(start, end - start, level, 1)
-  }
+  proof run_fits(start, end - start, level, 1)
 
   span_log = 6 + level * fanout_log
   span = start >> span_log
   first = span % fanout
   last = min(first + ((end - start) >> span_log), fanout) - 1
-  proof run_fits(start, end - start, level, last - first + 1)
   (:spans(Run { level, row: span / fanout, first, last }), (last - first + 1) << span_log)
 }
 
@@ -51,8 +47,8 @@ pub simd fn Index.lowest(self, words: [u64], start: Size, end: Size) -> Int {
 
   var low = Int.max_value(), done = start
   while done < end {
-    invariant start <= done <= end
-    invariant low == model.lowest(words, start, done)
+    // The answer is right for the pieces so far.
+    invariant start <= done <= end and low == model.lowest(words, start, done)
     decreases end - done
 
     (piece, length) = first_piece(done, end)
@@ -132,7 +128,6 @@ inline fn Run.narrow_minimum(self, value_in: fn(Lane) -> i16) -> i16 {
 
   var low = i16.max_value()
   for lane in 0..fanout {
-    invariant every done in @first..min(lane, @last + 1) { low <= value_in(done) }
     invariant if lane <= @first or @first > @last {
       low == i16.max_value()
     } else {
@@ -154,8 +149,8 @@ pub simd fn Index.highest(self, words: [u64], start: Size, end: Size) -> Int {
 
   var high = Int.min_value(), done = start
   while done < end {
-    invariant start <= done <= end
-    invariant high == model.highest(words, start, done)
+    // The answer is right for the pieces so far.
+    invariant start <= done <= end and high == model.highest(words, start, done)
     decreases end - done
 
     (piece, length) = first_piece(done, end)
@@ -212,8 +207,8 @@ pub simd fn Index.count_at(self, words: [u64], start: Size, end: Size, depth: Si
 
   var count = 0, done = start
   while done < end {
-    invariant start <= done <= end
-    invariant count == model.low_count(words, start, done, depth)
+    // The answer is right for the pieces so far.
+    invariant start <= done <= end and count == model.low_count(words, start, done, depth)
     decreases end - done
 
     (piece, length) = first_piece(done, end)
@@ -240,10 +235,7 @@ inline fn Index.offsets_in_part(self, words: [u64], part: WordPart, limit: Size)
   claim result.count_ones() == model.low_count(words, part.start(), part.end(), limit)
 
   offsets = @offsets_at_most(words, part.number, limit)
-  proof {
-    model.marks_between(words, part.number, offsets, limit, part.first, part.last)
-    model.count_marks(words, part.number, offsets & part.mask(), limit, part.first, part.last)
-  }
+  proof model.count_marks(words, part.number, offsets & part.mask(), limit, part.first, part.last)
 
   offsets & part.mask()
 }
@@ -298,20 +290,14 @@ pub simd fn Index.nth_at(
     decreases end - done
 
     (piece, length) = first_piece(done, end)
-    proof {
-      model.lowest_within(words, start, end, done, done + length)
-      model.low_count_join(words, start, done, done + length, depth)
-    }
+    proof model.lowest_within(words, start, end, done, done + length)
 
     found = match piece {
       :bits(part) => @skip_in_word(words, part, depth, edit left)
       :spans(run) => @skip_in_run(words, run, depth, edit left)
     }
 
-    if found is some(position) {
-      proof model.low_count_join(words, start, done, position, depth)
-      return position
-    }
+    if found is some(position) { return position }
 
     done += length
   }
@@ -421,7 +407,6 @@ inline fn Index.low_count(self, words: [u64], run: Run, lane: Lane, low: Size) -
 
   proof {
     run_has_row(self, words, run)
-    if run.level == 1 { block_in_group(self, words, run.row, lane) }
     if run.level >= 2 { span_in_row(self, words, run.level, run.row, lane) }
   }
 

@@ -81,10 +81,6 @@ pub simd fn LargeClades.of(
   var walk = Walk {}, owners = List.filled(lows.size, no_clade)
   walk.clades.reserve_exact(count)
   walk.heights.reserve_exact(count)
-  prove walk.is_sound(words) by {
-    unfold walk.is_sound(words)
-    unfold is_in_preorder(walk.clades)
-  }
 
   for block in 1..block_count {
     invariant walk.is_past(words, block - 1) and are_owners(words, walk.clades, owners, block)
@@ -98,13 +94,6 @@ pub simd fn LargeClades.of(
     owners[block] = walk.current
   }
 
-  prove every number in 0..walk.clades.size {
-    is_linked(words, walk.clades, number)
-      and is_finished(words, walk.clades[number], walk.heights[number])
-  } by {
-    earlier_clade(walk, words, number)
-  }
-
   group_count = u32(block_count / group_blocks + 1)
   ancestors = ancestor_table(owners, group_count)
   large = LargeClades {
@@ -116,7 +105,6 @@ pub simd fn LargeClades.of(
     ancestors,
   }
 
-  proof unfold large.describes(words)
   large
 }
 
@@ -146,23 +134,16 @@ inline fn Walk.leave_clades(
   proved require low == block_low(words, block) < low_before == block_low(words, block - 1)
   claim @is_past(words, block) and keeps_starts(old @clades, @clades)
 
-  proof {
-    in_block(words, block - 1, first - 1, low_before - 1)
-    byte_depths.fits_a_byte(depths, words, first - 1)
-  }
+  proof in_block(words, block - 1, first - 1, low_before - 1)
 
   edge = Place.at(block * block_bits - 1)
   for depth in reverse Int(low)..Int(low_before) {
-    invariant @is_sound(words) and keeps_starts(old @clades, @clades)
     invariant is_deepest(words, @clades, @current, first - 1, depth)
     invariant @place.position() < first + block_bits
       and model.depth(words, @place.position()) <= depth
 
     end = depths.next_at_most(words, edge, u8(depth))
-    proof {
-      ends_in_block(words, block, depth, end.position())
-      current_clade(self, words)
-    }
+    proof ends_in_block(words, block, depth, end.position())
 
     @leave(words, depths, leaves, end, u8(depth))
   }
@@ -194,10 +175,8 @@ inline fn Walk.enter_clades(
 
   edge = Place.at(block * block_bits - 1)
   for depth in Int(low_before)..Int(low) {
-    invariant @is_sound(words) and keeps_starts(old @clades, @clades)
     invariant is_deepest(words, @clades, @current, first, depth)
     invariant depth == low_before or @current == @clades.size - 1
-    invariant @place.position() < first and model.depth(words, @place.position()) <= depth
 
     proof starts_before_block(words, block, depth, @place.position())
     start = depths.recent_at_most(words, edge, u8(depth)) else never
@@ -214,14 +193,8 @@ fn Walk.enter(edit self, words: [u64], depths: ByteDepths, start: Place) {
   claim @is_sound(words) and keeps_starts(old @clades, @clades) and @place == start
   claim @current == @clades.size - 1 and @clades[@current].start == start.position()
 
-  proof {
-    model.node(words, start.position())
-    unfold @is_sound(words)
-  }
-
   highest = depths.highest(words, @place, start)
   if @current != no_clade { @heights[@current] = max(@heights[@current], highest) }
-  proof if @clades.size > 0 { prove @has_clade(words, @clades.size - 1) }
   @clades.push(Clade { start: u32(start.position()), end: 0, parent: @current, species: 0 })
   @heights.push(0)
   (@place, @current) = (start, u32(@clades.size - 1))
@@ -237,7 +210,6 @@ fn Walk.leave(edit self, words: [u64], depths: ByteDepths, leaves: Leaves, end: 
 
   spec start = @clades[@current].start
   proof {
-    current_clade(self, words)
     model.node(words, start)
     model.node_peak(words, start)
     model.highest_join(words, start + 1, @place.position() + 1, end.position() + 1)
@@ -262,38 +234,22 @@ fn ancestor_table(owners: [u32], group_count: u32) -> List<u32> {
   claim is_ancestor_table(owners, group_count, result)
 
   rows = u64(group_count).bit_width() + 1
-  prove 2 <= rows <= 21 by bits
   var table = List.filled(rows * group_count, no_clade)
   for group in 0..Int(group_count) - 1 {
-    invariant every at, entry in table { is_entry(owners, group_count, at, entry) }
-
     entry = owners.chunk(group, group_blocks).min() else no_clade
-    proof table_entry(owners, group_count, rows, 1, group, entry)
-    prove is_entry(owners, group_count, group_count + group, entry)
     table[group_count + group] = entry
   }
 
   for row in 2..rows {
-    invariant every at, entry in table { is_entry(owners, group_count, at, entry) }
-
     (below, half) = ((row - 1) * group_count, 1 << (row - 2))
     for group in 0..group_count - half {
-      invariant every at, entry in table { is_entry(owners, group_count, at, entry) }
-
-      proof {
-        table_entry(owners, group_count, rows, row - 1, group, 0)
-        table_entry(owners, group_count, rows, row - 1, group + half, 0)
-      }
-
       (early, late) = (table[below + group], table[below + group + half])
       proof {
         table_entry(owners, group_count, rows, row - 1, group, early)
         table_entry(owners, group_count, rows, row - 1, group + half, late)
         table_entry(owners, group_count, rows, row, group, min(early, late))
-        prove row_groups(row - 1) == half and row_groups(row) == 2 * half
       }
 
-      prove is_entry(owners, group_count, row * group_count + group, min(early, late))
       table[row * group_count + group] = min(early, late)
     }
   }
@@ -321,11 +277,7 @@ pub inline fn LargeClades.find(self, words: [u64], start: Place, depth: u8) -> I
   }
 
   next = block_of(start) + 1
-  proof {
-    model.node(words, position)
-    low_of_block(self, words, next)
-    ends_soon(words, position)
-  }
+  proof ends_soon(words, position)
 
   if depth >= @lows[next] { return none }
 
@@ -334,7 +286,6 @@ pub inline fn LargeClades.find(self, words: [u64], start: Place, depth: u8) -> I
   proof {
     in_block(words, next - 1, position, 0)
     numbered_in_turn(self, words, next, depth)
-    listed(self, words, number)
   }
 
   if @clades[number].start == start.position() { number } else { none }
@@ -357,15 +308,11 @@ pub inline fn LargeClades.over(self, words: [u64], block: Int, depth: u8) -> Cla
   for level in reverse Int(depth) + 1..Int(@lows[block]) {
     invariant number < @clades.size and @clades[number].start == start_over(words, block, level - 1)
 
-    proof {
-      listed(self, words, number)
-      model.ancestor(words, first, level)
-    }
+    proof model.ancestor(words, first, level)
 
     number = @clades[number].parent
   }
 
-  proof listed(self, words, number)
   @clades[number]
 }
 
@@ -394,20 +341,14 @@ pub inline fn LargeClades.common_ancestor(self, words: [u64], left: Place, right
     invariant meeting <= clade.start < model.end_of(words, meeting)
     decreases number
 
-    proof {
-      listed(self, words, number)
-      model.inside(words, meeting, clade.start)
-    }
+    proof model.inside(words, meeting, clade.start)
 
     number = clade.parent_before(number)
     clade = @clades[number]
     proof listed(self, words, number)
   }
 
-  proof {
-    listed(self, words, number)
-    model.meeting_is_innermost(words, from, to, clade.start)
-  }
+  proof model.meeting_is_innermost(words, from, to, clade.start)
 
   Place.at(clade.start)
 }
@@ -422,12 +363,10 @@ inline fn LargeClades.owner_between(self, words: [u64], left: Place, right: Plac
   proved require block_of(right) - block_of(left) >= 2
   claim result < @clades.size and meeting <= @clades[result].start < model.end_of(words, meeting)
 
-  proof model.node(words, to)
   end_group = block_of(right) / group_blocks
   first_group = min(block_of(left) / group_blocks + 1, end_group)
   row = u64(end_group - first_group).bit_width()
   proof {
-    row_for_groups(end_group - first_group, @group_count)
     has_table(self, words, row, first_group)
     has_table(self, words, row, end_group - row_groups(row))
   }

@@ -41,7 +41,6 @@ pub simd fn Leaves.new(words: [u64]) -> Leaves {
   for pair in 0..pair_count {
     invariant count == model.leaves(words, 128 * pair)
     invariant has_pair_counts(words, before_pair, pair)
-    invariant has_stretch_counts(words, before_stretch, (pair + stretch_pairs - 1) / stretch_pairs)
     invariant 0 <= last_pair
       and (count == 0 or (last_pair < pair and model.leaves(words, 128 * last_pair + 128) == count))
     invariant samples.size == (count + sample_spacing - 1) / sample_spacing
@@ -64,8 +63,6 @@ pub simd fn Leaves.new(words: [u64]) -> Leaves {
   before_pair[pair_count..].fill(u16.wrap(count))
   prove every pair in 0..before_pair.size {
     before_pair[pair] == model.leaves(words, 128 * pair) % 65_536
-  } by {
-    all_counted(words, 128 * pair)
   }
 
   // One more sample says where the next would be, if the leaves went on at the same rate.
@@ -88,9 +85,7 @@ pub simd fn Leaves.new(words: [u64]) -> Leaves {
   }
 
   samples.shrink_to_fit()
-  leaves = Leaves { count, before_pair, before_stretch, samples }
-  proof unfold leaves.describes(words)
-  leaves
+  Leaves { count, before_pair, before_stretch, samples }
 }
 
 // Returns the bytes that the counts have on the heap.
@@ -102,7 +97,6 @@ pub inline fn Leaves.before(self, words: [u64], place: Place) -> Size {
   proved require @describes(words) and place.word < words.size - 1
   claim result == model.leaves(words, place.position())
 
-  proof unfold @describes(words)
   proof model.leaves_grow(
     words,
     128 * stretch_pairs * (place.word / 2 / stretch_pairs),
@@ -187,7 +181,6 @@ simd fn Leaves.search_for(self, words: [u64], number: Size) -> Place {
   proof samples_around(self, words, number)
   guess = @guess(words, number)
   first = max(guess / 128 - window_pairs / 2, 0)
-  proof pair_count_at(self, words, first)
   window = @before_pair[first..first + window_pairs]
   passed = masks.bitmask_x32(lane => is_at_most(window[lane], number))
   prove every lane in 0..64 {
@@ -257,7 +250,6 @@ inline fn leaves_in(words: [u64], number: Size) -> u64 {
   (next, bits) = (words[number + 1], words[number])
   leaves = bits & ~((bits >> 1) | (next <<% 63))
   proof {
-    leaf_mask(words, number, next)
     leaves_in_word(words, number, leaves, 64)
     word.whole_count(leaves)
   }

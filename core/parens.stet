@@ -25,7 +25,6 @@ pub fn Parens.of_words(take words: List<u64>, size: Size) -> Parens? {
   claim (result is not none) == model.ends_at(words, size)
   claim if result is some(shape) { shape.words == words and shape.size == size }
 
-  proof last_word_decides(words, size)
   if size % 64 != 0 and words[size / 64] >> (size % 64) != 0 { return none }
   Parens { words, size }
 }
@@ -38,7 +37,6 @@ pub simd fn Parens.parse(text: [u8]) -> Parens fails Refusal {
   var writer = Writer.new()
   writer.words.reserve_exact(padded_word_count(text.size))
   for chunk in 0..text.size / 64 {
-    invariant every at in 0..64 * chunk { is_allowed(text[at]) }
     invariant writer.text() == without_spaces(text[..64 * chunk])
 
     bytes = text[64 * chunk..64 * chunk + 64]
@@ -48,12 +46,10 @@ pub simd fn Parens.parse(text: [u8]) -> Parens fails Refusal {
       prove every at in 64 * chunk..64 * chunk + 64 {
         text[at] == model.text([opens], 64)[at - 64 * chunk]
       } by {
-        word.flipped_bit(closes, at - 64 * chunk)
         model.open_in_word([opens], 0, at - 64 * chunk)
       }
 
       proof run_of_parentheses(text, 64 * chunk, 64 * chunk + 64)
-      prove model.text([opens], 64) == text[64 * chunk..64 * chunk + 64]
       writer.push_word(opens)
     } else {
       writer.push_text(text, 64 * chunk, 64 * chunk + 64)
@@ -79,17 +75,10 @@ pub simd fn text_of(words: [u64], size: Size) -> Text {
       row[offset] = if (bits >> offset) & 1 == 1 { '(' } else { ')' }
     }
 
-    prove every offset in 0..64 {
-      row[offset] == model.text(words, 64 * number + 64)[64 * number + offset]
-    } by {
-      model.open_in_word(words, number, offset)
-    }
-
     bytes.extend(row)
   }
 
   bytes.truncate(size)
-  prove every byte in bytes { byte < 128 }
   bytes.into_text() else never
 }
 
@@ -118,7 +107,6 @@ pub inline fn Writer.push(edit self, is_open: Bool) {
   @partial_size = (@partial_size + 1) % 64
   if @partial_size == 0 { @words.push(replace(edit @partial, 0)) }
   proof appended((old self).all_words(), (old self).size(), @all_words(), u64(is_open), 1)
-  proof model.open_in_word([u64(is_open)], 0, 0)
 }
 
 // Adds 64 parentheses.
@@ -137,9 +125,6 @@ inline fn Writer.push_text(edit self, text: [u8], start: Size, end: Size) fails 
   claim if succeeds { @text() == without_spaces(text[..end]) }
 
   for offset in start..end {
-    invariant @text() == without_spaces(text[..offset])
-
-    proof one_more_byte(text, offset)
     if text[offset] is '(' | ')' {
       @push(text[offset] == '(')
     } else if not text[offset].is_space() {
@@ -151,15 +136,10 @@ inline fn Writer.push_text(edit self, text: [u8], start: Size, end: Size) fails 
 pub fn Writer.finish(take self) -> Parens {
   claim result.text() == @text()
 
-  spec written = @all_words()
   Writer { words, partial, partial_size } = take self
   size = 64 * words.size + partial_size
   var all_words = words
   if partial_size > 0 { all_words.push(partial) }
-  prove every at in 0..size { model.is_open(all_words, at) == model.is_open(written, at) } by {
-    model.open_in_word(all_words, at / 64, at % 64)
-    model.open_in_word(written, at / 64, at % 64)
-  }
 
   Parens { words: all_words, size }
 }
@@ -168,7 +148,6 @@ pub inline fn is_open_at(words: [u64], position: Size) -> Bool {
   proved require position < 64 * words.size
   claim result == model.is_open(words, position)
 
-  proof model.open_in_word(words, position / 64, position % 64)
   (words[position / 64] >> (position % 64)) & 1 == 1
 }
 
@@ -178,14 +157,11 @@ pub fn Parens.into_padded_words(take self) -> List<u64> {
   claim result.size == padded_word_count(@size) and model.ends_at(result, @size)
   claim model.text(result, @size) == @text()
 
-  spec (unpadded, size) = (@words, @size)
-  proof last_word_decides(@words, @size)
   padded_size = padded_word_count(@size)
   var words = take @words
   words.reserve_exact(padded_size - words.size)
   words.grow_to(padded_size, 0)
   words.shrink_to_fit()
-  proof padding_is_closes(unpadded, words, size)
   words
 }
 
@@ -199,10 +175,7 @@ pub fn Parens.check_is_tree(self) fails Refusal {
 
   proof model.tree_is_balanced_text(@words, @size)
   if @size == 0 { fail :empty }
-  proof {
-    model.step(@words, 0)
-    model.lowest_below(@words, 1, @size, 1)
-  }
+  proof model.lowest_below(@words, 1, @size, 1)
 
   if not is_open_at(@words, 0) { fail :unmatched_close(0) }
   if @root_end() is some(end) and end < @size {
@@ -210,12 +183,8 @@ pub fn Parens.check_is_tree(self) fails Refusal {
     fail if is_open_at(@words, end) { :second_root(end) } else { :unmatched_close(end) }
   }
 
-  proof {
-    depth_at_end(self)
-    model.step(@words, @size - 1)
-  }
+  proof depth_at_end(self)
 
-  proof model.lowest_below(@words, 1, @size, @size - 1)
   unclosed = 2 * @words.sum(bits => bits.count_ones()) - @size
   if unclosed > 0 { fail :unclosed(unclosed) }
 }
@@ -234,11 +203,9 @@ simd fn Parens.root_end(self) -> Size? {
 
     spec start = max(64 * index, 1)
     proof model.lowest_in_word(@words, index, 0, 63)
-    proof model.lowest_within(@words, 64 * index, 64 * index + 64, start, 64 * index + 64)
     if depth <= dips[index] {
       var outside = word.offsets_at_most(bits, -depth)
       proof model.relative_marks(@words, index, outside, 0)
-      proof model.narrow_marks(@words, index, outside, ~u64(1), 0, 1, 63)
       if index == 0 { outside &= ~u64(1) }
       proof model.first_mark(@words, index, outside, 0, start - 64 * index, 63)
       if outside != 0 {

@@ -59,7 +59,6 @@ inline fn fork(clade: Branch, edit waiting: List<Branch>, edit rng: random.Rng) 
   last = waiting.size
   waiting.push(Branch { species: share, closes: 0 })
   loop {
-    invariant left > 1 and waiting.size > last
     invariant waiting.sum(room_for) + 4 * left
       <= (old waiting).sum(room_for) + 4 * clade.species - 2
     decreases left
@@ -75,7 +74,6 @@ inline fn fork(clade: Branch, edit waiting: List<Branch>, edit rng: random.Rng) 
   rng.shuffle(edit waiting[last..])
   proof {
     permutation_sum(waiting[last..], drawn[last..], room_for)
-    sum_join(waiting[..last], waiting[last..], room_for)
     sum_join(drawn[..last], drawn[last..], room_for)
     prove waiting[..last] == drawn[..last]
     prove waiting.sum(room_for) == drawn.sum(room_for)

@@ -48,9 +48,6 @@ spec fn saved_words(bytes: [u8]) -> [u64] {
 pub proof fn no_part_is_intact(bytes: [u8], end: Int) {
   require is_intact(bytes), 0 <= end < bytes.size
   claim not is_intact(bytes[..end])
-
-  unfold is_intact(bytes)
-  unfold is_intact(bytes[..end])
 }
 
 // Writes `size` parentheses. Any words after those that hold them are left out.
@@ -77,10 +74,7 @@ pub fn encode(words: [u64], size: Size) -> List<u8> {
   bytes.put_le32(crc.crc32c(0, bytes))
   prove bytes[..bytes.size - 4] == body
   prove saved_words(bytes) == used
-  proof {
-    model.without_padding(words, used, size)
-    unfold is_intact(bytes)
-  }
+  proof model.without_padding(words, used, size)
 
   bytes
 }
@@ -96,7 +90,6 @@ pub fn decode(bytes: [u8]) -> Parens fails Refusal {
     bytes.size == 24 + 8 * result.words.size and bytes.le64(12) == u64(result.size)
   }
 
-  proof unfold is_intact(bytes)
   if not bytes.starts_with(magic) {
     fail if magic.bytes.starts_with(bytes) { :truncated } else { :not_a_saved_tree }
   }

@@ -22,6 +22,8 @@ pub inline fn last_where<T: Any>(
   spec var failed = items.size
   while left > 1 {
     invariant found >= 0 and left > 0 and found + left <= 1 << 48
+
+    // The answer is between an item that passes, or the first, and one that fails, or the end.
     invariant found == 0 or last == 0 or passes(min(found, last), items[min(found, last)])
     invariant 0 <= failed <= min(found + left, items.size)
     invariant failed == items.size or (failed > 0 and not passes(failed, items[failed]))

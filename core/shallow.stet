@@ -58,18 +58,12 @@ fn ShallowIndex.find_milestones(self, words: [u64]) -> List<Milestone> {
     clade.start + 1 < model.end_of(words, clade.start) < 1 << 32
   } by {
     large_clades.listed(@large, words, number)
-    model.node(words, clade.start)
   }
 
   var latest = List<Milestone>()
   latest.reserve_exact(@large.clades.size)
   for number, clade in @large.clades {
     invariant latest.size == number
-    invariant every done, milestone in latest {
-      milestone.is_right(words)
-        and milestone.start == @large.clades[done].start
-        and milestone.position == milestone.start + 1
-    }
 
     latest.push(Milestone.at_start(clade.start))
   }
@@ -82,7 +76,6 @@ fn ShallowIndex.find_milestones(self, words: [u64]) -> List<Milestone> {
         and milestone.position <= max(milestone.start + 1, block * block_bits)
     }
 
-    invariant every count in owned { 0 <= count <= block }
     invariant every milestone in milestones { milestone.is_right(words) }
 
     if @large.lows[block] == 0 { continue }
@@ -92,7 +85,6 @@ fn ShallowIndex.find_milestones(self, words: [u64]) -> List<Milestone> {
 
     last = latest[owner]
     edge = block * block_bits
-    proof model.low_count_join(words, last.start + 1, last.position, edge, @large.lows[block])
     children = last.children + @count_children(words, last.position, edge, @large.lows[block])
     next = Milestone { start: last.start, position: u32(edge), children: u32(children) }
     latest[owner] = next
@@ -101,7 +93,6 @@ fn ShallowIndex.find_milestones(self, words: [u64]) -> List<Milestone> {
 
   milestones.sort_by_int(milestone => milestone.start)
   milestones.shrink_to_fit()
-  proof unfold are_right(words, milestones)
   milestones
 }
 
@@ -135,7 +126,6 @@ pub simd fn ShallowIndex.end(self, words: [u64], start: Place) -> Place {
   proved require @describes(words) and model.is_open(words, start.position())
   claim result.position() == model.end_of(words, start.position())
 
-  proof model.node(words, start.position())
   depth = @depth(words, start)
   if @large.find(words, start, depth) is some(number) { return Place.at(@large.clades[number].end) }
   @search_for_end(words, start, depth)
@@ -157,7 +147,6 @@ pub simd fn ShallowIndex.clade_size(self, words: [u64], leaves: Leaves, start: P
   proved require leaves.describes(words)
   claim result == model.clade_size(words, start.position())
 
-  proof model.node(words, start.position())
   depth = @depth(words, start)
   if @large.find(words, start, depth) is some(number) { return @large.clades[number].species }
   leaves.between_nearby(words, start, @search_for_end(words, start, depth))
@@ -226,7 +215,6 @@ pub inline fn ShallowIndex.common_ancestor(self, words: [u64], a: Place, b: Plac
   is_in_order = a.position() < b.position()
   left = Place { word: min(a.word, b.word), offset: if is_in_order { a.offset } else { b.offset } }
   right = Place { word: max(a.word, b.word), offset: if is_in_order { b.offset } else { a.offset } }
-  prove left.position() == from and right.position() == to
   if block_of(right) - block_of(left) >= 2 { return @large.common_ancestor(words, left, right) }
   @nearby_common_ancestor(words, left, right)
 }
@@ -257,10 +245,7 @@ pub simd fn ShallowIndex.height(self, words: [u64], start: Place) -> Size {
   proved require @describes(words) and model.is_open(words, start.position())
   claim result == model.height(words, start.position())
 
-  proof {
-    model.node(words, start.position())
-    model.node_peak(words, start.position())
-  }
+  proof model.node_peak(words, start.position())
 
   depth = @depth(words, start)
   if @large.find(words, start, depth) is some(number) { return @large.heights[number] }
@@ -303,8 +288,6 @@ inline fn ShallowIndex.step_to_child(self, words: [u64], start: Size, number: Si
   proof model.node(words, start)
   var position = start + 1
   for passed in 0..number {
-    invariant start < position < model.end_of(words, start)
-      and model.depth(words, position) == depth
     invariant model.low_count(words, start + 1, position, depth) == passed
 
     proof model.child_step(words, start, position)
@@ -320,11 +303,6 @@ inline fn ShallowIndex.step_to_child(self, words: [u64], start: Size, number: Si
 fn ShallowIndex.last_milestone(self, words: [u64], start: Size, children: Size) -> Milestone {
   proved require @describes(words) and model.is_open(words, start)
   claim result.is_right(words) and result.start == start and result.children <= children
-
-  proof {
-    model.node(words, start)
-    unfold are_right(words, @milestones)
-  }
 
   after = @milestones.partition_point(
     milestone => (milestone.start < start)
@@ -365,7 +343,6 @@ simd fn ShallowIndex.skip_children(
     decreases end - first
 
     block = first / block_bits
-    proof large_clades.low_of_block(@large, words, block)
     if depth < @large.lows[block] {
       proof over_block(words, from, first, end, depth)
       skipped: word.Distance = @large.over(words, block, depth).end - first

@@ -68,7 +68,7 @@ pub inline fn depth_at(word: u64, offset: Offset) -> Int {
 
 // Returns the depth after the word's last bit.
 pub inline fn depth_after(word: u64) -> Int {
-  claim result == rise(word, 64) by { whole_count(word) }
+  claim result == rise(word, 64)
 
   2 * word.count_ones() - 64
 }
@@ -98,11 +98,6 @@ pub inline fn lowest(word: u64, first: Offset, last: Offset) -> Int {
   for offset in 0..64 {
     invariant low == low_point(part, 0, offset - 1)
 
-    proof {
-      unfold low_point(part, 0, offset)
-      unfold low_point(part, 0, offset - 1)
-    }
-
     low = min(low, row[offset])
   }
 
@@ -126,18 +121,10 @@ pub simd fn find_dips(words: [u64], edit dips: [u8]) {
     var row = [u64(0); 8]
     for lane in 0..8 { row[lane] = part[lane] }
     found = dips_of_eight(row)
-    for lane in 0..8 {
-      invariant every done in 0..first + lane { dips[done] == -low_point(words[done], 0, 63) }
-
-      dips[first + lane] = found[8 * lane]
-    }
+    for lane in 0..8 { dips[first + lane] = found[8 * lane] }
   }
 
-  for number in words.size / 8 * 8..words.size {
-    invariant every done in 0..number { dips[done] == -low_point(words[done], 0, 63) }
-
-    dips[number] = u8(-lowest(words[number], 0, 63))
-  }
+  for number in words.size / 8 * 8..words.size { dips[number] = u8(-lowest(words[number], 0, 63)) }
 }
 
 const nibble_dips: [u8; 16] = tabulate<16>(nibble => u8(-lowest(u64(nibble), 0, 3)))
@@ -157,9 +144,9 @@ inline fn dips_of_eight(words: [u64; 8]) -> [u8; 64] {
 
   prove every lane in 0..8 { dips[8 * lane] == -low_point(words[lane], 0, 63) } by {
     spec at = 8 * lane
-    prove at ^ 1 == at + 1 and at ^ 2 == at + 2 and at ^ 4 == at + 4 by { cases lane }
-    prove (at + 1) ^ 2 == at + 3 and (at + 1) ^ 4 == at + 5 by { cases lane }
-    prove (at + 2) ^ 4 == at + 6 and (at + 3) ^ 4 == at + 7 by { cases lane }
+    prove at ^ 1 == at + 1 and at ^ 2 == at + 2 and at ^ 4 == at + 4
+    prove (at + 1) ^ 2 == at + 3 and (at + 1) ^ 4 == at + 5
+    prove (at + 2) ^ 4 == at + 6 and (at + 3) ^ 4 == at + 7
     dip_by_falls(words[lane], falls, at)
   }
 
@@ -179,8 +166,6 @@ inline fn lowest_falls(words: [u64; 8]) -> [u8; 64] {
 
   var falls = [u8(0); 64]
   for index in 0..64 {
-    invariant every done in 0..index { falls[done] == byte_fall(words[done / 8], done % 8) }
-
     (first, second) = (bytes[index] & 15, bytes[index] >> 4)
     fall = u8(64 + index % 8 * 8) -% opens[index] -% opens[index]
     proof byte_dip(words[index / 8], index % 8, bytes[index], fall)
@@ -226,8 +211,6 @@ inline fn set_bits_before_bytes(bytes: [u8; 64]) -> [u8; 64] {
 
   prove every at in 0..64 {
     sums[at] == if at % 8 == 0 { 0 } else { sums[at - 1] + own[at - 1] }
-  } by {
-    cases at % 8
   }
 
   sums
@@ -272,8 +255,6 @@ pub inline fn depths(word: u64) -> [i8; 64] {
   opens = set_bits_before(word)
   var row = [i8(0); 64]
   for offset in 0..64 {
-    invariant every done in 0..offset { row[done] == rise(word, done) }
-
     row[offset] = i8.wrap(opens[offset] +% opens[offset] -% u8(offset))
   }
 
@@ -301,8 +282,6 @@ inline fn set_bits_before(word: u64) -> [u8; 64] {
   earlier_bytes = bytes_of(earlier)
   var row = [u8(0); 64]
   for offset in 0..64 {
-    invariant every done in 0..offset { row[done] == ones_before(word, done) }
-
     proof {
       count_by_bytes(word, offset)
       masked_count(word, offset)

@@ -37,8 +37,6 @@ proof fn start_at(depths: ByteDepths, words: [u64], number: Int) {
   claim if -max_lag <= number <= size / 64 {
     depths.starts[max_lag + number] == model.depth(words, 64 * number) <= max_start_depth
   }
-
-  unfold depths.describes(words)
 }
 
 // Every depth fits in a byte, and leaves 255 free for the padding.
@@ -49,7 +47,6 @@ pub proof fn fits_a_byte(depths: ByteDepths, words: [u64], position: Int) {
 
   claim 0 <= model.depth(words, position) < 255
 
-  start_at(depths, words, position / 64)
   model.moves(words, position / 64 * 64, position)
   model.in_tree(words, size, position)
 }
@@ -75,12 +72,8 @@ proof fn open_is_near(depths: ByteDepths, words: [u64], number: Int, found: Int)
     and model.opens(words, 64 * found) <= number < model.opens(words, 64 * found + 64)
 
   start_at(depths, words, latest - 3)
-  model.opens_grow(words, 64 * (latest - 3), 64 * (latest - 2))
   model.opens_grow(words, 64 * (latest - 2), 64 * (latest - 1))
-  model.opens_grow(words, 64 * (latest - 1), 64 * latest)
-  model.opens_and_depth(words, 64 * (latest - 3))
   model.opens_and_depth(words, 64 * latest + 64)
-  model.in_tree(words, size, 64 * latest + 64)
 }
 
 // From `first` on, the mask has the offsets of a word whose depth is at most `limit`. Past the end
@@ -105,38 +98,6 @@ proof fn marks_after(
 ) {
   require marks(words, size, number, mask, limit, 0)
   claim marks(words, size, number, mask & word.bits_after(start), limit, start + 1)
-
-  unfold marks(words, size, number, mask, limit, 0)
-  prove every offset in 0..64 {
-    word.is_set(mask & word.bits_after(start), offset)
-      == (word.is_set(mask, offset) and offset > start)
-  } by {
-    word.and_bit(mask, word.bits_after(start), offset)
-    word.bit_after(start, offset)
-  }
-
-  unfold marks(words, size, number, mask & word.bits_after(start), limit, start + 1)
-}
-
-proof fn marks_in_tree(
-  words: [u64],
-  size: Int,
-  number: Int,
-  mask: u64,
-  limit: Int,
-  first: word.Offset,
-  last: word.Offset,
-  kept: u64,
-) {
-  require marks(words, size, number, mask, limit, 0), 64 * number + last <= size
-  require every offset in 0..64 {
-    word.is_set(kept, offset) == (word.is_set(mask, offset) and first <= offset <= last)
-  }
-
-  claim model.marks(words, number, kept, limit, first, last)
-
-  unfold marks(words, size, number, mask, limit, 0)
-  unfold model.marks(words, number, kept, limit, first, last)
 }
 
 // The tree ends at depth 0, so a search stops before it reaches any depth that has wrapped around.
@@ -149,10 +110,7 @@ proof fn next_in_word(words: [u64], size: Size, number: Int, mask: u64, limit: u
   claim (mask == 0) == (model.lowest(words, start, 64 * number + 64) > limit)
   claim found <= size and (mask == 0 or model.is_next(words, start, limit, found))
 
-  unfold marks(words, size, number, mask, limit, first)
   word.first_bit(mask)
-  model.in_tree(words, size, size)
-  if size < 64 * number + 64 { prove word.is_set(mask, size - 64 * number) }
   model.lowest_below(words, start, 64 * number + 64, found)
   if start < found {
     prove not word.is_set(mask, model.low_spot(words, start, found) - 64 * number)
@@ -183,9 +141,7 @@ proof fn clear_lanes(
   claim model.lowest(words, 64 * (first + from), 64 * (first + to)) > limit
 
   if from < to {
-    unfold marks_words(words, size, first, mask, limit)
     spec spot = model.low_spot(words, 64 * (first + from), 64 * (first + to))
-    prove not word.is_set(mask, spot / 64 - first)
     model.lowest_below(words, spot / 64 * 64, spot / 64 * 64 + 64, spot)
   }
 }
@@ -199,11 +155,7 @@ proof fn next_in_window(words: [u64], size: Size, first: Int, mask: u64, limit: 
   claim found <= size / 64 and model.lowest(words, 64 * first, 64 * found) > limit
   claim mask == 0 or model.lowest(words, 64 * found, 64 * found + 64) <= limit
 
-  unfold marks_words(words, size, first, mask, limit)
-  word.first_bit(mask)
-  model.in_tree(words, size, size)
   model.lowest_below(words, size / 64 * 64, size / 64 * 64 + 64, size)
-  if size / 64 < first + 64 { prove word.is_set(mask, size / 64 - first) }
   clear_lanes(words, size, first, mask, limit, 0, mask.trailing_zeros())
 }
 
@@ -220,10 +172,8 @@ proof fn last_in_window(words: [u64], size: Size, end: Int, mask: u64, limit: u8
     0 <= found < end and model.lowest(words, 64 * found, 64 * found + 64) <= limit
   }
 
-  unfold marks_words(words, size, end - 64, mask, limit)
   word.last_bit(mask)
   model.lowest_below(words, 0, 64, 0)
-  if 0 < end <= 64 { prove word.is_set(mask, 64 - end) }
   if end > 0 {
     clear_lanes(words, size, end - 64, mask, limit, 64 - mask.leading_zeros(), 64)
   }
@@ -246,15 +196,6 @@ proof fn last_in_word(
     or model.is_previous(words, 64 * number + last, limit, 64 * number + 63 - kept.leading_zeros())
   claim last < 63 or kept == mask
 
-  prove every offset in 0..64 {
-    word.is_set(kept, offset) == (word.is_set(mask, offset) and offset <= last)
-  } by {
-    word.and_bit(mask, ~word.bits_after(last), offset)
-    word.flipped_bit(word.bits_after(last), offset)
-    word.bit_after(last, offset)
-  }
-
-  marks_in_tree(words, size, number, mask, limit, 0, last, kept)
   model.last_mark(words, number, kept, limit, 0, last)
 }
 
@@ -310,7 +251,6 @@ proof fn lanes_cover_range(
   spec spot = model.low_spot(words, start, end)
   fits_a_byte(depths, words, spot)
   prove every lane in 0..64 { lows[lane] >= low } by {
-    unfold lane_low(words, after, last, lane)
     spec (early, late) = (after.word + 1 + lane, last.word - 64 + lane)
     model.lowest_below(words, start, end, 64 * after.word + lane)
     model.lowest_below(words, start, end, 64 * last.word + lane)
@@ -328,7 +268,7 @@ proof fn lanes_cover_range(
   }
 
   model.lowest_below(words, 64 * number, 64 * number + 64, spot)
-  prove lows[seen_in] <= low by { unfold lane_low(words, after, last, seen_in) }
+  prove lows[seen_in] <= low
 }
 
 proof fn window_covers_range(words: [u64], size: Size, first: Int, window: [u8]) {
@@ -341,9 +281,7 @@ proof fn window_covers_range(words: [u64], size: Size, first: Int, window: [u8])
   claim any lane in 0..64 { window[lane] <= low }
 
   spec spot = min(model.low_spot(words, 64 * first, 64 * first + 4096), size)
-  model.in_tree(words, size, size)
   model.lowest_below(words, spot / 64 * 64, spot / 64 * 64 + 64, spot)
-  prove window[spot / 64 - first] <= low
   prove every lane in 0..64 { window[lane] >= low } by {
     model.lowest_within(
       words,
@@ -352,7 +290,6 @@ proof fn window_covers_range(words: [u64], size: Size, first: Int, window: [u8])
       64 * (first + lane),
       64 * (first + lane) + 64,
     )
-    model.lowest_below(words, 64 * first, 64 * first + 4096, size)
   }
 }
 
@@ -380,11 +317,6 @@ proof fn none_in_clear_lanes(
 
   spec stop = min(to, (end - 1) / 64 - first + 1)
   if from < stop {
-    prove every lane in from..stop { not word.is_set(mask, lane) } by {
-      word.and_bit(mask, word.bits_between(0, (end - 1) / 64 - first), lane)
-      word.bit_between(0, (end - 1) / 64 - first, lane)
-    }
-
     clear_lanes(words, size, first, mask, limit, from, stop)
     spec (low, high) = (max(64 * (first + from), start), min(64 * (first + to), end))
     model.lowest_within(words, 64 * (first + from), 64 * (first + stop), low, high)

@@ -23,8 +23,6 @@ proof fn spans_in_order(level: Int, a: Int, b: Int) {
 
   claim if a < b { span_start(level, a) < span_start(level, b) }
 
-  unfold span_start(level, a)
-  unfold span_start(level, b)
   if level > 0 { spans_in_order(level - 1, fanout * a, fanout * b) }
 }
 
@@ -32,9 +30,6 @@ proof fn row_is_a_span(level: Int, row: Int) {
   require level >= 0
   claim span_start(level + 1, row) == span_start(level, fanout * row)
   claim span_start(level + 1, row + 1) == span_start(level, fanout * row + fanout)
-
-  unfold span_start(level + 1, row)
-  unfold span_start(level + 1, row + 1)
 }
 
 // The index covers the positions before this one.
@@ -90,11 +85,7 @@ proof fn summaries_join(words: [u64], start: Int, middle: Int, end: Int) {
     == (if left == low { model.low_count(words, start, middle, left) } else { 0 })
       + (if right == low { model.low_count(words, middle, end, right) } else { 0 })
 
-  model.lowest_join(words, start, middle, end)
-  model.highest_join(words, start, middle, end)
-  model.low_count_join(words, start, middle, end, low)
   if low < left { model.low_count_is_zero(words, start, middle, low) }
-  if low < right { model.low_count_is_zero(words, middle, end, low) }
 }
 
 spec fn word_summary(words: [u64], block: Int, lane: Int) -> Int {
@@ -209,11 +200,8 @@ proof fn word_in_block(index: Index, words: [u64], number: Int, lane: Lane) {
     == model.depth(words, start) - model.depth(words, first)
 
   unfold index.describes(words)
-  unfold block.is_of(words, number)
   model.lowest_is_near(words, start, start + 64)
-  model.opens_grow(words, first, start)
   model.opens_and_depth(words, first)
-  model.opens_and_depth(words, start)
 }
 
 proof fn block_in_group(index: Index, words: [u64], number: Int, lane: Lane) {
@@ -225,8 +213,6 @@ proof fn block_in_group(index: Index, words: [u64], number: Int, lane: Lane) {
   claim group.depth == model.depth(words, first) and group.has_block(words, lane, start)
   claim -group_bits < group.lows[lane] < group_bits
 
-  unfold index.describes(words)
-  unfold group.is_of(words, number)
   model.lowest_is_near(words, start, start + block_bits)
   model.moves(words, first, start)
 }
@@ -240,23 +226,6 @@ proof fn span_in_row(index: Index, words: [u64], level: Int, row: Int, lane: Lan
   require index.describes(words), level >= 2, index.has_row(words, level, row)
   claim row < index.upper_levels[level - 2].size
   claim index.upper_levels[level - 2][row].has_span(words, lane, level, row * fanout + lane)
-
-  unfold index.describes(words)
-  unfold is_level(words, level, index.upper_levels[level - 2])
-  prove row < index.upper_levels[level - 2].size
-  unfold index.upper_levels[level - 2][row].is_of(words, level, row)
-}
-
-proof fn top_row(index: Index, words: [u64]) {
-  require index.describes(words)
-  claim index.upper_levels.size > 0 and span_start(index.upper_levels.size + 2, 1) >= covered(words)
-
-  unfold index.describes(words)
-  prove is_level(
-    words,
-    index.upper_levels.size + 1,
-    index.upper_levels[index.upper_levels.size - 1],
-  )
 }
 
 // A group's position plus its depth is twice the opens before it, so that never falls.
@@ -276,13 +245,5 @@ proof fn groups_count_opens(words: [u64], groups: [Group]) {
     at * group_bits + groups[at].depth == 2 * model.opens(words, at * group_bits)
   } by {
     model.opens_and_depth(words, at * group_bits)
-  }
-
-  prove every later in 0..groups.size {
-    every earlier in 0..later {
-      earlier * group_bits + groups[earlier].depth <= later * group_bits + groups[later].depth
-    }
-  } by {
-    model.opens_grow(words, earlier * group_bits, later * group_bits)
   }
 }

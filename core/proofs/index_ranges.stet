@@ -31,34 +31,7 @@ proof fn span_start_by_shifting(level: Int, span: Int) {
   decreases level
   claim span_start(level, span) == span * (1 << (6 + level * fanout_log))
 
-  if level > 0 {
-    span_start_by_shifting(level - 1, fanout * span)
-    unfold span_start(level, span)
-    cases level
-  }
-}
-
-proof fn largest_span(start: Size, length: Size, level: Int) {
-  spec largest = min(start.trailing_zeros(), last_set_bit(u64(length)))
-
-  require start % 64 == 0, length >= 64, level == (largest - 6) / fanout_log
-
-  claim 6 <= largest <= 56 and 0 <= level <= 12
-  claim start % (1 << (6 + level * fanout_log)) == 0 and length >= 1 << (6 + level * fanout_log)
-
-  prove start.trailing_zeros() >= 6 by bits
-  prove 6 <= last_set_bit(u64(length)) <= 56 by bits
-  spec span_log = 6 + level * fanout_log
-  prove every log in 0..57 {
-    if log <= start.trailing_zeros() { start & ((1 << log) - 1) == 0 }
-  } by bits
-
-  prove every log in 0..57 {
-    if log <= last_set_bit(u64(length)) { length >> log != 0 }
-  } by bits
-
-  prove start & ((1 << span_log) - 1) == 0 and length >> span_log != 0
-  cases level
+  if level > 0 { span_start_by_shifting(level - 1, fanout * span) }
 }
 
 proof fn run_fits(start: Size, length: Size, level: Int, count: Int) {
@@ -74,8 +47,6 @@ proof fn run_fits(start: Size, length: Size, level: Int, count: Int) {
   }
 
   span_start_by_shifting(level, start >> span_log)
-  span_start_by_shifting(level, (start >> span_log) + count)
-  cases level
 }
 
 proof fn higher_spans_are_longer(level: Int, higher: Int) {
@@ -83,19 +54,13 @@ proof fn higher_spans_are_longer(level: Int, higher: Int) {
   decreases higher
   claim span_start(level, 1) <= span_start(higher, 1)
 
-  if level < higher {
-    higher_spans_are_longer(level, higher - 1)
-    row_is_a_span(higher - 1, 0)
-    spans_in_order(higher - 1, 1, fanout)
-  }
+  if level < higher { higher_spans_are_longer(level, higher - 1) }
 }
 
 proof fn run_has_row(index: Index, words: [u64], run: Run) {
   require index.describes(words), run.is_within(index.size)
   claim index.has_row(words, run.level, run.row) and 0 <= run.edge(0) <= run.edge(run.first)
 
-  top_row(index, words)
-  row_is_a_span(run.level, run.row)
   if run.level > index.upper_levels.size + 1 {
     higher_spans_are_longer(index.upper_levels.size + 2, run.level)
   }
@@ -146,16 +111,13 @@ proof fn next_marked_span(words: [u64], size: Int, run: Run, mask: u64, depth: S
         == run.count_before(words, lane, depth)
           + model.low_count(words, run.edge(lane), run.edge(lane + 1), depth))
 
-  word.next_bit(marked, done)
   prove every at in 0..64 {
     word.is_set(marked, at) == (word.is_set(mask, at) and run.first <= at <= run.last)
   } by {
-    word.and_bit(mask, run.mask(), at)
     word.bit_between(run.first, run.last, at)
   }
 
   spec (from, to) = (done.clamp(run.first, run.last + 1), lane.clamp(run.first, run.last + 1))
-  prove every at in from..to { not word.is_set(mask, at) } by { prove not word.is_set(marked, at) }
   clear_spans(words, run.level, run.row, mask, depth, from, to)
   model.low_count_is_zero(words, run.edge(from), run.edge(to), depth)
   model.low_count_join(words, run.edge(run.first), run.edge(from), run.edge(to), depth)

@@ -32,8 +32,6 @@ proof fn clear_spans(
 
   if from < to {
     clear_spans(words, level, row, mask, limit, from, to - 1)
-    unfold marks_spans(words, level, row, mask, limit)
-    prove not word.is_set(mask, to - 1)
     model.lowest_join(
       words,
       edge(words, level, first + from),
@@ -101,7 +99,6 @@ proof fn nearest_span(
     }
   }
 
-  word.first_bit(lanes)
   word.last_bit(lanes)
   spec (clear_from, clear_to) = if lanes == 0 {
     (from, to)
@@ -111,13 +108,7 @@ proof fn nearest_span(
     (lane + 1, to)
   }
 
-  prove lanes == 0 or word.is_set(lanes, lane)
-  prove every at in clear_from..clear_to { not word.is_set(mask, at) } by {
-    prove not word.is_set(lanes, at)
-  }
-
   clear_spans(words, level, row, mask, limit, clear_from, clear_to)
-  unfold marks_spans(words, level, row, mask, limit)
 }
 
 proof fn climb(words: [u64], search: Search, level: Int, span: Int, mask: u64) {
@@ -138,14 +129,10 @@ proof fn climb(words: [u64], search: Search, level: Int, span: Int, mask: u64) {
   prove every at in 0..64 {
     word.is_set(lanes, at) == (word.is_set(mask, at) and from <= at < to)
   } by {
-    word.and_bit(mask, search.side.beside(lane), at)
     word.bit_after(lane, at)
-    word.bit_before(lane, at)
-    unfold marks_spans(words, level, row, mask, search.limit)
   }
 
   nearest_span(words, search.side, level, row, mask, search.limit, lanes, from, to)
-  row_is_a_span(level, row)
   if search.side is :after {
     spec stop = if lanes == 0 { row * fanout + fanout } else { found }
     model.lowest_join(
@@ -167,12 +154,6 @@ proof fn descend(words: [u64], search: Search, level: Int, row: Int, mask: u64) 
   require marks_spans(words, level, row, mask, search.limit)
 
   claim found / fanout == row and search.has_found(words, level, found)
-
-  prove every at in 0..64 {
-    if word.is_set(mask, at) { at < fanout }
-  } by {
-    unfold marks_spans(words, level, row, mask, search.limit)
-  }
 
   nearest_span(words, search.side, level, row, mask, search.limit, mask, 0, fanout)
   row_is_a_span(level, row)
@@ -200,10 +181,6 @@ proof fn row_to_climb(index: Index, words: [u64], search: Search, level: Int, sp
     0 <= level <= index.upper_levels.size + 2
   require search.has_passed(words, level, span)
   claim index.has_row(words, level, span / fanout)
-
-  top_row(index, words)
-  row_is_a_span(level, span / fanout)
-  prove span_start(level, 0) == 0
 }
 
 // The lanes of a mask are spans of `width` positions from `start`, and it has those with at most
@@ -223,8 +200,6 @@ proof fn last_lane(words: [u64], start: Int, width: Int, number: Int, mask: u64)
     < model.opens(words, start + (lane + 1) * width)
 
   word.last_bit(mask)
-  prove word.is_set(mask, 0)
-  prove word.is_set(mask, lane) and not word.is_set(mask, lane + 1)
 }
 
 proof fn between_samples(index: Index, words: [u64], number: Int) {
@@ -240,9 +215,6 @@ proof fn between_samples(index: Index, words: [u64], number: Int) {
     < model.opens(words, (last + 1) * group_bits)
   claim every at, group in index.groups { group.is_of(words, at) }
 
-  unfold index.describes(words)
-  prove is_group_of(words, sample * group_bits, first)
-    and is_group_of(words, (sample + 1) * group_bits, last)
   model.opens_grow(words, (last + 1) * group_bits, first * group_bits)
   model.opens_and_depth(words, covered(words))
   model.in_tree(words, index.size, covered(words))

@@ -130,13 +130,6 @@ spec fn keeps_starts(before: [Clade], after: [Clade]) -> Bool {
   before.size <= after.size and every number, clade in before { after[number].start == clade.start }
 }
 
-proof fn in_order(clades: [Clade], earlier: Int, later: Int) {
-  require is_in_preorder(clades)
-  claim if 0 <= earlier < later < clades.size { clades[earlier].start < clades[later].start }
-
-  unfold is_in_preorder(clades)
-}
-
 proof fn current_clade(walk: Walk, words: [u64]) {
   spec here = walk.place.position()
 
@@ -145,8 +138,6 @@ proof fn current_clade(walk: Walk, words: [u64]) {
   claim walk.current < walk.clades.size and walk.has_clade(words, walk.current)
   claim model.end_of(words, walk.clades[walk.current].start) > here
   claim walk.heights[walk.current] == peak(words, walk.clades[walk.current].start, here)
-
-  unfold walk.is_sound(words)
 }
 
 // Any clade that the walk is in is the current one, or has that inside it.
@@ -160,14 +151,9 @@ proof fn earlier_clade(walk: Walk, words: [u64], number: Int) {
       and model.end_of(words, start) > model.end_of(words, walk.clades[walk.current].start)
   }
 
-  unfold walk.is_sound(words)
-  prove walk.has_clade(words, number)
   if model.end_of(words, start) > walk.place.position() and number != walk.current {
     spec current = walk.clades[walk.current]
-    current_clade(walk, words)
-    in_order(walk.clades, number, walk.current)
     model.inside(words, start, current.start)
-    in_order(walk.clades, current.parent, number)
   }
 }
 
@@ -179,7 +165,6 @@ proof fn parent_is_open(walk: Walk, words: [u64], number: Int) {
   claim start == 0
     or model.end_of(words, model.enclosing(words, start)) > model.end_of(words, start)
 
-  earlier_clade(walk, words, number)
   model.node(words, start)
   if start > 0 {
     model.ancestor(words, start, model.depth(words, start) - 1)
@@ -213,7 +198,6 @@ proof fn entering(before: Walk, after: Walk, words: [u64]) {
 
   model.node(words, start)
   if start > 0 {
-    current_clade(before, words)
     model.ancestor(words, start, model.depth(words, start) - 1)
     model.highest_join(
       words,
@@ -230,14 +214,7 @@ proof fn entering(before: Walk, after: Walk, words: [u64]) {
   }
 
   if count > 0 { earlier_clade(before, words, count - 1) }
-  prove after.has_clade(words, count)
-  prove is_in_preorder(after.clades) by {
-    unfold before.is_sound(words)
-    unfold is_in_preorder(before.clades)
-    unfold is_in_preorder(after.clades)
-  }
-
-  unfold after.is_sound(words)
+  prove is_in_preorder(after.clades)
 }
 
 // The walk is in the parent of the node that starts here, which is the last clade if it starts in
@@ -281,21 +258,12 @@ proof fn leaving(before: Walk, after: Walk, words: [u64]) {
   model.node(words, left.start)
   parent_is_open(before, words, before.current)
   if left.start > 0 {
-    model.ancestor(words, left.start, model.depth(words, left.start) - 1)
     model.highest_join(words, before.clades[left.parent].start + 1, left.start + 1, end + 1)
   }
 
   prove every number in 0..count { after.has_clade(words, number) } by {
     earlier_clade(before, words, number)
   }
-
-  prove is_in_preorder(after.clades) by {
-    unfold before.is_sound(words)
-    unfold is_in_preorder(before.clades)
-    unfold is_in_preorder(after.clades)
-  }
-
-  unfold after.is_sound(words)
 }
 
 pub proof fn in_block(words: [u64], block: Int, position: Int, depth: Int) {
@@ -312,10 +280,6 @@ pub proof fn in_block(words: [u64], block: Int, position: Int, depth: Int) {
   model.in_tree(words, model.size_of(words), position)
   model.lowest_below(words, first, end, position)
   model.lowest_below(words, first, end, model.size_of(words))
-  if 0 <= depth < block_low(words, block) {
-    model.lowest_within(words, first, end, first + 1, position + 1)
-    model.same_previous_low(words, first, position, depth)
-  }
 }
 
 // The first block has the tree's start, and the last has its end.
@@ -329,7 +293,6 @@ proof fn outer_blocks(words: [u64]) {
 
   spec after = (size / block_bits + 1) * block_bits
   in_block(words, 0, 0, 0)
-  in_block(words, size / block_bits, size, 0)
   model.in_tree(words, size, after)
   model.lowest_below(words, after, after + block_bits, after)
 }
@@ -347,8 +310,6 @@ proof fn across_edge(words: [u64], block: Int, count: Int) {
       == model.previous_low(words, first, count - 1)
 
   in_block(words, block, first, 0)
-  model.lowest_of_one(words, first)
-  if count > 0 { model.same_previous_low(words, first - 1, first, count - 1) }
 }
 
 // A clade that's over the block before, and not over this one, ends at this one's first low
@@ -368,7 +329,6 @@ proof fn ends_in_block(words: [u64], block: Int, depth: Int, end: Int) {
   claim model.depth(words, start) == depth and (start == 0) == (depth == 0)
   claim depth == 0 or model.enclosing(words, start) == model.previous_low(words, edge, depth - 1)
 
-  in_block(words, block - 1, edge, 0)
   model.ancestor(words, edge, depth)
   model.node(words, start)
   model.lowest_join(words, start + 1, edge + 1, end)
@@ -400,13 +360,10 @@ proof fn starts_before_block(words: [u64], block: Int, depth: Int, from: Int) {
   in_block(words, block, edge + 1, 0)
   model.ancestor(words, edge + 1, depth)
   model.node(words, start)
-  model.lowest_of_one(words, edge + 1)
-  model.same_previous_low(words, edge, edge + 1, depth)
   model.lowest_below(words, start + 1, edge + 2, from)
   model.lowest_within(words, start + 1, edge + 2, edge + 1 - block_bits, edge + 1)
   model.lowest_within(words, edge - 63 - block_bits, edge + 1, edge + 1 - block_bits, edge + 1)
   if depth > 0 {
-    model.ancestor(words, edge + 1, depth - 1)
     model.lowest_below(words, edge + 1 - block_bits, edge + 1, model.enclosing(words, start))
   }
 }
@@ -449,10 +406,6 @@ proof fn table_entry(owners: [u32], group_count: Int, rows: Int, row: Int, group
   claim 0 <= at < rows * group_count
   claim is_entry(owners, group_count, at, entry)
     == is_an_owner(owners, entry, group * group_blocks, (group + row_groups(row)) * group_blocks)
-
-  prove at / group_count == row and at % group_count == group
-  prove (row + 1) * group_count <= rows * group_count
-  unfold is_entry(owners, group_count, at, entry)
 }
 
 pub proof fn low_of_block(large: LargeClades, words: [u64], block: Int) {
@@ -464,7 +417,6 @@ pub proof fn low_of_block(large: LargeClades, words: [u64], block: Int) {
       and large.clades[large.owners[block]].start
         == start_over(words, block, large.lows[block] - 1))
 
-  unfold large.describes(words)
   outer_blocks(words)
 }
 
@@ -473,10 +425,6 @@ pub proof fn listed(large: LargeClades, words: [u64], number: Int) {
   claim is_linked(words, large.clades, number)
     and is_finished(words, large.clades[number], large.heights[number])
   claim number < no_clade
-
-  unfold large.describes(words)
-  prove is_linked(words, large.clades, number)
-  model.node(words, large.clades[number].start)
 }
 
 // The large clades that start in a block are numbered one after another, up to the next's owner.
@@ -495,7 +443,6 @@ proof fn numbered_in_turn(large: LargeClades, words: [u64], block: Int, depth: I
   if depth + 1 < block_low(words, block) {
     spec first = (block - 1) * block_bits
     numbered_in_turn(large, words, block, depth + 1)
-    listed(large, words, number + 1)
     spec spot = model.low_spot(words, first, first + block_bits)
     starts_before_block(words, block, depth, spot)
     starts_before_block(words, block, depth + 1, spot)
@@ -530,22 +477,11 @@ proof fn owner_is_inside(large: LargeClades, words: [u64], left: Int, right: Int
   claim meeting <= large.clades[large.owners[block]].start < model.end_of(words, meeting)
 
   spec (first, low) = (block * block_bits, block_low(words, block))
-  model.node(words, left)
   model.meeting_has_both(words, left, right)
   model.lowest_within(words, left + 1, right + 1, first, first + block_bits)
   low_of_block(large, words, block)
-  listed(large, words, large.owners[block])
   model.previous_low_is_previous(words, first, low - 1)
   model.lowest_below(words, start_over(words, block, low - 1) + 1, first + 1, meeting)
-}
-
-proof fn row_for_groups(count: Int, group_count: u32) {
-  spec row = u64(count).bit_width()
-
-  require 0 <= count < group_count
-
-  claim row <= u64(group_count).bit_width() <= 32 by bits
-  claim (1 << row) >> 1 == row_groups(row) <= count by bits
 }
 
 proof fn has_table(large: LargeClades, words: [u64], row: Int, group: Int) {
@@ -562,9 +498,4 @@ proof fn has_table(large: LargeClades, words: [u64], row: Int, group: Int) {
     group * group_blocks,
     (group + row_groups(row)) * group_blocks,
   )
-
-  unfold large.describes(words)
-  spec rows = u64(large.group_count).bit_width() + 1
-  table_entry(large.owners, large.group_count, rows, row, group, 0)
-  table_entry(large.owners, large.group_count, rows, row, group, large.ancestors[at])
 }

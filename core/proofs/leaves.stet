@@ -55,10 +55,6 @@ proof fn whole_sample_surrounds(words: [u64], count: Int, sample: Int, low: Int,
   require model.is_nth_leaf(words, sample * sample_spacing, low)
   require model.is_nth_leaf(words, (sample + 1) * sample_spacing, high)
   claim surrounds(words, count, sample, low, high)
-
-  model.leaves_grow(words, high, low)
-  model.leaves_grow(words, high, high / 128 * 128 + 128)
-  unfold surrounds(words, count, sample, low, high)
 }
 
 proof fn last_sample_surrounds(words: [u64], count: Int, low: Int, span: Int, gap: Int) {
@@ -75,9 +71,6 @@ proof fn last_sample_surrounds(words: [u64], count: Int, low: Int, span: Int, ga
 
   all_counted(words, low + gap)
   model.leaves_grow(words, low + span + 1, (low + gap) / 128 * 128 + 128)
-  prove gap * left <= span * sample_spacing
-  prove min((sample + 1) * sample_spacing, count) - sample * sample_spacing == left
-  unfold surrounds(words, count, sample, low, low + gap)
 }
 
 proof fn all_counted(words: [u64], position: Int) {
@@ -89,12 +82,7 @@ proof fn all_counted(words: [u64], position: Int) {
   claim model.leaves(words, position) <= model.leaves(words, end)
   claim if position >= end { model.leaves(words, position) == model.leaves(words, end) }
 
-  model.leaves_grow(words, position, end)
-  if position > end {
-    all_counted(words, position - 1)
-    model.closes_after(words, end, position - 1)
-    model.leaf_step(words, position - 1)
-  }
+  if position > end { all_counted(words, position - 1) }
 }
 
 // Every pair within a window of the guess has a count that's within 2^15 of `number`.
@@ -103,20 +91,9 @@ spec fn is_good_guess(words: [u64], number: Int, guess: Int) -> Bool {
     and number - sample_spacing <= model.leaves(words, guess) <= number + sample_spacing
 }
 
-proof fn guess_is_between(gap: Int, step: Int, left: Int, room: Int) {
-  require 0 <= gap, 0 <= step < left <= sample_spacing, gap * left <= room * sample_spacing
-  claim 0 <= min(gap, max_gap) * step / sample_spacing <= min(gap, room)
-
-  prove min(gap, max_gap) * step <= gap * step
-  prove gap * step <= gap * left
-  prove gap * step <= gap * sample_spacing
-}
-
 pub proof fn Leaves.memory_limit(self, words: [u64]) {
   require @describes(words), @count <= 32 * words.size
   claim @memory_size() <= words.size + words.size / 14 + 100
-
-  unfold @describes(words)
 }
 
 proof fn pair_count_at(leaves: Leaves, words: [u64], pair: Int) {
@@ -125,8 +102,6 @@ proof fn pair_count_at(leaves: Leaves, words: [u64], pair: Int) {
   claim if 0 <= pair < leaves.before_pair.size {
     leaves.before_pair[pair] == model.leaves(words, 128 * pair) % 65_536
   }
-
-  unfold leaves.describes(words)
 }
 
 proof fn samples_around(leaves: Leaves, words: [u64], number: Int) {
@@ -143,16 +118,7 @@ proof fn samples_around(leaves: Leaves, words: [u64], number: Int) {
     <= min(high - low, max_gap) * (number % sample_spacing) / sample_spacing
     <= min(high, 64 * (words.size - 1)) - low
 
-  unfold leaves.describes(words)
-  unfold surrounds(words, leaves.count, sample, low, high)
   prove surrounds(words, leaves.count, sample, low, high)
-  spec left = min((sample + 1) * sample_spacing, leaves.count) - sample * sample_spacing
-  guess_is_between(high - low, number % sample_spacing, left, 64 * (words.size - 1) - low)
-}
-
-proof fn compares_truly(wrapped: u16, count: Int, number: Size) {
-  require count >= 0, wrapped == count % 65_536, -32_768 <= number - count < 32_768
-  claim is_at_most(wrapped, number) == (count <= number)
 }
 
 proof fn near_guess(leaves: Leaves, words: [u64], number: Size, guess: Int, pair: Int) {
@@ -161,15 +127,8 @@ proof fn near_guess(leaves: Leaves, words: [u64], number: Size, guess: Int, pair
   claim -16_384 < number - model.leaves(words, 128 * pair) < 16_384
   claim is_at_most(leaves.before_pair[pair], number) == (model.leaves(words, 128 * pair) <= number)
 
-  pair_count_at(leaves, words, pair)
   model.leaves_grow(words, guess, 128 * pair)
   model.leaves_grow(words, 128 * pair, guess)
-  compares_truly(leaves.before_pair[pair], model.leaves(words, 128 * pair), number)
-}
-
-proof fn wrapped_difference(a: Int, b: Int) {
-  require a >= 0, b >= 0, -65_536 < a - b < 65_536
-  claim u16(a % 65_536) -% u16(b % 65_536) == if a >= b { a - b } else { a - b + 65_536 }
 }
 
 proof fn around_guess(leaves: Leaves, words: [u64], number: Size, guess: Int, middle: Int) {
@@ -185,18 +144,9 @@ proof fn around_guess(leaves: Leaves, words: [u64], number: Size, guess: Int, mi
   claim model.leaves(words, 128 * pair) + min(past_low, past_middle) == number
   claim number < model.leaves(words, 128 * pair + 128) and 2 * pair + 1 < words.size
 
-  spec (low, high) =
-    (model.leaves(words, 128 * middle - 128), model.leaves(words, 128 * middle + 128))
-  pair_count_at(leaves, words, middle - 1)
-  pair_count_at(leaves, words, middle)
-  pair_count_at(leaves, words, middle + 1)
   near_guess(leaves, words, number, guess, middle)
   model.leaves_grow(words, 128 * middle - 128, 128 * middle)
   model.leaves_grow(words, 128 * middle, 128 * middle + 128)
-  wrapped_difference(number, low)
-  wrapped_difference(number, model.leaves(words, 128 * middle))
-  wrapped_difference(high, low)
-  all_counted(words, 128 * pair)
 }
 
 proof fn window_count(words: [u64], number: Int, first: Int, passed: u32) {
@@ -216,14 +166,6 @@ proof fn window_count(words: [u64], number: Int, first: Int, passed: u32) {
 
   prove every lane in 1..64 {
     if word.is_set(passed, lane) { word.is_set(passed, lane - 1) }
-  } by {
-    model.leaves_grow(words, 128 * (first + lane - 1), 128 * (first + lane))
-  }
-
-  word.leading_run(passed)
-  prove u64(passed).count_ones() == reached and reached <= window_pairs by bits
-  if 0 < reached < window_pairs {
-    prove word.is_set(passed, reached - 1) and not word.is_set(passed, reached)
   }
 }
 
@@ -248,25 +190,19 @@ proof fn between_samples(leaves: Leaves, words: [u64], number: Size, low: Int, e
   }
 
   samples_around(leaves, words, number)
-  pair_count_at(leaves, words, low)
-  all_counted(words, 128 * end)
   all_counted(words, leaves.samples[sample])
   model.leaves_grow(words, 128 * low, leaves.samples[sample])
   prove every pair in low..end {
     is_at_most(leaves.before_pair[pair], number) == (model.leaves(words, 128 * pair) <= number)
   } by {
-    pair_count_at(leaves, words, pair)
     model.leaves_grow(words, 128 * low, 128 * pair)
     model.leaves_grow(words, 128 * pair, leaves.samples[sample + 1])
-    compares_truly(leaves.before_pair[pair], model.leaves(words, 128 * pair), number)
   }
 
   prove every later in low..end {
     every earlier in low..later {
       model.leaves(words, 128 * earlier) <= model.leaves(words, 128 * later)
     }
-  } by {
-    model.leaves_grow(words, 128 * earlier, 128 * later)
   }
 }
 
@@ -278,36 +214,6 @@ spec fn is_leaf_mask(words: [u64], number: Int, mask: u64) -> Bool {
   }
 }
 
-proof fn leaf_bit(bits: u64, next: u64, offset: word.Offset) {
-  claim word.is_set(bits & ~((bits >> 1) | (next <<% 63)), offset)
-    == (word.is_set(bits, offset)
-      and not if offset == 63 {
-        word.is_set(next, 0)
-      } else {
-        word.is_set(bits, offset + 1)
-      }) by bits
-}
-
-proof fn leaf_mask(words: [u64], number: Int, next: u64) {
-  spec bits = model.word_at(words, number)
-  spec mask = bits & ~((bits >> 1) | (next <<% 63))
-
-  require number >= 0, next == model.word_at(words, number + 1)
-
-  claim is_leaf_mask(words, number, mask)
-
-  prove every offset in 0..64 {
-    word.is_set(mask, offset) == model.is_leaf(words, 64 * number + offset)
-  } by {
-    leaf_bit(bits, next, offset)
-    model.open_in_word(words, number, offset)
-    model.open_in_word(words, number + 1, 0)
-    if offset < 63 { model.open_in_word(words, number, offset + 1) }
-  }
-
-  unfold is_leaf_mask(words, number, mask)
-}
-
 proof fn leaves_in_word(words: [u64], number: Int, mask: u64, offset: Int) {
   require number >= 0, is_leaf_mask(words, number, mask), 0 <= offset <= 64
   decreases offset
@@ -315,12 +221,7 @@ proof fn leaves_in_word(words: [u64], number: Int, mask: u64, offset: Int) {
     == model.leaves(words, 64 * number) + word.ones_before(mask, offset)
   claim offset == 64 or word.is_set(mask, offset) == model.is_leaf(words, 64 * number + offset)
 
-  unfold is_leaf_mask(words, number, mask)
-  if offset > 0 {
-    leaves_in_word(words, number, mask, offset - 1)
-    model.leaf_step(words, 64 * number + offset - 1)
-    word.count_step(mask, offset - 1)
-  }
+  if offset > 0 { leaves_in_word(words, number, mask, offset - 1) }
 }
 
 // A mask that ignores the next word can only have one bit too many, which is its last.
@@ -334,13 +235,7 @@ proof fn nearly_leaves(bits: u64, next: u64, offset: Int) {
   claim offset == 63 or word.is_set(exact, offset) == word.is_set(rough, offset)
   claim if word.is_set(exact, offset) { word.is_set(rough, offset) }
 
-  leaf_bit(bits, next, offset)
-  leaf_bit(bits, 0, offset)
-  if offset > 0 {
-    nearly_leaves(bits, next, offset - 1)
-    word.count_step(exact, offset - 1)
-    word.count_step(rough, offset - 1)
-  }
+  if offset > 0 { nearly_leaves(bits, next, offset - 1) }
 }
 
 proof fn second_word(words: [u64], number: Int, rough: u64, wanted: Int) {
@@ -358,11 +253,9 @@ proof fn second_word(words: [u64], number: Int, rough: u64, wanted: Int) {
 
   spec next = model.word_at(words, number + 1)
   spec exact = words[number] & ~((words[number] >> 1) | (next <<% 63))
-  leaf_mask(words, number, next)
   leaves_in_word(words, number, exact, 64)
   nearly_leaves(words[number], next, 63)
   word.count_step(exact, 63)
-  word.count_step(rough, 63)
   word.whole_count(rough)
   prove every offset in 0..64 {
     if word.is_set(rough, offset) and word.ones_before(rough, offset) == wanted {
@@ -371,6 +264,5 @@ proof fn second_word(words: [u64], number: Int, rough: u64, wanted: Int) {
   } by {
     nearly_leaves(words[number], next, offset)
     leaves_in_word(words, number, exact, offset)
-    model.leaf_step(words, 64 * number + offset)
   }
 }

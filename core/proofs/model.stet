@@ -6,8 +6,6 @@ pub proof fn step(words: [u64], position: Int) {
   require position >= 0
   claim depth(words, position + 1)
     == depth(words, position) + if is_open(words, position) { 1 } else { -1 }
-
-  unfold depth(words, position + 1)
 }
 
 pub proof fn moves(words: [u64], start: Int, end: Int) {
@@ -15,10 +13,7 @@ pub proof fn moves(words: [u64], start: Int, end: Int) {
   decreases end
   claim start - end <= depth(words, end) - depth(words, start) <= end - start
 
-  if start < end {
-    moves(words, start, end - 1)
-    step(words, end - 1)
-  }
+  if start < end { moves(words, start, end - 1) }
 }
 
 pub proof fn parity(words: [u64], position: Int) {
@@ -26,17 +21,7 @@ pub proof fn parity(words: [u64], position: Int) {
   decreases position
   claim (position + depth(words, position)) % 2 == 0
 
-  if position > 0 {
-    parity(words, position - 1)
-    step(words, position - 1)
-  }
-}
-
-pub proof fn lowest_of_one(words: [u64], position: Int) {
-  require 0 <= position <= Int.max_value()
-  claim lowest(words, position, position + 1) == depth(words, position)
-
-  unfold lowest(words, position, position + 1)
+  if position > 0 { parity(words, position - 1) }
 }
 
 pub proof fn lowest_join(words: [u64], start: Int, middle: Int, end: Int) {
@@ -44,31 +29,17 @@ pub proof fn lowest_join(words: [u64], start: Int, middle: Int, end: Int) {
   decreases end - middle
   claim lowest(words, start, end) == min(lowest(words, start, middle), lowest(words, middle, end))
 
-  if middle < end {
-    lowest_join(words, start, middle, end - 1)
-    unfold lowest(words, start, end)
-    unfold lowest(words, middle, end)
-  }
+  if middle < end { lowest_join(words, start, middle, end - 1) }
 }
 
 pub proof fn lowest_below(words: [u64], start: Int, end: Int, position: Int) {
   claim if start <= position < end { lowest(words, start, end) <= depth(words, position) }
-
-  if start <= position < end {
-    lowest_join(words, start, position + 1, end)
-    unfold lowest(words, start, position + 1)
-  }
 }
 
 // A range goes at least as low as any range inside it.
 pub proof fn lowest_within(words: [u64], start: Int, end: Int, inner_start: Int, inner_end: Int) {
   claim if start <= inner_start and inner_end <= end {
     lowest(words, start, end) <= lowest(words, inner_start, inner_end)
-  }
-
-  if start <= inner_start <= inner_end <= end {
-    lowest_join(words, start, inner_start, end)
-    lowest_join(words, inner_start, inner_end, end)
   }
 }
 
@@ -89,9 +60,6 @@ pub spec fn low_spot(words: [u64], start: Int, end: Int) -> Int {
 pub proof fn lowest_is_near(words: [u64], start: Int, end: Int) {
   require 0 <= start < end <= Int.max_value()
   claim depth(words, start) - (end - 1 - start) <= lowest(words, start, end) <= depth(words, start)
-
-  moves(words, start, low_spot(words, start, end))
-  lowest_below(words, start, end, start)
 }
 
 pub proof fn highest_join(words: [u64], start: Int, middle: Int, end: Int) {
@@ -100,20 +68,11 @@ pub proof fn highest_join(words: [u64], start: Int, middle: Int, end: Int) {
   claim highest(words, start, end)
     == max(highest(words, start, middle), highest(words, middle, end))
 
-  if middle < end {
-    highest_join(words, start, middle, end - 1)
-    unfold highest(words, start, end)
-    unfold highest(words, middle, end)
-  }
+  if middle < end { highest_join(words, start, middle, end - 1) }
 }
 
 pub proof fn highest_above(words: [u64], start: Int, end: Int, position: Int) {
   claim if start <= position < end { highest(words, start, end) >= depth(words, position) }
-
-  if start <= position < end {
-    highest_join(words, start, position + 1, end)
-    unfold highest(words, start, position + 1)
-  }
 }
 
 // A position where a range is at its highest.
@@ -133,9 +92,6 @@ pub spec fn high_spot(words: [u64], start: Int, end: Int) -> Int {
 pub proof fn highest_is_near(words: [u64], start: Int, end: Int) {
   require 0 <= start < end <= Int.max_value()
   claim depth(words, start) <= highest(words, start, end) <= depth(words, start) + (end - 1 - start)
-
-  moves(words, start, high_spot(words, start, end))
-  highest_above(words, start, end, start)
 }
 
 pub proof fn low_count_join(words: [u64], start: Int, middle: Int, end: Int, limit: Int) {
@@ -144,11 +100,7 @@ pub proof fn low_count_join(words: [u64], start: Int, middle: Int, end: Int, lim
   claim low_count(words, start, end, limit)
     == low_count(words, start, middle, limit) + low_count(words, middle, end, limit)
 
-  if middle < end {
-    low_count_join(words, start, middle, end - 1, limit)
-    unfold low_count(words, start, end, limit)
-    unfold low_count(words, middle, end, limit)
-  }
+  if middle < end { low_count_join(words, start, middle, end - 1, limit) }
 }
 
 pub proof fn low_count_is_zero(words: [u64], start: Int, end: Int, limit: Int) {
@@ -156,44 +108,27 @@ pub proof fn low_count_is_zero(words: [u64], start: Int, end: Int, limit: Int) {
   decreases end - start
   claim (low_count(words, start, end, limit) == 0) == (lowest(words, start, end) > limit)
 
-  if start < end {
-    low_count_is_zero(words, start, end - 1, limit)
-    unfold low_count(words, start, end, limit)
-    unfold lowest(words, start, end)
-  }
+  if start < end { low_count_is_zero(words, start, end - 1, limit) }
 }
 
 pub proof fn opens_and_depth(words: [u64], position: Int) {
   decreases position
   claim 2 * opens(words, position) == max(position, 0) + depth(words, position)
 
-  unfold opens(words, position)
-  if position > 0 {
-    opens_and_depth(words, position - 1)
-    step(words, position - 1)
-  }
+  if position > 0 { opens_and_depth(words, position - 1) }
 }
 
 pub proof fn opens_grow(words: [u64], start: Int, end: Int) {
   claim if start <= end { 0 <= opens(words, end) - opens(words, start) <= end - start }
-
-  opens_and_depth(words, start)
-  opens_and_depth(words, end)
-  if start <= end { moves(words, max(start, 0), max(end, 0)) }
 }
 
 pub proof fn open_is_counted(words: [u64], open: Int, position: Int) {
   claim if is_open(words, open) and open < position { opens(words, open) < opens(words, position) }
-
-  unfold opens(words, open + 1)
-  opens_grow(words, open + 1, position)
 }
 
 pub proof fn leaf_step(words: [u64], position: Int) {
   require position >= 0
   claim leaves(words, position + 1) == leaves(words, position) + Int(is_leaf(words, position))
-
-  unfold leaves(words, position + 1)
 }
 
 pub proof fn leaves_grow(words: [u64], start: Int, end: Int) {
@@ -202,18 +137,13 @@ pub proof fn leaves_grow(words: [u64], start: Int, end: Int) {
     0 <= leaves(words, end) - leaves(words, start) <= end - start
   }
 
-  if start < end and end > 0 {
-    leaves_grow(words, start, end - 1)
-    leaf_step(words, end - 1)
-  }
+  if start < end and end > 0 { leaves_grow(words, start, end - 1) }
 }
 
 pub proof fn leaves_are_opens(words: [u64], position: Int) {
   decreases position
   claim leaves(words, position) <= opens(words, position)
 
-  unfold leaves(words, position)
-  unfold opens(words, position)
   if position > 0 { leaves_are_opens(words, position - 1) }
 }
 
@@ -222,8 +152,6 @@ pub proof fn leaf_before_close(words: [u64], open: Int, close: Int) {
   decreases close - open
   claim leaves(words, close) > leaves(words, open)
 
-  leaf_step(words, open)
-  leaves_grow(words, open + 1, close)
   if is_open(words, open + 1) { leaf_before_close(words, open + 1, close) }
 }
 
@@ -235,8 +163,6 @@ pub spec fn word_at(words: [u64], number: Int) -> u64 {
 pub proof fn open_in_word(words: [u64], number: Int, offset: Int) {
   require number >= 0, 0 <= offset < 64
   claim is_open(words, 64 * number + offset) == word.is_set(word_at(words, number), offset)
-
-  unfold is_open(words, 64 * number + offset)
 }
 
 pub proof fn depth_in_word(words: [u64], number: Int, offset: Int) {
@@ -245,22 +171,13 @@ pub proof fn depth_in_word(words: [u64], number: Int, offset: Int) {
   claim depth(words, 64 * number + offset)
     == depth(words, 64 * number) + word.rise(word_at(words, number), offset)
 
-  if offset > 0 {
-    depth_in_word(words, number, offset - 1)
-    step(words, 64 * number + offset - 1)
-    open_in_word(words, number, offset - 1)
-    word.count_step(word_at(words, number), offset - 1)
-  }
+  if offset > 0 { depth_in_word(words, number, offset - 1) }
 }
 
 pub proof fn opens_in_word(words: [u64], number: Int, offset: Int) {
   require number >= 0, 0 <= offset <= 64
   claim opens(words, 64 * number + offset)
     == opens(words, 64 * number) + word.ones_before(word_at(words, number), offset)
-
-  depth_in_word(words, number, offset)
-  opens_and_depth(words, 64 * number)
-  opens_and_depth(words, 64 * number + offset)
 }
 
 pub proof fn lowest_in_word(words: [u64], number: Int, first: Int, last: Int) {
@@ -270,8 +187,6 @@ pub proof fn lowest_in_word(words: [u64], number: Int, first: Int, last: Int) {
     == depth(words, 64 * number) + word.low_point(word_at(words, number), first, last)
 
   depth_in_word(words, number, last)
-  unfold lowest(words, 64 * number + first, 64 * number + last + 1)
-  unfold word.low_point(word_at(words, number), first, last)
   if first < last { lowest_in_word(words, number, first, last - 1) }
 }
 
@@ -283,8 +198,6 @@ pub proof fn highest_in_word(words: [u64], number: Int, first: Int, last: Int) {
 
   depth_in_word(words, number, last)
   word.flipped_rises(word_at(words, number), last)
-  unfold highest(words, 64 * number + first, 64 * number + last + 1)
-  unfold word.low_point(~word_at(words, number), first, last)
   if first < last { highest_in_word(words, number, first, last - 1) }
 }
 
@@ -312,52 +225,6 @@ pub proof fn relative_marks(words: [u64], number: Int, mask: u64, limit: Int) {
   } by {
     depth_in_word(words, number, offset)
   }
-
-  unfold marks(words, number, mask, limit, 0, 63)
-}
-
-pub proof fn narrow_marks(
-  words: [u64],
-  number: Int,
-  mask: u64,
-  range: u64,
-  limit: Int,
-  first: Int,
-  last: Int,
-) {
-  require marks(words, number, mask, limit, 0, 63)
-  require every offset in 0..64 { word.is_set(range, offset) == (first <= offset <= last) }
-  claim marks(words, number, mask & range, limit, first, last)
-
-  unfold marks(words, number, mask, limit, 0, 63)
-  prove every offset in 0..64 {
-    word.is_set(mask & range, offset)
-      == (first <= offset <= last and depth(words, 64 * number + offset) <= limit)
-  } by {
-    word.and_bit(mask, range, offset)
-  }
-
-  unfold marks(words, number, mask & range, limit, first, last)
-}
-
-pub proof fn marks_between(
-  words: [u64],
-  number: Int,
-  mask: u64,
-  limit: Int,
-  first: word.Offset,
-  last: word.Offset,
-) {
-  require marks(words, number, mask, limit, 0, 63)
-  claim marks(words, number, mask & word.bits_between(first, last), limit, first, last)
-
-  prove every offset in 0..64 {
-    word.is_set(word.bits_between(first, last), offset) == (first <= offset <= last)
-  } by {
-    word.bit_between(first, last, offset)
-  }
-
-  narrow_marks(words, number, mask, word.bits_between(first, last), limit, first, last)
 }
 
 pub proof fn first_mark(words: [u64], number: Int, mask: u64, limit: Int, first: Int, last: Int) {
@@ -390,7 +257,6 @@ pub proof fn last_mark(words: [u64], number: Int, mask: u64, limit: Int, first: 
   claim (mask == 0) == (lowest(words, start, end) > limit)
   claim if mask != 0 { start <= found and is_previous(words, end - 1, limit, found) }
 
-  unfold marks(words, number, mask, limit, first, last)
   word.last_bit(mask)
   first_mark(words, number, mask, limit, first, last)
   if mask != 0 and found + 1 < end {
@@ -414,9 +280,6 @@ proof fn marks_before(
 
   if offset > 0 {
     marks_before(words, number, mask, limit, first, last, offset - 1)
-    word.count_step(mask, offset - 1)
-    unfold marks(words, number, mask, limit, first, last)
-    unfold low_count(words, 64 * number + first, 64 * number + offset, limit)
   }
 }
 
@@ -447,7 +310,6 @@ pub proof fn nth_mark(
 
   claim is_nth_low(words, start, end, limit, word.ones_before(mask, offset), 64 * number + offset)
 
-  unfold marks(words, number, mask, limit, first, last)
   marks_before(words, number, mask, limit, first, last, offset)
 }
 
@@ -457,12 +319,7 @@ pub proof fn closes_after(words: [u64], size: Int, position: Int) {
   claim not is_open(words, position)
   claim depth(words, position) == depth(words, size) - (position - size)
 
-  unfold ends_at(words, size)
-  unfold is_open(words, position)
-  if position > size {
-    closes_after(words, size, position - 1)
-    step(words, position - 1)
-  }
+  if position > size { closes_after(words, size, position - 1) }
 }
 
 pub proof fn no_leaves_after(words: [u64], size: Int, position: Int) {
@@ -470,27 +327,13 @@ pub proof fn no_leaves_after(words: [u64], size: Int, position: Int) {
   decreases position
   claim leaves(words, position) == leaves(words, size)
 
-  if position > size {
-    no_leaves_after(words, size, position - 1)
-    in_tree(words, size, position - 1)
-    leaf_step(words, position - 1)
-  }
+  if position > size { no_leaves_after(words, size, position - 1) }
 }
 
 pub proof fn without_padding(padded: [u64], words: [u64], size: Int) {
   require 0 <= size <= 64 * words.size, words.size <= padded.size, words == padded[..words.size]
   require ends_at(padded, size)
   claim ends_at(words, size) and text(words, size) == text(padded, size)
-
-  prove every position in 0..64 * words.size {
-    is_open(words, position) == is_open(padded, position)
-  } by {
-    unfold is_open(words, position)
-    unfold is_open(padded, position)
-  }
-
-  unfold ends_at(padded, size)
-  unfold ends_at(words, size)
 }
 
 pub proof fn in_tree(words: [u64], size: Int, position: Int) {
@@ -501,10 +344,8 @@ pub proof fn in_tree(words: [u64], size: Int, position: Int) {
     not is_open(words, position) and depth(words, position) == size - position
   }
 
-  unfold holds_tree(words, size)
   parity(words, size)
   lowest_below(words, 1, size, position)
-  if position >= size { closes_after(words, size, position) }
 }
 
 pub proof fn padded_tree(words: [u64], size: Int) {
@@ -512,12 +353,8 @@ pub proof fn padded_tree(words: [u64], size: Int) {
   claim is_open(words, 0) and ends_at(words, 64 * (words.size - 1)) and size_of(words) == size
 
   in_tree(words, size, 1)
-  step(words, 0)
-  unfold ends_at(words, size)
-  unfold ends_at(words, 64 * (words.size - 1))
   in_tree(words, size, 64 * words.size)
   opens_and_depth(words, 64 * words.size)
-  unfold size_of(words)
 }
 
 pub proof fn depth_counts_text(words: [u64], size: Int, end: Int) {
@@ -525,12 +362,7 @@ pub proof fn depth_counts_text(words: [u64], size: Int, end: Int) {
   decreases end
   claim depth(words, end) == 2 * text(words, size)[..end].count_of('(') - end
 
-  if end > 0 {
-    depth_counts_text(words, size, end - 1)
-    step(words, end - 1)
-    spec shape = text(words, size)
-    prove shape[..end] == shape[..end - 1] + [shape[end - 1]]
-  }
+  if end > 0 { depth_counts_text(words, size, end - 1) }
 }
 
 pub proof fn tree_is_balanced_text(words: [u64], size: Size) {
@@ -538,10 +370,8 @@ pub proof fn tree_is_balanced_text(words: [u64], size: Size) {
 
   spec shape = text(words, size)
   depth_counts_text(words, size, size)
-  prove shape[..size] == shape
   if is_tree(words, size) {
     prove every end in 1..size { 2 * shape[..end].count_of('(') > end } by {
-      depth_counts_text(words, size, end)
       lowest_below(words, 1, size, end)
     }
   } else if size > 1 {

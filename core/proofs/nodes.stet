@@ -7,7 +7,6 @@ proof fn next_low_is(words: [u64], start: Int, limit: Int, found: Int) {
   decreases found - start
   claim next_low(words, start, limit) == found
 
-  unfold next_low(words, start, limit)
   lowest_below(words, start, found, start)
   lowest_within(words, start, found, start + 1, found)
   if start < found { next_low_is(words, start + 1, limit, found) }
@@ -20,11 +19,9 @@ proof fn next_low_is_next(words: [u64], start: Int, limit: Int, low: Int) {
   claim is_next(words, start, limit, next_low(words, start, limit))
     and next_low(words, start, limit) <= low
 
-  unfold next_low(words, start, limit)
   if depth(words, start) > limit {
     next_low_is_next(words, start + 1, limit, low)
     lowest_join(words, start, start + 1, next_low(words, start, limit))
-    lowest_of_one(words, start)
   }
 }
 
@@ -33,8 +30,6 @@ pub proof fn previous_low_is(words: [u64], last: Int, limit: Int, found: Int) {
   decreases last
   claim previous_low(words, last, limit) == found
 
-  unfold previous_low(words, last, limit)
-  unfold lowest(words, found + 1, last + 1)
   if found < last { previous_low_is(words, last - 1, limit, found) }
 }
 
@@ -46,8 +41,6 @@ pub proof fn previous_low_is_previous(words: [u64], last: Int, limit: Int) {
 
   claim is_previous(words, last, limit, found)
 
-  unfold previous_low(words, last, limit)
-  unfold lowest(words, found + 1, last + 1)
   if last > 0 { previous_low_is_previous(words, last - 1, limit) }
 }
 
@@ -57,11 +50,7 @@ pub proof fn same_previous_low(words: [u64], early: Int, late: Int, limit: Int) 
   decreases late
   claim previous_low(words, late, limit) == previous_low(words, early, limit)
 
-  if early < late {
-    unfold previous_low(words, late, limit)
-    unfold lowest(words, early + 1, late + 1)
-    same_previous_low(words, early, late - 1, limit)
-  }
+  if early < late { same_previous_low(words, early, late - 1, limit) }
 }
 
 pub proof fn node(words: [u64], start: Int) {
@@ -79,22 +68,14 @@ pub proof fn node(words: [u64], start: Int) {
     and not is_open(words, end - 1)
   claim (end == start + 2) == not is_open(words, start + 1)
 
-  unfold is_open(words, start)
   in_tree(words, size_of(words), start)
-  step(words, start)
-  step(words, start + 1)
-  unfold end_of(words, start)
   next_low_is_next(words, start + 1, level, size_of(words))
-  lowest_below(words, start + 1, end, end - 1)
-  lowest_below(words, start + 1, end, start + 2)
-  step(words, end - 1)
 }
 
 pub proof fn end_is(words: [u64], start: Int, found: Int) {
   require is_next(words, start + 1, depth(words, start), found), found <= 64 * words.size
   claim end_of(words, start) == found
 
-  unfold end_of(words, start)
   next_low_is(words, start + 1, depth(words, start), found)
 }
 
@@ -111,11 +92,8 @@ pub proof fn ancestor(words: [u64], position: Int, level: Int) {
   claim level == 0 or enclosing(words, start) == previous_low(words, position, level - 1)
 
   previous_low_is_previous(words, position, level)
-  step(words, start)
   lowest_below(words, start + 1, position + 1, start + 1)
   node(words, start)
-  lowest_below(words, start + 1, position + 1, end_of(words, start))
-  if level > 0 { same_previous_low(words, start, position, level - 1) }
 }
 
 // A position that's inside a node is deeper, and the innermost node there is no further out.
@@ -131,7 +109,6 @@ pub proof fn inside(words: [u64], outer: Int, position: Int) {
   lowest_below(words, outer + 1, end, position)
   lowest_within(words, outer + 1, end, outer + 1, position + 1)
   previous_low_is(words, position, depth(words, outer), outer)
-  ancestor(words, position, level - 1)
   lowest_below(words, enclosing(words, position) + 1, position + 1, outer)
   if is_open(words, position) {
     node(words, position)
@@ -150,12 +127,8 @@ pub proof fn meeting_has_both(words: [u64], left: Int, right: Int) {
     and depth(words, start) == low - 1
   claim start <= left and right < end_of(words, start)
 
-  node(words, left)
-  node(words, right)
   spec spot = low_spot(words, left + 1, right + 1)
   in_tree(words, size_of(words), spot)
-  lowest_below(words, left + 1, right + 1, left + 1)
-  lowest_below(words, left + 1, right + 1, right)
   same_previous_low(words, left, right, low - 1)
   ancestor(words, right, low - 1)
   previous_low_is_previous(words, left, low - 1)
@@ -172,24 +145,11 @@ pub proof fn meeting_is_innermost(words: [u64], left: Int, right: Int, other: In
   }
 
   if is_open(words, other) and other <= left and right < end_of(words, other) {
-    meeting_has_both(words, left, right)
     node(words, other)
     lowest_within(words, other + 1, end_of(words, other), left + 1, right + 1)
     previous_low_is_previous(words, left, low - 1)
     lowest_below(words, start + 1, left + 1, other)
   }
-}
-
-pub proof fn between_children(words: [u64], start: Int) {
-  spec end = end_of(words, start)
-
-  require is_node(words, start)
-
-  claim start + 2 <= end <= size_of(words)
-    and lowest(words, start + 1, end - 1) > depth(words, start)
-
-  node(words, start)
-  lowest_within(words, start + 1, end, start + 1, end - 1)
 }
 
 // Where the walk is one step below a node, either a child opens or the node closes.
@@ -208,14 +168,11 @@ pub proof fn child_step(words: [u64], start: Int, position: Int) {
   }
 
   node(words, start)
-  inside(words, start, position)
-  step(words, position)
   lowest_below(words, start + 1, end, position + 1)
   if is_open(words, position) {
     node(words, position)
     low_count_is_zero(words, position + 1, next, level)
     low_count_join(words, start + 1, position + 1, next, level)
-    unfold low_count(words, start + 1, position + 1, level)
   }
 }
 
@@ -229,11 +186,8 @@ pub proof fn children_by_depth(words: [u64], start: Int, position: Int) {
   claim children_before(words, start, position)
     == low_count(words, start + 1, min(position, close), level)
 
-  node(words, start)
-  unfold children_before(words, start, position)
   if position > 0 {
     children_by_depth(words, start, position - 1)
-    unfold low_count(words, start + 1, position, level)
     if start < position - 1 <= close and depth(words, position - 1) <= level {
       child_step(words, start, position - 1)
     }
@@ -246,7 +200,6 @@ pub proof fn child_is_counted(words: [u64], parent: Int, child: Int, position: I
     children_before(words, parent, child) < children_before(words, parent, position)
   }
 
-  unfold children_before(words, parent, position)
   if position > 0 { child_is_counted(words, parent, child, position - 1) }
 }
 
@@ -287,14 +240,12 @@ pub proof fn child_before(words: [u64], start: Int, position: Int) {
   }
 
   node(words, start)
-  step(words, position - 1)
   children_by_depth(words, start, position)
   if position > start + 1 {
     inside(words, start, position - 1)
     ancestor(words, position - 1, depth(words, position))
     end_is(words, child, position)
     child_step(words, start, child)
-    children_by_depth(words, start, child)
   }
 }
 
@@ -319,12 +270,9 @@ pub proof fn child_after(words: [u64], start: Int) {
   in_tree(words, size_of(words), end)
   if start > 0 {
     parent_of(words, start)
-    node(words, parent)
     child_step(words, parent, start)
     child_step(words, parent, end)
     children_by_depth(words, parent, start)
-    children_by_depth(words, parent, end)
-    children_by_depth(words, parent, size_of(words))
   }
 }
 
@@ -339,8 +287,4 @@ pub proof fn node_peak(words: [u64], start: Int) {
 
   node(words, start)
   highest_join(words, start, start + 1, end)
-  unfold highest(words, start, start + 1)
-  unfold highest(words, start + 1, end + 1)
-  highest_above(words, start + 1, end, start + 1)
-  prove high_spot(words, start, end) < end
 }

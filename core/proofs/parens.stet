@@ -2,48 +2,9 @@
 
 part of parens
 
-proof fn high_bit_is_clear(bits: u64, size: word.Offset, offset: word.Offset) {
-  require bits >> size == 0, size <= offset
-  claim not word.is_set(bits, offset) by bits
-}
-
 proof fn last_word_decides(words: [u64], size: Int) {
   require size >= 0, words.size == (size + 63) / 64
   claim model.ends_at(words, size) == (size % 64 == 0 or words[size / 64] >> (size % 64) == 0)
-
-  unfold model.ends_at(words, size)
-  if size % 64 != 0 {
-    spec stray = words[size / 64] >> (size % 64)
-    if stray == 0 {
-      prove every position in size..64 * words.size { not model.is_open(words, position) } by {
-        high_bit_is_clear(words[size / 64], size % 64, position % 64)
-        model.open_in_word(words, position / 64, position % 64)
-      }
-    } else {
-      word.first_bit(stray)
-      word.bit_shifted_down(words[size / 64], size % 64, stray.trailing_zeros())
-      model.open_in_word(words, size / 64, size % 64 + stray.trailing_zeros())
-    }
-  }
-}
-
-proof fn padding_is_closes(words: [u64], padded: [u64], size: Int) {
-  require size >= 0, model.ends_at(words, size), words.size <= padded.size
-  require every number in 0..padded.size { padded[number] == model.word_at(words, number) }
-  claim model.ends_at(padded, size) and model.text(padded, size) == model.text(words, size)
-
-  prove every position in 0..max(size, 64 * padded.size) {
-    model.is_open(padded, position) == model.is_open(words, position)
-  } by {
-    model.open_in_word(padded, position / 64, position % 64)
-    model.open_in_word(words, position / 64, position % 64)
-  }
-
-  prove every position in size..64 * padded.size { not model.is_open(padded, position) } by {
-    model.closes_after(words, size, position)
-  }
-
-  unfold model.ends_at(padded, size)
 }
 
 proof fn depth_by_words(words: [u64], count: Int) {
@@ -55,7 +16,6 @@ proof fn depth_by_words(words: [u64], count: Int) {
   if count > 0 {
     depth_by_words(words, count - 1)
     model.depth_in_word(words, count - 1, 64)
-    word.whole_count(words[count - 1])
   }
 }
 
@@ -88,13 +48,8 @@ proof fn appended(before: [u64], size: Int, after: [u64], bits: u64, count: Int)
       }
   } by {
     spec offset = position % 64
-    model.open_in_word(after, position / 64, offset)
-    model.open_in_word(before, position / 64, offset)
-    if position >= size { model.open_in_word([bits], 0, position - size) }
     if position / 64 == size / 64 {
-      word.or_bit(before[size / 64], bits <<% (size % 64), offset)
       word.bit_shifted_up(bits, size % 64, offset)
-      if position >= size { high_bit_is_clear(before[size / 64], size % 64, offset) }
     } else if position / 64 > size / 64 {
       carried_bit(bits, size % 64, offset)
     }
@@ -107,21 +62,10 @@ proof fn carried_bit(bits: u64, size: word.Offset, offset: word.Offset) {
     == word.is_set(bits, 64 - size + offset) by bits
 }
 
-proof fn one_more_byte(text: [u8], end: Int) {
-  require 0 <= end < text.size
-  claim without_spaces(text[..end + 1])
-    == without_spaces(text[..end]) + if text[end].is_space() { [] } else { [text[end]] }
-
-  prove text[..end + 1] == text[..end] + [text[end]]
-}
-
 proof fn run_of_parentheses(text: [u8], start: Int, end: Int) {
   require 0 <= start <= end <= text.size, every at in start..end { text[at] is '(' | ')' }
   decreases end
   claim without_spaces(text[..end]) == without_spaces(text[..start]) + text[start..end]
 
-  if start < end {
-    run_of_parentheses(text, start, end - 1)
-    one_more_byte(text, end - 1)
-  }
+  if start < end { run_of_parentheses(text, start, end - 1) }
 }

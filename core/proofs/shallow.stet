@@ -52,5 +52,4 @@ proof fn over_block(words: [u64], from: Int, first: Int, end: Int, depth: u8) {
   model.node(words, start)
   model.lowest_within(words, start + 1, stop, first, min(stop, end))
   model.low_count_is_zero(words, first, min(stop, end), depth)
-  model.low_count_join(words, from, first, min(stop, end), depth)
 }

@@ -6,8 +6,6 @@ part of word
 pub proof fn count_step(word: u64, offset: Int) {
   require 0 <= offset < 64
   claim ones_before(word, offset + 1) == ones_before(word, offset) + Int(is_set(word, offset))
-
-  unfold ones_before(word, offset + 1)
 }
 
 pub proof fn count_grows(word: u64, first: Int, last: Int) {
@@ -15,10 +13,7 @@ pub proof fn count_grows(word: u64, first: Int, last: Int) {
   decreases last
   claim 0 <= ones_before(word, last) - ones_before(word, first) <= last - first
 
-  if first < last {
-    count_grows(word, first, last - 1)
-    count_step(word, last - 1)
-  }
+  if first < last { count_grows(word, first, last - 1) }
 }
 
 proof fn mask_step(word: u64, offset: Offset) {
@@ -34,17 +29,10 @@ pub proof fn masked_count(word: u64, offset: Offset) {
   if offset > 0 {
     masked_count(word, offset - 1)
     mask_step(word, offset - 1)
-    count_step(word, offset - 1)
   }
 }
 
-pub proof fn whole_count(word: u64) {
-  claim word.count_ones() == ones_before(word, 64)
-
-  masked_count(word, 63)
-  count_step(word, 63)
-  prove word.count_ones() == (word & bits_before(63)).count_ones() + Int(is_set(word, 63)) by bits
-}
+pub proof fn whole_count(word: u64) { claim word.count_ones() == ones_before(word, 64) }
 
 proof fn count_by_bytes(word: u64, offset: Offset) {
   claim (word & bits_before(offset)).count_ones()
@@ -70,7 +58,6 @@ pub proof fn low_point_is_lowest(word: u64, first: Int, last: Int) {
   claim every offset in first..=last { low_point(word, first, last) <= rise(word, offset) }
   claim any offset in first..=last { low_point(word, first, last) == rise(word, offset) }
 
-  unfold low_point(word, first, last)
   if first < last { low_point_is_lowest(word, first, last - 1) }
 }
 
@@ -80,19 +67,7 @@ proof fn low_points_join(word: u64, first: Int, middle: Int, last: Int) {
   claim low_point(word, first, last)
     == min(low_point(word, first, middle - 1), low_point(word, middle, last))
 
-  unfold low_point(word, first, last)
-  unfold low_point(word, middle, last)
   if middle < last { low_points_join(word, first, middle, last - 1) }
-}
-
-proof fn low_point_is_near(word: u64, first: Int, last: Int) {
-  require 0 <= first <= last <= 64
-  decreases last - first
-  claim rise(word, first) - (last - first) <= low_point(word, first, last) <= rise(word, first)
-
-  unfold low_point(word, first, last)
-  count_grows(word, first, last)
-  if first < last { low_point_is_near(word, first, last - 1) }
 }
 
 // `part` has the word's bits from `first` up to `last`, and then opens.
@@ -105,24 +80,15 @@ proof fn part_rises(word: u64, part: u64, first: Offset, last: Offset, offset: I
   claim rise(word, first) + low_point(part, 0, offset)
     == low_point(word, first, min(first + offset, last))
 
-  unfold low_point(part, 0, offset)
-  unfold low_point(word, first, min(first + offset, last))
   if offset > 0 {
     part_rises(word, part, first, last, offset - 1)
-    count_step(part, offset - 1)
     part_bit(word, first, last - first, offset - 1)
-    if first + offset <= last { count_step(word, first + offset - 1) }
   }
 }
 
 proof fn part_bit(word: u64, first: Offset, size: Offset, offset: Offset) {
   claim is_set((word >> first) | ~bits_before(size), offset)
     == (offset >= size or is_set(word, first + offset))
-
-  or_bit(word >> first, ~bits_before(size), offset)
-  flipped_bit(bits_before(size), offset)
-  bit_before(size, offset)
-  bit_shifted_down(word, first, offset)
 }
 
 pub proof fn flipped_rises(word: u64, offset: Int) {
@@ -133,25 +99,11 @@ pub proof fn flipped_rises(word: u64, offset: Int) {
   if offset > 0 {
     flipped_rises(word, offset - 1)
     flipped_bit(word, offset - 1)
-    count_step(word, offset - 1)
-    count_step(~word, offset - 1)
   }
-}
-
-pub proof fn or_bit(a: u64, b: u64, offset: Offset) {
-  claim is_set(a | b, offset) == (is_set(a, offset) or is_set(b, offset)) by bits
-}
-
-pub proof fn and_bit(a: u64, b: u64, offset: Offset) {
-  claim is_set(a & b, offset) == (is_set(a, offset) and is_set(b, offset)) by bits
 }
 
 pub proof fn flipped_bit(word: u64, offset: Offset) {
   claim is_set(~word, offset) == not is_set(word, offset) by bits
-}
-
-pub proof fn bit_before(end: Offset, offset: Offset) {
-  claim is_set(bits_before(end), offset) == (offset < end) by bits
 }
 
 pub proof fn bit_after(start: Offset, offset: Offset) {
@@ -160,10 +112,6 @@ pub proof fn bit_after(start: Offset, offset: Offset) {
 
 pub proof fn bit_between(first: Offset, last: Offset, offset: Offset) {
   claim is_set(bits_between(first, last), offset) == (first <= offset <= last) by bits
-}
-
-pub proof fn bit_shifted_down(word: u64, shift: Offset, offset: Offset) {
-  claim is_set(word >> shift, offset) == is_set(word, offset + shift) by bits
 }
 
 pub proof fn bit_shifted_up(word: u64, shift: Offset, offset: Offset) {
@@ -196,9 +144,7 @@ pub proof fn shifted_down(mask: u64, first: Offset) {
 pub proof fn shifted_up(mask: u64, last: Offset) {
   spec kept = mask & bits_between(0, last)
   claim (mask <<% (63 - last) == 0) == (kept == 0) by bits
-  claim kept == 0 or kept.leading_zeros() == 63 - last + (mask <<% (63 - last)).leading_zeros() by {
-    cases last
-  }
+  claim kept == 0 or kept.leading_zeros() == 63 - last + (mask <<% (63 - last)).leading_zeros()
 }
 
 // What `SetBits` has left of a mask once it has passed the offsets before `done`.
@@ -221,26 +167,9 @@ pub proof fn next_bit(mask: u64, done: Int) {
     is_set(mask, next) and rest & (rest - 1) == bits_from(mask, next + 1)
   }
 
-  prove every offset in 0..64 {
-    is_set(rest, offset) == (offset >= done and is_set(mask, offset))
-  } by {
-    unfold bits_from(mask, done)
-    if done < 64 {
-      and_bit(mask, u64.max_value() <<% done, offset)
-      bit_shifted_up(u64.max_value(), done, offset)
-    }
-  }
-
   first_bit(rest)
-  prove every offset in done..next { not is_set(mask, offset) } by {
-    prove not is_set(rest, offset)
-  }
 
-  if rest != 0 {
-    unfold bits_from(mask, done)
-    unfold bits_from(mask, next + 1)
-    clearing_first_bit(mask, done)
-  }
+  if rest != 0 { clearing_first_bit(mask, done) }
 }
 
 proof fn clearing_first_bit(mask: u64, done: Offset) {
@@ -258,36 +187,6 @@ proof fn clearing_first_bit(mask: u64, done: Offset) {
   }
 }
 
-// No bit is set after one that's clear, so counting them finds where they end.
-pub proof fn leading_run(mask: u64) {
-  require every offset in 1..64 {
-    if is_set(mask, offset) { is_set(mask, offset - 1) }
-  }
-
-  claim every offset in 0..64 { is_set(mask, offset) == (offset < mask.count_ones()) }
-
-  whole_count(mask)
-  prove every offset in 0..64 { is_set(mask, offset) == (offset < mask.count_ones()) } by {
-    run_count(mask, offset, 64)
-  }
-}
-
-proof fn run_count(mask: u64, offset: Int, end: Int) {
-  require every at in 1..64 {
-    if is_set(mask, at) { is_set(mask, at - 1) }
-  }
-
-  require 0 <= offset, 0 <= end <= 64
-  decreases end
-  claim if end > 0 and is_set(mask, end - 1) { ones_before(mask, end) == end }
-  claim if offset < end { is_set(mask, offset) == (offset < ones_before(mask, end)) }
-
-  if end > 0 {
-    run_count(mask, offset, end - 1)
-    count_step(mask, end - 1)
-  }
-}
-
 // Each bit of a mask says whether at most `number` of the word's bits are set before it.
 proof fn prefix_count(word: u64, mask: u64, number: Int, offset: Int) {
   require 0 <= number, 0 <= offset < 64
@@ -301,12 +200,7 @@ proof fn prefix_count(word: u64, mask: u64, number: Int, offset: Int) {
     found < offset and is_set(word, found) and ones_before(word, found) == number
   }
 
-  if offset > 0 {
-    prefix_count(word, mask, number, offset - 1)
-    count_step(word, offset - 1)
-    count_step(mask >> 1, offset - 1)
-    bit_shifted_down(mask, 1, offset - 1)
-  }
+  if offset > 0 { prefix_count(word, mask, number, offset - 1) }
 }
 
 proof fn nth_by_prefix(word: u64, mask: u64, number: Int) {
@@ -318,9 +212,6 @@ proof fn nth_by_prefix(word: u64, mask: u64, number: Int) {
   prefix_count(word, mask, number, 63)
   whole_count(word)
   whole_count(mask >> 1)
-  count_step(word, 63)
-  count_step(mask >> 1, 63)
-  bit_shifted_down(mask, 1, 63)
 }
 
 spec fn byte_of(word: u64, number: Int) -> u8 {
@@ -335,17 +226,7 @@ proof fn byte_count(word: u64, number: Int) {
     == ones_before(word, 8 * number) + byte_of(word, number).count_ones()
 
   masked_count(word, 8 * number)
-  if number == 7 {
-    whole_count(word)
-    prove word.count_ones()
-      == (word & bits_before(56)).count_ones() + byte_of(word, 7).count_ones() by bits
-  } else {
-    masked_count(word, 8 * number + 8)
-    prove (word & bits_before(8 * number + 8)).count_ones()
-        == (word & bits_before(8 * number)).count_ones() + byte_of(word, number).count_ones() by {
-      cases number
-    }
-  }
+  if number < 7 { masked_count(word, 8 * number + 8) }
 }
 
 // The tables are right for a nibble that has a word's four bits from `at` on.
@@ -361,8 +242,6 @@ proof fn nibble_tables(word: u64, at: Int, nibble: u8) {
   count_step(word, at + 1)
   count_step(word, at + 2)
   count_step(word, at + 3)
-  unfold low_point(word, at, at + 3) 4
-  cases nibble
 }
 
 spec fn byte_fall(word: u64, number: Int) -> Int {
@@ -378,14 +257,6 @@ proof fn byte_dip(word: u64, number: Int, byte: u8, fall: u8) {
   ) == byte_fall(word, number)
 
   prove every bit in 0..8 { is_set(word, 8 * number + bit) == ((byte >> bit) & 1 == 1) } by bits
-  prove is_set(word, 8 * number + 0) == ((byte >> 0) & 1 == 1)
-  prove is_set(word, 8 * number + 1) == ((byte >> 1) & 1 == 1)
-  prove is_set(word, 8 * number + 2) == ((byte >> 2) & 1 == 1)
-  prove is_set(word, 8 * number + 3) == ((byte >> 3) & 1 == 1)
-  prove is_set(word, 8 * number + 4) == ((byte >> 4) & 1 == 1)
-  prove is_set(word, 8 * number + 5) == ((byte >> 5) & 1 == 1)
-  prove is_set(word, 8 * number + 6) == ((byte >> 6) & 1 == 1)
-  prove is_set(word, 8 * number + 7) == ((byte >> 7) & 1 == 1)
 
   nibble_tables(word, 8 * number, byte & 15)
   nibble_tables(word, 8 * number + 4, byte >> 4)
@@ -400,13 +271,8 @@ proof fn dip_by_falls(word: u64, falls: [u8; 64], at: Int) {
   )
   claim low_point(word, 0, 63) <= 0
 
-  prove falls[at] == byte_fall(word, 0)
   prove every byte in 1..8 {
     64 - low_point(word, 0, 8 * byte + 7)
       == max(64 - low_point(word, 0, 8 * byte - 1), falls[at + byte])
-  } by {
-    low_points_join(word, 0, 8 * byte, 8 * byte + 7)
   }
-
-  low_point_is_near(word, 0, 63)
 }
