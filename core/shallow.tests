@@ -88,3 +88,34 @@ test "each of several wide nodes finds its last milestone, in its last block or 
     expect clade.end - milestone.position <= 2 * block_bits
   }
 }
+
+// Returns the most words that any count or search of a large clade's children has to read. It reads
+// each word where a child opens, from a milestone on.
+fn most_words_read(index: ShallowIndex, words: [u64]) -> Size {
+  var most = 0
+  for clade in index.large.clades {
+    var child = Place.at(clade.start + 1), number = 0, child_words = List<Int>()
+    while parens.is_open_at(words, child.position()) {
+      if child_words.last() != child.word {
+        child_words.push(child.word)
+        from = index.last_milestone(words, clade.start, number).position / 64
+        most = max(most, child_words.size - child_words.partition_point(passed => passed < from))
+      }
+
+      is_species = not parens.is_open_at(words, child.position() + 1)
+      child = if is_species { Place.at(child.position() + 2) } else { index.end(words, child) }
+      number += 1
+    }
+  }
+
+  most
+}
+
+// A small clade can have children in 128 words.
+test "a large clade's children take little more reading than a small one's" (scale: u8) {
+  text = any_tree(Sim.below(400 * Int(scale) + 1), 5)
+  words = tree_words(text)
+  if ShallowIndex.of(words, text.size, Leaves(words)) is some(index) {
+    expect most_words_read(index, words) <= 150
+  }
+}
