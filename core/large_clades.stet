@@ -281,14 +281,21 @@ pub inline fn LargeClades.find(self, words: [u64], start: Place, depth: u8) -> I
 
   if depth >= @lows[next] { return none }
 
-  // The large clades that start in a block are each inside the last, and end with the next's owner.
-  number = Int(@owners[next]) - (Int(@lows[next]) - 1 - depth)
+  number = @started_before(next, depth)
   proof {
     in_block(words, next - 1, position, 0)
     numbered_in_turn(self, words, next, depth)
   }
 
   if @clades[number].start == start.position() { number } else { none }
+}
+
+// Returns the number of the clade of this depth that's over a block, and starts in the one before.
+// The large clades that start there are each inside the last, and end with this block's owner.
+inline fn LargeClades.started_before(self, block: Int, depth: u8) -> Int {
+  proved require 0 <= block < @lows.size
+
+  Int(@owners[block]) - (Int(@lows[block]) - 1 - depth)
 }
 
 // Returns the clade of this depth that's over a block.
@@ -302,6 +309,16 @@ pub inline fn LargeClades.over(self, words: [u64], block: Int, depth: u8) -> Cla
   proof {
     low_of_block(self, words, block)
     in_block(words, block, first, 0)
+  }
+
+  // A search of a node's children skips each large one at its first block, so that mustn't climb.
+  if @lows[block - 1] <= depth {
+    proof {
+      low_of_block(self, words, block - 1)
+      numbered_in_turn(self, words, block, depth)
+    }
+
+    return @clades[@started_before(block, depth)]
   }
 
   var number = @owners[block]

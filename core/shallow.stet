@@ -21,8 +21,9 @@ import ./word { Place }
 const max_clades_per_block = 3
 const spare_clades = 16
 
-// A clade that owns more blocks than this has a milestone in each of the rest.
-const blocks_without_milestones = 4
+// A clade has a milestone at each block that it owns, unless fewer children than this have opened
+// since its last. So a search reads at most that many words, and then two blocks.
+const min_children_per_milestone = 16
 
 // Stepping over this many children is quicker than counting them.
 const max_steps = 3
@@ -68,7 +69,7 @@ fn ShallowIndex.find_milestones(self, words: [u64]) -> List<Milestone> {
     latest.push(Milestone.at_start(clade.start))
   }
 
-  var owned = List.filled(latest.size, 0), milestones = List<Milestone>()
+  var milestones = List<Milestone>()
   for block, owner in @large.owners {
     invariant every number, milestone in latest {
       milestone.is_right(words)
@@ -80,12 +81,11 @@ fn ShallowIndex.find_milestones(self, words: [u64]) -> List<Milestone> {
 
     if @large.lows[block] == 0 { continue }
     proof owner_of_block(self, words, block)
-    owned[owner] += 1
-    if owned[owner] <= blocks_without_milestones { continue }
-
     last = latest[owner]
     edge = block * block_bits
     children = last.children + @count_children(words, last.position, edge, @large.lows[block])
+    if children - last.children < min_children_per_milestone { continue }
+
     next = Milestone { start: last.start, position: u32(edge), children: u32(children) }
     latest[owner] = next
     milestones.push(next)
