@@ -41,7 +41,7 @@ A *species* is a node with no children. Nodes are numbered from 0 in the order t
 | Count or list a clade's species | `clade_size(node)`, `species_range(node)` |
 | Describe a node | `is_species(node)`, `child_count(node)`, `depth(node)`, `height(node)` |
 
-A move returns none if there's nowhere to go. `finish`, `parse` and `load` fail with a `Refusal` that says what's wrong. Asking `node` or `species` for a number that the tree doesn't have is a panic. Use a `Node` only with its own tree, or a copy of that: with another tree it panics or means some other node.
+A move returns none if there's nowhere to go. `finish`, `parse` and `load` fail with a `Refusal` that says what's wrong. Asking `node` or `species` for a number that the tree doesn't have is a panic, and so is asking `child` for a negative one. Use a `Node` only with its own tree, or a copy of that: with another tree it panics or means some other node.
 
 ## How it works
 Each node is a 1 bit on entering it and a 0 bit on leaving, which makes two bits per node. The other 0.9 is a range min-max index, which summarizes the depths and the number of leaves (core/leaves.stet) over blocks of bits. The saved form is described at the top of core/saved.stet.
@@ -51,7 +51,7 @@ The depths are kept in one of two ways, which give the same answers. core/any_in
 - **The general index** (core/index.stet) is for a deeper tree, one of over two billion nodes, or one with too many large clades to list in three bits per node. It branches sixteen ways, so a query takes time in the logarithm of the tree's size, however deep or wide the tree is. It's about three times slower.
 
 ## Speed
-These times are for two million species, on one core of a shared 2.4 GHz server with AVX-512. With only AVX2, queries take half as long again. Time what `stet build` makes, since a development build runs the vector code a lane at a time.
+These times are for two million species, on one core of a shared 2.4 GHz server with AVX-512. With only AVX2, queries take half as long again, and a wide node's children three or four times as long. Time what `stet build` makes, since a development build runs the vector code a lane at a time.
 
 | Call (bench/main.stet) | Time |
 |-|-|
@@ -71,18 +71,19 @@ bench/workload.stet times a caller's whole job. There a million mixed queries, e
 - **Just the trees are accepted.** `finish` and `parse` succeed exactly when they're given one balanced tree, and `load` when that's in a whole saved form with the right checksum. The tree has the shape that was given, with no stray bits after it. A tree's text or saved form is refused if it's cut short anywhere.
 - **A saved tree always loads, with the same shape.** So does one that's written as text and parsed.
 - **No input makes `parse`, `finish` or `load` panic or hang.** Nor can `save` or `parentheses`, or any query about one of the tree's own nodes or numbers (proved.stet).
-- **`memory_size` is under three bits per node** for every tree of a million nodes or more. That it reports the memory that's really used is only tested.
+- **`memory_size` is under three bits per node** for every tree of a million nodes or more. That it reports the memory that's really used, and that the heap holds under three bits per node, is only tested.
 
 The proofs take it that memory doesn't run out, and that Stet's own libraries meet their claims.
 
 **Only tested:**
 - That the plain walk means the same as an ordinary tree of linked nodes. Every query is compared with one on all trees of up to eight nodes, on random ones, and on chains, stars, combs, nested stars and other shapes of up to four million nodes, where it's a sample of the nodes. test/huge.sh checks one shape on each side of 2^32 parentheses, where the index changes.
 - Which `Refusal` a bad input gets, and the position that it names.
+- That nodes compare in preorder.
 - That the checksum notices a flipped bit.
 - That `sample` has the species that were asked for, and gives the same tree as a plain generator does.
-- Speed, and that a shallow tree gets the faster index. On two million species and on each of those shapes, a million mixed queries have to take under five seconds, and so do a million of each query that searches, such as `height` or `child` (test/full_size.sh). The slowest take about a second.
+- Speed, and that a shallow tree gets the faster index. On two million species and on each of those shapes, a million mixed queries have to take under five seconds, and so do a million of each query that searches, such as `height` or `child` (test/full_size.sh). So do a million about the children of one wide node, without AVX-512 (test/wide_nodes.sh). The slowest take about a second, or two without AVX-512.
 
 **Checked on every call,** with a panic if it's false:
-- The number that's given to `node`, `species` or `sample` is in range.
+- The number that's given to `node`, `species` or `sample` is in range, and the one for `child` isn't negative.
 - A `Node` is at an open of the tree that it's given to. One from another tree may be, by chance.
 - What `sample` made up is balanced, and has no stray bits.
