@@ -313,11 +313,7 @@ pub inline fn LargeClades.over(self, words: [u64], block: Int, depth: u8) -> Cla
 
   // A search of a node's children skips each large one at its first block, so that mustn't climb.
   if @lows[block - 1] <= depth {
-    proof {
-      low_of_block(self, words, block - 1)
-      numbered_in_turn(self, words, block, depth)
-    }
-
+    proof numbered_in_turn(self, words, block, depth)
     return @clades[@started_before(block, depth)]
   }
 
