@@ -1,11 +1,7 @@
 # Notes
 
 ## Open questions about the spec
-- **Is every leaf a species, and nothing else?** The spec doesn't say. We take it so: a node with children is never counted, and a root with no children is one species.
-- **Is a node its own ancestor?** For `common_ancestor` we take it so: the answer for a node and one of its descendants is that node.
-- **Does "three bits per node" hold for small trees?** The spec asks it of two million species, and we keep it from a million nodes up. The index has a fixed part, from a few hundred bytes to a few kilobytes, so a small tree takes more.
-- **Must the range min-max index keep a maximum for every block?** We take it not. A shallow tree's index keeps the lowest depth for each word and block, but the highest only for each large clade, since only `height` reads it. The general index keeps both for each block.
-- **Must a node from another tree always be noticed?** We take it not. A `Node` is only a position, so if the other tree has a node there too, the answer is about that one. To notice it, each node would have to carry its tree's fingerprint.
+None.
 
 ## Rules that must always hold
 1. Every answer is the one that I'd get by walking an ordinary tree, however deep or wide mine is.
@@ -13,10 +9,29 @@
 3. Unbalanced or truncated input is refused, and never crashes my program.
 4. A tree of two million species takes under three bits per node, index included.
 5. A million mixed queries take seconds at most, whatever the tree's shape.
+6. Whatever is written as Newick reads back with the same shape, and with every label and length unchanged and on its own node.
+7. Newick that's unbalanced, or cut short anywhere before its closing `;`, is refused, and no text crashes or hangs my program.
+8. A tree read from Newick answers every query as the same shape does from plain parentheses, in as little memory.
 
 ## Other rules
+- Every leaf is a species, and nothing else is. A root with no children is one species.
+- For `common_ancestor`, a node is its own ancestor: the answer for a node and one of its descendants is that node.
+- Three bits per node holds from a million nodes up. The index has a fixed part, from a few hundred bytes to a few kilobytes, so a small tree takes more.
+- The index needn't keep a maximum for every block. A shallow tree's keeps the highest depth only for each large clade, since only `height` reads it.
+- A node from another tree needn't be noticed. A `Node` is only a position, so if the other tree has a node there too, the answer is about that one.
 - A tree has exactly one root, so empty input and several trees in a row are refused.
 - `parse` ignores spaces, tabs, line feeds, carriage returns and form feeds, and refuses any other character that isn't a parenthesis. A refusal's position counts parentheses from 0, except for a bad character's, which counts bytes.
 - A builder accepts any steps, and only `finish` refuses an unbalanced walk.
 - `load` refuses bytes after the saved tree, a wrong checksum, and a format version that it doesn't know.
 - `sample` needs from 1 to 2^52 species. Each of its forks has two or more branches, and the same seed gives the same tree.
+
+### Newick
+- A text is one node and then `;`. A node has three parts, in this order, each optional: a parenthesized list of one or more nodes separated by commas; a label; a colon and a length.
+- A bare label is a run of any bytes except whitespace and `()[]':;,`. A quoted label stands between single quotes and holds any bytes, with `''` for one quote. Labels are kept byte for byte, underscores too, and may repeat. An empty label is the same as none.
+- A length is an optional sign, digits with at most one decimal point (at least one digit), and an optional exponent: `e` or `E`, an optional sign, and digits. It's kept as written. No length is different from `0`, and an empty text isn't a length.
+- Whitespace is what `parse` ignores. A comment runs from `[` to the next `]`. Both are skipped anywhere except inside a label or a length, and only they may follow the `;`.
+- Reading keeps children in the order written, and keeps nodes that have one child. Labels and lengths come apart from the tree, by node number. Reading the shape alone spends no memory on them, and accepts and refuses the same texts.
+- Any other text is refused, with the offset of the first byte that no valid text could have there, or as cut short if there's no such byte.
+- Writing gives a whole tree or any clade, with its top node's own label and length. The text ends at `;`, and has no comments or added whitespace. A label is quoted just when it can't be bare.
+- Writing is refused if the labels or lengths aren't one for each node of the whole tree, or if a length in the clade isn't of the form above. Lengths outside the clade aren't looked at.
+- Reading or writing two million labelled species takes seconds at most, whatever the shape. Writing a clade takes time by its own size, not the tree's.
