@@ -15,6 +15,7 @@ must only panic explicitly
 import ./core/any_index { AnyIndex }
 import ./core/leaves { Leaves }
 import ./core/model
+import ./core/newick_reader
 import ./core/parens { Parens, Writer }
 import ./core/refusal
 import ./core/sampling
@@ -22,6 +23,7 @@ import ./core/saved
 import ./core/word { Place }
 
 pub type Refusal = refusal.Refusal
+pub type NewickRefusal = refusal.NewickRefusal
 
 // An ordered tree with one root, which can't be changed.
 pub type Tree {
@@ -124,6 +126,12 @@ pub fn parse(text: [u8]) -> Tree fails Refusal {
   claim terminates
 
   Tree.of(Parens.parse(text))
+}
+
+// Reads just the shape of Newick text, and spends no memory on its labels and lengths.
+pub fn parse_newick_shape(text: [u8]) -> Tree fails NewickRefusal {
+  shape = newick_reader.shape_of(text)
+  Tree.of(shape) catch _ { panic("the shape of valid Newick is balanced") }
 }
 
 // Reads what `save` wrote, and fails if it has been cut short or damaged.

@@ -27,3 +27,17 @@ pub Refusal is Shown {
     }
   }
 }
+
+// Why some text isn't Newick.
+pub type NewickRefusal =
+  | unexpected_byte(Size)  // The offset of the first byte that no valid text could have there.
+  | cut_short              // There's no such byte, but the text ends too soon.
+
+pub NewickRefusal is Shown {
+  fn text(self) -> Text {
+    match self {
+      :unexpected_byte(offset) => "the text stops being Newick at byte {offset}"
+      :cut_short => "the Newick text is cut short"
+    }
+  }
+}
