@@ -128,7 +128,21 @@ pub fn parse(text: [u8]) -> Tree fails Refusal {
   Tree.of(Parens.parse(text))
 }
 
-// Reads just the shape of Newick text, and spends no memory on its labels and lengths.
+// What a Newick text holds. The lists have an item for each node, at the node's number.
+pub data Newick {
+  tree: Tree,
+  labels: List<List<u8>>,  // Any bytes. A node with no label has an empty one.
+  lengths: List<Text?>,    // As they were written.
+}
+
+// Reads text such as "((human:6,chimp:6)apes:84,whale:90)mammals;".
+pub fn parse_newick(text: [u8]) -> Newick fails NewickRefusal {
+  tree = parse_newick_shape(text)
+  (labels, lengths) = newick_reader.labels_and_lengths(text, tree.node_count())
+  Newick { tree, labels, lengths }
+}
+
+// Reads just the tree from the same texts, and spends no memory on their labels and lengths.
 pub fn parse_newick_shape(text: [u8]) -> Tree fails NewickRefusal {
   shape = newick_reader.shape_of(text)
   Tree.of(shape) catch _ { panic("the shape of valid Newick is balanced") }

@@ -23,3 +23,34 @@ pub fn shape_of(text: [u8]) -> Parens fails NewickRefusal {
   if state is not :before(:end) { fail :cut_short }
   writer.finish()
 }
+
+// Returns each node's label and length, by its number, from a text that `shape_of` accepted.
+pub fn labels_and_lengths(text: [u8], node_count: Size) -> (List<List<u8>>, List<Text?>) {
+  var labels = List.filled(node_count, List<u8>())
+  var lengths = List<Text?>.filled(node_count, none)
+
+  // A node's label comes after its children, so its number waits among the ancestors until then.
+  var ancestors = List<Int>(), current = 0, entered = 1
+  var state = State.before(:children), label = List<u8>(), length = ""
+  for byte in text {
+    (next, role) = step(state, byte, not ancestors.is_empty())
+    state = next
+    if role is :label { label.push(byte) }
+    if role is :length { length.push(byte) }
+    if role is :comma | :close | :semicolon {
+      labels[current] = copy label
+      lengths[current] = if length.is_empty() { none } else { copy length }
+      label.clear()
+      length.clear()
+    }
+
+    if role is :open { ancestors.push(current) }
+    if role is :close { current = ancestors.pop() else never }
+    if role is :open | :comma {
+      current = entered
+      entered += 1
+    }
+  }
+
+  (labels, lengths)
+}

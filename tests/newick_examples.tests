@@ -19,6 +19,25 @@ test shape_of {
   "(A,(B),);" => "(()(())())"
 }
 
+fn labels_of(text: Str) -> List<Text> {
+  lifetree.parse_newick(text).labels.map(label => label.utf8_lossy())
+}
+
+test labels_of {
+  mammals     => ["mammals", "apes", "human", "chimp", "whale"]
+  birds       => ["95/100", "Swainson's thrush", "a,b);[c]", "Homo_sapiens", "Rhéa"]
+  commented   => ["", "A", "B", "A"]
+  "(A,(B),);" => ["", "A", "", "B", ""]
+}
+
+fn lengths_of(text: Str) -> List<Text?> { lifetree.parse_newick(text).lengths }
+
+test lengths_of {
+  mammals     => [none, "84", "6", "6", "90"]
+  commented   => ["0", "1.50E-3", "-.5", "+2."]
+  "('',A:0);" => [none, none, "0"]
+}
+
 test "a refusal names the first byte that no valid text could have" {
   (text, offset) = each(
     ("(A,B));", 5),
@@ -37,17 +56,20 @@ test "a refusal names the first byte that no valid text could have" {
     ("(é]);", 3),
   )
 
+  expect lifetree.parse_newick(text) fails :unexpected_byte(found) and found == offset
   expect lifetree.parse_newick_shape(text) fails :unexpected_byte(found) and found == offset
 }
 
 test "a text with no wrong byte is refused as cut short" {
   text = each("", "(A,B)", "(A,B)roo", "(A:1e", "('A);", "(A,B)[;", "(A,B);[end")
+  expect lifetree.parse_newick(text) fails :cut_short
   expect lifetree.parse_newick_shape(text) fails :cut_short
 }
 
 test "so is every shorter beginning of a valid one" {
   whole = each(mammals, birds)
   text = whole.bytes[..each(0..whole.size)]
+  expect lifetree.parse_newick(text) fails :cut_short
   expect lifetree.parse_newick_shape(text) fails :cut_short
 }
 

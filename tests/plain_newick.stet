@@ -1,0 +1,110 @@
+// An ordinary recursive reader of Newick, written from the rules in NOTES.md, which says what the
+// right answers are. It uses nothing of the package's.
+
+pub data Contents { shape: Text = "", labels: List<List<u8>> = [], lengths: List<Text?> = [] }
+
+// Where reading couldn't go on. That's the text's size if it's cut short.
+pub data Stuck { offset: Int }
+
+type Reader { text: [u8], at: Int = 0, contents: Contents = Contents {} }
+
+pub fn contents_of(text: [u8]) -> Contents fails Stuck {
+  var reader = Reader { text }
+  reader.node()
+  reader.demand(reader.accept(";"))
+  reader.skip_gaps()
+  reader.demand(reader.at == text.size)
+  reader.contents
+}
+
+fn Reader.node(edit self) fails Stuck {
+  number = @contents.labels.size
+  @contents.shape.push('(')
+  @contents.labels.push([])
+  @contents.lengths.push(none)
+
+  @skip_gaps()
+  if @accept("(") {
+    @node()
+    while @accept(",") { @node() }
+    @demand(@accept(")"))
+  }
+
+  @skip_gaps()
+  label = if @accept("'") { @quoted_label() } else { @bare_label() }
+  @contents.labels[number] = label
+  @skip_gaps()
+  if @accept(":") {
+    @skip_gaps()
+    length = @length()
+    @contents.lengths[number] = length
+    @skip_gaps()
+  }
+
+  @contents.shape.push(')')
+}
+
+fn Reader.bare_label(edit self) -> List<u8> {
+  start = @at
+  while @at < @text.size and not " \t\n\r\u{c}()[]':;,".bytes.has(@text[@at]) { @at += 1 }
+  copy @text[start..@at]
+}
+
+fn Reader.quoted_label(edit self) -> List<u8> fails Stuck {
+  var label = List<u8>()
+  loop {
+    if @accept("'") {
+      if not @accept("'") { return label }
+      label.push('\'')
+    } else {
+      label.push(@any_byte())
+    }
+  }
+}
+
+fn Reader.length(edit self) -> Text fails Stuck {
+  start = @at
+  _ = @accept("+-")
+  var digits = @count_digits()
+  if @accept(".") { digits += @count_digits() }
+  @demand(digits > 0)
+  if @accept("eE") {
+    _ = @accept("+-")
+    @demand(@count_digits() > 0)
+  }
+
+  @text[start..@at].utf8_lossy()
+}
+
+fn Reader.count_digits(edit self) -> Int {
+  var count = 0
+  while @accept("0123456789") { count += 1 }
+  count
+}
+
+fn Reader.skip_gaps(edit self) fails Stuck {
+  loop {
+    if @accept("[") {
+      while @any_byte() != ']' {}
+    } else if not @accept(" \t\n\r\u{c}") {
+      return
+    }
+  }
+}
+
+// Moves past the next byte if it's one of these.
+fn Reader.accept(edit self, choices: [u8]) -> Bool {
+  if @at == @text.size or not choices.has(@text[@at]) { return false }
+  @at += 1
+  true
+}
+
+fn Reader.any_byte(edit self) -> u8 fails Stuck {
+  @demand(@at < @text.size)
+  @at += 1
+  @text[@at - 1]
+}
+
+fn Reader.demand(self, holds: Bool) fails Stuck {
+  if not holds { fail Stuck { offset: @at } }
+}
