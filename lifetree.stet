@@ -16,6 +16,8 @@ import ./core/any_index { AnyIndex }
 import ./core/leaves { Leaves }
 import ./core/model
 import ./core/newick_reader
+import ./core/newick_syntax
+import ./core/newick_writer
 import ./core/parens { Parens, Writer }
 import ./core/refusal
 import ./core/sampling
@@ -24,6 +26,7 @@ import ./core/word { Place }
 
 pub type Refusal = refusal.Refusal
 pub type NewickRefusal = refusal.NewickRefusal
+pub type WriteRefusal = refusal.WriteRefusal
 
 // An ordered tree with one root, which can't be changed.
 pub type Tree {
@@ -195,6 +198,33 @@ pub fn Tree.parentheses(self) -> Text {
   claim terminates
 
   parens.text_of(@words, @size)
+}
+
+// Returns the Newick of the clade at a node, which is the whole tree at the root. The labels and
+// lengths are the whole tree's, by node number, but only the clade's are looked at.
+pub fn Tree.newick(
+  self,
+  node: Node,
+  labels: [List<u8>]? = none,
+  lengths: [Text?]? = none,
+) -> List<u8> fails WriteRefusal {
+  if labels is some(all) and all.size != @node_count() { fail :wrong_label_count }
+  if lengths is some(all) and all.size != @node_count() { fail :wrong_length_count }
+
+  (start, end) = (@start(node).position(), @end(node).position())
+  first = @node_number(node)
+  after = first + (end - start) / 2
+  if lengths is some(all) {
+    for number in first..after {
+      if all[number] is some(length) and not newick_syntax.is_length(length) {
+        fail :bad_length(number)
+      }
+    }
+  }
+
+  clade_labels = labels.map(all => all[first..after])
+  clade_lengths = lengths.map(all => all[first..after])
+  newick_writer.text_of(@words, start, end, clade_labels, clade_lengths)
 }
 
 // Returns the bytes that the parentheses and their index take, before the allocator's rounding.

@@ -68,6 +68,12 @@ pub inline fn is_bare(byte: u8) -> Bool {
   not (byte.is_space() or byte is '(' | ')' | '[' | ']' | '\'' | ':' | ';' | ',')
 }
 
+pub fn is_length(text: [u8]) -> Bool {
+  var state = LengthState.empty
+  for byte in text { state = length_step(state, byte) }
+  state.is_whole
+}
+
 // The last thing that was read of a length, and whether the length may end there.
 pub table LengthState | is_whole: Bool {
   empty               | false

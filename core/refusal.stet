@@ -41,3 +41,19 @@ pub NewickRefusal is Shown {
     }
   }
 }
+
+// Why a tree can't be written with these labels and lengths.
+pub type WriteRefusal =
+  | wrong_label_count  // There isn't one for each node of the whole tree.
+  | wrong_length_count
+  | bad_length(Size)  // The number of the first node whose length isn't of Newick's form.
+
+pub WriteRefusal is Shown {
+  fn text(self) -> Text {
+    match self {
+      :wrong_label_count => "the labels aren't one for each node of the tree"
+      :wrong_length_count => "the lengths aren't one for each node of the tree"
+      :bad_length(number) => "the length of node {number} isn't a decimal number"
+    }
+  }
+}

@@ -1,8 +1,11 @@
-// Reading Newick has to agree with an ordinary recursive reader.
+// Newick has to be read as an ordinary recursive reader reads it, and written as an ordinary
+// recursive writer writes it.
 
 import lifetree { NewickRefusal }
 
+import ./plain { PlainTree }
 import ./plain_newick { Contents }
+import ./shapes { Shape }
 
 type Outcome = accepted(Contents) | refused(NewickRefusal)
 
@@ -61,3 +64,57 @@ test "any byte, put anywhere in a text that has every part of the form" {
 }
 
 test "any bytes" (text: List<u8>) { expect is_read_rightly(text) }
+
+type Length = Int where 0 <= it < 6
+
+const sample_lengths: List<Text?> = [none, "0", "-.5", "+2.", "1.50E-3", "007e+1"]
+
+test "every clade is written rightly, and reads back" (
+  shape: Shape,
+  seed: Int,
+  nodes: List<(List<u8>, Length)>,
+) {
+  if nodes.is_empty() { return }
+  parentheses = shapes.text_of(shape, nodes.size, seed)
+  (tree, ordinary) = (lifetree.parse(parentheses), PlainTree(parentheses))
+  labels = List.filled_by(tree.node_count(), number => nodes[number % nodes.size].0)
+  lengths =
+    List.filled_by(tree.node_count(), number => sample_lengths[nodes[number % nodes.size].1])
+  for number in 0..tree.node_count() {
+    text = tree.newick(tree.node(number), labels, lengths)
+    expect text == concat([plain_newick.node_text(ordinary, number, labels, lengths), ";"])
+
+    found = lifetree.parse_newick(text)
+    after = number + found.tree.node_count()
+    expect found.labels == labels[number..after] and found.lengths == lengths[number..after]
+    expect found.tree.newick(found.tree.root(), found.labels, found.lengths) == text
+    if number == 0 { expect found.tree.save() == tree.save() }
+  }
+}
+
+test "a label is quoted just when it can't be bare" {
+  tree = lifetree.parse("()")
+  for byte in 0..256 {
+    labels: List<List<u8>> = [[u8(byte)]]
+    text = tree.newick(tree.root(), labels)
+    expect text == concat([plain_newick.node_text(PlainTree("()"), 0, labels, [none]), ";"])
+    expect lifetree.parse_newick(text).labels == labels
+  }
+}
+
+test "just the lengths that can be read can be written" {
+  tree = lifetree.parse("()")
+  var lengths: List<Text> = [""]
+  for _ in 0..5 {
+    lengths =
+      lengths.flat_map(start => ["", "+", "-", ".", "e", "E", "1", " "].map(end => start + end))
+  }
+
+  for length in lengths {
+    if plain_outcome(":{length};") is :accepted(contents) and contents.lengths[0] == length {
+      expect tree.newick(tree.root(), lengths: [length]) == ":{length};"
+    } else {
+      expect tree.newick(tree.root(), lengths: [length]) fails :bad_length(0)
+    }
+  }
+}

@@ -77,3 +77,63 @@ test "a refusal's message" {
   expect "{lifetree.NewickRefusal.unexpected_byte(5)}" == "the text stops being Newick at byte 5"
   expect "{lifetree.NewickRefusal.cut_short}" == "the Newick text is cut short"
 }
+
+fn written_back(text: Str) -> Text {
+  found = lifetree.parse_newick(text)
+  found.tree.newick(found.tree.root(), found.labels, found.lengths).utf8_lossy()
+}
+
+test written_back {
+  mammals     => mammals
+  birds       => "('Swainson''s thrush','a,b);[c]',Homo_sapiens,Rhéa)95/100;"
+  commented   => "(A:1.50E-3,B:-.5,A:+2.):0;"
+  ";"         => ";"
+  "A;"        => "A;"
+  "();"       => "();"
+  "(,);"      => "(,);"
+  "(A,(B),);" => "(A,(B),);"
+  "('',A:0);" => "(,A:0);"
+}
+
+test "a clade is written with its own label and length" {
+  lifetree.Newick { tree, labels, lengths } = lifetree.parse_newick(mammals)
+  apes = tree.common_ancestor(tree.species(0), tree.species(1))
+  expect tree.node_number(apes) == 1
+  expect tree.newick(apes, labels, lengths) == "(human:6,chimp:6)apes:84;"
+  expect tree.newick(tree.node(4), labels, lengths) == "whale:90;"
+}
+
+test "labels and lengths can each be left out" {
+  lifetree.Newick { tree, labels, lengths } = lifetree.parse_newick(mammals)
+  expect tree.newick(tree.root(), labels) == "((human,chimp)apes,whale)mammals;"
+  expect tree.newick(tree.root(), lengths: lengths) == "((:6,:6):84,:90);"
+  expect tree.newick(tree.root()) == "((,),);"
+}
+
+test "what was read can be edited, and then written" {
+  var found = lifetree.parse_newick(mammals)
+  found.labels[4] = copy "blue whale".bytes
+  found.lengths[0] = "1e2"
+  found.lengths[1] = none
+  expect found.tree.newick(found.tree.root(), found.labels, found.lengths)
+    == "((human:6,chimp:6)apes,'blue whale':90)mammals:1e2;"
+}
+
+test "a loaded tree is written with the caller's labels" {
+  tree = lifetree.load(lifetree.parse("(()())").save())
+  expect tree.newick(tree.root(), ["", "x y", "'"]) == "('x y','''');"
+}
+
+test "labels or lengths that aren't one for each node of the whole tree are refused" {
+  tree = lifetree.load(lifetree.parse("(()())").save())
+  (node, count) = (tree.node(each(0, 1)), each(0, 1, 2, 4))
+  expect tree.newick(node, List.filled(count, copy "a".bytes)) fails :wrong_label_count
+  expect tree.newick(node, lengths: List<Text?>.filled(count, "1")) fails :wrong_length_count
+}
+
+test "a bad length is refused, if it's in the clade" {
+  tree = lifetree.load(lifetree.parse("(()())").save())
+  lengths: List<Text?> = [none, each("1,5", "1 ", " 1", "", "1[x]", "1e", "nan"), "2"]
+  expect tree.newick(tree.node(each(0, 1)), lengths: lengths) fails :bad_length(1)
+  expect tree.newick(tree.node(2), lengths: lengths) == ":2;"
+}

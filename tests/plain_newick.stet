@@ -1,5 +1,9 @@
-// An ordinary recursive reader of Newick, written from the rules in NOTES.md, which says what the
-// right answers are. It uses nothing of the package's.
+// An ordinary recursive reader and writer of Newick, written from the rules in NOTES.md, which say
+// what the right answers are. They use nothing of the package's.
+
+import ./plain { PlainTree }
+
+const special_bytes: [u8] = " \t\n\r\u{c}()[]':;,"
 
 pub data Contents { shape: Text = "", labels: List<List<u8>> = [], lengths: List<Text?> = [] }
 
@@ -46,7 +50,7 @@ fn Reader.node(edit self) fails Stuck {
 
 fn Reader.bare_label(edit self) -> List<u8> {
   start = @at
-  while @at < @text.size and not " \t\n\r\u{c}()[]':;,".bytes.has(@text[@at]) { @at += 1 }
+  while @at < @text.size and not special_bytes.has(@text[@at]) { @at += 1 }
   copy @text[start..@at]
 }
 
@@ -107,4 +111,18 @@ fn Reader.any_byte(edit self) -> u8 fails Stuck {
 
 fn Reader.demand(self, holds: Bool) fails Stuck {
   if not holds { fail Stuck { offset: @at } }
+}
+
+pub fn node_text(tree: PlainTree, number: Int, labels: [List<u8>], lengths: [Text?]) -> List<u8> {
+  children = tree.nodes[number].children.map(child => node_text(tree, child, labels, lengths))
+  var text = if children.is_empty() { List<u8>() } else { concat(["(", children.join(","), ")"]) }
+  label = labels[number]
+  if label.any(byte => special_bytes.has(byte)) {
+    text.extend(concat(["'", label.replace("'", "''"), "'"]))
+  } else {
+    text.extend(label)
+  }
+
+  if lengths[number] is some(length) { text.extend(":{length}") }
+  text
 }
