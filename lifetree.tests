@@ -124,7 +124,7 @@ test "so does one that has the most milestones too" {
   expect 8 * tree.memory_size() < 3 * tree.node_count()
 }
 
-type Source = made_up | spaced_text | saved_bytes | builder
+type Source = made_up | spaced_text | saved_bytes | builder | newick
 
 fn tree_from(source: Source, original: Tree) -> Tree {
   match source {
@@ -139,6 +139,7 @@ fn tree_from(source: Source, original: Tree) -> Tree {
 
       builder.finish()
     }
+    :newick => parse_newick_shape(original.newick(original.root()))
   }
 }
 
@@ -155,4 +156,13 @@ test "the heap holds under three bits per node, however the tree was made" {
   })
 
   expect sizes == (ballast_bytes, original.node_count())
+}
+
+test "reading Newick's shape alone spends no memory on labels and lengths" {
+  tree = sample(10_000)
+  labels = List.filled_by(tree.node_count(), number => "Taxon {number}".into_bytes())
+  lengths = List<Text?>.filled(tree.node_count(), "1.5")
+  (bare, labelled) = (tree.newick(tree.root()), tree.newick(tree.root(), labels, lengths))
+  expect sim.bytes_allocated(() => { _ = parse_newick_shape(labelled) })
+    == sim.bytes_allocated(() => { _ = parse_newick_shape(bare) })
 }

@@ -1,0 +1,64 @@
+// Writes and reads Newick at full size: on a made-up tree of two million species, a chain of four
+// million nodes and a star of two million species.
+
+import lifetree { Tree }
+import random
+
+import /tests/shapes
+
+const clade_count = 100_000
+const time_limit = 5s
+
+type Broken { why: Text }
+
+Broken is Shown {
+  fn text(self) -> Text { @why }
+}
+
+fn main() {
+  check("made up", lifetree.sample(2_000_000))
+  check("chain", lifetree.parse(shapes.text_of(:chain, 4_000_000)))
+  check("star", lifetree.parse(shapes.text_of(:star, 2_000_001)))
+}
+
+fn check(name: Str, tree: Tree) {
+  Console.print("{name}:")
+  labels = List.filled_by(tree.node_count(), number => "Taxon {number}".into_bytes())
+  lengths = List<Text?>.filled_by(tree.node_count(), number => "{number}.5")
+
+  text = timed("writing", () => tree.newick(tree.root(), labels, lengths))
+  found = timed("reading {text.size.with_commas()} bytes", () => lifetree.parse_newick(text))
+  if found.labels != labels { fail Broken { why: "the labels changed" } }
+  if found.lengths != lengths { fail Broken { why: "the lengths changed" } }
+  check_is_same(found.tree, tree)
+  check_is_same(timed("reading the shape", () => lifetree.parse_newick_shape(text)), tree)
+  timed("writing {clade_count.with_commas()} species", () => write_species(tree, labels, lengths))
+}
+
+fn check_is_same(found: Tree, original: Tree) {
+  if found.save() != original.save() { fail Broken { why: "the shape changed" } }
+  memory = found.memory_size()
+  if memory != original.memory_size() or 8 * memory >= 3 * found.node_count() {
+    fail Broken { why: "the tree takes too much memory" }
+  }
+}
+
+fn write_species(tree: Tree, labels: [List<u8>], lengths: [Text?]) {
+  var rng = random.new(1)
+  for _ in 0..clade_count {
+    species = tree.species(rng.below(tree.species_count()))
+    number = tree.node_number(species)
+    if tree.newick(species, labels, lengths) != "'Taxon {number}':{number}.5;" {
+      fail Broken { why: "node {number} is written wrongly" }
+    }
+  }
+}
+
+fn timed<T, E>(job: Str, work: fn() -> T fails E) -> T {
+  start = Clock.monotonic()
+  answer = work()
+  elapsed = Clock.monotonic() - start
+  Console.print("  {job}: {elapsed}")
+  if elapsed > time_limit { fail Broken { why: "{job} took too long" } }
+  answer
+}
