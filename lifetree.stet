@@ -15,6 +15,7 @@ must only panic explicitly
 import ./core/any_index { AnyIndex }
 import ./core/leaves { Leaves }
 import ./core/model
+import ./core/newick_model
 import ./core/newick_reader
 import ./core/newick_syntax
 import ./core/newick_writer
@@ -140,14 +141,29 @@ pub data Newick {
 
 // Reads text such as "((human:6,chimp:6)apes:84,whale:90)mammals;".
 pub fn parse_newick(text: [u8]) -> Newick fails NewickRefusal {
+  claim succeeds == newick_model.is_valid(text)
+  claim (fails :unexpected_byte(_)) == newick_model.has_wrong_byte(text)
+  claim if succeeds { result.tree.shape() == newick_model.reading(text).shape }
+  claim if succeeds { newick_model.gives(text, result.labels, result.lengths) }
+  claim never panics
+  claim terminates
+
   tree = parse_newick_shape(text)
+  proof newick_model.shape_so_far(text)
   (labels, lengths) = newick_reader.labels_and_lengths(text, tree.node_count())
   Newick { tree, labels, lengths }
 }
 
 // Reads just the tree from the same texts, and spends no memory on their labels and lengths.
 pub fn parse_newick_shape(text: [u8]) -> Tree fails NewickRefusal {
+  claim succeeds == newick_model.is_valid(text)
+  claim (fails :unexpected_byte(_)) == newick_model.has_wrong_byte(text)
+  claim if succeeds { result.shape() == newick_model.reading(text).shape }
+  claim never panics
+  claim terminates
+
   shape = newick_reader.shape_of(text)
+  proof newick_model.shape_so_far(text)
   Tree.of(shape) catch _ { panic("the shape of valid Newick is balanced") }
 }
 

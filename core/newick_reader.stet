@@ -1,14 +1,27 @@
 // Reads Newick.
 
+import ./model
+import ./newick_model { reading, spells }
 import ./newick_syntax { State, step }
 import ./parens { Parens, Writer }
 import ./refusal { NewickRefusal }
 
 // Checks the whole text, and returns its tree's parentheses.
 pub fn shape_of(text: [u8]) -> Parens fails NewickRefusal {
+  claim succeeds == newick_model.is_valid(text)
+  claim (fails :unexpected_byte(_)) == newick_model.has_wrong_byte(text)
+  claim if succeeds { result.text() == reading(text).shape }
+
   var state = State.before(:children), depth = 0, writer = Writer.new()
   writer.push(true)
   for offset, byte in text {
+    spec so_far = reading(text[..offset])
+
+    invariant state == so_far.state and state is not :refused
+    invariant depth == so_far.ancestors.size and writer.text() == so_far.shape
+
+    proof newick_model.beginning(text, offset + 1)
+    prove reading(text[..offset + 1]) == reading(text[..offset]).after(byte)
     (next, role) = step(state, byte, depth > 0)
     if next is :refused { fail :unexpected_byte(offset) }
     state = next
@@ -26,13 +39,32 @@ pub fn shape_of(text: [u8]) -> Parens fails NewickRefusal {
 
 // Returns each node's label and length, by its number, from a text that `shape_of` accepted.
 pub fn labels_and_lengths(text: [u8], node_count: Size) -> (List<List<u8>>, List<Text?>) {
+  proved require node_count == reading(text).labels.size
+  claim newick_model.gives(text, result.0, result.1)
+
   var labels = List.filled(node_count, List<u8>())
   var lengths = List<Text?>.filled(node_count, none)
 
   // A node's label comes after its children, so its number waits among the ancestors until then.
   var ancestors = List<Int>(), current = 0, entered = 1
   var state = State.before(:children), label = List<u8>(), length = ""
-  for byte in text {
+  for offset, byte in text {
+    spec so_far = reading(text[..offset])
+
+    invariant state == so_far.state and label == so_far.label and length.bytes == so_far.length
+    invariant ancestors == so_far.ancestors and current == so_far.current
+    invariant entered == so_far.labels.size and entered <= node_count
+    invariant labels.size == node_count and lengths.size == node_count
+    invariant every number in 0..node_count {
+      labels[number] == (so_far.labels.get(number) else [])
+    }
+
+    invariant every number in 0..node_count {
+      spells(lengths[number], so_far.lengths.get(number) else [])
+    }
+
+    proof newick_model.beginning(text, offset + 1)
+    prove reading(text[..offset + 1]) == reading(text[..offset]).after(byte)
     (next, role) = step(state, byte, not ancestors.is_empty())
     state = next
     if role is :label { label.push(byte) }

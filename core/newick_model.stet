@@ -1,0 +1,111 @@
+// What a Newick text means, for claims. Nothing here is built into a program. It takes each byte's
+// role from the same `step` as the reader does, so it's the laws and the tests that check that.
+
+part proofs/newick_model
+
+import ./model
+import ./newick_syntax { State, step }
+
+// What's known after some bytes. A missing label or length is an empty one.
+pub spec data Reading {
+  state: State,
+  shape: List<u8>,
+  ancestors: List<Int>,  // The nodes whose lists are open.
+  current: Int,
+  label: List<u8>,  // The current node's, so far.
+  length: List<u8>,
+  labels: List<List<u8>>,  // One for each node that has begun, which is filled in when it ends.
+  lengths: List<List<u8>>,
+}
+
+pub spec fn reading(text: [u8]) -> Reading {
+  opaque
+
+  claim result.has_valid_numbers()
+
+  if text.size > 0 {
+    return reading(text[..text.size - 1]).after(text[text.size - 1])
+  }
+
+  Reading {
+    state: :before(:children),
+    shape: ['('],
+    ancestors: [],
+    current: 0,
+    label: [],
+    length: [],
+    labels: [[]],
+    lengths: [[]],
+  }
+}
+
+pub spec fn is_valid(text: [u8]) -> Bool { reading(text).state is :before(:end) }
+
+pub spec fn has_wrong_byte(text: [u8]) -> Bool { reading(text).state is :refused }
+
+pub spec fn Reading.has_valid_numbers(self) -> Bool {
+  0 <= @current < @labels.size
+    and @lengths.size == @labels.size
+    and every number in @ancestors { 0 <= number < @labels.size }
+}
+
+pub spec fn Reading.after(self, byte: u8) -> Reading {
+  opaque
+
+  require @has_valid_numbers()
+  claim result.has_valid_numbers()
+
+  (state, role) = step(@state, byte, @ancestors.size > 0)
+  next = Reading { ..self, state }
+  match role {
+    :skipped => next
+    :label => Reading { ..next, label: @label + [byte] }
+    :length => Reading { ..next, length: @length + [byte] }
+    :open => Reading { ..next, ancestors: @ancestors + [@current] }.entered()
+    :comma => next.left().entered()
+    :close => {
+      last = @ancestors.size - 1
+      Reading { ..next.left(), ancestors: @ancestors[..last], current: @ancestors[last] }
+    }
+    :semicolon => next.left()
+  }
+}
+
+spec fn Reading.entered(self) -> Reading {
+  Reading {
+    ..self,
+    shape: @shape + ['('],
+    current: @labels.size,
+    labels: @labels + [[]],
+    lengths: @lengths + [[]],
+  }
+}
+
+spec fn Reading.left(self) -> Reading {
+  require @has_valid_numbers()
+
+  Reading {
+    ..self,
+    shape: @shape + [')'],
+    label: [],
+    length: [],
+    labels: @labels.with_item_at(@current, @label),
+    lengths: @lengths.with_item_at(@current, @length),
+  }
+}
+
+// Whether a length, as callers have it, is these bytes of a `Reading`.
+pub spec fn spells(length: Text?, bytes: [u8]) -> Bool {
+  written = length else return bytes.size == 0
+  bytes.size > 0 and written.bytes == bytes
+}
+
+// The lists have just the labels and lengths that the text gives.
+pub spec fn gives(text: [u8], labels: [List<u8>], lengths: [Text?]) -> Bool {
+  found = reading(text)
+  labels.size == found.labels.size
+    and lengths.size == labels.size
+    and every number in 0..labels.size {
+      labels[number] == found.labels[number] and spells(lengths[number], found.lengths[number])
+    }
+}
