@@ -55,6 +55,9 @@ pub spec fn Node.start(self) -> Int { @place.position() }
 
 pub spec fn Tree.has(self, node: Node) -> Bool { model.is_open(@words, node.start()) }
 
+// The part of the tree's shape from the node's open to its close.
+pub spec fn Tree.clade_shape(self, node: Node) -> [u8] { model.clade_text(@words, node.start()) }
+
 pub spec fn Tree.is_parent(self, parent: Node, child: Node) -> Bool {
   model.is_parent(@words, parent.start(), child.start())
 }
@@ -224,12 +227,32 @@ pub fn Tree.newick(
   labels: [List<u8>]? = none,
   lengths: [Text?]? = none,
 ) -> List<u8> fails WriteRefusal {
+  spec top = model.opens(@words, node.start())
+  spec next = model.opens(@words, model.end_of(@words, node.start()))
+
+  claim succeeds
+    == (newick_model.has_size(labels, @node_count())
+      and newick_model.has_size(lengths, @node_count())
+      and newick_model.are_lengths(lengths, top, next))
+  claim if succeeds {
+    newick_model.reads_as(result, @clade_shape(node), labels, lengths, top)
+  }
+
   if labels is some(all) and all.size != @node_count() { fail :wrong_label_count }
   if lengths is some(all) and all.size != @node_count() { fail :wrong_length_count }
 
   (start, end) = (@start(node).position(), @end(node).position())
   first = @node_number(node)
   after = first + (end - start) / 2
+  proof {
+    model.node(@words, start)
+    model.in_tree(@words, @size, 0)
+    model.opens_and_depth(@words, start)
+    model.opens_and_depth(@words, end)
+    model.opens_and_depth(@words, @size)
+    model.opens_grow(@words, end, @size)
+  }
+
   if lengths is some(all) {
     for number in first..after {
       if all[number] is some(length) and not newick_syntax.is_length(length) {
@@ -238,9 +261,7 @@ pub fn Tree.newick(
     }
   }
 
-  clade_labels = labels.map(all => all[first..after])
-  clade_lengths = lengths.map(all => all[first..after])
-  newick_writer.text_of(@words, start, end, clade_labels, clade_lengths)
+  newick_writer.text_of(@words, start, end, labels, lengths, first)
 }
 
 // Returns the bytes that the parentheses and their index take, before the allocator's rounding.

@@ -25,3 +25,16 @@ pub fn no_step_panics(edit builder: lifetree.Builder, is_entering: Bool) {
 
   if is_entering { builder.enter() } else { builder.leave() }
 }
+
+pub fn writing_newick_never_panics_or_hangs(
+  tree: Tree,
+  node: Node,
+  labels: [List<u8>]?,
+  lengths: [Text?]?,
+) {
+  proved require tree.has(node)
+  claim never panics
+  claim terminates
+
+  _ = tree.newick(node, labels, lengths) catch _ {}
+}

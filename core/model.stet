@@ -223,6 +223,11 @@ pub spec fn clade_size(words: [u64], start: Int) -> Int {
   leaves(words, end_of(words, start)) - leaves(words, start)
 }
 
+pub spec fn clade_text(words: [u64], start: Int) -> [u8] {
+  end = end_of(words, start)
+  if 0 <= start <= end { text(words, end)[start..] } else { [] }
+}
+
 pub spec fn height(words: [u64], start: Int) -> Int {
   highest(words, start, end_of(words, start)) - depth(words, start) - 1
 }

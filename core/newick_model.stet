@@ -4,7 +4,7 @@
 part proofs/newick_model
 
 import ./model
-import ./newick_syntax { State, step }
+import ./newick_syntax { State, is_bare, length_state, step }
 
 // What's known after some bytes. A missing label or length is an empty one.
 pub spec data Reading {
@@ -47,6 +47,18 @@ pub spec fn Reading.has_valid_numbers(self) -> Bool {
   0 <= @current < @labels.size
     and @lengths.size == @labels.size
     and every number in @ancestors { 0 <= number < @labels.size }
+}
+
+pub spec fn Reading.awaits_label(self) -> Bool {
+  @state is :before(:children | :label) and @label == [] and @length == []
+}
+
+pub spec fn Reading.awaits_length(self) -> Bool {
+  @state is :before(:children | :label) | :bare_label | :after_quote and @length == []
+}
+
+pub spec fn Reading.awaits_delimiter(self) -> Bool {
+  @awaits_length() or (@state is :length(so_far) and so_far.is_whole)
 }
 
 pub spec fn Reading.after(self, byte: u8) -> Reading {
@@ -108,4 +120,54 @@ pub spec fn gives(text: [u8], labels: [List<u8>], lengths: [Text?]) -> Bool {
     and every number in 0..labels.size {
       labels[number] == found.labels[number] and spells(lengths[number], found.lengths[number])
     }
+}
+
+// The label that a caller gives a node, if it gives labels at all.
+pub spec fn label_at(labels: [List<u8>]?, number: Int) -> [u8] {
+  all = labels else return []
+  all.get(number) else []
+}
+
+pub spec fn length_at(lengths: [Text?]?, number: Int) -> Text? {
+  all = try lengths
+  if 0 <= number < all.size { all[number] } else { none }
+}
+
+// Either there's no list, or it has this many items.
+pub spec fn has_size<T: Exact>(items: [T]?, size: Int) -> Bool {
+  all = items else return true
+  all.size == size
+}
+
+// Each length that's given to the nodes `first..after` is of Newick's form.
+pub spec fn are_lengths(lengths: [Text?]?, first: Int, after: Int) -> Bool {
+  every number in first..after {
+    if length_at(lengths, number) is some(length) { length_state(length.bytes).is_whole }
+  }
+}
+
+// The text is valid, and has this shape, with the labels and lengths from the number `first` on.
+pub spec fn reads_as(
+  text: [u8],
+  shape: [u8],
+  labels: [List<u8>]?,
+  lengths: [Text?]?,
+  first: Int,
+) -> Bool {
+  found = reading(text)
+  is_valid(text)
+    and found.shape == shape
+    and every number in 0..found.labels.size { found.has_node(number, labels, lengths, first) }
+}
+
+pub spec fn Reading.has_node(
+  self,
+  number: Int,
+  labels: [List<u8>]?,
+  lengths: [Text?]?,
+  first: Int,
+) -> Bool {
+  0 <= number < min(@labels.size, @lengths.size)
+    and @labels[number] == label_at(labels, first + number)
+    and spells(length_at(lengths, first + number), @lengths[number])
 }

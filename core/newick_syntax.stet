@@ -69,9 +69,21 @@ pub inline fn is_bare(byte: u8) -> Bool {
 }
 
 pub fn is_length(text: [u8]) -> Bool {
+  claim result == length_state(text).is_whole
+
   var state = LengthState.empty
-  for byte in text { state = length_step(state, byte) }
+  for offset, byte in text {
+    invariant state == length_state(text[..offset])
+
+    state = length_step(state, byte)
+  }
+
   state.is_whole
+}
+
+pub spec fn length_state(text: [u8]) -> LengthState {
+  last = text.last() else return :empty
+  length_step(length_state(text[..text.size - 1]), last)
 }
 
 // The last thing that was read of a length, and whether the length may end there.

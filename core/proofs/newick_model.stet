@@ -56,3 +56,36 @@ pub proof fn shape_so_far(text: [u8]) {
     }
   }
 }
+
+pub proof fn one_more_byte(text: [u8], byte: u8) {
+  claim reading(text + [byte]) == reading(text).after(byte)
+}
+
+pub proof fn bare_label(text: [u8], label: [u8]) {
+  spec before = reading(text)
+
+  require before.awaits_label(), label.size > 0, every byte in label { is_bare(byte) }
+  decreases label.size
+
+  claim reading(text + label) == Reading { ..before, state: :bare_label, label }
+
+  spec (most, last) = (label[..label.size - 1], label[label.size - 1])
+  if most.size > 0 { bare_label(text, most) }
+  one_more_byte(text + most, last)
+  prove text + most + [last] == text + label
+}
+
+pub proof fn length_so_far(text: [u8], length: [u8]) {
+  spec (before, state) = (reading(text), length_state(length))
+
+  require before.state is :before(:length), before.length == []
+  require length.size > 0, state is not :invalid
+  decreases length.size
+
+  claim reading(text + length) == Reading { ..before, state: :length(state), length }
+
+  spec (most, last) = (length[..length.size - 1], length[length.size - 1])
+  if most.size > 0 { length_so_far(text, most) }
+  one_more_byte(text + most, last)
+  prove text + most + [last] == text + length
+}
