@@ -146,3 +146,57 @@ pub proof fn a_height_reaches_the_deepest_node_below(tree: Tree, node: Node, oth
     model.highest_above(tree.words, node.start(), end, other.start() + 1)
   }
 }
+
+pub proof fn written_newick_reads_back(
+  tree: Tree,
+  node: Node,
+  labels: [List<u8>]?,
+  lengths: [Text?]?,
+  text: [u8],
+) {
+  spec first = model.opens(tree.words, node.start())
+
+  require tree.newick(node, labels, lengths) returns written and written == text
+
+  claim parse_newick(text) succeeds
+  claim if parse_newick(text) returns found {
+    found.tree.shape() == tree.clade_shape(node)
+      and found.labels.size == found.tree.shape().count_of('(')
+      and found.lengths.size == found.labels.size
+      and every number in 0..found.labels.size {
+        found.labels[number] == newick_model.label_at(labels, first + number)
+          and found.lengths[number] == newick_model.length_at(lengths, first + number)
+      }
+  }
+
+  newick_model.shape_so_far(text)
+}
+
+pub proof fn the_clade_at_the_root_is_the_whole_tree(tree: Tree) {
+  claim tree.clade_shape(tree.root()) == tree.shape()
+
+  model.padded_tree(tree.words, tree.size)
+  model.node(tree.words, 0)
+  model.in_tree(tree.words, tree.size, model.end_of(tree.words, 0))
+}
+
+pub proof fn unbalanced_newick_is_refused(text: [u8], end: Size) {
+  require end <= text.size
+  require newick_model.unclosed(text) != 0 or newick_model.unclosed(text[..end]) < 0
+  claim parse_newick(text) fails _
+  claim parse_newick_shape(text) fails _
+
+  newick_model.beginning(text, end)
+  newick_model.punctuation(text)
+  newick_model.punctuation(text[..end])
+}
+
+pub proof fn newick_that_is_cut_short_is_refused(text: [u8], end: Size) {
+  require parse_newick_shape(text) returns _
+  require end <= text.size and newick_model.plain_count(text[..end], ';') == 0
+  claim parse_newick(text[..end]) fails :cut_short
+  claim parse_newick_shape(text[..end]) fails :cut_short
+
+  newick_model.beginning(text, end)
+  newick_model.punctuation(text[..end])
+}

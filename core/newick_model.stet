@@ -171,3 +171,27 @@ pub spec fn Reading.has_node(
     and @labels[number] == label_at(labels, first + number)
     and spells(length_at(lengths, first + number), @lengths[number])
 }
+
+// The rest is for the laws about refusals, and makes no use of `step`.
+
+spec type Context = plain | quoted | comment
+
+spec fn context_after(text: [u8]) -> Context {
+  last = text.last() else return :plain
+  match context_after(text[..text.size - 1]) {
+    :plain if last == '\'' => :quoted
+    :plain if last == '[' => :comment
+    :quoted if last == '\'' => :plain
+    :comment if last == ']' => :plain
+    same => same
+  }
+}
+
+// How often a byte comes outside quotes and comments.
+pub spec fn plain_count(text: [u8], byte: u8) -> Int {
+  last = text.last() else return 0
+  most = text[..text.size - 1]
+  plain_count(most, byte) + Int(last == byte and context_after(most) is :plain)
+}
+
+pub spec fn unclosed(text: [u8]) -> Int { plain_count(text, '(') - plain_count(text, ')') }

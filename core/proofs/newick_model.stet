@@ -89,3 +89,25 @@ pub proof fn length_so_far(text: [u8], length: [u8]) {
   one_more_byte(text + most, last)
   prove text + most + [last] == text + length
 }
+
+pub proof fn punctuation(text: [u8]) {
+  spec found = reading(text)
+
+  decreases text.size
+
+  claim match found.state {
+    :refused => true
+    :quoted_label => context_after(text) is :quoted
+    :comment(_) => context_after(text) is :comment
+    else => context_after(text) is :plain
+  }
+
+  claim has_wrong_byte(text) or unclosed(text) == found.ancestors.size
+  claim if found.state is :before(:end) | :comment(:end) {
+    unclosed(text) == 0 and plain_count(text, ';') == 1
+  } else {
+    has_wrong_byte(text) or plain_count(text, ';') == 0
+  }
+
+  if text.size > 0 { punctuation(text[..text.size - 1]) }
+}
