@@ -29,6 +29,7 @@ fn Reader.node(edit self) fails Stuck {
 
   @skip_gaps()
   if @accept("(") {
+    // allow(may-not-terminate): each level has read one more byte of a test's short text
     @node()
     while @accept(",") { @node() }
     @demand(@accept(")"))
@@ -114,6 +115,7 @@ fn Reader.demand(self, holds: Bool) fails Stuck {
 }
 
 pub fn node_text(tree: PlainTree, number: Int, labels: [List<u8>], lengths: [Text?]) -> List<u8> {
+  // allow(may-not-terminate): it goes down a test's small tree
   children = tree.nodes[number].children.map(child => node_text(tree, child, labels, lengths))
   var text = if children.is_empty() { List<u8>() } else { concat(["(", children.join(","), ")"]) }
   label = labels[number]
