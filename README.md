@@ -1,7 +1,7 @@
 # lifetree
 Stores the shape of a huge tree, such as the tree of life, in 2.9 bits per node, and answers questions about it without unpacking anything. Two million species take 1.4 MB, and a query takes some tens of nanoseconds.
 
-Add it with `stet add PATH/TO/THIS/FOLDER trees/lifetree`, and then:
+Add it with `stet add PATH/TO/THIS/FOLDER trees/lifetree`. Adding the package and first building with it takes a minute or two. Then:
 
 ```stet
 import trees/lifetree
@@ -24,6 +24,33 @@ fn main() {
 
 demo/main.stet is a longer example. Build and run it with `stet build demo/main.stet -o tmp/demo && tmp/demo`.
 
+## Newick
+Reading Newick gives an ordinary tree, and apart from it, each node's label and length by node number.
+
+```stet
+import trees/lifetree
+
+fn main() {
+  text = "((human:6,chimp:6)apes:84,whale:90)mammals;"
+  lifetree.Newick { tree, labels, lengths } = lifetree.parse_newick(text)
+
+  human = labels.find_where(label => label == "human") else panic("no human")
+  chimp = labels.find_where(label => label == "chimp") else panic("no chimp")
+  apes = tree.common_ancestor(tree.node(human), tree.node(chimp))
+  Console.print(labels[tree.node_number(apes)].utf8_lossy())  // apes
+
+  clade = tree.newick(apes, labels, lengths)
+  Console.print(clade.utf8_lossy())  // (human:6,chimp:6)apes:84;
+}
+```
+
+- **A label** is a `List<u8>`, since it may hold any bytes, and is empty if the node has none. Make your own from texts with `names.map(name => copy name.bytes)`.
+- **A length** is a `Text?`, as it was written.
+- **`parse_newick_shape`** reads the same texts, and spends no memory on labels and lengths. Both readers fail with a `NewickRefusal`, which is `:unexpected_byte(offset)` or `:cut_short`.
+- **`tree.newick(node, labels, lengths)`** writes a clade, or at `tree.root()` the whole tree. Either list can be left out, as in `tree.newick(node, lengths: lengths)`. It fails with a `WriteRefusal` unless each list has an item for every node of the whole tree, and the clade's lengths are decimal numbers.
+
+NOTES.md has the exact form.
+
 ## Calls
 A *species* is a node with no children. Nodes are numbered from 0 in the order that they open, and species have a numbering of their own in the same order. Both survive saving and loading.
 
@@ -31,6 +58,7 @@ A *species* is a node with no children. Nodes are numbered from 0 in the order t
 |-|-|
 | Make a tree from your own | `Builder.new()`, then `enter()` and `leave()` as you walk it depth first, then `finish()` |
 | Read or write text | `parse(text)`, `tree.parentheses()` |
+| Read or write Newick | `parse_newick(text)`, `parse_newick_shape(text)`, `tree.newick(node, labels, lengths)` |
 | Save or load bytes | `tree.save()`, `load(bytes)` |
 | Make one up | `sample(species, seed)` |
 | Measure it | `node_count()`, `species_count()`, `memory_size()` |
@@ -64,6 +92,8 @@ These times are for two million species, on one core of a shared 2.4 GHz server 
 
 bench/workload.stet times a caller's whole job. There a million mixed queries, each from numbers to an answer in numbers, take about 65 ms. They take 85 ms on a chain of four million nodes, and 60 ms on a star.
 
+With a label and a length on every node, two million species make 97 MB of Newick. Writing that takes about 0.3 s, reading it 0.8 s, and reading its shape alone 0.3 s (test/newick_full_size.sh).
+
 ## What's proved, and what's tested
 **Proved,** for every input and for trees of any size and shape:
 - **Every query gives the answer of a plain walk** that reads one parenthesis at a time, whichever index the tree has. That covers the vector code, and the limits that the indexes rest on: a depth fits in a byte, an open is within three words of its number, and a wrapped leaf count is near the true one. The claims are on each call in lifetree.stet, and the walk is core/model.stet.
@@ -71,6 +101,9 @@ bench/workload.stet times a caller's whole job. There a million mixed queries, e
 - **Just the trees are accepted.** `finish` and `parse` succeed exactly when they're given one balanced tree, and `load` when that's in a whole saved form with the right checksum. The tree has the shape that was given, with no stray bits after it. A tree's text or saved form is refused if it's cut short anywhere.
 - **A saved tree always loads, with the same shape.** So does one that's written as text and parsed.
 - **No input makes `parse`, `finish` or `load` panic or hang.** Nor can `save` or `parentheses`, or any query about one of the tree's own nodes or numbers (proved.stet).
+- **Newick that's written always reads back,** with the clade's shape, and every label and length unchanged and on its own node (laws.stet). Writing is refused just when a list isn't one for each node, or a length in the clade isn't of the form that the reader takes.
+- **Newick is refused if its parentheses outside quotes and comments are unbalanced.** A valid text that's cut anywhere before its closing `;` is refused as cut short. Reading the shape alone accepts the same texts, and gives the same shape. What's proved about queries and memory holds for a tree that either reader made.
+- **No text makes either Newick reader panic or hang.** Nor can writing one of the tree's own nodes, whatever the labels and lengths.
 - **`memory_size` is under three bits per node** for every tree of a million nodes or more. That it reports the memory that's really used, and that the heap holds under three bits per node, is only tested.
 
 The proofs take it that memory doesn't run out, and that Stet's own libraries meet their claims.
@@ -78,6 +111,10 @@ The proofs take it that memory doesn't run out, and that Stet's own libraries me
 **Only tested:**
 - That the plain walk means the same as an ordinary tree of linked nodes. Every query is compared with one on all trees of up to eight nodes, on random ones, and on chains, stars, combs, nested stars and other shapes of up to four million nodes, where it's a sample of the nodes. test/huge.sh checks one shape on each side of 2^32 parentheses, where the index changes.
 - Which `Refusal` a bad input gets, and the position that it names.
+- That the Newick readers accept just the form in NOTES.md, what they make of a text that this package wouldn't write, and the offset in a refusal. They're compared with an ordinary recursive reader (tests/newick.tests).
+- That written Newick has no needless quotes, whitespace or comments, and which `WriteRefusal` is given.
+- That a tree read from Newick takes the same memory as one from parentheses, and that reading the shape alone spends none on labels and lengths.
+- That reading or writing Newick takes under five seconds on two million species, a chain and a star, and so does writing 100,000 single species.
 - That nodes compare in preorder.
 - That the checksum notices a flipped bit.
 - That `sample` has the species that were asked for, and gives the same tree as a plain generator does.
