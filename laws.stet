@@ -175,7 +175,6 @@ pub proof fn written_newick_reads_back(
 pub proof fn the_clade_at_the_root_is_the_whole_tree(tree: Tree) {
   claim tree.clade_shape(tree.root()) == tree.shape()
 
-  model.padded_tree(tree.words, tree.size)
   model.node(tree.words, 0)
   model.in_tree(tree.words, tree.size, model.end_of(tree.words, 0))
 }

@@ -72,12 +72,7 @@ pub fn is_length(text: [u8]) -> Bool {
   claim result == length_state(text).is_whole
 
   var state = LengthState.empty
-  for offset, byte in text {
-    invariant state == length_state(text[..offset])
-
-    state = length_step(state, byte)
-  }
-
+  for byte in text { state = length_step(state, byte) }
   state.is_whole
 }
 

@@ -9,10 +9,7 @@ pub proof fn beginning(text: [u8], end: Int) {
   claim reading(text[..end]).labels.size <= reading(text).labels.size
   claim if has_wrong_byte(text[..end]) { has_wrong_byte(text) }
 
-  if end < text.size {
-    beginning(text[..text.size - 1], end)
-    prove text[..text.size - 1][..end] == text[..end]
-  }
+  if end < text.size { beginning(text[..text.size - 1], end) }
 }
 
 // The shape is a tree's beginning, with this many nodes still open.

@@ -59,7 +59,6 @@ proof fn next_position(words: [u64], start: Int, position: Int) {
     == model.depth(words, position) + if is_open { 1 } else { -1 }
   claim position == start or model.depth(words, position) > model.depth(words, start)
 
-  model.opens_grow(words, position + 1, end)
   if start < position { model.inside(words, start, position) }
 }
 
@@ -80,8 +79,6 @@ proof fn entering(
   claim next.ancestors
     == if is_inside { found.ancestors + [found.current] } else { found.ancestors }
   claim next.current == found.labels.size and next.labels.size == found.labels.size + 1
-
-  prove has_ended_nodes(next, labels, lengths, first) by { cases is_inside }
 }
 
 proof fn leaving(
