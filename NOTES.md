@@ -12,6 +12,8 @@ None.
 6. Whatever is written as Newick reads back with the same shape, and with every label and length unchanged and on its own node.
 7. Newick that's unbalanced, or cut short anywhere before its closing `;`, is refused, and no text crashes or hangs my program.
 8. A tree read from Newick answers every query as the same shape does from plain parentheses, in as little memory.
+9. Putting a byte order mark in front of a Newick text that doesn't begin with one changes nothing that I read from it, except that a refusal's offset is three more.
+10. A Newick text that doesn't begin with the mark is read or refused by the usual rules alone, from its first byte.
 
 ## Other rules
 - Every leaf is a species, and nothing else is. A root with no children is one species.
@@ -27,11 +29,13 @@ None.
 
 ### Newick
 - A text is one node and then `;`. A node has three parts, in this order, each optional: a parenthesized list of one or more nodes separated by commas; a label; a colon and a length.
+- If a text's first three bytes are UTF-8's byte order mark, EF BB BF, both readers skip them, at no cost in time or memory. Anywhere else, even after whitespace or another mark, they're ordinary bytes. So are a part of the mark and the marks of other encodings.
 - A bare label is a run of any bytes except whitespace and `()[]':;,`. A quoted label stands between single quotes and holds any bytes, with `''` for one quote. Labels are kept byte for byte, underscores too, and may repeat. An empty label is the same as none.
 - A length is an optional sign, digits with at most one decimal point (at least one digit), and an optional exponent: `e` or `E`, an optional sign, and digits. It's kept as written. No length is different from `0`, and an empty text isn't a length.
 - Whitespace is what `parse` ignores. A comment runs from `[` to the next `]`. Both are skipped anywhere except inside a label or a length, and only they may follow the `;`.
 - Reading keeps children in the order written, and keeps nodes that have one child. Labels and lengths come apart from the tree, by node number. Reading the shape alone spends no memory on them, and accepts and refuses the same texts.
-- Any other text is refused, with the offset of the first byte that no valid text could have there, or as cut short if there's no such byte.
-- Writing gives a whole tree or any clade, with its top node's own label and length. The text ends at `;`, and has no comments or added whitespace. A label is quoted just when it can't be bare.
+- Any other text is refused, with the offset of the first byte that no valid text could have there, or as cut short if there's no such byte. The offset counts a skipped mark too, and the mark alone is cut short.
+- Writing gives a whole tree or any clade, with its top node's own label and length. The text ends at `;`, and has no comments, added whitespace or added mark. A label is quoted just when it can't be bare.
+- A label that begins with the mark can't be bare at the very start of a text, where a reader would skip those bytes (rule 6). So it's quoted when its node is written alone, and needn't be anywhere else.
 - Writing is refused if the labels or lengths aren't one for each node of the whole tree, or if a length in the clade isn't of the form above. Lengths outside the clade aren't looked at.
 - Reading or writing two million labelled species takes seconds at most, whatever the shape. Writing a clade takes time by its own size, not the tree's.
