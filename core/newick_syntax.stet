@@ -2,6 +2,9 @@
 // costs it nothing. Every state but `refused` can still lead to a valid text, which makes the byte
 // that's refused the first that no valid text could have.
 
+// UTF-8's. One at the very start of a text is no part of the form, and is never given to `step`.
+pub const byte_order_mark: [u8] = [0xEF, 0xBB, 0xBF]
+
 pub type State =
   | before(Part)  // Where whitespace and comments are skipped.
   | comment(Part)

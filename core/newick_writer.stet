@@ -4,7 +4,7 @@ part proofs/newick_writer
 
 import ./model
 import ./newick_model { Reading, label_at, length_at, one_more_byte, reading, spells }
-import ./newick_syntax { is_bare, length_state }
+import ./newick_syntax { byte_order_mark, is_bare, length_state }
 import ./parens
 
 // Returns the text of the clade whose parentheses are at `start..end`, and whose top node has the
@@ -90,7 +90,9 @@ fn add_label(edit text: List<u8>, label: [u8]) {
   claim reading(text) == Reading { ..reading(old text), state: reading(text).state, label }
   claim reading(text).awaits_length()
 
-  if label.all(byte => is_bare(byte)) {
+  // A reader would skip these bytes of the label, unless a quote came first.
+  looks_like_mark = text.is_empty() and label.starts_with(byte_order_mark)
+  if not looks_like_mark and label.all(byte => is_bare(byte)) {
     proof {
       if label.size > 0 { newick_model.bare_label(text, label) }
     }

@@ -7,6 +7,8 @@ import ./plain { PlainTree }
 import ./plain_newick { Contents }
 import ./shapes { Shape }
 
+const mark: [u8] = [0xEF, 0xBB, 0xBF]
+
 type Outcome = accepted(Contents) | refused(NewickRefusal)
 
 fn plain_outcome(text: [u8]) -> Outcome {
@@ -82,7 +84,7 @@ test "every clade is written rightly, and reads back" (
     List.filled_by(tree.node_count(), number => sample_lengths[nodes[number % nodes.size].1])
   for number in 0..tree.node_count() {
     text = tree.newick(tree.node(number), labels, lengths)
-    expect text == concat([plain_newick.node_text(ordinary, number, labels, lengths), ";"])
+    expect text == plain_newick.clade_text(ordinary, number, labels, lengths)
 
     found = lifetree.parse_newick(text)
     after = number + found.tree.node_count()
@@ -97,8 +99,21 @@ test "a label is quoted just when it can't be bare" {
   for byte in 0..256 {
     labels: List<List<u8>> = [[u8(byte)]]
     text = tree.newick(tree.root(), labels)
-    expect text == concat([plain_newick.node_text(PlainTree("()"), 0, labels, [none]), ";"])
+    expect text == plain_newick.clade_text(PlainTree("()"), 0, labels, [none])
     expect lifetree.parse_newick(text).labels == labels
+  }
+}
+
+test "a label with all or part of a byte order mark is written rightly, and reads back" {
+  parentheses = each("()", "(())", "((()())())")
+  (tree, ordinary) = (lifetree.parse(parentheses), PlainTree(parentheses))
+  label = concat([each("", "A"), mark[..each(1..=3)], each("", "A", " ", "'", "\u{feff}")])
+  labels = List.filled(tree.node_count(), label)
+  lengths = List<Text?>.filled(tree.node_count(), sample_lengths[each(0, 1)])
+  for number in 0..tree.node_count() {
+    text = tree.newick(tree.node(number), labels, lengths)
+    expect text == plain_newick.clade_text(ordinary, number, labels, lengths)
+    expect lifetree.parse_newick(text).labels.all(found => found == label)
   }
 }
 

@@ -2,6 +2,7 @@
 
 import lifetree
 
+const mark = "\u{feff}"  // The byte order mark, EF BB BF.
 const mammals = "((human:6,chimp:6)apes:84,whale:90)mammals;"
 const birds = "('Swainson''s thrush','a,b);[c]','Homo_sapiens',Rhéa)95/100;"
 const commented = "[&R] ( A [it's (odd);] : [x] 1.50E-3 , B:-.5 , A:+2. ) : 0 ; [end]\r\n"
@@ -101,6 +102,13 @@ test "a clade is written with its own label and length" {
   expect tree.node_number(apes) == 1
   expect tree.newick(apes, labels, lengths) == "(human:6,chimp:6)apes:84;"
   expect tree.newick(tree.node(4), labels, lengths) == "whale:90;"
+}
+
+test "a label that begins with the mark is quoted only where it would begin the text" {
+  lifetree.Newick { tree, labels, lengths } = lifetree.parse_newick("({mark}A:1,B{mark}){mark};")
+  expect tree.newick(tree.root(), labels, lengths) == "({mark}A:1,B{mark}){mark};"
+  expect tree.newick(tree.node(1), labels, lengths) == "'{mark}A':1;"
+  expect tree.newick(tree.node(2), labels, lengths) == "B{mark};"
 }
 
 test "labels and lengths can each be left out" {

@@ -4,6 +4,7 @@
 import ./plain { PlainTree }
 
 const special_bytes: [u8] = " \t\n\r\u{c}()[]':;,"
+const mark: [u8] = "\u{feff}"
 
 pub data Contents { shape: Text = "", labels: List<List<u8>> = [], lengths: List<Text?> = [] }
 
@@ -114,7 +115,16 @@ fn Reader.demand(self, holds: Bool) fails Stuck {
   if not holds { fail Stuck { offset: @at } }
 }
 
-pub fn node_text(tree: PlainTree, number: Int, labels: [List<u8>], lengths: [Text?]) -> List<u8> {
+pub fn clade_text(tree: PlainTree, number: Int, labels: [List<u8>], lengths: [Text?]) -> List<u8> {
+  text = node_text(tree, number, labels, lengths)
+  if not text.starts_with(mark) { return concat([text, ";"]) }
+
+  // Only a bare label can have put it there.
+  label = labels[number]
+  concat(["'", label, "'", text[label.size..], ";"])
+}
+
+fn node_text(tree: PlainTree, number: Int, labels: [List<u8>], lengths: [Text?]) -> List<u8> {
   // allow(may-not-terminate): it goes down a test's small tree
   children = tree.nodes[number].children.map(child => node_text(tree, child, labels, lengths))
   var text = if children.is_empty() { List<u8>() } else { concat(["(", children.join(","), ")"]) }
