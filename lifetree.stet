@@ -142,31 +142,36 @@ pub data Newick {
   lengths: List<Text?>,    // As they were written.
 }
 
-// Reads text such as "((human:6,chimp:6)apes:84,whale:90)mammals;".
+// Reads text such as "((human:6,chimp:6)apes:84,whale:90)mammals;". A UTF-8 byte order mark
+// at its very start is skipped, though a refusal's offset counts it.
 pub fn parse_newick(text: [u8]) -> Newick fails NewickRefusal {
-  claim succeeds == newick_model.is_valid(text)
-  claim (fails :unexpected_byte(_)) == newick_model.has_wrong_byte(text)
-  claim if succeeds { result.tree.shape() == newick_model.reading(text).shape }
-  claim if succeeds { newick_model.gives(text, result.labels, result.lengths) }
+  spec body = newick_model.unmarked(text)
+
+  claim succeeds == newick_model.is_valid(body)
+  claim (fails :unexpected_byte(_)) == newick_model.has_wrong_byte(body)
+  claim if succeeds { result.tree.shape() == newick_model.reading(body).shape }
+  claim if succeeds { newick_model.gives(body, result.labels, result.lengths) }
   claim never panics
   claim terminates
 
   tree = parse_newick_shape(text)
-  proof newick_model.shape_so_far(text)
+  proof newick_model.shape_so_far(body)
   (labels, lengths) = newick_reader.labels_and_lengths(text, tree.node_count())
   Newick { tree, labels, lengths }
 }
 
 // Reads just the tree from the same texts, and spends no memory on their labels and lengths.
 pub fn parse_newick_shape(text: [u8]) -> Tree fails NewickRefusal {
-  claim succeeds == newick_model.is_valid(text)
-  claim (fails :unexpected_byte(_)) == newick_model.has_wrong_byte(text)
-  claim if succeeds { result.shape() == newick_model.reading(text).shape }
+  spec body = newick_model.unmarked(text)
+
+  claim succeeds == newick_model.is_valid(body)
+  claim (fails :unexpected_byte(_)) == newick_model.has_wrong_byte(body)
+  claim if succeeds { result.shape() == newick_model.reading(body).shape }
   claim never panics
   claim terminates
 
   shape = newick_reader.shape_of(text)
-  proof newick_model.shape_so_far(text)
+  proof newick_model.shape_so_far(body)
   Tree.of(shape) catch _ { panic("the shape of valid Newick is balanced") }
 }
 

@@ -6,6 +6,15 @@ part proofs/newick_model
 import ./model
 import ./newick_syntax { State, is_bare, length_state, step }
 
+pub spec fn is_marked(text: [u8]) -> Bool {
+  text.size >= 3 and text[0] == 0xEF and text[1] == 0xBB and text[2] == 0xBF
+}
+
+// What's left to read once a byte order mark is skipped. `reading` itself skips none.
+pub spec fn unmarked(text: [u8]) -> [u8] {
+  if is_marked(text) { text[3..] } else { text }
+}
+
 // What's known after some bytes. A missing label or length is an empty one.
 pub spec data Reading {
   state: State,

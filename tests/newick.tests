@@ -67,6 +67,18 @@ test "any byte, put anywhere in a text that has every part of the form" {
 
 test "any bytes" (text: List<u8>) { expect is_read_rightly(text) }
 
+test "every short text with the bytes of a byte order mark, and every one after a mark" {
+  expect first_misread(mark[..each(0, 3)], concat([mark, "(); "]), 5) is none
+}
+
+test "a mark in front of any bytes only moves a refusal's offset" (text: List<u8>) {
+  if text.starts_with(mark) { return }
+  expect outcome(concat([mark, text])) == match outcome(text) {
+    :refused(:unexpected_byte(offset)) => :refused(:unexpected_byte(offset + 3))
+    same => same
+  }
+}
+
 type Length = Int where 0 <= it < 6
 
 const sample_lengths: List<Text?> = [none, "0", "-.5", "+2.", "1.50E-3", "007e+1"]

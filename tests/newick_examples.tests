@@ -6,6 +6,7 @@ const mark = "\u{feff}"  // The byte order mark, EF BB BF.
 const mammals = "((human:6,chimp:6)apes:84,whale:90)mammals;"
 const birds = "('Swainson''s thrush','a,b);[c]','Homo_sapiens',Rhéa)95/100;"
 const commented = "[&R] ( A [it's (odd);] : [x] 1.50E-3 , B:-.5 , A:+2. ) : 0 ; [end]\r\n"
+const marked = mark + mammals
 
 fn shape_of(text: Str) -> Text { lifetree.parse_newick_shape(text).parentheses() }
 
@@ -13,6 +14,7 @@ test shape_of {
   mammals     => "((()())())"
   birds       => "(()()()())"
   commented   => "(()()())"
+  marked      => "((()())())"
   ";"         => "()"
   "A;"        => "()"
   "();"       => "(())"
@@ -26,6 +28,7 @@ fn labels_of(text: Str) -> List<Text> {
 
 test labels_of {
   mammals     => ["mammals", "apes", "human", "chimp", "whale"]
+  marked      => ["mammals", "apes", "human", "chimp", "whale"]
   birds       => ["95/100", "Swainson's thrush", "a,b);[c]", "Homo_sapiens", "Rhéa"]
   commented   => ["", "A", "B", "A"]
   "(A,(B),);" => ["", "A", "", "B", ""]
@@ -35,6 +38,7 @@ fn lengths_of(text: Str) -> List<Text?> { lifetree.parse_newick(text).lengths }
 
 test lengths_of {
   mammals     => [none, "84", "6", "6", "90"]
+  marked      => [none, "84", "6", "6", "90"]
   commented   => ["0", "1.50E-3", "-.5", "+2."]
   "('',A:0);" => [none, none, "0"]
 }
@@ -68,7 +72,7 @@ test "a text with no wrong byte is refused as cut short" {
 }
 
 test "so is every shorter beginning of a valid one" {
-  whole = each(mammals, birds)
+  whole = each(mammals, birds, marked)
   text = whole.bytes[..each(0..whole.size)]
   expect lifetree.parse_newick(text) fails :cut_short
   expect lifetree.parse_newick_shape(text) fails :cut_short
@@ -86,6 +90,7 @@ fn written_back(text: Str) -> Text {
 
 test written_back {
   mammals     => mammals
+  marked      => mammals
   birds       => "('Swainson''s thrush','a,b);[c]',Homo_sapiens,Rhéa)95/100;"
   commented   => "(A:1.50E-3,B:-.5,A:+2.):0;"
   ";"         => ";"
@@ -144,4 +149,48 @@ test "a bad length is refused, if it's in the clade" {
   lengths: List<Text?> = [none, each("1,5", "1 ", " 1", "", "1[x]", "1e", "nan"), "2"]
   expect tree.newick(tree.node(each(0, 1)), lengths: lengths) fails :bad_length(1)
   expect tree.newick(tree.node(2), lengths: lengths) == ":2;"
+}
+
+test "what follows a byte order mark is read by the usual rules" {
+  expect lifetree.parse_newick(marked).tree.parentheses() == "((()())())"
+  expect written_back("{mark}[&R] (A:1,B:2);\r\n") == "(A:1,B:2);"
+  expect labels_of("{mark}\n(A,B);") == ["", "A", "B"]
+  expect written_back("{mark}\n(A,B);") == "(A,B);"
+}
+
+test "a refusal's offset counts the mark" {
+  (text, offset) = each(("(A,B));", 8), ("(Homo sapiens,B);", 9), (");", 3))
+  expect lifetree.parse_newick(mark + text) fails :unexpected_byte(found) and found == offset
+  expect lifetree.parse_newick_shape(mark + text) fails :unexpected_byte(found) and found == offset
+}
+
+test "a mark with no whole tree after it is cut short, and so is a part of one" {
+  text = "{mark}{each(" ", "(A,B)")}"
+  end = each(1, 2, 3, text.size)
+  expect lifetree.parse_newick(text.bytes[..end]) fails :cut_short
+  expect lifetree.parse_newick_shape(text.bytes[..end]) fails :cut_short
+}
+
+test "only one whole UTF-8 mark is skipped, and only at the very start" {
+  (text, offset) = each(
+    (concat([mark, mark, "(A,B);"]), 6),
+    (concat([" ", mark, "(A,B);"]), 4),
+    (concat(["(A,B);", mark]), 6),
+    (concat([[0xEF, 0xBB], "(A,B);"]), 2),
+    (concat([[0xFF, 0xFE], "(A,B);"]), 2),
+  )
+
+  expect lifetree.parse_newick(text) fails :unexpected_byte(found) and found == offset
+  expect lifetree.parse_newick_shape(text) fails :unexpected_byte(found) and found == offset
+}
+
+test "a mark anywhere else is part of a label" {
+  expect lifetree.parse_newick("(A{mark}B,C);").labels[1] == [0x41, 0xEF, 0xBB, 0xBF, 0x42]
+  expect written_back("(A{mark}B,C);") == "(A{mark}B,C);"
+  expect labels_of("{each(mark, " ")}{mark}A;") == ["{mark}A"]
+}
+
+test "plain parentheses and the saved form can't begin with a mark" {
+  expect lifetree.parse("{mark}(()())") fails :bad_character(0)
+  expect lifetree.load(concat([mark, lifetree.parse("(()())").save()])) fails :not_a_saved_tree
 }

@@ -14,7 +14,7 @@ pub data Stuck { offset: Int }
 type Reader { text: [u8], at: Int = 0, contents: Contents = Contents {} }
 
 pub fn contents_of(text: [u8]) -> Contents fails Stuck {
-  var reader = Reader { text }
+  var reader = Reader { text, at: if text.starts_with(mark) { mark.size } else { 0 } }
   reader.node()
   reader.demand(reader.accept(";"))
   reader.skip_gaps()
