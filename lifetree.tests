@@ -166,3 +166,14 @@ test "reading Newick's shape alone spends no memory on labels and lengths" {
   expect sim.bytes_allocated(() => { _ = parse_newick_shape(labelled) })
     == sim.bytes_allocated(() => { _ = parse_newick_shape(bare) })
 }
+
+test "a byte order mark costs neither Newick reader any memory" {
+  tree = sample(10_000)
+  labels = List.filled_by(tree.node_count(), number => "Taxon {number}".into_bytes())
+  text = tree.newick(tree.root(), labels, List<Text?>.filled(tree.node_count(), "1.5"))
+  marked = concat(["\u{feff}", text])
+  expect sim.bytes_allocated(() => { _ = parse_newick(marked) })
+    == sim.bytes_allocated(() => { _ = parse_newick(text) })
+  expect sim.bytes_allocated(() => { _ = parse_newick_shape(marked) })
+    == sim.bytes_allocated(() => { _ = parse_newick_shape(text) })
+}

@@ -27,12 +27,19 @@ fn check(name: Str, tree: Tree) {
   lengths = List<Text?>.filled_by(tree.node_count(), number => "{number}.5")
 
   text = timed("writing", () => tree.newick(tree.root(), labels, lengths))
+  check_reading(text, tree, labels, lengths)
+  timed("writing {clade_count.with_commas()} species", () => write_species(tree, labels, lengths))
+
+  Console.print("{name}, after a byte order mark:")
+  check_reading(concat(["\u{feff}", text]), tree, labels, lengths)
+}
+
+fn check_reading(text: [u8], tree: Tree, labels: [List<u8>], lengths: [Text?]) {
   found = timed("reading {text.size.with_commas()} bytes", () => lifetree.parse_newick(text))
   if found.labels != labels { fail Broken { why: "the labels changed" } }
   if found.lengths != lengths { fail Broken { why: "the lengths changed" } }
   check_is_same(found.tree, tree)
   check_is_same(timed("reading the shape", () => lifetree.parse_newick_shape(text)), tree)
-  timed("writing {clade_count.with_commas()} species", () => write_species(tree, labels, lengths))
 }
 
 fn check_is_same(found: Tree, original: Tree) {
