@@ -185,9 +185,11 @@ pub proof fn unbalanced_newick_is_refused(text: [u8], end: Size) {
   claim parse_newick(text) fails _
   claim parse_newick_shape(text) fails _
 
-  newick_model.beginning(text, end)
-  newick_model.punctuation(text)
-  newick_model.punctuation(text[..end])
+  newick_model.unmarked_beginning(text, end)
+  newick_model.unmarked_counts(text)
+  newick_model.unmarked_counts(text[..end])
+  newick_model.punctuation(newick_model.unmarked(text))
+  newick_model.punctuation(newick_model.unmarked(text[..end]))
 }
 
 pub proof fn newick_that_is_cut_short_is_refused(text: [u8], end: Size) {
@@ -196,6 +198,7 @@ pub proof fn newick_that_is_cut_short_is_refused(text: [u8], end: Size) {
   claim parse_newick(text[..end]) fails :cut_short
   claim parse_newick_shape(text[..end]) fails :cut_short
 
-  newick_model.beginning(text, end)
-  newick_model.punctuation(text[..end])
+  newick_model.unmarked_beginning(text, end)
+  newick_model.unmarked_counts(text[..end])
+  newick_model.punctuation(newick_model.unmarked(text[..end]))
 }

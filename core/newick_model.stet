@@ -155,7 +155,8 @@ pub spec fn are_lengths(lengths: [Text?]?, first: Int, after: Int) -> Bool {
   }
 }
 
-// The text is valid, and has this shape, with the labels and lengths from the number `first` on.
+// The text is valid, with no mark to skip, and has this shape, with the labels and lengths from the
+// number `first` on.
 pub spec fn reads_as(
   text: [u8],
   shape: [u8],
@@ -165,6 +166,7 @@ pub spec fn reads_as(
 ) -> Bool {
   found = reading(text)
   is_valid(text)
+    and not is_marked(text)
     and found.shape == shape
     and every number in 0..found.labels.size { found.has_node(number, labels, lengths, first) }
 }

@@ -3,7 +3,7 @@
 part proofs/newick_writer
 
 import ./model
-import ./newick_model { Reading, label_at, length_at, one_more_byte, reading, spells }
+import ./newick_model { Reading, is_marked, label_at, length_at, one_more_byte, reading, spells }
 import ./newick_syntax { byte_order_mark, is_bare, length_state }
 import ./parens
 
@@ -35,6 +35,14 @@ pub fn text_of(
   for position in start + 1..end {
     spec so_far = reading(text)
     spec is_inside = model.is_open(words, position - 1)
+
+    // Only a lone node's label can come first, since any other text begins with an open.
+    invariant not is_marked(text)
+    invariant if position == start + 1 {
+      text == []
+    } else {
+      position == end or (text.size > 0 and text[0] == '(')
+    }
 
     invariant ancestors == so_far.ancestors and current == so_far.current
     invariant entered == so_far.labels.size and first + entered == model.opens(words, position)
@@ -89,6 +97,11 @@ fn add_label(edit text: List<u8>, label: [u8]) {
   proved require reading(text).awaits_label()
   claim reading(text) == Reading { ..reading(old text), state: reading(text).state, label }
   claim reading(text).awaits_length()
+  claim if (old text).size == 0 {
+    not is_marked(text)
+  } else {
+    text.size > 0 and text[0] == (old text)[0]
+  }
 
   // A reader would skip these bytes of the label, unless a quote came first.
   looks_like_mark = text.is_empty() and label.starts_with(byte_order_mark)
@@ -106,6 +119,7 @@ fn add_label(edit text: List<u8>, label: [u8]) {
   for offset, byte in label {
     invariant reading(text)
       == Reading { ..reading(old text), state: :quoted_label, label: label[..offset] }
+    invariant text.size > 0 and text[0] == if (old text).size == 0 { '\'' } else { (old text)[0] }
 
     proof one_more_byte(text, '\'')
     if byte == '\'' { text.push('\'') }
@@ -121,6 +135,7 @@ fn add_length(edit text: List<u8>, length: [u8]) {
   proved require reading(text).awaits_length() and length_state(length).is_whole
   claim reading(text) == Reading { ..reading(old text), state: reading(text).state, length }
   claim reading(text).awaits_delimiter() and length.size > 0
+  claim text == old text + [':'] + length
 
   proof one_more_byte(text, ':')
   text.push(':')
