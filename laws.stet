@@ -202,3 +202,46 @@ pub proof fn newick_that_is_cut_short_is_refused(text: [u8], end: Size) {
   newick_model.unmarked_counts(text[..end])
   newick_model.punctuation(newick_model.unmarked(text[..end]))
 }
+
+pub proof fn a_mark_changes_nothing_that_is_read(text: [u8], marked: [u8]) {
+  require not newick_model.is_marked(text), marked == [0xEF, 0xBB, 0xBF] + text
+
+  claim if parse_newick(text) returns plain {
+    parse_newick(marked) returns found
+      and found.tree.shape() == plain.tree.shape()
+      and found.labels == plain.labels
+      and found.lengths == plain.lengths
+  }
+
+  claim if parse_newick_shape(text) returns plain {
+    parse_newick_shape(marked) returns found and found.shape() == plain.shape()
+  }
+
+  prove newick_model.unmarked(marked) == text
+}
+
+pub proof fn a_mark_only_moves_a_refusal_by_three(text: [u8], marked: [u8]) {
+  require not newick_model.is_marked(text), marked == [0xEF, 0xBB, 0xBF] + text
+
+  claim if parse_newick(text) fails :cut_short { parse_newick(marked) fails :cut_short }
+  claim if parse_newick(text) fails :unexpected_byte(offset) {
+    parse_newick(marked) fails :unexpected_byte(moved) and moved == offset + 3
+  }
+
+  claim if parse_newick_shape(text) fails :cut_short { parse_newick_shape(marked) fails :cut_short }
+  claim if parse_newick_shape(text) fails :unexpected_byte(offset) {
+    parse_newick_shape(marked) fails :unexpected_byte(moved) and moved == offset + 3
+  }
+
+  prove newick_model.unmarked(marked) == text
+
+  if parse_newick(text) fails :unexpected_byte(offset)
+      and parse_newick(marked) fails :unexpected_byte(moved) {
+    newick_model.goes_wrong_once(text, offset, moved - 3)
+  }
+
+  if parse_newick_shape(text) fails :unexpected_byte(offset)
+      and parse_newick_shape(marked) fails :unexpected_byte(moved) {
+    newick_model.goes_wrong_once(text, offset, moved - 3)
+  }
+}

@@ -149,6 +149,7 @@ pub fn parse_newick(text: [u8]) -> Newick fails NewickRefusal {
 
   claim succeeds == newick_model.is_valid(body)
   claim (fails :unexpected_byte(_)) == newick_model.has_wrong_byte(body)
+  claim if fails :unexpected_byte(offset) { newick_model.goes_wrong_at(text, offset) }
   claim if succeeds { result.tree.shape() == newick_model.reading(body).shape }
   claim if succeeds { newick_model.gives(body, result.labels, result.lengths) }
   claim never panics
@@ -166,6 +167,7 @@ pub fn parse_newick_shape(text: [u8]) -> Tree fails NewickRefusal {
 
   claim succeeds == newick_model.is_valid(body)
   claim (fails :unexpected_byte(_)) == newick_model.has_wrong_byte(body)
+  claim if fails :unexpected_byte(offset) { newick_model.goes_wrong_at(text, offset) }
   claim if succeeds { result.shape() == newick_model.reading(body).shape }
   claim never panics
   claim terminates

@@ -52,6 +52,13 @@ pub spec fn is_valid(text: [u8]) -> Bool { reading(text).state is :before(:end) 
 
 pub spec fn has_wrong_byte(text: [u8]) -> Bool { reading(text).state is :refused }
 
+// Reading first goes wrong at this offset, which counts any mark too.
+pub spec fn goes_wrong_at(text: [u8], offset: Int) -> Bool {
+  body = unmarked(text)
+  at = offset - (text.size - body.size)
+  0 <= at < body.size and not has_wrong_byte(body[..at]) and has_wrong_byte(body[..at + 1])
+}
+
 pub spec fn Reading.has_valid_numbers(self) -> Bool {
   0 <= @current < @labels.size
     and @lengths.size == @labels.size

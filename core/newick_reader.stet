@@ -10,6 +10,7 @@ import ./refusal { NewickRefusal }
 pub fn shape_of(text: [u8]) -> Parens fails NewickRefusal {
   claim succeeds == newick_model.is_valid(unmarked(text))
   claim (fails :unexpected_byte(_)) == newick_model.has_wrong_byte(unmarked(text))
+  claim if fails :unexpected_byte(offset) { newick_model.goes_wrong_at(text, offset) }
   claim if succeeds { result.text() == reading(unmarked(text)).shape }
 
   body = without_mark(text)

@@ -138,3 +138,12 @@ pub proof fn unmarked_counts(text: [u8]) {
     prove unmarked(text[..text.size - 1]) == body[..body.size - 1]
   }
 }
+
+pub proof fn goes_wrong_once(text: [u8], offset: Int, other: Int) {
+  require not is_marked(text), goes_wrong_at(text, offset), goes_wrong_at(text, other)
+  claim offset == other
+
+  if offset != other {
+    beginning(text[..max(offset, other)], min(offset, other) + 1)
+  }
+}
