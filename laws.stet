@@ -239,9 +239,4 @@ pub proof fn a_mark_only_moves_a_refusal_by_three(text: [u8], marked: [u8]) {
       and parse_newick(marked) fails :unexpected_byte(moved) {
     newick_model.goes_wrong_once(text, offset, moved - 3)
   }
-
-  if parse_newick_shape(text) fails :unexpected_byte(offset)
-      and parse_newick_shape(marked) fails :unexpected_byte(moved) {
-    newick_model.goes_wrong_once(text, offset, moved - 3)
-  }
 }

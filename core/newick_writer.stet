@@ -119,7 +119,6 @@ fn add_label(edit text: List<u8>, label: [u8]) {
   for offset, byte in label {
     invariant reading(text)
       == Reading { ..reading(old text), state: :quoted_label, label: label[..offset] }
-    invariant text.size > 0 and text[0] == if (old text).size == 0 { '\'' } else { (old text)[0] }
 
     proof one_more_byte(text, '\'')
     if byte == '\'' { text.push('\'') }

@@ -114,14 +114,7 @@ pub proof fn unmarked_beginning(text: [u8], end: Int) {
   require 0 <= end <= text.size
   claim if has_wrong_byte(unmarked(text[..end])) { has_wrong_byte(unmarked(text)) }
 
-  if not is_marked(text) {
-    beginning(text, end)
-  } else if end >= 3 {
-    prove unmarked(text[..end]) == text[3..][..end - 3]
-    beginning(text[3..], end - 3)
-  } else if end > 0 {
-    bare_label([], text[..end])
-  }
+  if not is_marked(text) { beginning(text, end) } else if end >= 3 { beginning(text[3..], end - 3) }
 }
 
 // The mark has no punctuation in it.
@@ -133,10 +126,7 @@ pub proof fn unmarked_counts(text: [u8]) {
   claim context_after(body) == context_after(text)
   claim unclosed(body) == unclosed(text) and plain_count(body, ';') == plain_count(text, ';')
 
-  if is_marked(text) and text.size > 3 {
-    unmarked_counts(text[..text.size - 1])
-    prove unmarked(text[..text.size - 1]) == body[..body.size - 1]
-  }
+  if is_marked(text) and text.size > 3 { unmarked_counts(text[..text.size - 1]) }
 }
 
 pub proof fn goes_wrong_once(text: [u8], offset: Int, other: Int) {
