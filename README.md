@@ -47,6 +47,7 @@ fn main() {
 - **A label** is a `List<u8>`, since it may hold any bytes, and is empty if the node has none. Make your own from texts with `names.map(name => copy name.bytes)`.
 - **A length** is a `Text?`, as it was written.
 - **`parse_newick_shape`** reads the same texts, and spends no memory on labels and lengths. Both readers fail with a `NewickRefusal`, which is `:unexpected_byte(offset)` or `:cut_short`.
+- **A byte order mark** (EF BB BF) at the very start of a text is skipped by both readers, though a refusal's offset still counts it. Writing adds none, and quotes a label that would begin the text with those bytes, so that it reads back whole.
 - **`tree.newick(node, labels, lengths)`** writes a clade, or at `tree.root()` the whole tree. Either list can be left out, as in `tree.newick(node, lengths: lengths)`. It fails with a `WriteRefusal` unless each list has an item for every node of the whole tree, and the clade's lengths are decimal numbers.
 
 NOTES.md has the exact form.
@@ -103,6 +104,7 @@ With a label and a length on every node, two million species make 97 MB of Newic
 - **No input makes `parse`, `finish` or `load` panic or hang.** Nor can `save` or `parentheses`, or any query about one of the tree's own nodes or numbers (proved.stet).
 - **Newick that's written always reads back,** with the clade's shape, and every label and length unchanged and on its own node (laws.stet). Writing is refused just when a list isn't one for each node, or a length in the clade isn't of the form that the reader takes.
 - **Newick is refused if its parentheses outside quotes and comments are unbalanced.** A valid text that's cut anywhere before its closing `;` is refused as cut short. Reading the shape alone accepts the same texts, and gives the same shape. What's proved about queries and memory holds for a tree that either reader made.
+- **A byte order mark changes nothing that's read.** Put in front of a text that doesn't begin with one, it gives the same shape, labels and lengths, or the same refusal with an offset that's three more (laws.stet). Any text that doesn't begin with the mark is read from its first byte, and written Newick never begins with one.
 - **No text makes either Newick reader panic or hang.** Nor can writing one of the tree's own nodes, whatever the labels and lengths.
 - **`memory_size` is under three bits per node** for every tree of a million nodes or more. That it reports the memory that's really used, and that the heap holds under three bits per node, is only tested.
 
@@ -111,10 +113,10 @@ The proofs take it that memory doesn't run out, and that Stet's own libraries me
 **Only tested:**
 - That the plain walk means the same as an ordinary tree of linked nodes. Every query is compared with one on all trees of up to eight nodes, on random ones, and on chains, stars, combs, nested stars and other shapes of up to four million nodes, where it's a sample of the nodes. test/huge.sh checks one shape on each side of 2^32 parentheses, where the index changes.
 - Which `Refusal` a bad input gets, and the position that it names.
-- That the Newick readers accept just the form in NOTES.md, what they make of a text that this package wouldn't write, and the offset in a refusal. They're compared with an ordinary recursive reader (tests/newick.tests).
+- That the Newick readers accept just the form in NOTES.md, what they make of a text that this package wouldn't write, and that a refusal names the first byte that no valid text could have. They're compared with an ordinary recursive reader (tests/newick.tests).
 - That written Newick has no needless quotes, whitespace or comments, and which `WriteRefusal` is given.
-- That a tree read from Newick takes the same memory as one from parentheses, and that reading the shape alone spends none on labels and lengths.
-- That reading or writing Newick takes under five seconds on two million species, a chain and a star, and so does writing 100,000 single species.
+- That a tree read from Newick takes the same memory as one from parentheses, and that reading the shape alone spends none on labels and lengths. Skipping a byte order mark takes none either.
+- That reading or writing Newick takes under five seconds on two million species, a chain and a star, and so does reading them after a mark, or writing 100,000 single species.
 - That nodes compare in preorder.
 - That the checksum notices a flipped bit.
 - That `sample` has the species that were asked for, and gives the same tree as a plain generator does.
