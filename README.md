@@ -96,17 +96,18 @@ bench/workload.stet times a caller's whole job. There a million mixed queries, e
 With a label and a length on every node, two million species make 97 MB of Newick. Writing that takes about 0.3 s, reading it 0.8 s, and reading its shape alone 0.3 s (test/newick_full_size.sh).
 
 ## What's proved, and what's tested
-**Proved,** for every input and for trees of any size and shape:
-- **Every query gives the answer of a plain walk** that reads one parenthesis at a time, whichever index the tree has. That covers the vector code, and the limits that the indexes rest on: a depth fits in a byte, an open is within three words of its number, and a wrapped leaf count is near the true one. The claims are on each call in lifetree.stet, and the walk is core/model.stet.
+**Proved,** for every input and for trees of any size and shape, as long as each `Node` is used with its own tree:
+- **Every query gives the answer of a plain walk** that reads one parenthesis at a time, whichever index the tree has. That covers the vector code too. The claims are on each call in lifetree.stet, and the walk is core/model.stet.
 - **The queries agree with each other** (laws.stet). For example, a child's parent is the node that it came from, a node's ancestors are the ones that its parents lead to, and a clade's range has just the species below it.
-- **Just the trees are accepted.** `finish` and `parse` succeed exactly when they're given one balanced tree, and `load` when that's in a whole saved form with the right checksum. The tree has the shape that was given, with no stray bits after it. A tree's text or saved form is refused if it's cut short anywhere.
+- **Just the trees are accepted.** `finish` and `parse` succeed exactly when they're given one balanced tree. So does `load`, which also needs the saved form to be whole, with the right checksum. The tree has the shape that was given. A tree's text or saved form is refused if it's cut short anywhere.
 - **A saved tree always loads, with the same shape.** So does one that's written as text and parsed.
-- **No input makes `parse`, `finish` or `load` panic or hang.** Nor can `save` or `parentheses`, or any query about one of the tree's own nodes or numbers (proved.stet).
-- **Newick that's written always reads back,** with the clade's shape, and every label and length unchanged and on its own node (laws.stet). Writing is refused just when a list isn't one for each node, or a length in the clade isn't of the form that the reader takes.
-- **Newick is refused if its parentheses outside quotes and comments are unbalanced.** A valid text that's cut anywhere before its closing `;` is refused as cut short. Reading the shape alone accepts the same texts, and gives the same shape. What's proved about queries and memory holds for a tree that either reader made.
-- **A byte order mark changes nothing that's read.** Put in front of a text that doesn't begin with one, it gives the same shape, labels and lengths, or the same refusal with an offset that's three more (laws.stet). Any text that doesn't begin with the mark is read from its first byte, and written Newick never begins with one.
-- **No text makes either Newick reader panic or hang.** Nor can writing one of the tree's own nodes, whatever the labels and lengths.
-- **`memory_size` is under three bits per node** for every tree of a million nodes or more. That it reports the memory that's really used, and that the heap holds under three bits per node, is only tested.
+- **No input makes `parse`, `finish` or `load` panic or hang.** Nor can `save` or `parentheses`, or any query, unless it's given a number that's out of range (proved.stet).
+- **This package always reads back the Newick that it writes,** with the clade's shape, and every label and length unchanged and on its own node (laws.stet). Writing is refused just when a list isn't one for each node, or the clade has a length that the reader wouldn't accept.
+- **Newick is refused if its parentheses outside quotes and comments are unbalanced.** A valid text that's cut anywhere before its closing `;` is refused as cut short.
+- **Both Newick readers accept the same texts, and give the same shape.** What's proved about queries and memory holds for a tree that either made. That they follow Newick's form is only tested.
+- **One byte order mark at the very start of Newick changes nothing that's read.** The text gives the same shape, labels and lengths, or the same refusal with an offset that's three more (laws.stet). Any text that doesn't begin with the mark is read from its first byte, and written Newick never begins with one.
+- **No text makes either Newick reader panic or hang.** Nor can writing, whatever the labels and lengths.
+- **`memory_size` is under three bits per node** for every tree of a million nodes or more. That it matches what the tree asks of the heap is only tested. It leaves out the allocator's rounding, which can take an unusual shape to about 3.01 bits per node.
 
 The proofs take it that memory doesn't run out, and that Stet's own libraries meet their claims.
 
@@ -117,6 +118,7 @@ The proofs take it that memory doesn't run out, and that Stet's own libraries me
 - That written Newick has no needless quotes, whitespace or comments, and which `WriteRefusal` is given.
 - That a tree read from Newick takes the same memory as one from parentheses, and that reading the shape alone spends none on labels and lengths. Skipping a byte order mark takes none either.
 - That reading or writing Newick takes under five seconds on two million species, a chain and a star, and so does reading them after a mark, or writing 100,000 single species.
+- That a made-up tree of 200,000 species takes under three bits per node on the heap, rounding included.
 - That nodes compare in preorder.
 - That the checksum notices a flipped bit.
 - That `sample` has the species that were asked for, and gives the same tree as a plain generator does.
@@ -124,5 +126,5 @@ The proofs take it that memory doesn't run out, and that Stet's own libraries me
 
 **Checked on every call,** with a panic if it's false:
 - The number that's given to `node`, `species` or `sample` is in range, and the one for `child` isn't negative.
-- A `Node` is at an open of the tree that it's given to. One from another tree may be, by chance.
-- What `sample` made up is balanced, and has no stray bits.
+- The tree has a node at the position of the `Node` that it's given. A `Node` from another tree can pass that check, and then the answer is about some other node.
+- What `sample` made up is one balanced tree.
