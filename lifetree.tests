@@ -124,40 +124,6 @@ test "so does one that has the most milestones too" {
   expect 8 * tree.memory_size() < 3 * tree.node_count()
 }
 
-type Source = made_up | spaced_text | saved_bytes | builder | newick
-
-fn tree_from(source: Source, original: Tree) -> Tree {
-  match source {
-    :made_up => sample(original.species_count())
-    :spaced_text => parse(original.parentheses().replace("()", "() "))
-    :saved_bytes => load(original.save())
-    :builder => {
-      var builder = Builder.new()
-      for byte in original.parentheses().bytes {
-        if byte == '(' { builder.enter() } else { builder.leave() }
-      }
-
-      builder.finish()
-    }
-    :newick => parse_newick_shape(original.newick(original.root()))
-  }
-}
-
-// Neither `memory_size` nor a copy shows a list's spare room, but a limit on the heap does. The
-// ballast is more than it takes to make the tree, so the limit is only reached by what's kept.
-test "the heap holds under three bits per node, however the tree was made" {
-  (source, original) = (each(Source.all), sample(200_000))
-  ballast_bytes = 1 << 23
-  limits = tasks.Limits { memory: ballast_bytes + 3 * original.node_count() / 8 }
-  sizes = tasks.isolated(limits: limits, () => {
-    tree = tree_from(source, original)
-    ballast = List.filled(ballast_bytes, u8(0))
-    (ballast.size, tree.node_count())
-  })
-
-  expect sizes == (ballast_bytes, original.node_count())
-}
-
 test "reading Newick's shape alone spends no memory on labels and lengths" {
   tree = sample(10_000)
   labels = List.filled_by(tree.node_count(), number => "Taxon {number}".into_bytes())

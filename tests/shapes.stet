@@ -31,6 +31,12 @@ pub fn text_of(shape: Shape, nodes: Size, seed: Int = 1) -> Text {
 
 fn chain_of(nodes: Size) -> Text { "(".repeat(nodes) + ")".repeat(nodes) }
 
+// Returns a root with `count` children, each a chain of `length` nodes whose last has `width`
+// species.
+pub fn brooms(count: Size, length: Size, width: Size) -> Text {
+  "(" + ("(".repeat(length) + "()".repeat(width) + ")".repeat(length)).repeat(count) + ")"
+}
+
 // At full size it still gets the shallow index, and each node is wide enough to have milestones.
 fn nested_stars(nodes: Size) -> Text {
   levels = min(nodes.isqrt(), 150)

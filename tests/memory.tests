@@ -1,0 +1,22 @@
+import lifetree
+
+import ./holding { Source, fits_three_bits, remade }
+import ./shapes
+
+test "a made-up tree holds under three bits per node, however it was made" {
+  (original, source) = (lifetree.sample(200_000), each(Source.all))
+  expect fits_three_bits(original.node_count(), () => lifetree.sample(200_000))
+  expect fits_three_bits(original.node_count(), () => remade(original, source))
+}
+
+test "so does one that has nearly as many large clades as could be listed in three bits" {
+  (count, length, width, nodes) = each(
+    (10, 188, 200_000, 2_001_881),
+    (20, 96, 100_000, 2_001_921),
+    (250, 8, 8000, 2_002_001),
+    (5, 188, 200_000, 1_000_941),
+  )
+
+  (original, source) = (lifetree.parse(shapes.brooms(count, length, width)), each(Source.all))
+  expect fits_three_bits(nodes, () => remade(original, source))
+}
