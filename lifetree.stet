@@ -273,7 +273,7 @@ pub fn Tree.newick(
 
 // Returns the bytes that the parentheses and their index take, before the allocator's rounding.
 pub fn Tree.memory_size(self) -> Size {
-  claim @node_count() < 1_000_000 or 8 * result < 3 * @node_count()
+  claim @node_count() < 1_000_000 or 8 * (result + 6000) < 3 * @node_count()
 
   8 * @words.size + @index.memory_size() + @leaves.memory_size()
 }

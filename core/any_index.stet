@@ -16,10 +16,11 @@ pub spec fn AnyIndex.describes(self, words: [u64]) -> Bool {
   }
 }
 
-// A tree of a million nodes or more takes under three bits for each.
+// A tree of a million nodes or more takes under three bits for each, with 6,000 bytes to spare for
+// the allocator.
 pub spec fn is_compact(words: [u64], size: Int, leaves: Leaves, index: AnyIndex) -> Bool {
   size / 2 < 1_000_000
-    or 8 * (8 * words.size + leaves.memory_size() + index.memory_size()) < 3 * (size / 2)
+    or 8 * (8 * words.size + leaves.memory_size() + index.memory_size() + 6000) < 3 * (size / 2)
 }
 
 // Neither index keeps a small tree under three bits per node, so one of this size is always kept.
