@@ -1,6 +1,7 @@
 // Chooses between the two indexes, which give the same answers. The shallow one is several times
 // faster, and the general one can hold any tree.
 
+import ./heap
 import ./index { Index }
 import ./leaves { Leaves }
 import ./model
@@ -43,7 +44,7 @@ pub fn AnyIndex.of(words: [u64], size: Size, leaves: Leaves) -> AnyIndex {
 
   if ShallowIndex.of(words, size, leaves) is some(index) {
     tree_bytes = 8 * words.size + leaves.memory_size() + index.memory_size()
-    fits = 8 * tree_bytes < 3 * (size / 2)
+    fits = 8 * (tree_bytes + heap.allowance(size / 2)) < 3 * (size / 2)
     if fits or index.memory_size() <= small_index_bytes { return :shallow(index) }
   }
 
