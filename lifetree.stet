@@ -13,6 +13,7 @@ part laws
 must only panic explicitly
 
 import ./core/any_index { AnyIndex }
+import ./core/heap
 import ./core/leaves { Leaves }
 import ./core/model
 import ./core/newick_model
@@ -205,7 +206,21 @@ fn Tree.of(take shape: Parens) -> Tree fails Refusal {
 
   proof model.padded_tree(words, size)
   leaves = Leaves(words)
-  Tree { index: AnyIndex.of(words, size, leaves), size, words, leaves }
+  var tree = Tree { index: AnyIndex.of(words, size, leaves), size, words, leaves }
+  tree.pad_short_lists()
+  tree
+}
+
+// Keeps the allocator's rounding within three bits per node. The lists that these calls leave out
+// are never short in a tree that needs padding.
+fn Tree.pad_short_lists(edit self) {
+  claim identical(self, old self)
+
+  short_lists = @leaves.short_lists() + @index.short_lists()
+  if heap.needs_padding(@node_count(), @memory_size(), short_lists) {
+    @leaves.pad_short_lists()
+    @index.pad_short_lists()
+  }
 }
 
 // Returns the shape at two bits per node, with a header and a checksum.

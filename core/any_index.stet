@@ -58,6 +58,22 @@ pub fn AnyIndex.memory_size(self) -> Size {
   }
 }
 
+pub fn AnyIndex.short_lists(self) -> Size {
+  match self {
+    :shallow(index) => index.short_lists()
+    :general(index) => index.short_lists()
+  }
+}
+
+pub fn AnyIndex.pad_short_lists(edit self) {
+  claim identical(self, old self)
+
+  match edit self {
+    :shallow(index) => index.pad_short_lists()
+    :general(index) => index.pad_short_lists()
+  }
+}
+
 pub inline fn AnyIndex.nth_open(self, words: [u64], number: Size) -> Place {
   proved require @describes(words) and number < model.size_of(words) / 2
   claim model.is_nth_open(words, number, result.position())

@@ -17,6 +17,7 @@ must only panic explicitly
 
 import masks
 
+import ./heap
 import ./leaves { Leaves }
 import ./model
 import ./parens
@@ -287,6 +288,20 @@ pub fn Index.memory_size(self) -> Size {
   }
 
   block_bytes + group_bytes + upper_bytes + 8 * @open_samples.size
+}
+
+pub fn Index.short_lists(self) -> Size {
+  @upper_levels.count(rows => heap.is_short(rows, 3 * 8 * fanout))
+    + Int(heap.is_short(@upper_levels, 24))
+    + Int(heap.is_short(@open_samples, 8))
+}
+
+pub fn Index.pad_short_lists(edit self) {
+  claim identical(self, old self)
+
+  for edit rows in @upper_levels { heap.pad(edit rows, 3 * 8 * fanout) }
+  heap.pad(edit @upper_levels, 24)
+  heap.pad(edit @open_samples, 8)
 }
 
 pub inline fn Index.depth(self, words: [u64], position: Size) -> Int {

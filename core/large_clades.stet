@@ -10,6 +10,7 @@ part proofs/large_clades
 must only panic explicitly
 
 import ./byte_depths { ByteDepths, window_words }
+import ./heap
 import ./leaves { Leaves }
 import ./model
 import ./word { Place }
@@ -259,6 +260,18 @@ fn ancestor_table(owners: [u32], group_count: u32) -> List<u32> {
 
 pub fn LargeClades.memory_size(self) -> Size {
   (1 + 4) * @lows.size + (16 + 1) * @clades.size + 4 * @ancestors.size
+}
+
+pub fn LargeClades.short_lists(self) -> Size {
+  Int(heap.is_short(@lows, 1)) + Int(heap.is_short(@clades, 16)) + Int(heap.is_short(@heights, 1))
+}
+
+pub fn LargeClades.pad_short_lists(edit self) {
+  claim identical(self, old self)
+
+  heap.pad(edit @lows, 1)
+  heap.pad(edit @clades, 16)
+  heap.pad(edit @heights, 1)
 }
 
 // Returns the number of the clade that starts at this position and depth, if it's a large one.

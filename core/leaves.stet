@@ -11,6 +11,7 @@ must only panic explicitly
 
 import masks
 
+import ./heap
 import ./model
 import ./search
 import ./word { Place }
@@ -91,6 +92,17 @@ pub simd fn Leaves.new(words: [u64]) -> Leaves {
 // Returns the bytes that the counts have on the heap.
 pub fn Leaves.memory_size(self) -> Size {
   2 * @before_pair.size + 8 * @before_stretch.size + 8 * @samples.size
+}
+
+pub fn Leaves.short_lists(self) -> Size {
+  Int(heap.is_short(@before_stretch, 8)) + Int(heap.is_short(@samples, 8))
+}
+
+pub fn Leaves.pad_short_lists(edit self) {
+  claim identical(self, old self)
+
+  heap.pad(edit @before_stretch, 8)
+  heap.pad(edit @samples, 8)
 }
 
 pub inline fn Leaves.before(self, words: [u64], place: Place) -> Size {

@@ -10,6 +10,7 @@ part proofs/shallow
 must only panic explicitly
 
 import ./byte_depths { ByteDepths, window_words }
+import ./heap
 import ./large_clades { LargeClades, block_bits, block_of }
 import ./leaves { Leaves }
 import ./model
@@ -105,6 +106,17 @@ fn Milestone.at_start(start: Size) -> Milestone {
 // Returns the bytes that the index has on the heap.
 pub fn ShallowIndex.memory_size(self) -> Size {
   @depths.memory_size() + @large.memory_size() + 12 * @milestones.size
+}
+
+pub fn ShallowIndex.short_lists(self) -> Size {
+  @large.short_lists() + Int(heap.is_short(@milestones, 12))
+}
+
+pub fn ShallowIndex.pad_short_lists(edit self) {
+  claim identical(self, old self)
+
+  @large.pad_short_lists()
+  heap.pad(edit @milestones, 12)
 }
 
 pub inline fn ShallowIndex.depth(self, words: [u64], place: Place) -> u8 {
