@@ -91,6 +91,13 @@ test "a seed decides the made-up tree" {
   expect sample(100, 7).save() != sample(100, 8).save()
 }
 
+test "the made-up tree of two million species keeps its saved bytes and its size" {
+  tree = sample(2_000_000)
+  bytes = tree.save()
+  expect tree.node_count() == 3_749_584 and tree.memory_size() <= 1_363_668
+  expect bytes.size == 937_424 and bytes.le32(bytes.size - 4) == 1_900_019_158  // The checksum.
+}
+
 // `memory_size` is worked out from the types' layouts, so this notices if one of those changes.
 test "the memory that's reported is what a copy asks the heap for" {
   shape = sample(each(1, 100_000)).parentheses()

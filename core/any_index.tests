@@ -12,7 +12,7 @@ fn is_shallow(text: Str) -> Bool {
 }
 
 test "a made-up tree, a star and nested stars get the shallow index" {
-  expect is_shallow(lifetree.sample(100_000).parentheses())
+  expect is_shallow(lifetree.sample(each(100_000, 2_000_000)).parentheses())
   expect is_shallow(shapes.text_of(:star, 100_000))
   expect is_shallow(shapes.text_of(:nested_stars, 400_000))
 }

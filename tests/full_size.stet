@@ -1,5 +1,6 @@
 // Checks the rules at the size that SPEC.md speaks of: on a made-up tree of two million species,
-// and on each awkward shape with four million nodes.
+// on each awkward shape with four million nodes, and on trees that only just miss the shallow
+// index.
 
 import lifetree { Node, Tree }
 import random
@@ -34,6 +35,10 @@ fn main() {
   // The plain tree takes millions of steps to find one ancestor in the deepest of these.
   for shape in Shape.all {
     check(shape.name, shapes.text_of(shape, 4_000_000), ancestor_pairs: 200)
+  }
+
+  for (count, length, width) in shapes.crowded_brooms {
+    check("{count} brooms", shapes.brooms(count, length, width), ancestor_pairs: 20_000)
   }
 }
 

@@ -20,3 +20,11 @@ test "so does one that has nearly as many large clades as could be listed in thr
   (original, source) = (lifetree.parse(shapes.brooms(count, length, width)), each(Source.all))
   expect fits_three_bits(nodes, () => remade(original, source))
 }
+
+test "such a tree still gives the right answers" {
+  tree = lifetree.parse(shapes.brooms(10, 188, 200_000))
+  genus = tree.common_ancestor(tree.species(0), tree.species(199_999))
+  expect tree.height(tree.root()) == 189
+  expect tree.node_number(genus) == 188 and tree.child_count(genus) == 200_000
+  expect tree.common_ancestor(tree.species(199_999), tree.species(200_000)) == tree.root()
+}

@@ -17,13 +17,9 @@ Broken is Shown {
 
 fn main() {
   var rng = random.new(1), too_large = 0
-  for (count, length, width) in [
-    (10, 188, 200_000),
-    (20, 96, 100_000),
-    (250, 8, 8000),
-    (5, 188, 200_000),
-    (1, 300, 999_699),  // The general index leaves the least to spare on this one.
-  ] {
+
+  // The general index leaves the least to spare on one deep broom of a million nodes.
+  for (count, length, width) in shapes.crowded_brooms + [(1, 300, 999_699)] {
     tree = lifetree.parse(shapes.brooms(count, length, width))
     for source in Source.all {
       too_large += Int(not check("{count} brooms of {length} and {width}", tree, source, 0))

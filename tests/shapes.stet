@@ -37,6 +37,14 @@ pub fn brooms(count: Size, length: Size, width: Size) -> Text {
   "(" + ("(".repeat(length) + "()".repeat(width) + ")".repeat(length)).repeat(count) + ")"
 }
 
+// With the shallow index, these would report just under three bits per node, and hold more.
+pub const crowded_brooms: List<(Int, Int, Int)> = [
+  (10, 188, 200_000),
+  (20, 96, 100_000),
+  (250, 8, 8000),
+  (5, 188, 200_000),
+]
+
 // At full size it still gets the shallow index, and each node is wide enough to have milestones.
 fn nested_stars(nodes: Size) -> Text {
   levels = min(nodes.isqrt(), 150)
