@@ -1,13 +1,14 @@
 # Notes
 
 ## Open questions about the spec
-None.
+1. **Does rule 4 cover the whole process of a program that uses tasks?** It's met as a task's memory limit counts, and in the size of a program that has no tasks. But with tasks, Stet's runtime rounds each large list of the process up by as much as a quarter. There a chain of 1,048,577 nodes takes about 3.2 bits per node of resident memory, and 3.7 toward `STET_MEMORY`. The made-up tree of two million species takes 2.96 and 3.4. Mending that means keeping the parentheses in pieces, which would slow every query.
+2. **Does it cover a copy?** A copy loses its original's padding (core/heap.stet). It fits when it's made in a new task. In a task that has many small values, it can keep up to about 70 KB more after those are dropped. `load(tree.save())` gives a copy that fits.
 
 ## Rules that must always hold
 1. Every answer is the one that I'd get by walking an ordinary tree, however deep or wide mine is.
 2. A tree that I save and load has exactly the same shape.
 3. Unbalanced or truncated input is refused, and never crashes my program.
-4. A tree of two million species takes under three bits per node, index included.
+4. A tree of a million nodes or more takes under three bits per node of my program's memory, with its index and the allocator's rounding, whatever its shape and however it was made.
 5. A million mixed queries take seconds at most, whatever the tree's shape.
 6. Whatever is written as Newick reads back with the same shape, and with every label and length unchanged and on its own node.
 7. Newick that's unbalanced, or cut short anywhere before its closing `;`, is refused, and no text crashes or hangs my program.
@@ -18,7 +19,9 @@ None.
 ## Other rules
 - Every leaf is a species, and nothing else is. A root with no children is one species.
 - For `common_ancestor`, a node is its own ancestor: the answer for a node and one of its descendants is that node.
-- Three bits per node holds from a million nodes up. The index has a fixed part, from a few hundred bytes to a few kilobytes, so a small tree takes more.
+- The index has a fixed part, from a few hundred bytes to a few kilobytes, so a small tree takes more than three bits per node.
+- `memory_size` leaves out the allocator's rounding, and the few kilobytes of padding that a tree may get to limit it.
+- A shallow tree that would come close to three bits per node gets the slower index, to leave room for the rounding.
 - The index needn't keep a maximum for every block. A shallow tree's keeps the highest depth only for each large clade, since only `height` reads it.
 - A node from another tree needn't be noticed. A `Node` is only a position, so if the other tree has a node there too, the answer is about that one.
 - A tree has exactly one root, so empty input and several trees in a row are refused.

@@ -77,7 +77,9 @@ Each node is a 1 bit on entering it and a 0 bit on leaving, which makes two bits
 
 The depths are kept in one of two ways, which give the same answers. core/any_index.stet chooses.
 - **The shallow index** (core/shallow.stet) is for a tree that's under about 190 deep, where a depth fits in a byte. A small clade is found by comparing the lowest depths of 64 words at once. A clade that has a whole block of 4,096 bits inside it is listed, with its end, parent, size and height.
-- **The general index** (core/index.stet) is for a deeper tree, one of over two billion nodes, or one with too many large clades to list in three bits per node. It branches sixteen ways, so a query takes time in the logarithm of the tree's size, however deep or wide the tree is. It's about three times slower.
+- **The general index** (core/index.stet) is for a deeper tree, one of over two billion nodes, or one with too many large clades to list in three bits per node and leave room for the allocator. It branches sixteen ways, so a query takes time in the logarithm of the tree's size, however deep or wide the tree is. It's about three times slower.
+
+From a million nodes up, you can budget three bits per node of a task's memory limit for a finished tree, the allocator's rounding included. `memory_size` leaves the rounding out, and core/heap.stet says how it's kept small. NOTES.md has open questions about copies, and about the size of a whole process that uses tasks.
 
 ## Speed
 These times are for two million species, on one core of a shared 2.4 GHz server with AVX-512. With only AVX2, queries take half as long again, and a wide node's children three or four times as long. Time what `stet build` makes, since a development build runs the vector code a lane at a time.
@@ -107,7 +109,7 @@ With a label and a length on every node, two million species make 97 MB of Newic
 - **Both Newick readers accept the same texts, and give the same shape.** What's proved about queries and memory holds for a tree that either made. That they follow Newick's form is only tested.
 - **One byte order mark at the very start of Newick changes nothing that's read.** The text gives the same shape, labels and lengths, or the same refusal with an offset that's three more (laws.stet). Any text that doesn't begin with the mark is read from its first byte, and written Newick never begins with one.
 - **No text makes either Newick reader panic or hang.** Nor can writing, whatever the labels and lengths.
-- **`memory_size` is under three bits per node** for every tree of a million nodes or more. That it matches what the tree asks of the heap is only tested. It leaves out the allocator's rounding, which can take an unusual shape to about 3.01 bits per node.
+- **`memory_size` is under three bits per node** for every tree of a million nodes or more, with at least 6,000 bytes to spare. That it matches the items that the tree has on the heap, and that the allocator's rounding fits in what's left, are only tested.
 
 The proofs take it that memory doesn't run out, and that Stet's own libraries meet their claims.
 
@@ -118,7 +120,7 @@ The proofs take it that memory doesn't run out, and that Stet's own libraries me
 - That written Newick has no needless quotes, whitespace or comments, and which `WriteRefusal` is given.
 - That a tree read from Newick takes the same memory as one from parentheses, and that reading the shape alone spends none on labels and lengths. Skipping a byte order mark takes none either.
 - That reading or writing Newick takes under five seconds on two million species, a chain and a star, and so does reading them after a mark, or writing 100,000 single species.
-- That a made-up tree of 200,000 species takes under three bits per node on the heap, rounding included.
+- That a tree fits in three bits per node of a task's memory limit, rounding included. test/memory.sh tries hundreds of shapes of one to eight million nodes, made in each way, in tasks that hold other values too.
 - That nodes compare in preorder.
 - That the checksum notices a flipped bit.
 - That `sample` has the species that were asked for, and gives the same tree as a plain generator does.
