@@ -19,6 +19,7 @@
 ## Other rules
 - Every leaf is a species, and nothing else is. A root with no children is one species.
 - For `common_ancestor`, a node is its own ancestor: the answer for a node and one of its descendants is that node.
+- The rules about time and memory don't cover a script build (`stet build --js`), which only has to give the same answers.
 - The index has a fixed part, from a few hundred bytes to a few kilobytes, so a small tree takes more than three bits per node.
 - `memory_size` leaves out the allocator's rounding, and the few kilobytes of padding that a tree may get to limit it.
 - A shallow tree that would come close to three bits per node gets the slower index, to leave room for the rounding.

@@ -97,6 +97,8 @@ bench/workload.stet times a caller's whole job. There a million mixed queries, e
 
 With a label and a length on every node, two million species make 97 MB of Newick. Writing that takes about 0.3 s, reading it 0.8 s, and reading its shape alone 0.3 s (test/newick_full_size.sh).
 
+**Don't build it as a script if speed matters.** JavaScript, from `stet build --js` or `--lib js`, gives the same answers up to a few hundred times more slowly, and the figures for time and memory don't hold there. Use a native build, or Wasm (`--target wasm32-wasip1` or `--lib wasm`), which takes a few times as long as native.
+
 ## What's proved, and what's tested
 **Proved,** for every input and for trees of any size and shape, as long as each `Node` is used with its own tree:
 - **Every query gives the answer of a plain walk** that reads one parenthesis at a time, whichever index the tree has. That covers the vector code too. The claims are on each call in lifetree.stet, and the walk is core/model.stet.
