@@ -34,7 +34,7 @@
 ### Newick
 - A text is one node and then `;`. A node has three parts, in this order, each optional: a parenthesized list of one or more nodes separated by commas; a label; a colon and a length.
 - If a text's first three bytes are UTF-8's byte order mark, EF BB BF, both readers skip them, at no cost in time or memory. Anywhere else, even after whitespace or another mark, they're ordinary bytes. So are a part of the mark and the marks of other encodings.
-- A bare label is a run of any bytes except whitespace and `()[]':;,`. A quoted label stands between single quotes and holds any bytes, with `''` for one quote. Labels are kept byte for byte, underscores too, and may repeat. An empty label is the same as none.
+- A bare label is a run of any bytes except whitespace and `()[]':;,`. A quoted label stands between single quotes and holds any bytes, with `''` for one quote. A double quote is an ordinary byte. Labels are kept byte for byte, underscores too, and may repeat. An empty label is the same as none.
 - A length is an optional sign, digits with at most one decimal point (at least one digit), and an optional exponent: `e` or `E`, an optional sign, and digits. It's kept as written. No length is different from `0`, and an empty text isn't a length.
 - Whitespace is what `parse` ignores. A comment runs from `[` to the next `]`. Both are skipped anywhere except inside a label or a length, and only they may follow the `;`.
 - Reading keeps children in the order written, and keeps nodes that have one child. Labels and lengths come apart from the tree, by node number. Reading the shape alone spends no memory on them, and accepts and refuses the same texts.

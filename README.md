@@ -44,11 +44,17 @@ fn main() {
 }
 ```
 
+Reading `clade` back makes a new tree, with its own nodes and numbers. Don't ask that tree about `apes`, or any other node of the first one: it may answer about some other node, with no warning.
+
 - **A label** is a `List<u8>`, since it may hold any bytes, and is empty if the node has none. Make your own from texts with `names.map(name => copy name.bytes)`.
 - **A length** is a `Text?`, as it was written.
 - **`parse_newick_shape`** reads the same texts, and spends no memory on labels and lengths. Both readers fail with a `NewickRefusal`, which is `:unexpected_byte(offset)` or `:cut_short`.
 - **A byte order mark** (EF BB BF) at the very start of a text is skipped by both readers, though a refusal's offset still counts it. Writing adds none, and quotes a label that would begin the text with those bytes, so that it reads back whole.
 - **`tree.newick(node, labels, lengths)`** writes a clade, or at `tree.root()` the whole tree. Either list can be left out, as in `tree.newick(node, lengths: lengths)`. It fails with a `WriteRefusal` unless each list has an item for every node of the whole tree, and the clade's lengths are decimal numbers.
+
+Two limits matter when you exchange Newick with other programs:
+- **An underscore is only an underscore.** A label is kept as it is, and quoted just when it can't be bare, so `('a_b','a b');` is written as `(a_b,'a b');`. By Newick's usual convention a bare underscore means a space, so a tool that follows it sees two species named `a b`. Likewise a bare `Homo_sapiens` keeps its underscore when it's read, so looking for `Homo sapiens` won't find it.
+- **Double quotes don't protect a label.** Only single quotes quote, and a double quote is an ordinary byte. So `("Homo_sapiens,Linnaeus",Pan);` is read as three species: `"Homo_sapiens`, `Linnaeus"` and `Pan`. For two, write `('Homo_sapiens,Linnaeus',Pan);`.
 
 NOTES.md has the exact form.
 

@@ -1,4 +1,5 @@
 # Reviews
+The owner has settled questions 1 to 5 below. NOTES.md has the rules that came of them.
 
 ## 2027-01-07, at 6b5f850
 **No bug found.**

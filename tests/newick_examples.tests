@@ -101,6 +101,21 @@ test written_back {
   "('',A:0);" => "(,A:0);"
 }
 
+test "an underscore is kept as it is, and needs no quotes" {
+  expect labels_of("('a_b','a b');") == ["", "a_b", "a b"]
+  expect written_back("('a_b','a b');") == "(a_b,'a b');"
+  expect labels_of("(Homo_sapiens,Pan);") == ["", "Homo_sapiens", "Pan"]
+  expect written_back("(Homo_sapiens,Pan);") == "(Homo_sapiens,Pan);"
+}
+
+test "a double quote is an ordinary byte" {
+  double_quoted = `("Homo_sapiens,Linnaeus",Pan);`
+  expect shape_of(double_quoted) == "(()()())"
+  expect labels_of(double_quoted) == ["", `"Homo_sapiens`, `Linnaeus"`, "Pan"]
+  expect shape_of("('Homo_sapiens,Linnaeus',Pan);") == "(()())"
+  expect lifetree.parse_newick(`("Homo sapiens",Pan);`) fails :unexpected_byte(7)
+}
+
 test "a clade is written with its own label and length" {
   lifetree.Newick { tree, labels, lengths } = lifetree.parse_newick(mammals)
   apes = tree.common_ancestor(tree.species(0), tree.species(1))
