@@ -44,7 +44,14 @@ pub type Index {
 }
   claim @size <= 1 << 54 and @groups.size == @size / group_bits + 1
   claim @blocks.size == fanout * @groups.size and @open_samples.size == @size / 2 / group_bits + 2
-  claim @upper_levels.sum(rows => 24 + 3 * 8 * fanout * rows.size) <= 32 * @groups.size + 720
+  claim @upper_levels.sum(rows => 24 + 3 * 8 * fanout * rows.size) <= upper_limit(@groups.size)
+
+// The most bytes that the upper levels take. Over one row of groups there's just one upper row.
+spec fn upper_limit(groups: Int) -> Int {
+  32 * groups + if groups <= fanout { 376 } else { 688 }
+}
+
+pub spec fn memory_limit(groups: Int) -> Int { 652 * groups + upper_limit(groups) + 24 }
 
 // A row of words. The high ten bits of each summary count the block's opens before the word, and
 // the low six say how far the word dips below the depth at its start. There's no room for the rest
@@ -102,7 +109,7 @@ inline fn Summary.include(edit self, other: Summary) {
 pub simd fn Index.new(words: [u64], size: Size) -> Index {
   proved require model.holds_tree(words, size)
   claim result.describes(words)
-  claim result.memory_size() <= 684 * (size / group_bits + 1) + 744
+  claim result.memory_size() <= memory_limit(size / group_bits + 1)
 
   proof model.padded_tree(words, size)
   group_count = size / group_bits + 1
@@ -246,14 +253,15 @@ fn upper_levels_over(words: [u64], take group_summaries: List<Summary>) -> List<
   proved require group_count * group_bits == covered(words) <= 1 << 55
   proved require every span, summary in group_summaries { summary.is_of_span(words, 2, span) }
   claim are_upper_levels(words, result)
-    and result.sum(rows => 24 + 3 * 8 * fanout * rows.size) <= 32 * group_count + 720
+    and result.sum(rows => 24 + 3 * 8 * fanout * rows.size) <= upper_limit(group_count)
 
   var levels = List<List<UpperRow>>(), spans = group_summaries
   loop {
     invariant is_span_count(words, levels.size + 2, spans.size)
     invariant every number, rows in levels { is_level(words, number + 2, rows) }
     invariant levels.sum(rows => 24 + 3 * 8 * fanout * rows.size) + 32 * spans.size
-      <= 32 * group_count + if spans.size <= fanout { 312 } else { 0 }
+      <= 32 * group_count + if spans.size <= fanout < group_count { 312 } else { 0 }
+    invariant spans.size <= group_count
     decreases spans.size
 
     level = levels.size + 2
@@ -276,7 +284,7 @@ fn upper_levels_over(words: [u64], take group_summaries: List<Summary>) -> List<
 
 // Returns the bytes that the index has on the heap.
 pub fn Index.memory_size(self) -> Size {
-  claim result <= 684 * @groups.size + 744
+  claim result <= memory_limit(@groups.size)
 
   block_bytes = 2 * fanout * @blocks.size
   group_bytes = (8 + 4 * 2 * fanout) * @groups.size
