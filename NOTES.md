@@ -2,7 +2,8 @@
 
 ## Open questions about the spec
 1. **Does rule 4 cover the whole process of a program that uses tasks?** It's met as a task's memory limit counts, and in the size of a program that has no tasks. But with tasks, Stet's runtime rounds each large list of the process up by as much as a quarter. There a chain of 1,048,577 nodes takes about 3.2 bits per node of resident memory, and 3.7 toward `STET_MEMORY`. The made-up tree of two million species takes 2.96 and 3.4. Mending that means keeping the parentheses in pieces, which would slow every query.
-2. **Does it cover a copy?** A copy loses its original's padding (core/heap.stet). It fits when it's made in a new task. In a task that has many small values, it can keep up to about 70 KB more after those are dropped. `load(tree.save())` gives a copy that fits.
+2. **Does it cover a copy?** A copy loses its original's padding (core/heap.stet). It fits when it's made in a new task. In a task that has many small values, it can keep tens of kilobytes more after those are dropped. `load(tree.save())` gives a copy that fits.
+3. **Is that padding acceptable on a made-up tree, a chain and a star?** They were to take no more memory, but without it they can break rule 4, so I kept the rule. It's given to a chain of up to about four million nodes, and to smaller stars and made-up trees. It costs up to 6 KB in a program with no tasks, and under a task's limit it usually saves more than it costs. The made-up tree of two million species with seed 0 has none.
 
 ## Rules that must always hold
 1. Every answer is the one that I'd get by walking an ordinary tree, however deep or wide mine is.
