@@ -261,7 +261,6 @@ fn upper_levels_over(words: [u64], take group_summaries: List<Summary>) -> List<
     invariant every number, rows in levels { is_level(words, number + 2, rows) }
     invariant levels.sum(rows => 24 + 3 * 8 * fanout * rows.size) + 32 * spans.size
       <= 32 * group_count + if spans.size <= fanout < group_count { 312 } else { 0 }
-    invariant spans.size <= group_count
     decreases spans.size
 
     level = levels.size + 2
