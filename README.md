@@ -82,10 +82,13 @@ A move returns none if there's nowhere to go. `finish`, `parse` and `load` fail 
 Each node is a 1 bit on entering it and a 0 bit on leaving, which makes two bits per node. The other 0.9 is a range min-max index, which summarizes the depths and the number of leaves (core/leaves.stet) over blocks of bits. The saved form is described at the top of core/saved.stet.
 
 The depths are kept in one of two ways, which give the same answers. core/any_index.stet chooses.
-- **The shallow index** (core/shallow.stet) is for a tree that's under about 190 deep, where a depth fits in a byte. A small clade is found by comparing the lowest depths of 64 words at once. A clade that has a whole block of 4,096 bits inside it is listed, with its end, parent, size and height.
+- **The shallow index** (core/shallow.stet) is for a tree that's under about 190 deep, where a depth fits in a byte. A small clade is found by comparing the lowest depths of 64 words at once. A clade that has a whole block of 4,096 bits inside it is listed, with its end, parent, size and height. Only `height` needs the highest depth, so this index keeps that for each listed clade, and not for each block.
 - **The general index** (core/index.stet) is for a deeper tree, one of over two billion nodes, or one with too many large clades to list in three bits per node and leave room for the allocator. It branches sixteen ways, so a query takes time in the logarithm of the tree's size, however deep or wide the tree is. It's about three times slower.
 
-From a million nodes up, you can budget three bits per node of a task's memory limit for a finished tree, the allocator's rounding included. `memory_size` leaves the rounding out, and core/heap.stet says how it's kept small. NOTES.md has open questions about copies, and about the size of a whole process that uses tasks.
+## Memory
+From a million nodes up, you can budget three bits per node of a task's memory limit for a finished tree, the allocator's rounding included. A tree may get a few kilobytes of padding to keep that rounding small (core/heap.stet), and `memory_size` counts neither the rounding nor the padding. The budget has two limits:
+- **The size of the whole process isn't promised,** with or without tasks. A process that held about a thousand chains of one to two million nodes took up to 3.14 bits per node of resident memory without tasks, and 3.25 with them. The made-up tree of two million species took 2.93 and 2.96. With tasks, `STET_MEMORY` counts more still: about 3.7 for a chain, and 3.4 for the made-up tree.
+- **A copy is covered only when it's made in a new task.** It loses the padding, so in a task that has many small values it can hold tens of kilobytes more. Saving and loading, as in `lifetree.load(tree.save())`, gives a copy that always fits.
 
 ## Speed
 These times are for two million species, on one core of a shared 2.4 GHz server with AVX-512. With only AVX2, queries take half as long again, and a wide node's children three or four times as long. Time what `stet build` makes, since a development build runs the vector code a lane at a time.
