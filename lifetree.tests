@@ -61,6 +61,20 @@ test "a builder writes a parenthesis for each step" {
   expect builder.finish().parentheses() == example
 }
 
+test "a builder goes on apart from its copy" {
+  var builder = Builder.new()
+  builder.enter()
+  builder.enter()
+  var other = copy builder
+  builder.leave()
+  other.leave()
+  other.enter()
+  builder.leave()
+  other.leave()
+  other.leave()
+  expect builder.finish().parentheses() == "(())" and other.finish().parentheses() == "(()())"
+}
+
 test "an unbalanced walk or text is refused" {
   var builder = Builder.new()
   expect builder.finish() fails :empty
@@ -70,6 +84,25 @@ test "an unbalanced walk or text is refused" {
   builder.leave()
   expect builder.finish() fails :unmatched_close(2)
   expect parse("()()") fails :second_root(2)
+}
+
+test "line ends, form feeds and tabs are whitespace, but a vertical tab isn't" {
+  expect parse("(\r\n(\u{c})\t)").parentheses() == "(())"
+  expect parse("(\u{b})") fails :bad_character(1)
+}
+
+fn why_refused(text: Str) -> Text {
+  _ = parse(text) catch why { return "{why}" }
+  "it isn't"
+}
+
+test "a bad character is reported ahead of an earlier imbalance" {
+  expect why_refused(")x") == "byte 1 isn't a parenthesis or whitespace"
+}
+
+test "an imbalance's position counts only parentheses" {
+  expect why_refused("( ) )") == "parenthesis 2 has nothing to close"
+  expect why_refused("( ) (") == "parenthesis 2 opens a second root"
 }
 
 test "text that's cut short anywhere is refused" {
@@ -84,6 +117,33 @@ test "a node that can't be in this tree is a panic, and not an answer" {
   stranger = other.node(each(2, 8))
   expect tasks.isolated(() => tree.clade_size(stranger)) fails _
   expect tasks.isolated(() => tree.common_ancestor(tree.root(), stranger)) fails _
+}
+
+test "a node can be used with a copy of its tree" {
+  tree = parse_newick("((human:6,chimp:6)apes:84,whale:90)mammals;").tree
+  (apes, copies) = (tree.node(1), List.filled(2, tree))
+  expect copies.all(other => other.clade_size(apes) == 2 and other.species_range(apes) == (0, 2))
+}
+
+test "a number that's out of range is a panic, except for a child that's past the last" {
+  sim.allow_panics(3)
+  tree = parse("(()())")
+  expect tree.node(2) == tree.species(1) and tree.child(tree.root(), 2) is none
+  expect tasks.isolated(() => tree.node(tree.node_count())) fails _
+  expect tasks.isolated(() => tree.species(tree.species_count())) fails _
+  expect tasks.isolated(() => tree.child(tree.root(), tree.species_count() - 3)) fails _
+}
+
+test "a made-up tree of no species, or of over 2^52, is a panic" {
+  sim.allow_panics(1)
+  species = each(0, (1 << 52) + 1)
+  expect tasks.isolated(() => sample(species)) fails _
+}
+
+test "the smallest made-up trees" {
+  seed = each(0, -1, 7)
+  expect sample(1, seed).parentheses() == "()" and sample(2, seed).parentheses() == "(()())"
+  expect sample(6, -1).parentheses() == "(((()())())(()(()())))"
 }
 
 test "a seed decides the made-up tree" {

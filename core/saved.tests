@@ -59,6 +59,29 @@ test "a refusal says what's wrong with the file" {
   expect lifetree.load(bytes) fails :unknown_version(2)
 }
 
+fn why_refused(bytes: [u8]) -> Text {
+  _ = lifetree.load(bytes) catch why { return "{why}" }
+  "it isn't"
+}
+
+test "a second saved tree after the first is refused" {
+  bytes = lifetree.parse("(()())").save()
+  expect bytes.size == 32
+  expect why_refused(concat([bytes, bytes])) == "there's more data after the saved tree"
+}
+
+test "an unknown version is reported once all of its bytes are there" {
+  var bytes = lifetree.parse("(()())").save()
+  bytes[8] = 2
+  expect why_refused(bytes[..11]) == "the saved tree is cut short"
+  expect why_refused(bytes[..12]) == "the saved tree has the unknown format version 2"
+}
+
+test "a few bytes are cut short only if a saved tree could begin with them" {
+  expect why_refused("life") == "the saved tree is cut short"
+  expect why_refused("lift") == "this isn't a saved tree"
+}
+
 test "a valid checksum doesn't get anything but a tree accepted" {
   expect lifetree.load(forged(2, [0b01])).parentheses() == "()"
   expect lifetree.load(forged(0, [])) fails :empty

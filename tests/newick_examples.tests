@@ -1,6 +1,8 @@
 // Newick texts whose answers were worked by hand.
 
 import lifetree
+import sim
+import tasks
 
 const mark = "\u{feff}"  // The byte order mark, EF BB BF.
 const mammals = "((human:6,chimp:6)apes:84,whale:90)mammals;"
@@ -164,6 +166,32 @@ test "a bad length is refused, if it's in the clade" {
   lengths: List<Text?> = [none, each("1,5", "1 ", " 1", "", "1[x]", "1e", "nan"), "2"]
   expect tree.newick(tree.node(each(0, 1)), lengths: lengths) fails :bad_length(1)
   expect tree.newick(tree.node(2), lengths: lengths) == ":2;"
+}
+
+// Returns why a clade of a root with two species can't be written.
+fn why_unwritten(number: Size, labels: [List<u8>]?, lengths: [Text?]) -> Text {
+  tree = lifetree.parse("(()())")
+  _ = tree.newick(tree.node(number), labels, lengths) catch why { return "{why}" }
+  "it can"
+}
+
+test "the number of labels is checked first, and then the number of lengths" {
+  expect why_unwritten(0, ["a"], ["1"]) == "the labels aren't one for each node of the tree"
+  expect why_unwritten(0, ["a", "b", "c"], ["x"])
+    == "the lengths aren't one for each node of the tree"
+}
+
+test "the clade's first bad length is named, by its number in the whole tree" {
+  expect why_unwritten(0, none, ["x", "y", "z"]) == "the length of node 0 isn't a decimal number"
+  expect why_unwritten(2, none, ["x", "y", "z"]) == "the length of node 2 isn't a decimal number"
+  expect why_unwritten(0, none, [none, "y", "z"]) == "the length of node 1 isn't a decimal number"
+}
+
+test "a node that can't be in this tree is a panic, once the lists have the right sizes" {
+  sim.allow_panics(1)
+  (tree, stranger) = (lifetree.parse("()"), lifetree.parse("(())").node(1))
+  expect tree.newick(stranger, ["a", "b"]) fails :wrong_label_count
+  expect tasks.isolated(() => tree.newick(stranger, ["a"])) fails tasks.StopReport { .. }
 }
 
 test "what follows a byte order mark is read by the usual rules" {
