@@ -13,7 +13,8 @@ part laws
 must only panic explicitly
 
 import ./core/any_index { AnyIndex }
-import ./core/heap
+import ./core/budget
+import ./core/heap { Footprint }
 import ./core/leaves { Leaves }
 import ./core/model
 import ./core/newick_model
@@ -40,7 +41,7 @@ pub type Tree {
   claim model.holds_tree(@words, @size)
   claim @leaves.describes(@words)
   claim @index.describes(@words) and model.size_of(@words) == @size
-  claim any_index.is_compact(@words, @size, @leaves, @index)
+  claim budget.is_compact(@words, @size, @leaves, @index)
 
 // The tree's parentheses, as text.
 pub spec fn Tree.shape(self) -> [u8] { model.text(@words, @size) }
@@ -207,20 +208,18 @@ fn Tree.of(take shape: Parens) -> Tree fails Refusal {
   proof model.padded_tree(words, size)
   leaves = Leaves(words)
   var tree = Tree { index: AnyIndex.of(words, size, leaves), size, words, leaves }
-  tree.pad_short_lists()
+  if budget.needs_padding(tree.node_count(), tree.footprint()) { tree.pad_short_lists() }
   tree
 }
 
-// Keeps the allocator's rounding within three bits per node. The lists that these calls leave out
-// are never short in a tree that needs padding.
+fn Tree.footprint(self) -> Footprint { budget.tree_footprint(@words, @leaves, @index) }
+
 fn Tree.pad_short_lists(edit self) {
   claim identical(self, old self)
 
-  short_lists = @leaves.short_lists() + @index.short_lists()
-  if heap.needs_padding(@node_count(), @memory_size(), short_lists) {
-    @leaves.pad_short_lists()
-    @index.pad_short_lists()
-  }
+  heap.pad(edit @words)
+  @leaves.pad_short_lists()
+  @index.pad_short_lists()
 }
 
 // Returns the shape at two bits per node, with a header and a checksum.
@@ -290,7 +289,7 @@ pub fn Tree.newick(
 pub fn Tree.memory_size(self) -> Size {
   claim @node_count() < 1_000_000 or 8 * (result + 6000) < 3 * @node_count()
 
-  8 * @words.size + @index.memory_size() + @leaves.memory_size()
+  @footprint().bytes
 }
 
 pub fn Tree.node_count(self) -> Size {

@@ -1,7 +1,8 @@
 // Chooses between the two indexes, which give the same answers. The shallow one is several times
 // faster, and the general one can hold any tree.
 
-import ./heap
+import ./budget
+import ./heap { Footprint }
 import ./index { Index }
 import ./leaves { Leaves }
 import ./model
@@ -17,20 +18,10 @@ pub spec fn AnyIndex.describes(self, words: [u64]) -> Bool {
   }
 }
 
-// A tree of a million nodes or more takes under three bits for each, with 6,000 bytes to spare for
-// the allocator.
-pub spec fn is_compact(words: [u64], size: Int, leaves: Leaves, index: AnyIndex) -> Bool {
-  size / 2 < 1_000_000
-    or 8 * (8 * words.size + leaves.memory_size() + index.memory_size() + 6000) < 3 * (size / 2)
-}
-
-// Neither index keeps a small tree under three bits per node, so one of this size is always kept.
-const small_index_bytes = 12_000
-
 pub fn AnyIndex.of(words: [u64], size: Size, leaves: Leaves) -> AnyIndex {
   proved require model.holds_tree(words, size) and leaves.describes(words)
   claim result.describes(words)
-  claim is_compact(words, size, leaves, result)
+  claim budget.is_compact(words, size, leaves, result)
 
   // The leaf counts grow with the species, but there are no more of those than nodes. So the
   // general index always fits beside them.
@@ -42,26 +33,19 @@ pub fn AnyIndex.of(words: [u64], size: Size, leaves: Leaves) -> AnyIndex {
     leaves.memory_limit(words)
   }
 
-  if ShallowIndex.of(words, size, leaves) is some(index) {
-    tree_bytes = 8 * words.size + leaves.memory_size() + index.memory_size()
-    fits = 8 * (tree_bytes + heap.allowance(size / 2)) < 3 * (size / 2)
-    if fits or index.memory_size() <= small_index_bytes { return :shallow(index) }
+  if ShallowIndex.of(words, size, leaves) is some(shallow_index) {
+    index = AnyIndex.shallow(shallow_index)
+    tree = budget.tree_footprint(words, leaves, index)
+    if budget.can_afford(size / 2, tree, index.footprint()) { return index }
   }
 
   :general(Index(words, size))
 }
 
-pub fn AnyIndex.memory_size(self) -> Size {
+pub fn AnyIndex.footprint(self) -> Footprint {
   match self {
-    :shallow(index) => index.memory_size()
-    :general(index) => index.memory_size()
-  }
-}
-
-pub fn AnyIndex.short_lists(self) -> Size {
-  match self {
-    :shallow(index) => index.short_lists()
-    :general(index) => index.short_lists()
+    :shallow(index) => index.footprint()
+    :general(index) => index.footprint()
   }
 }
 

@@ -10,6 +10,7 @@ must only panic explicitly
 
 import masks
 
+import ./heap { Footprint }
 import ./model
 import ./word { Place, SetBits, WordNumber }
 
@@ -74,7 +75,16 @@ pub simd fn ByteDepths.of(words: [u64], size: Size) -> ByteDepths? {
   depths
 }
 
-pub fn ByteDepths.memory_size(self) -> Size { @starts.size + @lows.size }
+pub fn ByteDepths.footprint(self) -> Footprint {
+  heap.footprint(@starts).plus(heap.footprint(@lows))
+}
+
+pub fn ByteDepths.pad_short_lists(edit self) {
+  claim identical(self, old self)
+
+  heap.pad(edit @starts)
+  heap.pad(edit @lows)
+}
 
 pub inline fn ByteDepths.at(self, words: [u64], place: Place) -> u8 {
   proved require @describes(words) and place.position() <= model.size_of(words)

@@ -1,47 +1,60 @@
-// What Stet's allocator holds for a tree, beyond the items of its lists. The sizes here are
-// measured, and not promised by Stet, so test/memory.sh checks them against the real allocator.
+// What a tree's lists take on the heap. The sizes here are measured, and not promised by Stet, so
+// tests/memory.tests and test/memory.sh check them against the real allocator.
 //
 // Under a task's memory limit, a list of over a kilobyte costs a few dozen bytes more than its
 // items. A *short* list is cut from a chunk that the task's other small values share, and may be
 // all that keeps that whole chunk from being given back.
+//
+// A type that has lists names every one of them in its `footprint`, and in its `pad_short_lists`.
 
 must only panic explicitly
 
-// A smaller tree needn't fit in three bits per node.
-const min_nodes = 1_000_000
-
 const max_short_bytes = 1024
-const max_chunk_bytes = 12_288
+pub const max_chunk_bytes = 12_288
 
 // The headers of all of a tree's lists come to less than this.
-const header_bytes = 1024
+pub const header_bytes = 1024
+
+pub const int_bytes = 8
+
+// What a list takes as an item of another, without its own items.
+pub const list_bytes = 24
 
 type ItemBytes = Int where 1 <= it <= max_short_bytes
 
-// Returns the bytes that a tree should leave for the allocator, out of its three bits per node.
-// That's enough for its padding, or for the one chunk that a copy starts in a new task. A made-up
-// tree has only a little more than a hundredth of a byte per node to spare.
-pub fn allowance(nodes: Size) -> Size {
-  if nodes < min_nodes { 0 } else { min(nodes / 100, 16_000) }
+// What a tree's lists hold. A record says how large it is beside its fields.
+pub trait Item { const bytes: ItemBytes }
+
+u8 is Item { bytes = 1 }
+u16 is Item { bytes = 2 }
+u32 is Item { bytes = 4 }
+u64 is Item { bytes = 8 }
+Size is Item { bytes = int_bytes }
+List<T> is Item { bytes = list_bytes }
+
+// The bytes of some lists' items, and how many of those lists are short.
+pub data Footprint { bytes: Size, short_lists: Size } where short_lists <= bytes
+
+pub inline fn footprint<T: Item>(list: [T]) -> Footprint {
+  proved require T.bytes * list.size <= 1 << 56
+
+  Footprint { bytes: T.bytes * list.size, short_lists: Int(is_short(list)) }
 }
 
-// Returns whether a tree could go over three bits per node, if each short list kept its own chunk.
-// Padding isn't free, so the other trees go without it.
-pub fn needs_padding(nodes: Size, tree_bytes: Size, short_lists: Size) -> Bool {
-  spare = 3 * nodes / 8 - tree_bytes - header_bytes
-  nodes >= min_nodes and spare / max_chunk_bytes < short_lists
+pub inline fn Footprint.plus(self, other: Footprint) -> Footprint {
+  proved require @bytes + other.bytes <= 1 << 56
+
+  Footprint { bytes: @bytes + other.bytes, short_lists: @short_lists + other.short_lists }
 }
 
 // An empty list has nothing on the heap.
-pub fn is_short<T: Any>(list: [T], item_bytes: ItemBytes) -> Bool {
-  0 < list.size <= max_short_bytes / item_bytes
-}
+fn is_short<T: Item>(list: [T]) -> Bool { 0 < list.size <= max_short_bytes / T.bytes }
 
 // Gives a short list just enough spare room to take it out of its chunk.
-pub fn pad<T: Any>(edit list: List<T>, item_bytes: ItemBytes) {
+pub fn pad<T: Item>(edit list: List<T>) {
   claim identical(list, old list)
 
-  if is_short(list, item_bytes) {
-    list.reserve_exact(max_short_bytes / item_bytes + 1 - list.size)
+  if is_short(list) {
+    list.reserve_exact(max_short_bytes / T.bytes + 1 - list.size)
   }
 }

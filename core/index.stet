@@ -11,13 +11,18 @@
 // Each method takes the words that the index was made from. The index reads them as if closes
 // followed, up to a whole group, so the position after the root's close is covered too.
 
-part index_nodes, index_ranges, proofs/index, proofs/index_ranges, proofs/index_searches
+part index_memory
+part index_nodes
+part index_ranges
+part proofs/index
+part proofs/index_ranges
+part proofs/index_searches
 
 must only panic explicitly
 
 import masks
 
-import ./heap
+import ./heap { Footprint }
 import ./leaves { Leaves }
 import ./model
 import ./parens
@@ -44,19 +49,15 @@ pub type Index {
 }
   claim @size <= 1 << 54 and @groups.size == @size / group_bits + 1
   claim @blocks.size == fanout * @groups.size and @open_samples.size == @size / 2 / group_bits + 2
-  claim @upper_levels.sum(rows => 24 + 3 * 8 * fanout * rows.size) <= upper_limit(@groups.size)
-
-// The most bytes that the upper levels take. Over one row of groups there's just one upper row.
-spec fn upper_limit(groups: Int) -> Int {
-  32 * groups + if groups <= fanout { 376 } else { 688 }
-}
-
-pub spec fn memory_limit(groups: Int) -> Int { 652 * groups + upper_limit(groups) + 24 }
+  claim @upper_levels.sum(rows => level_bytes(rows)) <= upper_limit(@groups.size)
 
 // A row of words. The high ten bits of each summary count the block's opens before the word, and
 // the low six say how far the word dips below the depth at its start. There's no room for the rest
 // of a word's Summary, which is read from its bits when it's needed.
 type Block { summaries: [u16; fanout] }
+
+const block_bytes = 2 * fanout
+Block is heap.Item { bytes = block_bytes }
 
 // A row of blocks, whose depths are relative to the group's own.
 type Group {
@@ -67,12 +68,18 @@ type Group {
   highs: [i16; fanout] = [0; fanout],
 }
 
+const group_bytes = heap.int_bytes + 4 * 2 * fanout
+Group is heap.Item { bytes = group_bytes }
+
 // A row of groups or larger spans. A lane that has no span keeps the values of an empty Summary.
 type UpperRow {
   lows: [Int; fanout] = [Int.max_value(); fanout],
   low_counts: [Int; fanout] = [0; fanout],
   highs: [Int; fanout] = [Int.min_value(); fanout],
 }
+
+const upper_row_bytes = 3 * heap.int_bytes * fanout
+UpperRow is heap.Item { bytes = upper_row_bytes }
 
 // The lowest depth in a span, how many of its positions are that low, and the highest depth.
 type Summary { low: Int = Int.max_value(), low_count: Size = 0, high: Int = Int.min_value() }
@@ -109,7 +116,7 @@ inline fn Summary.include(edit self, other: Summary) {
 pub simd fn Index.new(words: [u64], size: Size) -> Index {
   proved require model.holds_tree(words, size)
   claim result.describes(words)
-  claim result.memory_size() <= memory_limit(size / group_bits + 1)
+  claim result.footprint().bytes <= memory_limit(size / group_bits + 1)
 
   proof model.padded_tree(words, size)
   group_count = size / group_bits + 1
@@ -253,14 +260,15 @@ fn upper_levels_over(words: [u64], take group_summaries: List<Summary>) -> List<
   proved require group_count * group_bits == covered(words) <= 1 << 55
   proved require every span, summary in group_summaries { summary.is_of_span(words, 2, span) }
   claim are_upper_levels(words, result)
-    and result.sum(rows => 24 + 3 * 8 * fanout * rows.size) <= upper_limit(group_count)
+    and result.sum(rows => level_bytes(rows)) <= upper_limit(group_count)
 
   var levels = List<List<UpperRow>>(), spans = group_summaries
   loop {
     invariant is_span_count(words, levels.size + 2, spans.size)
     invariant every number, rows in levels { is_level(words, number + 2, rows) }
-    invariant levels.sum(rows => 24 + 3 * 8 * fanout * rows.size) + 32 * spans.size
-      <= 32 * group_count + if spans.size <= fanout < group_count { 312 } else { 0 }
+    invariant levels.sum(rows => level_bytes(rows)) + span_share * spans.size
+      <= span_share * group_count
+        + if spans.size <= fanout < group_count { below_top_excess } else { 0 }
     decreases spans.size
 
     level = levels.size + 2
@@ -279,36 +287,6 @@ fn upper_levels_over(words: [u64], take group_summaries: List<Summary>) -> List<
     if row_summaries.size <= 1 { return levels }
     spans = row_summaries
   }
-}
-
-// Returns the bytes that the index has on the heap.
-pub fn Index.memory_size(self) -> Size {
-  claim result <= memory_limit(@groups.size)
-
-  block_bytes = 2 * fanout * @blocks.size
-  group_bytes = (8 + 4 * 2 * fanout) * @groups.size
-  var upper_bytes = 0
-  for level, rows in @upper_levels {
-    invariant upper_bytes == @upper_levels[..level].sum(done => 24 + 3 * 8 * fanout * done.size)
-
-    upper_bytes += 24 + 3 * 8 * fanout * rows.size
-  }
-
-  block_bytes + group_bytes + upper_bytes + 8 * @open_samples.size
-}
-
-pub fn Index.short_lists(self) -> Size {
-  @upper_levels.count(rows => heap.is_short(rows, 3 * 8 * fanout))
-    + Int(heap.is_short(@upper_levels, 24))
-    + Int(heap.is_short(@open_samples, 8))
-}
-
-pub fn Index.pad_short_lists(edit self) {
-  claim identical(self, old self)
-
-  for edit rows in @upper_levels { heap.pad(edit rows, 3 * 8 * fanout) }
-  heap.pad(edit @upper_levels, 24)
-  heap.pad(edit @open_samples, 8)
 }
 
 pub inline fn Index.depth(self, words: [u64], position: Size) -> Int {

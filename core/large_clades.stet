@@ -10,7 +10,7 @@ part proofs/large_clades
 must only panic explicitly
 
 import ./byte_depths { ByteDepths, window_words }
-import ./heap
+import ./heap { Footprint }
 import ./leaves { Leaves }
 import ./model
 import ./word { Place }
@@ -26,6 +26,8 @@ pub inline fn block_of(place: Place) -> Size { place.word / window_words }
 
 // `end` is the position after the clade's close.
 pub data Clade { start: u32, end: u32, parent: u32, species: u32 }
+
+pub Clade is heap.Item { bytes = 4 * 4 }
 
 // Returns the parent of the clade that has this number. It comes earlier, so a climb always ends.
 inline fn Clade.parent_before(self, number: u32) -> u32 {
@@ -258,20 +260,22 @@ fn ancestor_table(owners: [u32], group_count: u32) -> List<u32> {
   table
 }
 
-pub fn LargeClades.memory_size(self) -> Size {
-  (1 + 4) * @lows.size + (16 + 1) * @clades.size + 4 * @ancestors.size
-}
-
-pub fn LargeClades.short_lists(self) -> Size {
-  Int(heap.is_short(@lows, 1)) + Int(heap.is_short(@clades, 16)) + Int(heap.is_short(@heights, 1))
+pub fn LargeClades.footprint(self) -> Footprint {
+  heap.footprint(@lows)
+    .plus(heap.footprint(@owners))
+    .plus(heap.footprint(@clades))
+    .plus(heap.footprint(@heights))
+    .plus(heap.footprint(@ancestors))
 }
 
 pub fn LargeClades.pad_short_lists(edit self) {
   claim identical(self, old self)
 
-  heap.pad(edit @lows, 1)
-  heap.pad(edit @clades, 16)
-  heap.pad(edit @heights, 1)
+  heap.pad(edit @lows)
+  heap.pad(edit @owners)
+  heap.pad(edit @clades)
+  heap.pad(edit @heights)
+  heap.pad(edit @ancestors)
 }
 
 // Returns the number of the clade that starts at this position and depth, if it's a large one.

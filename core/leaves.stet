@@ -11,7 +11,7 @@ must only panic explicitly
 
 import masks
 
-import ./heap
+import ./heap { Footprint }
 import ./model
 import ./search
 import ./word { Place }
@@ -89,20 +89,16 @@ pub simd fn Leaves.new(words: [u64]) -> Leaves {
   Leaves { count, before_pair, before_stretch, samples }
 }
 
-// Returns the bytes that the counts have on the heap.
-pub fn Leaves.memory_size(self) -> Size {
-  2 * @before_pair.size + 8 * @before_stretch.size + 8 * @samples.size
-}
-
-pub fn Leaves.short_lists(self) -> Size {
-  Int(heap.is_short(@before_stretch, 8)) + Int(heap.is_short(@samples, 8))
+pub fn Leaves.footprint(self) -> Footprint {
+  heap.footprint(@before_pair).plus(heap.footprint(@before_stretch)).plus(heap.footprint(@samples))
 }
 
 pub fn Leaves.pad_short_lists(edit self) {
   claim identical(self, old self)
 
-  heap.pad(edit @before_stretch, 8)
-  heap.pad(edit @samples, 8)
+  heap.pad(edit @before_pair)
+  heap.pad(edit @before_stretch)
+  heap.pad(edit @samples)
 }
 
 pub inline fn Leaves.before(self, words: [u64], place: Place) -> Size {

@@ -10,7 +10,7 @@ part proofs/shallow
 must only panic explicitly
 
 import ./byte_depths { ByteDepths, window_words }
-import ./heap
+import ./heap { Footprint }
 import ./large_clades { LargeClades, block_bits, block_of }
 import ./leaves { Leaves }
 import ./model
@@ -37,6 +37,8 @@ pub type ShallowIndex {
 
 // The clade at `start` has this many `children` that open before `position`.
 type Milestone { start: u32, position: u32, children: u32 }
+
+Milestone is heap.Item { bytes = 3 * 4 }
 
 // Returns none if the tree isn't of a shape that this index can hold.
 pub fn ShallowIndex.of(words: [u64], size: Size, leaves: Leaves) -> ShallowIndex? {
@@ -103,20 +105,16 @@ fn Milestone.at_start(start: Size) -> Milestone {
   Milestone { start: u32(start), position: u32(start + 1), children: 0 }
 }
 
-// Returns the bytes that the index has on the heap.
-pub fn ShallowIndex.memory_size(self) -> Size {
-  @depths.memory_size() + @large.memory_size() + 12 * @milestones.size
-}
-
-pub fn ShallowIndex.short_lists(self) -> Size {
-  @large.short_lists() + Int(heap.is_short(@milestones, 12))
+pub fn ShallowIndex.footprint(self) -> Footprint {
+  @depths.footprint().plus(@large.footprint()).plus(heap.footprint(@milestones))
 }
 
 pub fn ShallowIndex.pad_short_lists(edit self) {
   claim identical(self, old self)
 
+  @depths.pad_short_lists()
   @large.pad_short_lists()
-  heap.pad(edit @milestones, 12)
+  heap.pad(edit @milestones)
 }
 
 pub inline fn ShallowIndex.depth(self, words: [u64], place: Place) -> u8 {

@@ -93,7 +93,7 @@ spec fn is_good_guess(words: [u64], number: Int, guess: Int) -> Bool {
 
 pub proof fn Leaves.memory_limit(self, words: [u64]) {
   require @describes(words), @count <= 32 * words.size
-  claim @memory_size() <= words.size + words.size / 14 + 100
+  claim @footprint().bytes <= words.size + words.size / 14 + 100
 }
 
 proof fn pair_count_at(leaves: Leaves, words: [u64], pair: Int) {
