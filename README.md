@@ -83,7 +83,7 @@ Each node is a 1 bit on entering it and a 0 bit on leaving, which makes two bits
 
 The depths are kept in one of two ways, which give the same answers. core/any_index.stet chooses.
 - **The shallow index** (core/shallow.stet) is for a tree that's under about 190 deep, where a depth fits in a byte. A small clade is found by comparing the lowest depths of 64 words at once. A clade that has a whole block of 4,096 bits inside it is listed, with its end, parent, size and height. Only `height` needs the highest depth, so this index keeps that for each listed clade, and not for each block.
-- **The general index** (core/index.stet) is for a deeper tree, one of over two billion nodes, or one with too many large clades to list in three bits per node and leave room for the allocator. It branches sixteen ways, so a query takes time in the logarithm of the tree's size, however deep or wide the tree is. It's about three times slower.
+- **The general index** (core/general.stet) is for a deeper tree, one of over two billion nodes, or one with too many large clades to list in three bits per node and leave room for the allocator. It branches sixteen ways, so a query takes time in the logarithm of the tree's size, however deep or wide the tree is. It's about three times slower.
 
 ## Memory
 From a million nodes up, you can budget three bits per node of a task's memory limit for a finished tree, the allocator's rounding included. A tree may get a few kilobytes of padding to keep that rounding small (core/heap.stet), and `memory_size` counts neither the rounding nor the padding. The budget has two limits:

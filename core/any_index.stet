@@ -3,13 +3,13 @@
 
 import ./budget
 import ./heap { Footprint }
-import ./index { Index }
+import ./general { GeneralIndex }
 import ./leaves { Leaves }
 import ./model
 import ./shallow { ShallowIndex }
 import ./word { Place }
 
-pub type AnyIndex = shallow(ShallowIndex) | general(Index)
+pub type AnyIndex = shallow(ShallowIndex) | general(GeneralIndex)
 
 pub spec fn AnyIndex.describes(self, words: [u64]) -> Bool {
   match self {
@@ -39,7 +39,7 @@ pub fn AnyIndex.of(words: [u64], size: Size, leaves: Leaves) -> AnyIndex {
     if budget.can_afford(size / 2, tree, index.footprint()) { return index }
   }
 
-  :general(Index(words, size))
+  :general(GeneralIndex(words, size))
 }
 
 pub fn AnyIndex.footprint(self) -> Footprint {

@@ -1,7 +1,7 @@
 import sim
 
 import ./any_index { AnyIndex }
-import ./index { Index }
+import ./general { GeneralIndex }
 import ./helpers { tree_words }
 
 // Returns a tree of roughly this many nodes, which mixes chains and wide nodes at every size.
@@ -28,29 +28,30 @@ fn any_tree(nodes: Size, levels: Size) -> Text {
 // Returns false if the tree has no shallow index.
 fn expect_general_answers(text: Str, stride: Size) -> Bool {
   words = tree_words(text)
-  (leaves, general) = (Leaves(words), AnyIndex.general(Index(words, text.size)))
+  (leaves, expected) = (Leaves(words), AnyIndex.general(GeneralIndex(words, text.size)))
   built = ShallowIndex.of(words, text.size, leaves) else return false
   index = AnyIndex.shallow(built)
 
   nodes = text.size / 2
   some_starts = List.filled_by(nodes.ceil_div(stride), step => index.nth_open(words, step * stride))
   for turn, start in built.large.clades.map(clade => Place.at(clade.start)) + some_starts {
-    end = general.end(words, start)
+    end = expected.end(words, start)
     expect index.end(words, start) == end
     expect index.enclosing(words, Place.at(end.position() - 1)) == start
-    expect start.position() == 0 or index.enclosing(words, start) == general.enclosing(words, start)
-    expect index.height(words, start) == general.height(words, start)
-    expect index.clade_size(words, leaves, start) == general.clade_size(words, leaves, start)
+    expect start.position() == 0
+      or index.enclosing(words, start) == expected.enclosing(words, start)
+    expect index.height(words, start) == expected.height(words, start)
+    expect index.clade_size(words, leaves, start) == expected.clade_size(words, leaves, start)
 
-    children = general.child_count(words, start)
+    children = expected.child_count(words, start)
     expect index.child_count(words, start) == children
     for number in [0, 3, 4, children / 2, max(children - 1, 0), children, 1 << 56] {
-      expect index.child(words, start, number) == general.child(words, start, number)
+      expect index.child(words, start, number) == expected.child(words, start, number)
     }
 
-    other = general.nth_open(words, (start.position() / 2 + (1 << (turn % 17))) % nodes)
+    other = expected.nth_open(words, (start.position() / 2 + (1 << (turn % 17))) % nodes)
     expect start == other
-      or index.common_ancestor(words, start, other) == general.common_ancestor(words, start, other)
+      or index.common_ancestor(words, start, other) == expected.common_ancestor(words, start, other)
   }
 
   true

@@ -1,6 +1,6 @@
 // Why the pieces of a range cover it exactly, and what the index holds for each.
 
-part of index
+part of general
 
 spec fn WordPart.start(self) -> Int { 64 * @number + @first }
 
@@ -57,7 +57,7 @@ proof fn higher_spans_are_longer(level: Int, higher: Int) {
   if level < higher { higher_spans_are_longer(level, higher - 1) }
 }
 
-proof fn run_has_row(index: Index, words: [u64], run: Run) {
+proof fn run_has_row(index: GeneralIndex, words: [u64], run: Run) {
   require index.describes(words), run.is_within(index.size)
   claim index.has_row(words, run.level, run.row) and 0 <= run.edge(0) <= run.edge(run.first)
 

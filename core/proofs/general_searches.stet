@@ -1,6 +1,6 @@
 // Why a search that climbs the levels and comes down again finds the nearest low position.
 
-part of index
+part of general
 
 // The mask has the spans of a row that go as low as `limit`.
 spec fn marks_spans(words: [u64], level: Int, row: Int, mask: u64, limit: Int) -> Bool {
@@ -175,7 +175,7 @@ proof fn descend(words: [u64], search: Search, level: Int, row: Int, mask: u64) 
 }
 
 // A search that can succeed never climbs past the top row.
-proof fn row_to_climb(index: Index, words: [u64], search: Search, level: Int, span: Int) {
+proof fn row_to_climb(index: GeneralIndex, words: [u64], search: Search, level: Int, span: Int) {
   require index.describes(words),
     search.can_succeed(words),
     0 <= level <= index.upper_levels.size + 2
@@ -202,7 +202,7 @@ proof fn last_lane(words: [u64], start: Int, width: Int, number: Int, mask: u64)
   word.last_bit(mask)
 }
 
-proof fn between_samples(index: Index, words: [u64], number: Int) {
+proof fn between_samples(index: GeneralIndex, words: [u64], number: Int) {
   spec sample = number / group_bits
 
   require index.describes(words), 0 <= number < index.size / 2

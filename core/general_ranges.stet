@@ -1,7 +1,7 @@
 // Questions about a range of positions. Each cuts the range into a few pieces that the index has
 // summaries for, so its time grows only with the logarithm of the range's length.
 
-part of index
+part of general
 
 // A range has at most one piece of a word at each end, and two runs of each level between them.
 type Piece = bits(WordPart) | spans(Run)
@@ -40,7 +40,7 @@ inline fn Run.has(self, lane: Lane) -> Bool {
 }
 
 // Returns the lowest depth at the positions `start..end`.
-pub simd fn Index.lowest(self, words: [u64], start: Size, end: Size) -> Int {
+pub simd fn GeneralIndex.lowest(self, words: [u64], start: Size, end: Size) -> Int {
   require start < end <= @size
   proved require @describes(words)
   claim result == model.lowest(words, start, end)
@@ -64,7 +64,7 @@ pub simd fn Index.lowest(self, words: [u64], start: Size, end: Size) -> Int {
   low
 }
 
-inline fn Index.lowest_in_word(self, words: [u64], part: WordPart) -> Int {
+inline fn GeneralIndex.lowest_in_word(self, words: [u64], part: WordPart) -> Int {
   proved require @describes(words) and part.first <= part.last and part.end() <= @size
   claim result == model.lowest(words, part.start(), part.end())
 
@@ -72,7 +72,7 @@ inline fn Index.lowest_in_word(self, words: [u64], part: WordPart) -> Int {
   @word_depth(words, part.number) + word.lowest(words[part.number], part.first, part.last)
 }
 
-inline fn Index.lowest_in_run(self, words: [u64], run: Run) -> Int {
+inline fn GeneralIndex.lowest_in_run(self, words: [u64], run: Run) -> Int {
   proved require @describes(words) and run.is_within(@size)
   claim result == model.lowest(words, run.edge(run.first), run.edge(run.last + 1))
 
@@ -142,7 +142,7 @@ inline fn Run.narrow_minimum(self, value_in: fn(Lane) -> i16) -> i16 {
 }
 
 // Returns the highest depth at the positions `start..end`.
-pub simd fn Index.highest(self, words: [u64], start: Size, end: Size) -> Int {
+pub simd fn GeneralIndex.highest(self, words: [u64], start: Size, end: Size) -> Int {
   require start < end <= @size
   proved require @describes(words)
   claim result == model.highest(words, start, end)
@@ -166,7 +166,7 @@ pub simd fn Index.highest(self, words: [u64], start: Size, end: Size) -> Int {
   high
 }
 
-inline fn Index.highest_in_word(self, words: [u64], part: WordPart) -> Int {
+inline fn GeneralIndex.highest_in_word(self, words: [u64], part: WordPart) -> Int {
   proved require @describes(words) and part.first <= part.last and part.end() <= @size
   claim result == model.highest(words, part.start(), part.end())
 
@@ -174,7 +174,7 @@ inline fn Index.highest_in_word(self, words: [u64], part: WordPart) -> Int {
   @word_depth(words, part.number) + word.highest(words[part.number], part.first, part.last)
 }
 
-inline fn Index.highest_in_run(self, words: [u64], run: Run) -> Int {
+inline fn GeneralIndex.highest_in_run(self, words: [u64], run: Run) -> Int {
   proved require @describes(words) and run.is_within(@size)
   claim result == model.highest(words, run.edge(run.first), run.edge(run.last + 1))
 
@@ -200,7 +200,7 @@ inline fn Index.highest_in_run(self, words: [u64], run: Run) -> Int {
 }
 
 // Returns how many of the positions `start..end` are at this depth. None of them may be lower.
-pub simd fn Index.count_at(self, words: [u64], start: Size, end: Size, depth: Size) -> Size {
+pub simd fn GeneralIndex.count_at(self, words: [u64], start: Size, end: Size, depth: Size) -> Size {
   require start <= end <= @size
   proved require @describes(words) and model.lowest(words, start, end) >= depth
   claim result == model.low_count(words, start, end, depth)
@@ -229,7 +229,7 @@ pub simd fn Index.count_at(self, words: [u64], start: Size, end: Size, depth: Si
 }
 
 // Returns a mask of the part's offsets whose depth is at most `limit`.
-inline fn Index.offsets_in_part(self, words: [u64], part: WordPart, limit: Size) -> u64 {
+inline fn GeneralIndex.offsets_in_part(self, words: [u64], part: WordPart, limit: Size) -> u64 {
   proved require @describes(words) and part.first <= part.last and part.end() <= @size
   claim model.marks(words, part.number, result, limit, part.first, part.last)
   claim result.count_ones() == model.low_count(words, part.start(), part.end(), limit)
@@ -240,7 +240,7 @@ inline fn Index.offsets_in_part(self, words: [u64], part: WordPart, limit: Size)
   offsets & part.mask()
 }
 
-inline fn Index.count_in_run(self, words: [u64], run: Run, depth: Size) -> Size {
+inline fn GeneralIndex.count_in_run(self, words: [u64], run: Run, depth: Size) -> Size {
   spec start = run.edge(run.first)
   spec end = run.edge(run.last + 1)
 
@@ -271,7 +271,7 @@ inline fn Index.count_in_run(self, words: [u64], run: Run, depth: Size) -> Size 
 }
 
 // Of the positions that `count_at` counts, returns the one that has `number` others before it.
-pub simd fn Index.nth_at(
+pub simd fn GeneralIndex.nth_at(
   self,
   words: [u64],
   start: Size,
@@ -307,7 +307,7 @@ pub simd fn Index.nth_at(
 
 // Returns the position at this depth that has `left` others before it in the part. If there aren't
 // that many, it takes their count off `left`.
-inline fn Index.skip_in_word(
+inline fn GeneralIndex.skip_in_word(
   self,
   words: [u64],
   part: WordPart,
@@ -332,7 +332,13 @@ inline fn Index.skip_in_word(
 }
 
 // The same for a run, where it goes down a level at a time to the word that has the position.
-inline fn Index.skip_in_run(self, words: [u64], run: Run, depth: Size, edit left: Size) -> Size? {
+inline fn GeneralIndex.skip_in_run(
+  self,
+  words: [u64],
+  run: Run,
+  depth: Size,
+  edit left: Size,
+) -> Size? {
   spec start = run.edge(run.first)
   spec end = run.edge(run.last + 1)
 
@@ -361,7 +367,13 @@ inline fn Index.skip_in_run(self, words: [u64], run: Run, depth: Size, edit left
 
 // Skips spans for as long as that skips at most `left` positions at this depth, and takes those
 // off `left`. Returns the span where it stopped, or none if it skipped them all.
-inline fn Index.skip_lows(self, words: [u64], run: Run, depth: Size, edit left: Size) -> Size? {
+inline fn GeneralIndex.skip_lows(
+  self,
+  words: [u64],
+  run: Run,
+  depth: Size,
+  edit left: Size,
+) -> Size? {
   spec start = run.edge(run.first)
   spec end = run.edge(run.last + 1)
 
@@ -400,7 +412,7 @@ inline fn Index.skip_lows(self, words: [u64], run: Run, depth: Size, edit left: 
 }
 
 // Returns how many positions of a span are at its lowest depth, which is `low`.
-inline fn Index.low_count(self, words: [u64], run: Run, lane: Lane, low: Size) -> Size {
+inline fn GeneralIndex.low_count(self, words: [u64], run: Run, lane: Lane, low: Size) -> Size {
   proved require @describes(words) and run.is_within(@size) and run.first <= lane <= run.last
   proved require run.low(words, lane) == low
   claim result == model.low_count(words, run.edge(lane), run.edge(lane + 1), low)

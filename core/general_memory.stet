@@ -1,9 +1,9 @@
 // The memory that the general index takes, and the most that it can take. core/budget.stet needs
 // that limit to show that any tree fits.
 
-part of index
+part of general
 
-pub fn Index.footprint(self) -> Footprint {
+pub fn GeneralIndex.footprint(self) -> Footprint {
   claim result.bytes <= memory_limit(@groups.size)
 
   var upper = heap.footprint(@upper_levels)
@@ -21,7 +21,7 @@ pub fn Index.footprint(self) -> Footprint {
     .plus(heap.footprint(@open_samples))
 }
 
-pub fn Index.pad_short_lists(edit self) {
+pub fn GeneralIndex.pad_short_lists(edit self) {
   claim identical(self, old self)
 
   heap.pad(edit @blocks)

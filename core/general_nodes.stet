@@ -1,9 +1,9 @@
 // Questions about nodes, in terms of the searches. A node is given by the position of its open.
 
-part of index
+part of general
 
 // Returns the position after the node's close.
-pub simd fn Index.end(self, words: [u64], start: Size) -> Size {
+pub simd fn GeneralIndex.end(self, words: [u64], start: Size) -> Size {
   proved require @describes(words) and model.is_open(words, start)
   claim result == model.end_of(words, start)
 
@@ -14,7 +14,7 @@ pub simd fn Index.end(self, words: [u64], start: Size) -> Size {
 }
 
 // Returns the start of the innermost node that's open at a position.
-pub simd fn Index.enclosing(self, words: [u64], position: Size) -> Size {
+pub simd fn GeneralIndex.enclosing(self, words: [u64], position: Size) -> Size {
   proved require @describes(words) and 0 < position < @size
   claim result == model.enclosing(words, position)
 
@@ -30,7 +30,7 @@ pub simd fn Index.enclosing(self, words: [u64], position: Size) -> Size {
   start
 }
 
-pub simd fn Index.common_ancestor(self, words: [u64], left: Size, right: Size) -> Size {
+pub simd fn GeneralIndex.common_ancestor(self, words: [u64], left: Size, right: Size) -> Size {
   require left < right
   proved require @describes(words) and model.is_open(words, left) and model.is_open(words, right)
   claim result == model.meeting(words, left, right)
@@ -47,7 +47,7 @@ pub simd fn Index.common_ancestor(self, words: [u64], left: Size, right: Size) -
   start
 }
 
-pub simd fn Index.clade_size(self, words: [u64], leaves: Leaves, start: Size) -> Size {
+pub simd fn GeneralIndex.clade_size(self, words: [u64], leaves: Leaves, start: Size) -> Size {
   proved require @describes(words) and leaves.describes(words) and model.is_open(words, start)
   claim result == model.clade_size(words, start)
 
@@ -57,7 +57,7 @@ pub simd fn Index.clade_size(self, words: [u64], leaves: Leaves, start: Size) ->
     - leaves.before(words, word.Place.at(start))
 }
 
-pub simd fn Index.height(self, words: [u64], start: Size) -> Size {
+pub simd fn GeneralIndex.height(self, words: [u64], start: Size) -> Size {
   proved require @describes(words) and model.is_open(words, start)
   claim result == model.height(words, start)
 
@@ -69,14 +69,14 @@ pub simd fn Index.height(self, words: [u64], start: Size) -> Size {
   @highest(words, start, @end(words, start)) - @depth(words, start) - 1
 }
 
-pub simd fn Index.child_count(self, words: [u64], start: Size) -> Size {
+pub simd fn GeneralIndex.child_count(self, words: [u64], start: Size) -> Size {
   proved require @describes(words) and model.is_open(words, start)
   claim result == model.child_count(words, start)
 
   @count_at(words, start + 1, @end(words, start) - 1, @depth(words, start) + 1)
 }
 
-pub simd fn Index.child(self, words: [u64], start: Size, number: Size) -> Size? {
+pub simd fn GeneralIndex.child(self, words: [u64], start: Size, number: Size) -> Size? {
   proved require @describes(words) and model.is_open(words, start)
   claim model.is_nth_child(words, start, number, result)
 

@@ -5,9 +5,9 @@ import /tests/shapes { Shape }
 
 import ./helpers { tree_words }
 
-fn indexed(text: Str) -> (List<u64>, Index) {
+fn indexed(text: Str) -> (List<u64>, GeneralIndex) {
   words = tree_words(text)
-  (words, Index(words, text.size))
+  (words, GeneralIndex(words, text.size))
 }
 
 // The sizes end a tree just before, at and after the edge of a word, a block and a group.

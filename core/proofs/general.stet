@@ -1,6 +1,6 @@
 // What the general index holds, and how its levels fit together.
 
-part of index
+part of general
 
 // The first position of a span.
 spec fn span_start(level: Int, span: Int) -> Int {
@@ -163,7 +163,7 @@ spec fn is_group_of(words: [u64], number: Int, group: Int) -> Bool {
       or number < model.opens(words, (group + 1) * group_bits))
 }
 
-pub spec fn Index.describes(self, words: [u64]) -> Bool {
+pub spec fn GeneralIndex.describes(self, words: [u64]) -> Bool {
   opaque
 
   claim if result {
@@ -185,7 +185,7 @@ pub spec fn Index.describes(self, words: [u64]) -> Bool {
     and every sample, group in @open_samples { is_group_of(words, sample * group_bits, group) }
 }
 
-proof fn word_in_block(index: Index, words: [u64], number: Int, lane: Lane) {
+proof fn word_in_block(index: GeneralIndex, words: [u64], number: Int, lane: Lane) {
   spec (block, first) = (index.blocks[number], number * block_bits)
   spec start = first + 64 * lane
 
@@ -204,7 +204,7 @@ proof fn word_in_block(index: Index, words: [u64], number: Int, lane: Lane) {
   model.opens_and_depth(words, first)
 }
 
-proof fn block_in_group(index: Index, words: [u64], number: Int, lane: Lane) {
+proof fn block_in_group(index: GeneralIndex, words: [u64], number: Int, lane: Lane) {
   spec (group, first) = (index.groups[number], number * group_bits)
   spec start = first + lane * block_bits
 
@@ -218,11 +218,11 @@ proof fn block_in_group(index: Index, words: [u64], number: Int, lane: Lane) {
 }
 
 // The index has this row, and some span of it isn't empty.
-spec fn Index.has_row(self, words: [u64], level: Int, row: Int) -> Bool {
+spec fn GeneralIndex.has_row(self, words: [u64], level: Int, row: Int) -> Bool {
   0 <= level <= @upper_levels.size + 1 and row >= 0 and span_start(level + 1, row) < covered(words)
 }
 
-proof fn span_in_row(index: Index, words: [u64], level: Int, row: Int, lane: Lane) {
+proof fn span_in_row(index: GeneralIndex, words: [u64], level: Int, row: Int, lane: Lane) {
   require index.describes(words), level >= 2, index.has_row(words, level, row)
   claim row < index.upper_levels[level - 2].size
   claim index.upper_levels[level - 2][row].has_span(words, lane, level, row * fanout + lane)

@@ -11,12 +11,12 @@
 // Each method takes the words that the index was made from. The index reads them as if closes
 // followed, up to a whole group, so the position after the root's close is covered too.
 
-part index_memory
-part index_nodes
-part index_ranges
-part proofs/index
-part proofs/index_ranges
-part proofs/index_searches
+part general_memory
+part general_nodes
+part general_ranges
+part proofs/general
+part proofs/general_ranges
+part proofs/general_searches
 
 must only panic explicitly
 
@@ -40,7 +40,7 @@ type Lane = Int where 0 <= it < fanout
 // The closes that fill the last group take a depth below 0.
 type Depth = Int where -(1 << 56) <= it <= 1 << 56
 
-pub type Index {
+pub type GeneralIndex {
   size: Size,  // The number of parentheses, without the padding.
   blocks: List<Block>,
   groups: List<Group>,
@@ -113,7 +113,7 @@ inline fn Summary.include(edit self, other: Summary) {
   @high = max(@high, other.high)
 }
 
-pub simd fn Index.new(words: [u64], size: Size) -> Index {
+pub simd fn GeneralIndex.new(words: [u64], size: Size) -> GeneralIndex {
   proved require model.holds_tree(words, size)
   claim result.describes(words)
   claim result.footprint().bytes <= memory_limit(size / group_bits + 1)
@@ -153,7 +153,7 @@ pub simd fn Index.new(words: [u64], size: Size) -> Index {
 
   upper_levels = upper_levels_over(words, summaries)
   open_samples = sample_opens(words, groups, size / 2)
-  Index { size, blocks, groups, upper_levels, open_samples }
+  GeneralIndex { size, blocks, groups, upper_levels, open_samples }
 }
 
 fn sample_opens(words: [u64], groups: [Group], opens: Size) -> List<Size> {
@@ -289,7 +289,7 @@ fn upper_levels_over(words: [u64], take group_summaries: List<Summary>) -> List<
   }
 }
 
-pub inline fn Index.depth(self, words: [u64], position: Size) -> Int {
+pub inline fn GeneralIndex.depth(self, words: [u64], position: Size) -> Int {
   proved require @describes(words) and position <= @size
   claim result == model.depth(words, position) and 0 <= result <= position
 
@@ -301,7 +301,7 @@ pub inline fn Index.depth(self, words: [u64], position: Size) -> Int {
   @word_depth(words, position / 64) + word.depth_at(words[position / 64], position % 64)
 }
 
-inline fn Index.word_depth(self, words: [u64], number: Size) -> Int {
+inline fn GeneralIndex.word_depth(self, words: [u64], number: Size) -> Int {
   proved require @describes(words) and 64 * number < covered(words)
   claim result == model.depth(words, 64 * number)
 
@@ -309,7 +309,7 @@ inline fn Index.word_depth(self, words: [u64], number: Size) -> Int {
   @block_depth(words, number / fanout) + @blocks[number / fanout].depth(number % fanout)
 }
 
-inline fn Index.block_depth(self, words: [u64], number: Size) -> Int {
+inline fn GeneralIndex.block_depth(self, words: [u64], number: Size) -> Int {
   proved require @describes(words) and number < @blocks.size
   claim result == model.depth(words, number * block_bits)
 
@@ -318,7 +318,7 @@ inline fn Index.block_depth(self, words: [u64], number: Size) -> Int {
 }
 
 // Returns the position of the open that has `number` opens before it.
-pub simd fn Index.nth_open(self, words: [u64], number: Size) -> Size {
+pub simd fn GeneralIndex.nth_open(self, words: [u64], number: Size) -> Size {
   require number < @size / 2
   proved require @describes(words)
   claim model.is_nth_open(words, number, result)
@@ -350,7 +350,7 @@ pub simd fn Index.nth_open(self, words: [u64], number: Size) -> Size {
   @nth_open_in_block(words, group * fanout + last_set_bit(blocks), number)
 }
 
-inline fn Index.group_of_open(self, words: [u64], number: Size) -> Size {
+inline fn GeneralIndex.group_of_open(self, words: [u64], number: Size) -> Size {
   proved require @describes(words) and number < @size / 2
   claim result < @groups.size
   claim model.opens(words, result * group_bits)
@@ -374,7 +374,7 @@ inline fn Index.group_of_open(self, words: [u64], number: Size) -> Size {
   )
 }
 
-inline fn Index.nth_open_in_block(self, words: [u64], block: Size, number: Size) -> Size {
+inline fn GeneralIndex.nth_open_in_block(self, words: [u64], block: Size, number: Size) -> Size {
   spec first = block * block_bits
 
   proved require @describes(words) and block < @blocks.size
@@ -417,7 +417,7 @@ inline fn Index.nth_open_in_block(self, words: [u64], block: Size, number: Size)
 
 // Returns the first position from `start` on whose depth is at most `limit`. There always is one,
 // since the depth is 0 after the root's close.
-pub simd fn Index.next_at_most(self, words: [u64], start: Size, limit: Size) -> Size {
+pub simd fn GeneralIndex.next_at_most(self, words: [u64], start: Size, limit: Size) -> Size {
   require start <= @size
   proved require @describes(words)
   claim model.is_next(words, start, limit, result) and result <= @size
@@ -461,7 +461,7 @@ pub simd fn Index.next_at_most(self, words: [u64], start: Size, limit: Size) -> 
 
 // Returns the last position up to and including `start` whose depth is at most `limit`. There
 // always is one, since the depth is 0 at the root's open.
-pub simd fn Index.previous_at_most(self, words: [u64], start: Size, limit: Size) -> Size {
+pub simd fn GeneralIndex.previous_at_most(self, words: [u64], start: Size, limit: Size) -> Size {
   require start <= @size
   proved require @describes(words)
   claim model.is_previous(words, start, limit, result)
@@ -520,7 +520,7 @@ inline fn Side.nearest(self, mask: u64) -> Int {
 
 // Returns the nearest word on one side of this one that has a depth of at most `limit`. The two
 // lowest levels are written out, since a loop would branch on the level at every step.
-inline fn Index.find_word(self, words: [u64], from: Size, limit: Size, side: Side) -> Size {
+inline fn GeneralIndex.find_word(self, words: [u64], from: Size, limit: Size, side: Side) -> Size {
   spec goal = Search { side, from, limit }
 
   proved require @describes(words) and goal.can_succeed(words)
@@ -548,7 +548,7 @@ inline fn Index.find_word(self, words: [u64], from: Size, limit: Size, side: Sid
   block * fanout + side.nearest(lanes)
 }
 
-inline fn Index.find_group(
+inline fn GeneralIndex.find_group(
   self,
   words: [u64],
   from: Size,
@@ -593,7 +593,7 @@ inline fn Index.find_group(
 inline fn last_set_bit(mask: u64) -> Int { 63 - mask.leading_zeros() }
 
 // Returns a mask of the positions in a word whose depth is at most `limit`.
-inline fn Index.offsets_at_most(self, words: [u64], number: Size, limit: Size) -> u64 {
+inline fn GeneralIndex.offsets_at_most(self, words: [u64], number: Size, limit: Size) -> u64 {
   proved require @describes(words) and 64 * number <= @size
   claim model.marks(words, number, result, limit, 0, 63) by {
     model.relative_marks(words, number, result, limit)
@@ -603,7 +603,13 @@ inline fn Index.offsets_at_most(self, words: [u64], number: Size, limit: Size) -
 }
 
 // Returns a mask of the spans in a row that have a depth of at most `limit`.
-inline fn Index.lanes_at_most(self, words: [u64], level: Size, row: Size, limit: Size) -> u64 {
+inline fn GeneralIndex.lanes_at_most(
+  self,
+  words: [u64],
+  level: Size,
+  row: Size,
+  limit: Size,
+) -> u64 {
   proved require @describes(words) and @has_row(words, level, row)
   claim marks_spans(words, level, row, result, limit)
 
@@ -630,7 +636,7 @@ inline fn Index.lanes_at_most(self, words: [u64], level: Size, row: Size, limit:
 }
 
 // The same for a row of the upper levels, which are numbered from 0.
-inline fn Index.upper_lanes_at_most(
+inline fn GeneralIndex.upper_lanes_at_most(
   self,
   words: [u64],
   level: Size,
