@@ -4,9 +4,9 @@
 // into *spans*, and keeps the range of depths in each. Sixteen spans make a *row*, which is one
 // span of the level above, and is compared with a depth all at once by vector instructions.
 //
-//   level 0   a word of 64 positions       16 bits, relative to the start of its block
-//   level 1   a block of 1,024 positions   16-bit numbers, relative to the start of its group
-//   level 2   a group of 16,384 positions  Ints, as are all the levels above
+//   level 0   a word of 64 positions         16 bits, relative to the start of its segment
+//   level 1   a segment of 1,024 positions   16-bit numbers, relative to the start of its group
+//   level 2   a group of 16,384 positions    Ints, as are all the levels above
 //
 // Each method takes the words that the index was made from. The index reads them as if closes
 // followed, up to a whole group, so the position after the root's close is covered too.
@@ -31,8 +31,8 @@ import ./word { SetBits }
 
 const fanout_log = 4
 const fanout = 1 << fanout_log
-const block_bits = 64 * fanout
-const group_bits = block_bits * fanout
+const segment_bits = 64 * fanout
+const group_bits = segment_bits * fanout
 
 // A span's place in its row.
 type Lane = Int where 0 <= it < fanout
@@ -42,24 +42,24 @@ type Depth = Int where -(1 << 56) <= it <= 1 << 56
 
 pub type GeneralIndex {
   size: Size,  // The number of parentheses, without the padding.
-  blocks: List<Block>,
+  segments: List<Segment>,
   groups: List<Group>,
   upper_levels: List<List<UpperRow>>,  // From level 2 up. The last has a single row.
   open_samples: List<Size>,            // The group of every 16,384th open, and then the last group.
 }
   claim @size <= 1 << 54 and @groups.size == @size / group_bits + 1
-  claim @blocks.size == fanout * @groups.size and @open_samples.size == @size / 2 / group_bits + 2
+  claim @segments.size == fanout * @groups.size and @open_samples.size == @size / 2 / group_bits + 2
   claim @upper_levels.sum(rows => level_bytes(rows)) <= upper_limit(@groups.size)
 
-// A row of words. The high ten bits of each summary count the block's opens before the word, and
+// A row of words. The high ten bits of each summary count the segment's opens before the word, and
 // the low six say how far the word dips below the depth at its start. There's no room for the rest
 // of a word's Summary, which is read from its bits when it's needed.
-type Block { summaries: [u16; fanout] }
+type Segment { summaries: [u16; fanout] }
 
-const block_bytes = 2 * fanout
-Block is heap.Item { bytes = block_bytes }
+const segment_bytes = 2 * fanout
+Segment is heap.Item { bytes = segment_bytes }
 
-// A row of blocks, whose depths are relative to the group's own.
+// A row of segments, whose depths are relative to the group's own.
 type Group {
   depth: Depth,
   depths: [i16; fanout] = [0; fanout],
@@ -120,7 +120,7 @@ pub simd fn GeneralIndex.new(words: [u64], size: Size) -> GeneralIndex {
 
   proof model.padded_tree(words, size)
   group_count = size / group_bits + 1
-  var blocks = List.filled(group_count * fanout, Block { summaries: [0; fanout] })
+  var segments = List.filled(group_count * fanout, Segment { summaries: [0; fanout] })
   var groups = List.filled(group_count, Group { depth: 0 })
   var summaries = List.filled(group_count, Summary {}), depth = 0
   for number in 0..group_count {
@@ -129,22 +129,25 @@ pub simd fn GeneralIndex.new(words: [u64], size: Size) -> GeneralIndex {
     spec first = number * group_bits
     var group = Group { depth }, whole = Summary {}
     for lane in 0..fanout {
-      invariant depth == model.depth(words, first + lane * block_bits)
+      invariant depth == model.depth(words, first + lane * segment_bits)
         and group.depth == model.depth(words, first)
-      invariant every done in 0..number * fanout + lane { blocks[done].is_of(words, done) }
-      invariant every done in 0..lane { group.has_block(words, done, first + done * block_bits) }
-      invariant whole.is_of(words, first, first + lane * block_bits)
-
-      (block, block_depth) = (number * fanout + lane, depth)
-      summary = blocks[block].fill(words, block, edit depth)
-      proof {
-        model.moves(words, first, block * block_bits)
-        model.lowest_is_near(words, block * block_bits, (block + 1) * block_bits)
-        model.highest_is_near(words, block * block_bits, (block + 1) * block_bits)
-        summaries_join(words, first, block * block_bits, (block + 1) * block_bits)
+      invariant every done in 0..number * fanout + lane { segments[done].is_of(words, done) }
+      invariant every done in 0..lane {
+        group.has_segment(words, done, first + done * segment_bits)
       }
 
-      group.set(lane, block_depth, summary)
+      invariant whole.is_of(words, first, first + lane * segment_bits)
+
+      (segment, segment_depth) = (number * fanout + lane, depth)
+      summary = segments[segment].fill(words, segment, edit depth)
+      proof {
+        model.moves(words, first, segment * segment_bits)
+        model.lowest_is_near(words, segment * segment_bits, (segment + 1) * segment_bits)
+        model.highest_is_near(words, segment * segment_bits, (segment + 1) * segment_bits)
+        summaries_join(words, first, segment * segment_bits, (segment + 1) * segment_bits)
+      }
+
+      group.set(lane, segment_depth, summary)
       whole.include(summary)
     }
 
@@ -153,7 +156,7 @@ pub simd fn GeneralIndex.new(words: [u64], size: Size) -> GeneralIndex {
 
   upper_levels = upper_levels_over(words, summaries)
   open_samples = sample_opens(words, groups, size / 2)
-  GeneralIndex { size, blocks, groups, upper_levels, open_samples }
+  GeneralIndex { size, segments, groups, upper_levels, open_samples }
 }
 
 fn sample_opens(words: [u64], groups: [Group], opens: Size) -> List<Size> {
@@ -174,14 +177,14 @@ fn sample_opens(words: [u64], groups: [Group], opens: Size) -> List<Size> {
   samples
 }
 
-// Records a block's words, and returns its summary. It moves `depth` from the block's start to its
-// end.
-inline fn Block.fill(edit self, words: [u64], number: Size, edit depth: Int) -> Summary {
-  spec first = number * block_bits
+// Records a segment's words, and returns its summary. It moves `depth` from the segment's start to
+// its end.
+inline fn Segment.fill(edit self, words: [u64], number: Size, edit depth: Int) -> Summary {
+  spec first = number * segment_bits
 
   proved require number < 1 << 46 and depth == model.depth(words, first)
-  claim @is_of(words, number) and result.is_of(words, first, first + block_bits)
-  claim depth == model.depth(words, first + block_bits)
+  claim @is_of(words, number) and result.is_of(words, first, first + segment_bits)
+  claim depth == model.depth(words, first + segment_bits)
 
   var whole = Summary {}, opens = 0
   for lane in 0..fanout {
@@ -210,15 +213,15 @@ inline fn Block.fill(edit self, words: [u64], number: Size, edit depth: Int) -> 
   whole
 }
 
-inline fn Block.opens_before(self, lane: Lane) -> u16 { @summaries[lane] >> 6 }
+inline fn Segment.opens_before(self, lane: Lane) -> u16 { @summaries[lane] >> 6 }
 
-// Returns the depth at the start of a word, relative to the start of the block.
-inline fn Block.depth(self, lane: Lane) -> i16 { 2 * i16(@opens_before(lane)) - i16(64 * lane) }
+// Returns the depth at the start of a word, relative to the start of the segment.
+inline fn Segment.depth(self, lane: Lane) -> i16 { 2 * i16(@opens_before(lane)) - i16(64 * lane) }
 
-// Returns the lowest depth in a word, relative to the start of the block.
-inline fn Block.low(self, lane: Lane) -> i16 { @depth(lane) - i16(@summaries[lane] & 63) }
+// Returns the lowest depth in a word, relative to the start of the segment.
+inline fn Segment.low(self, lane: Lane) -> i16 { @depth(lane) - i16(@summaries[lane] & 63) }
 
-// Records a block that starts at this depth.
+// Records a segment that starts at this depth.
 inline fn Group.set(edit self, lane: Lane, depth: Int, summary: Summary) {
   @depths[lane] = i16(depth - @depth)
   @lows[lane] = i16(summary.low - @depth)
@@ -305,13 +308,13 @@ inline fn GeneralIndex.word_depth(self, words: [u64], number: Size) -> Int {
   proved require @describes(words) and 64 * number < covered(words)
   claim result == model.depth(words, 64 * number)
 
-  proof word_in_block(self, words, number / fanout, number % fanout)
-  @block_depth(words, number / fanout) + @blocks[number / fanout].depth(number % fanout)
+  proof word_in_segment(self, words, number / fanout, number % fanout)
+  @segment_depth(words, number / fanout) + @segments[number / fanout].depth(number % fanout)
 }
 
-inline fn GeneralIndex.block_depth(self, words: [u64], number: Size) -> Int {
-  proved require @describes(words) and number < @blocks.size
-  claim result == model.depth(words, number * block_bits)
+inline fn GeneralIndex.segment_depth(self, words: [u64], number: Size) -> Int {
+  proved require @describes(words) and number < @segments.size
+  claim result == model.depth(words, number * segment_bits)
 
   group = @groups[number / fanout]
   group.depth + group.depths[number % fanout]
@@ -328,26 +331,27 @@ pub simd fn GeneralIndex.nth_open(self, words: [u64], number: Size) -> Size {
   group = @group_of_open(words, number)
   spec first = group * group_bits
   proof {
-    block_in_group(self, words, group, 0)
+    segment_in_group(self, words, group, 0)
     model.opens_and_depth(words, first)
   }
 
   proof model.opens_grow(words, first, first + group_bits)
-  block_depths = @groups[group].depths
+  segment_depths = @groups[group].depths
   group_limit = i32(limit - group * group_bits - @groups[group].depth)
-  blocks = masks.bitmask_x16(lane => i32(lane * block_bits) + block_depths[lane] <= group_limit)
+  segments =
+    masks.bitmask_x16(lane => i32(lane * segment_bits) + segment_depths[lane] <= group_limit)
   prove every at in 0..64 {
-    word.is_set(blocks, at)
-      == (at < fanout and model.opens(words, first + at * block_bits) <= number)
+    word.is_set(segments, at)
+      == (at < fanout and model.opens(words, first + at * segment_bits) <= number)
   } by {
     if at < fanout {
-      block_in_group(self, words, group, at)
-      model.opens_and_depth(words, first + at * block_bits)
+      segment_in_group(self, words, group, at)
+      model.opens_and_depth(words, first + at * segment_bits)
     }
   }
 
-  proof last_lane(words, first, block_bits, number, blocks)
-  @nth_open_in_block(words, group * fanout + last_set_bit(blocks), number)
+  proof last_lane(words, first, segment_bits, number, segments)
+  @nth_open_in_segment(words, group * fanout + last_set_bit(segments), number)
 }
 
 inline fn GeneralIndex.group_of_open(self, words: [u64], number: Size) -> Size {
@@ -374,39 +378,44 @@ inline fn GeneralIndex.group_of_open(self, words: [u64], number: Size) -> Size {
   )
 }
 
-inline fn GeneralIndex.nth_open_in_block(self, words: [u64], block: Size, number: Size) -> Size {
-  spec first = block * block_bits
+inline fn GeneralIndex.nth_open_in_segment(
+  self,
+  words: [u64],
+  segment: Size,
+  number: Size,
+) -> Size {
+  spec first = segment * segment_bits
 
-  proved require @describes(words) and block < @blocks.size
-  proved require model.opens(words, first) <= number < model.opens(words, first + block_bits)
+  proved require @describes(words) and segment < @segments.size
+  proved require model.opens(words, first) <= number < model.opens(words, first + segment_bits)
   claim model.is_nth_open(words, number, result)
 
-  words.prefetch(block * fanout)
-  words.prefetch(block * fanout + fanout / 2)
-  row = @blocks[block]
+  words.prefetch(segment * fanout)
+  words.prefetch(segment * fanout + fanout / 2)
+  row = @segments[segment]
   proof {
     model.opens_and_depth(words, first)
-    model.opens_grow(words, first, first + block_bits)
+    model.opens_grow(words, first, first + segment_bits)
   }
 
-  in_block = u16(number - (block * block_bits + @block_depth(words, block)) / 2)
-  lanes = masks.bitmask_x16(each_lane => row.opens_before(each_lane) <= in_block)
+  in_segment = u16(number - (segment * segment_bits + @segment_depth(words, segment)) / 2)
+  lanes = masks.bitmask_x16(each_lane => row.opens_before(each_lane) <= in_segment)
   prove every at in 0..64 {
     word.is_set(lanes, at) == (at < fanout and model.opens(words, first + at * 64) <= number)
   } by {
-    if at < fanout { word_in_block(self, words, block, at) }
+    if at < fanout { word_in_segment(self, words, segment, at) }
   }
 
   proof last_lane(words, first, 64, number, lanes)
   lane = last_set_bit(lanes)
-  span = block * fanout + lane
+  span = segment * fanout + lane
   proof {
-    word_in_block(self, words, block, lane)
+    word_in_segment(self, words, segment, lane)
     model.opens_in_word(words, span, 64)
     word.whole_count(model.word_at(words, span))
   }
 
-  offset = word.nth_set_bit(words[span], in_block - row.opens_before(lane))
+  offset = word.nth_set_bit(words[span], in_segment - row.opens_before(lane))
   proof {
     model.opens_in_word(words, span, offset)
     model.open_in_word(words, span, offset)
@@ -526,26 +535,26 @@ inline fn GeneralIndex.find_word(self, words: [u64], from: Size, limit: Size, si
   proved require @describes(words) and goal.can_succeed(words)
   claim goal.has_found(words, 0, result)
 
-  var block: Size = from / fanout
-  low_words = @lanes_at_most(words, 0, block, limit)
+  var segment: Size = from / fanout
+  low_words = @lanes_at_most(words, 0, segment, limit)
   var lanes = low_words & side.beside(from % fanout)
   proof climb(words, goal, 0, from, low_words)
-  if lanes != 0 { return block * fanout + side.nearest(lanes) }
+  if lanes != 0 { return segment * fanout + side.nearest(lanes) }
 
-  var group: Size = block / fanout
-  low_blocks = @lanes_at_most(words, 1, group, limit)
-  lanes = low_blocks & side.beside(block % fanout)
-  proof climb(words, goal, 1, block, low_blocks)
+  var group: Size = segment / fanout
+  low_segments = @lanes_at_most(words, 1, group, limit)
+  lanes = low_segments & side.beside(segment % fanout)
+  proof climb(words, goal, 1, segment, low_segments)
   if lanes == 0 {
     group = @find_group(words, from, group, limit, side)
     lanes = @lanes_at_most(words, 1, group, limit)
     proof descend(words, goal, 1, group, lanes)
   }
 
-  block = group * fanout + side.nearest(lanes)
-  lanes = @lanes_at_most(words, 0, block, limit)
-  proof descend(words, goal, 0, block, lanes)
-  block * fanout + side.nearest(lanes)
+  segment = group * fanout + side.nearest(lanes)
+  lanes = @lanes_at_most(words, 0, segment, limit)
+  proof descend(words, goal, 0, segment, lanes)
+  segment * fanout + side.nearest(lanes)
 }
 
 inline fn GeneralIndex.find_group(
@@ -615,9 +624,9 @@ inline fn GeneralIndex.lanes_at_most(
 
   if level >= 2 { return @upper_lanes_at_most(words, level - 2, row, limit) }
   lanes: u64 = if level == 0 {
-    block = @blocks[row]
-    relative_limit = narrow_limit(limit - @block_depth(words, row))
-    masks.bitmask_x16(lane => block.low(lane) <= relative_limit)
+    segment = @segments[row]
+    relative_limit = narrow_limit(limit - @segment_depth(words, row))
+    masks.bitmask_x16(lane => segment.low(lane) <= relative_limit)
   } else {
     group = @groups[row]
     relative_limit = narrow_limit(limit - group.depth)
@@ -628,8 +637,8 @@ inline fn GeneralIndex.lanes_at_most(
     word.is_set(lanes, lane)
       == (lane < fanout and span_low(words, level, row * fanout + lane) <= limit)
   } by {
-    if lane < fanout and level == 0 { word_in_block(self, words, row, lane) }
-    if lane < fanout and level == 1 { block_in_group(self, words, row, lane) }
+    if lane < fanout and level == 0 { word_in_segment(self, words, row, lane) }
+    if lane < fanout and level == 1 { segment_in_group(self, words, row, lane) }
   }
 
   lanes

@@ -10,7 +10,7 @@ fn indexed(text: Str) -> (List<u64>, GeneralIndex) {
   (words, GeneralIndex(words, text.size))
 }
 
-// The sizes end a tree just before, at and after the edge of a word, a block and a group.
+// The sizes end a tree just before, at and after the edge of a word, a segment and a group.
 test "searches agree with scanning the depths" {
   text = shapes.text_of(each(Shape.all), each(1, 31, 32, 33, 511, 512, 513, 8191, 8192, 20_000))
   depths = plain.depths(text)

@@ -15,7 +15,7 @@ pub fn GeneralIndex.footprint(self) -> Footprint {
     upper = upper.plus(heap.footprint(rows))
   }
 
-  heap.footprint(@blocks)
+  heap.footprint(@segments)
     .plus(heap.footprint(@groups))
     .plus(upper)
     .plus(heap.footprint(@open_samples))
@@ -24,16 +24,16 @@ pub fn GeneralIndex.footprint(self) -> Footprint {
 pub fn GeneralIndex.pad_short_lists(edit self) {
   claim identical(self, old self)
 
-  heap.pad(edit @blocks)
+  heap.pad(edit @segments)
   heap.pad(edit @groups)
   for edit rows in @upper_levels { heap.pad(edit rows) }
   heap.pad(edit @upper_levels)
   heap.pad(edit @open_samples)
 }
 
-// Each group has a row of blocks. There's a sample for every two groups, and up to two more.
+// Each group has a row of segments. There's a sample for every two groups, and up to two more.
 pub spec fn memory_limit(groups: Int) -> Int {
-  (group_bytes + fanout * block_bytes + heap.int_bytes / 2) * groups
+  (group_bytes + fanout * segment_bytes + heap.int_bytes / 2) * groups
     + 2 * heap.int_bytes
     + upper_limit(groups)
 }

@@ -79,13 +79,15 @@ inline fn GeneralIndex.lowest_in_run(self, words: [u64], run: Run) -> Int {
   proof run_has_row(self, words, run)
   var low = Int.max_value()
   if run.level == 0 {
-    block = @blocks[run.row]
-    base = @block_depth(words, run.row)
-    prove every lane in run.first..=run.last { base + block.low(lane) == run.low(words, lane) } by {
-      word_in_block(self, words, run.row, lane)
+    segment = @segments[run.row]
+    base = @segment_depth(words, run.row)
+    prove every lane in run.first..=run.last {
+      base + segment.low(lane) == run.low(words, lane)
+    } by {
+      word_in_segment(self, words, run.row, lane)
     }
 
-    low = base + run.narrow_minimum(lane => block.low(lane))
+    low = base + run.narrow_minimum(lane => segment.low(lane))
     prove any lane in run.first..=run.last { low == run.low(words, lane) }
     prove every lane in run.first..=run.last { low <= run.low(words, lane) }
   } else if run.level == 1 {
@@ -93,10 +95,10 @@ inline fn GeneralIndex.lowest_in_run(self, words: [u64], run: Run) -> Int {
     prove every lane in run.first..=run.last {
       group.depth + group.lows[lane] == run.low(words, lane)
     } by {
-      block_in_group(self, words, run.row, lane)
+      segment_in_group(self, words, run.row, lane)
     }
 
-    proof block_in_group(self, words, run.row, run.first)
+    proof segment_in_group(self, words, run.row, run.first)
     low = group.depth + run.narrow_minimum(lane => group.lows[lane])
     prove any lane in run.first..=run.last { low == run.low(words, lane) }
     prove every lane in run.first..=run.last { low <= run.low(words, lane) }
@@ -185,7 +187,7 @@ inline fn GeneralIndex.highest_in_run(self, words: [u64], run: Run) -> Int {
 
     proof {
       model.highest_join(words, run.edge(run.first), run.edge(lane), run.edge(lane + 1))
-      if run.level == 1 { block_in_group(self, words, run.row, lane) }
+      if run.level == 1 { segment_in_group(self, words, run.row, lane) }
       if run.level >= 2 { span_in_row(self, words, run.level, run.row, lane) }
     }
 

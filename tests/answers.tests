@@ -36,7 +36,7 @@ test "every tree of up to eight nodes" {
   for children in forests(each(0..8)) { expect difference_in("({children})") is none }
 }
 
-test "each shape, ending around the edge of a word, a block and a group" {
+test "each shape, ending around the edge of a word, a segment and a group" {
   set_time_limit(120s)
   nodes = each(31, 32, 33, 511, 512, 513, 8191, 8192, 8193)
   expect difference_in(shapes.text_of(each(Shape.all), nodes)) is none

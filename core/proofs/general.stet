@@ -8,7 +8,7 @@ spec fn span_start(level: Int, span: Int) -> Int {
 
   decreases level
   claim if level == 0 { result == 64 * span }
-  claim if level == 1 { result == block_bits * span }
+  claim if level == 1 { result == segment_bits * span }
   claim if level == 2 { result == group_bits * span }
   claim if span == 0 { result == 0 }
   claim if span >= 0 { result >= 64 * span }
@@ -88,25 +88,25 @@ proof fn summaries_join(words: [u64], start: Int, middle: Int, end: Int) {
   if low < left { model.low_count_is_zero(words, start, middle, low) }
 }
 
-spec fn word_summary(words: [u64], block: Int, lane: Int) -> Int {
-  start = block * block_bits + 64 * lane
-  64 * (model.opens(words, start) - model.opens(words, block * block_bits))
+spec fn word_summary(words: [u64], segment: Int, lane: Int) -> Int {
+  start = segment * segment_bits + 64 * lane
+  64 * (model.opens(words, start) - model.opens(words, segment * segment_bits))
     + model.depth(words, start)
     - model.lowest(words, start, start + 64)
 }
 
-spec fn Block.is_of(self, words: [u64], number: Int) -> Bool {
+spec fn Segment.is_of(self, words: [u64], number: Int) -> Bool {
   opaque
 
   every lane in 0..fanout { @summaries[lane] == word_summary(words, number, lane) }
 }
 
-spec fn Group.has_block(self, words: [u64], lane: Lane, start: Int) -> Bool {
+spec fn Group.has_segment(self, words: [u64], lane: Lane, start: Int) -> Bool {
   @depth + @depths[lane] == model.depth(words, start)
     and summarizes(
       words,
       start,
-      start + block_bits,
+      start + segment_bits,
       @depth + @lows[lane],
       @low_counts[lane],
       @depth + @highs[lane],
@@ -119,7 +119,7 @@ spec fn Group.is_of(self, words: [u64], number: Int) -> Bool {
   claim if result { @depth == model.depth(words, number * group_bits) }
 
   @depth == model.depth(words, number * group_bits) and every lane in 0..fanout {
-    @has_block(words, lane, number * group_bits + lane * block_bits)
+    @has_segment(words, lane, number * group_bits + lane * segment_bits)
   }
 }
 
@@ -171,32 +171,32 @@ pub spec fn GeneralIndex.describes(self, words: [u64]) -> Bool {
   }
 
   claim if result {
-    @groups.size == @size / group_bits + 1 and @blocks.size == fanout * @groups.size
+    @groups.size == @size / group_bits + 1 and @segments.size == fanout * @groups.size
   }
 
   model.holds_tree(words, @size)
     and @size == model.size_of(words)
     and @groups.size == @size / group_bits + 1
-    and @blocks.size == fanout * @groups.size
-    and (every number, block in @blocks { block.is_of(words, number) })
+    and @segments.size == fanout * @groups.size
+    and (every number, segment in @segments { segment.is_of(words, number) })
     and (every number, group in @groups { group.is_of(words, number) })
     and are_upper_levels(words, @upper_levels)
     and @open_samples.size == @size / 2 / group_bits + 2
     and every sample, group in @open_samples { is_group_of(words, sample * group_bits, group) }
 }
 
-proof fn word_in_block(index: GeneralIndex, words: [u64], number: Int, lane: Lane) {
-  spec (block, first) = (index.blocks[number], number * block_bits)
+proof fn word_in_segment(index: GeneralIndex, words: [u64], number: Int, lane: Lane) {
+  spec (segment, first) = (index.segments[number], number * segment_bits)
   spec start = first + 64 * lane
 
-  require index.describes(words), 0 <= number < index.blocks.size
+  require index.describes(words), 0 <= number < index.segments.size
 
-  claim block.summaries[lane] >> 6
+  claim segment.summaries[lane] >> 6
     == model.opens(words, start) - model.opens(words, first)
     <= 64 * lane
-  claim block.summaries[lane] & 63
+  claim segment.summaries[lane] & 63
     == model.depth(words, start) - model.lowest(words, start, start + 64)
-  claim 2 * (block.summaries[lane] >> 6) - 64 * lane
+  claim 2 * (segment.summaries[lane] >> 6) - 64 * lane
     == model.depth(words, start) - model.depth(words, first)
 
   unfold index.describes(words)
@@ -204,16 +204,16 @@ proof fn word_in_block(index: GeneralIndex, words: [u64], number: Int, lane: Lan
   model.opens_and_depth(words, first)
 }
 
-proof fn block_in_group(index: GeneralIndex, words: [u64], number: Int, lane: Lane) {
+proof fn segment_in_group(index: GeneralIndex, words: [u64], number: Int, lane: Lane) {
   spec (group, first) = (index.groups[number], number * group_bits)
-  spec start = first + lane * block_bits
+  spec start = first + lane * segment_bits
 
   require index.describes(words), 0 <= number < index.groups.size
 
-  claim group.depth == model.depth(words, first) and group.has_block(words, lane, start)
+  claim group.depth == model.depth(words, first) and group.has_segment(words, lane, start)
   claim -group_bits < group.lows[lane] < group_bits
 
-  model.lowest_is_near(words, start, start + block_bits)
+  model.lowest_is_near(words, start, start + segment_bits)
   model.moves(words, first, start)
 }
 

@@ -188,7 +188,7 @@ proof fn row_to_climb(index: GeneralIndex, words: [u64], search: Search, level: 
 proof fn last_lane(words: [u64], start: Int, width: Int, number: Int, mask: u64) {
   spec lane = last_set_bit(mask)
 
-  require width == 64 or width == block_bits
+  require width == 64 or width == segment_bits
   require model.opens(words, start) <= number < model.opens(words, start + fanout * width)
   require every at in 0..64 {
     word.is_set(mask, at) == (at < fanout and model.opens(words, start + at * width) <= number)
