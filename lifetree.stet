@@ -431,11 +431,11 @@ pub fn Tree.child(self, node: Node, number: Size) -> Node? {
   claim @is_child(node, number, result)
 
   found = @index.child(@words, @start(node), number)
-  proof model.children_by_depth(@words, node.start(), found else @size)
+  proof model.children_by_depth(@words, node.start(), word.position_of(found) else @size)
 
-  position = try found
-  proof model.child_step(@words, node.start(), position)
-  Node { place: Place.at(position) }
+  place = try found
+  proof model.child_step(@words, node.start(), place.position())
+  Node { place }
 }
 
 pub inline fn Tree.next_sibling(self, node: Node) -> Node? {

@@ -64,7 +64,7 @@ pub inline fn AnyIndex.nth_open(self, words: [u64], number: Size) -> Place {
 
   match self {
     :shallow(index) => index.nth_open(words, number)
-    :general(index) => Place.at(index.nth_open(words, number))
+    :general(index) => index.nth_open(words, number)
   }
 }
 
@@ -74,7 +74,7 @@ pub inline fn AnyIndex.depth(self, words: [u64], place: Place) -> Size {
 
   match self {
     :shallow(index) => index.depth(words, place)
-    :general(index) => index.depth(words, place.position())
+    :general(index) => index.depth(words, place)
   }
 }
 
@@ -84,7 +84,7 @@ pub inline fn AnyIndex.end(self, words: [u64], start: Place) -> Place {
 
   match self {
     :shallow(index) => index.end(words, start)
-    :general(index) => Place.at(index.end(words, start.position()))
+    :general(index) => index.end(words, start)
   }
 }
 
@@ -94,7 +94,7 @@ pub inline fn AnyIndex.enclosing(self, words: [u64], place: Place) -> Place {
 
   match self {
     :shallow(index) => index.enclosing(words, place)
-    :general(index) => Place.at(index.enclosing(words, place.position()))
+    :general(index) => index.enclosing(words, place)
   }
 }
 
@@ -110,9 +110,7 @@ pub inline fn AnyIndex.common_ancestor(self, words: [u64], a: Place, b: Place) -
 
   match self {
     :shallow(index) => index.common_ancestor(words, a, b)
-    :general(index) => Place.at(
-      index.common_ancestor(words, min(a.position(), b.position()), max(a.position(), b.position()))
-    )
+    :general(index) => index.common_ancestor(words, a, b)
   }
 }
 
@@ -123,7 +121,7 @@ pub inline fn AnyIndex.clade_size(self, words: [u64], leaves: Leaves, start: Pla
 
   match self {
     :shallow(index) => index.clade_size(words, leaves, start)
-    :general(index) => index.clade_size(words, leaves, start.position())
+    :general(index) => index.clade_size(words, leaves, start)
   }
 }
 
@@ -133,7 +131,7 @@ pub inline fn AnyIndex.height(self, words: [u64], start: Place) -> Size {
 
   match self {
     :shallow(index) => index.height(words, start)
-    :general(index) => index.height(words, start.position())
+    :general(index) => index.height(words, start)
   }
 }
 
@@ -143,16 +141,16 @@ pub inline fn AnyIndex.child_count(self, words: [u64], start: Place) -> Size {
 
   match self {
     :shallow(index) => index.child_count(words, start)
-    :general(index) => index.child_count(words, start.position())
+    :general(index) => index.child_count(words, start)
   }
 }
 
-pub inline fn AnyIndex.child(self, words: [u64], start: Place, number: Size) -> Size? {
+pub inline fn AnyIndex.child(self, words: [u64], start: Place, number: Size) -> Place? {
   proved require @describes(words) and model.is_open(words, start.position())
-  claim model.is_nth_child(words, start.position(), number, result)
+  claim model.is_nth_child(words, start.position(), number, word.position_of(result))
 
   match self {
     :shallow(index) => index.child(words, start, number)
-    :general(index) => index.child(words, start.position(), number)
+    :general(index) => index.child(words, start, number)
   }
 }

@@ -98,8 +98,8 @@ pub inline fn ByteDepths.at(self, words: [u64], place: Place) -> u8 {
   @starts[max_lag + place.word] +% u8.wrap(word.depth_at(words[place.word], place.offset))
 }
 
-// Returns the position of the open that has `number` opens before it. That's twice the number less
-// its depth, so there are only four words that it can be in.
+// Returns the place of the open that has `number` opens before it. Its position is twice the number
+// less its depth, so there are only four words that it can be in.
 pub inline fn ByteDepths.nth_open(self, words: [u64], number: Size) -> Place {
   proved require @describes(words) and number < model.size_of(words) / 2
   claim model.is_nth_open(words, number, result.position())
@@ -187,7 +187,7 @@ pub inline fn ByteDepths.next_at_most(self, words: [u64], start: Place, limit: u
   Place { offset: in_found.trailing_zeros(), word: found }
 }
 
-// Returns the last position up to and including `start` whose depth is at most `limit`, if it's in
+// Returns the last place up to and including `start` whose depth is at most `limit`, if it's in
 // the same word or in the window before that.
 pub inline fn ByteDepths.recent_at_most(self, words: [u64], start: Place, limit: u8) -> Place? {
   spec size = model.size_of(words)
@@ -403,7 +403,8 @@ inline fn ByteDepths.offsets_between(
   offsets
 }
 
-// Returns masks of the offsets that such a range has in its first word and in its last.
+// Of the range after one place, up to and including another, returns masks of the offsets that are
+// in its first word and in its last. If those are the same word, the second mask is empty.
 inline fn end_masks(after: Place, last: Place) -> (u64, u64) {
   proved require after.position() <= last.position()
   claim every lane in 0..64 {

@@ -10,6 +10,9 @@
 //
 // Each method takes the words that the index was made from. The index reads them as if closes
 // followed, up to a whole group, so the position after the root's close is covered too.
+//
+// A node is given by the place of its open, as in the shallow index. The searches that are behind
+// those calls work on plain positions.
 
 part general_memory
 part general_nodes
@@ -27,7 +30,7 @@ import ./leaves { Leaves }
 import ./model
 import ./parens
 import ./search
-import ./word { SetBits }
+import ./word { Place, SetBits }
 
 const fanout_log = 4
 const fanout = 1 << fanout_log
@@ -292,7 +295,7 @@ fn upper_levels_over(words: [u64], take group_summaries: List<Summary>) -> List<
   }
 }
 
-pub inline fn GeneralIndex.depth(self, words: [u64], position: Size) -> Int {
+inline fn GeneralIndex.depth_at(self, words: [u64], position: Size) -> Int {
   proved require @describes(words) and position <= @size
   claim result == model.depth(words, position) and 0 <= result <= position
 
@@ -320,11 +323,11 @@ inline fn GeneralIndex.segment_depth(self, words: [u64], number: Size) -> Int {
   group.depth + group.depths[number % fanout]
 }
 
-// Returns the position of the open that has `number` opens before it.
-pub simd fn GeneralIndex.nth_open(self, words: [u64], number: Size) -> Size {
+// Returns the place of the open that has `number` opens before it.
+pub simd fn GeneralIndex.nth_open(self, words: [u64], number: Size) -> Place {
   require number < @size / 2
   proved require @describes(words)
-  claim model.is_nth_open(words, number, result)
+  claim model.is_nth_open(words, number, result.position())
 
   // A span has at most `number` opens before it if its position plus its depth is at most this.
   limit = 2 * number
@@ -383,12 +386,12 @@ inline fn GeneralIndex.nth_open_in_segment(
   words: [u64],
   segment: Size,
   number: Size,
-) -> Size {
+) -> Place {
   spec first = segment * segment_bits
 
   proved require @describes(words) and segment < @segments.size
   proved require model.opens(words, first) <= number < model.opens(words, first + segment_bits)
-  claim model.is_nth_open(words, number, result)
+  claim model.is_nth_open(words, number, result.position())
 
   words.prefetch(segment * fanout)
   words.prefetch(segment * fanout + fanout / 2)
@@ -421,12 +424,12 @@ inline fn GeneralIndex.nth_open_in_segment(
     model.open_in_word(words, span, offset)
   }
 
-  span * 64 + offset
+  Place { word: span, offset }
 }
 
 // Returns the first position from `start` on whose depth is at most `limit`. There always is one,
 // since the depth is 0 after the root's close.
-pub simd fn GeneralIndex.next_at_most(self, words: [u64], start: Size, limit: Size) -> Size {
+simd fn GeneralIndex.next_at_most(self, words: [u64], start: Size, limit: Size) -> Size {
   require start <= @size
   proved require @describes(words)
   claim model.is_next(words, start, limit, result) and result <= @size
@@ -470,7 +473,7 @@ pub simd fn GeneralIndex.next_at_most(self, words: [u64], start: Size, limit: Si
 
 // Returns the last position up to and including `start` whose depth is at most `limit`. There
 // always is one, since the depth is 0 at the root's open.
-pub simd fn GeneralIndex.previous_at_most(self, words: [u64], start: Size, limit: Size) -> Size {
+simd fn GeneralIndex.previous_at_most(self, words: [u64], start: Size, limit: Size) -> Size {
   require start <= @size
   proved require @describes(words)
   claim model.is_previous(words, start, limit, result)

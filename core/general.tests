@@ -17,7 +17,7 @@ test "searches agree with scanning the depths" {
   (words, index) = indexed(text)
   var rng = random.new(1)
   for start in [0, text.size] + List.filled_by(20, _ => rng.below(text.size)) {
-    expect index.depth(words, start) == depths[start]
+    expect index.depth_at(words, start) == depths[start]
     for limit in [0, rng.below(depths[start] + 1), max(depths[start] - 1, 0), 100_000] {
       expect index.next_at_most(words, start, limit) - start
         == depths[start..].find_where(depth => depth <= limit)

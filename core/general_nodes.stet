@@ -1,40 +1,62 @@
-// Questions about nodes, in terms of the searches. A node is given by the position of its open.
+// Questions about nodes, in terms of the searches.
 
 part of general
 
-// Returns the position after the node's close.
-pub simd fn GeneralIndex.end(self, words: [u64], start: Size) -> Size {
+pub inline fn GeneralIndex.depth(self, words: [u64], place: Place) -> Size {
+  proved require @describes(words) and place.position() <= @size
+  claim result == model.depth(words, place.position())
+
+  @depth_at(words, place.position())
+}
+
+// Returns the place after the node's close.
+pub inline fn GeneralIndex.end(self, words: [u64], start: Place) -> Place {
+  proved require @describes(words) and model.is_open(words, start.position())
+  claim result.position() == model.end_of(words, start.position())
+
+  Place.at(@search_for_end(words, start.position()))
+}
+
+simd fn GeneralIndex.search_for_end(self, words: [u64], start: Size) -> Size {
   proved require @describes(words) and model.is_open(words, start)
   claim result == model.end_of(words, start)
 
   if not parens.is_open_at(words, start + 1) { return start + 2 }
-  end = @next_at_most(words, start + 1, @depth(words, start))
+  end = @next_at_most(words, start + 1, @depth_at(words, start))
   proof model.end_is(words, start, end)
   end
 }
 
-// Returns the start of the innermost node that's open at a position.
-pub simd fn GeneralIndex.enclosing(self, words: [u64], position: Size) -> Size {
-  proved require @describes(words) and 0 < position < @size
-  claim result == model.enclosing(words, position)
+// Returns the start of the innermost node that's open at a place.
+pub simd fn GeneralIndex.enclosing(self, words: [u64], place: Place) -> Place {
+  proved require @describes(words) and 0 < place.position() < @size
+  claim result.position() == model.enclosing(words, place.position())
 
+  position = place.position()
   spec level = model.depth(words, position) - 1
 
   start = if parens.is_open_at(words, position - 1) {
     position - 1
   } else {
-    @previous_at_most(words, position, @depth(words, position) - 1)
+    @previous_at_most(words, position, @depth_at(words, position) - 1)
   }
 
   proof model.previous_low_is(words, position, level, start)
-  start
+  Place.at(start)
 }
 
-pub simd fn GeneralIndex.common_ancestor(self, words: [u64], left: Size, right: Size) -> Size {
-  require left < right
-  proved require @describes(words) and model.is_open(words, left) and model.is_open(words, right)
-  claim result == model.meeting(words, left, right)
+// The two nodes are different, and may come in either order.
+pub simd fn GeneralIndex.common_ancestor(self, words: [u64], a: Place, b: Place) -> Place {
+  spec from = min(a.position(), b.position())
+  spec to = max(a.position(), b.position())
 
+  proved require @describes(words)
+    and model.is_open(words, from)
+    and model.is_open(words, to)
+    and from < to
+  claim result.position() == model.meeting(words, from, to)
+
+  (left, right) = (min(a.position(), b.position()), max(a.position(), b.position()))
   proof {
     model.node(words, right)
     model.meeting_has_both(words, left, right)
@@ -44,41 +66,45 @@ pub simd fn GeneralIndex.common_ancestor(self, words: [u64], left: Size, right: 
   level = @lowest(words, left + 1, right + 1) - 1
   start = @previous_at_most(words, left, level)
   proof model.previous_low_is(words, left, level, start)
-  start
+  Place.at(start)
 }
 
-pub simd fn GeneralIndex.clade_size(self, words: [u64], leaves: Leaves, start: Size) -> Size {
-  proved require @describes(words) and leaves.describes(words) and model.is_open(words, start)
-  claim result == model.clade_size(words, start)
+pub simd fn GeneralIndex.clade_size(self, words: [u64], leaves: Leaves, start: Place) -> Size {
+  proved require @describes(words) and model.is_open(words, start.position())
+  proved require leaves.describes(words)
+  claim result == model.clade_size(words, start.position())
 
-  proof model.node(words, start)
+  proof model.node(words, start.position())
 
-  leaves.before(words, word.Place.at(@end(words, start)))
-    - leaves.before(words, word.Place.at(start))
+  leaves.before(words, @end(words, start)) - leaves.before(words, start)
 }
 
-pub simd fn GeneralIndex.height(self, words: [u64], start: Size) -> Size {
-  proved require @describes(words) and model.is_open(words, start)
-  claim result == model.height(words, start)
+pub simd fn GeneralIndex.height(self, words: [u64], start: Place) -> Size {
+  proved require @describes(words) and model.is_open(words, start.position())
+  claim result == model.height(words, start.position())
 
+  open = start.position()
   proof {
-    model.node(words, start)
-    model.node_peak(words, start)
+    model.node(words, open)
+    model.node_peak(words, open)
   }
 
-  @highest(words, start, @end(words, start)) - @depth(words, start) - 1
+  @highest(words, open, @search_for_end(words, open)) - @depth_at(words, open) - 1
 }
 
-pub simd fn GeneralIndex.child_count(self, words: [u64], start: Size) -> Size {
-  proved require @describes(words) and model.is_open(words, start)
-  claim result == model.child_count(words, start)
+pub simd fn GeneralIndex.child_count(self, words: [u64], start: Place) -> Size {
+  proved require @describes(words) and model.is_open(words, start.position())
+  claim result == model.child_count(words, start.position())
 
-  @count_at(words, start + 1, @end(words, start) - 1, @depth(words, start) + 1)
+  open = start.position()
+  @count_at(words, open + 1, @search_for_end(words, open) - 1, @depth_at(words, open) + 1)
 }
 
-pub simd fn GeneralIndex.child(self, words: [u64], start: Size, number: Size) -> Size? {
-  proved require @describes(words) and model.is_open(words, start)
-  claim model.is_nth_child(words, start, number, result)
+pub simd fn GeneralIndex.child(self, words: [u64], start: Place, number: Size) -> Place? {
+  proved require @describes(words) and model.is_open(words, start.position())
+  claim model.is_nth_child(words, start.position(), number, word.position_of(result))
 
-  @nth_at(words, start + 1, @end(words, start) - 1, @depth(words, start) + 1, number)
+  open = start.position()
+  close = @search_for_end(words, open) - 1
+  Place.at(try @nth_at(words, open + 1, close, @depth_at(words, open) + 1, number))
 }

@@ -40,7 +40,7 @@ inline fn Run.has(self, lane: Lane) -> Bool {
 }
 
 // Returns the lowest depth at the positions `start..end`.
-pub simd fn GeneralIndex.lowest(self, words: [u64], start: Size, end: Size) -> Int {
+simd fn GeneralIndex.lowest(self, words: [u64], start: Size, end: Size) -> Int {
   require start < end <= @size
   proved require @describes(words)
   claim result == model.lowest(words, start, end)
@@ -144,7 +144,7 @@ inline fn Run.narrow_minimum(self, value_in: fn(Lane) -> i16) -> i16 {
 }
 
 // Returns the highest depth at the positions `start..end`.
-pub simd fn GeneralIndex.highest(self, words: [u64], start: Size, end: Size) -> Int {
+simd fn GeneralIndex.highest(self, words: [u64], start: Size, end: Size) -> Int {
   require start < end <= @size
   proved require @describes(words)
   claim result == model.highest(words, start, end)
@@ -202,7 +202,7 @@ inline fn GeneralIndex.highest_in_run(self, words: [u64], run: Run) -> Int {
 }
 
 // Returns how many of the positions `start..end` are at this depth. None of them may be lower.
-pub simd fn GeneralIndex.count_at(self, words: [u64], start: Size, end: Size, depth: Size) -> Size {
+simd fn GeneralIndex.count_at(self, words: [u64], start: Size, end: Size, depth: Size) -> Size {
   require start <= end <= @size
   proved require @describes(words) and model.lowest(words, start, end) >= depth
   claim result == model.low_count(words, start, end, depth)
@@ -273,7 +273,7 @@ inline fn GeneralIndex.count_in_run(self, words: [u64], run: Run, depth: Size) -
 }
 
 // Of the positions that `count_at` counts, returns the one that has `number` others before it.
-pub simd fn GeneralIndex.nth_at(
+simd fn GeneralIndex.nth_at(
   self,
   words: [u64],
   start: Size,

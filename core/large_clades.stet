@@ -278,7 +278,7 @@ pub fn LargeClades.pad_short_lists(edit self) {
   heap.pad(edit @ancestors)
 }
 
-// Returns the number of the clade that starts at this position and depth, if it's a large one.
+// Returns the number of the clade that starts at this place and depth, if it's a large one.
 pub inline fn LargeClades.find(self, words: [u64], start: Place, depth: u8) -> Int? {
   spec position = start.position()
 

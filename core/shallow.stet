@@ -274,12 +274,14 @@ pub simd fn ShallowIndex.child_count(self, words: [u64], start: Place) -> Size {
   from.children + @count_children(words, from.position, close, depth)
 }
 
-pub simd fn ShallowIndex.child(self, words: [u64], start: Place, number: Size) -> Size? {
+pub simd fn ShallowIndex.child(self, words: [u64], start: Place, number: Size) -> Place? {
   proved require @describes(words) and model.is_open(words, start.position())
-  claim model.is_nth_child(words, start.position(), number, result)
+  claim model.is_nth_child(words, start.position(), number, word.position_of(result))
 
   proof model.node(words, start.position())
-  if number <= max_steps { return @step_to_child(words, start.position(), number) }
+  if number <= max_steps {
+    return Place.at(try @step_to_child(words, start.position(), number))
+  }
 
   from = @last_milestone(words, start.position(), number)
   close = @end(words, start).position() - 1
@@ -287,7 +289,7 @@ pub simd fn ShallowIndex.child(self, words: [u64], start: Place, number: Size) -
   var left: Size = number - from.children
   child = @skip_children(words, from.position, close, depth, edit left)
   proof model.low_count_join(words, start.position() + 1, from.position, child else close, depth)
-  child
+  Place.at(try child)
 }
 
 inline fn ShallowIndex.step_to_child(self, words: [u64], start: Size, number: Size) -> Size? {

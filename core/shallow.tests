@@ -72,7 +72,7 @@ test "each child of a wide node is found by its number" {
   index = ShallowIndex.of(words, text.size, Leaves(words)) else panic("the tree is shallow")
   expect not index.milestones.is_empty()
   for number in 0..6000 {
-    expect index.child(words, Place.at(0), number) == 1 + 6 * number
+    expect index.child(words, Place.at(0), number) == Place.at(1 + 6 * number)
   }
 }
 

@@ -29,6 +29,8 @@ pub inline fn Place.at(position: Size) -> Place {
 
 pub inline fn Place.position(self) -> Int { 64 * @word + @offset }
 
+pub spec fn position_of(place: Place?) -> Int? { (try place).position() }
+
 pub spec fn is_set(word: u64, offset: Int) -> Bool {
   0 <= offset < 64 and (word >> offset) & 1 == 1
 }
