@@ -212,7 +212,7 @@ fn Tree.of(take shape: Parens) -> Tree fails Refusal {
   tree
 }
 
-fn Tree.footprint(self) -> Footprint { budget.tree_footprint(@words, @leaves, @index) }
+inline fn Tree.footprint(self) -> Footprint { budget.tree_footprint(@words, @leaves, @index) }
 
 fn Tree.pad_short_lists(edit self) {
   claim identical(self, old self)

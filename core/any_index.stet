@@ -42,7 +42,7 @@ pub fn AnyIndex.of(words: [u64], size: Size, leaves: Leaves) -> AnyIndex {
   :general(GeneralIndex(words, size))
 }
 
-pub fn AnyIndex.footprint(self) -> Footprint {
+pub inline fn AnyIndex.footprint(self) -> Footprint {
   match self {
     :shallow(index) => index.footprint()
     :general(index) => index.footprint()

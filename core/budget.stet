@@ -31,7 +31,7 @@ const min_nodes = 1_000_000
 // Neither index keeps a small tree under three bits per node, so one of this size is always kept.
 const small_index_bytes = 12_000
 
-pub fn tree_footprint(words: [u64], leaves: Leaves, index: AnyIndex) -> Footprint {
+pub inline fn tree_footprint(words: [u64], leaves: Leaves, index: AnyIndex) -> Footprint {
   heap.footprint(words).plus(leaves.footprint()).plus(index.footprint())
 }
 

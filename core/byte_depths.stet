@@ -75,7 +75,7 @@ pub simd fn ByteDepths.of(words: [u64], size: Size) -> ByteDepths? {
   depths
 }
 
-pub fn ByteDepths.footprint(self) -> Footprint {
+pub inline fn ByteDepths.footprint(self) -> Footprint {
   heap.footprint(@starts).plus(heap.footprint(@lows))
 }
 

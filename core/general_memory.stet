@@ -3,7 +3,7 @@
 
 part of general
 
-pub fn GeneralIndex.footprint(self) -> Footprint {
+pub inline fn GeneralIndex.footprint(self) -> Footprint {
   claim result.bytes <= memory_limit(@groups.size)
 
   var upper = heap.footprint(@upper_levels)

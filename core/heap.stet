@@ -32,7 +32,8 @@ u64 is Item { bytes = 8 }
 Size is Item { bytes = int_bytes }
 List<T> is Item { bytes = list_bytes }
 
-// The bytes of some lists' items, and how many of those lists are short.
+// The bytes of some lists' items, and how many of those lists are short. What returns one is
+// inline, so that a caller who only wants the bytes doesn't pay for the count.
 pub data Footprint { bytes: Size, short_lists: Size } where short_lists <= bytes
 
 pub inline fn footprint<T: Item>(list: [T]) -> Footprint {

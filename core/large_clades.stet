@@ -260,7 +260,7 @@ fn ancestor_table(owners: [u32], group_count: u32) -> List<u32> {
   table
 }
 
-pub fn LargeClades.footprint(self) -> Footprint {
+pub inline fn LargeClades.footprint(self) -> Footprint {
   heap.footprint(@lows)
     .plus(heap.footprint(@owners))
     .plus(heap.footprint(@clades))

@@ -89,7 +89,7 @@ pub simd fn Leaves.new(words: [u64]) -> Leaves {
   Leaves { count, before_pair, before_stretch, samples }
 }
 
-pub fn Leaves.footprint(self) -> Footprint {
+pub inline fn Leaves.footprint(self) -> Footprint {
   heap.footprint(@before_pair).plus(heap.footprint(@before_stretch)).plus(heap.footprint(@samples))
 }
 

@@ -105,7 +105,7 @@ fn Milestone.at_start(start: Size) -> Milestone {
   Milestone { start: u32(start), position: u32(start + 1), children: 0 }
 }
 
-pub fn ShallowIndex.footprint(self) -> Footprint {
+pub inline fn ShallowIndex.footprint(self) -> Footprint {
   @depths.footprint().plus(@large.footprint()).plus(heap.footprint(@milestones))
 }
 
