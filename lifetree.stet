@@ -19,7 +19,6 @@ import ./core/leaves { Leaves }
 import ./core/model
 import ./core/newick_model
 import ./core/newick_reader
-import ./core/newick_syntax
 import ./core/newick_writer
 import ./core/parens { Parens, Writer }
 import ./core/refusal
@@ -259,30 +258,8 @@ pub fn Tree.newick(
     newick_model.reads_as(result, @clade_shape(node), labels, lengths, top)
   }
 
-  if labels is some(all) and all.size != @node_count() { fail :wrong_label_count }
-  if lengths is some(all) and all.size != @node_count() { fail :wrong_length_count }
-
-  (start, end) = (@start(node).position(), @end(node).position())
-  first = @node_number(node)
-  after = first + (end - start) / 2
-  proof {
-    model.node(@words, start)
-    model.in_tree(@words, @size, 0)
-    model.opens_and_depth(@words, start)
-    model.opens_and_depth(@words, end)
-    model.opens_and_depth(@words, @size)
-    model.opens_grow(@words, end, @size)
-  }
-
-  if lengths is some(all) {
-    for number in first..after {
-      if all[number] is some(length) and not newick_syntax.is_length(length) {
-        fail :bad_length(number)
-      }
-    }
-  }
-
-  newick_writer.text_of(@words, start, end, labels, lengths, first)
+  newick_writer.check_counts(labels, lengths, @node_count())
+  newick_writer.text_of(@words, @start(node), @end(node), @node_number(node), labels, lengths)
 }
 
 // Returns the bytes that the parentheses and their index take, before the allocator's rounding.

@@ -117,6 +117,22 @@ pub proof fn unmarked_beginning(text: [u8], end: Int) {
   if not is_marked(text) { beginning(text, end) } else if end >= 3 { beginning(text[3..], end - 3) }
 }
 
+// To `reading`, a mark is the beginning of the root's label, and no list can come after that.
+pub proof fn marked_text_has_no_children(text: [u8]) {
+  spec found = reading(text)
+
+  decreases text.size
+
+  claim if text.size > 0 and text[0] == 0xEF {
+    found.ancestors == []
+      and found.state is not (:before(:children) | :comment(:children))
+      and found.shape.size
+        <= if found.state is :before(:end) | :comment(:end) | :refused { 2 } else { 1 }
+  }
+
+  if text.size > 0 { marked_text_has_no_children(text[..text.size - 1]) }
+}
+
 // The mark has no punctuation in it.
 pub proof fn unmarked_counts(text: [u8]) {
   spec body = unmarked(text)

@@ -19,11 +19,11 @@ spec fn has_ended_nodes(
 }
 
 // What a reader has found once these parentheses are written, of which the last is an open if
-// `is_inside`. After a close it's one step behind, since it hasn't seen the node's delimiter.
+// `follows_open`. After a close it's one step behind, since it hasn't seen the node's delimiter.
 spec fn is_written(
   found: Reading,
   shape: [u8],
-  is_inside: Bool,
+  follows_open: Bool,
   labels: [List<u8>]?,
   lengths: [Text?]?,
   first: Int,
@@ -32,7 +32,7 @@ spec fn is_written(
 
   found.has_valid_numbers()
     and has_ended_nodes(found, labels, lengths, first)
-    and if is_inside {
+    and if follows_open {
       found.shape == shape and found.state is :before(:children) and found.awaits_label()
     } else {
       found.shape + [')'] == shape and is_named(found, labels, lengths, first)
@@ -43,6 +43,26 @@ spec fn is_named(found: Reading, labels: [List<u8>]?, lengths: [Text?]?, first: 
   found.awaits_delimiter()
     and found.label == label_at(labels, first + found.current)
     and spells(length_at(lengths, first + found.current), found.length)
+}
+
+// A clade has two parentheses for each of its nodes, whose numbers are all in the tree.
+proof fn clade_bounds(words: [u64], start: Int) {
+  spec end = model.end_of(words, start)
+
+  require model.is_node(words, start)
+
+  claim start + 2 <= end
+    and end - start == 2 * (model.opens(words, end) - model.opens(words, start))
+  claim model.opens(words, end) <= model.size_of(words) / 2
+  claim if end == start + 2 { model.clade_text(words, start) == ['(', ')'] }
+
+  spec size = model.size_of(words)
+  model.node(words, start)
+  model.in_tree(words, size, 0)
+  model.opens_and_depth(words, start)
+  model.opens_and_depth(words, end)
+  model.opens_and_depth(words, size)
+  model.opens_grow(words, end, size)
 }
 
 proof fn next_position(words: [u64], start: Int, position: Int) {
@@ -65,38 +85,38 @@ proof fn next_position(words: [u64], start: Int, position: Int) {
 proof fn entering(
   found: Reading,
   shape: [u8],
-  is_inside: Bool,
+  follows_open: Bool,
   labels: [List<u8>]?,
   lengths: [Text?]?,
   first: Int,
 ) {
-  spec next = found.after(if is_inside { '(' } else { ',' })
+  spec next = found.after(if follows_open { '(' } else { ',' })
 
-  require found.has_valid_numbers(), is_written(found, shape, is_inside, labels, lengths, first)
-  require is_inside or found.ancestors.size > 0
+  require found.has_valid_numbers(), is_written(found, shape, follows_open, labels, lengths, first)
+  require follows_open or found.ancestors.size > 0
 
   claim is_written(next, shape + ['('], true, labels, lengths, first)
   claim next.ancestors
-    == if is_inside { found.ancestors + [found.current] } else { found.ancestors }
+    == if follows_open { found.ancestors + [found.current] } else { found.ancestors }
   claim next.current == found.labels.size and next.labels.size == found.labels.size + 1
 }
 
 proof fn leaving(
   found: Reading,
   shape: [u8],
-  is_inside: Bool,
+  follows_open: Bool,
   labels: [List<u8>]?,
   lengths: [Text?]?,
   first: Int,
 ) {
-  spec next = if is_inside { found } else { found.after(')') }
+  spec next = if follows_open { found } else { found.after(')') }
 
-  require found.has_valid_numbers(), is_written(found, shape, is_inside, labels, lengths, first)
-  require is_inside or found.ancestors.size > 0
+  require found.has_valid_numbers(), is_written(found, shape, follows_open, labels, lengths, first)
+  require follows_open or found.ancestors.size > 0
 
   claim has_ended_nodes(next, labels, lengths, first)
   claim next.shape == shape and next.awaits_label() and next.labels.size == found.labels.size
-  claim is_inside or next.ancestors + [next.current] == found.ancestors
+  claim follows_open or next.ancestors + [next.current] == found.ancestors
 }
 
 proof fn naming(
