@@ -1,6 +1,8 @@
 import sim
 import tasks
 
+import /tests/building
+
 // Examples worked by hand. tests/ compares every answer with an ordinary tree.
 //
 //             0
@@ -53,12 +55,7 @@ test "a root with no children is a species" {
 }
 
 test "a builder writes a parenthesis for each step" {
-  var builder = Builder.new()
-  for byte in example.bytes {
-    if byte == '(' { builder.enter() } else { builder.leave() }
-  }
-
-  expect builder.finish().parentheses() == example
+  expect building.by_steps(example).parentheses() == example
 }
 
 test "a builder goes on apart from its copy" {

@@ -8,6 +8,8 @@
 import lifetree { Builder, Node, Tree }
 import random { Rng }
 
+import /tests/building
+
 const species_count = 2_000_000
 const extreme_node_count = 4_000_000
 const rounds = 20
@@ -50,7 +52,7 @@ fn main() {
   made_up = watch.time("sample", () => lifetree.sample(species_count))
   text = watch.time("parentheses", () => made_up.parentheses())
   parsed = watch.time("parse", () => lifetree.parse(text))
-  built = watch.time("builder", () => build(text))
+  built = watch.time("builder", () => building.by_steps(text))
   saved = watch.time("save", () => built.save())
   Console.print("{parsed.node_count()} nodes, saved in {saved.size} bytes")
 
@@ -66,15 +68,6 @@ fn main() {
 
   watch.report()
   Log.line("{(F64(8 * built.memory_size()) / F64(built.node_count())).to_fixed(3)} bits per node")
-}
-
-fn build(text: Str) -> Tree {
-  var builder = Builder.new()
-  for byte in text.bytes {
-    if byte == '(' { builder.enter() } else { builder.leave() }
-  }
-
-  builder.finish()
 }
 
 // Makes a chain of `length` nodes, whose last has `width` children.

@@ -5,12 +5,12 @@
 import lifetree { Node, Tree }
 import random
 
+import /tests/checks { Broken, check_time, timed }
 import /tests/compare
 import /tests/plain { PlainTree }
 import /tests/shapes { Shape }
 
 const query_count = 1_000_000
-const time_limit = 5s
 
 type Query =
   | parent
@@ -22,12 +22,6 @@ type Query =
   | common_ancestor
   | height
   | species_range
-
-type Broken { why: Text }
-
-Broken is Shown {
-  fn text(self) -> Text { @why }
-}
 
 fn main() {
   check("made up", lifetree.sample(2_000_000).parentheses(), ancestor_pairs: 200_000)
@@ -45,14 +39,12 @@ fn main() {
 fn check(name: Str, text: Str, ancestor_pairs: Size) {
   tree = lifetree.load(lifetree.parse(text).save())
   bits_per_node = F64(8 * tree.memory_size()) / F64(tree.node_count())
-  start = Clock.monotonic()
-  total = run_mixed_queries(tree)
-  elapsed = Clock.monotonic() - start
+  (total, elapsed) = timed(() => run_mixed_queries(tree))
   Console.print("{name}: {bits_per_node.to_fixed(2)} bits per node, queries in {elapsed} ({total})")
 
   if tree.parentheses() != text { fail Broken { why: "saving and loading changed the shape" } }
   if bits_per_node >= 3.0 { fail Broken { why: "the tree takes too much memory" } }
-  if elapsed > time_limit { fail Broken { why: "the queries took too long" } }
+  check_time("the mixed queries", elapsed)
   time_each_query(tree)
 
   plain = PlainTree(text)
@@ -92,16 +84,16 @@ fn time_each_query(tree: Tree) {
   clades = List.filled_by(10_000, _ => any_clade(tree, edit rng))
   child_counts = clades.map(clade => tree.child_count(clade))
   for query in Query.all {
-    start = Clock.monotonic()
     var total = 0
-    for _ in 0..query_count {
-      pick = rng.below(clades.size)
-      other = clades[rng.below(clades.size)]
-      total += ask(tree, query, clades[pick], other, rng.below(child_counts[pick] + 1))
-    }
+    (_, elapsed) = timed(() => {
+      for _ in 0..query_count {
+        pick = rng.below(clades.size)
+        other = clades[rng.below(clades.size)]
+        total += ask(tree, query, clades[pick], other, rng.below(child_counts[pick] + 1))
+      }
+    })
 
-    elapsed = Clock.monotonic() - start
-    if elapsed > time_limit { fail Broken { why: "{query.name} took {elapsed} ({total})" } }
+    check_time(query.name, elapsed)
     if elapsed > slowest.0 { slowest = (elapsed, "{query.name} ({total})") }
   }
 

@@ -1,8 +1,10 @@
 // Finds what a program holds for a finished tree. Neither `memory_size` nor a copy shows a list's
 // spare room or the allocator's rounding, but a limit on the heap does.
 
-import lifetree { Builder, Tree }
+import lifetree { Tree }
 import tasks
+
+import ./building
 
 // It's more than it takes to make any tree here, so the limit is only reached by what's kept.
 const ballast_bytes = 1 << 29
@@ -28,14 +30,7 @@ pub fn remade(original: Tree, source: Source) -> Tree {
     :text => lifetree.parse(original.parentheses())
     :spaced_text => lifetree.parse(original.parentheses().replace("()", "() "))
     :saved_bytes => lifetree.load(original.save())
-    :builder => {
-      var builder = Builder.new()
-      for byte in original.parentheses().bytes {
-        if byte == '(' { builder.enter() } else { builder.leave() }
-      }
-
-      builder.finish()
-    }
+    :builder => building.by_steps(original.parentheses())
     :newick_shape => lifetree.parse_newick_shape(original.newick(original.root()))
     :newick => lifetree.parse_newick(original.newick(original.root())).tree
   }

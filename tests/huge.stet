@@ -4,16 +4,12 @@
 
 import lifetree { Builder, Tree }
 
+import /tests/checks { Broken }
+
 const inner_width = 30_000
 
 // The shallow index also has to hold the padding, so it stops a little short of 2^32.
 const most_shallow_nodes = (1 << 31) - 65
-
-type Wrong { what: Text }
-
-Wrong is Shown {
-  fn text(self) -> Text { "wrong answer: {@what}" }
-}
 
 fn main() {
   shallow = check(most_shallow_nodes)
@@ -86,5 +82,5 @@ fn build(width: Size) -> Tree {
 }
 
 fn confirm(is_right: Bool, what: Str) {
-  if not is_right { fail Wrong { what } }
+  if not is_right { fail Broken { why: "wrong answer: {what}" } }
 }

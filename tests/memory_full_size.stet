@@ -4,16 +4,11 @@
 import lifetree { Tree }
 import random { Rng }
 
+import /tests/checks { Broken }
 import /tests/holding { Source, fits_three_bits, remade }
 import /tests/shapes { Shape }
 
 const drawn_trees = 300
-
-type Broken { why: Text }
-
-Broken is Shown {
-  fn text(self) -> Text { @why }
-}
 
 fn main() {
   var rng = random.new(1), too_large = 0

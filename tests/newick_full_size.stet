@@ -4,16 +4,10 @@
 import lifetree { Tree }
 import random
 
+import /tests/checks { Broken, check_time, timed }
 import /tests/shapes
 
 const clade_count = 100_000
-const time_limit = 5s
-
-type Broken { why: Text }
-
-Broken is Shown {
-  fn text(self) -> Text { @why }
-}
 
 fn main() {
   check("made up", lifetree.sample(2_000_000))
@@ -26,20 +20,20 @@ fn check(name: Str, tree: Tree) {
   labels = List.filled_by(tree.node_count(), number => "Taxon {number}".into_bytes())
   lengths = List<Text?>.filled_by(tree.node_count(), number => "{number}.5")
 
-  text = timed("writing", () => tree.newick(tree.root(), labels, lengths))
+  text = in_time("writing", () => tree.newick(tree.root(), labels, lengths))
   check_reading(text, tree, labels, lengths)
-  timed("writing {clade_count.with_commas()} species", () => write_species(tree, labels, lengths))
+  in_time("writing {clade_count.with_commas()} species", () => write_species(tree, labels, lengths))
 
   Console.print("{name}, after a byte order mark:")
   check_reading(concat(["\u{feff}", text]), tree, labels, lengths)
 }
 
 fn check_reading(text: [u8], tree: Tree, labels: [List<u8>], lengths: [Text?]) {
-  found = timed("reading {text.size.with_commas()} bytes", () => lifetree.parse_newick(text))
+  found = in_time("reading {text.size.with_commas()} bytes", () => lifetree.parse_newick(text))
   if found.labels != labels { fail Broken { why: "the labels changed" } }
   if found.lengths != lengths { fail Broken { why: "the lengths changed" } }
   check_is_same(found.tree, tree)
-  check_is_same(timed("reading the shape", () => lifetree.parse_newick_shape(text)), tree)
+  check_is_same(in_time("reading the shape", () => lifetree.parse_newick_shape(text)), tree)
 }
 
 fn check_is_same(found: Tree, original: Tree) {
@@ -61,11 +55,9 @@ fn write_species(tree: Tree, labels: [List<u8>], lengths: [Text?]) {
   }
 }
 
-fn timed<T, E>(job: Str, work: fn() -> T fails E) -> T {
-  start = Clock.monotonic()
-  answer = work()
-  elapsed = Clock.monotonic() - start
+fn in_time<T, E>(job: Str, work: fn() -> T fails E) -> T {
+  (answer, elapsed) = timed(work)
   Console.print("  {job}: {elapsed}")
-  if elapsed > time_limit { fail Broken { why: "{job} took too long" } }
+  check_time(job, elapsed)
   answer
 }

@@ -3,15 +3,10 @@
 
 import lifetree
 
+import /tests/checks { Broken, check_time, timed }
+
 const query_count = 1_000_000
-const time_limit = 5s
 const batch_size = 5000
-
-type Broken { why: Text }
-
-Broken is Shown {
-  fn text(self) -> Text { @why }
-}
 
 fn main() {
   for width in [4000, 8000, 12_000, 16_000] { check("{width} species", "()".repeat(width)) }
@@ -37,12 +32,12 @@ fn check(name: Str, children: Str) {
 fn time(name: Str, is_batch_right: fn() -> Bool) {
   var quickest = forever
   for _ in 0..20 {
-    start = Clock.monotonic()
-    if not is_batch_right() { fail Broken { why: "{name} gave a wrong answer" } }
-    quickest = min(quickest, Clock.monotonic() - start)
+    (is_right, elapsed) = timed(is_batch_right)
+    if not is_right { fail Broken { why: "{name} gave a wrong answer" } }
+    quickest = min(quickest, elapsed)
   }
 
   total = quickest * (query_count / batch_size)
   Console.print("{name}: {total} for a million")
-  if total > time_limit { fail Broken { why: "{name} took too long" } }
+  check_time(name, total)
 }
