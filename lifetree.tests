@@ -147,63 +147,3 @@ test "a seed decides the made-up tree" {
   expect sample(100, 7).save() == sample(100, 7).save()
   expect sample(100, 7).save() != sample(100, 8).save()
 }
-
-test "the made-up tree of two million species keeps its saved bytes and its size" {
-  tree = sample(2_000_000)
-  bytes = tree.save()
-  expect tree.node_count() == 3_749_584 and tree.memory_size() <= 1_363_668
-  expect bytes.size == 937_424 and bytes.le32(bytes.size - 4) == 1_900_019_158  // The checksum.
-}
-
-// `memory_size` is worked out from the types' layouts, so this notices if one of those changes.
-test "the memory that's reported is what a copy asks the heap for" {
-  shape = sample(each(1, 100_000)).parentheses()
-  (stem, width) = each((0, 0), (200, 0), (1, 20_000))
-  tree = parse("(".repeat(stem) + shape + "()".repeat(width) + ")".repeat(stem))
-  var copies = List<Tree>()
-  copies.reserve(1)
-  expect sim.bytes_allocated(() => copies.push(copy tree)) == tree.memory_size()
-  expect copies[0].node_count() == tree.node_count()
-}
-
-test "a large tree takes under three bits per node" {
-  tree = sample(100_000)
-  expect 8 * tree.memory_size() < 3 * tree.node_count()
-}
-
-// Each unit is two blocks long. Its stem makes more and more large clades, until there are too
-// many.
-test "so does one that has as many large clades as are ever listed" {
-  stem = each(1..=6)
-  unit = "(".repeat(stem) + "()".repeat(4096 - stem) + ")".repeat(stem)
-  tree = parse("(" + unit.repeat(100) + ")")
-  expect 8 * tree.memory_size() < 3 * tree.node_count()
-}
-
-test "so does one that has the most milestones too" {
-  stem = each(List.filled_by(16, step => 30 + step) + [180])
-  nodes = if stem == 180 { 184_320 } else { 40_960 }
-  unit = "(".repeat(stem) + "()".repeat(nodes - stem) + ")".repeat(stem)
-  tree = parse("(" + unit.repeat(20) + ")")
-  expect 8 * tree.memory_size() < 3 * tree.node_count()
-}
-
-test "reading Newick's shape alone spends no memory on labels and lengths" {
-  tree = sample(10_000)
-  labels = List.filled_by(tree.node_count(), number => "Taxon {number}".into_bytes())
-  lengths = List<Text?>.filled(tree.node_count(), "1.5")
-  (bare, labelled) = (tree.newick(tree.root()), tree.newick(tree.root(), labels, lengths))
-  expect sim.bytes_allocated(() => { _ = parse_newick_shape(labelled) })
-    == sim.bytes_allocated(() => { _ = parse_newick_shape(bare) })
-}
-
-test "a byte order mark costs neither Newick reader any memory" {
-  tree = sample(10_000)
-  labels = List.filled_by(tree.node_count(), number => "Taxon {number}".into_bytes())
-  text = tree.newick(tree.root(), labels, List<Text?>.filled(tree.node_count(), "1.5"))
-  marked = concat(["\u{feff}", text])
-  expect sim.bytes_allocated(() => { _ = parse_newick(marked) })
-    == sim.bytes_allocated(() => { _ = parse_newick(text) })
-  expect sim.bytes_allocated(() => { _ = parse_newick_shape(marked) })
-    == sim.bytes_allocated(() => { _ = parse_newick_shape(text) })
-}

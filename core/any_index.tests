@@ -18,7 +18,7 @@ test "a made-up tree, a star and nested stars get the shallow index" {
 }
 
 // This is where they have the least to spare for the allocator.
-test "so do a made-up tree and a star of just over a million nodes" {
+test "a made-up tree and a star of just over a million nodes get the shallow index" {
   expect is_shallow(lifetree.sample(535_000, each(0..20)).parentheses())
   expect is_shallow(shapes.text_of(:star, 1_000_000))
 }

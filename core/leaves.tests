@@ -15,11 +15,11 @@ fn expect_plain_leaves(text: Str) {
   expect leaves.count == count and leaves.before(words, Place.at(text.size)) == count
 }
 
-test "stars that end around a sample, and one whose counts wrap" {
+test "leaves are counted and found in stars that end around a sample, or whose counts wrap" {
   expect_plain_leaves("(" + "()".repeat(each(1, 4095, 4096, 4097, 4098, 70_000)) + ")")
 }
 
-test "leaves that are far from where they're guessed to be" {
+test "leaves are found even far from where they're guessed to be" {
   chain = "(".repeat(20_000) + ")".repeat(20_000)
   (before, after) = (each(0, 100, 4096), each(0, 1, 5000))
   expect_plain_leaves("(" + "()".repeat(before) + chain + "()".repeat(after) + ")")

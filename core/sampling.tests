@@ -1,3 +1,5 @@
+import lifetree
+
 // The plain generator, which takes a step for each parenthesis. A seed has to keep its tree, so the
 // fast one makes the same draws in the same order.
 
@@ -43,4 +45,13 @@ test "a seed gives the plain generator's tree" (extra_species: u8, seed: Int) {
   expect_plain_tree(Int(extra_species) + 1, seed)
 }
 
-test "so it does for a large tree" { expect_plain_tree(100_000, each(0, 1)) }
+test "a seed gives the plain generator's tree of 100,000 species" {
+  expect_plain_tree(100_000, each(0, 1))
+}
+
+test "the made-up tree of two million species keeps its saved bytes and its size" {
+  tree = lifetree.sample(2_000_000)
+  bytes = tree.save()
+  expect tree.node_count() == 3_749_584 and tree.memory_size() <= 1_363_668
+  expect bytes.size == 937_424 and bytes.le32(bytes.size - 4) == 1_900_019_158  // The checksum.
+}

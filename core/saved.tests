@@ -30,7 +30,7 @@ test "a tree that's saved and loaded has the same shape" {
   expect lifetree.load(lifetree.parse(text).save()).parentheses() == text
 }
 
-test "so does a random one" (nodes: u8, seed: Int) {
+test "a random tree that's saved and loaded has the same shape" (nodes: u8, seed: Int) {
   text = shapes.text_of(:wandering, Int(nodes) + 1, seed)
   expect lifetree.load(lifetree.parse(text).save()).parentheses() == text
 }

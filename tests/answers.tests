@@ -32,45 +32,53 @@ fn forests(nodes: Size) -> List<Text> {
   all
 }
 
-test "every tree of up to eight nodes" {
+test "every tree of up to eight nodes gives the right answers" {
   for children in forests(each(0..8)) { expect difference_in("({children})") is none }
 }
 
-test "each shape, ending around the edge of a word, a segment and a group" {
+test "each shape gives the right answers, ending around the edge of a word, a segment and a group" {
   set_time_limit(120s)
   nodes = each(31, 32, 33, 511, 512, 513, 8191, 8192, 8193)
   expect difference_in(shapes.text_of(each(Shape.all), nodes)) is none
 }
 
-test "each shape, with several rows of groups" {
+test "each shape gives the right answers, with several rows of groups" {
   expect difference_in(shapes.text_of(each(Shape.all), 300_000), stride: 1009) is none
 }
 
 // A shallow tree gets an index of its own, so the general one only sees these shapes further down.
 fn deepened(text: Str) -> Text { "(".repeat(200) + text + ")".repeat(200) }
 
-test "every tree of up to eight nodes, deep down" {
+test "every tree of up to eight nodes gives the right answers, deep down" {
   trees = forests(each(0..8)).map(children => "({children})")
   expect difference_in(deepened(trees.join(""))) is none
 }
 
-test "the shallow shapes, deep down" {
+test "the shallow shapes give the right answers, deep down" {
   (nodes, stride) = each((511, 1), (8191, 1), (8192, 1), (8193, 1), (300_000, 1009))
   text = shapes.text_of(each(Shape.star, Shape.shallow), nodes - 200)
   expect difference_in(deepened(text), stride) is none
 }
 
-test "a tree around the depth where the index changes" {
+test "a tree around the depth where the index changes gives the right answers" {
   expect difference_in(
     "(" + "()".repeat(each(0, 1, 31)) + shapes.text_of(:chain, each(189..224)) + ")"
   ) is none
 }
 
-test "a made-up tree with many large clades" {
+test "a made-up tree with many large clades gives the right answers" {
   expect difference_in(lifetree.sample(40_000).parentheses(), stride: 7) is none
 }
 
-test "any runs of opens and closes" (runs: List<(u8, u8)>) {
+test "a tree that's too crowded with large clades for the shallow index gives the right answers" {
+  tree = lifetree.parse(shapes.brooms(10, 188, 200_000))
+  genus = tree.common_ancestor(tree.species(0), tree.species(199_999))
+  expect tree.height(tree.root()) == 189
+  expect tree.node_number(genus) == 188 and tree.child_count(genus) == 200_000
+  expect tree.common_ancestor(tree.species(199_999), tree.species(200_000)) == tree.root()
+}
+
+test "any runs of opens and closes give the right answers" (runs: List<(u8, u8)>) {
   set_time_limit(120s)
   var text = "(", depth = 0
   for (opens, wanted_closes) in runs {

@@ -48,15 +48,19 @@ fn first_misread(text: [u8], bytes: [u8], room: Size) -> Text? {
   none
 }
 
-test "every text of up to five bytes, with one byte of each kind" {
+test "every text of up to five bytes, with one byte of each kind, is read rightly" {
   expect first_misread("", "(),;:'[] e1.-", 5) is none
 }
 
-test "every longer arrangement of nodes" { expect first_misread("", "(),;a", 9) is none }
+test "every arrangement of nodes in up to nine bytes is read rightly" {
+  expect first_misread("", "(),;a", 9) is none
+}
 
-test "every length of up to seven bytes" { expect first_misread("A:", "+-.eE07 ;", 8) is none }
+test "every length of up to seven bytes is read rightly" {
+  expect first_misread("A:", "+-.eE07 ;", 8) is none
+}
 
-test "any byte, put anywhere in a text that has every part of the form" {
+test "a text that has every part of the form is read rightly with any byte put anywhere" {
   text = "[c] (a [c] ,'b''c' [c] : [c] -1.5e+10 [c] ,(:.5,:2E3) [c] d) ; [c] ".bytes
   at = each(0..text.size)
   for byte in 0..256 {
@@ -65,9 +69,9 @@ test "any byte, put anywhere in a text that has every part of the form" {
   }
 }
 
-test "any bytes" (text: List<u8>) { expect is_read_rightly(text) }
+test "any bytes are read rightly" (text: List<u8>) { expect is_read_rightly(text) }
 
-test "every short text with the bytes of a byte order mark, and every one after a mark" {
+test "every short text with a byte order mark's bytes, or after a mark, is read rightly" {
   expect first_misread(mark[..each(0, 3)], concat([mark, "(); "]), 5) is none
 }
 

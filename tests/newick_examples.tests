@@ -73,7 +73,7 @@ test "a text with no wrong byte is refused as cut short" {
   expect lifetree.parse_newick_shape(text) fails :cut_short
 }
 
-test "so is every shorter beginning of a valid one" {
+test "every shorter beginning of a valid text is refused as cut short" {
   whole = each(mammals, birds, marked)
   text = whole.bytes[..each(0..whole.size)]
   expect lifetree.parse_newick(text) fails :cut_short
