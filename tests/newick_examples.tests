@@ -1,22 +1,20 @@
-// Newick texts whose answers were worked by hand.
+// Newick texts whose answers were worked by hand. newick_mark.tests has the byte order mark's.
 
 import lifetree
 import sim
 import tasks
 
-const mark = "\u{feff}"  // The byte order mark, EF BB BF.
-const mammals = "((human:6,chimp:6)apes:84,whale:90)mammals;"
+import ./newick_helpers {
+  expect_both_readers_refuse, labels_of, lengths_of, mammals, shape_of, written_back,
+}
+
 const birds = "('Swainson''s thrush','a,b);[c]','Homo_sapiens',Rhéa)95/100;"
 const commented = "[&R] ( A [it's (odd);] : [x] 1.50E-3 , B:-.5 , A:+2. ) : 0 ; [end]\r\n"
-const marked = mark + mammals
-
-fn shape_of(text: Str) -> Text { lifetree.parse_newick_shape(text).parentheses() }
 
 test shape_of {
   mammals     => "((()())())"
   birds       => "(()()()())"
   commented   => "(()()())"
-  marked      => "((()())())"
   ";"         => "()"
   "A;"        => "()"
   "();"       => "(())"
@@ -24,23 +22,15 @@ test shape_of {
   "(A,(B),);" => "(()(())())"
 }
 
-fn labels_of(text: Str) -> List<Text> {
-  lifetree.parse_newick(text).labels.map(label => label.utf8_lossy())
-}
-
 test labels_of {
   mammals     => ["mammals", "apes", "human", "chimp", "whale"]
-  marked      => ["mammals", "apes", "human", "chimp", "whale"]
   birds       => ["95/100", "Swainson's thrush", "a,b);[c]", "Homo_sapiens", "Rhéa"]
   commented   => ["", "A", "B", "A"]
   "(A,(B),);" => ["", "A", "", "B", ""]
 }
 
-fn lengths_of(text: Str) -> List<Text?> { lifetree.parse_newick(text).lengths }
-
 test lengths_of {
   mammals     => [none, "84", "6", "6", "90"]
-  marked      => [none, "84", "6", "6", "90"]
   commented   => ["0", "1.50E-3", "-.5", "+2."]
   "('',A:0);" => [none, none, "0"]
 }
@@ -63,21 +53,18 @@ test "a refusal names the first byte that no valid text could have" {
     ("(é]);", 3),
   )
 
-  expect lifetree.parse_newick(text) fails :unexpected_byte(found) and found == offset
-  expect lifetree.parse_newick_shape(text) fails :unexpected_byte(found) and found == offset
+  expect_both_readers_refuse(text, :unexpected_byte(offset))
 }
 
 test "a text with no wrong byte is refused as cut short" {
   text = each("", "(A,B)", "(A,B)roo", "(A:1e", "('A);", "(A,B)[;", "(A,B);[end")
-  expect lifetree.parse_newick(text) fails :cut_short
-  expect lifetree.parse_newick_shape(text) fails :cut_short
+  expect_both_readers_refuse(text, :cut_short)
 }
 
 test "every shorter beginning of a valid text is refused as cut short" {
-  whole = each(mammals, birds, marked)
+  whole = each(mammals, birds)
   text = whole.bytes[..each(0..whole.size)]
-  expect lifetree.parse_newick(text) fails :cut_short
-  expect lifetree.parse_newick_shape(text) fails :cut_short
+  expect_both_readers_refuse(text, :cut_short)
 }
 
 test "a refusal's message" {
@@ -85,14 +72,8 @@ test "a refusal's message" {
   expect "{lifetree.NewickRefusal.cut_short}" == "the Newick text is cut short"
 }
 
-fn written_back(text: Str) -> Text {
-  found = lifetree.parse_newick(text)
-  found.tree.newick(found.tree.root(), found.labels, found.lengths).utf8_lossy()
-}
-
 test written_back {
   mammals     => mammals
-  marked      => mammals
   birds       => "('Swainson''s thrush','a,b);[c]',Homo_sapiens,Rhéa)95/100;"
   commented   => "(A:1.50E-3,B:-.5,A:+2.):0;"
   ";"         => ";"
@@ -124,13 +105,6 @@ test "a clade is written with its own label and length" {
   expect tree.node_number(apes) == 1
   expect tree.newick(apes, labels, lengths) == "(human:6,chimp:6)apes:84;"
   expect tree.newick(tree.node(4), labels, lengths) == "whale:90;"
-}
-
-test "a label that begins with the mark is quoted only where it would begin the text" {
-  lifetree.Newick { tree, labels, lengths } = lifetree.parse_newick("({mark}A:1,B{mark}){mark};")
-  expect tree.newick(tree.root(), labels, lengths) == "({mark}A:1,B{mark}){mark};"
-  expect tree.newick(tree.node(1), labels, lengths) == "'{mark}A':1;"
-  expect tree.newick(tree.node(2), labels, lengths) == "B{mark};"
 }
 
 test "labels and lengths can each be left out" {
@@ -192,48 +166,4 @@ test "a node that can't be in this tree is a panic, once the lists have the righ
   (tree, stranger) = (lifetree.parse("()"), lifetree.parse("(())").node(1))
   expect tree.newick(stranger, ["a", "b"]) fails :wrong_label_count
   expect tasks.isolated(() => tree.newick(stranger, ["a"])) fails tasks.StopReport { .. }
-}
-
-test "what follows a byte order mark is read by the usual rules" {
-  expect lifetree.parse_newick(marked).tree.parentheses() == "((()())())"
-  expect written_back("{mark}[&R] (A:1,B:2);\r\n") == "(A:1,B:2);"
-  expect labels_of("{mark}\n(A,B);") == ["", "A", "B"]
-  expect written_back("{mark}\n(A,B);") == "(A,B);"
-}
-
-test "a refusal's offset counts the mark" {
-  (text, offset) = each(("(A,B));", 8), ("(Homo sapiens,B);", 9), (");", 3))
-  expect lifetree.parse_newick(mark + text) fails :unexpected_byte(found) and found == offset
-  expect lifetree.parse_newick_shape(mark + text) fails :unexpected_byte(found) and found == offset
-}
-
-test "a mark with no whole tree after it is cut short, and so is a part of one" {
-  text = "{mark}{each(" ", "(A,B)")}"
-  end = each(1, 2, 3, text.size)
-  expect lifetree.parse_newick(text.bytes[..end]) fails :cut_short
-  expect lifetree.parse_newick_shape(text.bytes[..end]) fails :cut_short
-}
-
-test "only one whole UTF-8 mark is skipped, and only at the very start" {
-  (text, offset) = each(
-    (concat([mark, mark, "(A,B);"]), 6),
-    (concat([" ", mark, "(A,B);"]), 4),
-    (concat(["(A,B);", mark]), 6),
-    (concat([[0xEF, 0xBB], "(A,B);"]), 2),
-    (concat([[0xFF, 0xFE], "(A,B);"]), 2),
-  )
-
-  expect lifetree.parse_newick(text) fails :unexpected_byte(found) and found == offset
-  expect lifetree.parse_newick_shape(text) fails :unexpected_byte(found) and found == offset
-}
-
-test "a mark anywhere else is part of a label" {
-  expect lifetree.parse_newick("(A{mark}B,C);").labels[1] == [0x41, 0xEF, 0xBB, 0xBF, 0x42]
-  expect written_back("(A{mark}B,C);") == "(A{mark}B,C);"
-  expect labels_of("{each(mark, " ")}{mark}A;") == ["{mark}A"]
-}
-
-test "plain parentheses and the saved form can't begin with a mark" {
-  expect lifetree.parse("{mark}(()())") fails :bad_character(0)
-  expect lifetree.load(concat([mark, lifetree.parse("(()())").save()])) fails :not_a_saved_tree
 }
