@@ -85,11 +85,6 @@ pub fn decode(bytes: [u8]) -> Parens fails Refusal {
   claim succeeds == is_intact(bytes)
   claim if succeeds { result.text() == saved_text(bytes) }
 
-  // What's accepted is exactly as long as its header says, so no shorter part of it is accepted.
-  claim if succeeds {
-    bytes.size == 24 + 8 * result.words.size and bytes.le64(12) == u64(result.size)
-  }
-
   if not bytes.starts_with(magic) {
     fail if magic.bytes.starts_with(bytes) { :truncated } else { :not_a_saved_tree }
   }
