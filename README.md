@@ -114,7 +114,7 @@ With a label and a length on every node, two million species make 97 MB of Newic
 - **The queries agree with each other** (laws.stet). For example, a child's parent is the node that it came from, a node's ancestors are the ones that its parents lead to, and a clade's range has just the species below it.
 - **Just the trees are accepted.** `finish` and `parse` succeed exactly when they're given one balanced tree. So does `load`, which also needs the saved form to be whole, with the right checksum. The tree has the shape that was given. A tree's text or saved form is refused if it's cut short anywhere.
 - **A saved tree always loads, with the same shape.** So does one that's written as text and parsed.
-- **No input makes `parse`, `finish` or `load` panic or hang.** Nor can `save` or `parentheses`, or any query, unless it's given a number that's out of range (proved.stet).
+- **No input makes `parse`, `finish` or `load` panic or hang.** Nor can `save` or `parentheses`, or any query, unless it's given a number that's out of range (never_panics.stet).
 - **This package always reads back the Newick that it writes,** with the clade's shape, and every label and length unchanged and on its own node (laws.stet). Writing is refused just when a list isn't one for each node, or the clade has a length that the reader wouldn't accept.
 - **Newick is refused if its parentheses outside quotes and comments are unbalanced.** A valid text that's cut anywhere before its closing `;` is refused as cut short.
 - **Both Newick readers accept the same texts, and give the same shape.** What's proved about queries and memory holds for a tree that either made. That they follow Newick's form is only tested.

@@ -1,4 +1,8 @@
-// Makes every query, so that one claim can cover them all. Nothing imports this file.
+// Claims that no query, builder's step or writing of Newick panics or hangs. It makes the calls as
+// a user would, so that one claim can cover many. Nothing imports this file, but `stet prove` and
+// `stet release` both prove it.
+//
+// laws.stet has the rules that tie the calls' answers together, and core/proofs/ has the lemmas.
 
 import ./lifetree { Node, Tree }
 
