@@ -123,7 +123,6 @@ pub proof fn a_clade_has_just_the_species_below_it(tree: Tree, node: Node, speci
   spec leaf = species.start()
   spec after = model.end_of(tree.words, node.start())
   model.leaves_grow(tree.words, leaf + 1, node.start())
-  model.leaves_grow(tree.words, after, leaf)
   model.leaves_grow(tree.words, leaf + 1, after)
 }
 
@@ -139,7 +138,6 @@ pub proof fn a_height_reaches_the_deepest_node_below(tree: Tree, node: Node, oth
 
   spec end = model.end_of(tree.words, node.start())
   model.node(tree.words, node.start())
-  model.node_peak(tree.words, node.start())
   spec deepest = model.high_spot(tree.words, node.start(), end) - 1
   model.highest_above(tree.words, node.start(), end, deepest)
   if tree.is_at_or_below(other, node) {
@@ -232,8 +230,6 @@ pub proof fn a_mark_only_moves_a_refusal_by_three(text: [u8], marked: [u8]) {
   claim if parse_newick_shape(text) fails :unexpected_byte(offset) {
     parse_newick_shape(marked) fails :unexpected_byte(moved) and moved == offset + 3
   }
-
-  prove newick_model.unmarked(marked) == text
 
   if parse_newick(text) fails :unexpected_byte(offset)
       and parse_newick(marked) fails :unexpected_byte(moved) {

@@ -253,12 +253,7 @@ pub inline fn ByteDepths.lowest(self, words: [u64], after: Place, last: Place) -
     lower(edit lows[lane], first_window[lane], u8(lane + 1) < apart)
   }
 
-  spec in_three = lows
   for lane in 0..64 {
-    invariant every at in 0..64 {
-      lows[at] == lowered(in_three[at], last_window[at], at < lane and 64 - at < apart)
-    }
-
     lower(edit lows[lane], last_window[lane], u8(64 - lane) < apart)
   }
 

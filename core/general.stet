@@ -338,11 +338,12 @@ pub simd fn GeneralIndex.nth_open(self, words: [u64], number: Size) -> Place {
     model.opens_and_depth(words, first)
   }
 
-  proof model.opens_grow(words, first, first + group_bits)
   segment_depths = @groups[group].depths
   group_limit = i32(limit - group * group_bits - @groups[group].depth)
   segments =
     masks.bitmask_x16(lane => i32(lane * segment_bits) + segment_depths[lane] <= group_limit)
+
+  // The mask has the segments with at most `number` opens before them. The open is in the last.
   prove every at in 0..64 {
     word.is_set(segments, at)
       == (at < fanout and model.opens(words, first + at * segment_bits) <= number)

@@ -130,12 +130,6 @@ inline fn Run.narrow_minimum(self, value_in: fn(Lane) -> i16) -> i16 {
 
   var low = i16.max_value()
   for lane in 0..fanout {
-    invariant if lane <= @first or @first > @last {
-      low == i16.max_value()
-    } else {
-      any done in @first..=@last { low == value_in(done) }
-    }
-
     value = value_in(lane)
     low = min(low, if @has(lane) { value } else { i16.max_value() })
   }

@@ -72,9 +72,6 @@ pub simd fn LargeClades.of(
   block_count = size / block_bits + 1
   var lows = List.filled(block_count + 1, u8(0)), count = 0
   for block in 0..block_count {
-    invariant lows[block_count] == 0
-      and every done in 0..block { lows[done] == block_low(words, done) }
-
     lows[block] = depths.lowest_in_window(words, block * window_words)
   }
 
@@ -216,7 +213,6 @@ fn Walk.leave(edit self, words: [u64], depths: ByteDepths, leaves: Leaves, end: 
     model.node(words, start)
     model.node_peak(words, start)
     model.highest_join(words, start + 1, @place.position() + 1, end.position() + 1)
-    model.leaves_grow(words, start, end.position())
   }
 
   highest = max(@heights[@current], depths.highest(words, @place, end))
@@ -375,7 +371,6 @@ pub inline fn LargeClades.common_ancestor(self, words: [u64], left: Place, right
 
     number = clade.parent_before(number)
     clade = @clades[number]
-    proof listed(self, words, number)
   }
 
   proof model.meeting_is_innermost(words, from, to, clade.start)

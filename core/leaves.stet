@@ -173,10 +173,7 @@ inline fn Leaves.guess(self, words: [u64], number: Size) -> Int {
   proof samples_around(self, words, number)
   (high, low) = (@samples[number / sample_spacing + 1], @samples[number / sample_spacing])
   guess = low + ((min(high - low, max_gap) * (number % sample_spacing)) >> sample_spacing_log)
-  proof {
-    model.leaves_grow(words, low, guess)
-    model.leaves_grow(words, guess, high)
-  }
+  proof model.leaves_grow(words, low, guess)
 
   guess
 }

@@ -100,6 +100,5 @@ pub fn decode(bytes: [u8]) -> Parens fails Refusal {
   if bytes.load_le32(checksum_at) != crc.crc32c(0, bytes[..checksum_at]) { fail :damaged }
 
   words = bytes[words_at..checksum_at].load_le64s(bits => bits)
-  prove words == saved_words(bytes)
   Parens.of_words(words, Int(size)) else fail :damaged
 }

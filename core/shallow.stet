@@ -270,7 +270,6 @@ pub simd fn ShallowIndex.child_count(self, words: [u64], start: Place) -> Size {
   from = @last_milestone(words, start.position(), u32.max_value())
   close = @end(words, start).position() - 1
   depth = @depth(words, start) + 1
-  proof model.low_count_join(words, start.position() + 1, from.position, close, depth)
   from.children + @count_children(words, from.position, close, depth)
 }
 
@@ -288,7 +287,6 @@ pub simd fn ShallowIndex.child(self, words: [u64], start: Place, number: Size) -
   depth = @depth(words, start) + 1
   var left: Size = number - from.children
   child = @skip_children(words, from.position, close, depth, edit left)
-  proof model.low_count_join(words, start.position() + 1, from.position, child else close, depth)
   Place.at(try child)
 }
 

@@ -172,7 +172,6 @@ proof fn last_in_window(words: [u64], size: Size, end: Int, mask: u64, limit: u8
     0 <= found < end and model.lowest(words, 64 * found, 64 * found + 64) <= limit
   }
 
-  word.last_bit(mask)
   model.lowest_below(words, 0, 64, 0)
   if end > 0 {
     clear_lanes(words, size, end - 64, mask, limit, 64 - mask.leading_zeros(), 64)

@@ -113,8 +113,6 @@ proof fn next_marked_span(words: [u64], size: Int, run: Run, mask: u64, depth: S
 
   prove every at in 0..64 {
     word.is_set(marked, at) == (word.is_set(mask, at) and run.first <= at <= run.last)
-  } by {
-    word.bit_between(run.first, run.last, at)
   }
 
   spec (from, to) = (done.clamp(run.first, run.last + 1), lane.clamp(run.first, run.last + 1))

@@ -156,7 +156,6 @@ proof fn descend(words: [u64], search: Search, level: Int, row: Int, mask: u64) 
   claim found / fanout == row and search.has_found(words, level, found)
 
   nearest_span(words, search.side, level, row, mask, search.limit, mask, 0, fanout)
-  row_is_a_span(level, row)
   if search.side is :after {
     model.lowest_join(
       words,

@@ -479,7 +479,6 @@ proof fn owner_is_inside(large: LargeClades, words: [u64], left: Int, right: Int
   spec (first, low) = (block * block_bits, block_low(words, block))
   model.meeting_has_both(words, left, right)
   model.lowest_within(words, left + 1, right + 1, first, first + block_bits)
-  low_of_block(large, words, block)
   model.previous_low_is_previous(words, first, low - 1)
   model.lowest_below(words, start_over(words, block, low - 1) + 1, first + 1, meeting)
 }

@@ -190,7 +190,6 @@ proof fn between_samples(leaves: Leaves, words: [u64], number: Size, low: Int, e
   }
 
   samples_around(leaves, words, number)
-  all_counted(words, leaves.samples[sample])
   model.leaves_grow(words, 128 * low, leaves.samples[sample])
   prove every pair in low..end {
     is_at_most(leaves.before_pair[pair], number) == (model.leaves(words, 128 * pair) <= number)

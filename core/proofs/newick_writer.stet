@@ -58,10 +58,7 @@ proof fn clade_bounds(words: [u64], start: Int) {
 
   spec size = model.size_of(words)
   model.node(words, start)
-  model.in_tree(words, size, 0)
   model.opens_and_depth(words, start)
-  model.opens_and_depth(words, end)
-  model.opens_and_depth(words, size)
   model.opens_grow(words, end, size)
 }
 

@@ -109,7 +109,6 @@ pub proof fn inside(words: [u64], outer: Int, position: Int) {
   lowest_below(words, outer + 1, end, position)
   lowest_within(words, outer + 1, end, outer + 1, position + 1)
   previous_low_is(words, position, depth(words, outer), outer)
-  lowest_below(words, enclosing(words, position) + 1, position + 1, outer)
   if is_open(words, position) {
     node(words, position)
     lowest_below(words, position + 1, end_of(words, position), end - 1)

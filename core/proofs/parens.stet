@@ -48,11 +48,7 @@ proof fn appended(before: [u64], size: Int, after: [u64], bits: u64, count: Int)
       }
   } by {
     spec offset = position % 64
-    if position / 64 == size / 64 {
-      word.bit_shifted_up(bits, size % 64, offset)
-    } else if position / 64 > size / 64 {
-      carried_bit(bits, size % 64, offset)
-    }
+    if position / 64 > size / 64 { carried_bit(bits, size % 64, offset) }
   }
 }
 

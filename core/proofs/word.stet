@@ -61,15 +61,6 @@ pub proof fn low_point_is_lowest(word: u64, first: Int, last: Int) {
   if first < last { low_point_is_lowest(word, first, last - 1) }
 }
 
-proof fn low_points_join(word: u64, first: Int, middle: Int, last: Int) {
-  require first < middle <= last
-  decreases last - middle
-  claim low_point(word, first, last)
-    == min(low_point(word, first, middle - 1), low_point(word, middle, last))
-
-  if middle < last { low_points_join(word, first, middle, last - 1) }
-}
-
 // `part` has the word's bits from `first` up to `last`, and then opens.
 proof fn part_rises(word: u64, part: u64, first: Offset, last: Offset, offset: Int) {
   require first <= last, 0 <= offset < 64
@@ -80,15 +71,7 @@ proof fn part_rises(word: u64, part: u64, first: Offset, last: Offset, offset: I
   claim rise(word, first) + low_point(part, 0, offset)
     == low_point(word, first, min(first + offset, last))
 
-  if offset > 0 {
-    part_rises(word, part, first, last, offset - 1)
-    part_bit(word, first, last - first, offset - 1)
-  }
-}
-
-proof fn part_bit(word: u64, first: Offset, size: Offset, offset: Offset) {
-  claim is_set((word >> first) | ~bits_before(size), offset)
-    == (offset >= size or is_set(word, first + offset))
+  if offset > 0 { part_rises(word, part, first, last, offset - 1) }
 }
 
 pub proof fn flipped_rises(word: u64, offset: Int) {
@@ -112,10 +95,6 @@ pub proof fn bit_after(start: Offset, offset: Offset) {
 
 pub proof fn bit_between(first: Offset, last: Offset, offset: Offset) {
   claim is_set(bits_between(first, last), offset) == (first <= offset <= last) by bits
-}
-
-pub proof fn bit_shifted_up(word: u64, shift: Offset, offset: Offset) {
-  claim is_set(word <<% shift, offset) == is_set(word, offset - shift) by bits
 }
 
 pub proof fn first_bit(mask: u64) {
@@ -260,7 +239,6 @@ proof fn byte_dip(word: u64, number: Int, byte: u8, fall: u8) {
 
   nibble_tables(word, 8 * number, byte & 15)
   nibble_tables(word, 8 * number + 4, byte >> 4)
-  low_points_join(word, 8 * number, 8 * number + 4, 8 * number + 7)
 }
 
 proof fn dip_by_falls(word: u64, falls: [u8; 64], at: Int) {
