@@ -8,7 +8,7 @@
 
 pub module
 
-part laws
+part laws, never_panics
 
 must only panic explicitly
 

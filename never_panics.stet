@@ -1,14 +1,14 @@
-// Claims that no query, builder's step or writing of Newick panics or hangs. It makes the calls as
-// a user would, so that one claim can cover many. Nothing imports this file, but `stet prove` and
-// `stet release` both prove it.
+// Claims that no query, builder's step or writing of Newick panics or hangs. These functions make
+// the calls as a user would, so that one claim can cover many, and nothing runs them. They're a
+// part of lifetree because `stet add` leaves out a file that nothing imports.
 //
 // laws.stet has the rules that tie the calls' answers together, and core/proofs/ has the lemmas.
 
-import ./lifetree { Node, Tree }
+part of lifetree
 
 // Each call that returns a node claims that the tree has it, so these are the nodes that a caller
 // gets.
-pub fn no_query_panics_or_hangs(tree: Tree, node: Node, other: Node, number: Size) {
+internal fn no_query_panics_or_hangs(tree: Tree, node: Node, other: Node, number: Size) {
   proved require tree.has(node) and tree.has(other)
   claim never panics
   claim terminates
@@ -24,13 +24,13 @@ pub fn no_query_panics_or_hangs(tree: Tree, node: Node, other: Node, number: Siz
   _ = tree.common_ancestor(node, other)
 }
 
-pub fn no_step_panics(edit builder: lifetree.Builder, is_entering: Bool) {
+internal fn no_step_panics(edit builder: Builder, is_entering: Bool) {
   claim never panics
 
   if is_entering { builder.enter() } else { builder.leave() }
 }
 
-pub fn writing_newick_never_panics_or_hangs(
+internal fn writing_newick_never_panics_or_hangs(
   tree: Tree,
   node: Node,
   labels: [List<u8>]?,
