@@ -1,7 +1,16 @@
 # lifetree
-Stores the shape of a huge tree, such as the tree of life, in 2.9 bits per node, and answers questions about it without unpacking anything. Two million species take 1.4 MB, and a query takes some tens of nanoseconds.
+This package is for programs that need a whole tree of life, or any other huge tree, in very little memory. It stores the tree's shape in about 2.9 bits per node. Without unpacking anything, you can move to a parent, a child or a sibling, find the most recent common ancestor of two species, and count the species in a clade. Two million species take 1.4 MB, and a query takes some tens of nanoseconds.
 
-Add it with `stet add PATH/TO/THIS/FOLDER trees/lifetree`. Adding the package and first building with it takes a minute or two. Then:
+## A first program
+Make a project, and add this folder to it:
+
+```sh
+stet new relatives tool empty
+cd relatives
+stet add PATH/TO/THIS/FOLDER trees/lifetree
+```
+
+Then replace src/main.stet with this program. Its tree is written as parentheses, in which each pair is a node, and holds that node's children.
 
 ```stet
 import trees/lifetree
@@ -22,10 +31,12 @@ fn main() {
 }
 ```
 
-demo/main.stet is a longer example. Build and run it with `stet build demo/main.stet -o tmp/demo && tmp/demo`.
+Run it with `stet build && tmp/main`, and it prints the three lines that are in its comments. Adding the package and building with it for the first time takes about two minutes, and later builds are quicker.
+
+demo/main.stet is a longer example. In this folder, build and run it with `stet build demo/main.stet -o tmp/demo && tmp/demo`.
 
 ## Newick
-Reading Newick gives an ordinary tree, and apart from it, each node's label and length by node number.
+Newick is the usual text format for trees of species. Reading it gives you the tree, and apart from that, each node's label and length by node number.
 
 ```stet
 import trees/lifetree
@@ -44,12 +55,14 @@ fn main() {
 }
 ```
 
+Finding a species by name, as `find_where` does here, scans the labels, so it takes far longer than a query on a large tree. If you have many names to find, put them in a `Map` from label to node number first.
+
 Reading `clade` back makes a new tree, with its own nodes and numbers. Don't ask that tree about `apes`, or any other node of the first one: it may answer about some other node, with no warning.
 
 - **A label** is a `List<u8>`, since it may hold any bytes, and is empty if the node has none. Make your own from texts with `names.map(name => copy name.bytes)`.
 - **A length** is a `Text?`, as it was written.
 - **`parse_newick_shape`** reads the same texts, and spends no memory on labels and lengths. Both readers fail with a `NewickRefusal`, which is `:unexpected_byte(offset)` or `:cut_short`.
-- **A byte order mark** (EF BB BF) at the very start of a text is skipped by both readers, though a refusal's offset still counts it. Writing adds none, and quotes a label that would begin the text with those bytes, so that it reads back whole.
+- **A byte order mark** (EF BB BF) at the very start of a text is skipped by both readers, though a refusal's offset still counts it. Writing adds none, and quotes a label that would begin the text with those bytes, so that it reads back whole. Anywhere else, such a label needs no quotes.
 - **`tree.newick(node, labels, lengths)`** writes a clade, or at `tree.root()` the whole tree. Either list can be left out, as in `tree.newick(node, lengths: lengths)`. It fails with a `WriteRefusal` unless each list has an item for every node of the whole tree, and the clade's lengths are decimal numbers.
 
 Two limits matter when you exchange Newick with other programs:
@@ -86,7 +99,7 @@ The depths are kept in one of two ways, which give the same answers. core/any_in
 - **The general index** (core/general.stet) is for a deeper tree, one of over two billion nodes, or one with too many large clades to list in three bits per node and leave room for the allocator. It branches sixteen ways, so a query takes time in the logarithm of the tree's size, however deep or wide the tree is. It's about three times slower.
 
 ## Memory
-From a million nodes up, you can budget three bits per node of a task's memory limit for a finished tree, the allocator's rounding included. A tree may get a few kilobytes of padding to keep that rounding small (core/heap.stet), and `memory_size` counts neither the rounding nor the padding. The budget has two limits:
+From a million nodes up, you can budget three bits per node of a task's memory limit for a finished tree, the allocator's rounding included. A tree may get a few kilobytes of padding to keep that rounding small (core/budget.stet), and `memory_size` counts neither the rounding nor the padding. The budget has two limits:
 - **The size of the whole process isn't promised,** with or without tasks. A process that held about a thousand chains of one to two million nodes took up to 3.14 bits per node of resident memory without tasks, and 3.25 with them. The made-up tree of two million species took 2.93 and 2.96. With tasks, `STET_MEMORY` counts more still: about 3.7 for a chain, and 3.4 for the made-up tree.
 - **A copy is covered only when it's made in a new task.** It loses the padding, so in a task that has many small values it can hold tens of kilobytes more. Saving and loading, as in `lifetree.load(tree.save())`, gives a copy that always fits.
 
@@ -109,7 +122,8 @@ With a label and a length on every node, two million species make 97 MB of Newic
 **Don't build it as a script if speed matters.** JavaScript, from `stet build --js` or `--lib js`, gives the same answers up to a few hundred times more slowly, and the figures for time and memory don't hold there. Use a native build, or Wasm (`--target wasm32-wasip1` or `--lib wasm`), which takes a few times as long as native.
 
 ## What's proved, and what's tested
-**Proved,** for every input and for trees of any size and shape, as long as each `Node` is used with its own tree:
+### Proved
+These hold for every input, and for trees of any size and shape, as long as each `Node` is used with its own tree.
 - **Every query gives the answer of a plain walk** that reads one parenthesis at a time, whichever index the tree has. That covers the vector code too. The claims are on each call in lifetree.stet, and the walk is core/model.stet.
 - **The queries agree with each other** (laws.stet). For example, a child's parent is the node that it came from, a node's ancestors are the ones that its parents lead to, and a clade's range has just the species below it.
 - **Just the trees are accepted.** `finish` and `parse` succeed exactly when they're given one balanced tree. So does `load`, which also needs the saved form to be whole, with the right checksum. The tree has the shape that was given. A tree's text or saved form is refused if it's cut short anywhere.
@@ -117,27 +131,29 @@ With a label and a length on every node, two million species make 97 MB of Newic
 - **No input makes `parse`, `finish` or `load` panic or hang.** Nor can `save` or `parentheses`, or any query, unless it's given a number that's out of range (never_panics.stet).
 - **This package always reads back the Newick that it writes,** with the clade's shape, and every label and length unchanged and on its own node (laws.stet). Writing is refused just when a list isn't one for each node, or the clade has a length that the reader wouldn't accept.
 - **Newick is refused if its parentheses outside quotes and comments are unbalanced.** A valid text that's cut anywhere before its closing `;` is refused as cut short.
-- **Both Newick readers accept the same texts, and give the same shape.** What's proved about queries and memory holds for a tree that either made. That they follow Newick's form is only tested.
+- **Both Newick readers accept the same texts, and give the same shape.** What's proved about queries and memory holds for a tree that either made.
+- **A Newick refusal's offset is that of the first byte that the package's grammar rejects,** counted from the very start of the text. If the grammar rejects no byte but the text is unfinished, it's refused as cut short. The readers and their claims share that grammar (core/newick_syntax.stet), so it's only tested that it follows Newick's form.
 - **One byte order mark at the very start of Newick changes nothing that's read.** The text gives the same shape, labels and lengths, or the same refusal with an offset that's three more (laws.stet). Any text that doesn't begin with the mark is read from its first byte, and written Newick never begins with one.
 - **No text makes either Newick reader panic or hang.** Nor can writing, whatever the labels and lengths.
 - **`memory_size` is under three bits per node** for every tree of a million nodes or more, with at least 6,000 bytes to spare. That it matches the items that the tree has on the heap, and that the allocator's rounding fits in what's left, are only tested.
 
 The proofs take it that memory doesn't run out, and that Stet's own libraries meet their claims.
 
-**Only tested:**
-- That the plain walk means the same as an ordinary tree of linked nodes. Every query is compared with one on all trees of up to eight nodes, on random ones, and on chains, stars, combs, nested stars and other shapes of up to four million nodes, where it's a sample of the nodes. test/huge.sh checks one shape on each side of 2^32 parentheses, where the index changes.
-- Which `Refusal` a bad input gets, and the position that it names.
-- That the Newick readers accept just the form in NOTES.md, what they make of a text that this package wouldn't write, and that a refusal names the first byte that no valid text could have. They're compared with an ordinary recursive reader (tests/newick.tests).
-- That written Newick has no needless quotes, whitespace or comments, and which `WriteRefusal` is given.
-- That a tree read from Newick takes the same memory as one from parentheses, and that reading the shape alone spends none on labels and lengths. Skipping a byte order mark takes none either.
-- That reading or writing Newick takes under five seconds on two million species, a chain and a star, and so does reading them after a mark, or writing 100,000 single species.
-- That a tree fits in three bits per node of a task's memory limit, rounding included. test/memory.sh tries hundreds of shapes of one to eight million nodes, made in each way, in tasks that hold other values too.
-- That nodes compare in preorder.
-- That the checksum notices a flipped bit.
-- That `sample` has the species that were asked for, and gives the same tree as a plain generator does.
-- Speed, and that a shallow tree gets the faster index. On two million species and on each of those shapes, a million mixed queries have to take under five seconds, and so do a million of each query that searches, such as `height` or `child` (test/full_size.sh). So do a million about the children of one wide node, without AVX-512 (test/wide_nodes.sh). The slowest take about a second, or two without AVX-512.
+### Only tested
+- The plain walk means the same as an ordinary tree of linked nodes. Every query is compared with one on all trees of up to eight nodes, on random ones, and on chains, stars, combs, nested stars and other shapes of up to four million nodes, where it's a sample of the nodes. test/huge.sh checks one shape on each side of 2^32 parentheses, where the index changes.
+- `finish`, `parse` and `load` give the right `Refusal` for a bad input, with the right position.
+- The Newick grammar is just the form in NOTES.md. So the readers make the right tree of a text that this package wouldn't write, and the byte that they refuse is the first that no valid text could have. They're compared with an ordinary recursive reader (tests/newick.tests).
+- Written Newick has no needless quotes, whitespace or comments, and a refusal to write gives the right `WriteRefusal`.
+- A tree read from Newick takes the same memory as one from parentheses. Reading the shape alone spends none on labels and lengths, and skipping a byte order mark takes none either.
+- Reading or writing Newick takes under five seconds on two million species, a chain and a star. So does reading them after a mark, or writing 100,000 single species.
+- A tree fits in three bits per node of a task's memory limit, rounding included. test/memory.sh tries hundreds of shapes of one to eight million nodes, made in each way, in tasks that hold other values too.
+- Nodes compare in preorder.
+- The checksum notices a flipped bit.
+- `sample` has the species that were asked for, and gives the same tree as a plain generator does.
+- Queries are fast, and a shallow tree gets the faster index. On two million species and on each of those shapes, a million mixed queries have to take under five seconds, and so do a million of each query that searches, such as `height` or `child` (test/full_size.sh). So do a million about the children of one wide node, without AVX-512 (test/wide_nodes.sh). The slowest take about a second, or two without AVX-512.
 
-**Checked on every call,** with a panic if it's false:
+### Checked on every call
+The call panics if one of these is false.
 - The number that's given to `node`, `species` or `sample` is in range, and the one for `child` isn't negative.
 - The tree has a node at the position of the `Node` that it's given. A `Node` from another tree can pass that check, and then the answer is about some other node.
 - What `sample` made up is one balanced tree.
