@@ -8,6 +8,7 @@
 5. A million mixed queries take seconds at most, whatever the tree's shape.
 6. Whatever is written as Newick reads back with the same shape, and with every label and length unchanged and on its own node.
 7. One byte order mark (EF BB BF) at the very start of a Newick text is skipped, at no cost in time or memory. It changes nothing that I read, except that a refusal's offset is three more. Anywhere else, even after whitespace or another mark, those are ordinary bytes, and so are a part of the mark and the marks of other encodings.
+8. The package's claims and laws come with it when I add it. With an empty cache, adding it and building a first program takes at most a tenth longer than with the package at 1e2fb12, timed side by side.
 
 README.md says which builds the rules about time and memory cover.
 
