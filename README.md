@@ -31,7 +31,7 @@ fn main() {
 }
 ```
 
-Run it with `stet build && tmp/main`, and it prints the three lines that are in its comments. Adding the package and building with it for the first time takes about two minutes, and later builds are quicker.
+Run it with `stet build && tmp/main`, and it prints the three lines that are in its comments. Adding the package and building with it for the first time takes about two minutes on four cores, and later builds are quicker.
 
 demo/main.stet is a longer example. In this folder, build and run it with `stet build demo/main.stet -o tmp/demo && tmp/demo`.
 
@@ -128,7 +128,7 @@ These hold for every input, and for trees of any size and shape, as long as each
 - **The queries agree with each other** (laws.stet). For example, a child's parent is the node that it came from, a node's ancestors are the ones that its parents lead to, and a clade's range has just the species below it.
 - **Just the trees are accepted.** `finish` and `parse` succeed exactly when they're given one balanced tree. So does `load`, which also needs the saved form to be whole, with the right checksum. The tree has the shape that was given. A tree's text or saved form is refused if it's cut short anywhere.
 - **A saved tree always loads, with the same shape.** So does one that's written as text and parsed.
-- **No input makes `parse`, `finish` or `load` panic or hang.** Nor can `save` or `parentheses`, or any query, unless it's given a number that's out of range (never_panics.stet).
+- **No input makes `parse`, `finish` or `load` panic or hang.** Nor can `save` or `parentheses`, or any query, unless it's given a number that's out of range (proved.stet).
 - **This package always reads back the Newick that it writes,** with the clade's shape, and every label and length unchanged and on its own node (laws.stet). Writing is refused just when a list isn't one for each node, or the clade has a length that the reader wouldn't accept.
 - **Newick is refused if its parentheses outside quotes and comments are unbalanced.** A valid text that's cut anywhere before its closing `;` is refused as cut short.
 - **Both Newick readers accept the same texts, and give the same shape.** What's proved about queries and memory holds for a tree that either made.
@@ -151,6 +151,7 @@ The proofs take it that memory doesn't run out, and that Stet's own libraries me
 - The checksum notices a flipped bit.
 - `sample` has the species that were asked for, and gives the same tree as a plain generator does.
 - Queries are fast, and a shallow tree gets the faster index. On two million species and on each of those shapes, a million mixed queries have to take under five seconds, and so do a million of each query that searches, such as `height` or `child` (test/full_size.sh). So do a million about the children of one wide node, without AVX-512 (test/wide_nodes.sh). The slowest take about a second, or two without AVX-512.
+- Adding the package brings its claims and laws with it, the two programs above print what they show, and a first build is as quick as NOTES.md asks (slow/first_build.sh, which is run by hand).
 
 ### Checked on every call
 The call panics if one of these is false.

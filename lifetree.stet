@@ -8,7 +8,7 @@
 
 pub module
 
-part laws, never_panics
+part laws
 
 must only panic explicitly
 

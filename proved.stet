@@ -1,14 +1,19 @@
-// Claims that no query, builder's step or writing of Newick panics or hangs. These functions make
-// the calls as a user would, so that one claim can cover many, and nothing runs them. They're a
-// part of lifetree because `stet add` leaves out a file that nothing imports.
+// Claims that no query, builder's step or writing of Newick panics or hangs. It makes the calls as
+// a user would, so that one claim can cover many. Nothing imports this file, but `stet prove` and
+// `stet release` both prove it.
+//
+// Keep this name, and keep the file out of lifetree. `stet add` copies a proved.stet without
+// proving it, but under any other name would leave it out. As a part of lifetree, its
+// `never panics` claims would be proved at each user's first `stet add`, which would then take a
+// third to a half longer.
 //
 // laws.stet has the rules that tie the calls' answers together, and core/proofs/ has the lemmas.
 
-part of lifetree
+import ./lifetree { Node, Tree }
 
 // Each call that returns a node claims that the tree has it, so these are the nodes that a caller
 // gets.
-internal fn no_query_panics_or_hangs(tree: Tree, node: Node, other: Node, number: Size) {
+pub fn no_query_panics_or_hangs(tree: Tree, node: Node, other: Node, number: Size) {
   proved require tree.has(node) and tree.has(other)
   claim never panics
   claim terminates
@@ -24,13 +29,13 @@ internal fn no_query_panics_or_hangs(tree: Tree, node: Node, other: Node, number
   _ = tree.common_ancestor(node, other)
 }
 
-internal fn no_step_panics(edit builder: Builder, is_entering: Bool) {
+pub fn no_step_panics(edit builder: lifetree.Builder, is_entering: Bool) {
   claim never panics
 
   if is_entering { builder.enter() } else { builder.leave() }
 }
 
-internal fn writing_newick_never_panics_or_hangs(
+pub fn writing_newick_never_panics_or_hangs(
   tree: Tree,
   node: Node,
   labels: [List<u8>]?,
